@@ -1,0 +1,17 @@
+// Values that several modules' tests share.
+import ./bends { Bend, Degrees, Millimeters }
+import ./shop { Shop }
+
+pub const shop_json: Str = embed "../examples/shop.json"
+
+// Its stations are Light, Acute, Gooseneck and Heavy, in that order.
+pub fn sample_shop() -> Shop { shop.parse(shop_json) }
+
+pub fn bend(
+  angle: Degrees,
+  thickness: Millimeters = 2,
+  punch: Str = "P1",
+  die: Str = "V12",
+) -> Bend {
+  Bend { angle, flange: 25, thickness, punch, die }
+}
