@@ -10,3 +10,6 @@ pub data Bend {
   punch: Text,
   die: Text,
 }
+
+// If `flaw` says why some of the part's list couldn't be read, then `bends` may be incomplete.
+pub data Part { name: Text, bends: List<Bend> = [], flaw: Text? = none }
