@@ -1,6 +1,7 @@
 // Works out the quote for one request's parts. Parts and stations are named by their positions in
 // the request's and the shop's lists.
 import ./bends { Bend, Part }
+import ./setups
 import ./shop { Seconds, Shop }
 
 pub data Quote {
@@ -26,21 +27,24 @@ pub fn Quote.total_seconds(self) -> Int { @setup_seconds + @bending_seconds }
 pub fn Quote.total_minutes(self) -> Int { @total_seconds().ceil_div(60) }
 
 pub fn make(shop: Shop, parts: [Part]) -> Quote {
+  workable = parts.filter(part => obstacle(shop, part) is none)
+  chosen = setups.cheapest(shop, workable.flat_map(part => part.bends))
+
   var quoted = List<QuotedPart>(), unreadable = List<UnreadablePart>()
   for position, part in parts {
     if obstacle(shop, part) is some(reason) {
       unreadable.push(UnreadablePart { position, reason })
     } else {
-      quoted.push(quote_part(shop, part, position))
+      quoted.push(quote_part(shop, chosen, part, position))
     }
   }
 
-  setups = stations_used(shop, quoted)
+  used = stations_used(shop, quoted)
   Quote {
-    setups,
+    setups: used,
     groups: group(quoted),
     unreadable,
-    setup_seconds: setups.sum(station => Int(shop.stations[station].setup_seconds)),
+    setup_seconds: used.sum(station => Int(shop.stations[station].setup_seconds)),
     bending_seconds: quoted.sum(part => part.seconds),
   }
 }
@@ -59,14 +63,25 @@ fn obstacle(shop: Shop, part: Part) -> Reason? {
   none
 }
 
-fn quote_part(shop: Shop, part: Part, position: Size) -> QuotedPart {
+fn quote_part(shop: Shop, chosen: Set<Size>, part: Part, position: Size) -> QuotedPart {
   rate = shop.rate_for(part.bends[0].thickness) else panic("a part with no obstacle has a rate")
-  stations: List<Size> = part.bends.map(bend => station_for(shop, bend))
+  preferred = preferences(shop, chosen, part)
+  stations: List<Size> = part.bends.map(bend => station_for(shop, preferred, bend))
   QuotedPart { position, stations, rate, seconds: part.bends.size * rate }
 }
 
-fn station_for(shop: Shop, bend: Bend) -> Size {
-  shop.stations.find_where(station => station.handles(bend))
+// Says how well each station suits a part. One that's set up anyway scores by how many of the
+// part's bends it can make, so that the part stays at one station if it can.
+fn preferences(shop: Shop, chosen: Set<Size>, part: Part) -> List<Int> {
+  List.filled_by(shop.stations.size, at => {
+    if chosen.has(at) { part.bends.count(bend => shop.stations[at].handles(bend)) } else { 0 }
+  })
+}
+
+// Preferences only rank the stations that handle the bend, so no slip in the search for the
+// cheapest setups can put it on one that doesn't.
+fn station_for(shop: Shop, preferences: [Int], bend: Bend) -> Size {
+  shop.stations_for(bend).max_by(station => preferences[station])
     else panic("a part with no obstacle has a station for each bend")
 }
 

@@ -1,6 +1,9 @@
+import ./bends { Degrees, Millimeters }
 import ./samples { bend, sample_shop }
+import ./shop { Rate, Station }
 
 const light = 0
+const acute = 1
 const gooseneck = 2
 const heavy = 3
 
@@ -53,4 +56,90 @@ test "a part that can't be made is unreadable, and nothing is charged for its ot
   expect_unreadable(Part { name: "a", bends: [bend(90, 1), bend(90, 2)] }, :mixed_thickness)
   expect_unreadable(Part { name: "a" }, :no_bends)
   expect_unreadable(Part { name: "a", bends: [bend(90)], flaw: "torn" }, :flawed("torn"))
+}
+
+test "a part joins a station that another part needs, rather than add a cheaper one" {
+  quote = quote_of([[bend(90)], [bend(45)]])
+  expect quote.outline() == [([acute], [0, 1])] and quote.setup_seconds == 720
+}
+
+test "an unreadable part has no say in which stations are set up" {
+  expect quote_of([[bend(90)], [bend(45), bend(10)]]).setups == [light]
+}
+
+test "a part stays at one station if that costs no more" {
+  quote = quote_of([[bend(120)], [bend(90), bend(45)]])
+  expect quote.outline() == [([light], [0]), ([acute], [1])]
+}
+
+// The generated shops and parts use few values, so that stations often overlap and tie.
+type Small = Int where 0 <= it <= 3
+data SmallStation { is_hooked: Bool, low: Small, span: Small, thickest: Small, seconds: Small }
+data SmallBend { is_hooked: Bool, angle: Small }
+data SmallPart { thickness: Small, bends: List<SmallBend> }
+type SmallStations = List<SmallStation> where it.size <= 8
+
+fn punch_of(is_hooked: Bool) -> Text {
+  if is_hooked { "G2" } else { "P1" }
+}
+
+fn small_shop(stations: [SmallStation]) -> Shop {
+  Shop {
+    stations: stations.map(small => Station {
+      name: "any",
+      punch: punch_of(small.is_hooked),
+      die: "V12",
+      min_angle: Degrees(small.low),
+      max_angle: Degrees(small.low + small.span),
+      min_thickness: 0,
+      max_thickness: Millimeters(small.thickest),
+      setup_seconds: u32(small.seconds),
+    }),
+    rates: [
+      Rate { up_to_thickness: 2, seconds_per_bend: 11 },
+      Rate { up_to_thickness: 0.5, seconds_per_bend: 7 },
+    ],
+  }
+}
+
+fn SmallPart.part(self) -> Part {
+  thickness = Millimeters(@thickness)
+  bends = @bends.map(small => bend(Degrees(small.angle), thickness, punch_of(small.is_hooked)))
+  Part { name: "any", bends }
+}
+
+fn SmallPart.can_be_made(self, stations: [SmallStation]) -> Bool {
+  @bends.size > 0 and @thickness <= 2 and @bends.all(bend => stations.any(station => {
+    station.is_hooked == bend.is_hooked
+      and station.low <= bend.angle <= station.low + station.span
+      and @thickness <= station.thickest
+  }))
+}
+
+// Tries every set of stations, and returns the least setup time and the fewest stations for it.
+fn least_setup(stations: [SmallStation], parts: [SmallPart]) -> (Int, Int)? {
+  var subsets: List<List<SmallStation>> = [[]]
+  for station in stations { subsets += subsets.map(subset => subset + [station]) }
+
+  subsets
+    .filter(subset => parts.all(part => part.can_be_made(subset)))
+    .map(subset => (subset.sum(station => Int(station.seconds)), Int(subset.size)))
+    .min()
+}
+
+test "a quote matches a model that tries every set of stations" (
+  stations: SmallStations,
+  parts: List<SmallPart>,
+) {
+  quote = make(small_shop(stations), parts.map(part => part.part()))
+  made = parts.filter(part => part.can_be_made(stations))
+  expect least_setup(stations, made) == (quote.setup_seconds, quote.setups.size)
+  expect quote.bending_seconds
+    == made.sum(part => part.bends.size * if part.thickness == 0 { 7 } else { 11 })
+
+  for at, part in parts {
+    grouped = quote.groups.sum(group => group.parts.count(quoted => quoted.position == at))
+    listed = quote.unreadable.count(unreadable => unreadable.position == at)
+    expect (grouped, listed) == if part.can_be_made(stations) { (1, 0) } else { (0, 1) }
+  }
 }

@@ -75,6 +75,16 @@ pub fn Station.handles(self, bend: Bend) -> Bool {
     and @has_tools_for(bend)
 }
 
+// Returns the position of each station that handles this bend.
+pub fn Shop.stations_for(self, bend: Bend) -> List<Size> {
+  var able = List<Size>()
+  for at, station in @stations {
+    if station.handles(bend) { able.push(at) }
+  }
+
+  able
+}
+
 // Returns the time for one bend, from the thinnest rate that covers this thickness.
 pub fn Shop.rate_for(self, thickness: Millimeters) -> Seconds? {
   claim (result is none) == every rate in @rates { rate.up_to_thickness < thickness }
