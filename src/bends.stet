@@ -13,3 +13,8 @@ pub data Bend {
 
 // If `flaw` says why some of the part's list couldn't be read, then `bends` may be incomplete.
 pub data Part { name: Text, bends: List<Bend> = [], flaw: Text? = none }
+
+// Marks the part as unreadable. Only its first flaw is kept.
+pub fn Part.spoil(edit self, flaw: Str) {
+  if @flaw is none { @flaw = flaw }
+}

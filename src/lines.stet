@@ -1,0 +1,75 @@
+// Tells what one line of a customer's text is, without looking at the lines around it.
+import unicode
+import ./fields { Field }
+
+const bullets: List<Text> = ["-", "*", "•", "·"]
+const name_labels: List<Text> = ["", "name", "number", "no", "no.", "#"]
+
+// Removes a list's marker, such as "-" or "2.", from the start of a line.
+fn without_bullet(line: Str) -> Str {
+  (marker, some(rest)) = line.cut(' ') else return line
+  is_numbered = marker.trim_suffix(".").trim_suffix(")").to_u64() is not none
+    and not marker.bytes.all(byte => byte.is_digit())
+  if is_numbered or bullets.has(marker) { rest.trim() } else { line }
+}
+
+// Returns the part's name if the line is a heading, such as "Part: Lid" or "Part 2".
+pub fn heading(line: Str) -> Text? {
+  // Mail programs turn bold text into *asterisks*.
+  text = without_bullet(line).replace("*", "")
+  if not text.lower_ascii().starts_with("part") { return none }
+  after = text["part".size..]
+  if not (after.get(0) is some(' ' | ':' | '\t')) { return none }
+
+  (before, name) = after.cut(':')
+  label = before.trim()
+  if name is some(given) and name_labels.has(label.lower_ascii()) { return given.trim() }
+  is_id = label.size == 1 or has_digit(label) and label.words().count() == 1
+  if is_id { after.trim().trim_suffix(":") } else { none }
+}
+
+// Returns the text of the values if the line is written as a bend: after "Bend:" or "Bend 2:", or
+// with at least three of its fields named.
+pub fn bend_values(line: Str) -> Str? {
+  text = without_bullet(line)
+  if text.cut(':') is (label, some(values))
+      and label.replace("*", "").lower_ascii().strip_prefix("bend") is some(number)
+      and number.trim().trim_prefix("#").bytes.all(byte => byte.is_digit()) {
+    return values.trim_prefix("*")
+  }
+
+  if has_digit(text) and fields_named(text) >= 3 { text } else { none }
+}
+
+// Whether a line that couldn't be read may have been meant as a bend. Less is needed of one that
+// directly follows a line of a list, since ordinary prose seldom does.
+pub fn could_be_bend(line: Str, is_touching: Bool) -> Bool {
+  if not has_digit(line) { return false }
+  if words_of(line).first() is some("bend" | "bends") { return true }
+
+  if is_touching {
+    values = unicode.split_where(line, c => c.is_space() or is_separator(c))
+    fields_named(line) >= 1 or values.count(has_digit) >= 3
+  } else {
+    fields_named(line) >= 2 or unicode.split_where(line, is_separator).count(has_digit) >= 4
+  }
+}
+
+// Whether the line is only decoration, such as a row of dashes.
+pub fn is_rule(line: Str) -> Bool { line.bytes.all(byte => "-=_*+|:,; \t".has(byte)) }
+
+pub fn has_digit(text: Str) -> Bool { text.bytes.any(byte => byte.is_digit()) }
+
+fn is_separator(c: Char) -> Bool { c is ',' | ';' | '|' | '\t' }
+
+fn words_of(line: Str) -> List<Text> {
+  unicode
+    .split_where(line, c => not unicode.is_letter(c))
+    .filter(word => not word.is_empty())
+    .map(word => word.lower_ascii())
+}
+
+fn fields_named(line: Str) -> Int {
+  words = words_of(line)
+  Field.all.count(field => words.has(field.name))
+}
