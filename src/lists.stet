@@ -10,6 +10,11 @@ pub const unnamed = "(no name)"
 // `warnings` has what the estimator should look at, though it made no part unreadable.
 pub data Findings { parts: List<Part> = [], warnings: List<Text> = [] }
 
+pub fn Findings.append(edit self, more: Findings) {
+  @parts.extend(more.parts)
+  @warnings.extend(more.warnings)
+}
+
 // What has come since the last line that belonged to a list.
 type Gap = nothing | blank_lines | other_text
 

@@ -1,0 +1,82 @@
+// Turns one mail message into a request, by reading the bend lists in its text and attachments.
+import extra/mime
+import ./bends { Part }
+import ./fields { quoted }
+import ./lists { Findings }
+
+// `sender`, `subject` and `date` are as the customer wrote them, and empty if they're missing.
+pub data Request {
+  sender: Text,
+  subject: Text,
+  date: Text,
+  parts: List<Part>,
+  warnings: List<Text>,
+}
+
+const text_types: List<Text> = ["text/plain", "text/csv", "text/tab-separated-values"]
+const text_extensions: List<Text> = [".txt", ".csv", ".tsv"]
+
+pub fn read(bytes: [u8]) -> Request {
+  (message, problems) = mime.parse(bytes, mime.Limits {})
+  var found = Findings { warnings: problems.map(problem => "the message is damaged: {problem}") }
+
+  // With no closing boundary, whatever runs to the end of the message may have been cut short.
+  cut_at: Size? = if problems.has(:missing_final_boundary) { bytes.size } else { none }
+  found.append(read_message(message, cut_at))
+  if found.parts.is_empty() { found.warnings.push("no bend list was found") }
+
+  Request {
+    sender: message.headers.get_text("from") else "",
+    subject: message.headers.get_text("subject") else "",
+    date: message.headers.get_text("date") else "",
+    parts: found.parts,
+    warnings: found.warnings,
+  }
+}
+
+// This recurses into forwarded messages, whose depth `mime.Limits` bounds.
+fn read_message(message: mime.Part, cut_at: Size?) -> Findings {
+  var found = Findings {}
+  attachments = message.attachments()
+
+  // Text with a file name is listed both as body and as an attachment.
+  attached_at = Set.of(attachments.map(attachment => attachment.body_start))
+  for body in message.body_parts("text/plain") {
+    if not attached_at.has(body.body_start) { found.append(read_text(body, "the body", cut_at)) }
+  }
+
+  for attachment in attachments { found.append(read_attachment(attachment, cut_at)) }
+  found
+}
+
+fn read_attachment(attachment: mime.Part, cut_at: Size?) -> Findings {
+  if attachment.parts[..] is [forwarded] { return read_message(forwarded, cut_at) }
+
+  kind = attachment.headers.content_type()
+  name = attachment.headers.file_name() else kind
+  source = "the attachment {quoted(name)}"
+
+  // Mail programs often give a CSV file a spreadsheet's type, or none in particular.
+  if text_types.has(kind) or text_extensions.any(end => name.lower_ascii().ends_with(end)) {
+    read_text(attachment, source, cut_at)
+  } else {
+    Findings { warnings: ["{source} isn't text, and wasn't read"] }
+  }
+}
+
+fn read_text(text: mime.Part, source: Str, cut_at: Size?) -> Findings {
+  var found = lists.read(text.text_lossy())
+  if text.end == cut_at or not decodes_cleanly(text) {
+    found.warnings.push("{source} is damaged or cut short")
+    for edit part in found.parts {
+      part.spoil("some of its bends may have been lost from {source}")
+    }
+  }
+
+  found
+}
+
+fn decodes_cleanly(text: mime.Part) -> Bool {
+  _ = text.decoded_body_strict() catch _ { return false }
+  true
+}

@@ -1,0 +1,73 @@
+import codec
+import ./samples { bend }
+
+fn list_of(name: Str) -> Text {
+  "Part: {name}\nBend: angle 90°, flange 25, thickness 2, punch P1, die V12\n"
+}
+
+fn part_named(name: Str) -> Part { Part { name, bends: [bend(90)] } }
+
+fn multipart(kind: Str, pieces: [Text]) -> Text {
+  body = pieces.map(piece => "--{kind}\n{piece}\n").join("")
+  "Content-Type: multipart/{kind}; boundary={kind}\n\n{body}--{kind}--\n"
+}
+
+fn plain(text: Str) -> Text { "Content-Type: text/plain; charset=utf-8\n\n{text}" }
+
+fn attached(name: Str, kind: Str, base64: Str) -> Text {
+  "Content-Type: {kind}; name={name}\nContent-Transfer-Encoding: base64\n\n{base64}"
+}
+
+test "a request has its message's sender, subject and date" {
+  header = "From: Ann <ann@example.com>\nSubject: =?utf-8?Q?Caf=C3=A9?=\nDate: 5 Jan 2027\n"
+  expect read("{header}\n{list_of("Lid")}") == Request {
+    sender: "Ann <ann@example.com>",
+    subject: "Café",
+    date: "5 Jan 2027",
+    parts: [part_named("Lid")],
+    warnings: [],
+  }
+}
+
+test "a body is decoded from its transfer encoding and its charset" {
+  header = "Content-Type: text/plain; charset=iso-8859-1\n"
+    + "Content-Transfer-Encoding: quoted-printable\n"
+  expect read("{header}\n{list_of("T=FC=\nr").replace("°", "=B0")}").parts == [part_named("Tür")]
+}
+
+test "the body, text attachments and forwarded messages are each read once" {
+  request = read(multipart("mixed", [
+    multipart("alternative", [
+      plain(list_of("Lid")),
+      "Content-Type: text/html\n\n{list_of("Lid")}",
+    ]),
+    attached("tray", "text/plain", codec.base64(list_of("Tray"))),
+    attached("FOOT.TXT", "application/octet-stream", codec.base64(list_of("Foot"))),
+    "Content-Type: message/rfc822\n\nSubject: old\n\n{list_of("Clip")}",
+  ]))
+
+  expect request.parts == ["Lid", "Tray", "Foot", "Clip"].map(name => part_named(name))
+  expect request.warnings == []
+}
+
+test "an attachment that isn't text is named in a warning" {
+  expect read(multipart("mixed", [plain("Hi"), attached("a.pdf", "application/pdf", "")])).warnings
+    == [`the attachment "a.pdf" isn't text, and wasn't read`, "no bend list was found"]
+}
+
+test "the parts in damaged or cut text are unreadable, and the others aren't" {
+  encoded = codec.base64(list_of("Tray"))
+  with_attachment =
+    multipart("mixed", [plain(list_of("Lid")), attached("t", "text/plain", encoded)])
+  request = read(
+    each(
+      with_attachment.replace(encoded, "{encoded}\nA"),
+      with_attachment.trim_suffix("--mixed--\n"),
+      with_attachment.trim_suffix("\n--mixed--\n"),
+    )
+  )
+
+  flaw = `some of its bends may have been lost from the attachment "t"`
+  expect request.parts == [part_named("Lid"), Part { ..part_named("Tray"), flaw }]
+  expect request.warnings.has(`the attachment "t" is damaged or cut short`)
+}
