@@ -1,0 +1,19 @@
+Quote 1
+  From     Ann Lee <ann@example.com>
+  Subject  Enclosure parts
+  Date     Tue, 5 Jan 2027 09:12:00 +0000
+Setups
+  Acute      punch P1, die V12  720 s
+  Gooseneck  punch G2, die V12  840 s
+Group 1: Acute
+  Lid   2 bends x 17 s  34 s
+  Clip   1 bend x 12 s  12 s
+Group 2: Acute + Gooseneck
+  Channel  2 bends x 17 s  34 s
+Unreadable parts
+  Hem strip  bend 1: no station makes 10° in 1 mm with punch P1 and die V12
+Time, without the unreadable parts
+  Setup       1560 s
+  Bending       80 s
+  Total       1640 s
+  Rounded up  28 min

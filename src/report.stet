@@ -1,0 +1,94 @@
+// Lays out a quote as text. A customer's words only reach it through `unicode.format_table`, which
+// replaces control characters, so they can't forge a line or take over the terminal.
+import unicode
+import ./bends { Part }
+import ./mail { Request }
+import ./quote { Group, Quote, Reason }
+import ./shop { Shop }
+
+type Rows = List<List<Text>>
+
+pub fn text(number: Int, shop: Shop, request: Request, quote: Quote) -> Text {
+  is_incomplete = not quote.unreadable.is_empty()
+  var sections = List<Text>()
+  sections.push(section("Quote {number}", heading_rows(request)))
+  sections.push(section("Setups", quote.setups.map(at => setup_row(shop, at)), [
+    :left,
+    :left,
+    :right,
+  ]))
+  for at, group in quote.groups {
+    sections.push(group_section(at + 1, shop, request.parts, group))
+  }
+
+  sections.push(section("Unreadable parts", quote.unreadable.map(unreadable => {
+    part = request.parts[unreadable.position]
+    [part.name, explanation(shop, part, unreadable.reason)]
+  })))
+
+  sections.push(section("Warnings", request.warnings.map(warning => [warning])))
+  title = if is_incomplete { "Time, without the unreadable parts" } else { "Time" }
+  sections.push(section(title, time_rows(quote), [:left, :right]))
+  sections.join("")
+}
+
+// A section with no rows is left out.
+fn section(title: Str, rows: Rows, alignments: [unicode.Align] = []) -> Text {
+  if rows.is_empty() { return "" }
+  indented = unicode.format_table(rows, alignments).lines().map(line => "  {line}\n")
+  "{title}\n{indented.join("")}"
+}
+
+fn heading_rows(request: Request) -> Rows {
+  [("From", request.sender), ("Subject", request.subject), ("Date", request.date)].map(
+    ((label, value)) => [label, if value.is_empty() { "(none)" } else { value }]
+  )
+}
+
+fn setup_row(shop: Shop, at: Size) -> List<Text> {
+  station = shop.stations[at]
+  [station.name, "punch {station.punch}, die {station.die}", "{station.setup_seconds} s"]
+}
+
+fn group_section(number: Int, shop: Shop, parts: [Part], group: Group) -> Text {
+  names = group.stations.map(at => shop.stations[at].name).join(" + ")
+  rows: Rows = group.parts.map(quoted => {
+    part = parts[quoted.position]
+    [
+      part.name,
+      "{part.bends.size.with_noun("bend", "bends")} x {quoted.rate} s",
+      "{quoted.seconds} s",
+    ]
+  })
+
+  section("Group {number}: {names}", rows, [:left, :right, :right])
+}
+
+fn time_rows(quote: Quote) -> Rows {
+  [
+    ["Setup", "{quote.setup_seconds} s"],
+    ["Bending", "{quote.bending_seconds} s"],
+    ["Total", "{quote.total_seconds()} s"],
+    ["Rounded up", "{quote.total_minutes()} min"],
+  ]
+}
+
+fn explanation(shop: Shop, part: Part, reason: Reason) -> Text {
+  match reason {
+    :flawed(flaw) => flaw
+    :no_bends => "no bends were found for it"
+    :mixed_thickness => "its bends give different thicknesses"
+    :no_rate => "there's no rate for {short(part.bends[0].thickness)} mm"
+    :no_station(at) => {
+      bend = part.bends[at]
+      tools = "punch {bend.punch} and die {bend.die}"
+      if shop.stations.any(station => station.has_tools_for(bend)) {
+        "bend {at + 1}: no station makes {short(bend.angle)}° in {short(bend.thickness)} mm with {tools}"
+      } else {
+        "bend {at + 1}: no station has {tools}"
+      }
+    }
+  }
+}
+
+fn short<D: Decimal>(number: D) -> Text { number.text().without_trailing_zeros() }
