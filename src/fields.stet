@@ -31,6 +31,16 @@ fn split_label(text: Str) -> (Field, Str)? {
   (field, rest.trim())
 }
 
+// Returns the field for a column's title, such as "flange (mm)". A title with any other unit has
+// none.
+pub fn field_for_title(title: Str) -> Field? {
+  (field, rest) = try split_label(title)
+  units = if field is :angle { degree_units } else { length_units }
+  if units.has(rest.trim_chars(brackets)) { field } else { none }
+}
+
+const brackets = ascii_set("()[] ")
+
 // Reads a bend from text such as "angle 90, flange 25 mm, thickness 2, punch P1, die V12".
 pub fn read_labeled(text: Str) -> Bend {
   var values = List<(Field, Text)>()

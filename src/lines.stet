@@ -24,7 +24,8 @@ pub fn heading(line: Str) -> Text? {
   (before, name) = after.cut(':')
   label = before.trim()
   if name is some(given) and name_labels.has(label.lower_ascii()) { return given.trim() }
-  is_id = label.size == 1 or has_digit(label) and label.words().count() == 1
+  is_id =
+    label.size == 1 or has_digit(label) and not label.chars.any(c => c == ' ' or is_separator(c))
   if is_id { after.trim().trim_suffix(":") } else { none }
 }
 

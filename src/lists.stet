@@ -4,6 +4,7 @@ import unicode
 import ./bends { Part }
 import ./fields { quoted }
 import ./lines
+import ./tables { Header, Row }
 
 pub const unnamed = "(no name)"
 
@@ -18,36 +19,51 @@ pub fn Findings.append(edit self, more: Findings) {
 // What has come since the last line that belonged to a list.
 type Gap = nothing | blank_lines | other_text
 
+// The latest table. If it has a column of names, `parts` finds each name's position.
+data Table { header: Header, parts: Map<Text, Size> = Map(), flaw: Text? = none }
+
 type Reader {
   found: Findings = Findings {},
   current: Size? = none,  // the part that was named last
   gap: Gap = :other_text,
+  latest_table: Table? = none,
+  // the table has names, and no heading has come since its last line
+  is_in_named_rows: Bool = false,
   saw_quoted_list: Bool = false,
 }
 
 pub fn read(text: Str) -> Findings {
   var reader = Reader {}
   tidied = text.trim_prefix("\u{feff}").replace("\u{a0}", " ").replace("\r\n", "\n")
-  for line in unicode.split_where(tidied, c => c is '\n' | '\r') {
-    reader.add_line(unicode.trim(line))
-  }
+  for line in unicode.split_where(tidied, c => c is '\n' | '\r') { reader.add_line(line) }
 
+  reader.end_table()
   if reader.saw_quoted_list { reader.warn("a bend list in quoted text (>) wasn't read") }
   reader.found
 }
 
-fn Reader.add_line(edit self, line: Str) {
+// A table needs the untrimmed line, since a tab at either end marks an empty cell.
+fn Reader.add_line(edit self, untrimmed: Str) {
+  line = unicode.trim(untrimmed)
+
   // Two dashes begin a signature.
   if line.is_empty() or line == "--" {
     if @gap is :nothing { @gap = :blank_lines }
+  } else if lines.is_rule(line) {
+    return
   } else if line.starts_with(">") {
     @add_quoted_line(line)
-  } else if lines.heading(line) is some(name) {
-    @start_part(name)
-    @gap = :nothing
+  } else if tables.header(untrimmed) is some(header) {
+    @start_table(header)
   } else if lines.bend_values(line) is some(values) {
     @add_bend_line(line, values)
-  } else if not lines.is_rule(line) {
+  } else if @row_in(untrimmed) is some(row) {
+    @add_row(line, row)
+  } else if lines.heading(line) is some(name) {
+    @start_part(name)
+    @is_in_named_rows = false
+    @gap = :nothing
+  } else {
     @add_other_line(line)
   }
 }
@@ -58,7 +74,7 @@ fn Reader.add_quoted_line(edit self, line: Str) {
   if text.is_empty() { return }
   if lines.could_be_bend(text, false) {
     @saw_quoted_list = true
-    if @gap is not :other_text { @spoil("{quoted(line)} is quoted text") }
+    if @gap is not :other_text { @add_stray_bend(line, "is quoted text") }
   }
 
   @gap = :other_text
@@ -67,29 +83,98 @@ fn Reader.add_quoted_line(edit self, line: Str) {
 const quote_marks = ascii_set("> \t")
 
 fn Reader.add_bend_line(edit self, line: Str, values: Str) {
+  if @is_in_named_rows {
+    return @add_stray_bend(line, "doesn't fit its table's columns")
+  }
+
+  @continue_part(line)
+  bend = fields.read_labeled(values) catch e { return @spoil("{quoted(line)} {e.reason}") }
+  @current_part().bends.push(bend)
+}
+
+// Prepares for a bend that doesn't name its part, and so belongs to the current one.
+fn Reader.continue_part(edit self, line: Str) {
   if @current is none {
     @start_part(unnamed)
-    @spoil("{quoted(line)} has no \"Part:\" line before it")
+    @spoil("{quoted(line)} has no part's name before it")
   } else if @gap is :other_text and not @awaits_first_bend() {
     // That text may have been the next part's heading, in a form that isn't known.
     @spoil("{quoted(line)} follows other text, so it may belong to another part")
   }
 
   @gap = :nothing
-  bend = fields.read_labeled(values) catch e { return @spoil("{quoted(line)} {e.reason}") }
-  @current_part().bends.push(bend)
 }
 
 fn Reader.add_other_line(edit self, line: Str) {
-  is_suspect = lines.could_be_bend(line, @gap is :nothing)
-  is_near_list = @gap is :nothing or @gap is :blank_lines and lines.has_digit(line)
-  if is_suspect and @current is not none {
-    @spoil("{quoted(line)} may be a bend, but can't be read as one")
-  } else if is_suspect or is_near_list or @awaits_first_bend() {
+  is_touching = @gap is :nothing
+  is_broken_row = is_touching
+    and lines.has_digit(line)
+    and @latest_table is some(latest)
+    and latest.header.cell_count(line) > 1
+
+  if is_broken_row or lines.could_be_bend(line, is_touching) {
+    @add_stray_bend(line, "may be a bend, but can't be read as one")
+  } else if is_touching or @gap is :blank_lines and lines.has_digit(line) or @awaits_first_bend() {
     @warn("{quoted(line)} wasn't read")
   }
 
   @gap = :other_text
+}
+
+// Spoils each part that this line may be a bend of. In a table with names, that's all of them.
+fn Reader.add_stray_bend(edit self, line: Str, reason: Str) {
+  flaw = "{quoted(line)} {reason}"
+  if @is_in_named_rows and edit @latest_table is some(latest) {
+    latest.flaw = "a line of its table can't be read, and may be one of its bends"
+    @warn(flaw)
+  } else if @current is none {
+    @warn(flaw)
+  } else {
+    @spoil(flaw)
+  }
+}
+
+fn Reader.start_table(edit self, header: Header) {
+  @end_table()
+  for title in header.unread_titles() { @warn("the column {quoted(title)} wasn't read") }
+  if header.has_names() or @is_in_named_rows { @current = none }
+  if @current is none or @gap is :blank_lines or @awaits_first_bend() { @gap = :nothing }
+  @is_in_named_rows = header.has_names()
+  @latest_table = Table { header }
+}
+
+fn Reader.end_table(edit self) {
+  ended = @latest_table.take() else return
+  flaw = ended.flaw else return
+  if ended.parts.is_empty() { @found.parts.push(Part { name: unnamed, flaw }) }
+  for _, at in ended.parts { @found.parts[at].spoil(flaw) }
+}
+
+fn Reader.row_in(self, line: Str) -> Row? {
+  if @gap is not :nothing and not lines.has_digit(line) { return none }
+  row = try @latest_table?.header.row(line)
+
+  // A short row that can't be read may have lost a separator, and then even its name is wrong.
+  if row.is_short {
+    _ = fields.read_bend(row.values) catch _ { return none }
+  }
+
+  row
+}
+
+fn Reader.add_row(edit self, line: Str, row: Row) {
+  if row.name.is_empty() { @continue_part(line) } else { @turn_to_row_part(row.name) }
+  bend = fields.read_bend(row.values) catch e { return @spoil("{quoted(line)} {e.reason}") }
+  @current_part().bends.push(bend)
+}
+
+// The rows with one name are one part, wherever they are in the table.
+fn Reader.turn_to_row_part(edit self, name: Str) {
+  edit latest = @latest_table else panic("a row has a table")
+  at = copy latest.parts.get_or_insert(unicode.name_key(name), @found.parts.size)
+  if at == @found.parts.size { @start_part(name) } else { @current = at }
+  @is_in_named_rows = true
+  @gap = :nothing
 }
 
 fn Reader.start_part(edit self, name: Str) {

@@ -28,7 +28,7 @@ test "a bend that can't be read spoils its own part and no other" {
 }
 
 test "a bend isn't given to a part that may not be its own" {
-  expect outline(right) == ["(no name): \"{right}\" has no \"Part:\" line before it"]
+  expect outline(right) == ["(no name): \"{right}\" has no part's name before it"]
   expect outline("Part: Lid\n{right}\n\nAnd the tray:\n{sharp}")
     == ["Lid: \"{sharp}\" follows other text, so it may belong to another part"]
 }
@@ -55,4 +55,61 @@ test "no single slip makes a bend vanish from a part that's quoted" {
   slip = each("", "x", "7", ",", ":", " ", "\n", ">")
   [part] = read("Part: Lid\n{bends[..at]}{slip}{bends[at + 1..]}").parts else panic("one part")
   expect part.flaw is not none or part.bends.size == 2
+}
+
+const titles = "part,angle,flange,thickness,punch,die"
+const right_cells = "90,25,2,P1,V12"
+const sharp_cells = "45,25,2,P1,V12"
+const stray_in_table = "a line of its table can't be read, and may be one of its bends"
+
+test "a table's rows are gathered by name, and a row without one continues the part above" {
+  rows = [
+    titles,
+    "Lid,{right_cells}",
+    "Part 2,{right_cells}",
+    ",{sharp_cells}",
+    "LID,{sharp_cells}",
+  ]
+  text = "Hello,\n{rows.join(each("\n", "\n\n"))}\n\nThanks"
+  expect read(text.replace(",", each(",", ";", "\t", " | ")))
+    == Findings { parts: ["Lid", "Part 2"].map(name => Part { name, bends: [bend(90), bend(45)] }) }
+}
+
+test "a table may be under a heading, in place of a column of names" {
+  header = titles.trim_prefix("part,")
+  lid = "Part: Lid\n\n{header}\n{right_cells}\n{sharp}\n"
+  expect outline("{lid}Part: Tray\n{each("", "{header}\n")}{right_cells}") == ["Lid: 2", "Tray: 1"]
+  expect outline("{lid}\nTray\n{header}\n{right_cells}")
+    == ["Lid: \"{right_cells}\" follows other text, so it may belong to another part"]
+  expect outline("{titles}\nLid,{right_cells}\n\n{header}\n{right_cells}")
+    == ["Lid: 1", "(no name): \"{right_cells}\" has no part's name before it"]
+}
+
+test "a bad cell spoils its own part, and a column that isn't read is a warning" {
+  text = "{titles},Qty\nLid,{right_cells},5\nTray,90,25,,P1,V12,5\nFoot,{right_cells}"
+  expect outline(text) == ["Lid: 1", `Tray: "Tray,90,25,,P1,V12,5" has no thickness`, "Foot: 1"]
+  expect read(text).warnings == [`the column "Qty" wasn't read`]
+}
+
+test "a line that doesn't fit the columns spoils its whole table, since it could be any part's" {
+  stray = each("Tray,90,25,1,5,P1,V12", "Tray 90 25 2 P1 V12", "Tray,90", sharp, "Part 2,90")
+  text = "{titles}\nLid,{right_cells}\n{stray}\nTray,{right_cells}\n\nPart: Foot\n{right}"
+  expect outline(text) == ["Lid: {stray_in_table}", "Tray: {stray_in_table}", "Foot: 1"]
+  expect read(text).warnings[0].starts_with("\"{stray}\"")
+}
+
+test "a table with no row that fits is still on the unreadable list" {
+  expect outline("{titles}\nLid,90,25") == ["(no name): {stray_in_table}"]
+}
+
+test "no single slip makes a row vanish from a part that's quoted" {
+  rows = ",{right_cells},a\nLid,{sharp_cells},b"
+  at = each(0..rows.size)
+
+  // A misspelled name is another part's.
+  if "Lid".has(rows[at]) { return }
+
+  slip = each("", "x", "7", ",", "\"", " ", "\n", ">")
+  lid = read("{titles},note\nLid{rows[..at]}{slip}{rows[at + 1..]}").parts[0]
+  expect lid.flaw is not none or lid.bends.size == 2
 }

@@ -1,0 +1,85 @@
+// Reads a bend list that's written as a table, with a header and then a row for each bend.
+import csv
+import ./fields { Field }
+
+type Column = part | value(Field) | other(name: Text)
+type Separator = character(csv.Separator) | wide_space
+
+pub type Header { separator: Separator, columns: List<Column> }
+
+// `name` is empty if the row has none. A short row leaves out some unread cells at its end.
+pub data Row { name: Text, values: List<(Field, Text)>, is_short: Bool }
+
+const separators: List<Separator> = [
+  :character('\t'),
+  :character('|'),
+  :character(';'),
+  :character(','),
+  :wide_space,
+]
+
+const name_titles: List<Text> = ["part", "part name", "part number", "part no", "part #", "name"]
+
+// Reads the line as a header, if it names at least three of a bend's fields. The rows under one
+// that lacks a field are then reported as unreadable, rather than missed.
+pub fn header(line: Str) -> Header? {
+  for separator in separators {
+    titles = separator.split(line)
+    if titles.size < 3 { continue }
+    columns = titles.map(title => column_for(title))
+    if columns.count(column => column is :value(_)) >= 3 { return Header { separator, columns } }
+  }
+
+  none
+}
+
+fn column_for(title: Str) -> Column {
+  words = Text(title.lower_ascii().replace("_", " ").trim_chars(decoration))
+  if name_titles.has(words) { return :part }
+  if fields.field_for_title(words) is some(field) { :value(field) } else { :other(title) }
+}
+
+const decoration = ascii_set("*.: ")
+
+fn Separator.split(self, line: Str) -> List<Text> {
+  cells: List<Text> = match self {
+    :wide_space =>
+      line.trim().split_text("  ").filter(cell => not cell.is_blank()).map(cell => Text(cell))
+    :character(mark) => quoted_cells(line, mark) else line.split(mark).map(cell => Text(cell))
+  }
+
+  cells.map(cell => Text(cell.trim()))
+}
+
+// Returns none if the line's quotation marks aren't CSV's, as when one stands for inches.
+fn quoted_cells(line: Str, separator: csv.Separator) -> List<Text>? {
+  if not line.has('"') { return none }
+  rows = csv.rows(line, separator) catch _ { return none }
+  rows.first()
+}
+
+pub fn Header.has_names(self) -> Bool { @columns.has(:part) }
+
+pub fn Header.unread_titles(self) -> List<Text> {
+  @columns.filter_map(column => if column is :other(title) and title != "" { title } else { none })
+}
+
+pub fn Header.cell_count(self, line: Str) -> Int { @separator.split(line).size }
+
+// Reads the line as a row, if its cells line up with the columns.
+pub fn Header.row(self, line: Str) -> Row? {
+  cells = @separator.split(line)
+  if cells.size > @columns.size { return none }
+  if not @columns[cells.size..].all(column => column is :other(_)) { return none }
+
+  var names = List<Text>(), values = List<(Field, Text)>()
+  for at, cell in cells {
+    match @columns[at] {
+      :part => if cell != "" { names.push(cell) }
+      :value(field) => values.push((field, cell))
+      :other(_) => {}
+    }
+  }
+
+  Row { name: names.join(" "), values, is_short: cells.size < @columns.size }
+}

@@ -1,0 +1,30 @@
+import ./samples { bend }
+
+fn read_row(titles: Str, line: Str) -> Row? { try header(titles)?.row(line) }
+
+test "columns are found by their titles, in any order and layout" {
+  (titles, line) = each(
+    ("Die,Part,Angle (deg),flange_mm,Material thickness [mm],Punch", `V12,"Lid, top",90,25,2,P1`),
+    (
+      "| **Part** | Angle | Flange | Thickness | Punch | Die |",
+      "| Lid, top | 90 | 25 | 2 | P1 | V12 |",
+    ),
+    (
+      "Part name  Angle  Flange length  Thickness  Punch  Die",
+      "Lid, top     90°  25 mm   2  P1  V12",
+    ),
+  )
+
+  row = read_row(titles, line) else panic("that's a row")
+  expect row.name == "Lid, top" and fields.read_bend(row.values) == bend(90)
+}
+
+test "a column in other units isn't taken for millimeters" {
+  row = read_row("angle,flange,thickness (in),punch,die", "90,25,2,P1,V12")
+    else panic("that's a row")
+  expect fields.read_bend(row.values) fails fields.BadBend { reason: "has no thickness" }
+}
+
+test "a bend's own line isn't a header" {
+  expect header("angle 90, flange 25, thickness 2, punch P1, die V12") is none
+}
