@@ -1,4 +1,5 @@
 // Turns one mail message into a request, by reading the bend lists in its text and attachments.
+import unicode
 import extra/mime
 import ./bends { Part }
 import ./fields { quoted }
@@ -23,6 +24,7 @@ pub fn read(bytes: [u8]) -> Request {
   // With no closing boundary, whatever runs to the end of the message may have been cut short.
   cut_at: Size? = if problems.has(:missing_final_boundary) { bytes.size } else { none }
   found.append(read_message(message, cut_at))
+  found = without_repeats(found)
   if found.parts.is_empty() { found.warnings.push("no bend list was found") }
 
   Request {
@@ -32,6 +34,29 @@ pub fn read(bytes: [u8]) -> Request {
     parts: found.parts,
     warnings: found.warnings,
   }
+}
+
+// Customers often paste a list and attach it too, so one name is one part. If its lists disagree,
+// there's no telling which is meant.
+fn without_repeats(found: Findings) -> Findings {
+  var merged = Findings { warnings: found.warnings }
+  for _, copies in found.parts.group_by(part => unicode.name_key(part.name)) {
+    var part = copies[0]
+    for other in copies[1..] {
+      if other.flaw is some(flaw) { part.spoil(flaw) }
+      if other.bends != part.bends {
+        part.spoil("it's listed more than once, with different bends")
+      }
+    }
+
+    if copies.size > 1 and part.flaw is none {
+      merged.warnings.push("{quoted(part.name)} is listed {copies.size} times, and counted once")
+    }
+
+    merged.parts.push(part)
+  }
+
+  merged
 }
 
 // This recurses into forwarded messages, whose depth `mime.Limits` bounds.

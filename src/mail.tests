@@ -71,3 +71,25 @@ test "the parts in damaged or cut text are unreadable, and the others aren't" {
   expect request.parts == [part_named("Lid"), Part { ..part_named("Tray"), flaw }]
   expect request.warnings.has(`the attachment "t" is damaged or cut short`)
 }
+
+fn with_attached_list(body: Str, list: Str) -> Request {
+  read(multipart("mixed", [plain(body), attached("a.csv", "text/csv", codec.base64(list))]))
+}
+
+test "a part that's pasted and attached too is counted once" {
+  request = with_attached_list(
+    list_of("Lid"),
+    "part,angle,flange,thickness,punch,die\nLID,90,25,2,P1,V12\nTray,90,25,2,P1,V12",
+  )
+
+  expect request.parts == [part_named("Lid"), part_named("Tray")]
+  expect request.warnings == [`"Lid" is listed 2 times, and counted once`]
+}
+
+test "a part whose lists disagree is unreadable" {
+  lid = list_of("Lid")
+  expect with_attached_list(lid, lid.replace("90", "45")).parts.map(part => part.flaw else "")
+    == ["it's listed more than once, with different bends"]
+  expect with_attached_list(lid, "{lid}Bend: angle 45").parts.map(part => part.flaw else "")
+    == [`"Bend: angle 45" has no flange`]
+}
