@@ -4,6 +4,7 @@ import extra/mime
 import ./bends { Part }
 import ./fields { quoted }
 import ./lists { Findings }
+import ./plain_text
 
 // `sender`, `subject` and `date` are as the customer wrote them, and empty if they're missing.
 pub data Request {
@@ -14,7 +15,7 @@ pub data Request {
   warnings: List<Text>,
 }
 
-const text_types: List<Text> = ["text/plain", "text/csv", "text/tab-separated-values"]
+const text_types: List<Text> = ["text/plain", "text/html", "text/csv", "text/tab-separated-values"]
 const text_extensions: List<Text> = [".txt", ".csv", ".tsv"]
 
 pub fn read(bytes: [u8]) -> Request {
@@ -38,7 +39,7 @@ pub fn read(bytes: [u8]) -> Request {
 
 // Customers often paste a list and attach it too, so one name is one part. If its lists disagree,
 // there's no telling which is meant.
-fn without_repeats(found: Findings) -> Findings {
+fn without_repeats(take found: Findings) -> Findings {
   var merged = Findings { warnings: found.warnings }
   for _, copies in found.parts.group_by(part => unicode.name_key(part.name)) {
     var part = copies[0]
@@ -61,16 +62,25 @@ fn without_repeats(found: Findings) -> Findings {
 
 // This recurses into forwarded messages, whose depth `mime.Limits` bounds.
 fn read_message(message: mime.Part, cut_at: Size?) -> Findings {
-  var found = Findings {}
   attachments = message.attachments()
 
   // Text with a file name is listed both as body and as an attachment.
   attached_at = Set.of(attachments.map(attachment => attachment.body_start))
-  for body in message.body_parts("text/plain") {
-    if not attached_at.has(body.body_start) { found.append(read_text(body, "the body", cut_at)) }
+  as_plain = read_body(message.body_parts("text/plain"), attached_at, cut_at)
+  as_html = read_body(message.body_parts("text/html"), attached_at, cut_at)
+
+  // The plain version of a body often loses the columns of a table.
+  var found = if as_html.parts.size > as_plain.parts.size { as_html } else { as_plain }
+  for attachment in attachments { found.append(read_attachment(attachment, cut_at)) }
+  found
+}
+
+fn read_body(pieces: [mime.Part], attached_at: Set<Size>, cut_at: Size?) -> Findings {
+  var found = Findings {}
+  for piece in pieces {
+    if not attached_at.has(piece.body_start) { found.append(read_text(piece, "the body", cut_at)) }
   }
 
-  for attachment in attachments { found.append(read_attachment(attachment, cut_at)) }
   found
 }
 
@@ -90,7 +100,7 @@ fn read_attachment(attachment: mime.Part, cut_at: Size?) -> Findings {
 }
 
 fn read_text(text: mime.Part, source: Str, cut_at: Size?) -> Findings {
-  var found = lists.read(text.text_lossy())
+  var found = lists.read(typed_text(text))
   if text.end == cut_at or not decodes_cleanly(text) {
     found.warnings.push("{source} is damaged or cut short")
     for edit part in found.parts {
@@ -99,6 +109,18 @@ fn read_text(text: mime.Part, source: Str, cut_at: Size?) -> Findings {
   }
 
   found
+}
+
+fn typed_text(text: mime.Part) -> Text {
+  decoded = text.text_lossy()
+  if text.headers.content_type() == "text/html" { return plain_text.from_html(decoded) }
+  if not has_parameter(text, "format", "flowed") { return decoded }
+  plain_text.from_flowed(decoded, has_parameter(text, "delsp", "yes"))
+}
+
+fn has_parameter(text: mime.Part, name: Str, value: Str) -> Bool {
+  text.headers.param_lossy("content-type", name) is some(given)
+    and given.equals_no_case_ascii(value)
 }
 
 fn decodes_cleanly(text: mime.Part) -> Bool {

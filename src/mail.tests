@@ -93,3 +93,16 @@ test "a part whose lists disagree is unreadable" {
   expect with_attached_list(lid, "{lid}Bend: angle 45").parts.map(part => part.flaw else "")
     == [`"Bend: angle 45" has no flange`]
 }
+
+test "a bend that a mail program wrapped is read whole" {
+  wrapped = list_of("Lid").replace("die ", "die \n")
+  expect read("Content-Type: text/plain; format=Flowed\n\n{wrapped}").parts == [part_named("Lid")]
+}
+
+test "a table is read from HTML when the plain version lacks it" {
+  rows = ["Part Angle Flange Thickness Punch Die", "Lid 90 25 2 P1 V12"]
+  cells = rows.map(row => "<tr><td>{row.replace(" ", "<td>")}").join("")
+  page = "Content-Type: text/html\n\n<p>Hello</p><table>{cells}</table>"
+  request = read(each(page, multipart("alternative", [plain(rows.join("\n")), page])))
+  expect request.parts == [part_named("Lid")] and request.warnings == []
+}

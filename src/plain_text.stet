@@ -1,0 +1,153 @@
+// Recovers the lines that a customer typed from the forms in which mail programs send them.
+import html
+import unicode
+
+// Joins the lines that a mail program wrapped, in format=flowed text (RFC 3676). Those end in a
+// space, which is the program's own if `drops_space` is set.
+pub fn from_flowed(text: Str, drops_space: Bool) -> Text {
+  var joined = "", is_wrapped = false
+  for stuffed in text.lines() {
+    // Quoted text isn't read, so it's only kept apart from the rest.
+    is_quoted = stuffed.starts_with(">")
+    if is_wrapped and is_quoted { joined.add("\n") }
+
+    line = stuffed.trim_prefix(" ")
+    is_wrapped = line.ends_with(" ") and line != "-- " and not is_quoted
+    joined.add(if is_wrapped and drops_space { line.trim_suffix(" ") } else { line })
+    if not is_wrapped { joined.add("\n") }
+  }
+
+  joined
+}
+
+// Returns a page's text, with tabs between a table's cells and ">" before quoted lines.
+pub fn from_html(source: Str) -> Text {
+  var page = Page {}
+  for token in html.tokenizer(source) {
+    match token {
+      :start(tag) => page.open(tag)
+      :end(name) => page.close(name)
+      :text(text) => page.add_text(text)
+      :comment(_) => {}
+    }
+  }
+
+  page.end_row()
+  page.done
+}
+
+type Element =
+  | inline_text
+  | block
+  | paragraph
+  | line_break
+  | cell
+  | rows
+  | quotation
+  | verbatim
+  | unseen
+
+table element_for(name: Str) -> Element {
+  "div" or "li" or "ul" or "ol" or "dt" or "dd" or "hr" => :block
+  "p" or "h1" or "h2" or "h3" or "h4" or "h5" or "h6" => :paragraph
+  "br"                           => :line_break
+  "td" or "th"                   => :cell
+  "tr" or "table"                => :rows
+  "blockquote"                   => :quotation
+  "pre"                          => :verbatim
+  "style" or "script" or "title" => :unseen
+  else                           => :inline_text
+}
+
+// Text collects in `pending` until it's known whether that's a cell in a row of data, or just
+// lines.
+type Page {
+  done: Text = "",
+  pending: Text = "",
+  cells: List<Text> = [],  // the row's earlier cells
+  is_in_row: Bool = false,
+  quote_depth: Int = 0,
+  is_verbatim: Bool = false,
+  is_unseen: Bool = false,
+}
+
+fn Page.open(edit self, tag: html.Tag) {
+  match element_for(tag.name) {
+    :block | :paragraph => @end_line()
+    :line_break => @pending.add("\n")
+    :cell => @start_cell()
+    :rows => @end_row()
+    :quotation => {
+      @end_row()
+      @quote_depth += 1
+    }
+    :verbatim => {
+      @end_line()
+      @is_verbatim = true
+    }
+    :unseen => @is_unseen = true
+    :inline_text => {}
+  }
+
+  // A mark keeps a value that was struck out from being read as a number.
+  if tag.name is "s" | "del" | "strike" or (tag.get("style") else "").contains("line-through") {
+    @pending.add("~")
+  }
+}
+
+fn Page.close(edit self, name: Str) {
+  match element_for(name) {
+    :block => @end_line()
+    :paragraph => {
+      @end_line()
+      @pending.add("\n")
+    }
+    :rows => @end_row()
+    :quotation => {
+      @end_row()
+      if @quote_depth > 0 { @quote_depth -= 1 }
+    }
+    :verbatim => {
+      @end_line()
+      @is_verbatim = false
+    }
+    :unseen => @is_unseen = false
+    :line_break | :cell | :inline_text => {}
+  }
+}
+
+fn Page.add_text(edit self, text: Str) {
+  if @is_unseen { return }
+  for c in text.chars {
+    if @is_verbatim or c is not ' ' | '\t' | '\r' | '\n' {
+      @pending.push_char(c)
+    } else if not @is_at_line_start() and not @pending.ends_with(" ") {
+      @pending.add(" ")
+    }
+  }
+}
+
+fn Page.is_at_line_start(self) -> Bool { @pending.is_empty() or @pending.ends_with("\n") }
+
+fn Page.end_line(edit self) {
+  if not @is_at_line_start() { @pending.add("\n") }
+}
+
+fn Page.start_cell(edit self) {
+  if @is_in_row { @cells.push(replace(edit @pending, "")) } else { @end_row() }
+  @is_in_row = true
+}
+
+// A narrow row with little in it is likely to be a page's layout, so the lines in its cells are
+// kept.
+fn Page.end_row(edit self) {
+  @cells.push(replace(edit @pending, ""))
+  is_data = @cells.size >= 5 or @cells.count(cell => not unicode.trim(cell).is_empty()) >= 3
+  shown = if is_data { @cells.map(cell => unicode.words(cell).join(" ")) } else { @cells }
+  for line in shown.join("\t").lines() {
+    @done.add(if @quote_depth > 0 { "> {line}\n" } else { "{line}\n" })
+  }
+
+  @cells.clear()
+  @is_in_row = false
+}
