@@ -23,7 +23,7 @@ pub fn text(number: Int, shop: Shop, request: Request, quote: Quote) -> Text {
 
   sections.push(section("Unreadable parts", quote.unreadable.map(unreadable => {
     part = request.parts[unreadable.position]
-    [part.name, explanation(shop, part, unreadable.reason)]
+    [shown_name(part), explanation(shop, part, unreadable.reason)]
   })))
 
   sections.push(section("Warnings", request.warnings.map(warning => [warning])))
@@ -55,7 +55,7 @@ fn group_section(number: Int, shop: Shop, parts: [Part], group: Group) -> Text {
   rows: Rows = group.parts.map(quoted => {
     part = parts[quoted.position]
     [
-      part.name,
+      shown_name(part),
       "{part.bends.size.with_noun("bend", "bends")} x {quoted.rate} s",
       "{quoted.seconds} s",
     ]
@@ -63,6 +63,9 @@ fn group_section(number: Int, shop: Shop, parts: [Part], group: Group) -> Text {
 
   section("Group {number}: {names}", rows, [:left, :right, :right])
 }
+
+// Every row is padded to the longest name, so one huge name could otherwise fill the disk.
+fn shown_name(part: Part) -> Text { unicode.truncate(part.name, 100) }
 
 fn time_rows(quote: Quote) -> Rows {
   [

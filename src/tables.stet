@@ -5,7 +5,8 @@ import ./fields { Field }
 type Column = part | value(Field) | other(name: Text)
 type Separator = character(csv.Separator) | wide_space
 
-pub type Header { separator: Separator, columns: List<Column> }
+// A row needs `needed_cells` to reach the last column that's read.
+pub type Header { separator: Separator, columns: List<Column>, needed_cells: Int }
 
 // `name` is empty if the row has none. A short row leaves out some unread cells at its end.
 pub data Row { name: Text, values: List<(Field, Text)>, is_short: Bool }
@@ -27,7 +28,10 @@ pub fn header(line: Str) -> Header? {
     titles = separator.split(line)
     if titles.size < 3 { continue }
     columns = titles.map(title => column_for(title))
-    if columns.count(column => column is :value(_)) >= 3 { return Header { separator, columns } }
+    if columns.count(column => column is :value(_)) < 3 { continue }
+    last_read =
+      columns.find_last_where(column => column is not :other(_)) else panic("three are read")
+    return Header { separator, columns, needed_cells: last_read + 1 }
   }
 
   none
@@ -69,8 +73,7 @@ pub fn Header.cell_count(self, line: Str) -> Int { @separator.split(line).size }
 // Reads the line as a row, if its cells line up with the columns.
 pub fn Header.row(self, line: Str) -> Row? {
   cells = @separator.split(line)
-  if cells.size > @columns.size { return none }
-  if not @columns[cells.size..].all(column => column is :other(_)) { return none }
+  if not (@needed_cells <= cells.size <= @columns.size) { return none }
 
   var names = List<Text>(), values = List<(Field, Text)>()
   for at, cell in cells {

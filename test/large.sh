@@ -1,0 +1,37 @@
+#!/bin/sh
+# Runs the built program, $PROGRAM, on mailboxes far larger than a day's, and checks their totals.
+set -eu
+
+shop=$(dirname "$0")/../examples/shop.json
+separator='From ann@example.com Tue Jan  5 09:12:00 2027'
+bend='Bend: angle 90, flange 25, thickness 2, punch P1, die V12'
+titles='part,angle,flange,thickness,punch,die'
+
+# Quotes the mailbox on standard input, and checks the exit code and how many totals are as given.
+expect_totals() {
+  code=0
+  timeout 60 "$PROGRAM" --shop "$shop" - > out 2> err || code=$?
+  count=$(grep -c "^  Total  *$3 s\$" out || true)
+  if [ "$code" != "$1" ] || [ "$count" != "$2" ]; then
+    echo "expected exit code $1 and $2 totals of $3 s, but got $code and $count: $(cat err)"
+    exit 1
+  fi
+}
+
+echo 'many requests'
+seq 20000 | sed "s/.*/$separator\n\nPart: &\n$bend\n/" | expect_totals 0 20000 617
+
+echo 'many parts in one request, one with a huge name'
+{
+  printf '%s\n\nPart: %0100000d\n%s\n' "$separator" 0 "$bend"
+  seq 49999 | sed "s/.*/Part: &\n$bend/"
+} | expect_totals 0 1 850600
+[ "$(wc -c < out)" -lt 10000000 ]
+
+echo 'a long table with a very wide header'
+{
+  printf '%s\n\n%s' "$separator" "$titles"
+  seq 100000 | sed 's/^/,note /' | tr -d '\n'
+  echo
+  seq 100000 | sed 's/.*/Lid,90,25,2,P1,V12/'
+} | expect_totals 1 1 1700600
