@@ -2,7 +2,7 @@
 // the request's and the shop's lists.
 import ./bends { Bend, Part }
 import ./setups
-import ./shop { Seconds, Shop }
+import ./shop { Seconds, Shop, Station }
 
 pub data Quote {
   setups: List<Size>,
@@ -24,14 +24,110 @@ pub type Reason = flawed(Text) | no_bends | mixed_thickness | no_station(bend: S
 
 pub fn Quote.total_seconds(self) -> Int { @setup_seconds + @bending_seconds }
 
-pub fn Quote.total_minutes(self) -> Int { @total_seconds().ceil_div(60) }
+pub fn Quote.total_minutes(self) -> Int {
+  // The exact total is rounded up, by less than a minute.
+  claim 0 <= result * 60 - (@setup_seconds + @bending_seconds) < 60
+
+  @total_seconds().ceil_div(60)
+}
+
+// The claims use this in place of `Station.handles`, so that a slip there can't go unnoticed.
+spec fn can_make(station: Station, bend: Bend) -> Bool {
+  station.punch.equals_no_case_ascii(bend.punch)
+    and station.die.equals_no_case_ascii(bend.die)
+    and not (bend.angle < station.min_angle or bend.angle > station.max_angle)
+    and not (bend.thickness < station.min_thickness or bend.thickness > station.max_thickness)
+}
+
+spec fn is_quotable(shop: Shop, part: Part) -> Bool {
+  part.flaw is none and part.bends.size > 0 and every bend in part.bends {
+    bend.thickness == part.bends[0].thickness
+      and (any station in shop.stations { can_make(station, bend) })
+      and (any rate in shop.rates { bend.thickness <= rate.up_to_thickness })
+  }
+}
+
+// Whether each of the part's bends is on a station that can make it.
+spec fn is_well_placed(shop: Shop, part: Part, quoted: QuotedPart) -> Bool {
+  quoted.stations.size == part.bends.size and every at, station in quoted.stations {
+    station < shop.stations.size and can_make(shop.stations[station], part.bends[at])
+  }
+}
+
+// Whether the part's time is its bend count times the rate for its thickness.
+spec fn is_well_timed(shop: Shop, part: Part, quoted: QuotedPart) -> Bool {
+  quoted.seconds == part.bends.size * quoted.rate
+    and every bend in part.bends { shop.rate_for(bend.thickness) == quoted.rate }
+}
+
+spec fn Group.is_uniform(self) -> Bool {
+  every quoted in @parts {
+    every station: Size { @stations.has(station) == quoted.stations.has(station) }
+  }
+}
+
+spec fn Quote.times_grouped(self, position: Int) -> Int {
+  @groups.sum(group => group.parts.count(quoted => quoted.position == position))
+}
+
+spec fn Quote.times_unreadable(self, position: Int) -> Int {
+  @unreadable.count(unreadable => unreadable.position == position)
+}
+
+spec fn Quote.uses_station(self, station: Size) -> Bool {
+  any group in @groups {
+    any quoted in group.parts { quoted.stations.has(station) }
+  }
+}
 
 pub fn make(shop: Shop, parts: [Part]) -> Quote {
+  // Each part is in one group if it can be quoted, and otherwise on the unreadable list.
+  claim every position, part in parts {
+    result.times_grouped(position) == Int(is_quotable(shop, part))
+      and result.times_unreadable(position) == Int(not is_quotable(shop, part))
+  }
+
+  // No part is put on a station that can't make it, or given another's time.
+  claim every group in result.groups {
+    every quoted in group.parts {
+      quoted.position < parts.size
+        and is_well_placed(shop, parts[quoted.position], quoted)
+        and is_well_timed(shop, parts[quoted.position], quoted)
+    }
+  }
+
+  // A group names just the stations that each of its parts uses.
+  claim every group in result.groups { group.is_uniform() }
+
+  // A setup is charged once if a quoted part uses it, and otherwise not at all.
+  claim every station: Size {
+    result.setups.count(setup => setup == station) == Int(result.uses_station(station))
+  }
+
+  claim result.setup_seconds == result.setups.sum(setup => Int(shop.stations[setup].setup_seconds))
+  claim result.bending_seconds == result.groups.sum(group => group.parts.sum(part => part.seconds))
+
   workable = parts.filter(part => obstacle(shop, part) is none)
   chosen = setups.cheapest(shop, workable.flat_map(part => part.bends))
 
   var quoted = List<QuotedPart>(), unreadable = List<UnreadablePart>()
   for position, part in parts {
+    invariant every at: Int {
+      quoted.count(done => done.position == at)
+        == Int(0 <= at < position and is_quotable(shop, parts[at]))
+    }
+
+    invariant every at: Int {
+      unreadable.count(done => done.position == at)
+        == Int(0 <= at < position and not is_quotable(shop, parts[at]))
+    }
+
+    invariant every done in quoted {
+      done.position < position
+        and is_well_placed(shop, parts[done.position], done)
+        and is_well_timed(shop, parts[done.position], done)
+    }
+
     if obstacle(shop, part) is some(reason) {
       unreadable.push(UnreadablePart { position, reason })
     } else {
@@ -42,7 +138,7 @@ pub fn make(shop: Shop, parts: [Part]) -> Quote {
   used = stations_used(shop, quoted)
   Quote {
     setups: used,
-    groups: group(quoted),
+    groups: into_groups(quoted),
     unreadable,
     setup_seconds: used.sum(station => Int(shop.stations[station].setup_seconds)),
     bending_seconds: quoted.sum(part => part.seconds),
@@ -51,6 +147,8 @@ pub fn make(shop: Shop, parts: [Part]) -> Quote {
 
 // Returns why a part can't be quoted, or none if it can.
 fn obstacle(shop: Shop, part: Part) -> Reason? {
+  claim (result is none) == is_quotable(shop, part)
+
   if part.flaw is some(flaw) { return :flawed(flaw) }
   first = part.bends.first() else return :no_bends
   if part.bends.any(bend => bend.thickness != first.thickness) { return :mixed_thickness }
@@ -64,6 +162,10 @@ fn obstacle(shop: Shop, part: Part) -> Reason? {
 }
 
 fn quote_part(shop: Shop, chosen: Set<Size>, part: Part, position: Size) -> QuotedPart {
+  proved require is_quotable(shop, part)
+  claim result.position == position
+  claim is_well_placed(shop, part, result) and is_well_timed(shop, part, result)
+
   rate = shop.rate_for(part.bends[0].thickness) else panic("a part with no obstacle has a rate")
   preferred = preferences(shop, chosen, part)
   stations: List<Size> = part.bends.map(bend => station_for(shop, preferred, bend))
@@ -81,12 +183,19 @@ fn preferences(shop: Shop, chosen: Set<Size>, part: Part) -> List<Int> {
 // Preferences only rank the stations that handle the bend, so no slip in the search for the
 // cheapest setups can put it on one that doesn't.
 fn station_for(shop: Shop, preferences: [Int], bend: Bend) -> Size {
+  claim result < shop.stations.size and can_make(shop.stations[result], bend)
+
   shop.stations_for(bend).max_by(station => preferences[station])
     else panic("a part with no obstacle has a station for each bend")
 }
 
 // Returns each station that any of these parts uses, once, in the shop's order.
 fn stations_used(shop: Shop, parts: [QuotedPart]) -> List<Size> {
+  claim every station: Size {
+    result.count(used => used == station)
+      == Int(station < shop.stations.size and any part in parts { part.stations.has(station) })
+  }
+
   var used = List<Size>()
   for station in 0..shop.stations.size {
     if parts.any(part => part.stations.has(station)) { used.push(station) }
@@ -96,14 +205,44 @@ fn stations_used(shop: Shop, parts: [QuotedPart]) -> List<Size> {
 }
 
 fn QuotedPart.distinct_stations(self) -> List<Size> {
+  claim every station: Size { result.has(station) == @stations.has(station) }
+
   var stations = @stations.sorted()
   stations.dedup()
   stations
 }
 
-fn group(parts: [QuotedPart]) -> List<Group> {
-  parts
-    .group_by(part => part.distinct_stations())
-    .entry_list()
-    .map(entry => Group { stations: entry.key, parts: entry.value })
+fn into_groups(parts: [QuotedPart]) -> List<Group> {
+  claim every position: Int {
+    result.sum(group => group.parts.count(part => part.position == position))
+      == parts.count(part => part.position == position)
+  }
+
+  claim result.sum(group => group.parts.sum(part => part.seconds))
+    == parts.sum(part => part.seconds)
+  claim every group in result {
+    every part in group.parts { parts.has(part) }
+  }
+
+  claim every part in parts {
+    any group in result { group.parts.has(part) }
+  }
+
+  claim every group in result { group.is_uniform() }
+
+  by_stations = parts.group_by(part => part.distinct_stations())
+  proof sum_by_groups(parts, part => part.distinct_stations(), by_stations, part => part.seconds)
+  prove every position: Int {
+    by_stations.entry_list().sum(entry => entry.value.sum(part => Int(part.position == position)))
+      == parts.sum(part => Int(part.position == position))
+  } by {
+    sum_by_groups(
+      parts,
+      part => part.distinct_stations(),
+      by_stations,
+      part => Int(part.position == position),
+    )
+  }
+
+  by_stations.entry_list().map(entry => Group { stations: entry.key, parts: entry.value })
 }
