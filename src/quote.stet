@@ -112,6 +112,7 @@ pub fn make(shop: Shop, parts: [Part]) -> Quote {
 
   var quoted = List<QuotedPart>(), unreadable = List<UnreadablePart>()
   for position, part in parts {
+    // Each part so far is in just one of the two lists.
     invariant every at: Int {
       quoted.count(done => done.position == at)
         == Int(0 <= at < position and is_quotable(shop, parts[at]))
