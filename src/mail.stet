@@ -76,12 +76,7 @@ fn read_message(message: mime.Part, cut_at: Size?) -> Findings {
 }
 
 fn read_body(pieces: [mime.Part], attached_at: Set<Size>, cut_at: Size?) -> Findings {
-  var found = Findings {}
-  for piece in pieces {
-    if not attached_at.has(piece.body_start) { found.append(read_text(piece, "the body", cut_at)) }
-  }
-
-  found
+  read_text(pieces.filter(piece => not attached_at.has(piece.body_start)), "the body", cut_at)
 }
 
 fn read_attachment(attachment: mime.Part, cut_at: Size?) -> Findings {
@@ -93,15 +88,16 @@ fn read_attachment(attachment: mime.Part, cut_at: Size?) -> Findings {
 
   // Mail programs often give a CSV file a spreadsheet's type, or none in particular.
   if text_types.has(kind) or text_extensions.any(end => name.lower_ascii().ends_with(end)) {
-    read_text(attachment, source, cut_at)
+    read_text([attachment], source, cut_at)
   } else {
     Findings { warnings: ["{source} isn't text, and wasn't read"] }
   }
 }
 
-fn read_text(text: mime.Part, source: Str, cut_at: Size?) -> Findings {
-  var found = lists.read(typed_text(text))
-  if text.end == cut_at or not decodes_cleanly(text) {
+// A picture in the middle of a list splits a body into pieces, so they're read as one text.
+fn read_text(pieces: [mime.Part], source: Str, cut_at: Size?) -> Findings {
+  var found = lists.read(pieces.map(typed_text).join("\n"))
+  if pieces.any(piece => piece.end == cut_at or not decodes_cleanly(piece)) {
     found.warnings.push("{source} is damaged or cut short")
     for edit part in found.parts {
       part.spoil("some of its bends may have been lost from {source}")

@@ -106,3 +106,10 @@ test "a table is read from HTML when the plain version lacks it" {
   request = read(each(page, multipart("alternative", [plain(rows.join("\n")), page])))
   expect request.parts == [part_named("Lid")] and request.warnings == []
 }
+
+test "a picture between two bends doesn't end their part" {
+  picture = attached("a.png", "image/png", "")
+  rest = plain("Bend: angle 45, flange 25, thickness 2, punch P1, die V12")
+  expect read(multipart("mixed", [plain(list_of("Lid")), picture, rest])).parts
+    == [Part { name: "Lid", bends: [bend(90), bend(45)] }]
+}
