@@ -12,3 +12,20 @@
 4. Every part read from a request is in exactly one group or on the unreadable list, and never in both.
 5. Parts that can share a setup do: no other choice of stations makes the quoted parts with less setup time.
 6. Every request gets a quote, and a part with a bend that couldn't be read is never quoted on its other bends.
+
+## Other rules
+- Every message is a request, even one that's marked deleted or has no list. Only a mail server's own folder data, as the first message, is skipped. A Content-Length field is ignored.
+- Lengths are millimeters, with a decimal point and up to 4 places. Angles have up to 3. Inches, gauges and decimal commas make a part unreadable, and so does a value that's struck out in HTML.
+- A flange has to be above 0, but doesn't affect the station or the time.
+- Punch and die names match whatever the case of their ASCII letters.
+- A part is unreadable if it has no bends, its bends differ in thickness, or its thickness has no rate. It adds no time, and no setup.
+- Of choices with the same setup time, the one with the fewest stations wins. Among the stations that are set up, a part stays at one if it can.
+- In a request, one name is one part, whatever its case. A part that's listed twice is counted once with a warning, or is unreadable if the lists differ.
+- A line that could be a bend but can't be read makes the part before it unreadable, even if it's prose such as "Bend radius 2 mm". So does a bend that's separated from the part's earlier ones by other text.
+- In a table with a part column, a bad cell makes its own part unreadable. A line that doesn't fit the columns makes all of the table's parts unreadable, since it could belong to any.
+- A row with no name continues the part above. A table with no part column belongs to the `Part:` line before it. Bends with no name at all are unreadable, as "(no name)".
+- Notes beside a part, other columns, and attachments that aren't text are listed as warnings.
+- Lists in quoted reply text (`>`) aren't read, and give a warning.
+- The plain version of a body is read, unless its HTML version has more parts.
+- All the parts in a text whose encoding is damaged, or that lacks its closing MIME boundary, are unreadable.
+- A part's name is shown up to 100 columns wide.

@@ -17,3 +17,18 @@ Time, without the unreadable parts
   Bending       80 s
   Total       1640 s
   Rounded up  28 min
+
+Quote 2
+  From     Raj Patel <raj@example.com>
+  Subject  Frame brackets
+  Date     Tue, 5 Jan 2027 11:40:00 +0000
+Setups
+  Heavy  punch P3, die V32  1200 s
+Group 1: Heavy
+  Foot   2 bends x 35 s  70 s
+  Brace   1 bend x 17 s  17 s
+Time
+  Setup       1200 s
+  Bending       87 s
+  Total       1287 s
+  Rounded up  22 min

@@ -23,3 +23,26 @@ Bend: angle 10, flange 8, thickness 1, punch P1, die V12
 Thanks,
 Ann
 
+From raj@example.com Tue Jan  5 11:40:00 2027
+From: Raj Patel <raj@example.com>
+Subject: Frame brackets
+Date: Tue, 5 Jan 2027 11:40:00 +0000
+MIME-Version: 1.0
+Content-Type: multipart/mixed; boundary=next
+
+--next
+Content-Type: text/plain
+
+The bend list is attached.
+
+--next
+Content-Type: text/csv
+Content-Disposition: attachment; filename=brackets.csv
+
+part,angle,flange,thickness,punch,die
+Foot,90,60,4,P3,V32
+Foot,135,45,4,P3,V32
+Brace,90,50,3,P3,V32
+
+--next--
+

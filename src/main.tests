@@ -38,7 +38,7 @@ test "the example mailbox gives the example quotes" with scenarios {
     expect run_command("--shop shop mail") == CommandResult {
       exit_code: 1,
       stdout: quotes,
-      stderr: "bend-quotes: 1 quote, 1 with unreadable parts or warnings\n",
+      stderr: "bend-quotes: 2 quotes, 1 with unreadable parts or warnings\n",
     }
   })
 }
