@@ -22,6 +22,7 @@
 - Of choices with the same setup time, the one with the fewest stations wins. Among the stations that are set up, a part stays at one if it can.
 - In a request, one name is one part, whatever its case. A part that's listed twice is counted once with a warning, or is unreadable if the lists differ.
 - A line that could be a bend but can't be read makes the part before it unreadable, even if it's prose such as "Bend radius 2 mm". So does a bend that's separated from the part's earlier ones by other text.
+- Whether a line could be a bend is judged by its numbers and field names. A bend that's described only in words, such as "the same on the other side", gives a warning if it directly follows a list, and is otherwise taken for prose.
 - In a table with a part column, a bad cell makes its own part unreadable. A line that doesn't fit the columns makes all of the table's parts unreadable, since it could belong to any.
 - A row with no name continues the part above. A table with no part column belongs to the `Part:` line before it. Bends with no name at all are unreadable, as "(no name)".
 - Notes beside a part, other columns, and attachments that aren't text are listed as warnings.

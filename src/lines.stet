@@ -49,11 +49,15 @@ pub fn could_be_bend(line: Str, is_touching: Bool) -> Bool {
   if words_of(line).first() is some("bend" | "bends") { return true }
 
   if is_touching {
-    values = unicode.split_where(line, c => c.is_space() or is_separator(c))
-    fields_named(line) >= 1 or values.count(has_digit) >= 3
+    fields_named(line) >= 1 or value_count(line) >= 3
   } else {
     fields_named(line) >= 2 or unicode.split_where(line, is_separator).count(has_digit) >= 4
   }
+}
+
+// Counts the line's words that have a digit, as a bend's five values usually do.
+pub fn value_count(line: Str) -> Int {
+  unicode.split_where(line, c => c.is_space() or is_separator(c)).count(has_digit)
 }
 
 // Whether the line is only decoration, such as a row of dashes.

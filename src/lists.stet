@@ -27,7 +27,7 @@ type Reader {
   current: Size? = none,  // the part that was named last
   gap: Gap = :other_text,
   latest_table: Table? = none,
-  // the table has names, and no heading has come since its last line
+  // The table has names, and no heading has come since its last line.
   is_in_named_rows: Bool = false,
   saw_quoted_list: Bool = false,
 }
@@ -112,7 +112,10 @@ fn Reader.add_other_line(edit self, line: Str) {
     and @latest_table is some(latest)
     and latest.header.cell_count(line) > 1
 
-  if is_broken_row or lines.could_be_bend(line, is_touching) {
+  // Some mail programs put a blank line after every line.
+  is_spaced_bend = @gap is :blank_lines and lines.value_count(line) >= 5
+
+  if is_broken_row or is_spaced_bend or lines.could_be_bend(line, is_touching) {
     @add_stray_bend(line, "may be a bend, but can't be read as one")
   } else if is_touching or @gap is :blank_lines and lines.has_digit(line) or @awaits_first_bend() {
     @warn("{quoted(line)} wasn't read")

@@ -27,6 +27,11 @@ test "a bend that can't be read spoils its own part and no other" {
   expect outline("Part: Lid\n{right}\n> {sharp}") == ["Lid: \"> {sharp}\" is quoted text"]
 }
 
+test "bare values after a blank line spoil the part above" {
+  expect outline("Part: Lid\n\n{right}\n\n45 20 2 P1 V12")
+    == [`Lid: "45 20 2 P1 V12" may be a bend, but can't be read as one`]
+}
+
 test "a bend isn't given to a part that may not be its own" {
   expect outline(right) == ["(no name): \"{right}\" has no part's name before it"]
   expect outline("Part: Lid\n{right}\n\nAnd the tray:\n{sharp}")
