@@ -1,18 +1,11 @@
 import codec
-import ./samples { bend }
+import ./samples { bend, multipart, plain }
 
 fn list_of(name: Str) -> Text {
   "Part: {name}\nBend: angle 90°, flange 25, thickness 2, punch P1, die V12\n"
 }
 
 fn part_named(name: Str) -> Part { Part { name, bends: [bend(90)] } }
-
-fn multipart(kind: Str, pieces: [Text]) -> Text {
-  body = pieces.map(piece => "--{kind}\n{piece}\n").join("")
-  "Content-Type: multipart/{kind}; boundary={kind}\n\n{body}--{kind}--\n"
-}
-
-fn plain(text: Str) -> Text { "Content-Type: text/plain; charset=utf-8\n\n{text}" }
 
 fn attached(name: Str, kind: Str, base64: Str) -> Text {
   "Content-Type: {kind}; name={name}\nContent-Transfer-Encoding: base64\n\n{base64}"

@@ -1,6 +1,6 @@
 // These tests run the real main on a simulated machine.
 import server/scenarios { CommandResult, run_command, start_command, write_file }
-import ./samples { shop_json }
+import ./samples { multipart, plain, shop_json }
 
 const requests: Str = embed "../examples/requests.mbox"
 const quotes: Str = embed "../examples/quotes.txt"
@@ -125,4 +125,109 @@ test "lost output ends the run with 3" with scenarios {
     process.close_output()
     expect process.wait_for_exit(1m) == 3
   })
+}
+
+const right = "Bend: angle 90, flange 25, thickness 2, punch P1, die V12\n"
+const sharp = "Bend: angle 45, flange 25, thickness 2, punch P1, die V12\n"
+const tray = "Part: Tray\n{right}"
+const original = "-----Original Message-----\n"
+
+const earlier_header =
+  "From: Ann Lee\nSent: Monday, January 4, 2027 9:12 AM\nTo: Quotes\nSubject: Covers\n\n"
+
+const earlier_lid = "{earlier_header}{lid}{right}"
+
+const light_group = "Setups\n  Light  punch P1, die V12  600 s\nGroup 1: Light\n"
+const earlier_warning = "Warnings\n  a bend list in earlier mail wasn't read\n"
+
+fn message(subject: Str, content: Str) -> Text { "{separator}Subject: {subject}\n{content}\n" }
+
+fn with_csv(body: Str, rows: Str) -> Text {
+  header = "Content-Type: text/csv\nContent-Disposition: attachment; filename=bends.csv\n"
+  multipart("mixed", [plain(body), "{header}\npart,angle,flange,thickness,punch,die\n{rows}"])
+}
+
+fn heading(subject: Str, number: Int = 1) -> Text {
+  "Quote {number}\n  From     (none)\n  Subject  {subject}\n  Date     (none)\n"
+}
+
+// The rows of times for a quote with the Light station's setup, and 10 to 60 s of bending.
+fn light_times(bending: Int) -> Text {
+  "  Setup        600 s\n  Bending       {bending} s\n"
+    + "  Total        {600 + bending} s\n  Rounded up  11 min\n"
+}
+
+fn expect_quotes(mailbox: Str, exit_code: u8, stdout: Str) {
+  run = run_on(mailbox)
+  expect run.stdout == stdout
+  expect run.exit_code == exit_code
+}
+
+test "a reply isn't charged for the parts in its earlier mail" with scenarios {
+  body = "Please quote just this new one:\n\n{tray}\n{original}{earlier_lid}"
+  quote = "{heading("RE: Covers")}{light_group}  Tray  1 bend x 17 s  17 s\n"
+    + "{earlier_warning}Time\n{light_times(17)}"
+  with_tool(() => expect_quotes(message("RE: Covers", plain(body)), 1, quote))
+}
+
+fn divs(text: Str) -> Text { text.lines().map(line => "<div>{line}</div>").join("") }
+
+test "a reply may revise a part of its earlier mail" with scenarios {
+  revised = "{lid}{right}{right}"
+  earlier_lists = "{lid}{right}Part: Clip\n{sharp}"
+  html_header = "<hr><div><b>From:</b> Ann Lee<br>\n<b>Sent:</b> 4 January 2027 09:12<br>\n"
+    + "<b>To:</b> Quotes</div><div><br></div>"
+  content = multipart("alternative", [
+    plain("{revised}\n{"_".repeat(32)}\n{earlier_header}{earlier_lists}"),
+    "Content-Type: text/html\n\n{divs(revised)}{html_header}{divs(earlier_lists)}",
+  ])
+
+  quote = "{heading("Re: Covers")}{light_group}  Lid  3 bends x 17 s  51 s\n"
+    + "{earlier_warning}Time\n{light_times(51)}"
+  with_tool(() => expect_quotes(message("Re: Covers", content), 1, quote))
+}
+
+test "a reply with no list of its own is quoted on its attachments alone" with scenarios {
+  attaching = "The new list is attached.\n\n{original}{earlier_lid}"
+  mailbox = message("re: Covers", plain("Any news?\n\n{earlier_lid}Qty: 50\n"))
+    + message("RE: Covers", with_csv(attaching, "Foot,90,60,4,P3,V32\n"))
+
+  with_tool(() => expect_quotes(mailbox, 1, """
+    {heading("re: Covers")}{earlier_warning}  no bend list was found
+    Time
+      Setup         0 s
+      Bending       0 s
+      Total         0 s
+      Rounded up  0 min
+
+    {heading("RE: Covers", 2)}Setups
+      Heavy  punch P3, die V32  1200 s
+    Group 1: Heavy
+      Foot  1 bend x 35 s  35 s
+    {earlier_warning}Time
+      Setup       1200 s
+      Bending       35 s
+      Total       1235 s
+      Rounded up  21 min
+
+    """))
+}
+
+test "a forward is read whole, and a reply that leaves out no list has no warning" with scenarios {
+  mailbox = message("FW: Covers", plain("Please quote this.\n\n{original}{earlier_lid}"))
+    + message("RE: Hello", plain("{tray}{original}{earlier_header}Send us your list.\n"))
+    + message("RE: Hello", plain("From: the drawing office\n\n{tray}"))
+
+  tray_quote = "{light_group}  Tray  1 bend x 17 s  17 s\nTime\n{light_times(17)}"
+  with_tool(
+    () => expect_quotes(
+      mailbox,
+      0,
+      [
+        "{heading("FW: Covers")}{light_group}  Lid  2 bends x 17 s  34 s\nTime\n{light_times(34)}",
+        heading("RE: Hello", 2) + tray_quote,
+        heading("RE: Hello", 3) + tray_quote,
+      ].join("\n"),
+    )
+  )
 }

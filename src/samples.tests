@@ -15,3 +15,10 @@ pub fn bend(
 ) -> Bend {
   Bend { angle, flange: 25, thickness, punch, die }
 }
+
+pub fn multipart(kind: Str, pieces: [Text]) -> Text {
+  body = pieces.map(piece => "--{kind}\n{piece}\n").join("")
+  "Content-Type: multipart/{kind}; boundary={kind}\n\n{body}--{kind}--\n"
+}
+
+pub fn plain(text: Str) -> Text { "Content-Type: text/plain; charset=utf-8\n\n{text}" }
