@@ -106,3 +106,53 @@ test "a picture between two bends doesn't end their part" {
   expect read(multipart("mixed", [plain(list_of("Lid")), picture, rest])).parts
     == [Part { name: "Lid", bends: [bend(90), bend(45)] }]
 }
+
+const earlier_warning = "a bend list in earlier mail wasn't read"
+
+// What customers write. In a test, any of these may follow any other.
+table Passage  | has_bend: Bool | text: Str {
+  blank        | false          | ""
+  note         | false          | "Qty: 50"
+  sender       | false          | "From: the drawing office"
+  lid_heading  | false          | "Part: Lid"
+  tray_heading | false          | "Part: Tray"
+  good_bend    | true           | "Bend: angle 90, flange 25, thickness 2, punch P1, die V12"
+  bad_bend     | true           | "Bend: angle 90"
+  bare_values  | true           | "45, 20, 2, P1, V12"
+  quoted_bend  | true           | "> Bend: angle 45, flange 25, thickness 2, punch P1, die V12"
+  lid_table    | true           | "part,angle,flange,thickness,punch,die\nLid,45,25,2,P1,V12"
+  quoted_table | true           | "> part  angle  flange  thickness  punch  die\n> Foot  90  60  4  P3  V32"
+}
+
+type Passages = List<Passage> where it.size <= 8
+
+fn written(passages: [Passage]) -> Text { passages.map(passage => "{passage.text}\n").join("") }
+
+fn html(page: Str) -> Text { "Content-Type: text/html\n\n{page}" }
+
+type Form = as_plain | as_crlf | as_divs | as_paragraphs | as_both
+
+fn Form.body(self, text: Str) -> Text {
+  match self {
+    :as_plain => plain(text)
+    :as_crlf => plain(text).replace("\n", "\r\n")
+    :as_divs => html(text.lines().map(line => "<div>\n{line} <br></div>").join(""))
+    :as_paragraphs => html(text.lines().map(line => "<p>{line}</p>").join("\n"))
+    :as_both => multipart("alternative", [plain(text), Form.as_divs.body(text)])
+  }
+}
+
+test "a reply reads as it would without its earlier mail, but for a warning if that has a list" (
+  new: Passages,
+  earlier: Passages,
+) {
+  form = each(Form.all)
+  start = each("-----Original Message-----", "From: Ann\nSent: Monday")
+  alone = read("Subject: Re: Covers\n{form.body(written(new))}")
+  reply = read("Subject: Re: Covers\n{form.body("{written(new)}{start}\n{written(earlier)}")}")
+
+  expect reply.parts == alone.parts
+  expect reply.warnings.filter(warning => warning != earlier_warning) == alone.warnings
+  expect reply.warnings.count(warning => warning == earlier_warning)
+    == Int(earlier.any(passage => passage.has_bend))
+}
