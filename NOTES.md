@@ -4,6 +4,7 @@
 - **Do quantities count?** SPEC.md has none, so each part is timed as one piece. A quantity beside a part isn't applied, and the quote warns of it.
 - **What if a part's bends need different stations?** It has to be in exactly one group, so a group is the parts that use the same set of stations. A station that several groups use is still charged once.
 - **What is the total rounded to?** A part's time is in whole seconds without rounding, so rates and setups have to be whole seconds. The total is shown exactly, and rounded up to whole minutes. No prices are worked out.
+- **Is a damaged reply's earlier mail still left out?** The ticket says that such a body "is treated as now". That's taken to mean that it gets the warning about damage, and its own parts are unreadable, wherever the damage is. Its earlier mail still adds no part.
 
 ## Rules that must always hold
 1. No station's setup is charged twice in a quote, and a setup is charged exactly when a quoted part uses it.
@@ -12,6 +13,7 @@
 4. Every part read from a request is in exactly one group or on the unreadable list, and never in both.
 5. Parts that can share a setup do: no other choice of stations makes the quoted parts with less setup time.
 6. Every request gets a quote, and a part with a bend that couldn't be read is never quoted on its other bends.
+7. Nothing in a reply's earlier mail changes the quote's parts or times, and a bend list there is never left out without a warning.
 
 ## Other rules
 - Every message is a request, even one that's marked deleted or has no list. Only a mail server's own folder data, as the first message, is skipped. A Content-Length field is ignored.
@@ -27,6 +29,8 @@
 - A row with no name continues the part above. A table with no part column belongs to the `Part:` line before it. Bends with no name at all are unreadable, as "(no name)".
 - Notes beside a part, other columns, and attachments that aren't text are listed as warnings.
 - Lists in quoted reply text (`>`) aren't read, and give a warning.
-- The plain version of a body is read, unless its HTML version has more parts.
+- The marks that begin earlier mail have to be in the case that README.md gives, but may have spaces around them. In HTML, `From:` and `Sent:` may be paragraphs that follow each other.
+- Earlier mail holds a bend list if any line outside its headers could be a bend, even a quoted one, in either version of the body. A heading alone isn't a list.
+- The plain version of a body is read, unless its HTML version has more parts outside earlier mail. But a version with no mark isn't read if it has a list that the other shows to be in earlier mail.
 - All the parts in a text whose encoding is damaged, or that lacks its closing MIME boundary, are unreadable.
 - A part's name is shown up to 100 columns wide.

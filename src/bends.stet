@@ -18,3 +18,6 @@ pub data Part { name: Text, bends: List<Bend> = [], flaw: Text? = none }
 pub fn Part.spoil(edit self, flaw: Str) {
   if @flaw is none { @flaw = flaw }
 }
+
+// Whether the part was only named, with no bend under its heading and nothing that could be one.
+pub fn Part.is_mention(self) -> Bool { @bends.is_empty() and @flaw is none }

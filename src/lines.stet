@@ -4,6 +4,14 @@ import ./fields { Field }
 
 const bullets: List<Text> = ["-", "*", "•", "·"]
 const name_labels: List<Text> = ["", "name", "number", "no", "no.", "#"]
+const quote_marks = ascii_set("> \t")
+
+// Ends each of a text's lines with LF alone, and makes its no-break spaces ordinary ones.
+pub fn tidy(text: Str) -> Text {
+  text.trim_prefix("\u{feff}").replace("\u{a0}", " ").replace("\r\n", "\n").replace("\r", "\n")
+}
+
+pub fn unquoted(line: Str) -> Str { line.trim_chars(quote_marks) }
 
 // Removes a list's marker, such as "-" or "2.", from the start of a line.
 fn without_bullet(line: Str) -> Str {
@@ -55,8 +63,11 @@ pub fn could_be_bend(line: Str, is_touching: Bool) -> Bool {
   }
 }
 
+// Whether the line has as many values as a bend, as a table's row does that has lost its columns.
+pub fn has_five_values(line: Str) -> Bool { value_count(line) >= 5 }
+
 // Counts the line's words that have a digit, as a bend's five values usually do.
-pub fn value_count(line: Str) -> Int {
+fn value_count(line: Str) -> Int {
   unicode.split_where(line, c => c.is_space() or is_separator(c)).count(has_digit)
 }
 

@@ -34,8 +34,8 @@ type Reader {
 
 pub fn read(text: Str) -> Findings {
   var reader = Reader {}
-  tidied = text.trim_prefix("\u{feff}").replace("\u{a0}", " ").replace("\r\n", "\n")
-  for line in unicode.split_where(tidied, c => c is '\n' | '\r') { reader.add_line(line) }
+  tidied = lines.tidy(text)
+  for line in tidied.split('\n') { reader.add_line(line) }
 
   reader.end_table()
   if reader.saw_quoted_list { reader.warn("a bend list in quoted text (>) wasn't read") }
@@ -70,7 +70,7 @@ fn Reader.add_line(edit self, untrimmed: Str) {
 
 // A reply repeats the lists of earlier mail, which mustn't be quoted again.
 fn Reader.add_quoted_line(edit self, line: Str) {
-  text = line.trim_chars(quote_marks)
+  text = lines.unquoted(line)
   if text.is_empty() { return }
   if lines.could_be_bend(text, false) {
     @saw_quoted_list = true
@@ -79,8 +79,6 @@ fn Reader.add_quoted_line(edit self, line: Str) {
 
   @gap = :other_text
 }
-
-const quote_marks = ascii_set("> \t")
 
 fn Reader.add_bend_line(edit self, line: Str, values: Str) {
   if @is_in_named_rows {
@@ -113,7 +111,7 @@ fn Reader.add_other_line(edit self, line: Str) {
     and latest.header.cell_count(line) > 1
 
   // Some mail programs put a blank line after every line.
-  is_spaced_bend = @gap is :blank_lines and lines.value_count(line) >= 5
+  is_spaced_bend = @gap is :blank_lines and lines.has_five_values(line)
 
   if is_broken_row or is_spaced_bend or lines.could_be_bend(line, is_touching) {
     @add_stray_bend(line, "may be a bend, but can't be read as one")

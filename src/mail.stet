@@ -5,6 +5,7 @@ import ./bends { Part }
 import ./fields { quoted }
 import ./lists { Findings }
 import ./plain_text
+import ./replies { EarlierMail }
 
 // `sender`, `subject` and `date` are as the customer wrote them, and empty if they're missing.
 pub data Request {
@@ -66,17 +67,52 @@ fn read_message(message: mime.Part, cut_at: Size?) -> Findings {
 
   // Text with a file name is listed both as body and as an attachment.
   attached_at = Set.of(attachments.map(attachment => attachment.body_start))
-  as_plain = read_body(message.body_parts("text/plain"), attached_at, cut_at)
-  as_html = read_body(message.body_parts("text/html"), attached_at, cut_at)
-
-  // The plain version of a body often loses the columns of a table.
-  var found = if as_html.parts.size > as_plain.parts.size { as_html } else { as_plain }
+  var found = read_body(message, attached_at, cut_at)
   for attachment in attachments { found.append(read_attachment(attachment, cut_at)) }
   found
 }
 
-fn read_body(pieces: [mime.Part], attached_at: Set<Size>, cut_at: Size?) -> Findings {
-  read_text(pieces.filter(piece => not attached_at.has(piece.body_start)), "the body", cut_at)
+// The plain or the HTML version of a body. `found` leaves out a reply's earlier mail.
+data Version { pieces: List<mime.Part>, found: Findings, earlier: EarlierMail? }
+
+fn read_body(message: mime.Part, attached_at: Set<Size>, cut_at: Size?) -> Findings {
+  as_plain = read_version(message, "text/plain", attached_at)
+  as_html = read_version(message, "text/html", attached_at)
+  has_earlier_list = as_plain.has_earlier_list() or as_html.has_earlier_list()
+
+  var chosen = if prefers_html(as_plain, as_html) { as_html } else { as_plain }
+  if has_earlier_list {
+    chosen.found.warnings.push("a bend list in earlier mail wasn't read")
+  }
+
+  with_damage(chosen.found, chosen.pieces, "the body", cut_at)
+}
+
+fn read_version(message: mime.Part, kind: Str, attached_at: Set<Size>) -> Version {
+  pieces = message.body_parts(kind).filter(piece => not attached_at.has(piece.body_start))
+
+  // A picture in the middle of a list splits a body into pieces, so they're read as one text.
+  text = pieces.map(typed_text).join("\n")
+  is_reply = replies.is_reply(message.headers.get_text("subject") else "")
+  (own_text, earlier) = if is_reply { replies.split(text) } else { (text, none) }
+  Version { pieces, found: lists.read(own_text), earlier }
+}
+
+fn prefers_html(as_plain: Version, as_html: Version) -> Bool {
+  if as_plain.repeats_earlier_mail_of(as_html) { return true }
+  if as_html.repeats_earlier_mail_of(as_plain) { return false }
+
+  // The plain version of a body often loses the columns of a table.
+  as_html.found.parts.size > as_plain.found.parts.size
+}
+
+fn Version.has_earlier_list(self) -> Bool { @earlier?.has_list else false }
+
+// One version can hide where earlier mail begins, as when a long "From:" line is wrapped.
+fn Version.repeats_earlier_mail_of(self, other: Version) -> Bool {
+  @earlier is none
+    and other.earlier is some(earlier)
+    and @found.parts.any(part => earlier.has_part(part))
 }
 
 fn read_attachment(attachment: mime.Part, cut_at: Size?) -> Findings {
@@ -88,15 +124,14 @@ fn read_attachment(attachment: mime.Part, cut_at: Size?) -> Findings {
 
   // Mail programs often give a CSV file a spreadsheet's type, or none in particular.
   if text_types.has(kind) or text_extensions.any(end => name.lower_ascii().ends_with(end)) {
-    read_text([attachment], source, cut_at)
+    with_damage(lists.read(typed_text(attachment)), [attachment], source, cut_at)
   } else {
     Findings { warnings: ["{source} isn't text, and wasn't read"] }
   }
 }
 
-// A picture in the middle of a list splits a body into pieces, so they're read as one text.
-fn read_text(pieces: [mime.Part], source: Str, cut_at: Size?) -> Findings {
-  var found = lists.read(pieces.map(typed_text).join("\n"))
+// Makes the parts that were found in these pieces unreadable, if any piece is damaged or cut short.
+fn with_damage(take found: Findings, pieces: [mime.Part], source: Str, cut_at: Size?) -> Findings {
   if pieces.any(piece => piece.end == cut_at or not decodes_cleanly(piece)) {
     found.warnings.push("{source} is damaged or cut short")
     for edit part in found.parts {

@@ -156,3 +156,69 @@ test "a reply reads as it would without its earlier mail, but for a warning if t
   expect reply.warnings.count(warning => warning == earlier_warning)
     == Int(earlier.any(passage => passage.has_bend))
 }
+
+fn above_earlier(own_text: Str, earlier: Str) -> Text {
+  "{own_text}\nFrom: Ann\nSent: Monday\n\n{earlier}"
+}
+
+test "only a reply's own body has earlier mail, and an attached message goes by its own subject" {
+  inner = plain(above_earlier(list_of("Clip"), list_of("Hook")))
+  outer_is_reply = each(true, false)
+  (outer_subject, inner_subject) = if outer_is_reply { ("Re: a", "b") } else { ("FW: a", "Re: b") }
+  request = read(
+    "Subject: {outer_subject}\n" + multipart("mixed", [
+      plain(above_earlier(list_of("Tray"), list_of("Lid"))),
+      attached("a.txt", "text/plain", codec.base64(above_earlier("", list_of("Foot")))),
+      "Content-Type: message/rfc822\n\nSubject: {inner_subject}\n{inner}",
+    ])
+  )
+
+  expect request.parts.map(part => part.name).join(" ")
+    == if outer_is_reply { "Tray Foot Clip Hook" } else { "Tray Lid Foot Clip" }
+  expect request.warnings == [earlier_warning]
+}
+
+test "earlier mail runs on past a picture" {
+  pieces = [
+    plain(above_earlier(list_of("Tray"), list_of("Lid"))),
+    attached("a.png", "image/png", ""),
+    plain(list_of("Clip")),
+  ]
+
+  request = read("Subject: Re: a\n{multipart("mixed", pieces)}")
+  expect request.parts == [part_named("Tray")]
+  expect request.warnings == [earlier_warning, `the attachment "a.png" isn't text, and wasn't read`]
+}
+
+test "earlier mail is left out, with a warning, even if only one version of the body shows it" {
+  clear = above_earlier(list_of("Tray"), list_of("Lid"))
+  unclear = each(
+    clear.replace("From: Ann", "From: Ann\non behalf of Bo"),
+    above_earlier(list_of("Tray"), "A table that has lost its columns"),
+  )
+
+  (text, page) = each((clear, unclear), (unclear, clear))
+  versions = multipart("alternative", [plain(text), Form.as_divs.body(page)])
+  request = read("Subject: Re: a\n{versions}")
+  expect request.parts == [part_named("Tray")] and request.warnings == [earlier_warning]
+}
+
+test "a revised part isn't taken for earlier mail in a version that has no mark" {
+  text = above_earlier("See the table.", list_of("Lid").replace("90", "45"))
+  versions = multipart("alternative", [plain(text), Form.as_divs.body(list_of("Lid"))])
+  request = read("Subject: Re: a\n{versions}")
+  expect request.parts == [part_named("Lid")] and request.warnings == [earlier_warning]
+}
+
+test "a reply's own parts are unreadable if its body is damaged or cut short" {
+  text = above_earlier(list_of("Tray"), list_of("Lid"))
+  content = each(
+    "Content-Transfer-Encoding: base64\n\n{codec.base64(text)}\nA",
+    multipart("mixed", [plain(text)]).trim_suffix("--mixed--\n"),
+  )
+
+  request = read("Subject: Re: a\n{content}")
+  flaw = "some of its bends may have been lost from the body"
+  expect request.parts == [Part { ..part_named("Tray"), flaw }]
+  expect request.warnings.last_items(2) == [earlier_warning, "the body is damaged or cut short"]
+}

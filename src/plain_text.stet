@@ -99,8 +99,10 @@ fn Page.close(edit self, name: Str) {
   match element_for(name) {
     :block => @end_line()
     :paragraph => {
+      // A mail's header may have a paragraph for each line, and "Sent:" has to follow directly.
+      is_sender = unicode.trim(@open_line()).starts_with("From:")
       @end_line()
-      @pending.add("\n")
+      if not is_sender { @pending.add("\n") }
     }
     :rows => @end_row()
     :quotation => {
@@ -128,6 +130,8 @@ fn Page.add_text(edit self, text: Str) {
 }
 
 fn Page.is_at_line_start(self) -> Bool { @pending.is_empty() or @pending.ends_with("\n") }
+
+fn Page.open_line(self) -> Str { @pending.cut_last('\n').1 else @pending }
 
 fn Page.end_line(edit self) {
   if not @is_at_line_start() { @pending.add("\n") }

@@ -1,0 +1,47 @@
+// Tells a reply's own text from the earlier mail that Outlook puts below it, with no ">".
+import unicode
+import ./bends { Part }
+import ./lines
+import ./lists
+
+// Its parts are private, so that none of them can reach a quote.
+pub type EarlierMail { pub readonly has_list: Bool, parts: Set<Part> }
+
+pub fn EarlierMail.has_part(self, part: Part) -> Bool { @parts.has(part) }
+
+const header_labels: List<Text> = ["From:", "Sent:", "To:", "Cc:", "Subject:"]
+
+pub fn is_reply(subject: Str) -> Bool { subject.trim().lower_ascii().starts_with("re:") }
+
+// Splits a reply's body into its own text and any earlier mail.
+pub fn split(body: Str) -> (Text, EarlierMail?) {
+  tidied = lines.tidy(body)
+  all = tidied.lines()
+  for at, line in all {
+    if begins_earlier_mail(line, all.get(at + 1) else "") {
+      return (all[..at].join("\n"), look_through(all[at..]))
+    }
+  }
+
+  (tidied, none)
+}
+
+fn begins_earlier_mail(line: Str, next: Str) -> Bool {
+  text = unicode.trim(line)
+  text == "-----Original Message-----"
+    or text.starts_with("From:") and unicode.trim(next).starts_with("Sent:")
+}
+
+// Earlier mail may quote mail of its own, and a list there counts too. A header doesn't, though
+// its subject or its addresses can look like a bend.
+fn look_through(earlier: [Str]) -> EarlierMail {
+  written = earlier
+    .map(line => lines.unquoted(unicode.trim(line)))
+    .filter(line => not header_labels.any(label => line.starts_with(label)))
+  listed = lists.read(written.join("\n")).parts.filter(part => not part.is_mention())
+  EarlierMail {
+    has_list: not listed.is_empty()
+      or written.any(line => lines.could_be_bend(line, false) or lines.has_five_values(line)),
+    parts: Set.of(listed),
+  }
+}
