@@ -231,3 +231,27 @@ test "a forward is read whole, and a reply that leaves out no list has no warnin
     )
   )
 }
+
+test "a part that's named in the cover note is quoted on its attached list" with scenarios {
+  content = with_csv(
+    "The bends are attached.\n\nPart: TRAY\nPart: Lid\nMaterial: mild steel\n",
+    "Lid,90,25,2,P1,V12\nLid,90,25,2,P1,V12\nTray,90,25,1,P1,V12\n",
+  )
+
+  quote = "{heading("Covers")}{light_group}"
+    + "  TRAY   1 bend x 12 s  12 s\n  Lid   2 bends x 17 s  34 s\n"
+    + "Warnings\n  \"Material: mild steel\" wasn't read\nTime\n{light_times(46)}"
+  with_tool(() => expect_quotes(message("Covers", content), 1, quote))
+}
+
+test "a part that has a bad line, or that's only mentioned, is unreadable" with scenarios {
+  content = with_csv(
+    "Part: Lid\nBend: angle 90\nPart: Clip\nPart: Tray\nPart: Clip\n",
+    "Lid,90,25,2,P1,V12\nTray,90,25,2,P1,V12\n",
+  )
+
+  quote = "{heading("Covers")}{light_group}  Tray  1 bend x 17 s  17 s\nUnreadable parts\n"
+    + "  Lid   \"Bend: angle 90\" has no flange\n  Clip  no bends were found for it\n"
+    + "Time, without the unreadable parts\n{light_times(17)}"
+  with_tool(() => expect_quotes(message("Covers", content), 1, quote))
+}
