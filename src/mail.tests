@@ -1,4 +1,5 @@
 import codec
+import ./bends { Degrees }
 import ./samples { bend, multipart, plain }
 
 fn list_of(name: Str) -> Text {
@@ -221,4 +222,63 @@ test "a reply's own parts are unreadable if its body is damaged or cut short" {
   flaw = "some of its bends may have been lost from the body"
   expect request.parts == [Part { ..part_named("Tray"), flaw }]
   expect request.warnings.last_items(2) == [earlier_warning, "the body is damaged or cut short"]
+}
+
+// What may stand under a part's heading. `angle` is that of its bend, if it can be read.
+table Listing | is_mention: Bool | angle: Degrees? | text: Str {
+  nothing     | true             | none            | ""
+  note        | true             | none            | "Material: mild steel\n"
+  square      | false            | 90              | "Bend: angle 90, flange 25, thickness 2, punch P1, die V12\n"
+  sharp       | false            | 45              | "Bend: angle 45, flange 25, thickness 2, punch P1, die V12\n"
+  bad_bend    | false            | none            | "Bend: angle 90\n"
+  bare_bend   | false            | none            | "Material: mild steel\n45 25 2 P1 V12\n"
+}
+
+type Name = lid | tray
+data Entry { name: Name, is_in_capitals: Bool, listing: Listing }
+type Entries = List<Entry> where it.size <= 5
+
+fn Entry.spelling(self) -> Text {
+  if @is_in_capitals { @name.name.upper_ascii() } else { @name.name }
+}
+
+fn entered(entries: [Entry]) -> Text {
+  entries.map(entry => "Part: {entry.spelling()}\n{entry.listing.text}").join("")
+}
+
+test "a part goes by its lists alone, wherever and however often it's mentioned" (
+  body: Entries,
+  attachment: Entries,
+) {
+  request = with_attached_list(entered(body), entered(attachment))
+  entries = body + attachment
+  var names = List<Name>()
+  for entry in entries { names.push_unique(entry.name) }
+  expect request.parts.size == names.size
+
+  for at, name in names {
+    part = request.parts[at]
+    own = entries.filter(entry => entry.name == name)
+    angles = own.filter(entry => not entry.listing.is_mention).map(entry => entry.listing.angle)
+    counted = request.warnings.filter(warning => warning.starts_with("\"{part.name}\" is listed"))
+    expect part.name == own[0].spelling()
+
+    if angles.is_empty() {
+      expect part == Part { name: part.name } and counted == []
+    } else if angles[0] is some(angle) and angles.all(other => other == angle) {
+      expect part == Part { name: part.name, bends: [bend(angle)] }
+      repeat = "\"{part.name}\" is listed {angles.size} times, and counted once"
+      expect counted == if angles.size > 1 { [repeat] } else { [] }
+    } else {
+      expect part.flaw is not none or part.bends.is_empty()
+    }
+  }
+}
+
+test "mentions don't hide a list that only one version of the body has" {
+  mentions = "Part: Lid\n".repeat(each(1..4))
+  list = "Part: Lid\n".repeat(each(0..3)) + list_of("Lid")
+  (text, page) = each((mentions, list), (list, mentions))
+  expect read(multipart("alternative", [plain(text), Form.as_divs.body(page)])).parts
+    == [part_named("Lid")]
 }
