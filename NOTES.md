@@ -14,6 +14,7 @@
 5. Parts that can share a setup do: no other choice of stations makes the quoted parts with less setup time.
 6. Every request gets a quote, and a part with a bend that couldn't be read is never quoted on its other bends.
 7. Nothing in a reply's earlier mail changes the quote's parts or times, and a bend list there is never left out without a warning.
+8. Mentioning a part that's listed elsewhere never changes its bends, or the quote's times.
 
 ## Other rules
 - Every message is a request, even one that's marked deleted or has no list. Only a mail server's own folder data, as the first message, is skipped. A Content-Length field is ignored.
@@ -22,7 +23,8 @@
 - Punch and die names match whatever the case of their ASCII letters.
 - A part is unreadable if it has no bends, its bends differ in thickness, or its thickness has no rate. It adds no time, and no setup.
 - Of choices with the same setup time, the one with the fewest stations wins. Among the stations that are set up, a part stays at one if it can.
-- In a request, one name is one part, whatever its case. A part that's listed twice is counted once with a warning, or is unreadable if the lists differ.
+- In a request, one name is one part, whatever its case. A part that's listed twice is counted once with a warning, or is unreadable if the lists differ. It keeps the spelling and the place in the order that it first had.
+- A mention never counts as a list, and notes beside it are warnings. A heading isn't a mention if it's in damaged text, or has a line under it that can't be read, or a note with five or more values, which could be a bend.
 - A line that could be a bend but can't be read makes the part before it unreadable, even if it's prose such as "Bend radius 2 mm". So does a bend that's separated from the part's earlier ones by other text.
 - Whether a line could be a bend is judged by its numbers and field names. A bend that's described only in words, such as "the same on the other side", gives a warning if it directly follows a list, and is otherwise taken for prose.
 - In a table with a part column, a bad cell makes its own part unreadable. A line that doesn't fit the columns makes all of the table's parts unreadable, since it could belong to any.
@@ -31,6 +33,6 @@
 - Lists in quoted reply text (`>`) aren't read, and give a warning.
 - The marks that begin earlier mail have to be in the case that README.md gives, but may have spaces around them. In HTML, `From:` and `Sent:` may be paragraphs that follow each other.
 - Earlier mail holds a bend list if any line outside its headers could be a bend, even a quoted one, in either version of the body. A heading alone isn't a list.
-- The plain version of a body is read, unless its HTML version has more parts outside earlier mail. But a version with no mark isn't read if it has a list that the other shows to be in earlier mail.
+- The plain version of a body is read, unless its HTML version has more lists outside earlier mail, or as many lists and more names. But a version with no mark isn't read if it has a list that the other shows to be in earlier mail.
 - All the parts in a text whose encoding is damaged, or that lacks its closing MIME boundary, are unreadable.
 - A part's name is shown up to 100 columns wide.

@@ -12,12 +12,19 @@ pub data Bend {
 }
 
 // If `flaw` says why some of the part's list couldn't be read, then `bends` may be incomplete.
-pub data Part { name: Text, bends: List<Bend> = [], flaw: Text? = none }
+pub data Part {
+  name: Text,
+  bends: List<Bend> = [],
+  flaw: Text? = none,
+  has_doubtful_note: Bool = false,  // a note under its heading has as many values as a bend
+}
 
 // Marks the part as unreadable. Only its first flaw is kept.
 pub fn Part.spoil(edit self, flaw: Str) {
   if @flaw is none { @flaw = flaw }
 }
 
+pub fn Part.has_list(self) -> Bool { not @bends.is_empty() or @flaw is not none }
+
 // Whether the part was only named, with no bend under its heading and nothing that could be one.
-pub fn Part.is_mention(self) -> Bool { @bends.is_empty() and @flaw is none }
+pub fn Part.is_mention(self) -> Bool { not @has_list() and not @has_doubtful_note }

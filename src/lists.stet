@@ -117,6 +117,9 @@ fn Reader.add_other_line(edit self, line: Str) {
     @add_stray_bend(line, "may be a bend, but can't be read as one")
   } else if is_touching or @gap is :blank_lines and lines.has_digit(line) or @awaits_first_bend() {
     @warn("{quoted(line)} wasn't read")
+    if @awaits_first_bend() and lines.has_five_values(line) {
+      @current_part().has_doubtful_note = true
+    }
   }
 
   @gap = :other_text
@@ -189,7 +192,7 @@ fn Reader.current_part(self) -> edit Part {
 
 // Whether the current part has had nothing but its heading and notes.
 fn Reader.awaits_first_bend(self) -> Bool {
-  @current is some(at) and @found.parts[at].bends.is_empty() and @found.parts[at].flaw is none
+  @current is some(at) and not @found.parts[at].has_list()
 }
 
 fn Reader.spoil(edit self, flaw: Str) { @current_part().spoil(flaw) }

@@ -38,27 +38,64 @@ pub fn read(bytes: [u8]) -> Request {
   }
 }
 
-// Customers often paste a list and attach it too, so one name is one part. If its lists disagree,
-// there's no telling which is meant.
+// Customers often paste a list and attach it too, or name a part in a cover note, so one name is
+// one part.
 fn without_repeats(take found: Findings) -> Findings {
   var merged = Findings { warnings: found.warnings }
   for _, copies in found.parts.group_by(part => unicode.name_key(part.name)) {
-    var part = copies[0]
-    for other in copies[1..] {
-      if other.flaw is some(flaw) { part.spoil(flaw) }
-      if other.bends != part.bends {
-        part.spoil("it's listed more than once, with different bends")
-      }
-    }
-
-    if copies.size > 1 and part.flaw is none {
-      merged.warnings.push("{quoted(part.name)} is listed {copies.size} times, and counted once")
+    part = as_one_part(copies)
+    list_count = copies.count(other => not other.is_mention())
+    if list_count > 1 and part.flaw is none {
+      merged.warnings.push("{quoted(part.name)} is listed {list_count} times, and counted once")
     }
 
     merged.parts.push(part)
   }
 
   merged
+}
+
+// The claims use this in place of `Part.is_mention`, so that a slip there can't go unnoticed.
+spec fn could_have_bends(part: Part) -> Bool {
+  part.bends.size > 0 or part.flaw is not none or part.has_doubtful_note
+}
+
+// If a part's lists disagree, there's no telling which is meant.
+fn as_one_part(copies: [Part]) -> Part {
+  require not copies.is_empty()
+  claim result.name == copies[0].name
+
+  // The bends are those of one of its lists, and a part that's only mentioned has none.
+  claim if any other in copies { could_have_bends(other) } {
+    any other in copies { could_have_bends(other) and other.bends == result.bends }
+  } else {
+    result.bends.is_empty()
+  }
+
+  // No bend that was listed, or that couldn't be read, is left out of a part that may be quoted.
+  claim if result.flaw is none {
+    every other in copies {
+      other.flaw is none and if could_have_bends(other) { other.bends == result.bends }
+    }
+  }
+
+  // Only a flaw or a second, different list makes the part unreadable. A mention never does.
+  claim if result.flaw is not none {
+    any other in copies {
+      other.flaw is not none or could_have_bends(other) and other.bends != result.bends
+    }
+  }
+
+  first_list = copies.first_where(other => not other.is_mention()) else copies[0]
+  var part = Part { ..first_list, name: copies[0].name }
+  for other in copies {
+    if other.flaw is some(flaw) { part.spoil(flaw) }
+    if not other.is_mention() and other.bends != part.bends {
+      part.spoil("it's listed more than once, with different bends")
+    }
+  }
+
+  part
 }
 
 // This recurses into forwarded messages, whose depth `mime.Limits` bounds.
@@ -103,7 +140,13 @@ fn prefers_html(as_plain: Version, as_html: Version) -> Bool {
   if as_html.repeats_earlier_mail_of(as_plain) { return false }
 
   // The plain version of a body often loses the columns of a table.
-  as_html.found.parts.size > as_plain.found.parts.size
+  as_html.fullness() > as_plain.fullness()
+}
+
+// Counts the lists first, so that no number of mentions can outweigh one, and then the names.
+fn Version.fullness(self) -> (Int, Int) {
+  names = Set.of(@found.parts.map(part => unicode.name_key(part.name)))
+  (@found.parts.count(part => part.has_list()), names.size)
 }
 
 fn Version.has_earlier_list(self) -> Bool { @earlier?.has_list else false }

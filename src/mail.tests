@@ -282,3 +282,26 @@ test "mentions don't hide a list that only one version of the body has" {
   expect read(multipart("alternative", [plain(text), Form.as_divs.body(page)])).parts
     == [part_named("Lid")]
 }
+
+test "a mention isn't a list of a pasted table that the plain version garbles" {
+  rows = ["Part Angle Flange Thickness Punch Die", "Lid 90 25 2 P1 V12"]
+  cells = rows.map(row => "<tr><td>{row.replace(" ", "<td>")}").join("")
+  versions = [
+    plain("Part: Lid\n\n{rows.join("\n")}"),
+    html("<p>Part: Lid</p><table>{cells}</table>"),
+  ]
+  request = read(multipart("alternative", versions))
+  expect request.parts == [part_named("Lid")] and request.warnings == []
+}
+
+test "a part that only the HTML version mentions isn't lost" {
+  expect read(multipart("alternative", [plain("Hello"), html("Part: Lid")])).parts
+    == [Part { name: "Lid" }]
+}
+
+test "a heading in damaged text makes its part unreadable, though it's listed elsewhere" {
+  damaged = attached("t", "text/plain", "{codec.base64("Part: Lid\n")}\nA")
+  flaw = `some of its bends may have been lost from the attachment "t"`
+  expect read(multipart("mixed", [plain(list_of("Lid")), damaged])).parts
+    == [Part { ..part_named("Lid"), flaw }]
+}

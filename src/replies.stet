@@ -38,7 +38,7 @@ fn look_through(earlier: [Str]) -> EarlierMail {
   written = earlier
     .map(line => lines.unquoted(unicode.trim(line)))
     .filter(line => not header_labels.any(label => line.starts_with(label)))
-  listed = lists.read(written.join("\n")).parts.filter(part => not part.is_mention())
+  listed = lists.read(written.join("\n")).parts.filter(part => part.has_list())
   EarlierMail {
     has_list: not listed.is_empty()
       or written.any(line => lines.could_be_bend(line, false) or lines.has_five_values(line)),
