@@ -255,3 +255,19 @@ test "a part that has a bad line, or that's only mentioned, is unreadable" with 
     + "Time, without the unreadable parts\n{light_times(17)}"
   with_tool(() => expect_quotes(message("Covers", content), 1, quote))
 }
+
+test "a row of a pasted table is shown with spaces between its cells" with scenarios {
+  rows = ["part,angle,flange,thickness,punch,die", "Lid,90,25,14 ga,P1,V12", "Tray,90,25,2,P1,V12"]
+  cells = rows.map(row => "<tr><td>{row.replace(",", "</td><td>")}</td></tr>").join("")
+  content = "Content-Type: text/html\n\n<table>{cells}</table>\n"
+  quote = "{heading("Covers")}{light_group}  Tray  1 bend x 17 s  17 s\nUnreadable parts\n"
+    + `  Lid  "Lid 90 25 14 ga P1 V12" has a thickness that isn't a number of millimeters above 0`
+    + "\nTime, without the unreadable parts\n{light_times(17)}"
+  with_tool(() => expect_quotes(message("Covers", content), 1, quote))
+}
+
+test "a subject that's folded with a tab is shown on one line" with scenarios {
+  with_tool(
+    () => expect_quotes(message("New\n\tcovers", plain(lid)), 0, lid_quote(1, "New covers"))
+  )
+}
