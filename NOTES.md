@@ -36,3 +36,4 @@
 - The plain version of a body is read, unless its HTML version has more lists outside earlier mail, or as many lists and more names. But a version with no mark isn't read if it has a list that the other shows to be in earlier mail.
 - All the parts in a text whose encoding is damaged, or that lacks its closing MIME boundary, are unreadable.
 - A part's name is shown up to 100 columns wide.
+- Each tab in a customer's text is shown as one space, and any other control character as U+FFFD.

@@ -35,9 +35,13 @@ pub fn text(number: Int, shop: Shop, request: Request, quote: Quote) -> Text {
 // A section with no rows is left out.
 fn section(title: Str, rows: Rows, alignments: [unicode.Align] = []) -> Text {
   if rows.is_empty() { return "" }
-  indented = unicode.format_table(rows, alignments).lines().map(line => "  {line}\n")
+  cells: Rows = rows.map(row => row.map(cell => without_tabs(cell)))
+  indented = unicode.format_table(cells, alignments).lines().map(line => "  {line}\n")
   "{title}\n{indented.join("")}"
 }
+
+// Tabs part a pasted table's cells and fold a long header, so they aren't shown as damage.
+fn without_tabs(words: Str) -> Text { words.replace("\t", " ") }
 
 fn heading_rows(request: Request) -> Rows {
   [("From", request.sender), ("Subject", request.subject), ("Date", request.date)].map(
@@ -65,7 +69,7 @@ fn group_section(number: Int, shop: Shop, parts: [Part], group: Group) -> Text {
 }
 
 // Every row is padded to the longest name, so one huge name could otherwise fill the disk.
-fn shown_name(part: Part) -> Text { unicode.truncate(part.name, 100) }
+fn shown_name(part: Part) -> Text { unicode.truncate(without_tabs(part.name), 100) }
 
 fn time_rows(quote: Quote) -> Rows {
   [
