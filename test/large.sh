@@ -35,3 +35,12 @@ echo 'a long table with a very wide header'
   echo
   seq 100000 | sed 's/.*/Lid,90,25,2,P1,V12/'
 } | expect_totals 1 1 1700600
+
+echo 'a reply that mentions each of its many parts, above a long earlier mail'
+{
+  printf '%s\nSubject: RE: Covers\n\n' "$separator"
+  seq 50000 | sed "s/.*/Part: &/"
+  seq 50000 | sed "s/.*/Part: &\n$bend/"
+  echo '-----Original Message-----'
+  seq 100000 | sed "s/.*/Part: &\n$bend\n$bend/"
+} | expect_totals 1 1 850600
