@@ -60,6 +60,37 @@ spec fn is_well_timed(shop: Shop, part: Part, quoted: QuotedPart) -> Bool {
     and every bend in part.bends { shop.rate_for(bend.thickness) == quoted.rate }
 }
 
+spec fn is_true_of(shop: Shop, part: Part, reason: Reason) -> Bool {
+  match reason {
+    :flawed(flaw) => part.flaw == flaw
+    :no_bends => part.bends.size == 0
+    :mixed_thickness => any bend in part.bends { bend.thickness != part.bends[0].thickness }
+    :no_station(at) => at < part.bends.size
+      and every station in shop.stations { not can_make(station, part.bends[at]) }
+    :no_rate => part.bends.size > 0
+      and every rate in shop.rates { rate.up_to_thickness < part.bends[0].thickness }
+  }
+}
+
+spec fn is_rising(stations: [Size]) -> Bool {
+  every later in 0..stations.size {
+    every at in 0..later { stations[at] < stations[later] }
+  }
+}
+
+spec fn are_same_stations(some_stations: [Size], others: [Size]) -> Bool {
+  (every station in some_stations { others.has(station) })
+    and every station in others { some_stations.has(station) }
+}
+
+spec fn differ_in_stations(groups: [Group]) -> Bool {
+  every later in 0..groups.size {
+    every at in 0..later {
+      not are_same_stations(groups[at].stations, groups[later].stations)
+    }
+  }
+}
+
 spec fn Group.is_uniform(self) -> Bool {
   every quoted in @parts {
     every station: Size { @stations.has(station) == quoted.stations.has(station) }
@@ -96,8 +127,17 @@ pub fn make(shop: Shop, parts: [Part]) -> Quote {
     }
   }
 
-  // A group names just the stations that each of its parts uses.
-  claim every group in result.groups { group.is_uniform() }
+  // The unreadable list has nothing but the request's parts, each with a reason that's true of it.
+  claim every listed in result.unreadable {
+    listed.position < parts.size and is_true_of(shop, parts[listed.position], listed.reason)
+  }
+
+  // A group names just the stations that each of its parts uses, and names each of them once.
+  claim every group in result.groups { group.is_uniform() and is_rising(group.stations) }
+
+  // No group is empty, and parts that use the same stations are never in two groups.
+  claim every group in result.groups { group.parts.size > 0 }
+  claim differ_in_stations(result.groups)
 
   // A setup is charged once if a quoted part uses it, and otherwise not at all.
   claim every station: Size {
@@ -129,6 +169,10 @@ pub fn make(shop: Shop, parts: [Part]) -> Quote {
         and is_well_timed(shop, parts[done.position], done)
     }
 
+    invariant every done in unreadable {
+      done.position < position and is_true_of(shop, parts[done.position], done.reason)
+    }
+
     if obstacle(shop, part) is some(reason) {
       unreadable.push(UnreadablePart { position, reason })
     } else {
@@ -149,6 +193,7 @@ pub fn make(shop: Shop, parts: [Part]) -> Quote {
 // Returns why a part can't be quoted, or none if it can.
 fn obstacle(shop: Shop, part: Part) -> Reason? {
   claim (result is none) == is_quotable(shop, part)
+  claim if result is some(reason) { is_true_of(shop, part, reason) }
 
   if part.flaw is some(flaw) { return :flawed(flaw) }
   first = part.bends.first() else return :no_bends
@@ -207,6 +252,7 @@ fn stations_used(shop: Shop, parts: [QuotedPart]) -> List<Size> {
 
 fn QuotedPart.distinct_stations(self) -> List<Size> {
   claim every station: Size { result.has(station) == @stations.has(station) }
+  claim is_rising(result)
 
   var stations = @stations.sorted()
   stations.dedup()
@@ -229,7 +275,9 @@ fn into_groups(parts: [QuotedPart]) -> List<Group> {
     any group in result { group.parts.has(part) }
   }
 
-  claim every group in result { group.is_uniform() }
+  claim every group in result { group.is_uniform() and is_rising(group.stations) }
+  claim every group in result { group.parts.size > 0 }
+  claim differ_in_stations(result)
 
   by_stations = parts.group_by(part => part.distinct_stations())
   proof sum_by_groups(parts, part => part.distinct_stations(), by_stations, part => part.seconds)
@@ -246,4 +294,14 @@ fn into_groups(parts: [QuotedPart]) -> List<Group> {
   }
 
   by_stations.entry_list().map(entry => Group { stations: entry.key, parts: entry.value })
+}
+
+// A set of stations has only one rising order, so it's the key of only one group.
+proof fn one_rising_order(first: [Size], second: [Size]) {
+  require is_rising(first), is_rising(second)
+
+  about are_same_stations(first, second)
+  claim if are_same_stations(first, second) { first == second }
+
+  if are_same_stations(first, second) { same_members_sorted(first, second, (a, b) => a < b) }
 }
