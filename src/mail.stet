@@ -20,6 +20,10 @@ const text_types: List<Text> = ["text/plain", "text/html", "text/csv", "text/tab
 const text_extensions: List<Text> = [".txt", ".csv", ".tsv"]
 
 pub fn read(bytes: [u8]) -> Request {
+  // No name is quoted twice, and a request with no part never passes without a warning.
+  claim every part in result.parts { result.parts.count(other => is_same_name(other, part)) == 1 }
+  claim result.parts.size > 0 or result.warnings.size > 0
+
   (message, problems) = mime.parse(bytes, mime.Limits {})
   var found = Findings { warnings: problems.map(problem => "the message is damaged: {problem}") }
 
@@ -41,8 +45,31 @@ pub fn read(bytes: [u8]) -> Request {
 // Customers often paste a list and attach it too, or name a part in a cover note, so one name is
 // one part.
 fn without_repeats(take found: Findings) -> Findings {
+  // Each name that was found comes out as exactly one part, and no other name does.
+  claim every part in old found.parts {
+    result.parts.count(merged => is_same_name(merged, part)) == 1
+  }
+
+  claim every merged in result.parts {
+    any part in old found.parts { part.name == merged.name }
+  }
+
+  // That part is made from everything that has its name, and from nothing else.
+  claim every merged in result.parts {
+    is_merged_from(merged, (old found.parts).filter(part => is_same_name(part, merged)))
+  }
+
+  claim every warning in old found.warnings { result.warnings.has(warning) }
+
   var merged = Findings { warnings: found.warnings }
-  for _, copies in found.parts.group_by(part => unicode.name_key(part.name)) {
+  by_name = found.parts.group_by(part => unicode.name_key(part.name))
+  for _, copies in by_name {
+    // There's one part for each name that's done.
+    invariant every key: Text {
+      merged.parts.count(part => unicode.name_key(part.name) == key)
+        == Int(by_name.has(key) and not _rest.has(key))
+    }
+
     part = as_one_part(copies)
     list_count = copies.count(other => not other.is_mention())
     if list_count > 1 and part.flaw is none {
@@ -58,6 +85,14 @@ fn without_repeats(take found: Findings) -> Findings {
 // The claims use this in place of `Part.is_mention`, so that a slip there can't go unnoticed.
 spec fn could_have_bends(part: Part) -> Bool {
   part.bends.size > 0 or part.flaw is not none or part.has_doubtful_note
+}
+
+spec fn is_same_name(part: Part, other: Part) -> Bool {
+  unicode.name_key(part.name) == unicode.name_key(other.name)
+}
+
+spec fn is_merged_from(part: Part, copies: [Part]) -> Bool {
+  copies.size > 0 and part == as_one_part(copies)
 }
 
 // If a part's lists disagree, there's no telling which is meant.
