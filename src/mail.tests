@@ -1,6 +1,6 @@
 import codec
 import ./bends { Degrees }
-import ./samples { bend, multipart, plain }
+import ./samples { Form, bend, html, multipart, plain }
 
 fn list_of(name: Str) -> Text {
   "Part: {name}\nBend: angle 90°, flange 25, thickness 2, punch P1, die V12\n"
@@ -128,20 +128,6 @@ table Passage  | has_bend: Bool | text: Str {
 type Passages = List<Passage> where it.size <= 8
 
 fn written(passages: [Passage]) -> Text { passages.map(passage => "{passage.text}\n").join("") }
-
-fn html(page: Str) -> Text { "Content-Type: text/html\n\n{page}" }
-
-type Form = as_plain | as_crlf | as_divs | as_paragraphs | as_both
-
-fn Form.body(self, text: Str) -> Text {
-  match self {
-    :as_plain => plain(text)
-    :as_crlf => plain(text).replace("\n", "\r\n")
-    :as_divs => html(text.lines().map(line => "<div>\n{line} <br></div>").join(""))
-    :as_paragraphs => html(text.lines().map(line => "<p>{line}</p>").join("\n"))
-    :as_both => multipart("alternative", [plain(text), Form.as_divs.body(text)])
-  }
-}
 
 test "a reply reads as it would without its earlier mail, but for a warning if that has a list" (
   new: Passages,

@@ -1,5 +1,7 @@
 // These tests run the real main on a simulated machine.
 import server/scenarios { CommandResult, run_command, start_command, write_file }
+import ./drawn_mail { DrawnMailbox, DrawnShop }
+import ./printed
 import ./samples { multipart, plain, shop_json }
 
 const requests: Str = embed "../examples/requests.mbox"
@@ -40,6 +42,27 @@ test "the example mailbox gives the example quotes" with scenarios {
       stdout: quotes,
       stderr: "bend-quotes: 2 quotes, 1 with unreadable parts or warnings\n",
     }
+  })
+}
+
+test "each request in any mailbox gets a quote that shows its own parts and figures" (
+  drawn_shop: DrawnShop,
+  drawn: DrawnMailbox,
+) with scenarios {
+  var mailbox = ""
+  for at, request in drawn { mailbox += request.message(at + 1) }
+
+  with_tool(() => {
+    write_file("shop", drawn_shop.json())
+    run = run_on(mailbox)
+    shown = printed.read_quotes(run.stdout)
+    expect shown.size == drawn.size
+    for at, request in drawn { request.expect_quote(at + 1, drawn_shop, shown[at]) }
+
+    to_check = drawn.count(request => request.needs_checking())
+    remark = if to_check > 0 { ", {to_check} with unreadable parts or warnings" } else { "" }
+    expect run.stderr == "bend-quotes: {drawn.size.with_noun("quote", "quotes")}{remark}\n"
+    expect run.exit_code == if to_check > 0 { 1 } else { 0 }
   })
 }
 
