@@ -72,7 +72,7 @@ fn Reader.add_line(edit self, untrimmed: Str) {
 fn Reader.add_quoted_line(edit self, line: Str) {
   text = lines.unquoted(line)
   if text.is_empty() { return }
-  if lines.could_be_bend(text, false) {
+  if lines.could_be_bend(text, false) or lines.has_bend_shape(text) {
     @saw_quoted_list = true
     if @gap is not :other_text { @add_stray_bend(line, "is quoted text") }
   }
@@ -98,6 +98,8 @@ fn Reader.continue_part(edit self, line: Str) {
   } else if @gap is :other_text and not @awaits_first_bend() {
     // That text may have been the next part's heading, in a form that isn't known.
     @spoil("{quoted(line)} follows other text, so it may belong to another part")
+  } else if @current_part().has_doubtful_note {
+    @spoil("{quoted(line)} follows a note that may be a bend")
   }
 
   @gap = :nothing
@@ -113,11 +115,17 @@ fn Reader.add_other_line(edit self, line: Str) {
   // Some mail programs put a blank line after every line.
   is_spaced_bend = @gap is :blank_lines and lines.has_five_values(line)
 
-  if is_broken_row or is_spaced_bend or lines.could_be_bend(line, is_touching) {
+  is_shaped = lines.has_bend_shape(line)
+
+  // Under a heading with no bends, bare values don't make a list, so that an HTML version of the
+  // body is still preferred if it has their columns.
+  is_bare_bend = is_shaped and not @awaits_first_bend()
+
+  if is_broken_row or is_spaced_bend or is_bare_bend or lines.could_be_bend(line, is_touching) {
     @add_stray_bend(line, "may be a bend, but can't be read as one")
   } else if is_touching or @gap is :blank_lines and lines.has_digit(line) or @awaits_first_bend() {
     @warn("{quoted(line)} wasn't read")
-    if @awaits_first_bend() and lines.has_five_values(line) {
+    if @awaits_first_bend() and (is_shaped or lines.has_five_values(line)) {
       @current_part().has_doubtful_note = true
     }
   }

@@ -118,3 +118,86 @@ test "no single slip makes a row vanish from a part that's quoted" {
   lid = read("{titles},note\nLid{rows[..at]}{slip}{rows[at + 1..]}").parts[0]
   expect lid.flaw is not none or lid.bends.size == 2
 }
+
+// What may come between a part's bends.
+table Between     | text: Str {
+  nothing         | ""
+  blank_line      | "\n"
+  note            | "Deburr\n"
+  counted_note    | "Qty: 50\n"
+  dashes          | "---\n"
+  signature       | "-- \n"
+  empty_quotation | ">\n"
+  quoted_note     | "> Any news?\n"
+}
+
+type Betweens = List<Between> where it.size <= 3
+
+fn written(gap: [Between]) -> Text { gap.map(between => between.text).join("") }
+
+// The ways to write a bend. Not all of them can be read, and some only under a table's header.
+table Wording       | text: Str {
+  labeled           | sharp
+  unmarked          | "angle 45, flange 25, thickness 2, punch P1, die V12"
+  incomplete        | "Bend: angle 45"
+  cells             | sharp_cells
+  named_cells       | "Lid,{sharp_cells}"
+  missing_cell      | "Lid,45,25,P1,V12"
+  spaced            | "45 25 2 P1 V12"
+  spaced_with_name  | "Lid 45 25 2 P1 V12"
+  spaced_with_units | "45 deg 25 mm 0.8 mm P1 V12"
+  spaced_in_gauge   | "45 25 14 ga P1 V12"
+  spaced_with_gap   | "45 25 P1 V12"
+  slashed           | "45°/25/2/P1/V12"
+  named_punch       | "45 25 2 Gooseneck V12"
+  numbered_tools    | "45 25 2 88 12"
+}
+
+// How Lid's list begins, and its first bend as that has to be written.
+table Opening        | start: Str                                      | bend: Str {
+  heading            | "Part: Lid\n"                                   | right
+  heading_and_header | "Part: Lid\nangle,flange,thickness,punch,die\n" | right_cells
+  header             | "{titles}\n"                                    | "Lid,{right_cells}"
+}
+
+fn is_quoted_short(text: Str, bend_count: Int) -> Bool {
+  read(text).parts.any(part => part.flaw is none and 0 < part.bends.size < bend_count)
+}
+
+test "whatever comes between a part's bends, it isn't quoted on only some of them" (
+  above: Betweens,
+  between: Betweens,
+  below: Betweens,
+  opening: Opening,
+  wording: Wording,
+) {
+  (first, second) = each((opening.bend, wording.text), (wording.text, opening.bend))
+  bends = "{first}\n{written(between)}{second}\n"
+  expect not is_quoted_short("{opening.start}{written(above)}{bends}{written(below)}", 2)
+}
+
+test "bare values after a note spoil their part, or give a warning if they're quoted" {
+  flaw = `"45 25 2 P1 V12" may be a bend, but can't be read as one`
+  expect outline("Part: Lid\n{right}\nDeburr\n45 25 2 P1 V12") == ["Lid: {flaw}"]
+  expect read("Part: Lid\n{right}\nBo wrote:\n> 45 25 2 P1 V12").warnings
+    .has("a bend list in quoted text (>) wasn't read")
+}
+
+test "a note that may be a bend, between a heading and its bends, spoils the part" {
+  expect outline("Part: Lid\nSteel\n{each("45 25 P1 V12", "V12 P1 2 25 45")}\n{right}")
+    == ["Lid: \"{right}\" follows a note that may be a bend"]
+}
+
+test "a signature below a list spoils nothing" {
+  signature = each(
+    "Tel 020 7946 0958 Fax 020 7946 0959",
+    "Unit 4, 12 High St, AB1 2CD\nTel +44 (0)20 7946 0958\nVAT GB123456789\nann2@example.com",
+    "1200 W 35th St\nSuite B2\nChicago IL 60609\n1 312 555 0199 x12\nISO 9001:2015",
+    "01 23 45 67 89\n+33 1 23 45 67 89",
+    "On Tue, 5 Jan 2027 at 09:12, Bo wrote:",
+    "Quantities: 10, 50, 100\nBlank 200 x 100 x 2 S275",
+  )
+  opening = each(Opening.all)
+  expect read("{opening.start}{opening.bend}\n\nThanks,\nAnn\n{signature}")
+    == Findings { parts: [Part { name: "Lid", bends: [bend(90)] }] }
+}

@@ -40,8 +40,12 @@ fn look_through(earlier: [Str]) -> EarlierMail {
     .filter(line => not header_labels.any(label => line.starts_with(label)))
   listed = lists.read(written.join("\n")).parts.filter(part => part.has_list())
   EarlierMail {
-    has_list: not listed.is_empty()
-      or written.any(line => lines.could_be_bend(line, false) or lines.has_five_values(line)),
+    has_list: not listed.is_empty() or written.any(could_be_bend),
     parts: Set.of(listed),
   }
+}
+
+// This errs toward a warning, which costs less here than an unreadable part does elsewhere.
+fn could_be_bend(line: Str) -> Bool {
+  lines.could_be_bend(line, false) or lines.has_five_values(line) or lines.has_bend_shape(line)
 }
