@@ -4,7 +4,6 @@ import ./fields { Field }
 
 const bullets: List<Text> = ["-", "*", "•", "·"]
 const name_labels: List<Text> = ["", "name", "number", "no", "no.", "#"]
-const units: List<Text> = ["mm", "°", "deg", "degrees", "ga", "in"]
 const quote_marks = ascii_set("> \t")
 
 // Ends each of a text's lines with LF alone, and makes its no-break spaces ordinary ones.
@@ -55,50 +54,13 @@ pub fn bend_values(line: Str) -> Str? {
 // directly follows a line of a list, since ordinary prose seldom does.
 pub fn could_be_bend(line: Str, is_touching: Bool) -> Bool {
   if not has_digit(line) { return false }
-  if words_of(line).first() is some("bend" | "bends") { return true }
+  if words_of(line).first()?.lower_ascii() is some("bend" | "bends") { return true }
 
   if is_touching {
     fields_named(line) >= 1 or value_count(line) >= 3
   } else {
     fields_named(line) >= 2 or unicode.split_where(line, is_separator).count(has_digit) >= 4
   }
-}
-
-// Whether the text has a bend's bare values in their usual order, such as "45 25 2 P1 V12". One of
-// the five may be wrong or missing. Counting values won't do, since a phone number has as many.
-pub fn has_bend_shape(text: Str) -> Bool {
-  if not has_digit(text) { return false }
-  words = unicode
-    .split_where(text, c => c.is_space() or is_separator(c) or c == '/')
-    .filter(word => not word.is_empty() and not units.any(unit => word.equals_no_case_ascii(unit)))
-
-  // Tools may have any names, so a line of five words needs only the three sizes.
-  if words.size == 5 and sizes_before(words, 3) == 3 { return true }
-  for punch_at in 2..words.size {
-    tools = words[punch_at..].first_items(2).count(is_tool_name)
-    if tools > 0 and sizes_before(words, punch_at) + tools >= 4 { return true }
-  }
-
-  false
-}
-
-// Counts how many of an angle, a flange and a thickness stand in their places before the punch.
-fn sizes_before(words: [Str], punch_at: Int) -> Int {
-  [(3, 3), (2, 4), (1, 2)].count(((distance, max_digits)) => {
-    words.get(punch_at - distance) is some(word) and is_size(word, max_digits)
-  })
-}
-
-// A size may end in a unit or a slip. A leading zero marks a phone number or a date.
-fn is_size(word: Str, max_digits: Int) -> Bool {
-  (digits, rest) = unicode.split_prefix_where(word, c => c is '0'..='9')
-  if digits.is_empty() { return rest.starts_with(".") and has_digit(rest) }
-  digits.size <= max_digits and (digits == "0" or not digits.starts_with("0"))
-}
-
-// Whether the word is a short code, such as "P1" or "V12".
-fn is_tool_name(word: Str) -> Bool {
-  word.size <= 6 and word.get(0) is some(first) and first.is_letter() and has_digit(word)
 }
 
 // Whether the line has as many values as a bend, as a table's row does that has lost its columns.
@@ -116,14 +78,13 @@ pub fn has_digit(text: Str) -> Bool { text.bytes.any(byte => byte.is_digit()) }
 
 fn is_separator(c: Char) -> Bool { c is ',' | ';' | '|' | '\t' }
 
-fn words_of(line: Str) -> List<Text> {
-  unicode
-    .split_where(line, c => not unicode.is_letter(c))
-    .filter(word => not word.is_empty())
-    .map(word => word.lower_ascii())
+fn words_of(line: Str) -> List<Str> {
+  unicode.split_where(line, c => not unicode.is_letter(c)).filter(word => not word.is_empty())
 }
 
-fn fields_named(line: Str) -> Int {
+fn fields_named(line: Str) -> Int { fields_in(line).size }
+
+pub fn fields_in(line: Str) -> List<Field> {
   words = words_of(line)
-  Field.all.count(field => words.has(field.name))
+  Field.all.filter(field => words.any(word => word.equals_no_case_ascii(field.name)))
 }

@@ -4,6 +4,7 @@ import unicode
 import ./bends { Part }
 import ./fields { quoted }
 import ./lines
+import ./loose { LooseLines }
 import ./tables { Header, Row }
 
 pub const unnamed = "(no name)"
@@ -30,6 +31,7 @@ type Reader {
   // The table has names, and no heading has come since its last line.
   is_in_named_rows: Bool = false,
   saw_quoted_list: Bool = false,
+  loose_lines: LooseLines = LooseLines(),  // those since the last line of a list
 }
 
 pub fn read(text: Str) -> Findings {
@@ -72,7 +74,7 @@ fn Reader.add_line(edit self, untrimmed: Str) {
 fn Reader.add_quoted_line(edit self, line: Str) {
   text = lines.unquoted(line)
   if text.is_empty() { return }
-  if lines.could_be_bend(text, false) or lines.has_bend_shape(text) {
+  if lines.could_be_bend(text, false) or loose.has_bend(text) {
     @saw_quoted_list = true
     if @gap is not :other_text { @add_stray_bend(line, "is quoted text") }
   }
@@ -115,7 +117,8 @@ fn Reader.add_other_line(edit self, line: Str) {
   // Some mail programs put a blank line after every line.
   is_spaced_bend = @gap is :blank_lines and lines.has_five_values(line)
 
-  is_shaped = lines.has_bend_shape(line)
+  if @gap is not :other_text { @loose_lines = LooseLines() }
+  is_shaped = @loose_lines.add(line)
 
   // Under a heading with no bends, bare values don't make a list, so that an HTML version of the
   // body is still preferred if it has their columns.

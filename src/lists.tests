@@ -136,21 +136,25 @@ type Betweens = List<Between> where it.size <= 3
 fn written(gap: [Between]) -> Text { gap.map(between => between.text).join("") }
 
 // The ways to write a bend. Not all of them can be read, and some only under a table's header.
-table Wording       | text: Str {
-  labeled           | sharp
-  unmarked          | "angle 45, flange 25, thickness 2, punch P1, die V12"
-  incomplete        | "Bend: angle 45"
-  cells             | sharp_cells
-  named_cells       | "Lid,{sharp_cells}"
-  missing_cell      | "Lid,45,25,P1,V12"
-  spaced            | "45 25 2 P1 V12"
-  spaced_with_name  | "Lid 45 25 2 P1 V12"
-  spaced_with_units | "45 deg 25 mm 0.8 mm P1 V12"
-  spaced_in_gauge   | "45 25 14 ga P1 V12"
-  spaced_with_gap   | "45 25 P1 V12"
-  slashed           | "45°/25/2/P1/V12"
-  named_punch       | "45 25 2 Gooseneck V12"
-  numbered_tools    | "45 25 2 88 12"
+table Wording          | text: Str {
+  labeled              | sharp
+  unmarked             | "angle 45, flange 25, thickness 2, punch P1, die V12"
+  incomplete           | "Bend: angle 45"
+  cells                | sharp_cells
+  named_cells          | "Lid,{sharp_cells}"
+  missing_cell         | "Lid,45,25,P1,V12"
+  spaced               | "45 25 2 P1 V12"
+  spaced_with_name     | "Lid 45 25 2 P1 V12"
+  spaced_with_units    | "45 deg 25 mm 0.8 mm P1 V12"
+  spaced_in_gauge      | "45 25 14 ga P1 V12"
+  spaced_with_gap      | "45 25 P1 V12"
+  slashed              | "45°/25/2/P1/V12"
+  named_punch          | "45 25 2 Gooseneck V12"
+  numbered_tools       | "45 25 2 88 12"
+  wrapped_row          | "Lid,45,25\n2,P1,V12"
+  cell_per_line        | "Lid\n45\n25\n2\nP1\nV12"
+  spaced_cell_per_line | "Lid\n\n45\n\n25\n\n2\n\nP1\n\nV12"
+  value_per_line       | "Angle: 45\nFlange: 25\nThickness: 2\nPunch: P1\nDie: V12"
 }
 
 // How Lid's list begins, and its first bend as that has to be written.
@@ -174,6 +178,29 @@ test "whatever comes between a part's bends, it isn't quoted on only some of the
   (first, second) = each((opening.bend, wording.text), (wording.text, opening.bend))
   bends = "{first}\n{written(between)}{second}\n"
   expect not is_quoted_short("{opening.start}{written(above)}{bends}{written(below)}", 2)
+}
+
+// After a note, a bend that begins with ">" is taken for a reply's quotation, and gives a warning.
+test "no single slip makes a bend vanish after a blank line or a note" {
+  (start, first, second) = each(
+    ("Part: Lid\n", right, sharp),
+    ("{titles}\n", "Lid,{right_cells}", "Lid,{sharp_cells}"),
+    ("{titles}\n".replace(",", "  "), "Lid  90  25  2  P1  V12", "Lid  45  25  2  P1  V12"),
+  )
+
+  gap = each("\n", "Deburr\n", "\nQty: 50\n\n")
+  for at in 0..second.size {
+    // A misspelled name is another part's.
+    if second.starts_with("Lid") and at <= "Lid".size { continue }
+    for slip in ["", "x", "7", ",", ":", "\"", " ", "\n", ">"] {
+      text = "{start}{first}\n{gap}{second[..at]}{slip}{second[at + 1..]}"
+      if slip == ">" and at == 0 and gap != "\n" {
+        expect read(text).warnings.has("a bend list in quoted text (>) wasn't read")
+      } else {
+        expect not is_quoted_short(text, 2)
+      }
+    }
+  }
 }
 
 test "bare values after a note spoil their part, or give a warning if they're quoted" {

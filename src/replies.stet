@@ -3,6 +3,7 @@ import unicode
 import ./bends { Part }
 import ./lines
 import ./lists
+import ./loose { LooseLines }
 
 // Its parts are private, so that none of them can reach a quote.
 pub type EarlierMail { pub readonly has_list: Bool, parts: Set<Part> }
@@ -40,12 +41,21 @@ fn look_through(earlier: [Str]) -> EarlierMail {
     .filter(line => not header_labels.any(label => line.starts_with(label)))
   listed = lists.read(written.join("\n")).parts.filter(part => part.has_list())
   EarlierMail {
-    has_list: not listed.is_empty() or written.any(could_be_bend),
+    has_list: not listed.is_empty() or written.any(could_be_bend) or has_loose_bend(written),
     parts: Set.of(listed),
   }
 }
 
 // This errs toward a warning, which costs less here than an unreadable part does elsewhere.
 fn could_be_bend(line: Str) -> Bool {
-  lines.could_be_bend(line, false) or lines.has_five_values(line) or lines.has_bend_shape(line)
+  lines.could_be_bend(line, false) or lines.has_five_values(line)
+}
+
+fn has_loose_bend(written: [Str]) -> Bool {
+  var loose_lines = LooseLines()
+  for line in written {
+    if not line.is_empty() and loose_lines.add(line) { return true }
+  }
+
+  false
 }

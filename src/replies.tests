@@ -30,6 +30,7 @@ test "a table that has lost its columns is still a list" {
   table_text = each(
     "part angle flange thickness punch die\nFoot 90 60 4 P3 V32",
     "angle flange punch die\n90 60 P3 V32",
+    "Foot\n\n90\n\n60\n\n4\n\nP3\n\nV32",
     "part die punch thickness flange angle\nFoot V32 P3 4 60 90",
   )
   expect split("-----Original Message-----\n{table_text}").1?.has_list == true
