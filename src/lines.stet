@@ -56,11 +56,10 @@ pub fn could_be_bend(line: Str, is_touching: Bool) -> Bool {
   if not has_digit(line) { return false }
   if words_of(line).first()?.lower_ascii() is some("bend" | "bends") { return true }
 
-  if is_touching {
-    fields_named(line) >= 1 or value_count(line) >= 3
-  } else {
-    fields_named(line) >= 2 or unicode.split_where(line, is_separator).count(has_digit) >= 4
-  }
+  field_count = fields_named(line)
+  field_count >= 2
+    or unicode.split_where(line, is_separator).count(has_digit) >= 4
+    or is_touching and (field_count >= 1 or value_count(line) >= 3)
 }
 
 // Whether the line has as many values as a bend, as a table's row does that has lost its columns.

@@ -34,10 +34,69 @@ type Reader {
   loose_lines: LooseLines = LooseLines(),  // those since the last line of a list
 }
 
+// Whether the line could be a bend wherever it stands, whatever notes or blank lines are above it.
+// A quotation, a table's header and a heading aren't, though they may look like one.
+spec fn looks_like_bend(untrimmed: Str) -> Bool {
+  line = unicode.trim(untrimmed)
+  lines.has_digit(line)
+    and not line.starts_with(">")
+    and tables.header(untrimmed) is none
+    and (lines.bend_values(line) is not none
+      or lines.heading(line) is none and lines.could_be_bend(line, false))
+}
+
+spec fn bend_count(parts: [Part]) -> Int { parts.sum(part => part.bends.size) }
+
+spec fn has_flaw_at(parts: [Part], at: Size) -> Bool {
+  at < parts.size and parts[at].flaw is not none
+}
+
+// Whether the part at this position will be unreadable, once its table has ended.
+spec fn Reader.has_refused(self, at: Size) -> Bool {
+  has_flaw_at(@found.parts, at)
+    or @latest_table is some(latest)
+      and latest.flaw is not none
+      and any _, position in latest.parts { position == at }
+}
+
+// Whether each part that a bend here could belong to is refused. If there's none, there's a
+// warning.
+spec fn Reader.has_refused_owners(self) -> Bool {
+  has_flawed_rows = @is_in_named_rows and @latest_table is some(latest) and latest.flaw is not none
+  @current is some(at) and has_flaw_at(@found.parts, at)
+    or (has_flawed_rows or @current is none) and @found.warnings.size > 0
+}
+
+// Whether a step has undone no refusal, and left no fewer bends or warnings.
+spec fn Reader.keeps(self, earlier: Reader) -> Bool {
+  bend_count(@found.parts) >= bend_count(earlier.found.parts)
+    and @found.warnings.size >= earlier.found.warnings.size
+    and every at: Size {
+      if earlier.has_refused(at) { @has_refused(at) }
+    }
+}
+
+spec fn Reader.accounts_for_bend(self, earlier: Reader) -> Bool {
+  bend_count(@found.parts) == bend_count(earlier.found.parts) + 1 or @has_refused_owners()
+}
+
 pub fn read(text: Str) -> Findings {
+  // A text that's read without a flaw or a warning has a bend for each line that looks like one.
+  claim if result.warnings.size == 0 and every part in result.parts { part.flaw is none } {
+    bend_count(result.parts) >= lines.tidy(text).parts('\n').count(line => looks_like_bend(line))
+  }
+
   var reader = Reader {}
   tidied = lines.tidy(text)
-  for line in tidied.split('\n') { reader.add_line(line) }
+  for line in tidied.split('\n') {
+    // Until there's a warning or a refusal, each such line that's done has added a bend.
+    invariant reader.found.warnings.size > 0
+      or (any at: Size { reader.has_refused(at) })
+      or bend_count(reader.found.parts) + _rest.remaining().count(other => looks_like_bend(other))
+        >= tidied.parts('\n').count(other => looks_like_bend(other))
+
+    reader.add_line(line)
+  }
 
   reader.end_table()
   if reader.saw_quoted_list { reader.warn("a bend list in quoted text (>) wasn't read") }
@@ -46,6 +105,10 @@ pub fn read(text: Str) -> Findings {
 
 // A table needs the untrimmed line, since a tab at either end marks an empty cell.
 fn Reader.add_line(edit self, untrimmed: Str) {
+  // Such a line is never just skipped, and nothing that comes later undoes a refusal.
+  claim if looks_like_bend(untrimmed) { @accounts_for_bend(old self) }
+  claim @keeps(old self)
+
   line = unicode.trim(untrimmed)
 
   // Two dashes begin a signature.
@@ -72,6 +135,8 @@ fn Reader.add_line(edit self, untrimmed: Str) {
 
 // A reply repeats the lists of earlier mail, which mustn't be quoted again.
 fn Reader.add_quoted_line(edit self, line: Str) {
+  claim @keeps(old self)
+
   text = lines.unquoted(line)
   if text.is_empty() { return }
   if lines.could_be_bend(text, false) or loose.has_bend(text) {
@@ -83,6 +148,8 @@ fn Reader.add_quoted_line(edit self, line: Str) {
 }
 
 fn Reader.add_bend_line(edit self, line: Str, values: Str) {
+  claim @keeps(old self) and @accounts_for_bend(old self)
+
   if @is_in_named_rows {
     return @add_stray_bend(line, "doesn't fit its table's columns")
   }
@@ -108,6 +175,9 @@ fn Reader.continue_part(edit self, line: Str) {
 }
 
 fn Reader.add_other_line(edit self, line: Str) {
+  claim @keeps(old self)
+  claim if lines.could_be_bend(line, false) { @has_refused_owners() }
+
   is_touching = @gap is :nothing
   is_broken_row = is_touching
     and lines.has_digit(line)
@@ -138,6 +208,8 @@ fn Reader.add_other_line(edit self, line: Str) {
 
 // Spoils each part that this line may be a bend of. In a table with names, that's all of them.
 fn Reader.add_stray_bend(edit self, line: Str, reason: Str) {
+  claim @keeps(old self) and @has_refused_owners()
+
   flaw = "{quoted(line)} {reason}"
   if @is_in_named_rows and edit @latest_table is some(latest) {
     latest.flaw = "a line of its table can't be read, and may be one of its bends"
@@ -150,6 +222,8 @@ fn Reader.add_stray_bend(edit self, line: Str, reason: Str) {
 }
 
 fn Reader.start_table(edit self, header: Header) {
+  claim @keeps(old self)
+
   @end_table()
   for title in header.unread_titles() { @warn("the column {quoted(title)} wasn't read") }
   if header.has_names() or @is_in_named_rows { @current = none }
@@ -159,6 +233,8 @@ fn Reader.start_table(edit self, header: Header) {
 }
 
 fn Reader.end_table(edit self) {
+  claim @keeps(old self) and @latest_table is none
+
   ended = @latest_table.take() else return
   flaw = ended.flaw else return
   if ended.parts.is_empty() { @found.parts.push(Part { name: unnamed, flaw }) }
@@ -178,6 +254,8 @@ fn Reader.row_in(self, line: Str) -> Row? {
 }
 
 fn Reader.add_row(edit self, line: Str, row: Row) {
+  claim @keeps(old self) and @accounts_for_bend(old self)
+
   if row.name.is_empty() { @continue_part(line) } else { @turn_to_row_part(row.name) }
   bend = fields.read_bend(row.values) catch e { return @spoil("{quoted(line)} {e.reason}") }
   @current_part().bends.push(bend)
