@@ -1,6 +1,7 @@
 // Recovers the lines that a customer typed from the forms in which mail programs send them.
 import html
 import unicode
+import ./strikes { Strikes }
 
 // Joins the lines that a mail program wrapped, in format=flowed text (RFC 3676). Those end in a
 // space, which is the program's own if `drops_space` is set.
@@ -20,7 +21,8 @@ pub fn from_flowed(text: Str, drops_space: Bool) -> Text {
   joined
 }
 
-// Returns a page's text, with tabs between a table's cells and ">" before quoted lines.
+// Returns a page's text, with tabs between a table's cells and ">" before quoted lines. A "~"
+// before each value that's struck out keeps it from being read.
 pub fn from_html(source: Str) -> Text {
   var page = Page {}
   for token in html.tokenizer(source) {
@@ -69,10 +71,15 @@ type Page {
   quote_depth: Int = 0,
   is_verbatim: Bool = false,
   is_unseen: Bool = false,
+  strikes: Strikes = Strikes(),
+  is_marked: Bool = false,  // the text ends in a value that has its "~"
 }
 
 fn Page.open(edit self, tag: html.Tag) {
-  match element_for(tag.name) {
+  @strikes.open(tag)
+  element = element_for(tag.name)
+  if element is not :inline_text { @is_marked = false }
+  match element {
     :block | :paragraph => @end_line()
     :line_break => @pending.add("\n")
     :cell => @start_cell()
@@ -88,15 +95,13 @@ fn Page.open(edit self, tag: html.Tag) {
     :unseen => @is_unseen = true
     :inline_text => {}
   }
-
-  // A mark keeps a value that was struck out from being read as a number.
-  if tag.name is "s" | "del" | "strike" or (tag.get("style") else "").contains("line-through") {
-    @pending.add("~")
-  }
 }
 
 fn Page.close(edit self, name: Str) {
-  match element_for(name) {
+  @strikes.close(name)
+  element = element_for(name)
+  if element is not :inline_text { @is_marked = false }
+  match element {
     :block => @end_line()
     :paragraph => {
       // A mail's header may have a paragraph for each line, and "Sent:" has to follow directly.
@@ -119,13 +124,26 @@ fn Page.close(edit self, name: Str) {
 }
 
 fn Page.add_text(edit self, text: Str) {
-  if @is_unseen { return }
+  if @is_unseen { return @strikes.add_style_sheet(text) }
+  is_struck = @strikes.is_struck()
+  if not is_struck { @is_marked = false }
   for c in text.chars {
+    if is_struck { @mark_struck(c) }
     if @is_verbatim or c is not ' ' | '\t' | '\r' | '\n' {
       @pending.push_char(c)
     } else if not @is_at_line_start() and not @pending.ends_with(" ") {
       @pending.add(" ")
     }
+  }
+}
+
+// Each value gets its own mark, since a struck row may begin with a column that isn't read.
+fn Page.mark_struck(edit self, next: Char) {
+  if next.is_space() {
+    if next != ' ' or @pending.ends_with(" ") { @is_marked = false }
+  } else {
+    if not @is_marked { @pending.add("~") }
+    @is_marked = next is not ',' | ';' | '|'
   }
 }
 

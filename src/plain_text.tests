@@ -23,3 +23,36 @@ test "a value that's struck out is marked" {
   expect from_html(each("<s>1</s>2", `<span style="text-decoration: line-through">1</span>2`))
     == "~12\n"
 }
+
+test "any way of striking a value out marks it" {
+  sheet = "<style><!--\n.old \{ text-decoration: line-through }\n--></style>"
+  expect from_html(
+    each(
+      "<del>1</del>2",
+      "<STRIKE><b>1</b></STRIKE>2",
+      `<font style="TEXT-DECORATION: LINE-THROUGH">1</font>2`,
+      "{sheet}<span class='new old'>1</span><span class=new>2</span>",
+    )
+  ) == "~12\n"
+}
+
+test "each line, cell and value under one strike is marked" {
+  style = "style=text-decoration:line-through"
+  expect from_html(
+    each(
+      "<s>a<br>b</s><br>c",
+      "<div {style}><div>a</div><div>b</div></div>c",
+      "<div><s>a</div><div>b</s></div>c",
+      "<pre><s>a\nb</s>\nc</pre>",
+      "<li {style}>a<li {style}>b<li>c",
+    )
+  ) == "~a\n~b\nc\n"
+  expect from_html("<table><tr {style}><td>a<td><p>b<td>c<tr><td>d<td {style}>e<td>f</table>")
+    == "~a\t~b\t~c\nd\t~e\tf\n"
+  expect from_html("<pre><s>1,Lid top;90|25\t2  P1</s></pre>") == "~1,~Lid top;~90|~25\t~2  ~P1\n"
+}
+
+test "a strike marks nothing outside it" {
+  expect from_html("<tr><td><s>a</td><td>b</td></s></i><td>c</tr>") == "~a\tb\tc\n"
+  expect from_html("a<s></s><s>&nbsp;</s><img style=text-decoration:line-through>b") == "a\u{a0}b\n"
+}
