@@ -18,7 +18,8 @@
 
 ## Other rules
 - Every message is a request, even one that's marked deleted or has no list. Only a mail server's own folder data, as the first message, is skipped. A Content-Length field is ignored.
-- Lengths are millimeters, with a decimal point and up to 4 places. Angles have up to 3. Inches, gauges and decimal commas make a part unreadable, and so does a value that's struck out in HTML.
+- Lengths are millimeters, with a decimal point and up to 4 places. Angles have up to 3. Inches, gauges and decimal commas make a part unreadable.
+- A part is unreadable if its list has a value, a bend or its name struck out in HTML, even if the body's plain version is the one that's read. A strike is `<s>`, `<strike>`, `<del>` or `line-through` in a style or a class, on the text or on anything around it, and is shown as `~`. Text with Unicode's stroke (U+0336) counts too. A struck-out mention or note only gives a warning.
 - A flange has to be above 0, but doesn't affect the station or the time.
 - Punch and die names match whatever the case of their ASCII letters.
 - A part is unreadable if it has no bends, its bends differ in thickness, or its thickness has no rate. It adds no time, and no setup.

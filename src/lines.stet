@@ -6,6 +6,11 @@ const bullets: List<Text> = ["-", "*", "•", "·"]
 const name_labels: List<Text> = ["", "name", "number", "no", "no.", "#"]
 const quote_marks = ascii_set("> \t")
 
+// Stands before each value that's struck out. It's Unicode's own stroke, since a "~" may be typed.
+pub const strike_mark = "\u{336}"
+
+pub fn without_strikes(text: Str) -> Text { text.replace(strike_mark, "") }
+
 // Ends each of a text's lines with LF alone, and makes its no-break spaces ordinary ones.
 pub fn tidy(text: Str) -> Text {
   text.trim_prefix("\u{feff}").replace("\u{a0}", " ").replace("\r\n", "\n").replace("\r", "\n")

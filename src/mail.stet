@@ -6,6 +6,7 @@ import ./fields { quoted }
 import ./lists { Findings }
 import ./plain_text
 import ./replies { EarlierMail }
+import ./struck_parts { Reading, StruckPart }
 
 // `sender`, `subject` and `date` are as the customer wrote them, and empty if they're missing.
 pub data Request {
@@ -144,20 +145,28 @@ fn read_message(message: mime.Part, cut_at: Size?) -> Findings {
   found
 }
 
-// The plain or the HTML version of a body. `found` leaves out a reply's earlier mail.
-data Version { pieces: List<mime.Part>, found: Findings, earlier: EarlierMail? }
+// The plain or the HTML version of a body. `found` and `struck` leave out a reply's earlier mail.
+data Version {
+  pieces: List<mime.Part>,
+  found: Findings,
+  struck: List<StruckPart>,
+  earlier: EarlierMail?,
+}
 
 fn read_body(message: mime.Part, attached_at: Set<Size>, cut_at: Size?) -> Findings {
   as_plain = read_version(message, "text/plain", attached_at)
   as_html = read_version(message, "text/html", attached_at)
   has_earlier_list = as_plain.has_earlier_list() or as_html.has_earlier_list()
 
+  // Only HTML shows a strike, and that counts whichever version is read.
+  struck = as_html.own_struck_parts(as_plain) + as_plain.own_struck_parts(as_html)
+
   var chosen = if prefers_html(as_plain, as_html) { as_html } else { as_plain }
   if has_earlier_list {
     chosen.found.warnings.push("a bend list in earlier mail wasn't read")
   }
 
-  with_damage(chosen.found, chosen.pieces, "the body", cut_at)
+  with_damage(struck_parts.refuse(chosen.found, struck), chosen.pieces, "the body", cut_at)
 }
 
 fn read_version(message: mime.Part, kind: Str, attached_at: Set<Size>) -> Version {
@@ -167,7 +176,8 @@ fn read_version(message: mime.Part, kind: Str, attached_at: Set<Size>) -> Versio
   text = pieces.map(typed_text).join("\n")
   is_reply = replies.is_reply(message.headers.get_text("subject") else "")
   (own_text, earlier) = if is_reply { replies.split(text) } else { (text, none) }
-  Version { pieces, found: lists.read(own_text), earlier }
+  Reading { found, struck } = struck_parts.read(own_text)
+  Version { pieces, found, struck, earlier }
 }
 
 fn prefers_html(as_plain: Version, as_html: Version) -> Bool {
@@ -188,9 +198,16 @@ fn Version.has_earlier_list(self) -> Bool { @earlier?.has_list else false }
 
 // One version can hide where earlier mail begins, as when a long "From:" line is wrapped.
 fn Version.repeats_earlier_mail_of(self, other: Version) -> Bool {
-  @earlier is none
-    and other.earlier is some(earlier)
-    and @found.parts.any(part => earlier.has_part(part))
+  @found.parts.any(part => @takes_for_new(part, other))
+}
+
+fn Version.own_struck_parts(self, other: Version) -> List<StruckPart> {
+  @struck.filter(struck => not @takes_for_new(struck.part, other))
+}
+
+// Whether this version has no mark, and the other has this part in its earlier mail.
+fn Version.takes_for_new(self, part: Part, other: Version) -> Bool {
+  @earlier is none and other.earlier is some(earlier) and earlier.has_part(part)
 }
 
 fn read_attachment(attachment: mime.Part, cut_at: Size?) -> Findings {
@@ -202,7 +219,8 @@ fn read_attachment(attachment: mime.Part, cut_at: Size?) -> Findings {
 
   // Mail programs often give a CSV file a spreadsheet's type, or none in particular.
   if text_types.has(kind) or text_extensions.any(end => name.lower_ascii().ends_with(end)) {
-    with_damage(lists.read(typed_text(attachment)), [attachment], source, cut_at)
+    Reading { found, struck } = struck_parts.read(typed_text(attachment))
+    with_damage(struck_parts.refuse(found, struck), [attachment], source, cut_at)
   } else {
     Findings { warnings: ["{source} isn't text, and wasn't read"] }
   }

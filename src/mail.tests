@@ -291,3 +291,114 @@ test "a heading in damaged text makes its part unreadable, though it's listed el
   expect read(multipart("mixed", [plain(list_of("Lid")), damaged])).parts
     == [Part { ..part_named("Lid"), flaw }]
 }
+
+// Each has Lid's bends between Clip's and Tray's. Brackets show what may be struck out, a pair at a
+// time.
+const strikable_lines = """
+  <div>Part: Clip<br>Bend: angle 90, flange 25, thickness 2, punch P1, die V12</div>
+  [<div>[Part: [Lid]]<br>[Bend: angle 90, flange 25, thickness 2, punch P1, die V12]</div>
+  [<div>[Bend:] angle [4[5]], [flange 25], thickness [2], punch [P1], die [V12]</div>]]
+  <div>Part: Tray<br>Bend: angle 90, flange 25, thickness 2, punch P1, die V12</div>
+  """
+
+const strikable_rows = """
+  <div>Part: Clip<br>Bend: angle 90, flange 25, thickness 2, punch P1, die V12</div>
+  [<table><tr><td>Item<td>Part<td>Angle<td>Flange<td>Thickness<td>Punch<td>Die</tr>
+  <tr><td>1<td>Lid<td>90<td>25<td>2<td>P1<td>V12</tr>
+  [<tr><td>2<td>[Lid]<td>[45]<td>[25]<td>[2]<td>[P1]<td>[V12]</tr>]</table>]
+  <div>Part: Tray<br>Bend: angle 90, flange 25, thickness 2, punch P1, die V12</div>
+  """
+
+// Strikes out what's between the bracket at this position and its match, and drops the others.
+fn with_strike(page: Str, start: Int) -> Text {
+  var struck = "", depth = 0
+  for at, byte in page.bytes {
+    if byte == '[' {
+      if at == start { struck += "<s>" }
+      if at == start or depth > 0 { depth += 1 }
+    } else if byte == ']' {
+      if depth == 1 { struck += "</s>" }
+      if depth > 0 { depth -= 1 }
+    } else {
+      struck.push_char(Char(byte))
+    }
+  }
+
+  struck
+}
+
+test "whatever is struck out of a part's list, that part alone is unreadable" {
+  strikable = each(strikable_lines, strikable_rows)
+  whole = with_strike(strikable, -1)
+  unstruck = read(html(whole)).parts
+  expect unstruck.map(part => (part.name, Int(part.bends.size)))
+    == [("Clip", 1), ("Lid", 2), ("Tray", 1)]
+
+  start = each(0..strikable.size)
+  if strikable[start] != '[' { return }
+  page = html(with_strike(strikable, start))
+
+  // A mail program's plain version doesn't show a strike.
+  request = read(
+    each(
+      page,
+      multipart("alternative", [plain(plain_text.from_html(whole)), page]),
+      multipart("mixed", [plain("Hi"), "Content-Disposition: attachment\n{page}"]),
+    )
+  )
+
+  [clip, lid, tray] = request.parts else panic("three parts")
+  expect clip == unstruck[0] and tray == unstruck[2]
+  expect lid.name == "Lid" and lid.flaw is not none
+}
+
+fn in_both_versions(page: Str) -> Text {
+  text = page.replace("<s>", "").replace("</s>", "")
+  multipart("alternative", [plain(text), Form.as_divs.body(page)])
+}
+
+test "a struck-out value is shown as the reason, though the plain version hides it" {
+  line = "Bend: angle 90, flange <s>2</s>5, thickness 2, punch P1, die V12"
+  expect read(in_both_versions("Part: Lid\n{line}")).parts.map(part => part.flaw else "") == [
+    `"Bend: angle 90, flange ~25, thickness 2, punch P1, die V12" has a flange that isn't`
+      + " a number of millimeters above 0",
+  ]
+}
+
+test "a struck-out copy of a list makes its part unreadable" {
+  expect read(in_both_versions("<s>{list_of("Lid")}</s>{list_of("Lid")}")).parts
+    == [Part { ..part_named("Lid"), flaw: "some of its list is struck out" }]
+}
+
+test "a strike on a mention, a note or a column that isn't read leaves the part as it is" {
+  rows = "part,angle,flange,thickness,punch,die,qty\nLid,90,25,2,P1,V12,<s>5</s>"
+  (page, warning) = each(
+    ("<s>Part: Lid</s>\n{list_of("Lid")}", `a mention of "Lid" is struck out`),
+    ("{list_of("Lid")}Qty: <s>5</s>", `"Qty: ~5" wasn't read`),
+    (rows, `the column "qty" wasn't read`),
+  )
+
+  request = read(Form.as_divs.body(page))
+  expect request.parts == [part_named("Lid")] and request.warnings == [warning]
+}
+
+test "a typed tilde strikes nothing out" {
+  expect read(each(Form.all).body(list_of("~Lid"))).parts == [part_named("~Lid")]
+}
+
+test "a strike in earlier mail changes no part, and doesn't hide where that begins" {
+  earlier = "From: Ann\nSent: Monday\n{list_of("Tray").replace("90", "45")}{list_of("Lid")}"
+  text = "{list_of("Tray")}{earlier}"
+  struck = "{list_of("Tray")}<s>{earlier}</s>"
+  content = each(
+    each(Form.as_divs, :as_paragraphs).body(struck),
+    in_both_versions(struck),
+    multipart("alternative", [
+      plain(text),
+      Form.as_divs.body("{list_of("Tray")}<s>{list_of("Lid")}</s>"),
+    ]),
+  )
+
+  request = read("Subject: Re: a\n{content}")
+  expect request.parts == [part_named("Tray")] and request.warnings == [earlier_warning]
+}

@@ -1,6 +1,7 @@
 // Recovers the lines that a customer typed from the forms in which mail programs send them.
 import html
 import unicode
+import ./lines { strike_mark }
 import ./strikes { Strikes }
 
 // Joins the lines that a mail program wrapped, in format=flowed text (RFC 3676). Those end in a
@@ -21,8 +22,8 @@ pub fn from_flowed(text: Str, drops_space: Bool) -> Text {
   joined
 }
 
-// Returns a page's text, with tabs between a table's cells and ">" before quoted lines. A "~"
-// before each value that's struck out keeps it from being read.
+// Returns a page's text, with tabs between a table's cells and ">" before quoted lines. Each value
+// that's struck out has `strike_mark` before it.
 pub fn from_html(source: Str) -> Text {
   var page = Page {}
   for token in html.tokenizer(source) {
@@ -72,7 +73,7 @@ type Page {
   is_verbatim: Bool = false,
   is_unseen: Bool = false,
   strikes: Strikes = Strikes(),
-  is_marked: Bool = false,  // the text ends in a value that has its "~"
+  is_marked: Bool = false,  // the text ends in a value that has its mark
 }
 
 fn Page.open(edit self, tag: html.Tag) {
@@ -105,7 +106,7 @@ fn Page.close(edit self, name: Str) {
     :block => @end_line()
     :paragraph => {
       // A mail's header may have a paragraph for each line, and "Sent:" has to follow directly.
-      is_sender = unicode.trim(@open_line()).starts_with("From:")
+      is_sender = unicode.trim(lines.without_strikes(@open_line())).starts_with("From:")
       @end_line()
       if not is_sender { @pending.add("\n") }
     }
@@ -142,7 +143,7 @@ fn Page.mark_struck(edit self, next: Char) {
   if next.is_space() {
     if next != ' ' or @pending.ends_with(" ") { @is_marked = false }
   } else {
-    if not @is_marked { @pending.add("~") }
+    if not @is_marked { @pending.add(strike_mark) }
     @is_marked = next is not ',' | ';' | '|'
   }
 }

@@ -19,14 +19,16 @@ test "a row of data is one line, even inside a table that's only for layout" {
   expect from_html("<tr><td><p>Lid</p><td><p>90</p><td><td><td></tr>") == "Lid\t90\t\t\t\n"
 }
 
+fn with_tildes(page: Str) -> Text { from_html(page).replace(strike_mark, "~") }
+
 test "a value that's struck out is marked" {
-  expect from_html(each("<s>1</s>2", `<span style="text-decoration: line-through">1</span>2`))
+  expect with_tildes(each("<s>1</s>2", `<span style="text-decoration: line-through">1</span>2`))
     == "~12\n"
 }
 
 test "any way of striking a value out marks it" {
   sheet = "<style><!--\n.old \{ text-decoration: line-through }\n--></style>"
-  expect from_html(
+  expect with_tildes(
     each(
       "<del>1</del>2",
       "<STRIKE><b>1</b></STRIKE>2",
@@ -38,7 +40,7 @@ test "any way of striking a value out marks it" {
 
 test "each line, cell and value under one strike is marked" {
   style = "style=text-decoration:line-through"
-  expect from_html(
+  expect with_tildes(
     each(
       "<s>a<br>b</s><br>c",
       "<div {style}><div>a</div><div>b</div></div>c",
@@ -47,12 +49,13 @@ test "each line, cell and value under one strike is marked" {
       "<li {style}>a<li {style}>b<li>c",
     )
   ) == "~a\n~b\nc\n"
-  expect from_html("<table><tr {style}><td>a<td><p>b<td>c<tr><td>d<td {style}>e<td>f</table>")
+  expect with_tildes("<table><tr {style}><td>a<td><p>b<td>c<tr><td>d<td {style}>e<td>f</table>")
     == "~a\t~b\t~c\nd\t~e\tf\n"
-  expect from_html("<pre><s>1,Lid top;90|25\t2  P1</s></pre>") == "~1,~Lid top;~90|~25\t~2  ~P1\n"
+  expect with_tildes("<pre><s>1,Lid top;90|25\t2  P1</s></pre>") == "~1,~Lid top;~90|~25\t~2  ~P1\n"
 }
 
 test "a strike marks nothing outside it" {
-  expect from_html("<tr><td><s>a</td><td>b</td></s></i><td>c</tr>") == "~a\tb\tc\n"
-  expect from_html("a<s></s><s>&nbsp;</s><img style=text-decoration:line-through>b") == "a\u{a0}b\n"
+  expect with_tildes("<tr><td><s>a</td><td>b</td></s></i><td>c</tr>") == "~a\tb\tc\n"
+  expect with_tildes("a<s></s><s>&nbsp;</s><img style=text-decoration:line-through>b")
+    == "a\u{a0}b\n"
 }

@@ -20,7 +20,7 @@ pub fn split(body: Str) -> (Text, EarlierMail?) {
   all = tidied.lines()
   for at, line in all {
     if begins_earlier_mail(line, all.get(at + 1) else "") {
-      return (all[..at].join("\n"), look_through(all[at..]))
+      return (all[..at].join("\n"), look_through(all[at..].join("\n")))
     }
   }
 
@@ -28,15 +28,19 @@ pub fn split(body: Str) -> (Text, EarlierMail?) {
 }
 
 fn begins_earlier_mail(line: Str, next: Str) -> Bool {
-  text = unicode.trim(line)
+  text = bare(line)
   text == "-----Original Message-----"
-    or text.starts_with("From:") and unicode.trim(next).starts_with("Sent:")
+    or text.starts_with("From:") and bare(next).starts_with("Sent:")
 }
+
+// Earlier mail is no less earlier for being struck out.
+fn bare(line: Str) -> Text { lines.without_strikes(unicode.trim(line)) }
 
 // Earlier mail may quote mail of its own, and a list there counts too. A header doesn't, though
 // its subject or its addresses can look like a bend.
-fn look_through(earlier: [Str]) -> EarlierMail {
-  written = earlier
+fn look_through(earlier: Str) -> EarlierMail {
+  unmarked = lines.without_strikes(earlier)
+  written = unmarked.lines()
     .map(line => lines.unquoted(unicode.trim(line)))
     .filter(line => not header_labels.any(label => line.starts_with(label)))
   listed = lists.read(written.join("\n")).parts.filter(part => part.has_list())

@@ -1,0 +1,69 @@
+// Finds the parts whose lists have something struck out. A text that has strikes is read twice: as
+// if it had none, which says whose bends are whose, and with a "~" for each, which shows what they
+// change.
+import unicode
+import ./bends { Part }
+import ./fields { quoted }
+import ./lines { strike_mark }
+import ./lists { Findings }
+import ./tables
+
+// `part` is as it would be read with no strike, as a body's plain version has it.
+pub data StruckPart { part: Part, flaw: Text }
+
+// `found` ignores the strikes, so it has to go through `refuse` before it's quoted.
+pub data Reading { found: Findings, struck: List<StruckPart> = [] }
+
+pub fn read(text: Str) -> Reading {
+  if not text.contains(strike_mark) { return Reading { found: lists.read(text) } }
+
+  parts = lists.read(lines.without_strikes(text)).parts
+  marked = lists.read(lines.tidy(text).lines().map(with_tildes).join("\n"))
+  marked_by_name = by_name(marked.parts)
+
+  var struck = List<StruckPart>(), warnings = copy marked.warnings
+  for name, copies in by_name(parts) {
+    marked_copies = marked_by_name.get(name) else []
+    if lists_in(copies) != lists_in(marked_copies) {
+      flaw =
+        marked_copies.filter_map(part => part.flaw).first() else "some of its list is struck out"
+      struck += lists_in(copies).map(part => StruckPart { part, flaw })
+    } else if copies != marked_copies {
+      warnings.push("a mention of {quoted(copies[0].name)} is struck out")
+    }
+  }
+
+  Reading { found: Findings { parts, warnings }, struck }
+}
+
+// A struck-out heading or header stays one, so that the bends under it don't spoil the part above.
+fn with_tildes(line: Str) -> Text {
+  if not line.contains(strike_mark) { return line }
+  (unmarked, marked) = (lines.without_strikes(line), line.replace(strike_mark, "~"))
+  if tables.header(marked) is none and tables.header(unmarked) is not none { return unmarked }
+  if lines.heading(unicode.trim(unmarked)) is some(name) { "Part: ~{name}" } else { marked }
+}
+
+fn by_name(parts: [Part]) -> Map<Text, List<Part>> {
+  parts.group_by(part => unicode.name_key(part.name))
+}
+
+fn lists_in(copies: [Part]) -> List<Part> { copies.filter(part => not part.is_mention()) }
+
+// Makes the struck parts unreadable, and adds them, since `found` may be another version's.
+pub fn refuse(take found: Findings, struck: [StruckPart]) -> Findings {
+  claim every one in struck {
+    any part in result.parts { part.name == one.part.name and part.flaw is not none }
+  }
+
+  claim result.warnings == old found.warnings
+
+  if struck.is_empty() { return found }
+  flaws = Map.of(struck, one => (unicode.name_key(one.part.name), one.flaw))
+  for edit part in found.parts {
+    if flaws.get(unicode.name_key(part.name)) is some(flaw) { part.flaw = flaw }
+  }
+
+  found.parts += struck.map(one => Part { ..one.part, flaw: one.flaw })
+  found
+}
