@@ -3,6 +3,7 @@ import unicode
 import extra/mime
 import ./bends { Part }
 import ./fields { quoted }
+import ./lines
 import ./lists { Findings }
 import ./plain_text
 import ./replies { EarlierMail }
@@ -154,19 +155,12 @@ data Version {
 }
 
 fn read_body(message: mime.Part, attached_at: Set<Size>, cut_at: Size?) -> Findings {
-  as_plain = read_version(message, "text/plain", attached_at)
-  as_html = read_version(message, "text/html", attached_at)
-  has_earlier_list = as_plain.has_earlier_list() or as_html.has_earlier_list()
+  chosen = choose(
+    read_version(message, "text/plain", attached_at),
+    read_version(message, "text/html", attached_at),
+  )
 
-  // Only HTML shows a strike, and that counts whichever version is read.
-  struck = as_html.own_struck_parts(as_plain) + as_plain.own_struck_parts(as_html)
-
-  var chosen = if prefers_html(as_plain, as_html) { as_html } else { as_plain }
-  if has_earlier_list {
-    chosen.found.warnings.push("a bend list in earlier mail wasn't read")
-  }
-
-  with_damage(struck_parts.refuse(chosen.found, struck), chosen.pieces, "the body", cut_at)
+  with_damage(chosen.found, chosen.pieces, "the body", cut_at)
 }
 
 fn read_version(message: mime.Part, kind: Str, attached_at: Set<Size>) -> Version {
@@ -174,10 +168,77 @@ fn read_version(message: mime.Part, kind: Str, attached_at: Set<Size>) -> Versio
 
   // A picture in the middle of a list splits a body into pieces, so they're read as one text.
   text = pieces.map(typed_text).join("\n")
-  is_reply = replies.is_reply(message.headers.get_text("subject") else "")
-  (own_text, earlier) = if is_reply { replies.split(text) } else { (text, none) }
+  version_of(pieces, text, replies.is_reply(message.headers.get_text("subject") else ""))
+}
+
+fn version_of(take pieces: List<mime.Part>, text: Str, is_reply: Bool) -> Version {
+  from pieces
+  claim if is_reply {
+    (own, rest) = replies.split(text)
+    result.found == struck_parts.read(own).found
+      and result.struck == struck_parts.read(own).struck
+      and (result.earlier is none) == (rest is none)
+      and result.earlier?.has_list == rest?.has_list
+  }
+
+  (own_text, earlier) = if is_reply { replies.split(text) } else { (Text(text), none) }
   Reading { found, struck } = struck_parts.read(own_text)
   Version { pieces, found, struck, earlier }
+}
+
+// Returns the version to quote, with what the other one shows of strikes and earlier lists.
+fn choose(take as_plain: Version, take as_html: Version) -> Version {
+  spec text = old as_plain
+  spec page = old as_html
+  claim if text.earlier?.has_list == true or page.earlier?.has_list == true {
+    result.found.warnings.has("a bend list in earlier mail wasn't read")
+  }
+
+  // If both show where earlier mail begins, the parts depend only on what's above that.
+  claim if text.earlier is not none and page.earlier is not none {
+    fuller = if fullness(page.found) > fullness(text.found) { page.found } else { text.found }
+    result.found.parts == with_strikes(fuller, text.struck, page.struck).parts
+  }
+
+  has_earlier_list = as_plain.has_earlier_list() or as_html.has_earlier_list()
+  struck_in_plain = as_plain.own_struck_parts(as_html)
+  struck_in_html = as_html.own_struck_parts(as_plain)
+
+  var chosen = if prefers_html(as_plain, as_html) { as_html } else { as_plain }
+  chosen.found = with_strikes(chosen.found, struck_in_plain, struck_in_html)
+  if has_earlier_list {
+    chosen.found.warnings.push("a bend list in earlier mail wasn't read")
+  }
+
+  chosen
+}
+
+fn with_strikes(take found: Findings, in_plain: [StruckPart], in_html: [StruckPart]) -> Findings {
+  struck_parts.refuse(struck_parts.refuse(found, in_plain), in_html)
+}
+
+// Whether both texts have earlier mail, below the same lines of their own.
+pub spec fn differ_only_in_earlier_mail(text: Str, other: Str) -> Bool {
+  (all, others) = (lines.tidy(text).lines(), lines.tidy(other).lines())
+  any at in 0..all.size {
+    replies.has_first_mark_at(all, at)
+      and replies.has_first_mark_at(others, at)
+      and all[..at] == others[..at]
+  }
+}
+
+// Whatever earlier mail holds, in either version of a reply's body, the body has the same parts.
+pub proof fn earlier_mail_changes_no_part(text: Str, page: Str, other_text: Str, other_page: Str) {
+  require differ_only_in_earlier_mail(text, other_text)
+  require differ_only_in_earlier_mail(page, other_page)
+  claim if parts_of_reply(text, page) returns parts
+      and parts_of_reply(other_text, other_page) returns others {
+    parts == others
+  }
+}
+
+fn parts_of_reply(text: Str, page: Str) -> List<Part> {
+  choose(version_of([], text, true), version_of([], page, true)).found.parts
 }
 
 fn prefers_html(as_plain: Version, as_html: Version) -> Bool {
@@ -185,13 +246,13 @@ fn prefers_html(as_plain: Version, as_html: Version) -> Bool {
   if as_html.repeats_earlier_mail_of(as_plain) { return false }
 
   // The plain version of a body often loses the columns of a table.
-  as_html.fullness() > as_plain.fullness()
+  fullness(as_html.found) > fullness(as_plain.found)
 }
 
 // Counts the lists first, so that no number of mentions can outweigh one, and then the names.
-fn Version.fullness(self) -> (Int, Int) {
-  names = Set.of(@found.parts.map(part => unicode.name_key(part.name)))
-  (@found.parts.count(part => part.has_list()), names.size)
+fn fullness(found: Findings) -> (Int, Int) {
+  names = Set.of(found.parts.map(part => unicode.name_key(part.name)))
+  (found.parts.count(part => part.has_list()), names.size)
 }
 
 fn Version.has_earlier_list(self) -> Bool { @earlier?.has_list else false }
@@ -202,6 +263,8 @@ fn Version.repeats_earlier_mail_of(self, other: Version) -> Bool {
 }
 
 fn Version.own_struck_parts(self, other: Version) -> List<StruckPart> {
+  claim if @earlier is not none { result == @struck }
+
   @struck.filter(struck => not @takes_for_new(struck.part, other))
 }
 
@@ -228,6 +291,8 @@ fn read_attachment(attachment: mime.Part, cut_at: Size?) -> Findings {
 
 // Makes the parts that were found in these pieces unreadable, if any piece is damaged or cut short.
 fn with_damage(take found: Findings, pieces: [mime.Part], source: Str, cut_at: Size?) -> Findings {
+  claim every warning in old found.warnings { result.warnings.has(warning) }
+
   if pieces.any(piece => piece.end == cut_at or not decodes_cleanly(piece)) {
     found.warnings.push("{source} is damaged or cut short")
     for edit part in found.parts {

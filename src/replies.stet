@@ -14,8 +14,36 @@ const header_labels: List<Text> = ["From:", "Sent:", "To:", "Cc:", "Subject:"]
 
 pub fn is_reply(subject: Str) -> Bool { subject.trim().lower_ascii().starts_with("re:") }
 
+// The claims use this in place of `begins_earlier_mail`, so that a slip there can't go unnoticed.
+pub spec fn has_mark_at(all: [Str], at: Int) -> Bool {
+  0 <= at < all.size
+    and (bare(all[at]) == "-----Original Message-----"
+      or at + 1 < all.size
+        and bare(all[at]).starts_with("From:")
+        and bare(all[at + 1]).starts_with("Sent:"))
+}
+
+pub spec fn has_first_mark_at(all: [Str], at: Int) -> Bool {
+  has_mark_at(all, at) and every above in 0..at { not has_mark_at(all, above) }
+}
+
 // Splits a reply's body into its own text and any earlier mail.
 pub fn split(body: Str) -> (Text, EarlierMail?) {
+  spec written = lines.tidy(body).lines()
+
+  // Its own text is all the lines above the first mark, and nothing from there on.
+  claim every at in 0..written.size {
+    if has_first_mark_at(written, at) {
+      result.0 == written[..at].join("\n")
+        and result.1 is some(earlier)
+        and earlier.has_list == look_through(written[at..].join("\n")).has_list
+    }
+  }
+
+  claim if every at in 0..written.size { not has_mark_at(written, at) } {
+    result.0 == lines.tidy(body) and result.1 is none
+  }
+
   tidied = lines.tidy(body)
   all = tidied.lines()
   for at, line in all {
@@ -39,6 +67,14 @@ fn bare(line: Str) -> Text { lines.without_strikes(unicode.trim(line)) }
 // Earlier mail may quote mail of its own, and a list there counts too. A header doesn't, though
 // its subject or its addresses can look like a bend.
 fn look_through(earlier: Str) -> EarlierMail {
+  // Any line that could be a bend makes it a list, unless that line is a header.
+  claim every line in lines.without_strikes(earlier).lines() {
+    text = lines.unquoted(unicode.trim(line))
+    result.has_list
+      or not lines.could_be_bend(text, false)
+      or any label in header_labels { text.starts_with(label) }
+  }
+
   unmarked = lines.without_strikes(earlier)
   written = unmarked.lines()
     .map(line => lines.unquoted(unicode.trim(line)))
