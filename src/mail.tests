@@ -402,3 +402,10 @@ test "a strike in earlier mail changes no part, and doesn't hide where that begi
   request = read("Subject: Re: a\n{content}")
   expect request.parts == [part_named("Tray")] and request.warnings == [earlier_warning]
 }
+
+test "a space at the end of a line doesn't hide a mark in flowed text" {
+  start = each("-----Original Message----- ", "From: Ann \nSent: Monday ")
+  text = "{list_of("Tray")}\nThanks{each("", " ")}\n{start}\n{list_of("Lid")}"
+  request = read("Subject: Re: a\nContent-Type: text/plain; format=flowed\n\n{text}")
+  expect request.parts == [part_named("Tray")] and request.warnings == [earlier_warning]
+}

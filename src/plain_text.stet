@@ -2,24 +2,32 @@
 import html
 import unicode
 import ./lines { strike_mark }
+import ./replies
 import ./strikes { Strikes }
 
 // Joins the lines that a mail program wrapped, in format=flowed text (RFC 3676). Those end in a
 // space, which is the program's own if `drops_space` is set.
 pub fn from_flowed(text: Str, drops_space: Bool) -> Text {
   var joined = "", is_wrapped = false
-  for stuffed in text.lines() {
+  all = text.lines()
+  for at, stuffed in all {
     // Quoted text isn't read, so it's only kept apart from the rest.
     is_quoted = stuffed.starts_with(">")
     if is_wrapped and is_quoted { joined.add("\n") }
 
     line = stuffed.trim_prefix(" ")
-    is_wrapped = line.ends_with(" ") and line != "-- " and not is_quoted
+    is_wrapped =
+      line.ends_with(" ") and line != "-- " and not is_quoted and not borders_mark(all, at)
     joined.add(if is_wrapped and drops_space { line.trim_suffix(" ") } else { line })
     if not is_wrapped { joined.add("\n") }
   }
 
   joined
+}
+
+// A mark of earlier mail has to keep its own line, even if it or the line above ends in a space.
+fn borders_mark(all: [Str], at: Int) -> Bool {
+  replies.begins_earlier_mail(all, at) or replies.begins_earlier_mail(all, at + 1)
 }
 
 // Returns a page's text, with tabs between a table's cells and ">" before quoted lines. Each value

@@ -46,8 +46,8 @@ pub fn split(body: Str) -> (Text, EarlierMail?) {
 
   tidied = lines.tidy(body)
   all = tidied.lines()
-  for at, line in all {
-    if begins_earlier_mail(line, all.get(at + 1) else "") {
+  for at in 0..all.size {
+    if begins_earlier_mail(all, at) {
       return (all[..at].join("\n"), look_through(all[at..].join("\n")))
     }
   }
@@ -55,10 +55,12 @@ pub fn split(body: Str) -> (Text, EarlierMail?) {
   (tidied, none)
 }
 
-fn begins_earlier_mail(line: Str, next: Str) -> Bool {
-  text = bare(line)
+pub fn begins_earlier_mail(all: [Str], at: Int) -> Bool {
+  text = bare(all.get(at) else return false)
   text == "-----Original Message-----"
-    or text.starts_with("From:") and bare(next).starts_with("Sent:")
+    or text.starts_with("From:")
+      and all.get(at + 1) is some(next)
+      and bare(next).starts_with("Sent:")
 }
 
 // Earlier mail is no less earlier for being struck out.
