@@ -41,3 +41,8 @@ test "a mistake in the shop's file is refused" {
     reason: "there are no stations",
   }
 }
+
+test "a shop with no rates is refused" {
+  stations = shop_json.cut_text(`"rates"`).0
+  expect parse(stations + `"rates": []}`) fails InvalidShop { reason: "there are no rates" }
+}

@@ -44,3 +44,12 @@ echo 'a reply that mentions each of its many parts, above a long earlier mail'
   echo '-----Original Message-----'
   seq 100000 | sed "s/.*/Part: &\n$bend\n$bend/"
 } | expect_totals 1 1 850600
+
+echo 'a deep page with many stray end tags and classes, and every other part struck out'
+{
+  printf '%s\nContent-Type: text/html\n\n<style>\n' "$separator"
+  seq 20000 | sed 's/.*/.old& { text-decoration: line-through }/'
+  echo '</style>'
+  seq 20000 | sed "s|.*|<div></i>Part: new &<br>$bend<p class=old&>Part: old &<br>$bend</p>|"
+} | expect_totals 1 1 340600
+[ "$(grep -c '^  old [0-9]' out)" = 20000 ]
