@@ -52,16 +52,17 @@ pub fn bend_values(line: Str) -> Str? {
     return values.trim_prefix("*")
   }
 
-  if has_digit(text) and fields_named(text) >= 3 { text } else { none }
+  if has_digit(text) and fields_in(text).size >= 3 { text } else { none }
 }
 
 // Whether a line that couldn't be read may have been meant as a bend. Less is needed of one that
 // directly follows a line of a list, since ordinary prose seldom does.
 pub fn could_be_bend(line: Str, is_touching: Bool) -> Bool {
   if not has_digit(line) { return false }
-  if words_of(line).first()?.lower_ascii() is some("bend" | "bends") { return true }
+  words = words_of(line)
+  if words.first()?.lower_ascii() is some("bend" | "bends") { return true }
 
-  field_count = fields_named(line)
+  field_count = fields_among(words).size
   field_count >= 2
     or unicode.split_where(line, is_separator).count(has_digit) >= 4
     or is_touching and (field_count >= 1 or value_count(line) >= 3)
@@ -86,9 +87,8 @@ fn words_of(line: Str) -> List<Str> {
   unicode.split_where(line, c => not unicode.is_letter(c)).filter(word => not word.is_empty())
 }
 
-fn fields_named(line: Str) -> Int { fields_in(line).size }
+pub fn fields_in(line: Str) -> List<Field> { fields_among(words_of(line)) }
 
-pub fn fields_in(line: Str) -> List<Field> {
-  words = words_of(line)
+fn fields_among(words: [Str]) -> List<Field> {
   Field.all.filter(field => words.any(word => word.equals_no_case_ascii(field.name)))
 }

@@ -5,7 +5,7 @@ import html/appearance { StyleSheet }
 data OpenElement { name: Text, is_struck: Bool }
 
 pub type Strikes {
-  sheet: StyleSheet = StyleSheet(),
+  sheet: StyleSheet? = none,  // none until one strikes something out
   open_elements: List<OpenElement> = [],
   open_counts: Map<Text, Int> = Map(),  // so that a stray end tag needs no search
 }
@@ -16,7 +16,10 @@ pub fn Strikes.is_struck(self) -> Bool { @open_elements.last()?.is_struck else f
 
 // A spreadsheet strikes a cell out by a class.
 pub fn Strikes.add_style_sheet(edit self, css: Str) {
-  if has_line_through(css) { @sheet.add(css) }
+  if not has_line_through(css) { return }
+  var sheet = @sheet.take() else StyleSheet()
+  sheet.add(css)
+  @sheet = sheet
 }
 
 pub fn Strikes.open(edit self, tag: html.Tag) {
@@ -25,8 +28,8 @@ pub fn Strikes.open(edit self, tag: html.Tag) {
 
   is_struck = @is_struck()
     or tag.name is "s" | "del" | "strike"
-    or has_line_through(tag.get("style") else "")
-    or @sheet.style_for(tag.name, tag.get("class") else "").is_struck
+    or tag.get("style") is some(style) and has_line_through(style)
+    or @sheet is some(sheet) and sheet.style_for(tag.name, tag.get("class") else "").is_struck
   @push(OpenElement { name: tag.name, is_struck })
 }
 
