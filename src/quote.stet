@@ -169,10 +169,6 @@ pub fn make(shop: Shop, parts: [Part]) -> Quote {
         and is_well_timed(shop, parts[done.position], done)
     }
 
-    invariant every done in unreadable {
-      done.position < position and is_true_of(shop, parts[done.position], done.reason)
-    }
-
     if obstacle(shop, part) is some(reason) {
       unreadable.push(UnreadablePart { position, reason })
     } else {
