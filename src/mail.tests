@@ -409,3 +409,20 @@ test "a space at the end of a line doesn't hide a mark in flowed text" {
   request = read("Subject: Re: a\nContent-Type: text/plain; format=flowed\n\n{text}")
   expect request.parts == [part_named("Tray")] and request.warnings == [earlier_warning]
 }
+
+test "an earlier table adds and spoils no part, though only one version has the mark" {
+  cells = ["Part Angle Flange Thickness Punch Die", "Lid 90 25 2 P1 V12"]
+  rows = cells.map(row => "<tr><td>{row.replace(" ", "<td>")}").join("")
+  (in_text, in_page) = each(
+    ("From: Ann\nSent: Monday", "From: Ann<br><br>Sent: Monday"),
+    ("*From:* Ann\n*Sent:* Monday", "From: Ann<br>Sent: Monday"),
+  )
+
+  versions = multipart("alternative", [
+    plain("{list_of("Tray")}\n{in_text}\n\n{cells.join("\n")}"),
+    html("{list_of("Tray").replace("\n", "<br>")}<p>{in_page}</p><table>{rows}</table>"),
+  ])
+
+  request = read("Subject: Re: a\n{versions}")
+  expect request.parts == [part_named("Tray")] and request.warnings == [earlier_warning]
+}
