@@ -426,3 +426,38 @@ test "an earlier table adds and spoils no part, though only one version has the 
   request = read("Subject: Re: a\n{versions}")
   expect request.parts == [part_named("Tray")] and request.warnings == [earlier_warning]
 }
+
+// The ways in which a version of a body may show the start of an earlier message.
+table Start     | is_mark: Bool | text: Str {
+  header        | true          | "From: Ann\nSent: Monday"
+  bold          | false         | "*From:* Ann\n*Sent:* Monday"
+  wrapped       | false         | "From: Ann\non behalf of Bo\nSent: Monday"
+  spaced        | false         | "From: Ann\n\nSent: Monday"
+  cell_per_line | false         | "From:\n\nAnn\n\nSent:\n\nMonday"
+  joined        | false         | "From: Ann Sent: Monday"
+}
+
+// The versions of an earlier message needn't agree, since a plain one garbles tables and long
+// lines.
+data Shown { start: Start, passages: Passages }
+
+fn Shown.text(self) -> Text { "{@start.text}\n{written(@passages)}" }
+
+test "once either version of a reply has a mark, nothing from there on changes its parts" (
+  new: Passages,
+  marked: Passages,
+  other: Shown,
+  oldest: Shown,
+) {
+  clear = written(new) + Shown { start: :header, passages: marked }.text() + oldest.text()
+  unclear = written(new) + other.text() + oldest.text()
+  (text, page) = each((clear, unclear), (unclear, clear))
+  reply = multipart("alternative", [plain(text), Form.as_divs.body(page)])
+  expect read("Subject: Re: a\n{reply}").parts == read(Form.as_both.body(written(new))).parts
+}
+
+test "what only resembles a mark in both versions begins no earlier mail" {
+  start = each(Start.all.filter(start => not start.is_mark))
+  body = above_earlier("{start.text}\n{list_of("Tray")}", list_of("Lid"))
+  expect read("Subject: Re: a\n{Form.as_both.body(body)}").parts == [part_named("Tray")]
+}
