@@ -155,21 +155,27 @@ data Version {
 }
 
 fn read_body(message: mime.Part, attached_at: Set<Size>, cut_at: Size?) -> Findings {
-  chosen = choose(
-    read_version(message, "text/plain", attached_at),
-    read_version(message, "text/html", attached_at),
-  )
+  in_plain = body_pieces(message, "text/plain", attached_at)
+  in_html = body_pieces(message, "text/html", attached_at)
+  is_reply = replies.is_reply(message.headers.get_text("subject") else "")
+  (text, page) = if is_reply {
+    replies.with_same_mark(joined_text(in_plain), joined_text(in_html))
+  } else {
+    (joined_text(in_plain), joined_text(in_html))
+  }
 
+  chosen = choose(version_of(in_plain, text, is_reply), version_of(in_html, page, is_reply))
   with_damage(chosen.found, chosen.pieces, "the body", cut_at)
 }
 
-fn read_version(message: mime.Part, kind: Str, attached_at: Set<Size>) -> Version {
-  pieces = message.body_parts(kind).filter(piece => not attached_at.has(piece.body_start))
+fn body_pieces(message: mime.Part, kind: Str, attached_at: Set<Size>) -> List<mime.Part> {
+  from message
 
-  // A picture in the middle of a list splits a body into pieces, so they're read as one text.
-  text = pieces.map(typed_text).join("\n")
-  version_of(pieces, text, replies.is_reply(message.headers.get_text("subject") else ""))
+  message.body_parts(kind).filter(piece => not attached_at.has(piece.body_start))
 }
+
+// A picture in the middle of a list splits a body into pieces, so they're read as one text.
+fn joined_text(pieces: [mime.Part]) -> Text { pieces.map(typed_text).join("\n") }
 
 fn version_of(take pieces: List<mime.Part>, text: Str, is_reply: Bool) -> Version {
   from pieces
@@ -257,7 +263,7 @@ fn fullness(found: Findings) -> (Int, Int) {
 
 fn Version.has_earlier_list(self) -> Bool { @earlier?.has_list else false }
 
-// One version can hide where earlier mail begins, as when a long "From:" line is wrapped.
+// One version can lack any trace of where earlier mail begins.
 fn Version.repeats_earlier_mail_of(self, other: Version) -> Bool {
   @found.parts.any(part => @takes_for_new(part, other))
 }

@@ -10,6 +10,7 @@ pub type EarlierMail { pub readonly has_list: Bool, parts: Set<Part> }
 
 pub fn EarlierMail.has_part(self, part: Part) -> Bool { @parts.has(part) }
 
+const original_message = "-----Original Message-----"
 const header_labels: List<Text> = ["From:", "Sent:", "To:", "Cc:", "Subject:"]
 
 pub fn is_reply(subject: Str) -> Bool { subject.trim().lower_ascii().starts_with("re:") }
@@ -57,7 +58,7 @@ pub fn split(body: Str) -> (Text, EarlierMail?) {
 
 pub fn begins_earlier_mail(all: [Str], at: Int) -> Bool {
   text = bare(all.get(at) else return false)
-  text == "-----Original Message-----"
+  text == original_message
     or text.starts_with("From:")
       and all.get(at + 1) is some(next)
       and bare(next).starts_with("Sent:")
@@ -65,6 +66,59 @@ pub fn begins_earlier_mail(all: [Str], at: Int) -> Bool {
 
 // Earlier mail is no less earlier for being struck out.
 fn bare(line: Str) -> Text { lines.without_strikes(unicode.trim(line)) }
+
+// One version of a body can blur a mark that the other has, by setting it in *bold*, or wrapping or
+// spacing its lines. This returns both with a mark at the first earlier message that either marks.
+pub fn with_same_mark(take text: Text, take page: Text) -> (Text, Text) {
+  if text == page { return (text, page) }
+  (in_text, in_page) = (find_starts(text), find_starts(page))
+  first =
+    [in_text, in_page].filter_map(starts => starts.blurred_count()).min() else return (text, page)
+  (with_mark(text, in_text.blurred.get(first)), with_mark(page, in_page.blurred.get(first)))
+}
+
+// `blurred` has the lines that resemble a mark, above any that is one.
+data Starts { blurred: List<Size> = [], has_mark: Bool = false }
+
+fn Starts.blurred_count(self) -> Size? {
+  if @has_mark { @blurred.size } else { none }
+}
+
+// Counts the lines that aren't blank, from "From:" to "Sent:".
+const max_header_gap = 4
+
+fn find_starts(body: Str) -> Starts {
+  tidied = lines.tidy(body)
+  all = tidied.lines()
+  var starts = Starts {}, sender_at: Size? = none, gap = 0
+  for at, line in all {
+    if begins_earlier_mail(all, at) { return Starts { ..starts, has_mark: true } }
+    text = bare(line.replace("*", ""))
+    if text.is_empty() { continue }
+
+    gap += 1
+    if text == original_message {
+      starts.blurred.push(at)
+    } else if text.starts_with("From:") {
+      sender_at = at
+      gap = 0
+    }
+
+    if text.contains("Sent:") and gap <= max_header_gap and sender_at.take() is some(start) {
+      starts.blurred.push(start)
+    }
+  }
+
+  starts
+}
+
+fn with_mark(take body: Text, line_at: Size?) -> Text {
+  at = line_at else return body
+  tidied = lines.tidy(body)
+  var all = tidied.lines()
+  all.insert(at, original_message)
+  all.join("\n")
+}
 
 // Earlier mail may quote mail of its own, and a list there counts too. A header doesn't, though
 // its subject or its addresses can look like a bend.
