@@ -461,3 +461,16 @@ test "what only resembles a mark in both versions begins no earlier mail" {
   body = above_earlier("{start.text}\n{list_of("Tray")}", list_of("Lid"))
   expect read("Subject: Re: a\n{Form.as_both.body(body)}").parts == [part_named("Tray")]
 }
+
+test "a page's header begins earlier mail, however its lines are laid out" {
+  header = each(
+    "<table><tr><td><p>From:</p></td><td><p>Ann</p></td></tr>"
+      + "<tr><td><p>Sent:</p></td><td><p>Monday</p></td></tr></table>",
+    "<p>From: Ann<br></p><p>Sent: Monday</p>",
+    "<header>From: Ann</header><section>Sent: Monday</section>",
+  )
+
+  page = "{list_of("Tray")}{header}\n{list_of("Lid")}".replace("\n", "<br>")
+  request = read("Subject: Re: a\n{html(page)}")
+  expect request.parts == [part_named("Tray")] and request.warnings == [earlier_warning]
+}
