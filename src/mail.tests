@@ -474,3 +474,30 @@ test "a page's header begins earlier mail, however its lines are laid out" {
   request = read("Subject: Re: a\n{html(page)}")
   expect request.parts == [part_named("Tray")] and request.warnings == [earlier_warning]
 }
+
+// The ways in which a page may lay out a line that's a label and its value.
+table Layout     | start: Str               | middle: Str         | end: Str {
+  line_break     | ""                       | " "                 | "<br>"
+  division       | "<div>"                  | " "                 | "</div>"
+  paragraph      | "<p>"                    | " "                 | "</p>"
+  with_break     | "<p>"                    | " "                 | "<br></p>"
+  section        | "<section>"              | " "                 | "</section>"
+  centered       | "<center>"               | " "                 | "</center>"
+  caption        | "<table><caption>"       | " "                 | "</caption></table>"
+  cells          | "<table><tr><td>"        | "</td><td>"         | "</td></tr></table>"
+  paragraph_each | "<table><tr><td><p>"     | "</p></td><td><p>"  | "</p></td></tr></table>"
+  division_each  | "<table><tr>\n<td><div>" | "</div>\n<td><div>" | "</div></table>"
+}
+
+fn Layout.of(self, line: Str) -> Text {
+  (label, some(value)) = line.cut(' ') else panic("a line has a label")
+  "{@start}{label}{@middle}{value}{@end}"
+}
+
+test "a page reads as its lines do, whichever way each is laid out" (layouts: [Layout; 6]) {
+  text = "{list_of("Tray")}From: Ann\nSent: Monday\n{list_of("Lid")}"
+  var page = ""
+  for at, line in text.lines() { page += layouts[at].of(line) }
+  subject = "Subject: {each("Re: a", "FW: a")}\n"
+  expect read(subject + html(page)).parts == read(subject + plain(text)).parts
+}
