@@ -59,15 +59,18 @@ type Element =
   | unseen
 
 table element_for(name: Str) -> Element {
-  "div" or "li" or "ul" or "ol" or "dt" or "dd" or "hr" => :block
+  "div" or "li" or "ul" or "ol" or "dl" or "dt" or "dd" or "hr" => :block
+  "address" or "article" or "aside" or "footer" or "header" or "main" or "nav" or "section" => :block
+  "caption" or "center" or "details" or "summary" or "figure" or "figcaption" => :block
+  "fieldset" or "form" or "legend" => :block
   "p" or "h1" or "h2" or "h3" or "h4" or "h5" or "h6" => :paragraph
-  "br"                           => :line_break
-  "td" or "th"                   => :cell
-  "tr" or "table"                => :rows
-  "blockquote"                   => :quotation
-  "pre"                          => :verbatim
-  "style" or "script" or "title" => :unseen
-  else                           => :inline_text
+  "br"                             => :line_break
+  "td" or "th"                     => :cell
+  "tr" or "table"                  => :rows
+  "blockquote"                     => :quotation
+  "pre"                            => :verbatim
+  "style" or "script" or "title"   => :unseen
+  else                             => :inline_text
 }
 
 // Text collects in `pending` until it's known whether that's a cell in a row of data, or just
@@ -114,7 +117,7 @@ fn Page.close(edit self, name: Str) {
     :block => @end_line()
     :paragraph => {
       // A mail's header may have a paragraph for each line, and "Sent:" has to follow directly.
-      is_sender = unicode.trim(lines.without_strikes(@open_line())).starts_with("From:")
+      is_sender = unicode.trim(lines.without_strikes(@last_line())).starts_with("From:")
       @end_line()
       if not is_sender { @pending.add("\n") }
     }
@@ -158,7 +161,10 @@ fn Page.mark_struck(edit self, next: Char) {
 
 fn Page.is_at_line_start(self) -> Bool { @pending.is_empty() or @pending.ends_with("\n") }
 
-fn Page.open_line(self) -> Str { @pending.cut_last('\n').1 else @pending }
+fn Page.last_line(self) -> Str {
+  text = @pending.trim_suffix("\n")
+  text.cut_last('\n').1 else text
+}
 
 fn Page.end_line(edit self) {
   if not @is_at_line_start() { @pending.add("\n") }
@@ -174,11 +180,22 @@ fn Page.start_cell(edit self) {
 fn Page.end_row(edit self) {
   @cells.push(replace(edit @pending, ""))
   is_data = @cells.size >= 5 or @cells.count(cell => not unicode.trim(cell).is_empty()) >= 3
-  shown = if is_data { @cells.map(cell => unicode.words(cell).join(" ")) } else { @cells }
+  shown = if is_data or is_labeled_line(@cells) {
+    @cells.map(cell => unicode.words(cell).join(" "))
+  } else {
+    @cells
+  }
+
   for line in shown.join("\t").lines() {
     @done.add(if @quote_depth > 0 { "> {line}\n" } else { "{line}\n" })
   }
 
   @cells.clear()
   @is_in_row = false
+}
+
+// Whether a row is just a label and its value, such as "From:" and "Ann".
+fn is_labeled_line(cells: [Text]) -> Bool {
+  [label, _] = cells else return false
+  unicode.trim(label).ends_with(":") and cells.all(cell => not unicode.trim(cell).has('\n'))
 }
