@@ -228,3 +228,8 @@ test "a signature below a list spoils nothing" {
   expect read("{opening.start}{opening.bend}\n\nThanks,\nAnn\n{signature}")
     == Findings { parts: [Part { name: "Lid", bends: [bend(90)] }] }
 }
+
+test "bare values in an unusual order spoil their part, even after a note" {
+  expect outline("Part: Lid\n{right}\nDeburr\nV12 P1 2 25 45")
+    == [`Lid: "V12 P1 2 25 45" may be a bend, but can't be read as one`]
+}
