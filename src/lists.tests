@@ -233,3 +233,26 @@ test "bare values in an unusual order spoil their part, even after a note" {
   expect outline("Part: Lid\n{right}\nDeburr\nV12 P1 2 25 45")
     == [`Lid: "V12 P1 2 25 45" may be a bend, but can't be read as one`]
 }
+
+type Rank = Int where 0 <= it <= 4
+
+// A bend's five values, in the order of their ranks.
+data Scribble { ranks: [Rank; 5] }
+
+const sharp_values: List<Text> = ["45", "25", "2", "P1", "V12"]
+
+fn Scribble.text(self, separator: Str) -> Text {
+  fields.Field.all
+    .sorted_by(field => @ranks[Int(field)])
+    .map(field => sharp_values[Int(field)])
+    .join(separator)
+}
+
+test "however a bend's five values are set down, its part isn't quoted without it" (
+  opening: Opening,
+  between: Betweens,
+  scribble: Scribble,
+) {
+  second = scribble.text(each(" ", "  ", "\t", ",", "; ", " | ", "/", "\n"))
+  expect not is_quoted_short("{opening.start}{opening.bend}\n{written(between)}{second}", 2)
+}
