@@ -5,7 +5,7 @@
 - **What if a part's bends need different stations?** It has to be in exactly one group, so a group is the parts that use the same set of stations. A station that several groups use is still charged once.
 - **What is the total rounded to?** A part's time is in whole seconds without rounding, so rates and setups have to be whole seconds. The total is shown exactly, and rounded up to whole minutes. No prices are worked out.
 - **Is a damaged reply's earlier mail still left out?** The ticket says that such a body "is treated as now". That's taken to mean that it gets the warning about damage, and its own parts are unreadable, wherever the damage is. Its earlier mail still adds no part.
-- **How far should rule 6 go below a note?** There a bend has to be told from a signature by its shape, as given below. Bare values in another order, such as `V12 P1 2 25 45` after a part's bends and a note, are taken for prose, with no warning of their own. Refusing any five values would catch those, but would also refuse the last part of any mail that ends in a phone and a fax number.
+- **How far should rule 6 go below a note?** There a bend has to be told from a signature by its shape, as given below. Bare values that are out of order and also lack a value or a tool's code, such as `Gooseneck V12 2 25 45` after a part's bends and a note, are taken for prose, with no warning of their own. Refusing more would also refuse the last part of some mail that ends in an address or a phone number.
 
 ## Rules that must always hold
 1. No station's setup is charged twice in a quote, and a setup is charged exactly when a quoted part uses it.
@@ -28,7 +28,7 @@
 - In a request, one name is one part, whatever its case. A part that's listed twice is counted once with a warning, or is unreadable if the lists differ. It keeps the spelling and the place in the order that it first had.
 - A mention never counts as a list, and notes beside it are warnings. A heading isn't a mention if it's in damaged text, or has a line under it that can't be read, or a note that could be a bend's bare values.
 - A line that could be a bend but can't be read makes the part before it unreadable, even if it's prose such as "Bend radius 2 mm". So does a bend that's separated from the part's earlier ones by other text.
-- Whether a line could be a bend is judged by its numbers and field names. Bare values such as `45 25 2 P1 V12` count wherever they stand, if four of the five look like an angle, a flange, a thickness, a punch and a die in that order, or if they're five words that begin with the three sizes. Any five values count if only blank lines part them from a list, or in a note between a heading and its bends. Up to five lines in a row, each with a digit, count if together they have that shape or name three fields. A bend that's described only in words, such as "the same on the other side", gives a warning if it directly follows a list, and is otherwise taken for prose.
+- Whether a line could be a bend is judged by its numbers and field names. Bare values such as `45 25 2 P1 V12` count wherever they stand, if four of the five look like an angle, a flange, a thickness, a punch and a die in that order, if all five do in any order, or if they're five words that begin with the three sizes. Any five values count if only blank lines part them from a list, or in a note between a heading and its bends. Up to five lines in a row, each with a digit, count if together they have that shape or name three fields. A bend that's described only in words, such as "the same on the other side", gives a warning if it directly follows a list, and is otherwise taken for prose.
 - In a table with a part column, a bad cell makes its own part unreadable. A line that doesn't fit the columns makes all of the table's parts unreadable, since it could belong to any.
 - A row with no name continues the part above. A table with no part column belongs to the `Part:` line before it. Bends with no name at all are unreadable, as "(no name)".
 - Notes beside a part, other columns, and attachments that aren't text are listed as warnings.

@@ -45,7 +45,9 @@ fn LooseLines.add_words(edit self, line: Str) -> Bool {
     word = word_for(text)
     word_count += 1
     @words = [b, c, d, word]
-    if fit_count(a, b, c, d, word) >= 4 or fit_count(b, c, d, word, :other) >= 4 {
+    if fit_count(a, b, c, d, word) >= 4
+        or fit_count(b, c, d, word, :other) >= 4
+        or fit_in_any_order([a, b, c, d, word]) {
       has_shape = true
     }
 
@@ -64,6 +66,14 @@ fn fit_count(angle: Word, flange: Word, thickness: Word, punch: Word, die: Word)
     + Int(thickness is :size(0..=2))
     + Int(punch is :tool)
     + Int(die is :tool)
+}
+
+// Out of their usual order, all five have to fit.
+fn fit_in_any_order(words: [Word; 5]) -> Bool {
+  words.count(word => word is :tool) == 2
+    and words.count(word => word is :size(0..=4)) == 3
+    and words.count(word => word is :size(0..=3)) >= 2
+    and words.any(word => word is :size(0..=2))
 }
 
 // A size may end in a unit or a slip. A leading zero marks a phone number or a date.
