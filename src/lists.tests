@@ -256,3 +256,8 @@ test "however a bend's five values are set down, its part isn't quoted without i
   second = scribble.text(each(" ", "  ", "\t", ",", "; ", " | ", "/", "\n"))
   expect not is_quoted_short("{opening.start}{opening.bend}\n{written(between)}{second}", 2)
 }
+
+test "a bend whose labels and values are in separate cells isn't a table's header" {
+  line = "Angle:  45  Flange:  25  Thickness:  2  Punch:  P1  Die:  V12"
+  expect not is_quoted_short("Part: Lid\n{right}\n{line}", 2)
+}
