@@ -237,14 +237,16 @@ test "bare values in an unusual order spoil their part, even after a note" {
 type Rank = Int where 0 <= it <= 4
 
 // A bend's five values, in the order of their ranks.
-data Scribble { ranks: [Rank; 5] }
+data Scribble { ranks: [Rank; 5], has_labels: Bool }
 
 const sharp_values: List<Text> = ["45", "25", "2", "P1", "V12"]
 
 fn Scribble.text(self, separator: Str) -> Text {
   fields.Field.all
     .sorted_by(field => @ranks[Int(field)])
-    .map(field => sharp_values[Int(field)])
+    .map(
+      field => (if @has_labels { field.name + separator } else { "" }) + sharp_values[Int(field)]
+    )
     .join(separator)
 }
 
