@@ -10,7 +10,8 @@ const units: List<Text> = ["mm", "°", "deg", "degrees", "ga", "in"]
 // A size's `digits` are those before its point. A tool is a short code, such as "P1" or "V12".
 type Word = size(digits: Int) | tool | other
 
-// What's remembered of the latest lines, if they follow each other and each has a digit.
+// What's remembered of the latest lines, if they follow each other and each has a digit or is a
+// field's label.
 pub type LooseLines {
   words: [Word; 4] = [:other; 4],
   line_count: Int = 0,
@@ -27,7 +28,8 @@ pub fn has_bend(line: Str) -> Bool {
 // Adds a line that isn't blank, and returns whether it could be a bend, or the end of one.
 pub fn LooseLines.add(edit self, line: Str) -> Bool {
   if not lines.has_digit(line) {
-    self = LooseLines()
+    // Each value may have its label on a line of its own.
+    if fields.field_for_title(line.trim_suffix(":")) is none { self = LooseLines() }
     return false
   }
 

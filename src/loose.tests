@@ -13,3 +13,7 @@ test "a bend's pieces have to be close together" {
   expect last_could_end_bend(each("45 25\n2 P1", "angle 45\n1\n2\nflange 25\ndie V12"))
   expect not last_could_end_bend(each("45 25\nor\n2 P1", "angle 45\n1\n2\n3\nflange 25\ndie V12"))
 }
+
+test "a label on a line of its own doesn't part a bend's values" {
+  expect last_could_end_bend("Angle:\n45\nFlange (mm)\n25\nThickness\n2\nPunch\nP1")
+}

@@ -29,12 +29,28 @@ pub fn header(line: Str) -> Header? {
     if titles.size < 3 { continue }
     columns = titles.map(title => column_for(title))
     if columns.count(column => column is :value(_)) < 3 { continue }
+    if has_labeled_numbers(columns) { return none }
     last_read =
       columns.find_last_where(column => column is not :other(_)) else panic("three are read")
     return Header { separator, columns, needed_cells: last_read + 1 }
   }
 
   none
+}
+
+// A bend may have a cell for each label and each value. One number could be a column's title, such
+// as a quantity.
+fn has_labeled_numbers(columns: [Column]) -> Bool {
+  var count = 0
+  for at in 1..columns.size {
+    if columns[at - 1] is :value(_)
+        and columns[at] is :other(title)
+        and title.trim_prefix(".").get(0) is some('0'..='9') {
+      count += 1
+    }
+  }
+
+  count >= 2
 }
 
 fn column_for(title: Str) -> Column {

@@ -28,3 +28,7 @@ test "a column in other units isn't taken for millimeters" {
 test "a bend's own line isn't a header" {
   expect header("angle 90, flange 25, thickness 2, punch P1, die V12") is none
 }
+
+test "a header may end in quantities" {
+  expect header("angle,flange,thickness,punch,die,10,50,100") is not none
+}
