@@ -263,3 +263,8 @@ test "a bend whose labels and values are in separate cells isn't a table's heade
   line = "Angle:  45  Flange:  25  Thickness:  2  Punch:  P1  Die:  V12"
   expect not is_quoted_short("Part: Lid\n{right}\n{line}", 2)
 }
+
+test "a row that lacks a cell isn't a heading, though its name begins like one" {
+  expect outline("{titles}\nPart 2: Lid,{right_cells}\nPart 2: Lid,45,25,P1,V12")
+    == ["Part 2: Lid: {stray_in_table}"]
+}
