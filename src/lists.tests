@@ -255,7 +255,14 @@ test "however a bend's five values are set down, its part isn't quoted without i
   between: Betweens,
   scribble: Scribble,
 ) {
-  second = scribble.text(each(" ", "  ", "\t", ",", "; ", " | ", "/", "\n"))
+  separator = each(" ", "  ", "\t", ",", "; ", " | ", "/", "\n")
+  second = each("", "Part: Lid{separator}") + scribble.text(separator)
+
+  // A heading on a line of its own begins a second list, and a full row may name any part.
+  if second.starts_with("Part") and (separator == "\n" or separator == "," and opening is :header) {
+    return
+  }
+
   expect not is_quoted_short("{opening.start}{opening.bend}\n{written(between)}{second}", 2)
 }
 
@@ -267,4 +274,9 @@ test "a bend whose labels and values are in separate cells isn't a table's heade
 test "a row that lacks a cell isn't a heading, though its name begins like one" {
   expect outline("{titles}\nPart 2: Lid,{right_cells}\nPart 2: Lid,45,25,P1,V12")
     == ["Part 2: Lid: {stray_in_table}"]
+}
+
+test "a heading may have numbers in its name" {
+  name = each("Bracket 100 50 2 S275", "4711, rev 2, qty 50, 2 mm", "12 34 56 78 90 12")
+  expect outline("Part: Lid\n{right}\nPart: {name}\n{right}") == ["Lid: 1", "{name}: 1"]
 }
