@@ -42,7 +42,7 @@ spec fn looks_like_bend(untrimmed: Str) -> Bool {
     and not line.starts_with(">")
     and tables.header(untrimmed) is none
     and (lines.bend_values(line) is not none
-      or lines.heading(line) is none and lines.could_be_bend(line, false))
+      or heading(line) is none and lines.could_be_bend(line, false))
 }
 
 spec fn bend_count(parts: [Part]) -> Int { parts.sum(part => part.bends.size) }
@@ -124,13 +124,19 @@ fn Reader.add_line(edit self, untrimmed: Str) {
     @add_bend_line(line, values)
   } else if @row_in(untrimmed) is some(row) {
     @add_row(line, row)
-  } else if lines.heading(line) is some(name) {
+  } else if heading(line) is some(name) {
     @start_part(name)
     @is_in_named_rows = false
     @gap = :nothing
   } else {
     @add_other_line(line)
   }
+}
+
+// A row may begin like a heading, so a line that goes on to a bend's values isn't one.
+fn heading(line: Str) -> Text? {
+  name = try lines.heading(line)
+  if loose.has_whole_bend(line) { none } else { name }
 }
 
 // A reply repeats the lists of earlier mail, which mustn't be quoted again.

@@ -25,6 +25,11 @@ pub fn has_bend(line: Str) -> Bool {
   alone.add(line)
 }
 
+// A name may have the shape of a bend that lacks a value, as "Bracket 100 50 2 S275" does.
+pub fn has_whole_bend(line: Str) -> Bool {
+  line.split_in(word_breaks).filter(lines.has_digit).size >= 5 and has_bend(line)
+}
+
 // Adds a line that isn't blank, and returns whether it could be a bend, or the end of one.
 pub fn LooseLines.add(edit self, line: Str) -> Bool {
   if not lines.has_digit(line) {
