@@ -280,3 +280,8 @@ test "a heading may have numbers in its name" {
   name = each("Bracket 100 50 2 S275", "4711, rev 2, qty 50, 2 mm", "12 34 56 78 90 12")
   expect outline("Part: Lid\n{right}\nPart: {name}\n{right}") == ["Lid: 1", "{name}: 1"]
 }
+
+test "a row with no numbers isn't lost after an empty one" {
+  expect outline("{titles}\nLid,{right_cells}\n\nTray,see drawing,,,,")
+    == ["Lid: 1", `Tray: "Tray,see drawing,,,," has an angle that isn't a number of degrees`]
+}
