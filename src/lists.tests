@@ -285,3 +285,29 @@ test "a row with no numbers isn't lost after an empty one" {
   expect outline("{titles}\nLid,{right_cells}\n\nTray,see drawing,,,,")
     == ["Lid: 1", `Tray: "Tray,see drawing,,,," has an angle that isn't a number of degrees`]
 }
+
+table Cell | text: Str {
+  empty    | ""
+  unknown  | "?"
+  words    | "see drawing"
+  number   | "2"
+}
+
+test "a named row reads the same, whatever comes between it and the rows above" (
+  between: Betweens,
+  cells: [Cell; 5],
+) {
+  separator = each(",", ";", "\t", " | ")
+  above = "{titles}\nLid,{right_cells}\n".replace(",", separator)
+  row = each("Lid", "Tray") + cells.map(cell => separator + cell.text).join("")
+  expect outline("{above}{written(between)}{row}") == outline(above + row)
+}
+
+test "a sentence below a table isn't a row, though it has as many commas" {
+  (start, sentence) = each(
+    ("{titles}\nLid,", "Please cut, fold, deburr, paint, label, and pack."),
+    ("Part: Lid\nangle,flange,thickness,punch,die\n", "Can you cut, fold, deburr, paint, pack?"),
+  )
+
+  expect outline("{start}{right_cells}\n\n{sentence}") == ["Lid: 1"]
+}
