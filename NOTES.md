@@ -31,6 +31,7 @@
 - Whether a line could be a bend is judged by its numbers and field names. Bare values such as `45 25 2 P1 V12` count wherever they stand, if four of the five look like an angle, a flange, a thickness, a punch and a die in that order, if all five do in any order, or if they're five words that begin with the three sizes. Any five values count if only blank lines part them from a list, or in a note between a heading and its bends. Up to five lines in a row, each with a digit, count if together they have that shape or name three fields, and a line that's only a field's label may come between them. A bend that's described only in words, such as "the same on the other side", gives a warning if it directly follows a list, and is otherwise taken for prose.
 - A line that begins with `Part` isn't a heading if it has five values and a bend's shape.
 - In a table with a part column, a bad cell makes its own part unreadable. A line that doesn't fit the columns makes all of the table's parts unreadable, since it could belong to any.
+- A line that fits a table's columns is a row, even after a note or a blank line, unless there it has no digit and ends like a sentence.
 - A row with no name continues the part above. A table with no part column belongs to the `Part:` line before it. Bends with no name at all are unreadable, as "(no name)".
 - Notes beside a part, other columns, and attachments that aren't text are listed as warnings.
 - Lists in quoted reply text (`>`) aren't read, and give a warning.

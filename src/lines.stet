@@ -79,6 +79,13 @@ fn value_count(line: Str) -> Int {
 // Whether the line is only decoration, such as a row of dashes.
 pub fn is_rule(line: Str) -> Bool { line.bytes.all(byte => "-=_*+|:,; \t".has(byte)) }
 
+// Whether the line has no number, and ends in a word and then a sentence's punctuation.
+pub fn is_prose(line: Str) -> Bool {
+  line.trim().bytes is [.., last, '.' | '?' | '!' | ':']
+    and last.is_letter()
+    and not has_digit(line)
+}
+
 pub fn has_digit(text: Str) -> Bool { text.bytes.any(byte => byte.is_digit()) }
 
 fn is_separator(c: Char) -> Bool { c is ',' | ';' | '|' | '\t' }

@@ -248,7 +248,7 @@ fn Reader.end_table(edit self) {
 }
 
 fn Reader.row_in(self, line: Str) -> Row? {
-  if @gap is not :nothing and not lines.has_digit(line) { return none }
+  if @gap is not :nothing and lines.is_prose(line) { return none }
   row = try @latest_table?.header.row(line)
 
   // A short row that can't be read may have lost a separator, and then even its name is wrong.
