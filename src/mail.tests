@@ -501,3 +501,8 @@ test "a page reads as its lines do, whichever way each is laid out" (layouts: [L
   subject = "Subject: {each("Re: a", "FW: a")}\n"
   expect read(subject + html(page)).parts == read(subject + plain(text)).parts
 }
+
+test "a phone and a fax number below a mention don't make its part unreadable" {
+  note = "Part: Lid\n\nThanks,\nAnn\nTel 020 7946 0958 Fax 020 7946 0959"
+  expect with_attached_list(note, list_of("Lid")).parts == [part_named("Lid")]
+}
