@@ -506,3 +506,25 @@ test "a phone and a fax number below a mention don't make its part unreadable" {
   note = "Part: Lid\n\nThanks,\nAnn\nTel 020 7946 0958 Fax 020 7946 0959"
   expect with_attached_list(note, list_of("Lid")).parts == [part_named("Lid")]
 }
+
+// The words that signatures and bends are made of.
+table Word | text: Str {
+  label    | "Tel "
+  code     | "020 "
+  country  | "+33 "
+  short    | "25 "
+  long     | "7946 "
+  tool     | "P1 "
+  comma    | ", "
+  new_line | "\n"
+}
+
+type Words = List<Word> where it.size <= 12
+
+test "whatever spoils no part below its list spoils none below its mention" (words: Words) {
+  ending = "\nThanks,\nAnn\n{words.map(word => word.text).join("")}"
+  lid = [part_named("Lid")]
+  if read(plain(list_of("Lid") + ending)).parts == lid {
+    expect with_attached_list("Part: Lid\n{ending}", list_of("Lid")).parts == lid
+  }
+}
