@@ -26,7 +26,7 @@
 - A part is unreadable if it has no bends, its bends differ in thickness, or its thickness has no rate. It adds no time, and no setup.
 - Of choices with the same setup time, the one with the fewest stations wins. Among the stations that are set up, a part stays at one if it can.
 - In a request, one name is one part, whatever its case. A part that's listed twice is counted once with a warning, or is unreadable if the lists differ. It keeps the spelling and the place in the order that it first had.
-- A mention never counts as a list, and notes beside it are warnings. A heading isn't a mention if it's in damaged text, or has a line under it that can't be read, or a note that could be a bend's bare values.
+- A mention never counts as a list, and notes beside it are warnings. A heading isn't a mention if it's in damaged text, or has a line under it that can't be read, or a note that has the shape of a bend's bare values.
 - A line that could be a bend but can't be read makes the part before it unreadable, even if it's prose such as "Bend radius 2 mm". So does a bend that's separated from the part's earlier ones by other text.
 - Whether a line could be a bend is judged by its numbers and field names. Bare values such as `45 25 2 P1 V12` count wherever they stand, if four of the five look like an angle, a flange, a thickness, a punch and a die in that order, if all five do in any order, or if they're five words that begin with the three sizes. Any five values count if only blank lines part them from a list, or in a note between a heading and its bends. Up to five lines in a row, each with a digit, count if together they have that shape or name three fields, and a line that's only a field's label may come between them. A bend that's described only in words, such as "the same on the other side", gives a warning if it directly follows a list, and is otherwise taken for prose.
 - A line that begins with `Part` isn't a heading if it has five values and a bend's shape.

@@ -16,7 +16,7 @@ pub data Part {
   name: Text,
   bends: List<Bend> = [],
   flaw: Text? = none,
-  has_doubtful_note: Bool = false,  // a note under its heading may be a bend's bare values
+  has_doubtful_note: Bool = false,  // a note under its heading has the shape of a bend's values
 }
 
 // Marks the part as unreadable. Only its first flaw is kept.

@@ -31,6 +31,8 @@ type Reader {
   // The table has names, and no heading has come since its last line.
   is_in_named_rows: Bool = false,
   saw_quoted_list: Bool = false,
+  // A note under the current heading has five values. With no bend below, it may be a signature.
+  has_five_value_note: Bool = false,
   loose_lines: LooseLines = LooseLines(),  // those since the last line of a list
 }
 
@@ -173,7 +175,7 @@ fn Reader.continue_part(edit self, line: Str) {
   } else if @gap is :other_text and not @awaits_first_bend() {
     // That text may have been the next part's heading, in a form that isn't known.
     @spoil("{quoted(line)} follows other text, so it may belong to another part")
-  } else if @current_part().has_doubtful_note {
+  } else if @current_part().has_doubtful_note or @has_five_value_note {
     @spoil("{quoted(line)} follows a note that may be a bend")
   }
 
@@ -204,8 +206,9 @@ fn Reader.add_other_line(edit self, line: Str) {
     @add_stray_bend(line, "may be a bend, but can't be read as one")
   } else if is_touching or @gap is :blank_lines and lines.has_digit(line) or @awaits_first_bend() {
     @warn("{quoted(line)} wasn't read")
-    if @awaits_first_bend() and (is_shaped or lines.has_five_values(line)) {
-      @current_part().has_doubtful_note = true
+    if @awaits_first_bend() {
+      if is_shaped { @current_part().has_doubtful_note = true }
+      if lines.has_five_values(line) { @has_five_value_note = true }
     }
   }
 
@@ -272,12 +275,14 @@ fn Reader.turn_to_row_part(edit self, name: Str) {
   edit latest = @latest_table else panic("a row has a table")
   at = copy latest.parts.get_or_insert(unicode.name_key(name), @found.parts.size)
   if at == @found.parts.size { @start_part(name) } else { @current = at }
+  @has_five_value_note = false
   @is_in_named_rows = true
   @gap = :nothing
 }
 
 fn Reader.start_part(edit self, name: Str) {
   @current = @found.parts.size
+  @has_five_value_note = false
   @found.parts.push(Part { name: if name.is_empty() { unnamed } else { name } })
 }
 

@@ -311,3 +311,9 @@ test "a sentence below a table isn't a row, though it has as many commas" {
 
   expect outline("{start}{right_cells}\n\n{sentence}") == ["Lid: 1"]
 }
+
+test "five values in a note spoil only the bends that follow under the same heading" {
+  note = "Part: Lid\nSteel\n2 25 45 88 12 7\n"
+  expect outline(note + right) == ["Lid: \"{right}\" follows a note that may be a bend"]
+  expect outline("{note}Part: Tray\n{right}") == ["Lid: 0", "Tray: 1"]
+}
