@@ -317,3 +317,7 @@ test "five values in a note spoil only the bends that follow under the same head
   expect outline(note + right) == ["Lid: \"{right}\" follows a note that may be a bend"]
   expect outline("{note}Part: Tray\n{right}") == ["Lid: 0", "Tray: 1"]
 }
+
+test "bends under a heading with no name are unreadable" {
+  expect outline("Part:\nLid\n{right}") == [`(no name): a heading gives no part's name`]
+}
