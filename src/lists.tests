@@ -321,3 +321,20 @@ test "five values in a note spoil only the bends that follow under the same head
 test "bends under a heading with no name are unreadable" {
   expect outline("Part:\nLid\n{right}") == [`(no name): a heading gives no part's name`]
 }
+
+table Line     | text: Str {
+  heading      | "Part: Lid"
+  no_name      | "Part:"
+  note         | "Tray"
+  bend         | right
+  header       | titles
+  bare_header  | "angle,flange,thickness,punch,die"
+  row          | "Lid,{right_cells}"
+  bare_row     | right_cells
+  nameless_row | ",{right_cells}"
+}
+
+test "a part that may be quoted has a name that the customer gave" (drawn: List<Line>) {
+  parts = read(drawn.map(line => line.text).join("\n")).parts
+  expect parts.all(part => part.flaw is not none or part.name == "Lid")
+}
