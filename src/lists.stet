@@ -127,9 +127,7 @@ fn Reader.add_line(edit self, untrimmed: Str) {
   } else if @row_in(untrimmed) is some(row) {
     @add_row(line, row)
   } else if heading(line) is some(name) {
-    @start_part(name)
-    @is_in_named_rows = false
-    @gap = :nothing
+    @add_heading(name)
   } else {
     @add_other_line(line)
   }
@@ -139,6 +137,15 @@ fn Reader.add_line(edit self, untrimmed: Str) {
 fn heading(line: Str) -> Text? {
   name = try lines.heading(line)
   if loose.has_whole_bend(line) { none } else { name }
+}
+
+fn Reader.add_heading(edit self, name: Str) {
+  claim @keeps(old self)
+
+  @start_part(name)
+  if name.is_empty() { @spoil("a heading gives no part's name") }
+  @is_in_named_rows = false
+  @gap = :nothing
 }
 
 // A reply repeats the lists of earlier mail, which mustn't be quoted again.
