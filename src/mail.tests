@@ -528,3 +528,9 @@ test "whatever spoils no part below its list spoils none below its mention" (wor
     expect with_attached_list("Part: Lid\n{ending}", list_of("Lid")).parts == lid
   }
 }
+
+test "names that differ in where their asterisk is are two parts" {
+  names = ["Plate 10*120", "Plate 101*20"]
+  expect read(plain(names.map(name => list_of(name)).join(""))).parts
+    == names.map(name => part_named(name))
+}
