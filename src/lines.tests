@@ -23,3 +23,21 @@ test "a line that could be a bend is told from prose" {
   expect not could_be_bend(each("Tel 020 7946 0958", "Unit 4, 12 High St, AB1 2CD"), false)
   expect not could_be_bend(each("Qty: 50", "Needed by 12/1/2027", "Thanks, Ann"), true)
 }
+
+table Joint    | text: Str {
+  nothing      | ""
+  space        | " "
+  times        | "*"
+  spaced_times | " * "
+  dash         | "-"
+  comma        | ", "
+  colon        | ": "
+}
+
+type Length = Int where 1 <= it <= 999
+
+test "a heading gives the name as it was written, in bold or not" (sizes: List<(Joint, Length)>) {
+  name = "M6" + sizes.map(((joint, size)) => "{joint.text}{size}mm").join("")
+  line = each("Part: {name}", "*Part:* {name}", "Part: *{name}*", "**Part: {name}**")
+  expect heading(line) == name
+}
