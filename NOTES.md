@@ -40,5 +40,6 @@
 - Earlier mail holds a bend list if any line outside its headers could be a bend, even a quoted one, in either version of the body. A heading alone isn't a list.
 - The plain version of a body is read, unless its HTML version has more lists outside earlier mail, or as many lists and more names. But a version with no mark isn't read if it has a list that the other shows to be in earlier mail.
 - All the parts in a text whose encoding is damaged, or that lacks its closing MIME boundary, are unreadable.
+- Asterisks in a heading are taken for bold and dropped, except between two ASCII letters or digits, or two spaces.
 - A part's name is shown up to 100 columns wide.
 - Each tab in a customer's text is shown as one space, and any other control character as U+FFFD.

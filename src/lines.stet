@@ -26,10 +26,29 @@ fn without_bullet(line: Str) -> Str {
   if is_numbered or bullets.has(marker) { rest.trim() } else { line }
 }
 
+// Mail programs turn bold text into *asterisks*. One in a size, as in "10*20" or "10 * 20", is
+// kept.
+fn without_bold(line: Str) -> Text {
+  pieces = line.split('*').list()
+  var text = Text(pieces[0])
+  for at in 1..pieces.size {
+    if pieces[at - 1].bytes.last() is some(before)
+        and pieces[at].get(0) is some(after)
+        and (before == ' ' and after == ' ' or is_in_word(before) and is_in_word(after)) {
+      text += "*"
+    }
+
+    text += pieces[at]
+  }
+
+  text
+}
+
+fn is_in_word(byte: u8) -> Bool { byte.is_letter() or byte.is_digit() }
+
 // Returns the part's name if the line is a heading, such as "Part: Lid" or "Part 2".
 pub fn heading(line: Str) -> Text? {
-  // Mail programs turn bold text into *asterisks*.
-  text = without_bullet(line).replace("*", "")
+  text = without_bold(without_bullet(line))
   if not text.lower_ascii().starts_with("part") { return none }
   after = text["part".size..]
   if not (after.get(0) is some(' ' | ':' | '\t')) { return none }
