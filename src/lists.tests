@@ -338,3 +338,8 @@ test "a part that may be quoted has a name that the customer gave" (drawn: List<
   parts = read(drawn.map(line => line.text).join("\n")).parts
   expect parts.all(part => part.flaw is not none or part.name == "Lid")
 }
+
+test "a spreadsheet's headings are read without the empty cells beside them" {
+  list = "angle,flange,thickness,punch,die\n{right_cells}\n,,,,\n"
+  expect outline("Part: Lid,,,,\n{list}Part: Tray,,,,\n{list}") == ["Lid: 1", "Tray: 1"]
+}
