@@ -343,3 +343,18 @@ test "a spreadsheet's headings are read without the empty cells beside them" {
   list = "angle,flange,thickness,punch,die\n{right_cells}\n,,,,\n"
   expect outline("Part: Lid,,,,\n{list}Part: Tray,,,,\n{list}") == ["Lid: 1", "Tray: 1"]
 }
+
+table SheetRow | cells: List<Text> {
+  lid          | ["Part: Lid"]
+  tray         | ["Part:", "Tray"]
+  numbered     | ["Part 2"]
+  header       | ["angle", "flange", "thickness", "punch", "die"]
+  bend         | ["90", "25", "2", "P1", "V12"]
+}
+
+test "a sheet reads as it does when it's typed, with no empty cells" (rows: List<SheetRow>) {
+  separator = each(",", ";", "\t", " | ")
+  typed = rows.map(row => row.cells.join(if row is :tray { " " } else { separator }))
+  padded = rows.map(row => row.cells.join(separator) + separator.repeat(5 - row.cells.size))
+  expect read(padded.join("\n")) == read(typed.join("\n"))
+}
