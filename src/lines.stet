@@ -6,6 +6,9 @@ const bullets: List<Text> = ["-", "*", "•", "·"]
 const name_labels: List<Text> = ["", "name", "number", "no", "no.", "#"]
 const quote_marks = ascii_set("> \t")
 
+// What a spreadsheet's empty cells leave beside a heading.
+const padding = ascii_set(",;| \t")
+
 // Stands before each value that's struck out. It's Unicode's own stroke, since a "~" may be typed.
 pub const strike_mark = "\u{336}"
 
@@ -48,14 +51,17 @@ fn is_in_word(byte: u8) -> Bool { byte.is_letter() or byte.is_digit() }
 
 // Returns the part's name if the line is a heading, such as "Part: Lid" or "Part 2".
 pub fn heading(line: Str) -> Text? {
-  text = without_bold(without_bullet(line))
+  text = without_bold(without_bullet(line.trim_chars(padding)))
   if not text.lower_ascii().starts_with("part") { return none }
   after = text["part".size..]
   if not (after.get(0) is some(' ' | ':' | '\t')) { return none }
 
   (before, name) = after.cut(':')
   label = before.trim()
-  if name is some(given) and name_labels.has(label.lower_ascii()) { return given.trim() }
+  if name is some(given) and name_labels.has(label.lower_ascii()) {
+    return given.trim_chars(padding)
+  }
+
   is_id =
     label.size == 1 or has_digit(label) and not label.chars.any(c => c == ' ' or is_separator(c))
   if is_id { after.trim().trim_suffix(":") } else { none }
