@@ -261,8 +261,9 @@ fn Reader.row_in(self, line: Str) -> Row? {
   if @gap is not :nothing and lines.is_prose(line) { return none }
   row = try @latest_table?.header.row(line)
 
-  // A spreadsheet gives a heading as many cells as a row. Only a row with a name can look like one.
-  if row.name.is_empty() and heading(unicode.trim(line)) is not none { return none }
+  // A spreadsheet gives a heading as many cells as a row, but a row's name may be "Part 2".
+  is_named = not row.name.is_empty() and not row.name.lower_ascii().starts_with("part:")
+  if not is_named and heading(unicode.trim(line)) is not none { return none }
 
   // A short row that can't be read may have lost a separator, and then even its name is wrong.
   if row.is_short {

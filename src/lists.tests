@@ -358,3 +358,8 @@ test "a sheet reads as it does when it's typed, with no empty cells" (rows: List
   padded = rows.map(row => row.cells.join(separator) + separator.repeat(5 - row.cells.size))
   expect read(padded.join("\n")) == read(typed.join("\n"))
 }
+
+test "a padded heading may follow a table with names" {
+  text = "{titles}\nLid,{right_cells}\n{each("", "\n")}Part: Tray,,,,,\n,{sharp_cells}"
+  expect outline(text.replace(",", each(",", "\t"))) == ["Lid: 1", "Tray: 1"]
+}
