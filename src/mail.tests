@@ -534,3 +534,20 @@ test "names that differ in where their asterisk is are two parts" {
   expect read(plain(names.map(name => list_of(name)).join(""))).parts
     == names.map(name => part_named(name))
 }
+
+test "a struck-out bend isn't quoted, though the plain version adds a link to its part's name" {
+  sharp = "Bend: angle 45, flange 25, thickness 2, punch P1, die V12"
+  versions = multipart("alternative", [
+    plain("{list_of("Lid<https://example.com/lid.pdf>")}{sharp}"),
+    Form.as_divs.body("{list_of("<a href=lid.pdf>Lid</a>")}<s>{sharp}</s>"),
+  ])
+
+  expect read(versions).parts.map(part => (part.name, part.flaw is none)) == [("Lid", false)]
+}
+
+test "a struck-out mention gives its warning, though the plain version hides the strike" {
+  note = in_both_versions("<s>Part: Lid</s>")
+  request =
+    read(multipart("mixed", [note, attached("a.txt", "text/plain", codec.base64(list_of("Lid")))]))
+  expect request.warnings == [`a mention of "Lid" is struck out`]
+}
