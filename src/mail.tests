@@ -551,3 +551,15 @@ test "a struck-out mention gives its warning, though the plain version hides the
     read(multipart("mixed", [note, attached("a.txt", "text/plain", codec.base64(list_of("Lid")))]))
   expect request.warnings == [`a mention of "Lid" is struck out`]
 }
+
+test "a page that has a strike reads the same with a plain version as without" (
+  above: Passages,
+  struck: Passage,
+  below: Passages,
+) {
+  if struck is :blank { return }
+  (start, end) = ("{list_of("Clip")}{written(above)}", "\n{written(below)}")
+  page = Form.as_divs.body("{start}<s>{struck.text}</s>{end}")
+  text = "{start}{struck.text}{end}".replace("Clip", each("Clip", "Clip<clip.pdf>"))
+  expect read(multipart("alternative", [plain(text), page])) == read(page)
+}
