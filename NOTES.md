@@ -38,7 +38,7 @@
 - The marks that begin earlier mail have to be in the case that README.md gives, but may have spaces around them, even in format=flowed text, and may be struck out. In HTML, `From:` and `Sent:` may be paragraphs that follow each other.
 - If one version of a reply's body has a mark, the other's earlier mail begins at the same place, though its mark is in `*bold*`, or has up to three other lines, besides blank ones, between `From:` and `Sent:`.
 - Earlier mail holds a bend list if any line outside its headers could be a bend, even a quoted one, in either version of the body. A heading alone isn't a list.
-- The plain version of a body is read, unless its HTML version has more lists outside earlier mail, or as many lists and more names. But a version with no mark isn't read if it has a list that the other shows to be in earlier mail.
+- The plain version of a body is read, unless its HTML version has more lists outside earlier mail, or as many lists and either a strike or more names. But a version with no mark isn't read if it has a list that the other shows to be in earlier mail.
 - All the parts in a text whose encoding is damaged, or that lacks its closing MIME boundary, are unreadable.
 - Asterisks in a heading are taken for bold and dropped, except between two ASCII letters or digits, or two spaces.
 - A part's name is shown up to 100 columns wide.

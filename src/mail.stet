@@ -151,6 +151,7 @@ data Version {
   pieces: List<mime.Part>,
   found: Findings,
   struck: List<StruckPart>,
+  has_strike: Bool,
   earlier: EarlierMail?,
 }
 
@@ -183,13 +184,14 @@ fn version_of(take pieces: List<mime.Part>, text: Str, is_reply: Bool) -> Versio
     (own, rest) = replies.split(text)
     result.found == struck_parts.read(own).found
       and result.struck == struck_parts.read(own).struck
+      and result.has_strike == struck_parts.read(own).has_strike
       and (result.earlier is none) == (rest is none)
       and result.earlier?.has_list == rest?.has_list
   }
 
   (own_text, earlier) = if is_reply { replies.split(text) } else { (Text(text), none) }
-  Reading { found, struck } = struck_parts.read(own_text)
-  Version { pieces, found, struck, earlier }
+  Reading { found, struck, has_strike } = struck_parts.read(own_text)
+  Version { pieces, found, struck, has_strike, earlier }
 }
 
 // Returns the version to quote, with what the other one shows of strikes and earlier lists.
@@ -202,7 +204,7 @@ fn choose(take as_plain: Version, take as_html: Version) -> Version {
 
   // If both show where earlier mail begins, the parts depend only on what's above that.
   claim if text.earlier is not none and page.earlier is not none {
-    fuller = if fullness(page.found) > fullness(text.found) { page.found } else { text.found }
+    fuller = if page.fullness() > text.fullness() { page.found } else { text.found }
     result.found.parts == with_strikes(fuller, text.struck, page.struck).parts
   }
 
@@ -252,13 +254,14 @@ fn prefers_html(as_plain: Version, as_html: Version) -> Bool {
   if as_html.repeats_earlier_mail_of(as_plain) { return false }
 
   // The plain version of a body often loses the columns of a table.
-  fullness(as_html.found) > fullness(as_plain.found)
+  as_html.fullness() > as_plain.fullness()
 }
 
-// Counts the lists first, so that no number of mentions can outweigh one, and then the names.
-fn fullness(found: Findings) -> (Int, Int) {
-  names = Set.of(found.parts.map(part => unicode.name_key(part.name)))
-  (found.parts.count(part => part.has_list()), names.size)
+// Counts the lists first, so that no number of mentions can outweigh one. A strike comes next,
+// since the version that hides it may spell the struck part's name another way.
+fn Version.fullness(self) -> (Int, Bool, Int) {
+  names = Set.of(@found.parts.map(part => unicode.name_key(part.name)))
+  (@found.parts.count(part => part.has_list()), @has_strike, names.size)
 }
 
 fn Version.has_earlier_list(self) -> Bool { @earlier?.has_list else false }
@@ -288,7 +291,7 @@ fn read_attachment(attachment: mime.Part, cut_at: Size?) -> Findings {
 
   // Mail programs often give a CSV file a spreadsheet's type, or none in particular.
   if text_types.has(kind) or text_extensions.any(end => name.lower_ascii().ends_with(end)) {
-    Reading { found, struck } = struck_parts.read(typed_text(attachment))
+    Reading { found, struck, .. } = struck_parts.read(typed_text(attachment))
     with_damage(struck_parts.refuse(found, struck), [attachment], source, cut_at)
   } else {
     Findings { warnings: ["{source} isn't text, and wasn't read"] }

@@ -12,7 +12,7 @@ import ./tables
 pub data StruckPart { part: Part, flaw: Text }
 
 // `found` ignores the strikes, so it has to go through `refuse` before it's quoted.
-pub data Reading { found: Findings, struck: List<StruckPart> = [] }
+pub data Reading { found: Findings, struck: List<StruckPart> = [], has_strike: Bool = false }
 
 pub fn read(text: Str) -> Reading {
   if not text.contains(strike_mark) { return Reading { found: lists.read(text) } }
@@ -33,7 +33,7 @@ pub fn read(text: Str) -> Reading {
     }
   }
 
-  Reading { found: Findings { parts, warnings }, struck }
+  Reading { found: Findings { parts, warnings }, struck, has_strike: true }
 }
 
 // A struck-out heading or header stays one, so that the bends under it don't spoil the part above.
