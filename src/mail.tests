@@ -563,3 +563,11 @@ test "a page that has a strike reads the same with a plain version as without" (
   text = "{start}{struck.text}{end}".replace("Clip", each("Clip", "Clip<clip.pdf>"))
   expect read(multipart("alternative", [plain(text), page])) == read(page)
 }
+
+test "the parts of an attached message that was cut short are unreadable" {
+  cut = multipart("related", [plain(list_of("Tray"))]).trim_suffix("--related--\n")
+  request =
+    read(multipart("mixed", [plain(list_of("Lid")), "Content-Type: message/rfc822\n\n{cut}"]))
+  flaw = "some of its bends may have been lost from the body"
+  expect request.parts == [part_named("Lid"), Part { ..part_named("Tray"), flaw }]
+}
