@@ -571,3 +571,30 @@ test "the parts of an attached message that was cut short are unreadable" {
   flaw = "some of its bends may have been lost from the body"
   expect request.parts == [part_named("Lid"), Part { ..part_named("Tray"), flaw }]
 }
+
+// What a message may be put inside.
+type Envelope = attached | mixed | alternative
+type Envelopes = List<Envelope> where it.size <= 4
+
+fn enclosed(message: Str, envelopes: [Envelope]) -> Text {
+  var whole = Text(message)
+  for depth, envelope in envelopes {
+    (kind, piece) = match envelope {
+      :attached => ("mixed", "Content-Type: message/rfc822\n\n{whole}")
+      :mixed | :alternative => (envelope.name, copy whole)
+    }
+
+    whole =
+      "Content-Type: multipart/{kind}; boundary=b{depth}\n\n--b{depth}\n{piece}\n--b{depth}--\n"
+  }
+
+  whole
+}
+
+test "a message's parts read the same whatever it's inside, whole or cut short" (
+  envelopes: Envelopes,
+) {
+  whole = multipart("mixed", [plain(list_of("Lid") + list_of("Tray"))])
+  message = whole[..whole.size - each(0, 10, 20, 70)]
+  expect read(enclosed(message, envelopes)).parts == read(message).parts
+}
