@@ -28,10 +28,7 @@ pub fn read(bytes: [u8]) -> Request {
 
   (message, problems) = mime.parse(bytes, mime.Limits {})
   var found = Findings { warnings: problems.map(problem => "the message is damaged: {problem}") }
-
-  // With no closing boundary, whatever runs to the end of the message may have been cut short.
-  cut_at: Size? = if problems.has(:missing_final_boundary) { bytes.size } else { none }
-  found.append(read_message(message, cut_at))
+  found.append(read_message(message, Set.of(cut_ends(message))))
   found = without_repeats(found)
   if found.parts.is_empty() { found.warnings.push("no bend list was found") }
 
@@ -42,6 +39,14 @@ pub fn read(bytes: [u8]) -> Request {
     parts: found.parts,
     warnings: found.warnings,
   }
+}
+
+// Returns where each multipart ends that has no closing boundary, since whatever runs up to there
+// may have been cut short. The parser only reports one that the whole message ends in.
+fn cut_ends(part: mime.Part) -> List<Size> {
+  var ends = part.parts.flat_map(cut_ends)
+  if part.is_multipart and part.parts.last()?.end == part.end { ends.push(part.end) }
+  ends
 }
 
 // Customers often paste a list and attach it too, or name a part in a cover note, so one name is
@@ -136,7 +141,7 @@ fn as_one_part(copies: [Part]) -> Part {
 }
 
 // This recurses into forwarded messages, whose depth `mime.Limits` bounds.
-fn read_message(message: mime.Part, cut_at: Size?) -> Findings {
+fn read_message(message: mime.Part, cut_at: Set<Size>) -> Findings {
   attachments = message.attachments()
 
   // Text with a file name is listed both as body and as an attachment.
@@ -155,7 +160,7 @@ data Version {
   earlier: EarlierMail?,
 }
 
-fn read_body(message: mime.Part, attached_at: Set<Size>, cut_at: Size?) -> Findings {
+fn read_body(message: mime.Part, attached_at: Set<Size>, cut_at: Set<Size>) -> Findings {
   in_plain = body_pieces(message, "text/plain", attached_at)
   in_html = body_pieces(message, "text/html", attached_at)
   is_reply = replies.is_reply(message.headers.get_text("subject") else "")
@@ -282,7 +287,7 @@ fn Version.takes_for_new(self, part: Part, other: Version) -> Bool {
   @earlier is none and other.earlier is some(earlier) and earlier.has_part(part)
 }
 
-fn read_attachment(attachment: mime.Part, cut_at: Size?) -> Findings {
+fn read_attachment(attachment: mime.Part, cut_at: Set<Size>) -> Findings {
   if attachment.parts[..] is [forwarded] { return read_message(forwarded, cut_at) }
 
   kind = attachment.headers.content_type()
@@ -299,10 +304,15 @@ fn read_attachment(attachment: mime.Part, cut_at: Size?) -> Findings {
 }
 
 // Makes the parts that were found in these pieces unreadable, if any piece is damaged or cut short.
-fn with_damage(take found: Findings, pieces: [mime.Part], source: Str, cut_at: Size?) -> Findings {
+fn with_damage(
+  take found: Findings,
+  pieces: [mime.Part],
+  source: Str,
+  cut_at: Set<Size>,
+) -> Findings {
   claim every warning in old found.warnings { result.warnings.has(warning) }
 
-  if pieces.any(piece => piece.end == cut_at or not decodes_cleanly(piece)) {
+  if pieces.any(piece => cut_at.has(piece.end) or not decodes_cleanly(piece)) {
     found.warnings.push("{source} is damaged or cut short")
     for edit part in found.parts {
       part.spoil("some of its bends may have been lost from {source}")
