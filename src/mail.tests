@@ -598,3 +598,10 @@ test "a message's parts read the same whatever it's inside, whole or cut short" 
   message = whole[..whole.size - each(0, 10, 20, 70)]
   expect read(enclosed(message, envelopes)).parts == read(message).parts
 }
+
+test "an attached message is read though it's encoded, or is only known by its name" {
+  kind = each("message/rfc822", "application/octet-stream")
+  forwarded = attached("old.eml", kind, codec.base64("Subject: old\n\n{list_of("Tray")}"))
+  request = read(multipart("mixed", [plain(list_of("Lid")), forwarded]))
+  expect request.parts == [part_named("Lid"), part_named("Tray")] and request.warnings == []
+}
