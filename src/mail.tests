@@ -573,7 +573,7 @@ test "the parts of an attached message that was cut short are unreadable" {
 }
 
 // What a message may be put inside.
-type Envelope = attached | mixed | alternative
+type Envelope = attached | encoded | as_file | mixed | alternative
 type Envelopes = List<Envelope> where it.size <= 4
 
 fn enclosed(message: Str, envelopes: [Envelope]) -> Text {
@@ -581,6 +581,8 @@ fn enclosed(message: Str, envelopes: [Envelope]) -> Text {
   for depth, envelope in envelopes {
     (kind, piece) = match envelope {
       :attached => ("mixed", "Content-Type: message/rfc822\n\n{whole}")
+      :encoded => ("mixed", attached("a", "message/rfc822", codec.base64(whole)))
+      :as_file => ("mixed", attached("a.EML", "application/octet-stream", codec.base64(whole)))
       :mixed | :alternative => (envelope.name, copy whole)
     }
 
