@@ -33,6 +33,7 @@
 - In a table with a part column, a bad cell makes its own part unreadable. A line that doesn't fit the columns makes all of the table's parts unreadable, since it could belong to any.
 - A line that fits a table's columns is a row, even after a note or a blank line, unless there it has no digit and ends like a sentence.
 - A row with no name continues the part above. A table with no part column belongs to the `Part:` line before it, which may have empty cells beside it. Bends with no name at all are unreadable, as "(no name)".
+- An attached message is known by its type, or a name that ends in `.eml`. Encoded ones are read up to ten deep, and a deeper one gives a warning.
 - Notes beside a part, other columns, and attachments that aren't text are listed as warnings.
 - Lists in quoted reply text (`>`) aren't read, and give a warning.
 - The marks that begin earlier mail have to be in the case that README.md gives, but may have spaces around them, even in format=flowed text, and may be struck out. In HTML, `From:` and `Sent:` may be paragraphs that follow each other.

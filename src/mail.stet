@@ -20,6 +20,13 @@ pub data Request {
 
 const text_types: List<Text> = ["text/plain", "text/html", "text/csv", "text/tab-separated-values"]
 const text_extensions: List<Text> = [".txt", ".csv", ".tsv"]
+const message_types: List<Text> = ["message/rfc822", "message/global"]
+
+// `mime.Limits` bounds the depth of one parse, but each encoded message needs another.
+const max_encoded_depth = 10
+
+// Where a parsed message stands. `depth` counts the encoded messages around it.
+data Context { cut_at: Set<Size>, depth: Int }
 
 pub fn read(bytes: [u8]) -> Request {
   // No name is quoted twice, and a request with no part never passes without a warning.
@@ -27,9 +34,7 @@ pub fn read(bytes: [u8]) -> Request {
   claim result.parts.size > 0 or result.warnings.size > 0
 
   (message, problems) = mime.parse(bytes, mime.Limits {})
-  var found = Findings { warnings: problems.map(problem => "the message is damaged: {problem}") }
-  found.append(read_message(message, Set.of(cut_ends(message))))
-  found = without_repeats(found)
+  var found = without_repeats(read_parsed(message, problems, 0))
   if found.parts.is_empty() { found.warnings.push("no bend list was found") }
 
   Request {
@@ -39,6 +44,12 @@ pub fn read(bytes: [u8]) -> Request {
     parts: found.parts,
     warnings: found.warnings,
   }
+}
+
+fn read_parsed(message: mime.Part, problems: [mime.RecoverableError], depth: Int) -> Findings {
+  var found = Findings { warnings: problems.map(problem => "the message is damaged: {problem}") }
+  found.append(read_message(message, Context { cut_at: Set.of(cut_ends(message)), depth }))
+  found
 }
 
 // Returns where each multipart ends that has no closing boundary, since whatever runs up to there
@@ -140,14 +151,14 @@ fn as_one_part(copies: [Part]) -> Part {
   part
 }
 
-// This recurses into forwarded messages, whose depth `mime.Limits` bounds.
-fn read_message(message: mime.Part, cut_at: Set<Size>) -> Findings {
+// This recurses into forwarded messages.
+fn read_message(message: mime.Part, context: Context) -> Findings {
   attachments = message.attachments()
 
   // Text with a file name is listed both as body and as an attachment.
   attached_at = Set.of(attachments.map(attachment => attachment.body_start))
-  var found = read_body(message, attached_at, cut_at)
-  for attachment in attachments { found.append(read_attachment(attachment, cut_at)) }
+  var found = read_body(message, attached_at, context.cut_at)
+  for attachment in attachments { found.append(read_attachment(attachment, context)) }
   found
 }
 
@@ -287,8 +298,8 @@ fn Version.takes_for_new(self, part: Part, other: Version) -> Bool {
   @earlier is none and other.earlier is some(earlier) and earlier.has_part(part)
 }
 
-fn read_attachment(attachment: mime.Part, cut_at: Set<Size>) -> Findings {
-  if attachment.parts[..] is [forwarded] { return read_message(forwarded, cut_at) }
+fn read_attachment(attachment: mime.Part, context: Context) -> Findings {
+  if attachment.parts[..] is [forwarded] { return read_message(forwarded, context) }
 
   kind = attachment.headers.content_type()
   name = attachment.headers.file_name() else kind
@@ -297,7 +308,16 @@ fn read_attachment(attachment: mime.Part, cut_at: Set<Size>) -> Findings {
   // Mail programs often give a CSV file a spreadsheet's type, or none in particular.
   if text_types.has(kind) or text_extensions.any(end => name.lower_ascii().ends_with(end)) {
     Reading { found, struck, .. } = struck_parts.read(typed_text(attachment))
-    with_damage(struck_parts.refuse(found, struck), [attachment], source, cut_at)
+    with_damage(struck_parts.refuse(found, struck), [attachment], source, context.cut_at)
+  } else if message_types.has(kind) or name.lower_ascii().ends_with(".eml") {
+    if context.depth == max_encoded_depth {
+      return Findings { warnings: ["{source} is nested too deeply, and wasn't read"] }
+    }
+
+    bytes = attachment.decoded_body_lossy()
+    (forwarded, problems) = mime.parse(bytes, mime.Limits {})
+    found = read_parsed(forwarded, problems, context.depth + 1)
+    with_damage(found, [attachment], source, context.cut_at)
   } else {
     Findings { warnings: ["{source} isn't text, and wasn't read"] }
   }

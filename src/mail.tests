@@ -607,3 +607,14 @@ test "an attached message is read though it's encoded, or is only known by its n
   request = read(multipart("mixed", [plain(list_of("Lid")), forwarded]))
   expect request.parts == [part_named("Lid"), part_named("Tray")] and request.warnings == []
 }
+
+test "an encoded message is refused if it's damaged, and not read if it's too deep" {
+  message = plain(list_of("Lid"))
+  damaged = attached("a", "message/rfc822", "{codec.base64(message)}\nA")
+  flaw = `some of its bends may have been lost from the attachment "a"`
+  expect read(multipart("mixed", [damaged])).parts == [Part { ..part_named("Lid"), flaw }]
+
+  expect read(enclosed(message, List.filled(10, Envelope.encoded))).parts == [part_named("Lid")]
+  expect read(enclosed(message, List.filled(11, Envelope.encoded))).warnings
+    == [`the attachment "a" is nested too deeply, and wasn't read`, "no bend list was found"]
+}
