@@ -1,11 +1,15 @@
 # Notes
 
 ## Open questions
-- **Do quantities count?** SPEC.md has none, so each part is timed as one piece. A quantity beside a part isn't applied, and the quote warns of it.
+- **Do quantities count?** SPEC.md has none, so each part is timed as one piece. A quantity beside a part isn't applied, and the quote warns of it. One in a heading, as in `Part: Lid x50`, is just shown in the name.
 - **What if a part's bends need different stations?** It has to be in exactly one group, so a group is the parts that use the same set of stations. A station that several groups use is still charged once.
 - **What is the total rounded to?** A part's time is in whole seconds without rounding, so rates and setups have to be whole seconds. The total is shown exactly, and rounded up to whole minutes. No prices are worked out.
 - **Is a damaged reply's earlier mail still left out?** The ticket says that such a body "is treated as now". That's taken to mean that it gets the warning about damage, and its own parts are unreadable, wherever the damage is. Its earlier mail still adds no part.
-- **How far should rule 6 go below a note?** There a bend has to be told from a signature by its shape, as given below. Bare values that are out of order and also lack a value or a tool's code, such as `Gooseneck V12 2 25 45` after a part's bends and a note, are taken for prose, with no warning of their own. Refusing more would also refuse the last part of some mail that ends in an address or a phone number.
+- **How far should rule 6 go below a note?** There a bend has to be told from a signature by its shape, as given below. Bare values that are out of order and also lack a value or a tool's code, such as `Gooseneck V12 2 25 45` after a part's bends and a note, are taken for prose, with no warning of their own. Refusing more would also refuse the last part of some mail that ends in an address or a phone number. A bend there that begins with `>`, or is indented as an HTML quotation, only gives a warning.
+- **What if a body's plain and HTML versions disagree?** One is read, and their bends aren't compared. So a bend that only the other has, or damage to the other, gives no warning. And a bend that the plain version has wrapped makes its part unreadable, though the HTML has it whole. The alternative is to compare them part by part.
+- **Is `[EXTERNAL] RE: …` a reply?** Not by the rule, so its earlier mail is charged again, with no warning. If the shop's mail server adds such a tag, the rule should skip it.
+- **Should hidden HTML be quoted?** A row with `display:none` is read like any other, with no warning. So is one that's struck out by a rule such as `tr.old td`, and a raised digit joins its number, so `15<sup>0</sup>` is 150. The alternative is to make such parts unreadable.
+- **Can a table have ditto marks, or several bends in a row?** A name of `"` is a part of its own, rather than the one above. Columns such as `angle 2` give a warning, and the part is quoted on the bends in the columns that are read.
 
 ## Rules that must always hold
 1. No station's setup is charged twice in a quote, and a setup is charged exactly when a quoted part uses it.
@@ -20,7 +24,7 @@
 ## Other rules
 - Every message is a request, even one that's marked deleted or has no list. Only a mail server's own folder data, as the first message, is skipped. A Content-Length field is ignored.
 - Lengths are millimeters, with a decimal point and up to 4 places. Angles have up to 3. Inches, gauges and decimal commas make a part unreadable.
-- A part is unreadable if its list has a value, a bend or its name struck out in HTML, even if the body's plain version is the one that's read. A strike is `<s>`, `<strike>`, `<del>` or `line-through` in a style or a class, on the text or on anything around it, and is shown as `~`. Text with Unicode's stroke (U+0336) counts too. A struck-out mention or note only gives a warning.
+- A part is unreadable if its list has a value, a bend or its name struck out in HTML, even if the body's plain version is the one that's read. A strike is `<s>`, `<strike>`, `<del>` or `line-through` in a style, or in a rule for a class such as `.old` or `td.old`, on the text or on anything around it, and is shown as `~`. Text with Unicode's stroke (U+0336) counts too. A struck-out mention or note only gives a warning.
 - A flange has to be above 0, but doesn't affect the station or the time.
 - Punch and die names match whatever the case of their ASCII letters.
 - A part is unreadable if it has no bends, its bends differ in thickness, or its thickness has no rate. It adds no time, and no setup.
@@ -36,11 +40,11 @@
 - An attached message is known by its type, or a name that ends in `.eml`. Encoded ones are read up to ten deep, and a deeper one gives a warning.
 - Notes beside a part, other columns, and attachments that aren't text are listed as warnings.
 - Lists in quoted reply text (`>`) aren't read, and give a warning.
-- The marks that begin earlier mail have to be in the case that README.md gives, but may have spaces around them, even in format=flowed text, and may be struck out. In HTML, `From:` and `Sent:` may be paragraphs that follow each other.
+- The marks that begin earlier mail have to be in the case that README.md gives, but may have spaces around them, even in format=flowed text, and may be struck out. In HTML, `From:` and `Sent:` may be paragraphs or a table's rows that follow each other.
 - If one version of a reply's body has a mark, the other's earlier mail begins at the same place, though its mark is in `*bold*`, or has up to three other lines, besides blank ones, between `From:` and `Sent:`.
 - Earlier mail holds a bend list if any line outside its headers could be a bend, even a quoted one, in either version of the body. A heading alone isn't a list.
 - The plain version of a body is read, unless its HTML version has more lists outside earlier mail, or as many lists and either a strike or more names. But a version with no mark isn't read if it has a list that the other shows to be in earlier mail.
-- All the parts in a text whose encoding is damaged, or that lacks its closing MIME boundary, are unreadable.
+- All the parts in a text whose transfer encoding is damaged, or that lacks its closing MIME boundary, are unreadable, even in an attached message. A byte that isn't valid in the text's charset is just read as U+FFFD.
 - Asterisks in a heading are taken for bold and dropped, except between two ASCII letters or digits, or two spaces.
 - A part's name is shown up to 100 columns wide.
 - Each tab in a customer's text is shown as one space, and any other control character as U+FFFD.
