@@ -276,7 +276,8 @@ fn prefers_html(as_plain: Version, as_html: Version) -> Bool {
 // Counts the lists first, so that no number of mentions can outweigh one. A strike comes next,
 // since the version that hides it may spell the struck part's name another way.
 fn Version.fullness(self) -> (Int, Bool, Int) {
-  names = Set.of(@found.parts.map(part => unicode.name_key(part.name)))
+  named = @found.parts.filter(part => part.name != lists.unnamed)
+  names = Set.of(named.map(part => unicode.name_key(part.name)))
   (@found.parts.count(part => part.has_list()), @has_strike, names.size)
 }
 

@@ -618,3 +618,9 @@ test "an encoded message is refused if it's damaged, and not read if it's too de
   expect read(enclosed(message, List.filled(11, Envelope.encoded))).warnings
     == [`the attachment "a" is nested too deeply, and wasn't read`, "no bend list was found"]
 }
+
+test "a heading's name is read from HTML when the plain version puts it on the next line" {
+  page = list_of("Lid").lines().map(line => Layout.paragraph_each.of(line)).join("")
+  versions = multipart("alternative", [plain(list_of("\n\nLid")), html(page)])
+  expect read(versions).parts == [part_named("Lid")]
+}
