@@ -2,7 +2,7 @@
 import server/scenarios { CommandResult, run_command, start_command, write_file }
 import ./drawn_mail { DrawnMailbox, DrawnShop }
 import ./printed
-import ./samples { multipart, plain, shop_json }
+import ./samples { html, multipart, plain, shop_json }
 
 const requests: Str = embed "../examples/requests.mbox"
 const quotes: Str = embed "../examples/quotes.txt"
@@ -293,4 +293,66 @@ test "a subject that's folded with a tab is shown on one line" with scenarios {
   with_tool(
     () => expect_quotes(message("New\n\tcovers", plain(lid)), 0, lid_quote(1, "New covers"))
   )
+}
+
+const titles = "part,angle,flange,thickness,punch,die"
+
+// Each row is given with commas between its cells.
+fn html_rows(rows: [Text], start_tag: Str = "<tr>") -> Text {
+  rows.map(row => "{start_tag}<td>{row.replace(",", "</td><td>")}</td></tr>\n").join("")
+}
+
+fn html_table(rows: Str) -> Text { "<table>\n{html_rows([titles])}{rows}</table>\n" }
+
+// The end of a quote with the Light station's setup and these rows of unreadable parts.
+fn with_unreadable(rows: [Text], bending: Int) -> Text {
+  "Unreadable parts\n{rows.map(row => "  {row}\n").join("")}"
+    + "Time, without the unreadable parts\n{light_times(bending)}"
+}
+
+test "a row with a ditto mark is a bend of the part above" with scenarios {
+  typed = [
+    titles,
+    "Lid,90,25,2,P1,V12",
+    `",135,25,2,P1,V12`,
+    "Tray,90,25,1,P1,V12",
+    `"""",90,30,1,P1,V12`,
+    "Ditto,135,10,1,P1,V12",
+  ]
+
+  pasted = html_rows(["Foot,90,25,4,P3,V32", "&rdquo;,135,25,4,P3,V32", "'',90,25,4,P3,V32"])
+  mailbox = message("Lids", plain(typed.join("\n"))) + message("Feet", html(html_table(pasted)))
+  with_tool(() => expect_quotes(mailbox, 0, """
+    {heading("Lids")}{light_group}  Lid   2 bends x 17 s  34 s
+      Tray  3 bends x 12 s  36 s
+    Time
+      Setup        600 s
+      Bending       70 s
+      Total        670 s
+      Rounded up  12 min
+
+    {heading("Feet", 2)}Setups
+      Heavy  punch P3, die V32  1200 s
+    Group 1: Heavy
+      Foot  3 bends x 35 s  105 s
+    Time
+      Setup       1200 s
+      Bending      105 s
+      Total       1305 s
+      Rounded up  22 min
+
+    """))
+}
+
+test "a ditto row that no station makes leaves its part unreadable" with scenarios {
+  rows = html_rows([
+    "Lid,90,25,2,P1,V12",
+    "&quot;,10,25,2,P1,V12",
+    "Tray,90,25,2,P1,V12",
+    "&quot;,135,25,2,P1,V12",
+  ])
+
+  quote = "{heading("Lids")}{light_group}  Tray  2 bends x 17 s  34 s\n"
+    + with_unreadable(["Lid  bend 2: no station makes 10° in 2 mm with punch P1 and die V12"], 34)
+  with_tool(() => expect_quotes(message("Lids", html(html_table(rows))), 1, quote))
 }
