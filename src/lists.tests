@@ -363,3 +363,41 @@ test "a padded heading may follow a table with names" {
   text = "{titles}\nLid,{right_cells}\n{each("", "\n")}Part: Tray,,,,,\n,{sharp_cells}"
   expect outline(text.replace(",", each(",", "\t"))) == ["Lid: 1", "Tray: 1"]
 }
+
+// What a row may have in its part column. `name` is none if it continues the part above.
+table NameCell | name: Str? | text: Str {
+  lid          | "Lid"      | "Lid"
+  inches       | `Tray 12"` | `"Tray 12"""`
+  longer_word  | "Ditto 2"  | "Ditto 2"
+  empty        | none       | ""
+  straight     | none       | `"`
+  escaped      | none       | `""""`
+  opening      | none       | "“"
+  closing      | none       | "”"
+  apostrophes  | none       | "''"
+  sign         | none       | "\u{3003}"
+  word         | none       | "ditto"
+  capitals     | none       | " DITTO "
+}
+
+// A customer who dittos a name may ditto the columns that aren't read too.
+data DrawnRow { cell: NameCell, is_sharp: Bool, dittos_notes: Bool }
+
+test "each of a table's rows is a bend of the part that was named last" (rows: List<DrawnRow>) {
+  layout = each("part,values", "values,part", "part,note,values", "note,part,values,note")
+  var text = layout.replace("values", titles.trim_prefix("part,")), expected = List<Part>(), at = 0
+  for row in [DrawnRow { cell: :lid, is_sharp: false, dittos_notes: false }] + rows {
+    note = if row.dittos_notes and row.cell.name is none { row.cell.text } else { "steel" }
+    values = if row.is_sharp { sharp_cells } else { right_cells }
+    text += "\n"
+      + layout.replace("note", note).replace("values", values).replace("part", row.cell.text)
+    if row.cell.name is some(name) {
+      at = expected.find_where(part => part.name == name) else expected.size
+      if at == expected.size { expected.push(Part { name }) }
+    }
+
+    expected[at].bends.push(bend(if row.is_sharp { 45 } else { 90 }))
+  }
+
+  expect read(text.replace(",", each(",", ";", "\t", "|"))).parts == expected
+}
