@@ -9,7 +9,7 @@
 - **What if a body's plain and HTML versions disagree?** One is read, and their bends aren't compared. So a bend that only the other has, or damage to the other, gives no warning. And a bend that the plain version has wrapped makes its part unreadable, though the HTML has it whole. The alternative is to compare them part by part.
 - **Is `[EXTERNAL] RE: …` a reply?** Not by the rule, so its earlier mail is charged again, with no warning. If the shop's mail server adds such a tag, the rule should skip it.
 - **Should hidden HTML be quoted?** A row with `display:none` is read like any other, with no warning. So is one that's struck out by a rule such as `tr.old td`, and a raised digit joins its number, so `15<sup>0</sup>` is 150. The alternative is to make such parts unreadable.
-- **Can a table have ditto marks, or several bends in a row?** A name of `"` is a part of its own, rather than the one above. Columns such as `angle 2` give a warning, and the part is quoted on the bends in the columns that are read.
+- **Can a table have several bends in a row?** Columns such as `angle 2` give a warning, and the part is quoted on the bends in the columns that are read.
 
 ## Rules that must always hold
 1. No station's setup is charged twice in a quote, and a setup is charged exactly when a quoted part uses it.
@@ -20,6 +20,7 @@
 6. Every request gets a quote, and a part with a bend that couldn't be read is never quoted on its other bends.
 7. Nothing in a reply's earlier mail changes the quote's parts or times, and a bend list there is never left out without a warning.
 8. Mentioning a part that's listed elsewhere never changes its bends, or the quote's times.
+9. A part is never quoted on only some of the bends in its table's rows.
 
 ## Other rules
 - Every message is a request, even one that's marked deleted or has no list. Only a mail server's own folder data, as the first message, is skipped. A Content-Length field is ignored.
@@ -36,7 +37,8 @@
 - A line that begins with `Part` isn't a heading if it has five values and a bend's shape.
 - In a table with a part column, a bad cell makes its own part unreadable. A line that doesn't fit the columns makes all of the table's parts unreadable, since it could belong to any.
 - A line that fits a table's columns is a row, even after a note or a blank line, unless there it has no digit and ends like a sentence.
-- A row with no name continues the part above. A table with no part column belongs to the `Part:` line before it, which may have empty cells beside it. Bends with no name at all are unreadable, as "(no name)".
+- A ditto mark outside a part column isn't followed, so one in place of a bend's value makes its part unreadable. In a table with two part columns, a row's name is made of those that aren't empty or a ditto mark.
+- A table with no part column belongs to the `Part:` line before it, which may have empty cells beside it. Bends with no name at all are unreadable, as "(no name)".
 - An attached message is known by its type, or a name that ends in `.eml`. Encoded ones are read up to ten deep, and a deeper one gives a warning.
 - Notes beside a part, other columns, and attachments that aren't text are listed as warnings.
 - Lists in quoted reply text (`>`) aren't read, and give a warning.

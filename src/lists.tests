@@ -401,3 +401,10 @@ test "each of a table's rows is a bend of the part that was named last" (rows: L
 
   expect read(text.replace(",", each(",", ";", "\t", "|"))).parts == expected
 }
+
+test "a ditto mark in place of a value makes its own part unreadable" {
+  row = each(`",45,25,",",V12`, `",",",",","`, "ditto,45,25,ditto,P1,V12")
+  [lid, tray] =
+    read("{titles}\nLid,{right_cells}\n{row}\nTray,{right_cells}").parts else panic("two parts")
+  expect lid.flaw is not none and tray == Part { name: "Tray", bends: [bend(90)] }
+}

@@ -1,5 +1,6 @@
 // Reads a bend list that's written as a table, with a header and then a row for each bend.
 import csv
+import unicode
 import ./fields { Field }
 
 type Column = part | value(Field) | other(name: Text)
@@ -8,7 +9,8 @@ type Separator = character(csv.Separator) | wide_space
 // A row needs `needed_cells` to reach the last column that's read.
 pub type Header { separator: Separator, columns: List<Column>, needed_cells: Int }
 
-// `name` is empty if the row has none. A short row leaves out some unread cells at its end.
+// `name` is empty if the row has none, or a ditto mark. A short row leaves out some unread cells at
+// its end.
 pub data Row { name: Text, values: List<(Field, Text)>, is_short: Bool }
 
 const separators: List<Separator> = [
@@ -20,6 +22,9 @@ const separators: List<Separator> = [
 ]
 
 const name_titles: List<Text> = ["part", "part name", "part number", "part no", "part #", "name"]
+
+// U+3003 is Unicode's own ditto mark.
+const ditto_marks: List<Text> = ["\"", "“", "”", "''", "\u{3003}", "ditto"]
 
 // Reads the line as a header, if it names at least three of a bend's fields. The rows under one
 // that lacks a field are then reported as unreadable, rather than missed.
@@ -84,17 +89,41 @@ pub fn Header.unread_titles(self) -> List<Text> {
   @columns.filter_map(column => if column is :other(title) and title != "" { title } else { none })
 }
 
-pub fn Header.cell_count(self, line: Str) -> Int { @separator.split(line).size }
+pub fn Header.cell_count(self, line: Str) -> Int { @cells(line).size }
+
+fn Header.cells(self, line: Str) -> List<Text> {
+  @cells_with_bare_ditto(line) else @separator.split(line)
+}
+
+// CSV would take a bare `"` in a part column for the start of a quoted cell, and run that on to the
+// row's next ditto mark. Returns none if there's no such cell, or if it may be CSV's after all.
+fn Header.cells_with_bare_ditto(self, line: Str) -> List<Text>? {
+  :character(mark) = @separator else return none
+  if not line.has('"') { return none }
+  cells = line.split(mark).map(cell => Text(cell.trim()))
+  if cells.size > @columns.size { return none }
+  if cells.any(cell => cell.starts_with("\"") and not cell.ends_with("\"")) { return none }
+
+  for at, cell in cells {
+    if @columns[at] is :part and cell == "\"" { return cells }
+  }
+
+  none
+}
+
+fn is_ditto(cell: Str) -> Bool {
+  ditto_marks.any(mark => unicode.trim(cell).equals_no_case_ascii(mark))
+}
 
 // Reads the line as a row, if its cells line up with the columns.
 pub fn Header.row(self, line: Str) -> Row? {
-  cells = @separator.split(line)
+  cells = @cells(line)
   if not (@needed_cells <= cells.size <= @columns.size) { return none }
 
   var names = List<Text>(), values = List<(Field, Text)>()
   for at, cell in cells {
     match @columns[at] {
-      :part => if cell != "" { names.push(cell) }
+      :part => if cell != "" and not is_ditto(cell) { names.push(cell) }
       :value(field) => values.push((field, cell))
       :other(_) => {}
     }

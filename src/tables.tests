@@ -32,3 +32,12 @@ test "a bend's own line isn't a header" {
 test "a header may end in quantities" {
   expect header("angle,flange,thickness,punch,die,10,50,100") is not none
 }
+
+test "a quotation mark that opens or closes a CSV cell isn't a ditto mark" {
+  (titles, line, name) = each(
+    ("part,angle,flange,thickness,punch,die", `", top",90,25,2,P1,V12`, ", top"),
+    ("note,part,angle,flange,thickness,punch,die,qty", `"steel,",Lid,90,25,2,P1,V12`, "Lid"),
+  )
+
+  expect read_row(titles, line)?.name == name
+}
