@@ -356,3 +356,27 @@ test "a ditto row that no station makes leaves its part unreadable" with scenari
     + with_unreadable(["Lid  bend 2: no station makes 10° in 2 mm with punch P1 and die V12"], 34)
   with_tool(() => expect_quotes(message("Lids", html(html_table(rows))), 1, quote))
 }
+
+test "a row with a second bend is unreadable, and one without is quoted" with scenarios {
+  appended = [
+    "{titles},Angle 2,Flange2 (mm)",
+    "Lid,90,25,2,P1,V12,135,12",
+    "Tray,90,25,2,P1,V12,,",
+    "Clip,90,25,1,P1,V12",
+  ]
+
+  numbered = [
+    "part,angle 1,flange 1,angle 2,flange 2,thickness,punch,die",
+    "Tray,90,25,,,2,P1,V12",
+    "Box,90,25,90,40,2,P1,V12",
+  ]
+
+  mailbox =
+    message("Lids", plain(appended.join("\n"))) + message("Trays", plain(numbered.join("\n")))
+  tray_row = "  Tray  1 bend x 17 s  17 s\n"
+  lids = "{heading("Lids")}{light_group}{tray_row}  Clip  1 bend x 12 s  12 s\n"
+    + with_unreadable([`Lid  "Lid,90,25,2,P1,V12,135,12" has more than one angle`], 29)
+  trays = "{heading("Trays", 2)}{light_group}{tray_row}"
+    + with_unreadable([`Box  "Box,90,25,90,40,2,P1,V12" has more than one angle`], 17)
+  with_tool(() => expect_quotes(mailbox, 1, "{lids}\n{trays}"))
+}
