@@ -408,3 +408,45 @@ test "a ditto mark in place of a value makes its own part unreadable" {
     read("{titles}\nLid,{right_cells}\n{row}\nTray,{right_cells}").parts else panic("two parts")
   expect lid.flaw is not none and tray == Part { name: "Tray", bends: [bend(90)] }
 }
+
+type ColumnNumber = Int where 0 <= it <= 120
+
+// A further column for a field, and whether Lid's second row has a value in it.
+data ExtraColumn { field: fields.Field, number: ColumnNumber, has_unit: Bool, is_filled: Bool }
+type ExtraColumns = List<ExtraColumn> where it.size <= 4
+
+fn ExtraColumn.title(self, space: Str) -> Text {
+  unit = if @field is :angle { "(deg)" } else { "(mm)" }
+  "{@field.name.upper_ascii()}{space}{@number}{if @has_unit { space + unit } else { "" }}"
+}
+
+fn ExtraColumn.cell(self) -> Text {
+  if @is_filled { sharp_values[Int(@field)] } else { "" }
+}
+
+test "a value in any further column for a field makes just its own part unreadable" (
+  extras: ExtraColumns,
+) {
+  space = each("", " ", "_")
+  extra_titles = extras.map(extra => ",{extra.title(space)}").join("")
+  cells = extras.map(extra => ",{extra.cell()}").join("")
+  (header, row, blanks) = each(
+    (titles + extra_titles, "Lid,{right_cells}{cells}", ",".repeat(extras.size)),
+    (titles + extra_titles, "Lid,{right_cells}{cells}".trim_chars(","), ""),
+    (titles.replace("part", "part{extra_titles}"), "Lid{cells},{right_cells}", ""),
+  )
+
+  single = if header.starts_with(titles) {
+    ",{right_cells}{blanks}"
+  } else {
+    "{",".repeat(extras.size)},{right_cells}"
+  }
+
+  text = "{header}\nLid{single}\n{row}\nTray{single}"
+  doubled = fields.Field.all.first_where(
+    field => extras.any(extra => extra.is_filled and extra.field == field)
+  )
+  lid = doubled.map(field => "\"{row}\" has more than one {field.name}") else "2"
+  expect outline(text) == ["Lid: {lid}", "Tray: 1"]
+  expect read(text).warnings == []
+}
