@@ -9,7 +9,6 @@
 - **What if a body's plain and HTML versions disagree?** One is read, and their bends aren't compared. So a bend that only the other has, or damage to the other, gives no warning. And a bend that the plain version has wrapped makes its part unreadable, though the HTML has it whole. The alternative is to compare them part by part.
 - **Is `[EXTERNAL] RE: …` a reply?** Not by the rule, so its earlier mail is charged again, with no warning. If the shop's mail server adds such a tag, the rule should skip it.
 - **Should hidden HTML be quoted?** A row with `display:none` is read like any other, with no warning. So is one that's struck out by a rule such as `tr.old td`, and a raised digit joins its number, so `15<sup>0</sup>` is 150. The alternative is to make such parts unreadable.
-- **Can a table have several bends in a row?** Columns such as `angle 2` give a warning, and the part is quoted on the bends in the columns that are read.
 
 ## Rules that must always hold
 1. No station's setup is charged twice in a quote, and a setup is charged exactly when a quoted part uses it.
@@ -36,6 +35,8 @@
 - Whether a line could be a bend is judged by its numbers and field names. Bare values such as `45 25 2 P1 V12` count wherever they stand, if four of the five look like an angle, a flange, a thickness, a punch and a die in that order, if all five do in any order, or if they're five words that begin with the three sizes. Any five values count if only blank lines part them from a list, or in a note between a heading and its bends. Up to five lines in a row, each with a digit, count if together they have that shape or name three fields, and a line that's only a field's label may come between them. A bend that's described only in words, such as "the same on the other side", gives a warning if it directly follows a list, and is otherwise taken for prose.
 - A line that begins with `Part` isn't a heading if it has five values and a bend's shape.
 - In a table with a part column, a bad cell makes its own part unreadable. A line that doesn't fit the columns makes all of the table's parts unreadable, since it could belong to any.
+- A column's number may stand before or after its unit, as in `Flange (mm) 2`. A numbered column doesn't count toward the three fields that make a line a header.
+- A row that leaves cells off its end fits the columns only if its first value for each field can be read, since it may have lost a separator.
 - A line that fits a table's columns is a row, even after a note or a blank line, unless there it has no digit and ends like a sentence.
 - A ditto mark outside a part column isn't followed, so one in place of a bend's value makes its part unreadable. In a table with two part columns, a row's name is made of those that aren't empty or a ditto mark.
 - A table with no part column belongs to the `Part:` line before it, which may have empty cells beside it. Bends with no name at all are unreadable, as "(no name)".

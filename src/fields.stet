@@ -35,8 +35,21 @@ fn split_label(text: Str) -> (Field, Str)? {
 // none.
 pub fn field_for_title(title: Str) -> Field? {
   (field, rest) = try split_label(title)
+  if is_unit_or_nothing(rest, field) { field } else { none }
+}
+
+// Returns the field for a title that has a whole number too, such as "angle 2" or "flange (mm)2".
+pub fn field_for_numbered_title(title: Str) -> Field? {
+  (field, rest) = try split_label(title)
+  (before, from_number) = unicode.split_prefix_where(rest, c => c is not '0'..='9')
+  (number, after) = unicode.split_prefix_where(from_number, c => c is '0'..='9')
+  if number.is_empty() { return none }
+  if is_unit_or_nothing(before, field) and is_unit_or_nothing(after, field) { field } else { none }
+}
+
+fn is_unit_or_nothing(text: Str, field: Field) -> Bool {
   units = if field is :angle { degree_units } else { length_units }
-  if units.has(rest.trim_chars(brackets)) { field } else { none }
+  units.has(text.trim_chars(brackets))
 }
 
 const brackets = ascii_set("()[] ")

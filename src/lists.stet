@@ -267,7 +267,7 @@ fn Reader.row_in(self, line: Str) -> Row? {
 
   // A short row that can't be read may have lost a separator, and then even its name is wrong.
   if row.is_short {
-    _ = fields.read_bend(row.values) catch _ { return none }
+    _ = fields.read_bend(row.first_values()) catch _ { return none }
   }
 
   row

@@ -450,3 +450,8 @@ test "a value in any further column for a field makes just its own part unreadab
   expect outline(text) == ["Lid: {lid}", "Tray: 1"]
   expect read(text).warnings == []
 }
+
+test "a row that has lost a separator isn't taken for another part with two bends" {
+  text = "{titles},angle 2,flange 2\nLid,{right_cells}\nLid{right_cells},135,12"
+  expect outline(text) == ["Lid: {stray_in_table}"]
+}

@@ -3,14 +3,14 @@ import csv
 import unicode
 import ./fields { Field }
 
-type Column = part | value(Field) | other(name: Text)
+// A numbered column, such as "Angle 2", has no say in whether its line is a header.
+type Column = part | value(Field) | numbered(Field) | other(name: Text)
 type Separator = character(csv.Separator) | wide_space
 
-// A row needs `needed_cells` to reach the last column that's read.
+// A row needs `needed_cells`, and may leave out the numbered and unread columns after those.
 pub type Header { separator: Separator, columns: List<Column>, needed_cells: Int }
 
-// `name` is empty if the row has none, or a ditto mark. A short row leaves out some unread cells at
-// its end.
+// `name` is empty if the row has none, or a ditto mark. A short row leaves out its last cells.
 pub data Row { name: Text, values: List<(Field, Text)>, is_short: Bool }
 
 const separators: List<Separator> = [
@@ -35,9 +35,9 @@ pub fn header(line: Str) -> Header? {
     columns = titles.map(title => column_for(title))
     if columns.count(column => column is :value(_)) < 3 { continue }
     if has_labeled_numbers(columns) { return none }
-    last_read =
-      columns.find_last_where(column => column is not :other(_)) else panic("three are read")
-    return Header { separator, columns, needed_cells: last_read + 1 }
+    last_needed =
+      columns.find_last_where(column => column is :part | :value(_)) else panic("three are values")
+    return Header { separator, columns, needed_cells: last_needed + 1 }
   }
 
   none
@@ -61,7 +61,9 @@ fn has_labeled_numbers(columns: [Column]) -> Bool {
 fn column_for(title: Str) -> Column {
   words = Text(title.lower_ascii().replace("_", " ").trim_chars(decoration))
   if name_titles.has(words) { return :part }
-  if fields.field_for_title(words) is some(field) { :value(field) } else { :other(title) }
+  if fields.field_for_title(words) is some(field) { return :value(field) }
+  if fields.field_for_numbered_title(words) is some(field) { return :numbered(field) }
+  :other(title)
 }
 
 const decoration = ascii_set("*.: ")
@@ -124,10 +126,17 @@ pub fn Header.row(self, line: Str) -> Row? {
   for at, cell in cells {
     match @columns[at] {
       :part => if cell != "" and not is_ditto(cell) { names.push(cell) }
-      :value(field) => values.push((field, cell))
+      :value(field) | :numbered(field) => values.push((field, cell))
       :other(_) => {}
     }
   }
 
   Row { name: names.join(" "), values, is_short: cells.size < @columns.size }
+}
+
+// Returns the values of the row's first bend, without any further ones for the same fields.
+pub fn Row.first_values(self) -> List<(Field, Text)> {
+  Field.all.filter_map(
+    wanted => @values.first_where(((field, cell)) => field == wanted and cell != "")
+  )
 }

@@ -41,3 +41,20 @@ test "a quotation mark that opens or closes a CSV cell isn't a ditto mark" {
 
   expect read_row(titles, line)?.name == name
 }
+
+test "a field's name and a whole number are another column for that field" {
+  title = each("Flange 2", "flange2", "FLANGE_02_MM", "Flange length 2 [mm]", "*Flange (mm)2*")
+  row = read_row("angle,flange,thickness,punch,die,{title}", "90,25,2,P1,V12,12")
+    else panic("that's a row")
+  expect row.values.last() == (fields.Field.flange, "12")
+}
+
+test "a title with any other number or unit isn't read" {
+  title = each("Flange 2.5", "Flange 2 (in)", "Flange 2 mm 3", "Flanges 2", "2nd flange")
+  expect header("angle,flange,thickness,punch,die,{title}")?.unread_titles() == [Text(title)]
+}
+
+test "numbered columns don't make a line a header, or stop it from being one" {
+  expect header("part,angle 1,flange 1,thickness 1,punch,die") is none
+  expect header("angle,flange,thickness,angle 2,10,flange 2,50") is not none
+}
