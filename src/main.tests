@@ -380,3 +380,34 @@ test "a row with a second bend is unreadable, and one without is quoted" with sc
     + with_unreadable([`Box  "Box,90,25,90,40,2,P1,V12" has more than one angle`], 17)
   with_tool(() => expect_quotes(mailbox, 1, "{lids}\n{trays}"))
 }
+
+test "a hidden row makes its part unreadable, and a hidden greeting doesn't" with scenarios {
+  style = `style="height:15pt; display: none"`
+  lids = html_rows(["Lid,90,25,2,P1,V12"])
+    + html_rows(["Lid,135,25,2,P1,V12"], "<tr {style}>")
+    + html_rows(["Foot,90,25,4,P3,V32"], "<tr hidden>")
+    + html_rows(["Tray,90,25,2,P1,V12"])
+  trays = html_rows(["Tray,90,25,2,P1,V12", "Tray,135,25,2,P1,V12"])
+  mailbox = message("Lids", html(html_table(lids)))
+    + message("Trays", html("<div {style}>A request from Acme</div>\n{html_table(trays)}"))
+
+  reason = "some of its list is struck out or hidden"
+  first = "{heading("Lids")}{light_group}  Tray  1 bend x 17 s  17 s\n"
+    + with_unreadable(["Lid   {reason}", "Foot  {reason}"], 17)
+  second = "{heading("Trays", 2)}{light_group}  Tray  2 bends x 17 s  34 s\nTime\n{light_times(34)}"
+  with_tool(() => expect_quotes(mailbox, 1, "{first}\n{second}"))
+}
+
+test "a raised digit doesn't join its number, even in the plain version" with scenarios {
+  rows = html_rows(["Lid,15<sup>0</sup>,25,2,P1,V12", "Tray,90<sup>&deg;</sup>,25,2,P1,V12"])
+  content = multipart("alternative", [
+    plain("{titles}\nLid,150,25,2,P1,V12\nTray,90,25,2,P1,V12\n"),
+    html(html_table(rows)),
+  ])
+
+  quote = "{heading("Lids")}{light_group}  Tray  1 bend x 17 s  17 s\n" + with_unreadable(
+    [`Lid  "Lid 15~0 25 2 P1 V12" has an angle that isn't a number of degrees`],
+    17,
+  )
+  with_tool(() => expect_quotes(message("Lids", content), 1, quote))
+}
