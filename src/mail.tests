@@ -624,3 +624,64 @@ test "a heading's name is read from HTML when the plain version puts it on the n
   versions = multipart("alternative", [plain(list_of("\n\nLid")), html(page)])
   expect read(versions).parts == [part_named("Lid")]
 }
+
+// What a page may do to a row of its table. "@" stands for an attribute that hides its element.
+table Markup  | is_shown: Bool | start: Str                              | angle: Str {
+  nothing     | true           | "<tr>"                                  | "135"
+  displayed   | true           | "<tr style=display:block>"              | "135"
+  look_alike  | true           | "<tr aria-hidden=true class=hidden title=display:none>" | "135"
+  empty_span  | true           | "<tr>"                                  | "<span @> </span>135<img @>"
+  degree_sign | true           | "<tr>"                                  | "135<sup>&deg;</sup>"
+  on_row      | false          | "<tr @>"                                | "135"
+  around_row  | false          | "<tbody @><tr style=display:table-row>" | "135"
+  on_value    | false          | "<tr>"                                  | "<span @><b>135</b></span>"
+  on_digit    | false          | "<tr>"                                  | "<span @>1</span>35"
+  raised      | false          | "<tr>"                                  | "13<sup>5</sup>"
+  raised_deep | false          | "<tr>"                                  | "<b>1</b><SUP><span>35</span></SUP>"
+}
+
+table Hiding | attribute: Str {
+  bare       | "hidden"
+  with_value | `HIDDEN="hidden"`
+  style      | "style=display:none"
+  spaced     | `style="height:15pt; DISPLAY : None ;"`
+  important  | `style="display:none !important; display:block"`
+}
+
+data MarkedRow { name: Name, markup: Markup, hiding: Hiding }
+type MarkedRows = List<MarkedRow> where it.size <= 5
+
+fn MarkedRow.html(self) -> Text {
+  "{@markup.start}<td>{@name.name}<td>{@markup.angle}<td>25<td>2<td>P1<td>V12</tr></tbody>".replace(
+    "@",
+    @hiding.attribute,
+  )
+}
+
+test "a part is quoted exactly if all of its rows are shown as they're read" (rows: MarkedRows) {
+  titles = "part,angle,flange,thickness,punch,die"
+  cells = "<tr><td>{titles.replace(",", "<td>")}</tr>{rows.map(row => row.html()).join("")}"
+  page = html("<table>{cells}</table>")
+
+  // A plain version may have the hidden rows or not, and is the one that's read if it has more
+  // lists.
+  typed = each(rows, rows.filter(row => row.markup.is_shown))
+    .map(row => "{row.name.name},135,25,2,P1,V12\n")
+  text = "{each("", list_of("Clip") + list_of("Foot") + list_of("Hook"))}{titles}\n{typed.join("")}"
+  request = read(
+    each(
+      page,
+      multipart("alternative", [plain(text), page]),
+      multipart("mixed", [plain("Hi"), "Content-Disposition: attachment\n{page}"]),
+    )
+  )
+
+  for name, own in rows.group_by(row => row.name) {
+    part = request.parts.first_where(part => part.name == name.name) else panic("no part is lost")
+    if own.all(row => row.markup.is_shown) {
+      expect part == Part { name: name.name, bends: own.map(_ => bend(135)) }
+    } else {
+      expect part.flaw is not none
+    }
+  }
+}
