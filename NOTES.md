@@ -8,7 +8,6 @@
 - **How far should rule 6 go below a note?** There a bend has to be told from a signature by its shape, as given below. Bare values that are out of order and also lack a value or a tool's code, such as `Gooseneck V12 2 25 45` after a part's bends and a note, are taken for prose, with no warning of their own. Refusing more would also refuse the last part of some mail that ends in an address or a phone number. A bend there that begins with `>`, or is indented as an HTML quotation, only gives a warning.
 - **What if a body's plain and HTML versions disagree?** One is read, and their bends aren't compared. So a bend that only the other has, or damage to the other, gives no warning. And a bend that the plain version has wrapped makes its part unreadable, though the HTML has it whole. The alternative is to compare them part by part.
 - **Is `[EXTERNAL] RE: …` a reply?** Not by the rule, so its earlier mail is charged again, with no warning. If the shop's mail server adds such a tag, the rule should skip it.
-- **Should hidden HTML be quoted?** A row with `display:none` is read like any other, with no warning. So is one that's struck out by a rule such as `tr.old td`, and a raised digit joins its number, so `15<sup>0</sup>` is 150. The alternative is to make such parts unreadable.
 
 ## Rules that must always hold
 1. No station's setup is charged twice in a quote, and a setup is charged exactly when a quoted part uses it.
@@ -20,11 +19,13 @@
 7. Nothing in a reply's earlier mail changes the quote's parts or times, and a bend list there is never left out without a warning.
 8. Mentioning a part that's listed elsewhere never changes its bends, or the quote's times.
 9. A part is never quoted on only some of the bends in its table's rows.
+10. No bend that's hidden by `display:none` in a `style` attribute, or by the `hidden` attribute, is ever charged.
 
 ## Other rules
 - Every message is a request, even one that's marked deleted or has no list. Only a mail server's own folder data, as the first message, is skipped. A Content-Length field is ignored.
 - Lengths are millimeters, with a decimal point and up to 4 places. Angles have up to 3. Inches, gauges and decimal commas make a part unreadable.
 - A part is unreadable if its list has a value, a bend or its name struck out in HTML, even if the body's plain version is the one that's read. A strike is `<s>`, `<strike>`, `<del>` or `line-through` in a style, or in a rule for a class such as `.old` or `td.old`, on the text or on anything around it, and is shown as `~`. Text with Unicode's stroke (U+0336) counts too. A struck-out mention or note only gives a warning.
+- Hidden text and raised digits are shown as `~` too. The `hidden` attribute counts whatever the element's style says. A raised digit counts even if the one before it is raised too.
 - A flange has to be above 0, but doesn't affect the station or the time.
 - Punch and die names match whatever the case of their ASCII letters.
 - A part is unreadable if it has no bends, its bends differ in thickness, or its thickness has no rate. It adds no time, and no setup.

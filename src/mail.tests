@@ -367,7 +367,7 @@ test "a struck-out value is shown as the reason, though the plain version hides 
 
 test "a struck-out copy of a list makes its part unreadable" {
   expect read(in_both_versions("<s>{list_of("Lid")}</s>{list_of("Lid")}")).parts
-    == [Part { ..part_named("Lid"), flaw: "some of its list is struck out" }]
+    == [Part { ..part_named("Lid"), flaw: "some of its list is struck out or hidden" }]
 }
 
 test "a strike on a mention, a note or a column that isn't read leaves the part as it is" {

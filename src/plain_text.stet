@@ -31,7 +31,8 @@ fn borders_mark(all: [Str], at: Int) -> Bool {
 }
 
 // Returns a page's text, with tabs between a table's cells and ">" before quoted lines. Each value
-// that's struck out has `strike_mark` before it.
+// that's struck out or hidden has `strike_mark` before it, and so has a raised digit that would
+// join a number.
 pub fn from_html(source: Str) -> Text {
   var page = Page {}
   for token in html.tokenizer(source) {
@@ -137,10 +138,10 @@ fn Page.close(edit self, name: Str) {
 
 fn Page.add_text(edit self, text: Str) {
   if @is_unseen { return @strikes.add_style_sheet(text) }
-  is_struck = @strikes.is_struck()
-  if not is_struck { @is_marked = false }
+  (is_struck, is_raised) = (@strikes.is_struck(), @strikes.is_raised())
   for c in text.chars {
-    if is_struck { @mark_struck(c) }
+    joins_number = is_raised and c is '0'..='9' and @pending.bytes.last() is some('0'..='9')
+    if is_struck or joins_number { @mark_struck(c) } else { @is_marked = false }
     if @is_verbatim or c is not ' ' | '\t' | '\r' | '\n' {
       @pending.push_char(c)
     } else if not @is_at_line_start() and not @pending.ends_with(" ") {

@@ -59,3 +59,14 @@ test "a strike marks nothing outside it" {
   expect with_tildes("a<s></s><s>&nbsp;</s><img style=text-decoration:line-through>b")
     == "a\u{a0}b\n"
 }
+
+test "hidden text is marked as struck-out text is" {
+  hiding = each("hidden", "style='Display: none'", "hidden style=display:block")
+  expect with_tildes("<div {hiding}>a<p>b</div>c") == with_tildes("<div><s>a<p>b</s></div>c")
+}
+
+test "a raised digit is marked only where it would join a number" {
+  expect with_tildes("15<sup>00</sup> 1<sup>2</sup>3<sup>4</sup>") == "15~00 1~23~4\n"
+  expect with_tildes("5<sup>th</sup> m<sup>2</sup> 1 <sup>2</sup> 1<sup></sup>2<br><sup>3</sup>")
+    == "5th m2 1 2 12\n3\n"
+}

@@ -1,8 +1,9 @@
-// Follows a page's tags, to tell which of its text is struck out.
+// Follows a page's tags, to tell which of its text is struck out or raised. Hidden text counts as
+// struck out.
 import html
 import html/appearance { StyleSheet }
 
-data OpenElement { name: Text, is_struck: Bool }
+data OpenElement { name: Text, is_struck: Bool, is_raised: Bool }
 
 pub type Strikes {
   sheet: StyleSheet? = none,  // none until one strikes something out
@@ -13,6 +14,8 @@ pub type Strikes {
 pub fn Strikes.new() -> Strikes { Strikes {} }
 
 pub fn Strikes.is_struck(self) -> Bool { @open_elements.last()?.is_struck else false }
+
+pub fn Strikes.is_raised(self) -> Bool { @open_elements.last()?.is_raised else false }
 
 // A spreadsheet strikes a cell out by a class.
 pub fn Strikes.add_style_sheet(edit self, css: Str) {
@@ -28,9 +31,10 @@ pub fn Strikes.open(edit self, tag: html.Tag) {
 
   is_struck = @is_struck()
     or tag.name is "s" | "del" | "strike"
-    or tag.get("style") is some(style) and has_line_through(style)
+    or tag.get("hidden") is not none
+    or tag.get("style") is some(style) and (has_line_through(style) or has_display_none(style))
     or @sheet is some(sheet) and sheet.style_for(tag.name, tag.get("class") else "").is_struck
-  @push(OpenElement { name: tag.name, is_struck })
+  @push(OpenElement { name: tag.name, is_struck, is_raised: @is_raised() or tag.name == "sup" })
 }
 
 pub fn Strikes.close(edit self, name: Str) {
@@ -57,6 +61,8 @@ table is_ended_by(open: Str, next: Str) -> Bool {
 }
 
 fn has_line_through(css: Str) -> Bool { css.lower_ascii().contains("line-through") }
+
+fn has_display_none(style: Str) -> Bool { appearance.read_style(style, none).is_displayed == false }
 
 fn Strikes.push(edit self, take element: OpenElement) {
   @open_counts.get_or_insert(element.name, 0) += 1

@@ -1,6 +1,6 @@
-// Finds the parts whose lists have something struck out. A text that has strikes is read twice: as
-// if it had none, which says whose bends are whose, and with a "~" for each, which shows what they
-// change.
+// Finds the parts whose lists have something struck out or hidden. A text that has strikes is read
+// twice: as if it had none, which says whose bends are whose, and with a "~" for each, which shows
+// what they change.
 import unicode
 import ./bends { Part }
 import ./fields { quoted }
@@ -25,8 +25,8 @@ pub fn read(text: Str) -> Reading {
   for name, copies in by_name(parts) {
     marked_copies = marked_by_name.get(name) else []
     if lists_in(copies) != lists_in(marked_copies) {
-      flaw =
-        marked_copies.filter_map(part => part.flaw).first() else "some of its list is struck out"
+      flaw = marked_copies.filter_map(part => part.flaw).first()
+        else "some of its list is struck out or hidden"
       struck += lists_in(copies).map(part => StruckPart { part, flaw })
     } else if copies != marked_copies {
       warnings.push("a mention of {quoted(copies[0].name)} is struck out")
