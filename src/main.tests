@@ -411,3 +411,35 @@ test "a raised digit doesn't join its number, even in the plain version" with sc
   )
   with_tool(() => expect_quotes(message("Lids", content), 1, quote))
 }
+
+const shallow = "Bend: angle 135, flange 25, thickness 2, punch P1, die V12\n"
+
+fn in_two_versions(text: Str, page: Str) -> Text {
+  multipart("alternative", [plain(text), html(page.replace("\n", "<br>\n"))])
+}
+
+test "a part is unreadable if the body's versions give it different bends" with scenarios {
+  (short, long) = ("{lid}{tray}", "{lid}{shallow}{tray}")
+  (text, page) = each((short, long), (long, short))
+  quote = "{heading("Lids")}{light_group}  Tray  1 bend x 17 s  17 s\n"
+    + with_unreadable(["Lid  the body's plain and HTML versions give it different bends"], 17)
+  with_tool(() => expect_quotes(message("Lids", in_two_versions(text, page)), 1, quote))
+}
+
+const lid_and_tray = "  Lid   2 bends x 17 s  34 s\n  Tray   1 bend x 17 s  17 s\n"
+
+test "a part that only the body's other version lists gives a warning" with scenarios {
+  clip = "Part: Clip\nBend: angle 90, flange 25, thickness 1, punch P1, die V12\n"
+  content = in_two_versions("{lid}{shallow}{tray}", "{lid}{shallow}{clip}")
+  quote = "{heading("Clips")}{light_group}{lid_and_tray}"
+    + "Warnings\n  \"Clip\" is listed only in the body's other version\nTime\n{light_times(51)}"
+  with_tool(() => expect_quotes(message("Clips", content), 1, quote))
+}
+
+test "a part that the plain version has wrapped goes by the HTML" with scenarios {
+  rest = "degrees, flange length 25 mm, material thickness 2 mm, punch P1, die V12"
+  page = "Part: Lid\nBend 1: angle 90 {rest}\nBend 2: angle 135 {rest}\n\n{tray}"
+  content = in_two_versions(page.replace("mm, punch", "mm,\npunch"), page)
+  quote = "{heading("Lids")}{light_group}{lid_and_tray}Time\n{light_times(51)}"
+  with_tool(() => expect_quotes(message("Lids", content), 0, quote))
+}
