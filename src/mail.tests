@@ -685,3 +685,79 @@ test "a part is quoted exactly if all of its rows are shown as they're read" (ro
     }
   }
 }
+
+// What one version of a body may say of a part. `angles` are its bends, if it's read in full.
+table Telling | has_list: Bool | angles: List<Degrees> | text: Str {
+  absent      | false          | []                    | ""
+  mention     | false          | []                    | "Part: @\n"
+  square      | true           | [90]                  | "Part: @\nBend: angle 90, #\n"
+  sharp       | true           | [45]                  | "Part: @\nBend: angle 45, #\n"
+  two         | true           | [90, 45]              | "Part: @\nBend: angle 90, #\nBend: angle 45, #\n"
+  swapped     | true           | [45, 90]              | "Part: @\nBend: angle 45, #\nBend: angle 90, #\n"
+  introduced  | true           | [90]                  | "Part: @\nPart: @\nBend: angle 90, #\n"
+  wrapped     | true           | []                    | "Part: @\nBend: angle 90, #\nBend: angle 45,\n#\n"
+}
+
+fn Telling.of(self, name: Str) -> Text {
+  @text.replace("@", name).replace("#", "flange 25, thickness 2, punch P1, die V12")
+}
+
+fn Telling.is_full(self) -> Bool { not @angles.is_empty() }
+
+// The HTML has its names in capitals, so a part's spelling shows which version was chosen.
+data Tellings { in_text: Telling, in_page: Telling }
+
+const told_names: List<Text> = ["lid", "tray", "clip"]
+const disagreement = "the body's plain and HTML versions give it different bends"
+
+fn told_text(told: [Tellings; 3]) -> Text {
+  [0, 1, 2].map(at => told[at].in_text.of(told_names[at])).join("")
+}
+
+fn told_page(told: [Tellings; 3]) -> Text {
+  [0, 1, 2].map(at => told[at].in_page.of(told_names[at].upper_ascii())).join("")
+}
+
+fn fullness_of(tellings: [Telling]) -> (Int, Int) {
+  (tellings.count(one => one.has_list), tellings.count(one => one is not :absent))
+}
+
+test "each part of a body goes by what both of its versions say" (told: [Tellings; 3]) {
+  if told.all(one => one.in_text is :absent) or told.all(one => one.in_page is :absent) { return }
+  versions = [plain(told_text(told)), Form.as_divs.body(told_page(told))]
+  request = read(multipart("alternative", versions))
+  is_page_chosen =
+    fullness_of(told.map(one => one.in_page)) > fullness_of(told.map(one => one.in_text))
+
+  var names = List<Text>(), warnings = List<Text>()
+  for at, Tellings { in_text, in_page } in told {
+    spellings = (Text(told_names[at]), told_names[at].upper_ascii())
+    (name, other_name) = if is_page_chosen { (spellings.1, spellings.0) } else { spellings }
+    (chosen, other) = if is_page_chosen { (in_page, in_text) } else { (in_text, in_page) }
+    if chosen is :absent {
+      if other.is_full() {
+        warnings.push("\"{other_name}\" is listed only in the body's other version")
+      }
+
+      continue
+    }
+
+    names.push(name)
+    part = request.parts.first_where(part => part.name == name) else panic("no part is lost")
+    telling = if not is_page_chosen and not chosen.is_full() and other.is_full() {
+      other
+    } else {
+      chosen
+    }
+
+    if chosen.is_full() and other.is_full() and chosen.angles != other.angles {
+      expect part.flaw == disagreement
+    } else if telling is :wrapped {
+      expect part.flaw == `"Bend: angle 45," has no flange`
+    } else {
+      expect part == Part { name, bends: telling.angles.map(angle => bend(angle)) }
+    }
+  }
+
+  expect request.parts.map(part => part.name) == names and request.warnings == warnings
+}
