@@ -6,7 +6,6 @@
 - **What is the total rounded to?** A part's time is in whole seconds without rounding, so rates and setups have to be whole seconds. The total is shown exactly, and rounded up to whole minutes. No prices are worked out.
 - **Is a damaged reply's earlier mail still left out?** The ticket says that such a body "is treated as now". That's taken to mean that it gets the warning about damage, and its own parts are unreadable, wherever the damage is. Its earlier mail still adds no part.
 - **How far should rule 6 go below a note?** There a bend has to be told from a signature by its shape, as given below. Bare values that are out of order and also lack a value or a tool's code, such as `Gooseneck V12 2 25 45` after a part's bends and a note, are taken for prose, with no warning of their own. Refusing more would also refuse the last part of some mail that ends in an address or a phone number. A bend there that begins with `>`, or is indented as an HTML quotation, only gives a warning.
-- **What if a body's plain and HTML versions disagree?** One is read, and their bends aren't compared. So a bend that only the other has, or damage to the other, gives no warning. And a bend that the plain version has wrapped makes its part unreadable, though the HTML has it whole. The alternative is to compare them part by part.
 - **Is `[EXTERNAL] RE: …` a reply?** Not by the rule, so its earlier mail is charged again, with no warning. If the shop's mail server adds such a tag, the rule should skip it.
 
 ## Rules that must always hold
@@ -15,11 +14,12 @@
 3. No bend is put on a station that can't make it. If no station can, its part is on the unreadable list.
 4. Every part read from a request is in exactly one group or on the unreadable list, and never in both.
 5. Parts that can share a setup do: no other choice of stations makes the quoted parts with less setup time.
-6. Every request gets a quote, and a part with a bend that couldn't be read is never quoted on its other bends.
+6. Every request gets a quote, and a part with a bend that couldn't be read is never quoted on its other bends. Which version of a body counts is as README.md gives.
 7. Nothing in a reply's earlier mail changes the quote's parts or times, and a bend list there is never left out without a warning.
 8. Mentioning a part that's listed elsewhere never changes its bends, or the quote's times.
 9. A part is never quoted on only some of the bends in its table's rows.
 10. No bend that's hidden by `display:none` in a `style` attribute, or by the `hidden` attribute, is ever charged.
+11. A part that both versions of a body read in full is quoted only if they agree.
 
 ## Other rules
 - Every message is a request, even one that's marked deleted or has no list. Only a mail server's own folder data, as the first message, is skipped. A Content-Length field is ignored.
@@ -48,6 +48,9 @@
 - If one version of a reply's body has a mark, the other's earlier mail begins at the same place, though its mark is in `*bold*`, or has up to three other lines, besides blank ones, between `From:` and `Sent:`.
 - Earlier mail holds a bend list if any line outside its headers could be a bend, even a quoted one, in either version of the body. A heading alone isn't a list.
 - The plain version of a body is read, unless its HTML version has more lists outside earlier mail, or as many lists and either a strike or more names. But a version with no mark isn't read if it has a list that the other shows to be in earlier mail.
+- If only the chosen version has a mark, the other's lists for a name that's listed in earlier mail are compared only up to as many as the chosen one has above its mark, and not if earlier mail has the same list.
+- Two versions agree on a part if they give the same five values for each bend, in the same order. A version that lists a part twice reads it in full if it reads both lists, so a second, different list in either version makes the part unreadable.
+- A version that only mentions a part has it, but can't read it. A part that goes by the HTML keeps the plain version's spelling and place, and the quote then has the HTML's warnings too, since the plain version may have missed a quantity.
 - All the parts in a text whose transfer encoding is damaged, or that lacks its closing MIME boundary, are unreadable, even in an attached message. A byte that isn't valid in the text's charset is just read as U+FFFD.
 - Asterisks in a heading are taken for bold and dropped, except between two ASCII letters or digits, or two spaces.
 - A part's name is shown up to 100 columns wide.

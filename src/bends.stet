@@ -1,4 +1,5 @@
 // What a customer asks for: parts, and the bends that make them.
+import unicode
 
 pub type Degrees = Decimal(3)
 pub type Millimeters = Decimal(4)
@@ -28,3 +29,9 @@ pub fn Part.has_list(self) -> Bool { not @bends.is_empty() or @flaw is not none 
 
 // Whether the part was only named, with no bend under its heading and nothing that could be one.
 pub fn Part.is_mention(self) -> Bool { not @has_list() and not @has_doubtful_note }
+
+pub fn by_name(parts: [Part]) -> Map<Text, List<Part>> {
+  parts.group_by(part => unicode.name_key(part.name))
+}
+
+pub fn lists_in(copies: [Part]) -> List<Part> { copies.filter(part => not part.is_mention()) }

@@ -1,13 +1,14 @@
 // Turns one mail message into a request, by reading the bend lists in its text and attachments.
 import unicode
 import extra/mime
-import ./bends { Part }
+import ./bends { Part, by_name, lists_in }
 import ./fields { quoted }
 import ./lines
 import ./lists { Findings }
 import ./plain_text
 import ./replies { EarlierMail }
 import ./struck_parts { Reading, StruckPart }
+import ./versions { Side }
 
 // `sender`, `subject` and `date` are as the customer wrote them, and empty if they're missing.
 pub data Request {
@@ -80,12 +81,12 @@ fn without_repeats(take found: Findings) -> Findings {
   claim every warning in old found.warnings { result.warnings.has(warning) }
 
   var merged = Findings { warnings: found.warnings }
-  by_name = found.parts.group_by(part => unicode.name_key(part.name))
-  for _, copies in by_name {
+  groups = by_name(found.parts)
+  for _, copies in groups {
     // There's one part for each name that's done.
     invariant every key: Text {
       merged.parts.count(part => unicode.name_key(part.name) == key)
-        == Int(by_name.has(key) and not _rest.has(key))
+        == Int(groups.has(key) and not _rest.has(key))
     }
 
     part = as_one_part(copies)
@@ -164,7 +165,7 @@ fn read_message(message: mime.Part, context: Context) -> Findings {
 
 // The plain or the HTML version of a body. `found` and `struck` leave out a reply's earlier mail.
 data Version {
-  pieces: List<mime.Part>,
+  is_damaged: Bool,
   found: Findings,
   struck: List<StruckPart>,
   has_strike: Bool,
@@ -181,8 +182,12 @@ fn read_body(message: mime.Part, attached_at: Set<Size>, cut_at: Set<Size>) -> F
     (joined_text(in_plain), joined_text(in_html))
   }
 
-  chosen = choose(version_of(in_plain, text, is_reply), version_of(in_html, page, is_reply))
-  with_damage(chosen.found, chosen.pieces, "the body", cut_at)
+  chosen = choose(
+    version_of(text, is_reply, has_damage(in_plain, cut_at)),
+    version_of(page, is_reply, has_damage(in_html, cut_at)),
+  )
+
+  with_damage(chosen.found, chosen.is_damaged, "the body")
 }
 
 fn body_pieces(message: mime.Part, kind: Str, attached_at: Set<Size>) -> List<mime.Part> {
@@ -194,8 +199,8 @@ fn body_pieces(message: mime.Part, kind: Str, attached_at: Set<Size>) -> List<mi
 // A picture in the middle of a list splits a body into pieces, so they're read as one text.
 fn joined_text(pieces: [mime.Part]) -> Text { pieces.map(typed_text).join("\n") }
 
-fn version_of(take pieces: List<mime.Part>, text: Str, is_reply: Bool) -> Version {
-  from pieces
+fn version_of(text: Str, is_reply: Bool, is_damaged: Bool) -> Version {
+  claim result.is_damaged == is_damaged
   claim if is_reply {
     (own, rest) = replies.split(text)
     result.found == struck_parts.read(own).found
@@ -207,11 +212,11 @@ fn version_of(take pieces: List<mime.Part>, text: Str, is_reply: Bool) -> Versio
 
   (own_text, earlier) = if is_reply { replies.split(text) } else { (Text(text), none) }
   Reading { found, struck, has_strike } = struck_parts.read(own_text)
-  Version { pieces, found, struck, has_strike, earlier }
+  Version { is_damaged, found, struck, has_strike, earlier }
 }
 
-// Returns the version to quote, with what the other one shows of strikes and earlier lists.
-fn choose(take as_plain: Version, take as_html: Version) -> Version {
+// Returns the version to quote, with what the other one shows of its parts and of earlier lists.
+fn choose(take as_plain: Version, take as_html: Version) -> Side {
   spec text = old as_plain
   spec page = old as_html
   claim if text.earlier?.has_list == true or page.earlier?.has_list == true {
@@ -220,25 +225,41 @@ fn choose(take as_plain: Version, take as_html: Version) -> Version {
 
   // If both show where earlier mail begins, the parts depend only on what's above that.
   claim if text.earlier is not none and page.earlier is not none {
-    fuller = if page.fullness() > text.fullness() { page.found } else { text.found }
-    result.found.parts == with_strikes(fuller, text.struck, page.struck).parts
+    (in_text, in_page) = (text.side(text.struck, page.struck), page.side(text.struck, page.struck))
+    result.found.parts
+      == if page.fullness() > text.fullness() {
+        versions.compare(in_page, in_text, false).found.parts
+      } else {
+        versions.compare(in_text, in_page, true).found.parts
+      }
   }
 
   has_earlier_list = as_plain.has_earlier_list() or as_html.has_earlier_list()
   struck_in_plain = as_plain.own_struck_parts(as_html)
   struck_in_html = as_html.own_struck_parts(as_plain)
 
-  var chosen = if prefers_html(as_plain, as_html) { as_html } else { as_plain }
-  chosen.found = with_strikes(chosen.found, struck_in_plain, struck_in_html)
+  is_plain = not prefers_html(as_plain, as_html)
+  var chosen = as_plain, other = as_html
+  if not is_plain { swap(edit chosen, edit other) }
+  other.drop_earlier_mail_of(chosen)
+
+  var body = versions.compare(
+    chosen.side(struck_in_plain, struck_in_html),
+    other.side(struck_in_plain, struck_in_html),
+    is_plain,
+  )
+
   if has_earlier_list {
-    chosen.found.warnings.push("a bend list in earlier mail wasn't read")
+    body.found.warnings.push("a bend list in earlier mail wasn't read")
   }
 
-  chosen
+  body
 }
 
-fn with_strikes(take found: Findings, in_plain: [StruckPart], in_html: [StruckPart]) -> Findings {
-  struck_parts.refuse(struck_parts.refuse(found, in_plain), in_html)
+// What's struck out in either version is refused in both, so that neither can stand in for it.
+fn Version.side(take self, in_plain: [StruckPart], in_html: [StruckPart]) -> Side {
+  found = struck_parts.refuse(struck_parts.refuse(take @found, in_plain), in_html)
+  Side { found, is_damaged: @is_damaged }
 }
 
 // Whether both texts have earlier mail, below the same lines of their own.
@@ -262,7 +283,7 @@ pub proof fn earlier_mail_changes_no_part(text: Str, page: Str, other_text: Str,
 }
 
 fn parts_of_reply(text: Str, page: Str) -> List<Part> {
-  choose(version_of([], text, true), version_of([], page, true)).found.parts
+  choose(version_of(text, true, false), version_of(page, true, false)).found.parts
 }
 
 fn prefers_html(as_plain: Version, as_html: Version) -> Bool {
@@ -294,6 +315,28 @@ fn Version.own_struck_parts(self, other: Version) -> List<StruckPart> {
   @struck.filter(struck => not @takes_for_new(struck.part, other))
 }
 
+// If only the other version has a mark, this drops the lists that may be from below it. The two
+// needn't agree there, so a name that's listed there keeps no more lists than it has above the
+// mark.
+fn Version.drop_earlier_mail_of(edit self, other: Version) {
+  claim if (old self).earlier is not none { identical(self, old self) }
+
+  if @earlier is not none { return }
+  earlier = other.earlier else return
+  above_mark = by_name(other.found.parts)
+  var own = List<Part>()
+  for name, copies in by_name(@found.parts) {
+    if earlier.has_list_for(name) {
+      count = lists_in(above_mark.get(name) else []).size
+      own += lists_in(copies).first_items(count).filter(part => not earlier.has_part(part))
+    } else {
+      own += copies
+    }
+  }
+
+  @found.parts = own
+}
+
 // Whether this version has no mark, and the other has this part in its earlier mail.
 fn Version.takes_for_new(self, part: Part, other: Version) -> Bool {
   @earlier is none and other.earlier is some(earlier) and earlier.has_part(part)
@@ -309,7 +352,11 @@ fn read_attachment(attachment: mime.Part, context: Context) -> Findings {
   // Mail programs often give a CSV file a spreadsheet's type, or none in particular.
   if text_types.has(kind) or text_extensions.any(end => name.lower_ascii().ends_with(end)) {
     Reading { found, struck, .. } = struck_parts.read(typed_text(attachment))
-    with_damage(struck_parts.refuse(found, struck), [attachment], source, context.cut_at)
+    with_damage(
+      struck_parts.refuse(found, struck),
+      has_damage([attachment], context.cut_at),
+      source,
+    )
   } else if message_types.has(kind) or name.lower_ascii().ends_with(".eml") {
     if context.depth == max_encoded_depth {
       return Findings { warnings: ["{source} is nested too deeply, and wasn't read"] }
@@ -318,22 +365,22 @@ fn read_attachment(attachment: mime.Part, context: Context) -> Findings {
     bytes = attachment.decoded_body_lossy()
     (forwarded, problems) = mime.parse(bytes, mime.Limits {})
     found = read_parsed(forwarded, problems, context.depth + 1)
-    with_damage(found, [attachment], source, context.cut_at)
+    with_damage(found, has_damage([attachment], context.cut_at), source)
   } else {
     Findings { warnings: ["{source} isn't text, and wasn't read"] }
   }
 }
 
-// Makes the parts that were found in these pieces unreadable, if any piece is damaged or cut short.
-fn with_damage(
-  take found: Findings,
-  pieces: [mime.Part],
-  source: Str,
-  cut_at: Set<Size>,
-) -> Findings {
+// Whether any of these pieces is damaged or cut short.
+fn has_damage(pieces: [mime.Part], cut_at: Set<Size>) -> Bool {
+  pieces.any(piece => cut_at.has(piece.end) or not decodes_cleanly(piece))
+}
+
+// Makes the parts that were found in a source unreadable, if it's damaged.
+fn with_damage(take found: Findings, is_damaged: Bool, source: Str) -> Findings {
   claim every warning in old found.warnings { result.warnings.has(warning) }
 
-  if pieces.any(piece => cut_at.has(piece.end) or not decodes_cleanly(piece)) {
+  if is_damaged {
     found.warnings.push("{source} is damaged or cut short")
     for edit part in found.parts {
       part.spoil("some of its bends may have been lost from {source}")

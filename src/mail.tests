@@ -560,8 +560,15 @@ test "a page that has a strike reads the same with a plain version as without" (
   if struck is :blank { return }
   (start, end) = ("{list_of("Clip")}{written(above)}", "\n{written(below)}")
   page = Form.as_divs.body("{start}<s>{struck.text}</s>{end}")
-  text = "{start}{struck.text}{end}".replace("Clip", each("Clip", "Clip<clip.pdf>"))
-  expect read(multipart("alternative", [plain(text), page])) == read(page)
+  name = each("Clip", "Clip<clip.pdf>")
+  text = "{start}{struck.text}{end}".replace("Clip", name)
+  var expected = read(page)
+  if name != "Clip" and read(plain(text)).parts[0].flaw is none {
+    at = expected.warnings.count(warning => not warning.ends_with("counted once"))
+    expected.warnings.insert(at, "\"{name}\" is listed only in the body's other version")
+  }
+
+  expect read(multipart("alternative", [plain(text), page])) == expected
 }
 
 test "the parts of an attached message that was cut short are unreadable" {
@@ -760,4 +767,85 @@ test "each part of a body goes by what both of its versions say" (told: [Telling
   }
 
   expect request.parts.map(part => part.name) == names and request.warnings == warnings
+}
+
+fn two_versions(text: Str, page: Str) -> Text {
+  multipart("alternative", [plain(text), Form.as_divs.body(page)])
+}
+
+fn flaws_in(message: Str) -> List<Text> { read(message).parts.map(part => part.flaw else "") }
+
+test "a flange, a thickness or a tool is enough for the versions to differ" {
+  (value, other) = each(("25", "26"), ("ss 2", "ss 1"), ("P1", "G2"), ("V12", "V32"))
+  lid = list_of("Lid")
+  expect flaws_in(two_versions(lid, lid.replace(value, other))) == [disagreement]
+  expect flaws_in(two_versions(lid, lid.replace("ss 2", "ss 2.0 mm"))) == [""]
+}
+
+test "a part isn't quoted if either version has a second, different list for it" {
+  (lid, sharp) = (list_of("Lid"), Telling.sharp.of("Lid"))
+  twice = "it's listed more than once, with different bends"
+  expect flaws_in(two_versions(lid + list_of("Tray"), lid + sharp)) == [disagreement, ""]
+  expect flaws_in(two_versions(lid + sharp, each(lid, sharp + lid))) == [twice]
+}
+
+test "a part that goes by the HTML keeps the warning of its quantity" {
+  (text, page) = (Telling.wrapped.of("Lid"), Telling.two.of("Lid"))
+  request = read(two_versions("{text}Qty: 50", "{page}Qty: 50"))
+  expect request.parts == [Part { name: "Lid", bends: [bend(90), bend(45)] }]
+  expect request.warnings == [`"Qty: 50" wasn't read`]
+}
+
+test "a strike in either version refuses a part that would go by the HTML" {
+  (wrapped, whole) = (Telling.wrapped.of("Lid") + list_of("Tray"), Telling.two.of("Lid"))
+  (text, page) = each(
+    (wrapped, whole.replace("45", each("<s>45</s>", "<b hidden>45</b>", "4<sup>5</sup>"))),
+    (wrapped.replace("90,", "9\u{336}0\u{336},"), whole),
+  )
+
+  [lid, tray] = read(two_versions(text, page)).parts else panic("two parts")
+  expect lid.flaw is not none and tray == part_named("Tray")
+}
+
+fn damaged(kind: Str, text: Str) -> Text {
+  "Content-Type: {kind}\nContent-Transfer-Encoding: base64\n\n{codec.base64(text)}\nA"
+}
+
+test "a damaged plain version refuses its parts, whatever the HTML gives them" {
+  text = damaged("text/plain", each(Telling.wrapped, :sharp, :two).of("Lid"))
+  versions = multipart("alternative", [text, Form.as_divs.body(Telling.two.of("Lid"))])
+  expect flaws_in(versions) == ["some of its bends may have been lost from the body"]
+}
+
+test "a damaged version that isn't chosen changes nothing" {
+  text = plain(list_of("Lid") + Telling.wrapped.of("Tray") + list_of("Foot"))
+  page = ["Lid", "Tray", "Clip"].map(name => Telling.sharp.of(name)).join("").replace("\n", "<br>")
+  expect read(multipart("alternative", [text, damaged("text/html", page)])) == read(text)
+}
+
+test "earlier mail isn't compared, though only one version shows where it begins" (
+  own: [Telling; 3],
+  earlier: [Tellings; 3],
+) {
+  // Foot shows which version repeats earlier mail. The others may be garbled in either.
+  var new = "", below_mark = list_of("Foot"), unmarked = list_of("Foot")
+  for at, name in told_names {
+    new += own[at].of(name)
+    if earlier[at].in_text.has_list and earlier[at].in_page.has_list {
+      below_mark = earlier[at].in_text.of(name) + below_mark
+      unmarked = earlier[at].in_page.of(name) + unmarked
+    }
+  }
+
+  (clear, unclear) = (above_earlier(new, below_mark), new + unmarked)
+  (text, page) = each((clear, unclear), (unclear, clear))
+  expect read("Subject: Re: a\n{two_versions(text, page)}")
+    == read("Subject: Re: a\n{plain(clear)}")
+}
+
+test "a reply's own parts are compared, though only one version shows where earlier mail begins" {
+  earlier = Telling.sharp.of(each("Lid", "Foot"))
+  text = above_earlier(list_of("Lid"), earlier)
+  page = Telling.two.of("Lid") + each("", earlier)
+  expect flaws_in("Subject: Re: a\n{two_versions(text, page)}") == [disagreement]
 }

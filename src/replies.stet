@@ -6,9 +6,11 @@ import ./lists
 import ./loose { LooseLines }
 
 // Its parts are private, so that none of them can reach a quote.
-pub type EarlierMail { pub readonly has_list: Bool, parts: Set<Part> }
+pub type EarlierMail { pub readonly has_list: Bool, parts: Set<Part>, names: Set<Text> }
 
 pub fn EarlierMail.has_part(self, part: Part) -> Bool { @parts.has(part) }
+
+pub fn EarlierMail.has_list_for(self, name: Str) -> Bool { @names.has(unicode.name_key(name)) }
 
 const original_message = "-----Original Message-----"
 const header_labels: List<Text> = ["From:", "Sent:", "To:", "Cc:", "Subject:"]
@@ -139,6 +141,7 @@ fn look_through(earlier: Str) -> EarlierMail {
   EarlierMail {
     has_list: not listed.is_empty() or written.any(could_be_bend) or has_loose_bend(written),
     parts: Set.of(listed),
+    names: Set.of(listed.map(part => unicode.name_key(part.name))),
   }
 }
 

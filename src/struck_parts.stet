@@ -2,7 +2,7 @@
 // twice: as if it had none, which says whose bends are whose, and with a "~" for each, which shows
 // what they change.
 import unicode
-import ./bends { Part }
+import ./bends { Part, by_name, lists_in }
 import ./fields { quoted }
 import ./lines { strike_mark }
 import ./lists { Findings }
@@ -43,12 +43,6 @@ fn with_tildes(line: Str) -> Text {
   if tables.header(marked) is none and tables.header(unmarked) is not none { return unmarked }
   if lines.heading(unicode.trim(unmarked)) is some(name) { "Part: ~{name}" } else { marked }
 }
-
-fn by_name(parts: [Part]) -> Map<Text, List<Part>> {
-  parts.group_by(part => unicode.name_key(part.name))
-}
-
-fn lists_in(copies: [Part]) -> List<Part> { copies.filter(part => not part.is_mention()) }
 
 // Makes the struck parts unreadable, and adds them, since `found` may be another version's.
 pub fn refuse(take found: Findings, struck: [StruckPart]) -> Findings {
