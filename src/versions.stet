@@ -10,24 +10,87 @@ pub data Side { found: Findings, is_damaged: Bool }
 // What becomes of a part that the chosen version has.
 type Verdict = stands | differs | goes_by_html
 
+// The claims use these in place of `by_name` and `are_read_in_full`, so that a slip there can't go
+// unnoticed.
+spec fn Side.named(self, name: Str) -> [Part] {
+  @found.parts.filter(part => unicode.name_key(part.name) == unicode.name_key(name))
+}
+
+spec fn has_whole_list(copies: [Part]) -> Bool {
+  (any part in copies { part.bends.size > 0 }) and every part in copies {
+    part.flaw is none and (part.bends.size > 0 or not part.has_doubtful_note)
+  }
+}
+
+spec fn Side.reads_in_full(self, name: Str) -> Bool {
+  not @is_damaged and has_whole_list(@named(name))
+}
+
+// Whether each list in `others` is one of `own`.
+spec fn has_lists_of(own: [Part], others: [Part]) -> Bool {
+  every other in others {
+    other.bends.size == 0 or any part in own { part.bends == other.bends }
+  }
+}
+
+spec fn Verdict.fits(self, own: [Part], others: [Part], is_damaged: Bool) -> Bool {
+  if not has_whole_list(others) { return self is :stands }
+  if is_damaged or not has_whole_list(own) { return true }
+  if has_lists_of(own, others) { self is :stands } else { self is :differs }
+}
+
 // `is_plain` says which version was chosen. If that's damaged, the caller has to refuse its parts.
 pub fn compare(take chosen: Side, other: Side, is_plain: Bool) -> Side {
+  spec before = old chosen
+  claim result.is_damaged == before.is_damaged
+  claim result.found.parts.size >= before.found.parts.size
+
+  // A part that both read in full is left as it was if they agree, and is otherwise unreadable.
+  claim every at, part in before.found.parts {
+    if before.reads_in_full(part.name) and other.reads_in_full(part.name) {
+      if has_lists_of(before.named(part.name), other.named(part.name)) {
+        result.found.parts[at] == part
+      } else {
+        result.found.parts[at].name == part.name and result.found.parts[at].flaw is not none
+      }
+    }
+  }
+
+  // A part that the other version doesn't read in full is left as it was.
+  claim every at, part in before.found.parts {
+    if not other.reads_in_full(part.name) { result.found.parts[at] == part }
+  }
+
   if other.is_damaged or other.found.parts == chosen.found.parts { return chosen }
 
   (own, others) = (by_name(chosen.found.parts), by_name(other.found.parts))
   var verdicts = Map<Text, Verdict>()
   for name, copies in own {
+    // Each name that's done has its verdict.
+    invariant every key, done in own {
+      _rest.has(key)
+        or verdicts.get(key) is some(given)
+          and given.fits(done, others.get(key) else [], chosen.is_damaged)
+    }
+
     verdicts[name] = verdict(copies, others.get(name) else [], is_plain, chosen.is_damaged)
   }
 
-  edit found = chosen.found
-  for edit part in found.parts {
-    match verdicts[unicode.name_key(part.name)] {
-      :stands => {}
-      :differs => part.spoil("the body's plain and HTML versions give it different bends")
-      :goes_by_html => part = Part { name: part.name }  // As a mention, it keeps its place.
-    }
+  prove every part in before.found.parts {
+    own.get(unicode.name_key(part.name)) is some(copies) and copies == before.named(part.name)
   }
+
+  prove every part in before.found.parts {
+    (others.get(unicode.name_key(part.name)) else []) == other.named(part.name)
+  }
+
+  prove every part in before.found.parts {
+    verdicts.get(unicode.name_key(part.name)) is some(given)
+      and given.fits(before.named(part.name), other.named(part.name), before.is_damaged)
+  }
+
+  edit found = chosen.found
+  found.parts = found.parts.map(part => verdicts[unicode.name_key(part.name)].applied_to(part))
 
   from_html =
     other.found.parts.filter(part => verdicts.get(unicode.name_key(part.name)) == :goes_by_html)
@@ -50,6 +113,8 @@ pub fn compare(take chosen: Side, other: Side, is_plain: Bool) -> Side {
 
 // `own` has the chosen version's headings and lists for one name, and `others` the other version's.
 fn verdict(own: [Part], others: [Part], is_plain: Bool, is_damaged: Bool) -> Verdict {
+  claim result.fits(own, others, is_damaged)
+
   if not are_read_in_full(others) { return :stands }
   if not are_read_in_full(own) {
     return if is_plain { :goes_by_html } else { :stands }
@@ -62,7 +127,17 @@ fn verdict(own: [Part], others: [Part], is_plain: Bool, is_damaged: Bool) -> Ver
   if lists_in(others).all(part => own_lists.has(part.bends)) { :stands } else { :differs }
 }
 
+fn Verdict.applied_to(self, part: Part) -> Part {
+  match self {
+    :stands => part
+    :differs => Part { ..part, flaw: "the body's plain and HTML versions give it different bends" }
+    :goes_by_html => Part { name: part.name }  // As a mention, it keeps its place.
+  }
+}
+
 fn are_read_in_full(copies: [Part]) -> Bool {
+  claim result == has_whole_list(copies)
+
   listed = lists_in(copies)
   not listed.is_empty() and listed.all(part => part.flaw is none and not part.bends.is_empty())
 }
