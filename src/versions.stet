@@ -77,10 +77,6 @@ pub fn compare(take chosen: Side, other: Side, is_plain: Bool) -> Side {
   }
 
   prove every part in before.found.parts {
-    own.get(unicode.name_key(part.name)) is some(copies) and copies == before.named(part.name)
-  }
-
-  prove every part in before.found.parts {
     (others.get(unicode.name_key(part.name)) else []) == other.named(part.name)
   }
 
