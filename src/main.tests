@@ -443,3 +443,31 @@ test "a part that the plain version has wrapped goes by the HTML" with scenarios
   quote = "{heading("Lids")}{light_group}{lid_and_tray}Time\n{light_times(51)}"
   with_tool(() => expect_quotes(message("Lids", content), 0, quote))
 }
+
+test "three stations are set up in place of one, if that saves a second" with scenarios {
+  ranges = [
+    ("Wide", 601, 30, 170),
+    ("Low", 200, 30, 60),
+    ("Middle", 200, 61, 120),
+    ("High", 200, 121, 170),
+  ]
+  stations = ranges.map(((name, seconds, low, high)) => """
+    \{"name": "{name}", "punch": "P1", "die": "V12", "setup_seconds": {seconds},
+    "min_angle": {low}, "max_angle": {high}, "min_thickness": 0.8, "max_thickness": 2}
+    """)
+  rates = `[{"up_to_thickness": 3, "seconds_per_bend": 17}]`
+
+  with_tool(() => {
+    write_file("shop", "\{\"stations\": [{stations.join(",")}], \"rates\": {rates}}")
+    expect_quotes(message("Lids", plain("Part: Lid\n{sharp}{right}{shallow}")), 0, """
+      {heading("Lids")}Setups
+        Low     punch P1, die V12  200 s
+        Middle  punch P1, die V12  200 s
+        High    punch P1, die V12  200 s
+      Group 1: Low + Middle + High
+        Lid  3 bends x 17 s  51 s
+      Time
+      {light_times(51)}
+      """)
+  })
+}
