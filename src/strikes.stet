@@ -62,7 +62,11 @@ table is_ended_by(open: Str, next: Str) -> Bool {
 
 fn has_line_through(css: Str) -> Bool { css.lower_ascii().contains("line-through") }
 
-fn has_display_none(style: Str) -> Bool { appearance.read_style(style, none).is_displayed == false }
+// Outlook gives every cell a long style, so few of them are read in full.
+fn has_display_none(style: Str) -> Bool {
+  style.lower_ascii().contains("display")
+    and appearance.read_style(style, none).is_displayed == false
+}
 
 fn Strikes.push(edit self, take element: OpenElement) {
   @open_counts.get_or_insert(element.name, 0) += 1

@@ -3,7 +3,6 @@ import csv
 import unicode
 import ./fields { Field }
 
-// A numbered column, such as "Angle 2", has no say in whether its line is a header.
 type Column = part | value(Field) | numbered(Field) | other(name: Text)
 type Separator = character(csv.Separator) | wide_space
 
@@ -37,7 +36,7 @@ pub fn header(line: Str) -> Header? {
     if has_labeled_numbers(columns) { return none }
     last_needed =
       columns.find_last_where(column => column is :part | :value(_)) else panic("three are values")
-    return Header { separator, columns, needed_cells: last_needed + 1 }
+    return Header { separator, columns: columns.map(with_number), needed_cells: last_needed + 1 }
   }
 
   none
@@ -59,12 +58,21 @@ fn has_labeled_numbers(columns: [Column]) -> Bool {
 }
 
 fn column_for(title: Str) -> Column {
-  words = Text(title.lower_ascii().replace("_", " ").trim_chars(decoration))
+  words = words_in(title)
   if name_titles.has(words) { return :part }
-  if fields.field_for_title(words) is some(field) { return :value(field) }
-  if fields.field_for_numbered_title(words) is some(field) { return :numbered(field) }
-  :other(title)
+  if fields.field_for_title(words) is some(field) { :value(field) } else { :other(title) }
 }
+
+// A numbered column, such as "Angle 2", has no say in whether its line is a header.
+fn with_number(column: Column) -> Column {
+  if column is :other(title) and fields.field_for_numbered_title(words_in(title)) is some(field) {
+    return :numbered(field)
+  }
+
+  column
+}
+
+fn words_in(title: Str) -> Text { title.lower_ascii().replace("_", " ").trim_chars(decoration) }
 
 const decoration = ascii_set("*.: ")
 
@@ -114,7 +122,8 @@ fn Header.cells_with_bare_ditto(self, line: Str) -> List<Text>? {
 }
 
 fn is_ditto(cell: Str) -> Bool {
-  ditto_marks.any(mark => unicode.trim(cell).equals_no_case_ascii(mark))
+  text = unicode.trim(cell)
+  ditto_marks.any(mark => text.equals_no_case_ascii(mark))
 }
 
 // Reads the line as a row, if its cells line up with the columns.

@@ -53,3 +53,21 @@ echo 'a deep page with many stray end tags and classes, and every other part str
   seq 20000 | sed "s|.*|<div></i>Part: new &<br>$bend<p class=old&>Part: old &<br>$bend</p>|"
 } | expect_totals 1 1 340600
 [ "$(grep -c '^  old [0-9]' out)" = 20000 ]
+
+echo 'a long table of ditto rows, with many numbered columns'
+{
+  printf '%s\n\n%s' "$separator" "$titles,steel"
+  seq 100000 | sed 's/^/,angle /' | tr -d '\n'
+  printf '\nLid,90,25,2,P1,V12,S275\n'
+  seq 99999 | sed 's/.*/",90,25,2,P1,V12,"/'
+} | expect_totals 1 1 1700600
+
+echo 'many parts that the plain version wraps, and whose HTML has a note or a hidden bend for each'
+{
+  printf '%s\nContent-Type: multipart/alternative; boundary=b\n\n--b\n\n' "$separator"
+  seq 50001 | sed "s/.*/Part: &\n$bend/; s/ punch/\npunch/"
+  printf -- '--b\nContent-Type: text/html\n\n'
+  seq 25000 | sed "s/.*/Part: &<br>$bend<br>Qty: &<br>/"
+  seq 25001 50000 | sed "s|.*|Part: &<div hidden>$bend</div>|"
+  echo '--b--'
+} | expect_totals 1 1 425600
