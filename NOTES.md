@@ -2,11 +2,6 @@
 
 ## Open questions
 - **Do quantities count?** SPEC.md has none, so each part is timed as one piece. A quantity beside a part isn't applied, and the quote warns of it. One in a heading, as in `Part: Lid x50`, is just shown in the name.
-- **What if a part's bends need different stations?** It has to be in exactly one group, so a group is the parts that use the same set of stations. A station that several groups use is still charged once.
-- **What is the total rounded to?** A part's time is in whole seconds without rounding, so rates and setups have to be whole seconds. The total is shown exactly, and rounded up to whole minutes. No prices are worked out.
-- **Is a damaged reply's earlier mail still left out?** The ticket says that such a body "is treated as now". That's taken to mean that it gets the warning about damage, and its own parts are unreadable, wherever the damage is. Its earlier mail still adds no part.
-- **How far should rule 6 go below a note?** There a bend has to be told from a signature by its shape, as given below. Bare values that are out of order and also lack a value or a tool's code, such as `Gooseneck V12 2 25 45` after a part's bends and a note, are taken for prose, with no warning of their own. Refusing more would also refuse the last part of some mail that ends in an address or a phone number. A bend there that begins with `>`, or is indented as an HTML quotation, only gives a warning.
-- **Is `[EXTERNAL] RE: …` a reply?** Not by the rule, so its earlier mail is charged again, with no warning. If the shop's mail server adds such a tag, the rule should skip it.
 
 ## Rules that must always hold
 1. No station's setup is charged twice in a quote, and a setup is charged exactly when a quoted part uses it.
@@ -14,12 +9,14 @@
 3. No bend is put on a station that can't make it. If no station can, its part is on the unreadable list.
 4. Every part read from a request is in exactly one group or on the unreadable list, and never in both.
 5. Parts that can share a setup do: no other choice of stations makes the quoted parts with less setup time.
-6. Every request gets a quote, and a part with a bend that couldn't be read is never quoted on its other bends. Which version of a body counts is as README.md gives.
+6. Every request gets a quote, and a part with a bend that couldn't be read is never quoted on its other bends.
 7. Nothing in a reply's earlier mail changes the quote's parts or times, and a bend list there is never left out without a warning.
 8. Mentioning a part that's listed elsewhere never changes its bends, or the quote's times.
 9. A part is never quoted on only some of the bends in its table's rows.
 10. No bend that's hidden by `display:none` in a `style` attribute, or by the `hidden` attribute, is ever charged.
 11. A part that both versions of a body read in full is quoted only if they agree.
+
+In a body with two versions, rules 6 and 9 are about the version that the part goes by.
 
 ## Other rules
 - Every message is a request, even one that's marked deleted or has no list. Only a mail server's own folder data, as the first message, is skipped. A Content-Length field is ignored.
