@@ -1,27 +1,29 @@
 # Notes
 
 ## Open questions
-- **Do quantities count?** SPEC.md has none, so each part is timed as one piece. A quantity beside a part isn't applied, and the quote warns of it. One in a heading, as in `Part: Lid x50`, is just shown in the name.
+None.
 
 ## Rules that must always hold
-1. No station's setup is charged twice in a quote, and a setup is charged exactly when a quoted part uses it.
-2. A part's bending time is its bend count times the rate for its thickness. Nothing is rounded until the total.
+1. No station's setup is charged twice in an option of a quote, and a setup is charged exactly when a quoted part uses it.
+2. In each option, a part's time is exactly its pieces times its bends times the rate for its thickness. Nothing is rounded until that option's total.
 3. No bend is put on a station that can't make it. If no station can, its part is on the unreadable list.
 4. Every part read from a request is in exactly one group or on the unreadable list, and never in both.
 5. Parts that can share a setup do: no other choice of stations makes the quoted parts with less setup time.
 6. Every request gets a quote, and a part with a bend that couldn't be read is never quoted on its other bends.
 7. Nothing in a reply's earlier mail changes the quote's parts or times, and a bend list there is never left out without a warning.
-8. Mentioning a part that's listed elsewhere never changes its bends, or the quote's times.
+8. Mentioning a part that's listed elsewhere never changes its bends, and changes the quote's times only by its quantity.
 9. A part is never quoted on only some of the bends in its table's rows.
 10. No bend that's hidden by `display:none` in a `style` attribute, or by the `hidden` attribute, is ever charged.
 11. A part that both versions of a body read in full is quoted only if they agree.
+12. A part that's given a quantity is quoted on just that quantity, or is unreadable.
+13. How many pieces are wanted never changes a quoted part's stations or group.
 
 In a body with two versions, rules 6 and 9 are about the version that the part goes by.
 
 ## Other rules
 - Every message is a request, even one that's marked deleted or has no list. Only a mail server's own folder data, as the first message, is skipped. A Content-Length field is ignored.
 - Lengths are millimeters, with a decimal point and up to 4 places. Angles have up to 3. Inches, gauges and decimal commas make a part unreadable.
-- A part is unreadable if its list has a value, a bend or its name struck out in HTML, even if the body's plain version is the one that's read. A strike is `<s>`, `<strike>`, `<del>` or `line-through` in a style, or in a rule for a class such as `.old` or `td.old`, on the text or on anything around it, and is shown as `~`. Text with Unicode's stroke (U+0336) counts too. A struck-out mention or note only gives a warning.
+- A part is unreadable if its list has a value, a bend or its name struck out in HTML, even if the body's plain version is the one that's read. A strike is `<s>`, `<strike>`, `<del>` or `line-through` in a style, or in a rule for a class such as `.old` or `td.old`, on the text or on anything around it, and is shown as `~`. Text with Unicode's stroke (U+0336) counts too. A struck-out note, or mention with no quantity, only gives a warning.
 - Hidden text and raised digits are shown as `~` too. The `hidden` attribute counts whatever the element's style says. A raised digit counts even if the one before it is raised too.
 - A flange has to be above 0, but doesn't affect the station or the time.
 - Punch and die names match whatever the case of their ASCII letters.
@@ -47,8 +49,17 @@ In a body with two versions, rules 6 and 9 are about the version that the part g
 - The plain version of a body is read, unless its HTML version has more lists outside earlier mail, or as many lists and either a strike or more names. But a version with no mark isn't read if it has a list that the other shows to be in earlier mail.
 - If only the chosen version has a mark, the other's lists for a name that's listed in earlier mail are compared only up to as many as the chosen one has above its mark, and not if earlier mail has the same list.
 - Two versions agree on a part if they give the same five values for each bend, in the same order. A version that lists a part twice reads it in full if it reads both lists, so a second, different list in either version makes the part unreadable.
-- A version that only mentions a part has it, but can't read it. A part that goes by the HTML keeps the plain version's spelling and place, and the quote then has the HTML's warnings too, since the plain version may have missed a quantity.
+- A version that only mentions a part has it, but can't read it. A part that goes by the HTML keeps the plain version's spelling and place, and the quote then has the HTML's warnings too, since the plain version may have missed a note.
 - All the parts in a text whose transfer encoding is damaged, or that lacks its closing MIME boundary, are unreadable, even in an attached message. A byte that isn't valid in the text's charset is just read as U+FFFD.
 - Asterisks in a heading are taken for bold and dropped, except between two ASCII letters or digits, or two spaces.
+- A quantity's line may have a bullet, bold asterisks or a spreadsheet's empty cells, as a heading may. But one that ends in a single comma can't be read, since it may have been wrapped.
+- The lines around a quantity are read as if it weren't there. It still follows a bend across another quantity or a row of dashes, and it may follow a bend that can't be read. An unreadable one that belongs to no part is read as any other line is.
+- A quantity's unit may be in any case, with or without a space before it. Two quantities are the same if they have the same numbers in the same order.
+- A fault in a part's list is given as its reason before a fault in its quantity, and a quantity that can't be read before different ones.
+- A bend list's row may leave a quantity's cell off its end, but an order list's row can't. A row of an order list with no name, or a ditto mark, gives its quantity to the part above.
+- An order list ends a mention, and a bend below it is parted from any bends above it. A row of empty cells ends the list as a blank line does, and the line after it warns as it would after a bend list.
+- A quantity in the version of a body that isn't chosen counts as a mention, so its part is unreadable if nothing that's read lists it. If that version is damaged, and the chosen one gives the part no quantity, the part is unreadable.
+- If only one version of a reply has a mark, a quantity in the other is taken for earlier mail if it's with a list that is, or if it's under a mention and earlier mail gives the part the same one.
+- The `x` that ends a name such as `Lid x250` may be in either case. The warnings of parts with no quantity are in the parts' order.
 - A part's name is shown up to 100 columns wide.
 - Each tab in a customer's text is shown as one space, and any other control character as U+FFFD.
