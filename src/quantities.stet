@@ -1,0 +1,30 @@
+// Reads how many pieces of a part are wanted, as customers write that.
+import unicode
+
+pub type Pieces = Int where 1 <= it <= 1_000_000
+
+// The pieces for each option of the quote, in the order they were written.
+pub type Breaks = List<Pieces> where 1 <= it.size <= 8
+
+pub type Quantity = breaks(Breaks) | unreadable(written: Text)
+
+const units: List<Text> = ["", "pcs", "pieces", "each", "off"]
+
+// Reads text such as "250", "10/50/100" or "10, 50 pcs".
+pub fn read(text: Str) -> Quantity {
+  if read_breaks(text) is some(breaks) { :breaks(breaks) } else { :unreadable(text) }
+}
+
+fn read_breaks(text: Str) -> Breaks? {
+  (numbers, unit) = unicode.split_prefix_where(text, c => c is '0'..='9' | '/' | ',' | ' ')
+  if not units.has(unit.lower_ascii()) { return none }
+
+  var breaks = List<Pieces>()
+  for run in numbers.split('/') {
+    for number in run.trim().split_text(", ") {
+      breaks.push(try Pieces.of(try number.parse_digits(10)))
+    }
+  }
+
+  Breaks.of(breaks)
+}
