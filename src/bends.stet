@@ -1,5 +1,6 @@
 // What a customer asks for: parts, and the bends that make them.
 import unicode
+import ./quantities { Quantity }
 
 pub type Degrees = Decimal(3)
 pub type Millimeters = Decimal(4)
@@ -18,6 +19,7 @@ pub data Part {
   bends: List<Bend> = [],
   flaw: Text? = none,
   has_doubtful_note: Bool = false,  // a note under its heading has the shape of a bend's values
+  quantities: List<Quantity> = [],  // all that it's given, which have to agree
 }
 
 // Marks the part as unreadable. Only its first flaw is kept.

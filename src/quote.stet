@@ -1,34 +1,86 @@
 // Works out the quote for one request's parts. Parts and stations are named by their positions in
 // the request's and the shop's lists.
 import ./bends { Bend, Part }
+import ./quantities { Breaks, Pieces }
 import ./setups
 import ./shop { Seconds, Shop, Station }
 
+// A quote has an option for each price break. They differ only in their pieces.
 pub data Quote {
   setups: List<Size>,
   groups: List<Group>,
   unreadable: List<UnreadablePart>,
   setup_seconds: Int,
-  bending_seconds: Int,
 }
 
 // The parts that use exactly these stations.
 pub data Group { stations: List<Size>, parts: List<QuotedPart> }
 
-// `stations` has the station for each of the part's bends.
-pub data QuotedPart { position: Size, stations: List<Size>, rate: Seconds, seconds: Int }
+pub data QuotedPart {
+  position: Size,
+  stations: List<Size>,  // one for each of the part's bends
+  rate: Seconds,
+  piece_seconds: Int,
+  breaks: Breaks?,  // none if it's given no quantity
+}
 
 pub data UnreadablePart { position: Size, reason: Reason }
 
-pub type Reason = flawed(Text) | no_bends | mixed_thickness | no_station(bend: Size) | no_rate
+pub type Reason =
+  | flawed(Text)
+  | unreadable_quantity(written: Text)
+  | different_quantities
+  | no_bends
+  | mixed_thickness
+  | no_station(bend: Size)
+  | no_rate
 
-pub fn Quote.total_seconds(self) -> Int { @setup_seconds + @bending_seconds }
+pub fn Quote.parts(self) -> List<QuotedPart> { @groups.flat_map(group => group.parts) }
 
-pub fn Quote.total_minutes(self) -> Int {
+pub fn Quote.option_count(self) -> Size {
+  @parts().filter_map(part => part.breaks?.size).max() else 1
+}
+
+fn QuotedPart.pieces(self, option: Size) -> Pieces {
+  breaks = @breaks else return 1
+  breaks[min(option, breaks.size - 1)]
+}
+
+// The claims use this in place of `QuotedPart.pieces`, so that a slip there can't go unnoticed.
+spec fn QuotedPart.pieces_wanted(self, option: Size) -> Int {
+  match @breaks {
+    none => 1
+    some(breaks) => if option < breaks.size { breaks[option] } else { breaks[breaks.size - 1] }
+  }
+}
+
+// A million pieces at the highest rate that a shop can give would soon overflow an Int.
+pub fn QuotedPart.seconds(self, option: Size) -> i128 {
+  claim result == @pieces_wanted(option) * @piece_seconds
+
+  i128(@pieces(option)) * @piece_seconds
+}
+
+pub fn Quote.bending_seconds(self, option: Size) -> i128 {
+  claim result == @groups.sum(
+    group => group.parts.sum(part => part.pieces_wanted(option) * part.piece_seconds)
+  )
+
+  @groups.sum(group => group.parts.sum(part => part.seconds(option)))
+}
+
+pub fn Quote.total_seconds(self, option: Size) -> i128 {
+  // The setups are charged once, however many pieces the option has.
+  claim result == @setup_seconds + @bending_seconds(option)
+
+  @setup_seconds + @bending_seconds(option)
+}
+
+pub fn Quote.total_minutes(self, option: Size) -> i128 {
   // The exact total is rounded up, by less than a minute.
-  claim 0 <= result * 60 - (@setup_seconds + @bending_seconds) < 60
+  claim 0 <= result * 60 - @total_seconds(option) < 60
 
-  @total_seconds().ceil_div(60)
+  (@total_seconds(option) + 59).floor_div(60)
 }
 
 // The claims use this in place of `Station.handles`, so that a slip there can't go unnoticed.
@@ -39,12 +91,19 @@ spec fn can_make(station: Station, bend: Bend) -> Bool {
     and not (bend.thickness < station.min_thickness or bend.thickness > station.max_thickness)
 }
 
+spec fn has_clear_quantity(part: Part) -> Bool {
+  every given in part.quantities { given is :breaks(_) and given == part.quantities[0] }
+}
+
 spec fn is_quotable(shop: Shop, part: Part) -> Bool {
-  part.flaw is none and part.bends.size > 0 and every bend in part.bends {
-    bend.thickness == part.bends[0].thickness
-      and (any station in shop.stations { can_make(station, bend) })
-      and (any rate in shop.rates { bend.thickness <= rate.up_to_thickness })
-  }
+  part.flaw is none
+    and has_clear_quantity(part)
+    and part.bends.size > 0
+    and every bend in part.bends {
+      bend.thickness == part.bends[0].thickness
+        and (any station in shop.stations { can_make(station, bend) })
+        and (any rate in shop.rates { bend.thickness <= rate.up_to_thickness })
+    }
 }
 
 // Whether each of the part's bends is on a station that can make it.
@@ -54,15 +113,23 @@ spec fn is_well_placed(shop: Shop, part: Part, quoted: QuotedPart) -> Bool {
   }
 }
 
-// Whether the part's time is its bend count times the rate for its thickness.
+// Whether a piece's time is its bend count times the rate for its thickness.
 spec fn is_well_timed(shop: Shop, part: Part, quoted: QuotedPart) -> Bool {
-  quoted.seconds == part.bends.size * quoted.rate
+  quoted.piece_seconds == part.bends.size * quoted.rate
     and every bend in part.bends { shop.rate_for(bend.thickness) == quoted.rate }
+}
+
+// Whether the part is quoted on each quantity that it's given, and on none if it's given none.
+spec fn is_well_counted(part: Part, quoted: QuotedPart) -> Bool {
+  (quoted.breaks is none) == (part.quantities.size == 0)
+    and every given in part.quantities { given is :breaks(breaks) and quoted.breaks == breaks }
 }
 
 spec fn is_true_of(shop: Shop, part: Part, reason: Reason) -> Bool {
   match reason {
     :flawed(flaw) => part.flaw == flaw
+    :unreadable_quantity(written) => part.quantities.has(:unreadable(written))
+    :different_quantities => any given in part.quantities { given != part.quantities[0] }
     :no_bends => part.bends.size == 0
     :mixed_thickness => any bend in part.bends { bend.thickness != part.bends[0].thickness }
     :no_station(at) => at < part.bends.size
@@ -118,12 +185,13 @@ pub fn make(shop: Shop, parts: [Part]) -> Quote {
       and result.times_unreadable(position) == Int(not is_quotable(shop, part))
   }
 
-  // No part is put on a station that can't make it, or given another's time.
+  // No part is put on a station that can't make it, or given another's time or quantity.
   claim every group in result.groups {
     every quoted in group.parts {
       quoted.position < parts.size
         and is_well_placed(shop, parts[quoted.position], quoted)
         and is_well_timed(shop, parts[quoted.position], quoted)
+        and is_well_counted(parts[quoted.position], quoted)
     }
   }
 
@@ -145,7 +213,6 @@ pub fn make(shop: Shop, parts: [Part]) -> Quote {
   }
 
   claim result.setup_seconds == result.setups.sum(setup => Int(shop.stations[setup].setup_seconds))
-  claim result.bending_seconds == result.groups.sum(group => group.parts.sum(part => part.seconds))
 
   workable = parts.filter(part => obstacle(shop, part) is none)
   chosen = setups.cheapest(shop, workable.flat_map(part => part.bends))
@@ -167,6 +234,7 @@ pub fn make(shop: Shop, parts: [Part]) -> Quote {
       done.position < position
         and is_well_placed(shop, parts[done.position], done)
         and is_well_timed(shop, parts[done.position], done)
+        and is_well_counted(parts[done.position], done)
     }
 
     if obstacle(shop, part) is some(reason) {
@@ -182,7 +250,6 @@ pub fn make(shop: Shop, parts: [Part]) -> Quote {
     groups: into_groups(quoted),
     unreadable,
     setup_seconds: used.sum(station => Int(shop.stations[station].setup_seconds)),
-    bending_seconds: quoted.sum(part => part.seconds),
   }
 }
 
@@ -192,6 +259,11 @@ fn obstacle(shop: Shop, part: Part) -> Reason? {
   claim if result is some(reason) { is_true_of(shop, part, reason) }
 
   if part.flaw is some(flaw) { return :flawed(flaw) }
+  for given in part.quantities {
+    if given is :unreadable(written) { return :unreadable_quantity(written) }
+  }
+
+  if part.quantities.any(given => given != part.quantities[0]) { return :different_quantities }
   first = part.bends.first() else return :no_bends
   if part.bends.any(bend => bend.thickness != first.thickness) { return :mixed_thickness }
 
@@ -207,11 +279,13 @@ fn quote_part(shop: Shop, chosen: Set<Size>, part: Part, position: Size) -> Quot
   proved require is_quotable(shop, part)
   claim result.position == position
   claim is_well_placed(shop, part, result) and is_well_timed(shop, part, result)
+  claim is_well_counted(part, result)
 
   rate = shop.rate_for(part.bends[0].thickness) else panic("a part with no obstacle has a rate")
   preferred = preferences(shop, chosen, part)
   stations: List<Size> = part.bends.map(bend => station_for(shop, preferred, bend))
-  QuotedPart { position, stations, rate, seconds: part.bends.size * rate }
+  breaks: Breaks? = if part.quantities.first() is some(:breaks(given)) { given } else { none }
+  QuotedPart { position, stations, rate, piece_seconds: part.bends.size * rate, breaks }
 }
 
 // Says how well each station suits a part. One that's set up anyway scores by how many of the
@@ -261,8 +335,6 @@ fn into_groups(parts: [QuotedPart]) -> List<Group> {
       == parts.count(part => part.position == position)
   }
 
-  claim result.sum(group => group.parts.sum(part => part.seconds))
-    == parts.sum(part => part.seconds)
   claim every group in result {
     every part in group.parts { parts.has(part) }
   }
@@ -276,7 +348,6 @@ fn into_groups(parts: [QuotedPart]) -> List<Group> {
   claim differ_in_stations(result)
 
   by_stations = parts.group_by(part => part.distinct_stations())
-  proof sum_by_groups(parts, part => part.distinct_stations(), by_stations, part => part.seconds)
   prove every position: Int {
     by_stations.entry_list().sum(entry => entry.value.sum(part => Int(part.position == position)))
       == parts.sum(part => Int(part.position == position))

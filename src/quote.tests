@@ -1,4 +1,5 @@
 import ./bends { Degrees, Millimeters }
+import ./quantities { Quantity }
 import ./samples { bend, sample_shop }
 import ./shop { Rate, Station }
 
@@ -20,7 +21,7 @@ test "parts that share a station are one group, with one setup" {
   quote = quote_of([[bend(90), bend(120)], [bend(90, 4, "P3", "V32")], [bend(135, 1)]])
   expect quote.outline() == [([light], [0, 2]), ([heavy], [1])]
   expect quote.setups == [light, heavy] and quote.setup_seconds == 1800
-  expect quote.bending_seconds == 2 * 17 + 35 + 12
+  expect quote.bending_seconds(0) == 2 * 17 + 35 + 12
 }
 
 test "a station that two groups use is set up once" {
@@ -32,10 +33,10 @@ test "a station that two groups use is set up once" {
 
 test "only the total is rounded, and it's rounded up" {
   five = quote_of(List.filled(5, [bend(90, 1)]))
-  expect five.total_seconds() == 660 and five.total_minutes() == 11
+  expect five.total_seconds(0) == 660 and five.total_minutes(0) == 11
   six = quote_of(List.filled(6, [bend(90, 1)]))
-  expect six.total_seconds() == 672 and six.total_minutes() == 12
-  expect quote_of([]).total_minutes() == 0
+  expect six.total_seconds(0) == 672 and six.total_minutes(0) == 12
+  expect quote_of([]).total_minutes(0) == 0 and quote_of([]).option_count() == 1
 }
 
 fn expect_unreadable(part: Part, reason: Reason) {
@@ -44,7 +45,6 @@ fn expect_unreadable(part: Part, reason: Reason) {
     groups: [],
     unreadable: [UnreadablePart { position: 0, reason }],
     setup_seconds: 0,
-    bending_seconds: 0,
   }
 }
 
@@ -56,6 +56,25 @@ test "a part that can't be made is unreadable, and nothing is charged for its ot
   expect_unreadable(Part { name: "a", bends: [bend(90, 1), bend(90, 2)] }, :mixed_thickness)
   expect_unreadable(Part { name: "a" }, :no_bends)
   expect_unreadable(Part { name: "a", bends: [bend(90)], flaw: "torn" }, :flawed("torn"))
+}
+
+fn lid_with(take quantities: List<Quantity>) -> Part {
+  Part { name: "Lid", bends: [bend(90), bend(90)], quantities }
+}
+
+test "quantities are never added, and a part is unreadable unless they agree" {
+  (many, few) = (Quantity.breaks([250]), Quantity.breaks([10, 250]))
+  expect make(sample_shop(), [lid_with([many, many])]).bending_seconds(0) == 250 * 2 * 17
+  expect_unreadable(lid_with([many, many, few]), :different_quantities)
+  expect_unreadable(lid_with([few, :breaks([250, 10])]), :different_quantities)
+  expect_unreadable(lid_with([many, :unreadable("TBC")]), :unreadable_quantity("TBC"))
+}
+
+test "a million pieces at the highest rate are timed exactly" {
+  rates = [Rate { up_to_thickness: 2, seconds_per_bend: u32.max_value() }]
+  part = Part { ..lid_with([:breaks([1_000_000])]), bends: List.filled(3000, bend(90)) }
+  expect "{make(Shop { ..sample_shop(), rates }, [part]).total_seconds(0)}"
+    == "12884901885000000600"
 }
 
 test "a part joins a station that another part needs, rather than add a cheaper one" {
@@ -134,12 +153,43 @@ test "a quote matches a model that tries every set of stations" (
   quote = make(small_shop(stations), parts.map(part => part.part()))
   made = parts.filter(part => part.can_be_made(stations))
   expect least_setup(stations, made) == (quote.setup_seconds, quote.setups.size)
-  expect quote.bending_seconds
+  expect quote.bending_seconds(0)
     == made.sum(part => part.bends.size * if part.thickness == 0 { 7 } else { 11 })
 
   for at, part in parts {
     grouped = quote.groups.sum(group => group.parts.count(quoted => quoted.position == at))
     listed = quote.unreadable.count(unreadable => unreadable.position == at)
     expect (grouped, listed) == if part.can_be_made(stations) { (1, 0) } else { (0, 1) }
+  }
+}
+
+test "each option is timed on its own pieces, at the stations that single pieces would use" (
+  stations: SmallStations,
+  drawn: List<(SmallPart, Breaks?)>,
+) {
+  shop = small_shop(stations)
+  single = make(shop, drawn.map(((small, _)) => small.part()))
+  quote = make(shop, drawn.map(((small, wanted)) => {
+    Part { ..small.part(), quantities: if wanted is some(breaks) { [:breaks(breaks)] } else { [] } }
+  }))
+
+  expect quote.outline() == single.outline() and quote.setups == single.setups
+  expect quote.parts().map(part => part.stations) == single.parts().map(part => part.stations)
+
+  // Each part's numbers are filled out to eight, with its last.
+  var option_count = 1, totals = [single.setup_seconds; 8]
+  for (small, wanted) in drawn {
+    if not small.can_be_made(stations) { continue }
+    var pieces: List<Int> = wanted.map(breaks => breaks.map(count => Int(count))) else [1]
+    option_count = max(option_count, pieces.size)
+    pieces.grow_to(8, pieces[pieces.size - 1])
+    rate = if small.thickness == 0 { 7 } else { 11 }
+    for option, count in pieces { totals[option] += count * small.bends.size * rate }
+  }
+
+  expect quote.option_count() == option_count
+  for option in 0..option_count {
+    expect quote.total_seconds(option) == totals[option]
+    expect quote.total_minutes(option) == totals[option].ceil_div(60)
   }
 }

@@ -2,7 +2,9 @@
 // replaces control characters, so they can't forge a line or take over the terminal.
 import unicode
 import ./bends { Part }
+import ./fields
 import ./mail { Request }
+import ./quantities { Breaks }
 import ./quote { Group, Quote, Reason }
 import ./shop { Shop }
 
@@ -10,6 +12,7 @@ type Rows = List<List<Text>>
 
 pub fn text(number: Int, shop: Shop, request: Request, quote: Quote) -> Text {
   is_incomplete = not quote.unreadable.is_empty()
+  option_count = quote.option_count()
   var sections = List<Text>()
   sections.push(section("Quote {number}", heading_rows(request)))
   sections.push(section("Setups", quote.setups.map(at => setup_row(shop, at)), [
@@ -18,7 +21,7 @@ pub fn text(number: Int, shop: Shop, request: Request, quote: Quote) -> Text {
     :right,
   ]))
   for at, group in quote.groups {
-    sections.push(group_section(at + 1, shop, request.parts, group))
+    sections.push(group_section(at + 1, shop, request.parts, group, option_count))
   }
 
   sections.push(section("Unreadable parts", quote.unreadable.map(unreadable => {
@@ -28,8 +31,12 @@ pub fn text(number: Int, shop: Shop, request: Request, quote: Quote) -> Text {
 
   sections.push(section("Warnings", request.warnings.map(warning => [warning])))
   title = if is_incomplete { "Time, without the unreadable parts" } else { "Time" }
-  sections.push(section(title, time_rows(quote), [:left, :right]))
+  sections.push(section(title, time_rows(quote, option_count), name_and_figures(option_count)))
   sections.join("")
+}
+
+fn name_and_figures(figure_count: Size) -> List<unicode.Align> {
+  [unicode.Align.left] + List.filled(figure_count, unicode.Align.right)
 }
 
 // A section with no rows is left out.
@@ -54,35 +61,39 @@ fn setup_row(shop: Shop, at: Size) -> List<Text> {
   [station.name, "punch {station.punch}, die {station.die}", "{station.setup_seconds} s"]
 }
 
-fn group_section(number: Int, shop: Shop, parts: [Part], group: Group) -> Text {
+fn group_section(number: Int, shop: Shop, parts: [Part], group: Group, option_count: Size) -> Text {
   names = group.stations.map(at => shop.stations[at].name).join(" + ")
   rows: Rows = group.parts.map(quoted => {
     part = parts[quoted.position]
-    [
-      shown_name(part),
-      "{part.bends.size.with_noun("bend", "bends")} x {quoted.rate} s",
-      "{quoted.seconds} s",
-    ]
+    pieces = if quoted.breaks is some(breaks) { "{shown_pieces(breaks)} x " } else { "" }
+    product = "{pieces}{part.bends.size.with_noun("bend", "bends")} x {quoted.rate} s"
+    [shown_name(part), product] + List.filled_by(option_count, at => "{quoted.seconds(at)} s")
   })
 
-  section("Group {number}: {names}", rows, [:left, :right, :right])
+  section("Group {number}: {names}", rows, name_and_figures(option_count + 1))
+}
+
+fn shown_pieces(breaks: Breaks) -> Text {
+  if breaks[..] is [1] { "1 pc" } else { "{breaks.map(pieces => "{pieces}").join("/")} pcs" }
 }
 
 // Every row is padded to the longest name, so one huge name could otherwise fill the disk.
 fn shown_name(part: Part) -> Text { unicode.truncate(without_tabs(part.name), 100) }
 
-fn time_rows(quote: Quote) -> Rows {
+fn time_rows(quote: Quote, option_count: Size) -> Rows {
   [
-    ["Setup", "{quote.setup_seconds} s"],
-    ["Bending", "{quote.bending_seconds} s"],
-    ["Total", "{quote.total_seconds()} s"],
-    ["Rounded up", "{quote.total_minutes()} min"],
+    ["Setup"] + List.filled(option_count, "{quote.setup_seconds} s"),
+    ["Bending"] + List.filled_by(option_count, at => "{quote.bending_seconds(at)} s"),
+    ["Total"] + List.filled_by(option_count, at => "{quote.total_seconds(at)} s"),
+    ["Rounded up"] + List.filled_by(option_count, at => "{quote.total_minutes(at)} min"),
   ]
 }
 
 fn explanation(shop: Shop, part: Part, reason: Reason) -> Text {
   match reason {
     :flawed(flaw) => flaw
+    :unreadable_quantity(written) => "its quantity {fields.quoted(written)} can't be read"
+    :different_quantities => "it's given different quantities"
     :no_bends => "no bends were found for it"
     :mixed_thickness => "its bends give different thicknesses"
     :no_rate => "there's no rate for {short(part.bends[0].thickness)} mm"
