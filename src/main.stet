@@ -52,7 +52,8 @@ fn print_quote(the_shop: Shop, message: mbox.Message, edit tally: Tally) {
   request = mail.read(message.bytes)
   made = quote.make(the_shop, request.parts)
   tally.quotes += 1
-  if not (made.unreadable.is_empty() and request.warnings.is_empty()) { tally.to_check += 1 }
+  warnings = report.warnings(request, made)
+  if not (made.unreadable.is_empty() and warnings.is_empty()) { tally.to_check += 1 }
 
   gap = if tally.quotes == 1 { "" } else { "\n" }
   io.write_stdout(gap + report.text(tally.quotes, the_shop, request, made)) catch e {

@@ -471,3 +471,17 @@ test "three stations are set up in place of one, if that saves a second" with sc
       """)
   })
 }
+
+test "a quantity in a name isn't applied, and gives a warning" with scenarios {
+  body = ["Lid x 250", "Box 250", "Tray x40"].map(name => "Part: {name}\n{right}").join("\n")
+  with_tool(() => expect_quotes(message("In a name", plain(body)), 1, """
+    {heading("In a name")}{light_group}  Lid x 250  1 bend x 17 s  17 s
+      Box 250    1 bend x 17 s  17 s
+      Tray x40   1 bend x 17 s  17 s
+    Warnings
+      "Lid x 250" has no quantity, and is timed as one piece
+      "Tray x40" has no quantity, and is timed as one piece
+    Time
+    {light_times(51)}
+    """))
+}

@@ -28,3 +28,13 @@ fn read_breaks(text: Str) -> Breaks? {
 
   Breaks.of(breaks)
 }
+
+// Whether a part's name ends in what may be a quantity, as "Lid x250" and "Lid x 250" do.
+pub fn could_end_name(name: Str) -> Bool {
+  lower = name.lower_ascii()
+  (before, some(after)) = lower.cut_last('x') else return false
+  digits = after.trim()
+  before.trim_end() != before
+    and not digits.is_empty()
+    and digits.bytes.all(byte => byte.is_digit())
+}

@@ -17,3 +17,10 @@ test "any other quantity is unreadable" {
 
   expect read(text) == :unreadable(text)
 }
+
+test "a name may end in a quantity, but not in just any number" {
+  expect could_end_name(each("Lid x250", "Lid x 250", "BOX X 2", "Lid\tx250"))
+  expect not could_end_name(
+    each("Box 250", "Box250", "Plate 10x250", "Lid x", "Lid x 2 mm", "x250")
+  )
+}

@@ -29,10 +29,25 @@ pub fn text(number: Int, shop: Shop, request: Request, quote: Quote) -> Text {
     [shown_name(part), explanation(shop, part, unreadable.reason)]
   })))
 
-  sections.push(section("Warnings", request.warnings.map(warning => [warning])))
+  sections.push(section("Warnings", warnings(request, quote).map(warning => [warning])))
   title = if is_incomplete { "Time, without the unreadable parts" } else { "Time" }
   sections.push(section(title, time_rows(quote, option_count), name_and_figures(option_count)))
   sections.join("")
+}
+
+// Returns the request's own warnings, and then one for each part that may lack its quantity.
+pub fn warnings(request: Request, quote: Quote) -> List<Text> {
+  quoted_parts = quote.parts().sorted_by(quoted => quoted.position)
+  has_quantities = quoted_parts.any(quoted => quoted.breaks is not none)
+  var all = copy request.warnings
+  for quoted in quoted_parts {
+    name = request.parts[quoted.position].name
+    if quoted.breaks is none and (has_quantities or quantities.could_end_name(name)) {
+      all.push("{fields.quoted(name)} has no quantity, and is timed as one piece")
+    }
+  }
+
+  all
 }
 
 fn name_and_figures(figure_count: Size) -> List<unicode.Align> {

@@ -48,3 +48,23 @@ test "each option has a column" {
 
     """)
 }
+
+test "a quoted part with no quantity warns last, if another quoted part has one" {
+  is_lid_quoted = each(true, false)
+  parts = [
+    Part { name: "Clip", bends: [bend(90)] },
+    Part { name: "Foot x2", bends: [bend(90, 4, "P3", "V32")] },
+    Part { name: "Tray", bends: [bend(90)] },
+    Part { name: "Hem x2", bends: [bend(10)] },
+    Part {
+      name: "Lid x5",
+      bends: [bend(if is_lid_quoted { 90 } else { 10 })],
+      quantities: [:breaks([5])],
+    },
+  ]
+
+  request = Request { sender: "", subject: "", date: "", parts, warnings: ["first"] }
+  names: List<Text> = if is_lid_quoted { ["Clip", "Foot x2", "Tray"] } else { ["Foot x2"] }
+  expect warnings(request, quote.make(sample_shop(), parts))
+    == ["first"] + names.map(name => "\"{name}\" has no quantity, and is timed as one piece")
+}
