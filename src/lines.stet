@@ -1,6 +1,7 @@
 // Tells what one line of a customer's text is, without looking at the lines around it.
 import unicode
 import ./fields { Field }
+import ./quantities
 
 const bullets: List<Text> = ["-", "*", "•", "·"]
 const name_labels: List<Text> = ["", "name", "number", "no", "no.", "#"]
@@ -65,6 +66,24 @@ pub fn heading(line: Str) -> Text? {
   is_id =
     label.size == 1 or has_digit(label) and not label.chars.any(c => c == ' ' or is_separator(c))
   if is_id { after.trim().trim_suffix(":") } else { none }
+}
+
+// Returns what follows the label if the line gives a quantity, such as "Qty: 250" or "Quantity 40".
+pub fn quantity(line: Str) -> Text? {
+  if not quantities.could_have_label(line) { return none }
+  text = without_bold(without_bullet(line.trim_chars(padding)))
+  (label, rest) = unicode.split_prefix_where(text, unicode.is_letter)
+  after = rest.trim_chars(padding)
+  if not (quantities.is_label(label) and after.get(0) is some(':' | '0'..='9')) { return none }
+
+  // One comma at the end is less likely to be an empty cell than price breaks that were wrapped.
+  value = after.trim_prefix(":").trim_chars(padding)
+  if line.ends_with(",") and not line.ends_with(",,") { "{value}," } else { value }
+}
+
+// Such a line is never a bend, however many numbers it has.
+pub fn is_readable_quantity(line: Str) -> Bool {
+  quantity(line) is some(written) and quantities.read(written) is :breaks(_)
 }
 
 // Returns the text of the values if the line is written as a bend: after "Bend:" or "Bend 2:", or

@@ -41,3 +41,13 @@ test "a heading gives the name as it was written, in bold or not" (sizes: List<(
   line = each("Part: {name}", "*Part:* {name}", "Part: *{name}*", "**Part: {name}**")
   expect heading(line) == name
 }
+
+test "a quantity's line has its label, and then a colon or a number" {
+  expect quantity(each("Qty: 250", "QUANTITY 250", "quantities:250", "Qty250", "Qty : 250"))
+    == "250"
+  expect quantity(each("- Qty: 250", "*Qty:* *250*", "Qty:,250,,,", "Qty\t250", "| Qty | 250 |"))
+    == "250"
+  expect quantity("Qty: TBC") == "TBC" and quantity("Qty:") == ""
+  expect quantity("Qty: 10, 25,") == "10, 25," and quantity("Qty: 2*50") == "2*50"
+  expect quantity(each("Qty", "Quantity is 250", "Qtys: 250", "The qty: 250", "Qty = 250")) is none
+}

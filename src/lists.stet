@@ -5,6 +5,7 @@ import ./bends { Part }
 import ./fields { quoted }
 import ./lines
 import ./loose { LooseLines }
+import ./quantities
 import ./tables { Header, Row }
 
 pub const unnamed = "(no name)"
@@ -27,6 +28,7 @@ type Reader {
   found: Findings = Findings {},
   current: Size? = none,  // the part that was named last
   gap: Gap = :other_text,
+  is_after_stray_bend: Bool = false,  // the gap ends in one, and perhaps blank lines
   latest_table: Table? = none,
   // The table has names, and no heading has come since its last line.
   is_in_named_rows: Bool = false,
@@ -37,21 +39,24 @@ type Reader {
 }
 
 // Whether the line could be a bend wherever it stands, whatever notes or blank lines are above it.
-// A quotation, a table's header and a heading aren't, though they may look like one.
+// A quotation, a table's header, a heading and a quantity aren't, though they may look like one.
 spec fn looks_like_bend(untrimmed: Str) -> Bool {
   line = unicode.trim(untrimmed)
   lines.has_digit(line)
     and not line.starts_with(">")
     and tables.header(untrimmed) is none
+    and not lines.is_readable_quantity(line)
     and (lines.bend_values(line) is not none
       or heading(line) is none and lines.could_be_bend(line, false))
 }
 
 spec fn bend_count(parts: [Part]) -> Int { parts.sum(part => part.bends.size) }
 
-spec fn has_flaw_at(parts: [Part], at: Size) -> Bool {
-  at < parts.size and parts[at].flaw is not none
+spec fn has_flaw(part: Part) -> Bool {
+  part.flaw is not none or any given in part.quantities { given is :unreadable(_) }
 }
+
+spec fn has_flaw_at(parts: [Part], at: Size) -> Bool { at < parts.size and has_flaw(parts[at]) }
 
 // Whether the part at this position will be unreadable, once its table has ended.
 spec fn Reader.has_refused(self, at: Size) -> Bool {
@@ -84,7 +89,7 @@ spec fn Reader.accounts_for_bend(self, earlier: Reader) -> Bool {
 
 pub fn read(text: Str) -> Findings {
   // A text that's read without a flaw or a warning has a bend for each line that looks like one.
-  claim if result.warnings.size == 0 and every part in result.parts { part.flaw is none } {
+  claim if result.warnings.size == 0 and every part in result.parts { not has_flaw(part) } {
     bend_count(result.parts) >= lines.tidy(text).parts('\n').count(line => looks_like_bend(line))
   }
 
@@ -122,6 +127,10 @@ fn Reader.add_line(edit self, untrimmed: Str) {
     @add_quoted_line(line)
   } else if tables.header(untrimmed) is some(header) {
     @start_table(header)
+  } else if lines.quantity(line) is some(written) and @takes_quantity() {
+    @current_part().quantities.push(quantities.read(written))
+  } else if lines.is_readable_quantity(line) {
+    @warn("{quoted(line)} belongs to no part")
   } else if lines.bend_values(line) is some(values) {
     @add_bend_line(line, values)
   } else if @row_in(untrimmed) is some(row) {
@@ -148,17 +157,26 @@ fn Reader.add_heading(edit self, name: Str) {
   @gap = :nothing
 }
 
+// Whether a quantity on the next line belongs to the heading above.
+fn Reader.takes_quantity(self) -> Bool {
+  at = @current else return false
+  if @is_in_named_rows or @found.parts[at].name == unnamed { return false }
+  @awaits_first_bend() or @gap is not :other_text or @is_after_stray_bend
+}
+
 // A reply repeats the lists of earlier mail, which mustn't be quoted again.
 fn Reader.add_quoted_line(edit self, line: Str) {
   claim @keeps(old self)
 
   text = lines.unquoted(line)
   if text.is_empty() { return }
-  if lines.could_be_bend(text, false) or loose.has_bend(text) {
+  if (lines.could_be_bend(text, false) or loose.has_bend(text))
+      and not lines.is_readable_quantity(text) {
     @saw_quoted_list = true
     if @gap is not :other_text { @add_stray_bend(line, "is quoted text") }
   }
 
+  @is_after_stray_bend = false
   @gap = :other_text
 }
 
@@ -209,7 +227,9 @@ fn Reader.add_other_line(edit self, line: Str) {
   // body is still preferred if it has their columns.
   is_bare_bend = is_shaped and not @awaits_first_bend()
 
-  if is_broken_row or is_spaced_bend or is_bare_bend or lines.could_be_bend(line, is_touching) {
+  @is_after_stray_bend =
+    is_broken_row or is_spaced_bend or is_bare_bend or lines.could_be_bend(line, is_touching)
+  if @is_after_stray_bend {
     @add_stray_bend(line, "may be a bend, but can't be read as one")
   } else if is_touching or @gap is :blank_lines and lines.has_digit(line) or @awaits_first_bend() {
     @warn("{quoted(line)} wasn't read")

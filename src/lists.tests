@@ -39,10 +39,10 @@ test "a bend isn't given to a part that may not be its own" {
 }
 
 test "a note beside a part is passed on as a warning" {
-  expect read("Part: Lid\nSteel\nQty: 50\n{right}\nDeburr\nPart: Tray\n{right}\n\nQty: 3\n\nAnn")
+  expect read("Part: Lid\nSteel\nRev: 50\n{right}\nDeburr\nPart: Tray\n{right}\n\nRev: 3\n\nAnn")
     == Findings {
       parts: [Part { name: "Lid", bends: [bend(90)] }, Part { name: "Tray", bends: [bend(90)] }],
-      warnings: ["Steel", "Qty: 50", "Deburr", "Qty: 3"].map(note => "\"{note}\" wasn't read"),
+      warnings: ["Steel", "Rev: 50", "Deburr", "Rev: 3"].map(note => "\"{note}\" wasn't read"),
     }
 }
 
@@ -124,7 +124,8 @@ table Between     | text: Str {
   nothing         | ""
   blank_line      | "\n"
   note            | "Deburr\n"
-  counted_note    | "Qty: 50\n"
+  counted_note    | "Rev: 50\n"
+  quantity        | "Qty: 50\n"
   dashes          | "---\n"
   signature       | "-- \n"
   empty_quotation | ">\n"
@@ -188,13 +189,13 @@ test "no single slip makes a bend vanish after a blank line or a note" {
     ("{titles}\n".replace(",", "  "), "Lid  90  25  2  P1  V12", "Lid  45  25  2  P1  V12"),
   )
 
-  gap = each("\n", "Deburr\n", "\nQty: 50\n\n")
+  gap = each("\n", "Deburr\n", "\nRev: 50\n\n", "\nQty: 50\n\n")
   for at in 0..second.size {
     // A misspelled name is another part's.
     if second.starts_with("Lid") and at <= "Lid".size { continue }
     for slip in ["", "x", "7", ",", ":", "\"", " ", "\n", ">"] {
       text = "{start}{first}\n{gap}{second[..at]}{slip}{second[at + 1..]}"
-      if slip == ">" and at == 0 and gap != "\n" {
+      if slip == ">" and at == 0 and gap != "\n" and not gap.contains("Qty") {
         expect read(text).warnings.has("a bend list in quoted text (>) wasn't read")
       } else {
         expect not is_quoted_short(text, 2)
@@ -222,7 +223,7 @@ test "a signature below a list spoils nothing" {
     "1200 W 35th St\nSuite B2\nChicago IL 60609\n1 312 555 0199 x12\nISO 9001:2015",
     "01 23 45 67 89\n+33 1 23 45 67 89",
     "On Tue, 5 Jan 2027 at 09:12, Bo wrote:",
-    "Quantities: 10, 50, 100\nBlank 200 x 100 x 2 S275",
+    "Batches: 10, 50, 100\nBlank 200 x 100 x 2 S275",
   )
   opening = each(Opening.all)
   expect read("{opening.start}{opening.bend}\n\nThanks,\nAnn\n{signature}")
@@ -454,4 +455,79 @@ test "a value in any further column for a field makes just its own part unreadab
 test "a row that has lost a separator isn't taken for another part with two bends" {
   text = "{titles},angle 2,flange 2\nLid,{right_cells}\nLid{right_cells},135,12"
   expect outline(text) == ["Lid: {stray_in_table}"]
+}
+
+// Returns each part's name with its quantities, and then the warnings.
+fn quantity_outline(text: Str) -> List<Text> {
+  Findings { parts, warnings } = read(text)
+  parts.map(
+    part => "{part.name}:"
+      + part.quantities
+        .map(given => match given {
+          :breaks(breaks) => " " + breaks.map(pieces => "{pieces}").join("/")
+          :unreadable(written) => " ?{written}"
+        })
+        .join("")
+  ) + warnings
+}
+
+test "a quantity belongs to the heading above, before its first bend or just after a bend" {
+  text = each(
+    "Part: Lid\n@\n{right}",
+    "Part: Lid\n{right}\n@\n{sharp}",
+    "Part: Lid\n{right}\n\n\n@",
+    "Part: Lid\nangle,flange,thickness,punch,die\n{right_cells}\n@",
+    "Part: Lid\nBend: angle 90\n@",
+    "Part: Lid\n{right.replace(" die", "\ndie")}\n\n@",
+    "Part: Lid\n@",
+  )
+
+  (written, shown) = each(("10, 25, 50, 100, 250", "10/25/50/100/250"), ("TBC", "?TBC"))
+  expect quantity_outline(text.replace("@", "Qty: {written}") + "\nPart: Tray\n{right}")
+    == ["Lid: {shown}", "Tray:"]
+  expect quantity_outline("Part: Lid\nSteel\nQty: 5\n{right}\nQty: 6\nQty: 7")
+    == ["Lid: 5 6 7", `"Steel" wasn't read`]
+}
+
+test "anywhere else, a quantity only warns" {
+  above = each(
+    "",
+    right,
+    "Part: Lid\n{right}\n\nPlease deburr.",
+    "Part: Lid\nBend: angle 90,\ndie V12\n> Any news?",
+    "Part: Lid\n{titles}\nLid,{right_cells}",
+  )
+
+  line = "Quantities: 10, 25, 50, 100, 250, 500"
+  expect read("{above}\n{line}")
+    == Findings { parts: read(above).parts, warnings: ["\"{line}\" belongs to no part"] }
+}
+
+test "a quantity that can't be read, and belongs to no part, may be a note or a bend" {
+  expect read("{titles}\nLid,{right_cells}\nQty: TBC").warnings == [`"Qty: TBC" wasn't read`]
+  expect outline("Part: Lid\n{right}\nDeburr\nQty 2: 45 25 2 P1 V12")
+    == [`Lid: "Qty 2: 45 25 2 P1 V12" may be a bend, but can't be read as one`]
+}
+
+test "a quoted quantity gives none, and isn't a bend" {
+  expect read("Part: Lid\n{right}\n> Qty: 10, 25, 50, 100")
+    == Findings { parts: [Part { name: "Lid", bends: [bend(90)] }] }
+}
+
+test "a quantity is given once or warned of, and changes nothing else" (
+  above: List<Line>,
+  between: Betweens,
+  below: List<Line>,
+) {
+  start = above.map(line => "{line.text}\n").join("") + written(between)
+  end = below.map(line => "{line.text}\n").join("")
+  var found = read("{start}Qty: 1, 2, 3, 4, 5\n{end}")
+  (given, warning) = (quantities.read("1/2/3/4/5"), `"Qty: 1, 2, 3, 4, 5" belongs to no part`)
+  expect found.parts.count(part => part.quantities.has(given))
+      + found.warnings.count(other => other == warning)
+    == 1
+
+  for edit part in found.parts { part.quantities.retain(other => other != given) }
+  found.warnings.retain(other => other != warning)
+  expect found == read(start + end)
 }

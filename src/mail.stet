@@ -6,6 +6,7 @@ import ./fields { quoted }
 import ./lines
 import ./lists { Findings }
 import ./plain_text
+import ./quantities { Quantity }
 import ./replies { EarlierMail }
 import ./struck_parts { Reading, StruckPart }
 import ./versions { Side }
@@ -91,7 +92,7 @@ fn without_repeats(take found: Findings) -> Findings {
 
     part = as_one_part(copies)
     list_count = copies.count(other => not other.is_mention())
-    if list_count > 1 and part.flaw is none {
+    if list_count > 1 and part.flaw is none and part.quantities[..] is [] | [:breaks(_)] {
       merged.warnings.push("{quoted(part.name)} is listed {list_count} times, and counted once")
     }
 
@@ -140,8 +141,14 @@ fn as_one_part(copies: [Part]) -> Part {
     }
   }
 
+  // It has each quantity that any of them gives, and no other.
+  claim every given: Quantity {
+    result.quantities.has(given) == any other in copies { other.quantities.has(given) }
+  }
+
+  quantities = Set.of(copies.flat_map(other => other.quantities)).keys()
   first_list = copies.first_where(other => not other.is_mention()) else copies[0]
-  var part = Part { ..first_list, name: copies[0].name }
+  var part = Part { ..first_list, name: copies[0].name, quantities }
   for other in copies {
     if other.flaw is some(flaw) { part.spoil(flaw) }
     if not other.is_mention() and other.bends != part.bends {

@@ -113,7 +113,7 @@ const earlier_warning = "a bend list in earlier mail wasn't read"
 // What customers write. In a test, any of these may follow any other.
 table Passage  | has_bend: Bool | text: Str {
   blank        | false          | ""
-  note         | false          | "Qty: 50"
+  note         | false          | "Rev: 50"
   sender       | false          | "From: the drawing office"
   lid_heading  | false          | "Part: Lid"
   tray_heading | false          | "Part: Tray"
@@ -374,7 +374,7 @@ test "a strike on a mention, a note or a column that isn't read leaves the part 
   rows = "part,angle,flange,thickness,punch,die,qty\nLid,90,25,2,P1,V12,<s>5</s>"
   (page, warning) = each(
     ("<s>Part: Lid</s>\n{list_of("Lid")}", `a mention of "Lid" is struck out`),
-    ("{list_of("Lid")}Qty: <s>5</s>", `"Qty: ~5" wasn't read`),
+    ("{list_of("Lid")}Rev: <s>5</s>", `"Rev: ~5" wasn't read`),
     (rows, `the column "qty" wasn't read`),
   )
 
@@ -789,11 +789,11 @@ test "a part isn't quoted if either version has a second, different list for it"
   expect flaws_in(two_versions(lid + sharp, each(lid, sharp + lid))) == [twice]
 }
 
-test "a part that goes by the HTML keeps the warning of its quantity" {
+test "a part that goes by the HTML keeps the warning of its note" {
   (text, page) = (Telling.wrapped.of("Lid"), Telling.two.of("Lid"))
-  request = read(two_versions("{text}Qty: 50", "{page}Qty: 50"))
+  request = read(two_versions("{text}Rev: 50", "{page}Rev: 50"))
   expect request.parts == [Part { name: "Lid", bends: [bend(90), bend(45)] }]
-  expect request.warnings == [`"Qty: 50" wasn't read`]
+  expect request.warnings == [`"Rev: 50" wasn't read`]
 }
 
 test "a strike in either version refuses a part that would go by the HTML" {
@@ -848,4 +848,18 @@ test "a reply's own parts are compared, though only one version shows where earl
   text = above_earlier(list_of("Lid"), earlier)
   page = Telling.two.of("Lid") + each("", earlier)
   expect flaws_in("Subject: Re: a\n{two_versions(text, page)}") == [disagreement]
+}
+
+fn lid_of(take given: List<Quantity>) -> Part { Part { ..part_named("Lid"), quantities: given } }
+
+test "a part has each quantity that's given with its lists or under its mentions" {
+  (lid, many) = (list_of("Lid"), Quantity.breaks([250]))
+  expect with_attached_list("Part: Lid\nQty: 250", lid).parts == [lid_of([many])]
+
+  repeated = with_attached_list("{lid}Qty: 250", "{lid}Qty: 250 pcs")
+  expect repeated.parts == [lid_of([many])]
+  expect repeated.warnings == [`"Lid" is listed 2 times, and counted once`]
+
+  different = with_attached_list("{lid}Qty: 250", "{lid}Qty: 10")
+  expect different.parts == [lid_of([many, :breaks([10])])] and different.warnings == []
 }

@@ -8,7 +8,13 @@ pub type Breaks = List<Pieces> where 1 <= it.size <= 8
 
 pub type Quantity = breaks(Breaks) | unreadable(written: Text)
 
+const labels: List<Text> = ["qty", "quantity", "quantities"]
 const units: List<Text> = ["", "pcs", "pieces", "each", "off"]
+
+pub fn is_label(text: Str) -> Bool { labels.any(label => text.equals_no_case_ascii(label)) }
+
+// A quick test, which rules out most lines.
+pub fn could_have_label(line: Str) -> Bool { line.has('q') or line.has('Q') }
 
 // Reads text such as "250", "10/50/100" or "10, 50 pcs".
 pub fn read(text: Str) -> Quantity {

@@ -125,11 +125,12 @@ fn with_mark(take body: Text, line_at: Size?) -> Text {
 // Earlier mail may quote mail of its own, and a list there counts too. A header doesn't, though
 // its subject or its addresses can look like a bend.
 fn look_through(earlier: Str) -> EarlierMail {
-  // Any line that could be a bend makes it a list, unless that line is a header.
+  // Any line that could be a bend makes it a list, unless that line is a header or a quantity.
   claim every line in lines.without_strikes(earlier).lines() {
     text = lines.unquoted(unicode.trim(line))
     result.has_list
       or not lines.could_be_bend(text, false)
+      or lines.is_readable_quantity(text)
       or any label in header_labels { text.starts_with(label) }
   }
 
@@ -138,8 +139,9 @@ fn look_through(earlier: Str) -> EarlierMail {
     .map(line => lines.unquoted(unicode.trim(line)))
     .filter(line => not header_labels.any(label => line.starts_with(label)))
   listed = lists.read(written.join("\n")).parts.filter(part => part.has_list())
+  others = written.filter(line => not lines.is_readable_quantity(line))
   EarlierMail {
-    has_list: not listed.is_empty() or written.any(could_be_bend) or has_loose_bend(written),
+    has_list: not listed.is_empty() or others.any(could_be_bend) or has_loose_bend(others),
     parts: Set.of(listed),
     names: Set.of(listed.map(part => unicode.name_key(part.name))),
   }

@@ -35,3 +35,8 @@ test "a table that has lost its columns is still a list" {
   )
   expect split("-----Original Message-----\n{table_text}").1?.has_list == true
 }
+
+test "price breaks aren't a list" {
+  expect split("-----Original Message-----\nPart: Lid\nQty: 10, 25, 50, 100, 250").1?.has_list
+    == false
+}
