@@ -297,6 +297,7 @@ fn Reader.add_row(edit self, line: Str, row: Row) {
   claim @keeps(old self) and @accounts_for_bend(old self)
 
   if row.name.is_empty() { @continue_part(line) } else { @turn_to_row_part(row.name) }
+  @current_part().quantities.extend(row.quantities)
   bend = fields.read_bend(row.values) catch e { return @spoil("{quoted(line)} {e.reason}") }
   @current_part().bends.push(bend)
 }

@@ -91,9 +91,9 @@ test "a table may be under a heading, in place of a column of names" {
 }
 
 test "a bad cell spoils its own part, and a column that isn't read is a warning" {
-  text = "{titles},Qty\nLid,{right_cells},5\nTray,90,25,,P1,V12,5\nFoot,{right_cells}"
+  text = "{titles},Rev\nLid,{right_cells},5\nTray,90,25,,P1,V12,5\nFoot,{right_cells}"
   expect outline(text) == ["Lid: 1", `Tray: "Tray,90,25,,P1,V12,5" has no thickness`, "Foot: 1"]
-  expect read(text).warnings == [`the column "Qty" wasn't read`]
+  expect read(text).warnings == [`the column "Rev" wasn't read`]
 }
 
 test "a line that doesn't fit the columns spoils its whole table, since it could be any part's" {
@@ -530,4 +530,39 @@ test "a quantity is given once or warned of, and changes nothing else" (
   for edit part in found.parts { part.quantities.retain(other => other != given) }
   found.warnings.retain(other => other != warning)
   expect found == read(start + end)
+}
+
+// What a row may have in its quantity column. `shown` is what that adds to its part's outline.
+table QuantityCell | shown: Str | text: Str {
+  many             | " 250"     | "250 pcs"
+  breaks           | " 10/50"   | "10 / 50"
+  unknown          | " ?TBC"    | "TBC"
+  empty            | ""         | ""
+  straight         | ""         | `"`
+  word             | ""         | "Ditto"
+}
+
+test "each of a table's rows gives its part the quantity in its cell" (
+  rows: List<(Bool, QuantityCell)>,
+) {
+  layout = each("part,values,qty", "qty,part,values", "part,qty,values,")
+  title = each("Qty", "QUANTITY", "*Quantities*")
+  var text = layout.replace("values", titles.trim_prefix("part,")).replace("qty", title)
+  var expected = List<Text>()
+  for (is_named, cell) in [(true, QuantityCell.empty)] + rows {
+    if is_named { expected.push("P{expected.size}:") }
+    name = if is_named { "P{expected.size - 1}" } else { "" }
+    row = layout.replace("values", right_cells).replace("part", name).replace("qty", cell.text)
+    text += "\n{row}{if layout.ends_with(",") { cell.text } else { "" }}"
+    expected[expected.size - 1] += cell.shown
+  }
+
+  expect quantity_outline(text.replace(",", each(",", "\t"))) == expected
+}
+
+test "a quantity's column may be under a heading, and left off the end of a row" {
+  text = "Part: Lid\nangle,flange,thickness,punch,die,qty\n{right_cells}\n{sharp_cells},\"10, 50\""
+  expect read(text) == Findings {
+    parts: [Part { name: "Lid", bends: [bend(90), bend(45)], quantities: [:breaks([10, 50])] }],
+  }
 }

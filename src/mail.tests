@@ -371,11 +371,11 @@ test "a struck-out copy of a list makes its part unreadable" {
 }
 
 test "a strike on a mention, a note or a column that isn't read leaves the part as it is" {
-  rows = "part,angle,flange,thickness,punch,die,qty\nLid,90,25,2,P1,V12,<s>5</s>"
+  rows = "part,angle,flange,thickness,punch,die,rev\nLid,90,25,2,P1,V12,<s>5</s>"
   (page, warning) = each(
     ("<s>Part: Lid</s>\n{list_of("Lid")}", `a mention of "Lid" is struck out`),
     ("{list_of("Lid")}Rev: <s>5</s>", `"Rev: ~5" wasn't read`),
-    (rows, `the column "qty" wasn't read`),
+    (rows, `the column "rev" wasn't read`),
   )
 
   request = read(Form.as_divs.body(page))

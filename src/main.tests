@@ -165,9 +165,9 @@ const earlier_warning = "Warnings\n  a bend list in earlier mail wasn't read\n"
 
 fn message(subject: Str, content: Str) -> Text { "{separator}Subject: {subject}\n{content}\n" }
 
-fn with_csv(body: Str, rows: Str) -> Text {
+fn with_csv(body: Str, rows: Str, columns: Str = titles) -> Text {
   header = "Content-Type: text/csv\nContent-Disposition: attachment; filename=bends.csv\n"
-  multipart("mixed", [plain(body), "{header}\npart,angle,flange,thickness,punch,die\n{rows}"])
+  multipart("mixed", [plain(body), "{header}\n{columns}\n{rows}"])
 }
 
 fn heading(subject: Str, number: Int = 1) -> Text {
@@ -597,5 +597,69 @@ test "a quantity below a table with names, or below a note, only warns" with sce
       "Qty: 250" belongs to no part
     Time
     {light_times(17)}
+    """))
+}
+
+fn untimed(name: Str) -> Text { "  \"{name}\" has no quantity, and is timed as one piece\n" }
+
+test "a quantity may be on any of a part's rows" with scenarios {
+  rows = """
+    Lid,250,90,25,2,P1,V12
+    Lid,250,90,25,2,P1,V12
+    Lid,ditto,90,25,2,P1,V12
+    Tray,,90,25,2,P1,V12
+    ,40,90,25,2,P1,V12
+    Clip,,90,25,1,P1,V12
+    Foot,10,90,60,4,P3,V32
+    Foot,20,90,60,4,P3,V32
+    """
+
+  content = with_csv("The list is attached.\n", rows, "Part,Qty,Angle,Flange,Thickness,Punch,Die")
+  with_tool(() => expect_quotes(message("Sheet", content), 1, """
+    {heading("Sheet")}{light_group}  Lid   250 pcs x 3 bends x 17 s  12750 s
+      Tray   40 pcs x 2 bends x 17 s   1360 s
+      Clip             1 bend x 12 s     12 s
+    Unreadable parts
+      Foot  it's given different quantities
+    Warnings
+    {untimed("Clip")}Time, without the unreadable parts
+      Setup         600 s
+      Bending     14122 s
+      Total       14722 s
+      Rounded up  246 min
+
+    """))
+}
+
+test "a quantity counts in the body and in an attachment, but not in earlier mail" with scenarios {
+  earlier = "From: Ann\nSent: Monday\n\nPart: Lid\nQty: 250\n{right}\nPart: Tray\nQty: 40\n{right}"
+  reply = plain("Part: Lid\nQty: 500\n{right}\n{tray}\n{original}{earlier}")
+  attaching = with_csv(
+    "Part: Tray\nQty: 10\n\nPart: Lid\nQty: 250\n{right}",
+    "Lid,90,25,2,P1,V12,250 pcs\nTray,90,25,2,P1,V12,20\n",
+    "{titles},quantity",
+  )
+
+  mailbox = message("RE: Covers", reply) + message("Pasted and attached", attaching)
+  with_tool(() => expect_quotes(mailbox, 1, """
+    {heading("RE: Covers")}{light_group}  Lid   500 pcs x 1 bend x 17 s  8500 s
+      Tray            1 bend x 17 s    17 s
+    {earlier_warning}{untimed("Tray")}Time
+      Setup         600 s
+      Bending      8517 s
+      Total        9117 s
+      Rounded up  152 min
+
+    {heading("Pasted and attached", 2)}{light_group}  Lid  250 pcs x 1 bend x 17 s  4250 s
+    Unreadable parts
+      Tray  it's given different quantities
+    Warnings
+      "Lid" is listed 2 times, and counted once
+    Time, without the unreadable parts
+      Setup        600 s
+      Bending     4250 s
+      Total       4850 s
+      Rounded up  81 min
+
     """))
 }

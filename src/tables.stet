@@ -2,15 +2,16 @@
 import csv
 import unicode
 import ./fields { Field }
+import ./quantities { Quantity }
 
-type Column = part | value(Field) | numbered(Field) | other(name: Text)
+type Column = part | quantity | value(Field) | numbered(Field) | other(name: Text)
 type Separator = character(csv.Separator) | wide_space
 
-// A row needs `needed_cells`, and may leave out the numbered and unread columns after those.
+// A row needs `needed_cells`, and may leave out any columns after those.
 pub type Header { separator: Separator, columns: List<Column>, needed_cells: Int }
 
 // `name` is empty if the row has none, or a ditto mark. A short row leaves out its last cells.
-pub data Row { name: Text, values: List<(Field, Text)>, is_short: Bool }
+pub data Row { name: Text, values: List<(Field, Text)>, quantities: List<Quantity>, is_short: Bool }
 
 const separators: List<Separator> = [
   :character('\t'),
@@ -60,6 +61,7 @@ fn has_labeled_numbers(columns: [Column]) -> Bool {
 fn column_for(title: Str) -> Column {
   words = words_in(title)
   if name_titles.has(words) { return :part }
+  if quantities.is_label(words) { return :quantity }
   if fields.field_for_title(words) is some(field) { :value(field) } else { :other(title) }
 }
 
@@ -105,8 +107,9 @@ fn Header.cells(self, line: Str) -> List<Text> {
   @cells_with_bare_ditto(line) else @separator.split(line)
 }
 
-// CSV would take a bare `"` in a part column for the start of a quoted cell, and run that on to the
-// row's next ditto mark. Returns none if there's no such cell, or if it may be CSV's after all.
+// CSV would take a bare `"` in a part or quantity column for the start of a quoted cell, and run
+// that on to the row's next ditto mark. Returns none if there's no such cell, or if it may be CSV's
+// after all.
 fn Header.cells_with_bare_ditto(self, line: Str) -> List<Text>? {
   :character(mark) = @separator else return none
   if not line.has('"') { return none }
@@ -115,7 +118,7 @@ fn Header.cells_with_bare_ditto(self, line: Str) -> List<Text>? {
   if cells.any(cell => cell.starts_with("\"") and not cell.ends_with("\"")) { return none }
 
   for at, cell in cells {
-    if @columns[at] is :part and cell == "\"" { return cells }
+    if @columns[at] is :part | :quantity and cell == "\"" { return cells }
   }
 
   none
@@ -131,16 +134,17 @@ pub fn Header.row(self, line: Str) -> Row? {
   cells = @cells(line)
   if not (@needed_cells <= cells.size <= @columns.size) { return none }
 
-  var names = List<Text>(), values = List<(Field, Text)>()
+  var names = List<Text>(), values = List<(Field, Text)>(), given = List<Quantity>()
   for at, cell in cells {
     match @columns[at] {
       :part => if cell != "" and not is_ditto(cell) { names.push(cell) }
+      :quantity => if cell != "" and not is_ditto(cell) { given.push(quantities.read(cell)) }
       :value(field) | :numbered(field) => values.push((field, cell))
       :other(_) => {}
     }
   }
 
-  Row { name: names.join(" "), values, is_short: cells.size < @columns.size }
+  Row { name: names.join(" "), values, quantities: given, is_short: cells.size < @columns.size }
 }
 
 // Returns the values of the row's first bend, without any further ones for the same fields.
