@@ -863,3 +863,31 @@ test "a part has each quantity that's given with its lists or under its mentions
   different = with_attached_list("{lid}Qty: 250", "{lid}Qty: 10")
   expect different.parts == [lid_of([many, :breaks([10])])] and different.warnings == []
 }
+
+const struck_reason = "some of its list is struck out or hidden"
+
+test "a struck-out or hidden quantity makes just its own part unreadable, even a mention's" {
+  line = each(
+    "Qty: <s>250</s>",
+    "<s>Qty: 250</s>",
+    "Qty <b hidden>10, 25, 50, 100</b>",
+    "Qty: <s>250</s> 500",
+    "Qty: 250<br><s>Qty: 250</s>",
+    "Qty: 25<sup>0</sup>",
+  )
+
+  right = Telling.square.of("Lid").trim_prefix("Part: Lid\n")
+  lid = each(
+    "Part: Lid\n{line}\n{right}",
+    "Part: Lid\n{right}{line}\n{right}",
+    "Part: Lid\n{line}\n{list_of("Lid")}",
+    "<s>Part: Lid</s>\nQty: 250\n{list_of("Lid")}",
+    "part,angle,flange,thickness,punch,die,qty\nLid,90,25,2,P1,V12,<s>250</s>\n",
+  )
+
+  page = "{lid}{list_of("Tray")}Qty: 40\n"
+  text = lines.without_strikes(plain_text.from_html(page.replace("\n", "<br>")))
+  request = read(each(Form.as_divs.body(page), two_versions(text, page)))
+  expect request.parts.map(part => part.flaw else "") == [struck_reason, ""]
+  expect request.warnings == []
+}

@@ -1,8 +1,8 @@
-// Finds the parts whose lists have something struck out or hidden. A text that has strikes is read
-// twice: as if it had none, which says whose bends are whose, and with a "~" for each, which shows
-// what they change.
+// Finds the parts whose lists or quantities have something struck out or hidden. A text that has
+// strikes is read twice: as if it had none, which says whose bends are whose, and with a "~" for
+// each, which shows what they change.
 import unicode
-import ./bends { Part, by_name, lists_in }
+import ./bends { Part, by_name }
 import ./fields { quoted }
 import ./lines { strike_mark }
 import ./lists { Findings }
@@ -24,10 +24,10 @@ pub fn read(text: Str) -> Reading {
   var struck = List<StruckPart>(), warnings = copy marked.warnings
   for name, copies in by_name(parts) {
     marked_copies = marked_by_name.get(name) else []
-    if lists_in(copies) != lists_in(marked_copies) {
+    if charged(copies) != charged(marked_copies) {
       flaw = marked_copies.filter_map(part => part.flaw).first()
         else "some of its list is struck out or hidden"
-      struck += lists_in(copies).map(part => StruckPart { part, flaw })
+      struck += charged(copies).map(part => StruckPart { part, flaw })
     } else if copies != marked_copies {
       warnings.push("a mention of {quoted(copies[0].name)} is struck out")
     }
@@ -36,11 +36,22 @@ pub fn read(text: Str) -> Reading {
   Reading { found: Findings { parts, warnings }, struck, has_strike: true }
 }
 
+// Leaves out the mentions that give no quantity, since those can't change a quote's times.
+fn charged(copies: [Part]) -> List<Part> {
+  copies.filter(part => not (part.is_mention() and part.quantities.is_empty()))
+}
+
 // A struck-out heading or header stays one, so that the bends under it don't spoil the part above.
+// So does a quantity, which would otherwise be a note.
 fn with_tildes(line: Str) -> Text {
   if not line.contains(strike_mark) { return line }
   (unmarked, marked) = (lines.without_strikes(line), line.replace(strike_mark, "~"))
   if tables.header(marked) is none and tables.header(unmarked) is not none { return unmarked }
+  if lines.quantity(unicode.trim(marked)) is none
+      and lines.quantity(unicode.trim(unmarked)) is some(written) {
+    return "Qty: ~{written}"
+  }
+
   if lines.heading(unicode.trim(unmarked)) is some(name) { "Part: ~{name}" } else { marked }
 }
 
