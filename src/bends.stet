@@ -32,6 +32,8 @@ pub fn Part.has_list(self) -> Bool { not @bends.is_empty() or @flaw is not none 
 // Whether the part was only named, with no bend under its heading and nothing that could be one.
 pub fn Part.is_mention(self) -> Bool { not @has_list() and not @has_doubtful_note }
 
+pub fn Part.as_mention(self) -> Part { Part { name: @name, quantities: @quantities } }
+
 pub fn by_name(parts: [Part]) -> Map<Text, List<Part>> {
   parts.group_by(part => unicode.name_key(part.name))
 }

@@ -891,3 +891,42 @@ test "a struck-out or hidden quantity makes just its own part unreadable, even a
   expect request.parts.map(part => part.flaw else "") == [struck_reason, ""]
   expect request.warnings == []
 }
+
+// What one version of a body may give as a part's quantity.
+table Count | written: Str? {
+  nothing   | none
+  few       | "10"
+  many      | "250"
+  unknown   | "TBC"
+}
+
+data Counted { telling: Telling, count: Count }
+
+fn Counted.of(self, name: Str) -> Text {
+  written = @count.written else return @telling.of(name)
+  if @telling is :absent { "" } else { "{@telling.of(name)}Qty: {written}\n" }
+}
+
+test "a part has each quantity in either version of a body, whichever is read" (
+  drawn: [(Counted, Counted); 3],
+) {
+  text = [0, 1, 2].map(at => drawn[at].0.of(told_names[at])).join("")
+  page = [0, 1, 2].map(at => drawn[at].1.of(told_names[at].upper_ascii())).join("")
+  request = read(two_versions(text, page))
+  for at, (in_text, in_page) in drawn {
+    told = [in_text, in_page].filter(one => one.telling is not :absent)
+    expected =
+      Set.of(told.filter_map(one => one.count.written).map(written => quantities.read(written)))
+    part = request.parts.first_where(part => part.name.equals_no_case_ascii(told_names[at]))
+    expect Set.of(part?.quantities else []) == expected
+  }
+}
+
+test "a quantity in a damaged version that isn't chosen is never quoted on" {
+  text = plain("{list_of("Lid")}Qty: 250\n{list_of("Tray")}Qty: 40\n{list_of("Clip")}")
+  page = "Part: Lid<br>Qty: 250<br>Part: Tray<br>Qty: 400<br>Part: Clip<br>Qty: 1"
+  [lid, tray, clip] = read(multipart("alternative", [text, damaged("text/html", page)])).parts
+    else panic("three parts")
+  expect lid == lid_of([:breaks([250])]) and tray.quantities.size == 2
+  expect clip.flaw == "its quantity is in a damaged version of the body"
+}

@@ -166,8 +166,12 @@ const earlier_warning = "Warnings\n  a bend list in earlier mail wasn't read\n"
 fn message(subject: Str, content: Str) -> Text { "{separator}Subject: {subject}\n{content}\n" }
 
 fn with_csv(body: Str, rows: Str, columns: Str = titles) -> Text {
+  multipart("mixed", [plain(body), csv(rows, columns)])
+}
+
+fn csv(rows: Str, columns: Str = titles) -> Text {
   header = "Content-Type: text/csv\nContent-Disposition: attachment; filename=bends.csv\n"
-  multipart("mixed", [plain(body), "{header}\n{columns}\n{rows}"])
+  "{header}\n{columns}\n{rows}"
 }
 
 fn heading(subject: Str, number: Int = 1) -> Text {
@@ -661,5 +665,31 @@ test "a quantity counts in the body and in an attachment, but not in earlier mai
       Total       4850 s
       Rounded up  81 min
 
+    """))
+}
+
+test "a quantity counts in either version of a body, and so does a strike on it" with scenarios {
+  differing = in_two_versions(
+    "Part: Lid\nQty: 250\n{right}{tray}",
+    "Part: Lid\nQty: 500\n{right}Part: Tray\nQty: 40\n{right}",
+  )
+
+  note = "Part: Lid\nQty: 250\nPart: Tray\nQty: 40\n"
+  struck = multipart("mixed", [
+    in_two_versions(note, note.replace("250", "<s>250</s>")),
+    csv("Lid,90,25,2,P1,V12\nTray,90,25,2,P1,V12\n"),
+  ])
+
+  start = "{light_group}  Tray  40 pcs x 1 bend x 17 s  680 s\nUnreadable parts"
+  times = "Time, without the unreadable parts\n  Setup        600 s\n  Bending      680 s\n"
+    + "  Total       1280 s\n  Rounded up  22 min\n"
+  mailbox = message("Two versions", differing) + message("Struck out", struck)
+  with_tool(() => expect_quotes(mailbox, 1, """
+    {heading("Two versions")}{start}
+      Lid  it's given different quantities
+    {times}
+    {heading("Struck out", 2)}{start}
+      Lid  some of its list is struck out or hidden
+    {times}
     """))
 }

@@ -2,7 +2,7 @@
 import unicode
 import ./bends { Part, by_name, lists_in }
 import ./fields { quoted }
-import ./lists { Findings }
+import ./lists { Findings, unnamed }
 
 // What one version holds outside earlier mail, with its struck-out parts already refused.
 pub data Side { found: Findings, is_damaged: Bool }
@@ -61,7 +61,12 @@ pub fn compare(take chosen: Side, other: Side, is_plain: Bool) -> Side {
     if not other.reads_in_full(part.name) { result.found.parts[at] == part }
   }
 
-  if other.is_damaged or other.found.parts == chosen.found.parts { return chosen }
+  if other.found.parts == chosen.found.parts { return chosen }
+  mentions = quantities_from(other, chosen.found.parts)
+  if other.is_damaged {
+    chosen.found.parts += mentions
+    return chosen
+  }
 
   (own, others) = (by_name(chosen.found.parts), by_name(other.found.parts))
   var verdicts = Map<Text, Verdict>()
@@ -98,6 +103,7 @@ pub fn compare(take chosen: Side, other: Side, is_plain: Bool) -> Side {
     found.warnings += other.found.warnings.filter(warning => not given.has(warning))
   }
 
+  found.parts += mentions
   for name, copies in others {
     if not own.has(name) and are_read_in_full(copies) {
       found.warnings.push("{quoted(copies[0].name)} is listed only in the body's other version")
@@ -105,6 +111,26 @@ pub fn compare(take chosen: Side, other: Side, is_plain: Bool) -> Side {
   }
 
   chosen
+}
+
+// A quantity counts in either version, so this returns the other one's as mentions. Damage may have
+// cut a number short, so there it's only good for checking one that the chosen version gives.
+fn quantities_from(other: Side, chosen: [Part]) -> List<Part> {
+  counted = Set.of(chosen.filter_map(part => if part.quantities.is_empty() {
+    none
+  } else {
+    unicode.name_key(part.name)
+  }))
+
+  giving = other.found.parts.filter(part => not part.quantities.is_empty() and part.name != unnamed)
+  giving.map(part => {
+    var mention = part.as_mention()
+    if other.is_damaged and not counted.has(unicode.name_key(part.name)) {
+      mention.spoil("its quantity is in a damaged version of the body")
+    }
+
+    mention
+  })
 }
 
 // `own` has the chosen version's headings and lists for one name, and `others` the other version's.
@@ -127,7 +153,7 @@ fn Verdict.applied_to(self, part: Part) -> Part {
   match self {
     :stands => part
     :differs => Part { ..part, flaw: "the body's plain and HTML versions give it different bends" }
-    :goes_by_html => Part { name: part.name }  // As a mention, it keeps its place.
+    :goes_by_html => part.as_mention()  // It keeps its place, and its quantities.
   }
 }
 
