@@ -59,7 +59,7 @@ In a body with two versions, rules 6 and 9 are about the version that the part g
 - A bend list's row may leave a quantity's cell off its end, but an order list's row can't. A row of an order list with no name, or a ditto mark, gives its quantity to the part above.
 - An order list ends a mention, and a bend below it is parted from any bends above it. A row of empty cells ends the list as a blank line does, and the line after it warns as it would after a bend list.
 - A quantity in the version of a body that isn't chosen counts as a mention, so its part is unreadable if nothing that's read lists it. If that version is damaged, and the chosen one gives the part no quantity, the part is unreadable.
-- If only one version of a reply has a mark, a quantity in the other is taken for earlier mail if it's with a list that is, or if it's under a mention and earlier mail gives the part the same one.
+- If only one version of a reply has a mark, a quantity in the other is taken for earlier mail if it's under a mention and earlier mail gives the part the same one, or if it's with a list that may be earlier. A list is matched by its bends alone.
 - The `x` that ends a name such as `Lid x250` may be in either case. The warnings of parts with no quantity are in the parts' order.
 - A part's name is shown up to 100 columns wide.
 - Each tab in a customer's text is shown as one space, and any other control character as U+FFFD.

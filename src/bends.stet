@@ -34,6 +34,8 @@ pub fn Part.is_mention(self) -> Bool { not @has_list() and not @has_doubtful_not
 
 pub fn Part.as_mention(self) -> Part { Part { name: @name, quantities: @quantities } }
 
+pub fn Part.without_quantities(self) -> Part { Part { ..self, quantities: [] } }
+
 pub fn by_name(parts: [Part]) -> Map<Text, List<Part>> {
   parts.group_by(part => unicode.name_key(part.name))
 }

@@ -245,6 +245,9 @@ fn choose(take as_plain: Version, take as_html: Version) -> Side {
   struck_in_plain = as_plain.own_struck_parts(as_html)
   struck_in_html = as_html.own_struck_parts(as_plain)
 
+  as_plain.drop_earlier_mentions_of(as_html)
+  as_html.drop_earlier_mentions_of(as_plain)
+
   is_plain = not prefers_html(as_plain, as_html)
   var chosen = as_plain, other = as_html
   if not is_plain { swap(edit chosen, edit other) }
@@ -313,18 +316,31 @@ fn Version.has_earlier_list(self) -> Bool { @earlier?.has_list else false }
 
 // One version can lack any trace of where earlier mail begins.
 fn Version.repeats_earlier_mail_of(self, other: Version) -> Bool {
-  @found.parts.any(part => @takes_for_new(part, other))
+  @earlier is none
+    and other.earlier is some(earlier)
+    and @found.parts.any(part => earlier.has_part(part))
 }
 
 fn Version.own_struck_parts(self, other: Version) -> List<StruckPart> {
   claim if @earlier is not none { result == @struck }
 
-  @struck.filter(struck => not @takes_for_new(struck.part, other))
+  if @earlier is not none { return @struck }
+  earlier = other.earlier else return @struck
+  @struck.filter(struck => not earlier.has_part_and_quantities(struck.part))
+}
+
+// If only the other version has a mark, this drops the mentions that repeat a quantity below it.
+fn Version.drop_earlier_mentions_of(edit self, other: Version) {
+  claim if (old self).earlier is not none { identical(self, old self) }
+
+  if @earlier is not none { return }
+  earlier = other.earlier else return
+  @found.parts.retain(part => not (part.is_mention() and earlier.has_part(part)))
 }
 
 // If only the other version has a mark, this drops the lists that may be from below it. The two
 // needn't agree there, so a name that's listed there keeps no more lists than it has above the
-// mark.
+// mark. No name keeps the quantities of any further ones.
 fn Version.drop_earlier_mail_of(edit self, other: Version) {
   claim if (old self).earlier is not none { identical(self, old self) }
 
@@ -333,20 +349,23 @@ fn Version.drop_earlier_mail_of(edit self, other: Version) {
   above_mark = by_name(other.found.parts)
   var own = List<Part>()
   for name, copies in by_name(@found.parts) {
-    if earlier.has_list_for(name) {
-      count = lists_in(above_mark.get(name) else []).size
-      own += lists_in(copies).first_items(count).filter(part => not earlier.has_part(part))
+    count = if earlier.has_list { lists_in(above_mark.get(name) else []).size } else { copies.size }
+    first_lists = copy lists_in(copies).first_items(count)
+    compared = if earlier.has_list_for(name) {
+      first_lists.filter(part => not earlier.has_part(part))
     } else {
-      own += copies
+      copies
     }
+
+    own += compared.map(part => part.without_quantities())
+
+    // A reply may repeat a list with a new quantity.
+    own += (copies.filter(part => part.is_mention()) + first_lists)
+      .filter(part => not earlier.has_part_and_quantities(part))
+      .map(part => part.as_mention())
   }
 
   @found.parts = own
-}
-
-// Whether this version has no mark, and the other has this part in its earlier mail.
-fn Version.takes_for_new(self, part: Part, other: Version) -> Bool {
-  @earlier is none and other.earlier is some(earlier) and earlier.has_part(part)
 }
 
 fn read_attachment(attachment: mime.Part, context: Context) -> Findings {

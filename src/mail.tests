@@ -114,6 +114,7 @@ const earlier_warning = "a bend list in earlier mail wasn't read"
 table Passage  | has_bend: Bool | text: Str {
   blank        | false          | ""
   note         | false          | "Rev: 50"
+  quantity     | false          | "Qty: 10, 25, 50, 100"
   sender       | false          | "From: the drawing office"
   lid_heading  | false          | "Part: Lid"
   tray_heading | false          | "Part: Tray"
@@ -563,7 +564,12 @@ test "a page that has a strike reads the same with a plain version as without" (
   name = each("Clip", "Clip<clip.pdf>")
   text = "{start}{struck.text}{end}".replace("Clip", name)
   var expected = read(page)
-  if name != "Clip" and read(plain(text)).parts[0].flaw is none {
+  linked = read(plain(text)).parts[0]
+  if name != "Clip" and not linked.quantities.is_empty() {
+    expected.parts.push(linked.as_mention())
+  }
+
+  if name != "Clip" and linked.flaw is none {
     at = expected.warnings.count(warning => not warning.ends_with("counted once"))
     expected.warnings.insert(at, "\"{name}\" is listed only in the body's other version")
   }
@@ -929,4 +935,45 @@ test "a quantity in a damaged version that isn't chosen is never quoted on" {
     else panic("three parts")
   expect lid == lid_of([:breaks([250])]) and tray.quantities.size == 2
   expect clip.flaw == "its quantity is in a damaged version of the body"
+}
+
+test "earlier mail gives no quantity, though only one version shows where it begins" (
+  own: [Counted; 3],
+  earlier: [Counted; 3],
+) {
+  // Foot shows which version repeats earlier mail.
+  new = [0, 1, 2].map(at => own[at].of(told_names[at])).join("")
+  below_mark = [0, 1, 2].map(at => earlier[at].of(told_names[at])).join("") + list_of("Foot")
+  (clear, unclear) = (above_earlier(new, below_mark), new + below_mark)
+  (text, page) = each((clear, unclear), (unclear, clear))
+  expect read("Subject: Re: a\n{two_versions(text, page)}")
+    == read("Subject: Re: a\n{plain(clear)}")
+}
+
+test "an earlier quantity adds and spoils no part, though only one version has the mark" {
+  (in_clear, in_unclear) = each(
+    ("Part: Lid\nQty: 250\nPart: Tray\nQty: 5", "Part: Lid\nQty: 250\nPart: Tray\nQty: 5"),
+    ("Part: Lid\nQty: 250", "Part: Lid\nQty: 2\u{336}50"),
+    (list_of("Lid"), "{list_of("Lid")}Qty: 250"),
+    ("{list_of("Foot")}A garbled list", "{list_of("Foot")}{list_of("Lid")}Qty: 250"),
+  )
+
+  own = "{list_of("Lid")}Qty: 500\n"
+  (clear, unclear) = (above_earlier(own, in_clear), own + in_unclear)
+  (text, page) = each((clear, unclear), (unclear, clear))
+  expect read("Subject: Re: a\n{two_versions(text, page)}").parts == [lid_of([:breaks([500])])]
+}
+
+test "a strike on a reply's new quantity counts, though its list repeats earlier mail" {
+  text = above_earlier("{list_of("Lid")}Qty: 500", "{list_of("Lid")}Qty: 250")
+  page = "{list_of("Lid")}Qty: <s>500</s>"
+  expect flaws_in("Subject: Re: a\n{two_versions(text, page)}") == [struck_reason]
+}
+
+test "a reply's new quantity counts, though it's only in the version that has no mark" {
+  earlier = "{list_of("Lid")}Qty: 250\n"
+  own = each("{list_of("Lid")}Qty: 500\n", "Part: Lid\nQty: 500\n{list_of("Lid")}")
+  (clear, unclear) = (above_earlier(list_of("Lid"), earlier), own + each("", earlier))
+  (text, page) = each((clear, unclear), (unclear, clear))
+  expect read("Subject: Re: a\n{two_versions(text, page)}").parts == [lid_of([:breaks([500])])]
 }

@@ -4,11 +4,30 @@ import ./bends { Part }
 import ./lines
 import ./lists
 import ./loose { LooseLines }
+import ./quantities { Quantity }
 
 // Its parts are private, so that none of them can reach a quote.
-pub type EarlierMail { pub readonly has_list: Bool, parts: Set<Part>, names: Set<Text> }
+pub type EarlierMail {
+  pub readonly has_list: Bool,
+  parts: Set<Part>,
+  names: Set<Text>,
+  quantities: Set<(Text, Quantity)>,
+}
 
-pub fn EarlierMail.has_part(self, part: Part) -> Bool { @parts.has(part) }
+// A list is known by its bends, and a mention by its quantities.
+pub fn EarlierMail.has_part(self, part: Part) -> Bool {
+  if not part.is_mention() { return @parts.has(part.without_quantities()) }
+  not part.quantities.is_empty() and @has_quantities_of(part)
+}
+
+pub fn EarlierMail.has_part_and_quantities(self, part: Part) -> Bool {
+  @has_part(part) and @has_quantities_of(part)
+}
+
+fn EarlierMail.has_quantities_of(self, part: Part) -> Bool {
+  name = unicode.name_key(part.name)
+  part.quantities.all(given => @quantities.has((name, given)))
+}
 
 pub fn EarlierMail.has_list_for(self, name: Str) -> Bool { @names.has(unicode.name_key(name)) }
 
@@ -138,12 +157,16 @@ fn look_through(earlier: Str) -> EarlierMail {
   written = unmarked.lines()
     .map(line => lines.unquoted(unicode.trim(line)))
     .filter(line => not header_labels.any(label => line.starts_with(label)))
-  listed = lists.read(written.join("\n")).parts.filter(part => part.has_list())
+  parts = lists.read(written.join("\n")).parts
+  listed = parts.filter(part => part.has_list())
   others = written.filter(line => not lines.is_readable_quantity(line))
   EarlierMail {
     has_list: not listed.is_empty() or others.any(could_be_bend) or has_loose_bend(others),
-    parts: Set.of(listed),
+    parts: Set.of(listed.map(part => part.without_quantities())),
     names: Set.of(listed.map(part => unicode.name_key(part.name))),
+    quantities: Set.of(
+      parts.flat_map(part => part.quantities.map(given => (unicode.name_key(part.name), given)))
+    ),
   }
 }
 

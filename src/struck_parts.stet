@@ -2,7 +2,7 @@
 // strikes is read twice: as if it had none, which says whose bends are whose, and with a "~" for
 // each, which shows what they change.
 import unicode
-import ./bends { Part, by_name }
+import ./bends { Part, by_name, lists_in }
 import ./fields { quoted }
 import ./lines { strike_mark }
 import ./lists { Findings }
@@ -24,10 +24,10 @@ pub fn read(text: Str) -> Reading {
   var struck = List<StruckPart>(), warnings = copy marked.warnings
   for name, copies in by_name(parts) {
     marked_copies = marked_by_name.get(name) else []
-    if charged(copies) != charged(marked_copies) {
+    if changed_copies(copies, marked_copies) is some(changed) {
       flaw = marked_copies.filter_map(part => part.flaw).first()
         else "some of its list is struck out or hidden"
-      struck += charged(copies).map(part => StruckPart { part, flaw })
+      struck += changed.map(part => StruckPart { part, flaw })
     } else if copies != marked_copies {
       warnings.push("a mention of {quoted(copies[0].name)} is struck out")
     }
@@ -36,9 +36,14 @@ pub fn read(text: Str) -> Reading {
   Reading { found: Findings { parts, warnings }, struck, has_strike: true }
 }
 
-// Leaves out the mentions that give no quantity, since those can't change a quote's times.
-fn charged(copies: [Part]) -> List<Part> {
-  copies.filter(part => not (part.is_mention() and part.quantities.is_empty()))
+// Returns a name's lists, or else its mentions that give a quantity, if the marks change those.
+fn changed_copies(copies: [Part], marked: [Part]) -> List<Part>? {
+  if lists_in(copies) != lists_in(marked) { return lists_in(copies) + counted_mentions(copies) }
+  if counted_mentions(copies) != counted_mentions(marked) { counted_mentions(copies) } else { none }
+}
+
+fn counted_mentions(copies: [Part]) -> List<Part> {
+  copies.filter(part => part.is_mention() and not part.quantities.is_empty())
 }
 
 // A struck-out heading or header stays one, so that the bends under it don't spoil the part above.
