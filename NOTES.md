@@ -1,7 +1,7 @@
 # Notes
 
 ## Open questions
-None.
+- **Should a part that's listed only in the body's other version be unreadable, if it has a quantity there?** Rule 12 could be read that way. It's left out with the same warning as before, since it's often a quoted part under a garbled name. Its quantity counts if the request has the part elsewhere.
 
 ## Rules that must always hold
 1. No station's setup is charged twice in an option of a quote, and a setup is charged exactly when a quoted part uses it.
@@ -58,7 +58,7 @@ In a body with two versions, rules 6 and 9 are about the version that the part g
 - A fault in a part's list is given as its reason before a fault in its quantity, and a quantity that can't be read before different ones.
 - A bend list's row may leave a quantity's cell off its end, but an order list's row can't. A row of an order list with no name, or a ditto mark, gives its quantity to the part above.
 - An order list ends a mention, and a bend below it is parted from any bends above it. A row of empty cells ends the list as a blank line does, and the line after it warns as it would after a bend list.
-- A quantity in the version of a body that isn't chosen counts as a mention, so its part is unreadable if nothing that's read lists it. If that version is damaged, and the chosen one gives the part no quantity, the part is unreadable.
+- Apart from the open question, a quantity in the version of a body that isn't chosen counts as a mention, so its part is unreadable if nothing that's read lists it. If that version is damaged, and the chosen one gives the part no quantity, the part is unreadable.
 - If only one version of a reply has a mark, a quantity in the other is taken for earlier mail if it's under a mention and earlier mail gives the part the same one, or if it's with a list that may be earlier. A list is matched by its bends alone.
 - The `x` that ends a name such as `Lid x250` may be in either case. The warnings of parts with no quantity are in the parts' order.
 - A part's name is shown up to 100 columns wide.

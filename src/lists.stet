@@ -10,12 +10,23 @@ import ./tables { Header, Row }
 
 pub const unnamed = "(no name)"
 
-// `warnings` has what the estimator should look at, though it made no part unreadable.
-pub data Findings { parts: List<Part> = [], warnings: List<Text> = [] }
+pub data Findings {
+  parts: List<Part> = [],
+  warnings: List<Text> = [],        // what the estimator should look at, though it spoiled no part
+  spare_mentions: List<Part> = [],  // these count only if the request has a part of that name
+}
 
 pub fn Findings.append(edit self, more: Findings) {
   @parts.extend(more.parts)
   @warnings.extend(more.warnings)
+  @spare_mentions.extend(more.spare_mentions)
+}
+
+// Adds the spare mentions that count, once all of a request's parts have been found.
+pub fn Findings.place_spare_mentions(edit self) {
+  if @spare_mentions.is_empty() { return }
+  names = Set.of(@parts.map(part => unicode.name_key(part.name)))
+  @parts += @spare_mentions.filter(mention => names.has(unicode.name_key(mention.name)))
 }
 
 // What has come since the last line that belonged to a list.

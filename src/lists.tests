@@ -459,7 +459,7 @@ test "a row that has lost a separator isn't taken for another part with two bend
 
 // Returns each part's name with its quantities, and then the warnings.
 fn quantity_outline(text: Str) -> List<Text> {
-  Findings { parts, warnings } = read(text)
+  Findings { parts, warnings, .. } = read(text)
   parts.map(
     part => "{part.name}:"
       + part.quantities

@@ -36,7 +36,9 @@ pub fn read(bytes: [u8]) -> Request {
   claim result.parts.size > 0 or result.warnings.size > 0
 
   (message, problems) = mime.parse(bytes, mime.Limits {})
-  var found = without_repeats(read_parsed(message, problems, 0))
+  var everything = read_parsed(message, problems, 0)
+  everything.place_spare_mentions()
+  var found = without_repeats(everything)
   if found.parts.is_empty() { found.warnings.push("no bend list was found") }
 
   Request {
@@ -408,9 +410,9 @@ fn with_damage(take found: Findings, is_damaged: Bool, source: Str) -> Findings 
 
   if is_damaged {
     found.warnings.push("{source} is damaged or cut short")
-    for edit part in found.parts {
-      part.spoil("some of its bends may have been lost from {source}")
-    }
+    flaw = "some of its bends may have been lost from {source}"
+    for edit part in found.parts { part.spoil(flaw) }
+    for edit mention in found.spare_mentions { mention.spoil(flaw) }
   }
 
   found

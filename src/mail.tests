@@ -565,7 +565,7 @@ test "a page that has a strike reads the same with a plain version as without" (
   text = "{start}{struck.text}{end}".replace("Clip", name)
   var expected = read(page)
   linked = read(plain(text)).parts[0]
-  if name != "Clip" and not linked.quantities.is_empty() {
+  if name != "Clip" and linked.flaw is not none and not linked.quantities.is_empty() {
     expected.parts.push(linked.as_mention())
   }
 
@@ -918,7 +918,9 @@ test "a part has each quantity in either version of a body, whichever is read" (
 ) {
   text = [0, 1, 2].map(at => drawn[at].0.of(told_names[at])).join("")
   page = [0, 1, 2].map(at => drawn[at].1.of(told_names[at].upper_ascii())).join("")
-  request = read(two_versions(text, page))
+  names =
+    attached("a.txt", "text/plain", codec.base64(told_names.map(name => "Part: {name}\n").join("")))
+  request = read(multipart("mixed", [two_versions(text, page), names]))
   for at, (in_text, in_page) in drawn {
     told = [in_text, in_page].filter(one => one.telling is not :absent)
     expected =
@@ -926,6 +928,16 @@ test "a part has each quantity in either version of a body, whichever is read" (
     part = request.parts.first_where(part => part.name.equals_no_case_ascii(told_names[at]))
     expect Set.of(part?.quantities else []) == expected
   }
+}
+
+test "a part that only the other version gives a quantity is warned of, or is unreadable" {
+  text = list_of("Lid") + list_of("Tray")
+  listed = read(two_versions(text, "{list_of("Clip")}Qty: 5"))
+  expect listed.parts == [part_named("Lid"), part_named("Tray")]
+  expect listed.warnings == [`"Clip" is listed only in the body's other version`]
+
+  mentioned = read(two_versions(text, "Part: Clip\nQty: 5"))
+  expect mentioned.parts == listed.parts + [Part { name: "Clip", quantities: [:breaks([5])] }]
 }
 
 test "a quantity in a damaged version that isn't chosen is never quoted on" {

@@ -103,12 +103,17 @@ pub fn compare(take chosen: Side, other: Side, is_plain: Bool) -> Side {
     found.warnings += other.found.warnings.filter(warning => not given.has(warning))
   }
 
-  found.parts += mentions
+  var left_out = Set<Text>()
   for name, copies in others {
     if not own.has(name) and are_read_in_full(copies) {
       found.warnings.push("{quoted(copies[0].name)} is listed only in the body's other version")
+      _ = left_out.add(name)
     }
   }
+
+  // A part that's left out with that warning isn't brought back, without its bends, by a quantity.
+  found.parts += mentions.filter(part => not left_out.has(unicode.name_key(part.name)))
+  found.spare_mentions += mentions.filter(part => left_out.has(unicode.name_key(part.name)))
 
   chosen
 }
