@@ -123,6 +123,8 @@ fn value_count(line: Str) -> Int {
 // Whether the line is only decoration, such as a row of dashes.
 pub fn is_rule(line: Str) -> Bool { line.bytes.all(byte => "-=_*+|:,; \t".has(byte)) }
 
+pub fn is_empty_row(line: Str) -> Bool { line.trim_chars(padding).is_empty() }
+
 // Whether the line has no number, and ends in a word and then a sentence's punctuation.
 pub fn is_prose(line: Str) -> Bool {
   line.trim().bytes is [.., last, '.' | '?' | '!' | ':']

@@ -35,6 +35,9 @@ type Gap = nothing | blank_lines | other_text
 // The latest table. If it has a column of names, `parts` finds each name's position.
 data Table { header: Header, parts: Map<Text, Size> = Map(), flaw: Text? = none }
 
+// `name` is the part that its rows named last. It isn't open once a blank line has ended it.
+data OrderList { header: Header, name: Text = unnamed, is_open: Bool = true }
+
 type Reader {
   found: Findings = Findings {},
   current: Size? = none,  // the part that was named last
@@ -43,6 +46,7 @@ type Reader {
   latest_table: Table? = none,
   // The table has names, and no heading has come since its last line.
   is_in_named_rows: Bool = false,
+  order_list: OrderList? = none,  // if nothing but blank lines has come since its last line
   saw_quoted_list: Bool = false,
   // A note under the current heading has five values. With no bend below, it may be a signature.
   has_five_value_note: Bool = false,
@@ -56,6 +60,7 @@ spec fn looks_like_bend(untrimmed: Str) -> Bool {
   lines.has_digit(line)
     and not line.starts_with(">")
     and tables.header(untrimmed) is none
+    and tables.order_header(untrimmed) is none
     and not lines.is_readable_quantity(line)
     and (lines.bend_values(line) is not none
       or heading(line) is none and lines.could_be_bend(line, false))
@@ -100,15 +105,25 @@ spec fn Reader.accounts_for_bend(self, earlier: Reader) -> Bool {
 
 pub fn read(text: Str) -> Findings {
   // A text that's read without a flaw or a warning has a bend for each line that looks like one.
-  claim if result.warnings.size == 0 and every part in result.parts { not has_flaw(part) } {
+  // An order list's row may look like one too, so for a text with those there's `add_line`'s claim.
+  spec has_order_list = any line in lines.tidy(text).parts('\n') {
+    tables.order_header(line) is not none
+  }
+
+  claim if not has_order_list
+      and result.warnings.size == 0
+      and every part in result.parts { not has_flaw(part) } {
     bend_count(result.parts) >= lines.tidy(text).parts('\n').count(line => looks_like_bend(line))
   }
 
   var reader = Reader {}
   tidied = lines.tidy(text)
   for line in tidied.split('\n') {
+    invariant has_order_list or reader.order_list is none
+
     // Until there's a warning or a refusal, each such line that's done has added a bend.
-    invariant reader.found.warnings.size > 0
+    invariant has_order_list
+      or reader.found.warnings.size > 0
       or (any at: Size { reader.has_refused(at) })
       or bend_count(reader.found.parts) + _rest.remaining().count(other => looks_like_bend(other))
         >= tidied.parts('\n').count(other => looks_like_bend(other))
@@ -124,26 +139,42 @@ pub fn read(text: Str) -> Findings {
 // A table needs the untrimmed line, since a tab at either end marks an empty cell.
 fn Reader.add_line(edit self, untrimmed: Str) {
   // Such a line is never just skipped, and nothing that comes later undoes a refusal.
-  claim if looks_like_bend(untrimmed) { @accounts_for_bend(old self) }
+  claim if looks_like_bend(untrimmed) and (old self).order_row_in(untrimmed) is none {
+    @accounts_for_bend(old self)
+  }
+
   claim @keeps(old self)
+  claim if @order_list is not none {
+    (old self).order_list is not none or tables.order_header(untrimmed) is not none
+  }
 
   line = unicode.trim(untrimmed)
 
   // Two dashes begin a signature.
   if line.is_empty() or line == "--" {
     if @gap is :nothing { @gap = :blank_lines }
-  } else if lines.is_rule(line) {
+    return @close_order_list()
+  }
+
+  if lines.is_rule(line) {
+    if lines.is_empty_row(line) { @close_order_list() }
     return
-  } else if line.starts_with(">") {
+  }
+
+  if line.starts_with(">") {
     @add_quoted_line(line)
   } else if tables.header(untrimmed) is some(header) {
     @start_table(header)
+  } else if tables.order_header(untrimmed) is some(header) {
+    return @start_order_list(header)
   } else if lines.quantity(line) is some(written) and @takes_quantity() {
     @current_part().quantities.push(quantities.read(written))
   } else if lines.is_readable_quantity(line) {
     @warn("{quoted(line)} belongs to no part")
   } else if lines.bend_values(line) is some(values) {
     @add_bend_line(line, values)
+  } else if @order_row_in(untrimmed) is some(row) {
+    return @add_order_row(row)
   } else if @row_in(untrimmed) is some(row) {
     @add_row(line, row)
   } else if heading(line) is some(name) {
@@ -151,6 +182,8 @@ fn Reader.add_line(edit self, untrimmed: Str) {
   } else {
     @add_other_line(line)
   }
+
+  @order_list = none
 }
 
 // A row may begin like a heading, so a line that goes on to a bend's values isn't one.
@@ -242,7 +275,10 @@ fn Reader.add_other_line(edit self, line: Str) {
     is_broken_row or is_spaced_bend or is_bare_bend or lines.could_be_bend(line, is_touching)
   if @is_after_stray_bend {
     @add_stray_bend(line, "may be a bend, but can't be read as one")
-  } else if is_touching or @gap is :blank_lines and lines.has_digit(line) or @awaits_first_bend() {
+  } else if is_touching
+      or @gap is :blank_lines and lines.has_digit(line)
+      or @awaits_first_bend()
+      or @order_list is some(order) and (order.is_open or lines.has_digit(line)) {
     @warn("{quoted(line)} wasn't read")
     if @awaits_first_bend() {
       if is_shaped { @current_part().has_doubtful_note = true }
@@ -272,11 +308,15 @@ fn Reader.start_table(edit self, header: Header) {
   claim @keeps(old self)
 
   @end_table()
-  for title in header.unread_titles() { @warn("the column {quoted(title)} wasn't read") }
+  @warn_of_columns(header)
   if header.has_names() or @is_in_named_rows { @current = none }
   if @current is none or @gap is :blank_lines or @awaits_first_bend() { @gap = :nothing }
   @is_in_named_rows = header.has_names()
   @latest_table = Table { header }
+}
+
+fn Reader.warn_of_columns(edit self, header: Header) {
+  for title in header.unread_titles() { @warn("the column {quoted(title)} wasn't read") }
 }
 
 fn Reader.end_table(edit self) {
@@ -291,10 +331,7 @@ fn Reader.end_table(edit self) {
 fn Reader.row_in(self, line: Str) -> Row? {
   if @gap is not :nothing and lines.is_prose(line) { return none }
   row = try @latest_table?.header.row(line)
-
-  // A spreadsheet gives a heading as many cells as a row, but a row's name may be "Part 2".
-  is_named = not row.name.is_empty() and not row.name.lower_ascii().starts_with("part:")
-  if not is_named and heading(unicode.trim(line)) is not none { return none }
+  if is_heading(row, line) { return none }
 
   // A short row that can't be read may have lost a separator, and then even its name is wrong.
   if row.is_short {
@@ -302,6 +339,12 @@ fn Reader.row_in(self, line: Str) -> Row? {
   }
 
   row
+}
+
+// A spreadsheet gives a heading as many cells as a row, but a row's name may be "Part 2".
+fn is_heading(row: Row, line: Str) -> Bool {
+  is_named = not row.name.is_empty() and not row.name.lower_ascii().starts_with("part:")
+  not is_named and heading(unicode.trim(line)) is not none
 }
 
 fn Reader.add_row(edit self, line: Str, row: Row) {
@@ -321,6 +364,37 @@ fn Reader.turn_to_row_part(edit self, name: Str) {
   @has_five_value_note = false
   @is_in_named_rows = true
   @gap = :nothing
+}
+
+// To the bends around it an order list is other text, so that it can't hide one from its part.
+fn Reader.start_order_list(edit self, header: Header) {
+  claim @keeps(old self)
+
+  @warn_of_columns(header)
+  if @awaits_first_bend() { @current = none }
+  @gap = :other_text
+  @is_after_stray_bend = false
+  @loose_lines = LooseLines()
+  @order_list = OrderList { header }
+}
+
+fn Reader.close_order_list(edit self) {
+  if edit @order_list is some(order) { order.is_open = false }
+}
+
+fn Reader.order_row_in(self, line: Str) -> Row? {
+  order = try @order_list
+  if not order.is_open { return none }
+  row = try order.header.row(line)
+  if is_heading(row, line) { none } else { row }
+}
+
+fn Reader.add_order_row(edit self, row: Row) {
+  claim @keeps(old self)
+
+  edit order = @order_list else panic("a row has a list")
+  if not row.name.is_empty() { order.name = row.name } else if row.quantities.is_empty() { return }
+  @found.parts.push(Part { name: order.name, quantities: row.quantities })
 }
 
 fn Reader.start_part(edit self, name: Str) {

@@ -126,6 +126,7 @@ table Between     | text: Str {
   note            | "Deburr\n"
   counted_note    | "Rev: 50\n"
   quantity        | "Qty: 50\n"
+  order_list      | "Part,Qty\nFoot,5\n"
   dashes          | "---\n"
   signature       | "-- \n"
   empty_quotation | ">\n"
@@ -135,6 +136,9 @@ table Between     | text: Str {
 type Betweens = List<Between> where it.size <= 3
 
 fn written(gap: [Between]) -> Text { gap.map(between => between.text).join("") }
+
+// Leaves out what an order list between the bends has mentioned.
+fn outline_across(text: Str) -> List<Text> { outline(text).filter(part => part != "Foot: 0") }
 
 // The ways to write a bend. Not all of them can be read, and some only under a table's header.
 table Wording          | text: Str {
@@ -301,7 +305,7 @@ test "a named row reads the same, whatever comes between it and the rows above" 
   separator = each(",", ";", "\t", " | ")
   above = "{titles}\nLid,{right_cells}\n".replace(",", separator)
   row = each("Lid", "Tray") + cells.map(cell => separator + cell.text).join("")
-  expect outline("{above}{written(between)}{row}") == outline(above + row)
+  expect outline_across("{above}{written(between)}{row}") == outline(above + row)
 }
 
 test "a sentence below a table isn't a row, though it has as many commas" {
@@ -565,4 +569,42 @@ test "a quantity's column may be under a heading, and left off the end of a row"
   expect read(text) == Findings {
     parts: [Part { name: "Lid", bends: [bend(90), bend(45)], quantities: [:breaks([10, 50])] }],
   }
+}
+
+test "each row of an order list mentions its part, and gives its quantity" {
+  rows = "Part,Qty\n---,---\nLid,250\nPart 2,10/50 pcs\nditto,5\nClip,\nTray,TBC\n\nThanks,\nAnn"
+  text = rows.replace(",", each(",", ";", "\t", " | "))
+  expect quantity_outline(text) == ["Lid: 250", "Part 2: 10/50", "Part 2: 5", "Clip:", "Tray: ?TBC"]
+  expect read(text).parts.all(part => part.is_mention())
+  expect quantity_outline("Quantity  Name\n10, 25, 50, 100  Lid") == ["Lid: 10/25/50/100"]
+  expect quantity_outline("Part,Qty\n,250\nLid,5") == ["(no name): 250", "Lid: 5"]
+}
+
+test "an order list's other columns warn, even a bend's fields" {
+  expect quantity_outline("Item,Part,Thickness,Qty,Price\n1,A-100,2,250,4.50\n2,B-7,1,40")
+    == ["A-100: 250", "B-7: 40"]
+      + ["Item", "Thickness", "Price"].map(title => "the column \"{title}\" wasn't read")
+}
+
+test "an order list ends at a blank line, or at one that doesn't fit" {
+  (end, unread) =
+    each(("", "Tray,40"), (",", "Tray,40"), ("Deburr", "Deburr"), ("Foot,1,000", "Foot,1,000"))
+  expect quantity_outline("Part,Qty\nLid,250\n{end}\nTray,40")
+    == ["Lid: 250", "\"{unread}\" wasn't read"]
+  expect quantity_outline("Part,Qty\nLid,250\nPart: Tray,\nQty: 40\n{right}")
+    == ["Lid: 250", "Tray: 40"]
+  expect quantity_outline("Part: Clip\nPart,Qty\nLid,250\nQty: 40")
+    == ["Clip:", "Lid: 250", `"Qty: 40" belongs to no part`]
+}
+
+test "a heading isn't an order list's header, though it has the same labels" {
+  expect outline("Part:  Lid  Qty:  5\n{right}") == ["Lid  Qty:  5: 1"]
+  expect quantity_outline("Part:  Qty:\nLid  5") == ["Lid: 5"]
+}
+
+test "an order list spoils no bend list above or below it" (opening: Opening, between: Betweens) {
+  order = "Item,Part,Steel,Thickness,Qty\n1,A-100,S275,2,250\n"
+  list = "{opening.start}{opening.bend}\n"
+  text = each("{list}{written(between)}{order}", "{order}{written(between)}{list}")
+  expect outline_across(text).sorted() == ["A-100: 0", "Lid: 1"]
 }

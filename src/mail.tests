@@ -115,6 +115,7 @@ table Passage  | has_bend: Bool | text: Str {
   blank        | false          | ""
   note         | false          | "Rev: 50"
   quantity     | false          | "Qty: 10, 25, 50, 100"
+  order_list   | false          | "Part,Qty\nLid,5"
   sender       | false          | "From: the drawing office"
   lid_heading  | false          | "Part: Lid"
   tray_heading | false          | "Part: Tray"
@@ -888,6 +889,7 @@ test "a struck-out or hidden quantity makes just its own part unreadable, even a
     "Part: Lid\n{right}{line}\n{right}",
     "Part: Lid\n{line}\n{list_of("Lid")}",
     "<s>Part: Lid</s>\nQty: 250\n{list_of("Lid")}",
+    "{each("Part,Qty\nLid,<s>250</s>", "Part,Qty\n<s>Lid</s>,250", "<s>Part,Qty\nLid,250</s>")}\n{list_of("Lid")}",
     "part,angle,flange,thickness,punch,die,qty\nLid,90,25,2,P1,V12,<s>250</s>\n",
   )
 
@@ -966,6 +968,7 @@ test "an earlier quantity adds and spoils no part, though only one version has t
   (in_clear, in_unclear) = each(
     ("Part: Lid\nQty: 250\nPart: Tray\nQty: 5", "Part: Lid\nQty: 250\nPart: Tray\nQty: 5"),
     ("Part: Lid\nQty: 250", "Part: Lid\nQty: 2\u{336}50"),
+    ("Part,Qty\nLid,250\nTray,5", "Part,Qty\nLid,250\nTray,5"),
     (list_of("Lid"), "{list_of("Lid")}Qty: 250"),
     ("{list_of("Foot")}A garbled list", "{list_of("Foot")}{list_of("Lid")}Qty: 250"),
   )

@@ -693,3 +693,27 @@ test "a quantity counts in either version of a body, and so does a strike on it"
     {times}
     """))
 }
+
+test "an order list gives the quantities for an attached bend list" with scenarios {
+  order = "Part,Material,Qty\nLid,steel,250\nTray,steel,40\nFoot,steel,10\n"
+  content = with_csv(
+    "Hello,\n\nPart: Clip\nQty: 12\n\n{order}\nThanks,\nAnn\n",
+    "tray,90,25,2,P1,V12\nLid,90,25,2,P1,V12\nLid,90,25,2,P1,V12\nClip,90,25,1,P1,V12\n",
+  )
+
+  with_tool(() => expect_quotes(message("Order", content), 1, """
+    {heading("Order")}{light_group}  Clip    12 pcs x 1 bend x 12 s   144 s
+      Lid   250 pcs x 2 bends x 17 s  8500 s
+      Tray    40 pcs x 1 bend x 17 s   680 s
+    Unreadable parts
+      Foot  no bends were found for it
+    Warnings
+      the column "Material" wasn't read
+    Time, without the unreadable parts
+      Setup         600 s
+      Bending      9324 s
+      Total        9924 s
+      Rounded up  166 min
+
+    """))
+}

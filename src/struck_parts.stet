@@ -52,6 +52,10 @@ fn with_tildes(line: Str) -> Text {
   if not line.contains(strike_mark) { return line }
   (unmarked, marked) = (lines.without_strikes(line), line.replace(strike_mark, "~"))
   if tables.header(marked) is none and tables.header(unmarked) is not none { return unmarked }
+  if tables.order_header(marked) is none and tables.order_header(unmarked) is not none {
+    return unmarked
+  }
+
   if lines.quantity(unicode.trim(marked)) is none
       and lines.quantity(unicode.trim(unmarked)) is some(written) {
     return "Qty: ~{written}"

@@ -1,7 +1,8 @@
-// Reads a bend list that's written as a table, with a header and then a row for each bend.
+// Reads a table: a bend list, with a row for each bend, or an order list, with one for each part.
 import csv
 import unicode
 import ./fields { Field }
+import ./lines
 import ./quantities { Quantity }
 
 type Column = part | quantity | value(Field) | numbered(Field) | other(name: Text)
@@ -38,6 +39,33 @@ pub fn header(line: Str) -> Header? {
     last_needed =
       columns.find_last_where(column => column is :part | :value(_)) else panic("three are values")
     return Header { separator, columns: columns.map(with_number), needed_cells: last_needed + 1 }
+  }
+
+  none
+}
+
+// Reads the line as an order list's header, if it has part and quantity columns, but too few fields
+// for a bend list.
+pub fn order_header(line: Str) -> Header? {
+  if not quantities.could_have_label(line) { return none }
+
+  // A heading may have a cell for each label and each value, as in "Part:  Lid  Qty:  5".
+  if lines.heading(unicode.trim(line)) is not none and not line.trim().ends_with(":") {
+    return none
+  }
+
+  for separator in separators {
+    titles = separator.split(line)
+    var columns = titles.map(title => column_for(title))
+    if not (columns.has(:part) and columns.has(:quantity)) { continue }
+    if columns.count(column => column is :value(_)) >= 3 { return none }
+    for at, title in titles {
+      if columns[at] is :value(_) { columns[at] = :other(title) }
+    }
+
+    last_needed =
+      columns.find_last_where(column => column is :part | :quantity) else panic("it has both")
+    return Header { separator, columns, needed_cells: last_needed + 1 }
   }
 
   none
