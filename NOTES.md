@@ -57,6 +57,7 @@ In a body with two versions, rules 6 and 9 are about the version that the part g
 - A quantity's unit may be in any case, with or without a space before it. Two quantities are the same if they have the same numbers in the same order.
 - A fault in a part's list is given as its reason before a fault in its quantity, and a quantity that can't be read before different ones.
 - A bend list's row may leave a quantity's cell off its end, but an order list's row can't. A row of an order list with no name, or a ditto mark, gives its quantity to the part above.
+- In HTML, an order list's rows are those below its header in the same table, even if each cell is a paragraph.
 - An order list ends a mention, and a bend below it is parted from any bends above it. A row of empty cells ends the list as a blank line does, and the line after it warns as it would after a bend list.
 - Apart from the open question, a quantity in the version of a body that isn't chosen counts as a mention, so its part is unreadable if nothing that's read lists it. If that version is damaged, and the chosen one gives the part no quantity, the part is unreadable.
 - If only one version of a reply has a mark, a quantity in the other is taken for earlier mail if it's under a mention and earlier mail gives the part the same one, or if it's with a list that may be earlier. A list is matched by its bends alone.

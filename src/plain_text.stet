@@ -2,8 +2,10 @@
 import html
 import unicode
 import ./lines { strike_mark }
+import ./quantities
 import ./replies
 import ./strikes { Strikes }
+import ./tables
 
 // Joins the lines that a mail program wrapped, in format=flowed text (RFC 3676). Those end in a
 // space, which is the program's own if `drops_space` is set.
@@ -81,6 +83,7 @@ type Page {
   pending: Text = "",
   cells: List<Text> = [],  // the row's earlier cells
   is_in_row: Bool = false,
+  order_width: Size? = none,  // the cells in a row, if the table has had an order list's header
   quote_depth: Int = 0,
   is_verbatim: Bool = false,
   is_unseen: Bool = false,
@@ -96,7 +99,7 @@ fn Page.open(edit self, tag: html.Tag) {
     :block | :paragraph => @end_line()
     :line_break => @pending.add("\n")
     :cell => @start_cell()
-    :rows => @end_row()
+    :rows => @end_rows(tag.name)
     :quotation => {
       @end_row()
       @quote_depth += 1
@@ -122,7 +125,7 @@ fn Page.close(edit self, name: Str) {
       @end_line()
       if not is_sender { @pending.add("\n") }
     }
-    :rows => @end_row()
+    :rows => @end_rows(name)
     :quotation => {
       @end_row()
       if @quote_depth > 0 { @quote_depth -= 1 }
@@ -176,13 +179,19 @@ fn Page.start_cell(edit self) {
   @is_in_row = true
 }
 
+fn Page.end_rows(edit self, tag_name: Str) {
+  @end_row()
+  if tag_name == "table" { @order_width = none }
+}
+
 // A narrow row with little in it is likely to be a page's layout, so the lines in its cells are
-// kept.
+// kept. But an order list may have just two columns.
 fn Page.end_row(edit self) {
   @cells.push(replace(edit @pending, ""))
   is_data = @cells.size >= 5 or @cells.count(cell => not unicode.trim(cell).is_empty()) >= 3
-  shown = if is_data or is_labeled_line(@cells) {
-    @cells.map(cell => unicode.words(cell).join(" "))
+  if is_order_header(@cells) { @order_width = @cells.size }
+  shown = if is_data or @order_width == @cells.size or is_labeled_line(@cells) {
+    on_one_line(@cells)
   } else {
     @cells
   }
@@ -195,8 +204,18 @@ fn Page.end_row(edit self) {
   @is_in_row = false
 }
 
+fn on_one_line(cells: [Text]) -> List<Text> { cells.map(cell => unicode.words(cell).join(" ")) }
+
+fn is_order_header(cells: [Text]) -> Bool {
+  2 <= cells.size < 5
+    and cells.any(cell => quantities.could_have_label(cell))
+    and tables.order_header(lines.without_strikes(on_one_line(cells).join("\t"))) is not none
+}
+
 // Whether a row is just a label and its value, such as "From:" and "Ann".
 fn is_labeled_line(cells: [Text]) -> Bool {
   [label, _] = cells else return false
-  unicode.trim(label).ends_with(":") and cells.all(cell => not unicode.trim(cell).has('\n'))
+  text = unicode.trim(label)
+  (text.ends_with(":") or quantities.is_label(lines.without_strikes(text)))
+    and cells.all(cell => not unicode.trim(cell).has('\n'))
 }

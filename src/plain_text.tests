@@ -70,3 +70,19 @@ test "a raised digit is marked only where it would join a number" {
   expect with_tildes("5<sup>th</sup> m<sup>2</sup> 1 <sup>2</sup> 1<sup></sup>2<br><sup>3</sup>")
     == "5th m2 1 2 12\n3\n"
 }
+
+fn in_paragraphs(rows: [Text]) -> Text {
+  cells = rows.map(row => "<tr>\n<td><p>{row.replace(",", "</p></td><td><p>")}</p></td></tr>")
+  "<table>{cells.join("")}</table>"
+}
+
+test "each row of an order list is one line, however narrow it is" {
+  rows: List<Text> =
+    each(["Part,Qty", "Lid,250", "Clip,"], ["Qty,Note,Part", "250,,Lid"], ["Qty,250"])
+  expect from_html(in_paragraphs(rows)) == rows.join("\n").replace(",", "\t") + "\n"
+}
+
+test "a table below an order list keeps its lines" {
+  layout = in_paragraphs(["a<br>b,c"])
+  expect from_html(in_paragraphs(["Part,Qty"]) + layout) == "Part\tQty\n{from_html(layout)}"
+}
