@@ -1,4 +1,4 @@
-// Draws a shop and a mailbox, and says from SPEC.md alone what the printed quotes have to show.
+// Draws a shop and a mailbox, and says from the spec alone what the printed quotes have to show.
 import codec
 import ./printed { PrintedPart, PrintedQuote, PrintedSetup }
 import ./samples { Form, multipart }
@@ -42,10 +42,28 @@ table DrawnBend | angle: Int? | punch: Str | die: Str {
   smudged       | none        | "P1"       | "V12"
 }
 
+// A quantity with no pieces can't be read.
+table DrawnQuantity | written: Str              | shown: Str             | pieces: List<Int> {
+  single            | "1"                       | "1 pc"                 | [1]
+  many              | "250 pcs"                 | "250 pcs"              | [250]
+  falling           | "200 / 20"                | "200/20 pcs"           | [200, 20]
+  rising            | "10, 25, 50, 1000000 off" | "10/25/50/1000000 pcs" | [10, 25, 50, 1_000_000]
+  unknown           | "TBC"                     | ""                     | []
+}
+
 type Thickness = Int where 1 <= it <= 5
 type Bends = List<DrawnBend> where it.size <= 3
 type Place = body_lines | attached_lines | attached_table
-data DrawnPart { thickness: Thickness, bends: Bends, place: Place, is_in_cover_note: Bool }
+
+// the quantity with its list
+data DrawnPart {
+  thickness: Thickness,
+  bends: Bends,
+  place: Place,
+  is_in_cover_note: Bool,
+  listed: DrawnQuantity? = none,
+  ordered: DrawnQuantity? = none,  // the one in the order list
+}
 
 const names: List<Text> = ["Lid", "Side panel", "B-7", "Tür"]
 type Parts = List<DrawnPart> where it.size <= 4
@@ -56,13 +74,18 @@ fn DrawnPart.place_of_list(self) -> Place {
   if @bends.is_empty() { :body_lines } else { @place }
 }
 
+fn DrawnPart.quantity(self) -> DrawnQuantity? { @listed else @ordered }
+
+fn DrawnPart.pieces(self) -> List<Int> { copy (@quantity()?.pieces else [1]) }
+
 fn DrawnPart.listing(self, name: Str) -> Text {
   is_in_table = @place_of_list() is :attached_table
   var text = if is_in_table { "" } else { "Part: {name}\n" }
+  if not is_in_table and @listed is some(quantity) { text += "Qty: {quantity.written}\n" }
   for bend in @bends {
     angle = bend.angle.map(degrees => "{degrees}") else "?"
     text += if is_in_table {
-      "{name},{angle},25,{@thickness},{bend.punch},{bend.die}\n"
+      "{name},{angle},25,{@thickness},{bend.punch},{bend.die},\"{@listed?.written else ""}\"\n"
     } else {
       "Bend: angle {angle}, flange 25, thickness {@thickness}, punch {bend.punch}, die {bend.die}\n"
     }
@@ -91,18 +114,23 @@ fn DrawnRequest.heading(self, number: Int) -> List<List<Text>> {
 }
 
 pub fn DrawnRequest.message(self, number: Int) -> Text {
-  var body = "Hello,\n\n"
+  var body = "Hello,\n\n", order = "Part;Quantity\n"
   for at, part in @parts {
     if part.is_in_cover_note { body += "Part: {names[at]}\n" }
   }
 
   body += @lists_in(:body_lines)
+  for at, part in @parts {
+    if part.ordered is some(quantity) { order += "{names[at]};{quantity.written}\n" }
+  }
+
   if @is_reply {
     earlier = DrawnPart {
       thickness: 1,
       bends: [:hooked],
       place: :body_lines,
       is_in_cover_note: false,
+      listed: :falling,
     }
 
     body += "-----Original Message-----\n{earlier.listing("Lid")}{earlier.listing("Old")}"
@@ -113,12 +141,17 @@ pub fn DrawnRequest.message(self, number: Int) -> Text {
     + multipart("mixed", [
       @form.body(body),
       attachment("a.txt", @lists_in(:attached_lines)),
-      attachment("a.csv", "part,angle,flange,thickness,punch,die\n{@lists_in(:attached_table)}"),
+      attachment("order.csv", order),
+      attachment(
+        "a.csv",
+        "part,angle,flange,thickness,punch,die,qty\n{@lists_in(:attached_table)}",
+      ),
     ])
     + "\n"
 }
 
 fn DrawnPart.can_be_made(self, stations: [Station]) -> Bool {
+  if @pieces().is_empty() or @ordered is not none and @ordered != @quantity() { return false }
   @bends.size > 0 and @thickness <= 4 and @bends.all(bend => stations.any(station => {
     bend.angle is some(angle)
       and station.min_angle <= angle <= station.max_angle
@@ -128,11 +161,19 @@ fn DrawnPart.can_be_made(self, stations: [Station]) -> Bool {
   }))
 }
 
+fn DrawnRequest.quoted_parts(self) -> List<DrawnPart> {
+  @parts.filter(part => part.can_be_made(Station.all))
+}
+
+fn DrawnRequest.option_count(self) -> Size {
+  @quoted_parts().map(part => part.pieces().size).max() else 1
+}
+
 fn DrawnRequest.least_setup(self, shop: DrawnShop) -> Int? {
   var subsets: List<List<Station>> = [[]]
   for station in Station.all { subsets += subsets.map(subset => subset + [station]) }
 
-  made = @parts.filter(part => part.can_be_made(Station.all))
+  made = @quoted_parts()
   subsets
     .filter(subset => made.all(part => part.can_be_made(subset)))
     .map(subset => subset.sum(station => shop.setup(station)))
@@ -143,6 +184,14 @@ fn DrawnRequest.warnings(self) -> List<Text> {
   var warnings = List<Text>()
   if @is_reply { warnings.push("a bend list in earlier mail wasn't read") }
   if @parts.is_empty() { warnings.push("no bend list was found") }
+  if @quoted_parts().any(part => part.quantity() is not none) {
+    for at, part in @parts {
+      if part.can_be_made(Station.all) and part.quantity() is none {
+        warnings.push("\"{names[at]}\" has no quantity, and is timed as one piece")
+      }
+    }
+  }
+
   warnings
 }
 
@@ -152,20 +201,26 @@ pub fn DrawnRequest.needs_checking(self) -> Bool {
 
 pub fn DrawnRequest.expect_quote(self, number: Int, shop: DrawnShop, quote: PrintedQuote) {
   expect quote.title == "Quote {number}" and quote.heading == @heading(number)
-  expect quote.warnings == @warnings()
+
+  // The parts' order depends on where each is first named, so their own warnings may be in any.
+  expect quote.warnings.sorted() == @warnings().sorted()
+  expect quote.warnings.map(text => text.starts_with("\"")).is_sorted()
   @expect_parts(shop, quote)
   @expect_groups(shop, quote)
 
   setup = quote.setups.sum(row => row.seconds)
-  bending = quote.groups.sum(group => group.parts.sum(row => row.seconds))
+  bending = List.filled_by(
+    @option_count(),
+    option => quote.groups.sum(group => group.parts.sum(row => row.seconds[option])),
+  )
   expect setup == @least_setup(shop)
   expect quote.time_title
     == if quote.unreadable_names.is_empty() { "Time" } else { "Time, without the unreadable parts" }
-  expect quote.times.map(row => row.join(": ")) == [
-    "Setup: {setup} s",
-    "Bending: {bending} s",
-    "Total: {setup + bending} s",
-    "Rounded up: {(setup + bending + 59) / 60} min",
+  expect quote.times == [
+    ["Setup"] + bending.map(_ => "{setup} s"),
+    ["Bending"] + bending.map(seconds => "{seconds} s"),
+    ["Total"] + bending.map(seconds => "{setup + seconds} s"),
+    ["Rounded up"] + bending.map(seconds => "{(setup + seconds + 59) / 60} min"),
   ]
 }
 
@@ -175,7 +230,11 @@ fn DrawnRequest.expect_parts(self, shop: DrawnShop, quote: PrintedQuote) {
   for at, part in @parts {
     if part.can_be_made(Station.all) {
       (bend_count, rate) = (part.bends.size, shop.rate(part.thickness))
-      rows.push(PrintedPart { name: names[at], bend_count, rate, seconds: bend_count * rate })
+      var counts = part.pieces()
+      counts.grow_to(@option_count(), counts[counts.size - 1])
+      seconds = counts.map(count => count * bend_count * rate)
+      pieces = part.quantity().map(quantity => Text(quantity.shown))
+      rows.push(PrintedPart { name: names[at], pieces, bend_count, rate, seconds })
     } else {
       unreadable_names.push(names[at])
     }

@@ -2,7 +2,7 @@
 // test.
 
 pub data PrintedSetup { station: Text, tools: Text, seconds: Int }
-pub data PrintedPart { name: Text, bend_count: Int, rate: Int, seconds: Int }
+pub data PrintedPart { name: Text, pieces: Text?, bend_count: Int, rate: Int, seconds: List<Int> }
 pub data PrintedGroup { stations: List<Text>, parts: List<PrintedPart> }
 
 pub data PrintedQuote {
@@ -71,10 +71,14 @@ fn read_setup(row: [Text]) -> PrintedSetup {
 }
 
 fn read_part(row: [Text]) -> PrintedPart {
-  [name, product, time] = row else panic("a part has three cells")
-  (bends, some(rate)) = product.cut_text(" x ") else panic("a part has a rate")
+  [name, product, ..] = row else panic("a part has a name and a product")
+  factors = product.split_text(" x ").map(factor => Text(factor))
+  [.., bends, rate] = factors else panic("a part has a rate")
+  expect factors.size <= 3
+  pieces: Text? = if factors.size == 3 { factors[0] } else { none }
   bend_count = bends.trim_suffix(" bends").trim_suffix(" bend").to_int() else panic("a count")
-  PrintedPart { name, bend_count, rate: read_seconds(rate), seconds: read_seconds(time) }
+  seconds = row[2..].map(time => read_seconds(time))
+  PrintedPart { name, pieces, bend_count, rate: read_seconds(rate), seconds }
 }
 
 fn read_seconds(time: Str) -> Int { time.strip_suffix(" s")?.to_int() else panic("a time") }

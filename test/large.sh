@@ -67,7 +67,28 @@ echo 'many parts that the plain version wraps, and whose HTML has a note or a hi
   printf '%s\nContent-Type: multipart/alternative; boundary=b\n\n--b\n\n' "$separator"
   seq 50001 | sed "s/.*/Part: &\n$bend/; s/ punch/\npunch/"
   printf -- '--b\nContent-Type: text/html\n\n'
-  seq 25000 | sed "s/.*/Part: &<br>$bend<br>Qty: &<br>/"
+  seq 25000 | sed "s/.*/Part: &<br>$bend<br>Rev: &<br>/"
   seq 25001 50000 | sed "s|.*|Part: &<div hidden>$bend</div>|"
   echo '--b--'
 } | expect_totals 1 1 425600
+
+echo 'many parts whose price breaks are in an order list that only the HTML version can read'
+{
+  printf '%s\nContent-Type: multipart/alternative; boundary=b\n\n--b\n\n' "$separator"
+  seq 50000 | sed "s/.*/Part: &\n$bend/"
+  printf -- '--b\nContent-Type: text/html\n\n<table><tr><td><p>Part</p><td><p>Qty</p>\n'
+  seq 50000 | sed 's|.*|<tr><td><p>&</p><td><p>1/2/3/4/5/6/7/1000000</p>|'
+  printf '</table>\n--b--\n'
+} | expect_totals 0 1 '850600 s .* 850000000600'
+
+echo 'a reply that gives one part a great many quantities, and marks earlier mail in one version'
+{
+  printf '%s\nSubject: RE: Covers\n' "$separator"
+  printf 'Content-Type: multipart/alternative; boundary=b\n\n--b\n\n%s,qty\n' "$titles"
+  seq 50000 | sed 's/.*/Lid,90,25,2,P1,V12,&/'
+  printf 'Tray,90,25,2,P1,V12,10\n-----Original Message-----\nPart,Qty\n'
+  seq 50000 | sed 's/.*/Tray,&/'
+  printf -- '--b\nContent-Type: text/html\n\n<pre>Part,Qty\n'
+  seq 50000 | sed 's/.*/Lid,&\nTray,&/'
+  printf '</pre>\n--b--\n'
+} | expect_totals 1 1 770
