@@ -60,11 +60,13 @@ spec fn looks_like_bend(untrimmed: Str) -> Bool {
   lines.has_digit(line)
     and not line.starts_with(">")
     and tables.header(untrimmed) is none
-    and tables.order_header(untrimmed) is none
+    and not begins_order_list(untrimmed)
     and not lines.is_readable_quantity(line)
     and (lines.bend_values(line) is not none
       or heading(line) is none and lines.could_be_bend(line, false))
 }
+
+spec fn begins_order_list(line: Str) -> Bool { tables.order_header(line) is not none }
 
 spec fn bend_count(parts: [Part]) -> Int { parts.sum(part => part.bends.size) }
 
@@ -99,6 +101,10 @@ spec fn Reader.keeps(self, earlier: Reader) -> Bool {
     }
 }
 
+spec fn Reader.is_order_row(self, line: Str) -> Bool {
+  @order_list is not none and @order_row_in(line) is not none
+}
+
 spec fn Reader.accounts_for_bend(self, earlier: Reader) -> Bool {
   bend_count(@found.parts) == bend_count(earlier.found.parts) + 1 or @has_refused_owners()
 }
@@ -106,11 +112,7 @@ spec fn Reader.accounts_for_bend(self, earlier: Reader) -> Bool {
 pub fn read(text: Str) -> Findings {
   // A text that's read without a flaw or a warning has a bend for each line that looks like one.
   // An order list's row may look like one too, so for a text with those there's `add_line`'s claim.
-  spec has_order_list = any line in lines.tidy(text).parts('\n') {
-    tables.order_header(line) is not none
-  }
-
-  claim if not has_order_list
+  claim if lines.tidy(text).parts('\n').count(line => begins_order_list(line)) == 0
       and result.warnings.size == 0
       and every part in result.parts { not has_flaw(part) } {
     bend_count(result.parts) >= lines.tidy(text).parts('\n').count(line => looks_like_bend(line))
@@ -119,10 +121,13 @@ pub fn read(text: Str) -> Findings {
   var reader = Reader {}
   tidied = lines.tidy(text)
   for line in tidied.split('\n') {
-    invariant has_order_list or reader.order_list is none
+    // An order list is only begun by its header.
+    invariant Int(reader.order_list is not none)
+        + _rest.remaining().count(other => begins_order_list(other))
+      <= tidied.parts('\n').count(other => begins_order_list(other))
 
     // Until there's a warning or a refusal, each such line that's done has added a bend.
-    invariant has_order_list
+    invariant tidied.parts('\n').count(other => begins_order_list(other)) > 0
       or reader.found.warnings.size > 0
       or (any at: Size { reader.has_refused(at) })
       or bend_count(reader.found.parts) + _rest.remaining().count(other => looks_like_bend(other))
@@ -139,13 +144,13 @@ pub fn read(text: Str) -> Findings {
 // A table needs the untrimmed line, since a tab at either end marks an empty cell.
 fn Reader.add_line(edit self, untrimmed: Str) {
   // Such a line is never just skipped, and nothing that comes later undoes a refusal.
-  claim if looks_like_bend(untrimmed) and (old self).order_row_in(untrimmed) is none {
+  claim if looks_like_bend(untrimmed) and not (old self).is_order_row(untrimmed) {
     @accounts_for_bend(old self)
   }
 
   claim @keeps(old self)
   claim if @order_list is not none {
-    (old self).order_list is not none or tables.order_header(untrimmed) is not none
+    (old self).order_list is not none or begins_order_list(untrimmed)
   }
 
   line = unicode.trim(untrimmed)

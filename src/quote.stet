@@ -38,6 +38,15 @@ pub type Reason =
 pub fn Quote.parts(self) -> List<QuotedPart> { @groups.flat_map(group => group.parts) }
 
 pub fn Quote.option_count(self) -> Size {
+  // No price break is left without an option, and no option is made up.
+  claim every group in @groups {
+    every part in group.parts { (part.breaks?.size else 1) <= result }
+  }
+
+  claim result == 1 or any group in @groups {
+    any part in group.parts { part.breaks?.size == result }
+  }
+
   @parts().filter_map(part => part.breaks?.size).max() else 1
 }
 
@@ -69,15 +78,11 @@ pub fn Quote.bending_seconds(self, option: Size) -> i128 {
   @groups.sum(group => group.parts.sum(part => part.seconds(option)))
 }
 
-pub fn Quote.total_seconds(self, option: Size) -> i128 {
-  // The setups are charged once, however many pieces the option has.
-  claim result == @setup_seconds + @bending_seconds(option)
-
-  @setup_seconds + @bending_seconds(option)
-}
+pub fn Quote.total_seconds(self, option: Size) -> i128 { @setup_seconds + @bending_seconds(option) }
 
 pub fn Quote.total_minutes(self, option: Size) -> i128 {
-  // The exact total is rounded up, by less than a minute.
+  // The setups count once in each option, and its exact total is rounded up by less than a minute.
+  claim @total_seconds(option) == @setup_seconds + @bending_seconds(option)
   claim 0 <= result * 60 - @total_seconds(option) < 60
 
   (@total_seconds(option) + 59).floor_div(60)

@@ -33,6 +33,12 @@ spec fn has_lists_of(own: [Part], others: [Part]) -> Bool {
   }
 }
 
+spec fn gives_quantities_of(parts: [Part], wanted: Part) -> Bool {
+  any part in parts {
+    part.name == wanted.name and part.quantities == wanted.quantities
+  }
+}
+
 spec fn Verdict.fits(self, own: [Part], others: [Part], is_damaged: Bool) -> Bool {
   if not has_whole_list(others) { return self is :stands }
   if is_damaged or not has_whole_list(own) { return true }
@@ -59,6 +65,19 @@ pub fn compare(take chosen: Side, other: Side, is_plain: Bool) -> Side {
   // A part that the other version doesn't read in full is left as it was.
   claim every at, part in before.found.parts {
     if not other.reads_in_full(part.name) { result.found.parts[at] == part }
+  }
+
+  // No quantity that either version gives a name is lost.
+  claim every at, part in before.found.parts {
+    result.found.parts[at].name == part.name
+      and result.found.parts[at].quantities == part.quantities
+  }
+
+  claim every part in other.found.parts {
+    if part.quantities.size > 0 and part.name != unnamed {
+      gives_quantities_of(result.found.parts, part)
+        or gives_quantities_of(result.found.spare_mentions, part)
+    }
   }
 
   if other.found.parts == chosen.found.parts { return chosen }
@@ -121,6 +140,10 @@ pub fn compare(take chosen: Side, other: Side, is_plain: Bool) -> Side {
 // A quantity counts in either version, so this returns the other one's as mentions. Damage may have
 // cut a number short, so there it's only good for checking one that the chosen version gives.
 fn quantities_from(other: Side, chosen: [Part]) -> List<Part> {
+  claim every part in other.found.parts {
+    if part.quantities.size > 0 and part.name != unnamed { gives_quantities_of(result, part) }
+  }
+
   counted = Set.of(chosen.filter_map(part => if part.quantities.is_empty() {
     none
   } else {
