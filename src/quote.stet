@@ -219,8 +219,18 @@ pub fn make(shop: Shop, parts: [Part]) -> Quote {
 
   claim result.setup_seconds == result.setups.sum(setup => Int(shop.stations[setup].setup_seconds))
 
-  workable = parts.filter(part => obstacle(shop, part) is none)
-  chosen = setups.cheapest(shop, workable.flat_map(part => part.bends))
+  // A part's stations depend on nothing but its bends, and those of the other quoted parts.
+  claim every group in result.groups {
+    every quoted in group.parts {
+      quoted.stations == stations_for_bends(
+        shop,
+        setups.cheapest(shop, workable_bends(shop, parts)),
+        parts[quoted.position].bends,
+      )
+    }
+  }
+
+  chosen = setups.cheapest(shop, workable_bends(shop, parts))
 
   var quoted = List<QuotedPart>(), unreadable = List<UnreadablePart>()
   for position, part in parts {
@@ -240,6 +250,7 @@ pub fn make(shop: Shop, parts: [Part]) -> Quote {
         and is_well_placed(shop, parts[done.position], done)
         and is_well_timed(shop, parts[done.position], done)
         and is_well_counted(parts[done.position], done)
+        and done.stations == stations_for_bends(shop, chosen, parts[done.position].bends)
     }
 
     if obstacle(shop, part) is some(reason) {
@@ -256,6 +267,12 @@ pub fn make(shop: Shop, parts: [Part]) -> Quote {
     unreadable,
     setup_seconds: used.sum(station => Int(shop.stations[station].setup_seconds)),
   }
+}
+
+fn workable_bends(shop: Shop, parts: [Part]) -> List<Bend> {
+  claim result == parts.filter(part => is_quotable(shop, part)).flat_map(part => part.bends)
+
+  parts.filter(part => obstacle(shop, part) is none).flat_map(part => part.bends)
 }
 
 // Returns why a part can't be quoted, or none if it can.
@@ -285,19 +302,25 @@ fn quote_part(shop: Shop, chosen: Set<Size>, part: Part, position: Size) -> Quot
   claim result.position == position
   claim is_well_placed(shop, part, result) and is_well_timed(shop, part, result)
   claim is_well_counted(part, result)
+  claim result.stations == stations_for_bends(shop, chosen, part.bends)
 
   rate = shop.rate_for(part.bends[0].thickness) else panic("a part with no obstacle has a rate")
-  preferred = preferences(shop, chosen, part)
-  stations: List<Size> = part.bends.map(bend => station_for(shop, preferred, bend))
+  stations = stations_for_bends(shop, chosen, part.bends)
   breaks: Breaks? = if part.quantities.first() is some(:breaks(given)) { given } else { none }
   QuotedPart { position, stations, rate, piece_seconds: part.bends.size * rate, breaks }
 }
 
+// This is given only bends, so that no quantity can sway it.
+fn stations_for_bends(shop: Shop, chosen: Set<Size>, bends: [Bend]) -> List<Size> {
+  preferred = preferences(shop, chosen, bends)
+  bends.map(bend => station_for(shop, preferred, bend))
+}
+
 // Says how well each station suits a part. One that's set up anyway scores by how many of the
 // part's bends it can make, so that the part stays at one station if it can.
-fn preferences(shop: Shop, chosen: Set<Size>, part: Part) -> List<Int> {
+fn preferences(shop: Shop, chosen: Set<Size>, bends: [Bend]) -> List<Int> {
   List.filled_by(shop.stations.size, at => {
-    if chosen.has(at) { part.bends.count(bend => shop.stations[at].handles(bend)) } else { 0 }
+    if chosen.has(at) { bends.count(bend => shop.stations[at].handles(bend)) } else { 0 }
   })
 }
 
