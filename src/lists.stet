@@ -42,7 +42,8 @@ type Reader {
   found: Findings = Findings {},
   current: Size? = none,  // the part that was named last
   gap: Gap = :other_text,
-  is_after_stray_bend: Bool = false,  // the gap ends in one, and perhaps blank lines
+  // Only blank lines and quantities have come since a bend with no name, or a line that may be one.
+  follows_bend: Bool = false,
   latest_table: Table? = none,
   // The table has names, and no heading has come since its last line.
   is_in_named_rows: Bool = false,
@@ -158,11 +159,12 @@ fn Reader.add_line(edit self, untrimmed: Str) {
   // Two dashes begin a signature.
   if line.is_empty() or line == "--" {
     if @gap is :nothing { @gap = :blank_lines }
+    if line == "--" { @follows_bend = false }
     return @close_order_list()
   }
 
   if lines.is_rule(line) {
-    if lines.is_empty_row(line) { @close_order_list() }
+    if lines.is_empty_row(line) { @close_order_list() } else { @follows_bend = false }
     return
   }
 
@@ -210,13 +212,14 @@ fn Reader.add_heading(edit self, name: Str) {
 fn Reader.takes_quantity(self) -> Bool {
   at = @current else return false
   if @is_in_named_rows or @found.parts[at].name == unnamed { return false }
-  @awaits_first_bend() or @gap is not :other_text or @is_after_stray_bend
+  @awaits_first_bend() or @follows_bend
 }
 
 // A reply repeats the lists of earlier mail, which mustn't be quoted again.
 fn Reader.add_quoted_line(edit self, line: Str) {
   claim @keeps(old self)
 
+  @follows_bend = false
   text = lines.unquoted(line)
   if text.is_empty() { return }
   if (lines.could_be_bend(text, false) or loose.has_bend(text))
@@ -225,7 +228,6 @@ fn Reader.add_quoted_line(edit self, line: Str) {
     if @gap is not :other_text { @add_stray_bend(line, "is quoted text") }
   }
 
-  @is_after_stray_bend = false
   @gap = :other_text
 }
 
@@ -254,6 +256,7 @@ fn Reader.continue_part(edit self, line: Str) {
   }
 
   @gap = :nothing
+  @follows_bend = true
 }
 
 fn Reader.add_other_line(edit self, line: Str) {
@@ -276,9 +279,9 @@ fn Reader.add_other_line(edit self, line: Str) {
   // body is still preferred if it has their columns.
   is_bare_bend = is_shaped and not @awaits_first_bend()
 
-  @is_after_stray_bend =
+  @follows_bend =
     is_broken_row or is_spaced_bend or is_bare_bend or lines.could_be_bend(line, is_touching)
-  if @is_after_stray_bend {
+  if @follows_bend {
     @add_stray_bend(line, "may be a bend, but can't be read as one")
   } else if is_touching
       or @gap is :blank_lines and lines.has_digit(line)
@@ -317,6 +320,7 @@ fn Reader.start_table(edit self, header: Header) {
   if header.has_names() or @is_in_named_rows { @current = none }
   if @current is none or @gap is :blank_lines or @awaits_first_bend() { @gap = :nothing }
   @is_in_named_rows = header.has_names()
+  @follows_bend = false
   @latest_table = Table { header }
 }
 
@@ -378,7 +382,7 @@ fn Reader.start_order_list(edit self, header: Header) {
   @warn_of_columns(header)
   if @awaits_first_bend() { @current = none }
   @gap = :other_text
-  @is_after_stray_bend = false
+  @follows_bend = false
   @loose_lines = LooseLines()
   @order_list = OrderList { header }
 }

@@ -479,7 +479,7 @@ test "a quantity belongs to the heading above, before its first bend or just aft
   text = each(
     "Part: Lid\n@\n{right}",
     "Part: Lid\n{right}\n@\n{sharp}",
-    "Part: Lid\n{right}\n\n\n@",
+    "Part: Lid\n{right}\n\n,,,,\n@",
     "Part: Lid\nangle,flange,thickness,punch,die\n{right_cells}\n@",
     "Part: Lid\nBend: angle 90\n@",
     "Part: Lid\n{right.replace(" die", "\ndie")}\n\n@",
@@ -497,7 +497,7 @@ test "anywhere else, a quantity only warns" {
   above = each(
     "",
     right,
-    "Part: Lid\n{right}\n\nPlease deburr.",
+    "Part: Lid\n{right}\n\n{each("Please deburr.", "-----", "-- ", ">", titles.trim_prefix("part,"))}",
     "Part: Lid\nBend: angle 90,\ndie V12\n> Any news?",
     "Part: Lid\n{titles}\nLid,{right_cells}",
   )
