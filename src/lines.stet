@@ -81,9 +81,9 @@ pub fn quantity(line: Str) -> Text? {
   if line.ends_with(",") and not line.ends_with(",,") { "{value}," } else { value }
 }
 
-// Such a line is never a bend, however many numbers it has.
+// Such a line is never a bend, however many numbers it has, and even if it's struck out.
 pub fn is_readable_quantity(line: Str) -> Bool {
-  quantity(line) is some(written) and quantities.read(written) is :breaks(_)
+  quantity(line) is some(written) and quantities.read(without_strikes(written)) is :breaks(_)
 }
 
 // Returns the text of the values if the line is written as a bend: after "Bend:" or "Bend 2:", or

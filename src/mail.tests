@@ -992,3 +992,13 @@ test "a reply's new quantity counts, though it's only in the version that has no
   (text, page) = each((clear, unclear), (unclear, clear))
   expect read("Subject: Re: a\n{two_versions(text, page)}").parts == [lid_of([:breaks([500])])]
 }
+
+test "a struck-out quantity that belongs to no part only warns" {
+  above = each(
+    "part,angle,flange,thickness,punch,die\nLid,90,25,2,P1,V12\n",
+    "{list_of("Lid")}\nThanks\n",
+  )
+  request = read(Form.as_divs.body("{above}<s>Qty: 10, 25, 50, 100</s>"))
+  expect request.parts == [part_named("Lid")]
+  expect request.warnings == [`"Qty: ~10, 25, 50, 100" belongs to no part`]
+}

@@ -6,6 +6,7 @@ import ./bends { Part, by_name, lists_in }
 import ./fields { quoted }
 import ./lines { strike_mark }
 import ./lists { Findings }
+import ./quantities
 import ./tables
 
 // `part` is as it would be read with no strike, as a body's plain version has it.
@@ -21,7 +22,8 @@ pub fn read(text: Str) -> Reading {
   marked = lists.read(lines.tidy(text).lines().map(with_tildes).join("\n"))
   marked_by_name = by_name(marked.parts)
 
-  var struck = List<StruckPart>(), warnings = copy marked.warnings
+  var struck = List<StruckPart>()
+  var warnings = marked.warnings.map(warning => warning.replace(strike_mark, "~"))
   for name, copies in by_name(parts) {
     marked_copies = marked_by_name.get(name) else []
     if changed_copies(copies, marked_copies) is some(changed) {
@@ -47,7 +49,7 @@ fn counted_mentions(copies: [Part]) -> List<Part> {
 }
 
 // A struck-out heading or header stays one, so that the bends under it don't spoil the part above.
-// So does a quantity, which would otherwise be a note.
+// So does a quantity. A readable one keeps a real mark, so that it's still no note or bend.
 fn with_tildes(line: Str) -> Text {
   if not line.contains(strike_mark) { return line }
   (unmarked, marked) = (lines.without_strikes(line), line.replace(strike_mark, "~"))
@@ -56,9 +58,9 @@ fn with_tildes(line: Str) -> Text {
     return unmarked
   }
 
-  if lines.quantity(unicode.trim(marked)) is none
-      and lines.quantity(unicode.trim(unmarked)) is some(written) {
-    return "Qty: ~{written}"
+  if lines.quantity(unicode.trim(unmarked)) is some(written) {
+    if quantities.read(written) is :breaks(_) { return "Qty: {strike_mark}{written}" }
+    return if lines.quantity(unicode.trim(marked)) is none { "Qty: ~{written}" } else { marked }
   }
 
   if lines.heading(unicode.trim(unmarked)) is some(name) { "Part: ~{name}" } else { marked }
