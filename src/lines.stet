@@ -83,7 +83,8 @@ pub fn quantity(line: Str) -> Text? {
 
 // Such a line is never a bend, however many numbers it has, and even if it's struck out.
 pub fn is_readable_quantity(line: Str) -> Bool {
-  quantity(line) is some(written) and quantities.read(without_strikes(written)) is :breaks(_)
+  written = quantity(line) else return false
+  quantities.read(written) is :breaks(_) or quantities.read(without_strikes(written)) is :breaks(_)
 }
 
 // Returns the text of the values if the line is written as a bend: after "Bend:" or "Bend 2:", or

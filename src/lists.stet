@@ -168,15 +168,16 @@ fn Reader.add_line(edit self, untrimmed: Str) {
     return
   }
 
+  quantity = lines.quantity(line)
   if line.starts_with(">") {
     @add_quoted_line(line)
   } else if tables.header(untrimmed) is some(header) {
     @start_table(header)
   } else if tables.order_header(untrimmed) is some(header) {
     return @start_order_list(header)
-  } else if lines.quantity(line) is some(written) and @takes_quantity() {
+  } else if quantity is some(written) and @takes_quantity() {
     @current_part().quantities.push(quantities.read(written))
-  } else if lines.is_readable_quantity(line) {
+  } else if quantity is not none and lines.is_readable_quantity(line) {
     @warn("{quoted(line)} belongs to no part")
   } else if lines.bend_values(line) is some(values) {
     @add_bend_line(line, values)

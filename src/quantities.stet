@@ -14,7 +14,11 @@ const units: List<Text> = ["", "pcs", "pieces", "each", "off"]
 pub fn is_label(text: Str) -> Bool { labels.any(label => text.equals_no_case_ascii(label)) }
 
 // A quick test, which rules out most lines.
-pub fn could_have_label(line: Str) -> Bool { line.has('q') or line.has('Q') }
+pub fn could_have_label(line: Str) -> Bool {
+  if not (line.has('q') or line.has('Q')) { return false }
+  lower = line.lower_ascii()
+  labels.any(label => lower.contains(label))
+}
 
 // Reads text such as "250", "10/50/100" or "10, 50 pcs".
 pub fn read(text: Str) -> Quantity {

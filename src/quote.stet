@@ -35,8 +35,6 @@ pub type Reason =
   | no_station(bend: Size)
   | no_rate
 
-pub fn Quote.parts(self) -> List<QuotedPart> { @groups.flat_map(group => group.parts) }
-
 pub fn Quote.option_count(self) -> Size {
   // No price break is left without an option, and no option is made up.
   claim every group in @groups {
@@ -47,7 +45,7 @@ pub fn Quote.option_count(self) -> Size {
     any part in group.parts { part.breaks?.size == result }
   }
 
-  @parts().filter_map(part => part.breaks?.size).max() else 1
+  @groups.flat_map(group => group.parts.filter_map(part => part.breaks?.size)).max() else 1
 }
 
 fn QuotedPart.pieces(self, option: Size) -> Pieces {

@@ -12,6 +12,8 @@ fn quote_of(take bend_lists: List<List<Bend>>) -> Quote {
   make(sample_shop(), bend_lists.map(bends => Part { name: "part", bends }))
 }
 
+fn Quote.parts(self) -> List<QuotedPart> { @groups.flat_map(group => group.parts) }
+
 // Returns each group's stations and parts.
 fn Quote.outline(self) -> List<(List<Size>, List<Size>)> {
   @groups.map(group => (group.stations, group.parts.map(part => part.position)))

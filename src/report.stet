@@ -37,17 +37,19 @@ pub fn text(number: Int, shop: Shop, request: Request, quote: Quote) -> Text {
 
 // Returns the request's own warnings, and then one for each part that may lack its quantity.
 pub fn warnings(request: Request, quote: Quote) -> List<Text> {
-  quoted_parts = quote.parts().sorted_by(quoted => quoted.position)
-  has_quantities = quoted_parts.any(quoted => quoted.breaks is not none)
-  var all = copy request.warnings
-  for quoted in quoted_parts {
-    name = request.parts[quoted.position].name
-    if quoted.breaks is none and (has_quantities or quantities.could_end_name(name)) {
-      all.push("{fields.quoted(name)} has no quantity, and is timed as one piece")
+  has_quantities = quote.groups.any(group => group.parts.any(quoted => quoted.breaks is not none))
+  var doubtful = List<Size>()
+  for group in quote.groups {
+    for quoted in group.parts {
+      name = request.parts[quoted.position].name
+      if quoted.breaks is none and (has_quantities or quantities.could_end_name(name)) {
+        doubtful.push(quoted.position)
+      }
     }
   }
 
-  all
+  request.warnings + doubtful.sorted()
+    .map(at => "{fields.quoted(request.parts[at].name)} has no quantity, and is timed as one piece")
 }
 
 fn name_and_figures(figure_count: Size) -> List<unicode.Align> {
