@@ -235,12 +235,13 @@ fn choose(take as_plain: Version, take as_html: Version) -> Side {
   // If both show where earlier mail begins, the parts depend only on what's above that.
   claim if text.earlier is not none and page.earlier is not none {
     (in_text, in_page) = (text.side(text.struck, page.struck), page.side(text.struck, page.struck))
-    result.found.parts
-      == if page.fullness() > text.fullness() {
-        versions.compare(in_page, in_text, false).found.parts
-      } else {
-        versions.compare(in_text, in_page, true).found.parts
-      }
+    compared = if page.fullness() > text.fullness() {
+      versions.compare(in_page, in_text, false).found
+    } else {
+      versions.compare(in_text, in_page, true).found
+    }
+
+    result.found.parts == compared.parts and result.found.spare_mentions == compared.spare_mentions
   }
 
   has_earlier_list = as_plain.has_earlier_list() or as_html.has_earlier_list()
@@ -294,8 +295,9 @@ pub proof fn earlier_mail_changes_no_part(text: Str, page: Str, other_text: Str,
   }
 }
 
-fn parts_of_reply(text: Str, page: Str) -> List<Part> {
-  choose(version_of(text, true, false), version_of(page, true, false)).found.parts
+fn parts_of_reply(text: Str, page: Str) -> (List<Part>, List<Part>) {
+  found = choose(version_of(text, true, false), version_of(page, true, false)).found
+  (found.parts, found.spare_mentions)
 }
 
 fn prefers_html(as_plain: Version, as_html: Version) -> Bool {
