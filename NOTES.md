@@ -53,7 +53,7 @@ In a body with two versions, rules 6 and 9 are about the version that the part g
 - All the parts in a text whose transfer encoding is damaged, or that lacks its closing MIME boundary, are unreadable, even in an attached message. A byte that isn't valid in the text's charset is just read as U+FFFD.
 - Asterisks in a heading are taken for bold and dropped, except between two ASCII letters or digits, or two spaces.
 - A quantity's line may have a bullet, bold asterisks or a spreadsheet's empty cells, as a heading may. But one that ends in a single comma can't be read, since it may have been wrapped.
-- The lines around a quantity are read as if it weren't there. It still follows a bend across another quantity or a row of empty cells, but not a row of dashes, and it may follow a bend that can't be read. An unreadable one that belongs to no part is read as any other line is.
+- The lines around a quantity are read as if it weren't there, except that it ends an order list. It still follows a bend across another quantity or a row of empty cells, but not a row of dashes, and it may follow a bend that can't be read. An unreadable one that belongs to no part is read as any other line is.
 - A quantity's unit may be in any case, with or without a space before it. Two quantities are the same if they have the same numbers in the same order.
 - A fault in a part's list is given as its reason before a fault in its quantity, and a quantity that can't be read before different ones.
 - A bend list's row may leave a quantity's cell off its end, but an order list's row can't. A row of an order list with no name, or a ditto mark, gives its quantity to the part above.

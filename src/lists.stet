@@ -179,6 +179,7 @@ fn Reader.add_line(edit self, untrimmed: Str) {
     @current_part().quantities.push(quantities.read(written))
   } else if quantity is not none and lines.is_readable_quantity(line) {
     @warn("{quoted(line)} belongs to no part")
+    return @close_order_list()
   } else if lines.bend_values(line) is some(values) {
     @add_bend_line(line, values)
   } else if @order_row_in(untrimmed) is some(row) {

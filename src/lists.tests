@@ -533,7 +533,9 @@ test "a quantity is given once or warned of, and changes nothing else" (
 
   for edit part in found.parts { part.quantities.retain(other => other != given) }
   found.warnings.retain(other => other != warning)
-  expect found == read(start + end)
+
+  // It doesn't fit an order list, and so ends one.
+  expect found == read(start + (if between.has(:order_list) { "\n" } else { "" }) + end)
 }
 
 // What a row may have in its quantity column. `shown` is what that adds to its part's outline.
@@ -593,8 +595,8 @@ test "an order list ends at a blank line, or at one that doesn't fit" {
     == ["Lid: 250", "\"{unread}\" wasn't read"]
   expect quantity_outline("Part,Qty\nLid,250\nPart: Tray,\nQty: 40\n{right}")
     == ["Lid: 250", "Tray: 40"]
-  expect quantity_outline("Part: Clip\nPart,Qty\nLid,250\nQty: 40")
-    == ["Clip:", "Lid: 250", `"Qty: 40" belongs to no part`]
+  expect quantity_outline("Part: Clip\nPart,Qty\nLid,250\nQty: 40\nTray,5")
+    == ["Clip:", "Lid: 250", `"Qty: 40" belongs to no part`, `"Tray,5" wasn't read`]
 }
 
 test "a heading isn't an order list's header, though it has the same labels" {
