@@ -1,7 +1,7 @@
 # Notes
 
 ## Open questions
-- **Should a part that's listed only in the body's other version be unreadable, if it has a quantity there?** Rule 12 could be read that way. It's left out with the same warning as before, since it's often a quoted part under a garbled name. Its quantity counts if the request has the part elsewhere.
+- **With `--subtotals`, which group should pay for a station that several groups use?** Charging each would bill its setup twice, against rule 1. So the first group that uses it pays in full, and a later group's `Setup` may be 0 s. Groups are in the order that their parts are first named, so a mention can change which one pays, though never the total.
 
 ## Rules that must always hold
 1. No station's setup is charged twice in an option of a quote, and a setup is charged exactly when a quoted part uses it.
@@ -15,8 +15,10 @@
 9. A part is never quoted on only some of the bends in its table's rows.
 10. No bend that's hidden by `display:none` in a `style` attribute, or by the `hidden` attribute, is ever charged.
 11. A part that both versions of a body read in full is quoted only if they agree.
-12. A part that's given a quantity is quoted on just that quantity, or is unreadable.
+12. A part that's given a quantity is quoted on just that quantity, or is unreadable. But a part that's listed only in the body's other version is left out with its warning, even if it has a quantity there.
 13. How many pieces are wanted never changes a quoted part's stations or group.
+14. In each option, a group's subtotal is exactly its `Setup` row plus its parts' times, and the subtotals add up to the total.
+15. `--subtotals` only adds those two rows to each group, and widens its columns to fit. Without it, no quote has them.
 
 In a body with two versions, rules 6 and 9 are about the version that the part goes by.
 
@@ -59,7 +61,7 @@ In a body with two versions, rules 6 and 9 are about the version that the part g
 - A bend list's row may leave a quantity's cell off its end, but an order list's row can't. A row of an order list with no name, or a ditto mark, gives its quantity to the part above.
 - In HTML, an order list's rows are those below its header in the same table, even if each cell is a paragraph.
 - An order list ends a mention, and a bend below it is parted from any bends above it. A row of empty cells ends the list as a blank line does, and the line after it warns as it would after a bend list.
-- Apart from the open question, a quantity in the version of a body that isn't chosen counts as a mention, so its part is unreadable if nothing that's read lists it. If that version is damaged, and the chosen one gives the part no quantity, the part is unreadable.
+- A quantity in the version of a body that isn't chosen counts as a mention, so its part is unreadable if nothing that's read lists it, unless rule 12 leaves it out. That quantity still counts if the request has the part elsewhere. If that version is damaged, and the chosen one gives the part no quantity, the part is unreadable.
 - If only one version of a reply has a mark, a quantity in the other is taken for earlier mail if it's under a mention and earlier mail gives the part the same one, or if it's with a list that may be earlier. A list is matched by its bends alone.
 - The `x` that ends a name such as `Lid x250` may be in either case. The warnings of parts with no quantity are in the parts' order.
 - A part's name is shown up to 100 columns wide.
