@@ -24,6 +24,9 @@ pub data QuotedPart {
   breaks: Breaks?,  // none if it's given no quantity
 }
 
+// What a group is billed: the setups that it's charged, and for each option, those plus its parts.
+pub data Subtotal { setup_seconds: Int, seconds: List<i128> }
+
 pub data UnreadablePart { position: Size, reason: Reason }
 
 pub type Reason =
@@ -68,12 +71,14 @@ pub fn QuotedPart.seconds(self, option: Size) -> i128 {
   i128(@pieces(option)) * @piece_seconds
 }
 
+fn Group.bending_seconds(self, option: Size) -> i128 { @parts.sum(part => part.seconds(option)) }
+
 pub fn Quote.bending_seconds(self, option: Size) -> i128 {
   claim result == @groups.sum(
     group => group.parts.sum(part => part.pieces_wanted(option) * part.piece_seconds)
   )
 
-  @groups.sum(group => group.parts.sum(part => part.seconds(option)))
+  @groups.sum(group => group.bending_seconds(option))
 }
 
 pub fn Quote.total_seconds(self, option: Size) -> i128 { @setup_seconds + @bending_seconds(option) }
@@ -84,6 +89,32 @@ pub fn Quote.total_minutes(self, option: Size) -> i128 {
   claim 0 <= result * 60 - @total_seconds(option) < 60
 
   (@total_seconds(option) + 59).floor_div(60)
+}
+
+// Returns a subtotal for each group.
+pub fn Quote.subtotals(self, shop: Shop) -> List<Subtotal> {
+  option_count = @option_count()
+  shares = @setup_shares(shop)
+  List.filled_by(@groups.size, at => Subtotal {
+    setup_seconds: shares[at],
+    seconds: List.filled_by(
+      option_count,
+      option => shares[at] + @groups[at].bending_seconds(option),
+    ),
+  })
+}
+
+// Returns the setup time that each group is charged. A station is only set up once, so if several
+// groups use it, the first pays.
+fn Quote.setup_shares(self, shop: Shop) -> List<Int> {
+  var shares = List.filled(@groups.size, 0)
+  for station in @setups {
+    payer = @groups.find_where(group => group.stations.has(station))
+      else panic("a station is only set up if a group uses it")
+    shares[payer] += shop.stations[station].setup_seconds
+  }
+
+  shares
 }
 
 // The claims use this in place of `Station.handles`, so that a slip there can't go unnoticed.

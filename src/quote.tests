@@ -33,6 +33,26 @@ test "a station that two groups use is set up once" {
   expect quote.setups == [light, gooseneck] and quote.setup_seconds == 1440
 }
 
+test "a station that several groups use is in just the first one's subtotal" {
+  hook = bend(90, punch: "G2")
+  expect quote_of([[bend(90)], [hook, bend(90)], [hook]]).subtotals(sample_shop()) == [
+    Subtotal { setup_seconds: 600, seconds: [617] },
+    Subtotal { setup_seconds: 840, seconds: [874] },
+    Subtotal { setup_seconds: 0, seconds: [17] },
+  ]
+
+  expect quote_of([[hook, bend(90)], [bend(90)]]).subtotals(sample_shop()) == [
+    Subtotal { setup_seconds: 1440, seconds: [1474] },
+    Subtotal { setup_seconds: 0, seconds: [17] },
+  ]
+}
+
+test "an unreadable part is in no subtotal" {
+  expect quote_of([[bend(90, punch: "G2"), bend(10)], [bend(90)]]).subtotals(sample_shop())
+    == [Subtotal { setup_seconds: 600, seconds: [617] }]
+  expect quote_of([[bend(10)]]).subtotals(sample_shop()).is_empty()
+}
+
 test "only the total is rounded, and it's rounded up" {
   five = quote_of(List.filled(5, [bend(90, 1)]))
   expect five.total_seconds(0) == 660 and five.total_minutes(0) == 11
@@ -75,8 +95,10 @@ test "quantities are never added, and a part is unreadable unless they agree" {
 test "a million pieces at the highest rate are timed exactly" {
   rates = [Rate { up_to_thickness: 2, seconds_per_bend: u32.max_value() }]
   part = Part { ..lid_with([:breaks([1_000_000])]), bends: List.filled(3000, bend(90)) }
-  expect "{make(Shop { ..sample_shop(), rates }, [part]).total_seconds(0)}"
-    == "12884901885000000600"
+  shop = Shop { ..sample_shop(), rates }
+  quote = make(shop, [part])
+  expect "{quote.total_seconds(0)}" == "12884901885000000600"
+  expect "{quote.subtotals(shop)[0].seconds[0]}" == "12884901885000000600"
 }
 
 test "a part joins a station that another part needs, rather than add a cheaper one" {
@@ -193,5 +215,6 @@ test "each option is timed on its own pieces, at the stations that single pieces
   for option in 0..option_count {
     expect quote.total_seconds(option) == totals[option]
     expect quote.total_minutes(option) == totals[option].ceil_div(60)
+    expect quote.subtotals(shop).sum(subtotal => subtotal.seconds[option]) == totals[option]
   }
 }
