@@ -1,4 +1,4 @@
-// bend-quotes --shop FILE MAILBOX
+// bend-quotes [--subtotals] --shop FILE MAILBOX
 //
 // Prints a quote for each request in the mailbox, as soon as it has been read.
 import cli
@@ -13,6 +13,7 @@ import ./shop { Shop }
 // Quotes setup and bending time for each bend request in a mailbox.
 data Options {
   shop: cli.File,           // the shop's tool stations and rates, as JSON
+  subtotals: Bool,          // end each group with its setup time and subtotal
   mailbox: cli.FileOrDash,  // the exported mbox file, or - for standard input
 }
 
@@ -44,11 +45,13 @@ fn run(options: Options) -> Tally {
     }
 
     message = next else return tally
-    if not (is_first and message.is_folder_data()) { print_quote(the_shop, message, edit tally) }
+    if not (is_first and message.is_folder_data()) {
+      print_quote(the_shop, message, options.subtotals, edit tally)
+    }
   }
 }
 
-fn print_quote(the_shop: Shop, message: mbox.Message, edit tally: Tally) {
+fn print_quote(the_shop: Shop, message: mbox.Message, has_subtotals: Bool, edit tally: Tally) {
   request = mail.read(message.bytes)
   made = quote.make(the_shop, request.parts)
   tally.quotes += 1
@@ -56,7 +59,7 @@ fn print_quote(the_shop: Shop, message: mbox.Message, edit tally: Tally) {
   if not (made.unreadable.is_empty() and warnings.is_empty()) { tally.to_check += 1 }
 
   gap = if tally.quotes == 1 { "" } else { "\n" }
-  io.write_stdout(gap + report.text(tally.quotes, the_shop, request, made)) catch e {
+  io.write_stdout(gap + report.text(tally.quotes, the_shop, request, made, has_subtotals)) catch e {
     fail Failure.lost_output("the output is incomplete: {e}")
   }
 }

@@ -153,6 +153,7 @@ test "lost output ends the run with 3" with scenarios {
 const right = "Bend: angle 90, flange 25, thickness 2, punch P1, die V12\n"
 const sharp = "Bend: angle 45, flange 25, thickness 2, punch P1, die V12\n"
 const tray = "Part: Tray\n{right}"
+const clip = "Part: Clip\nBend: angle 90, flange 25, thickness 1, punch P1, die V12\n"
 const original = "-----Original Message-----\n"
 
 const earlier_header =
@@ -433,7 +434,6 @@ test "a part is unreadable if the body's versions give it different bends" with 
 const lid_and_tray = "  Lid   2 bends x 17 s  34 s\n  Tray   1 bend x 17 s  17 s\n"
 
 test "a part that only the body's other version lists gives a warning" with scenarios {
-  clip = "Part: Clip\nBend: angle 90, flange 25, thickness 1, punch P1, die V12\n"
   content = in_two_versions("{lid}{shallow}{tray}", "{lid}{shallow}{clip}")
   quote = "{heading("Clips")}{light_group}{lid_and_tray}"
     + "Warnings\n  \"Clip\" is listed only in the body's other version\nTime\n{light_times(51)}"
@@ -715,5 +715,174 @@ test "an order list gives the quantities for an attached bend list" with scenari
       Total        9924 s
       Rounded up  166 min
 
+    """))
+}
+
+const hooked = "Bend: angle 90, flange 25, thickness 2, punch G2, die V12\n"
+
+fn expect_subtotals(mailbox: Str, exit_code: u8, stdout: Str) {
+  run = run_command("--subtotals --shop shop -", input: mailbox)
+  expect run.stdout == stdout
+  expect run.exit_code == exit_code
+}
+
+test "with --subtotals, a group ends with its setup and its subtotal" with scenarios {
+  with_tool(() => expect_subtotals(message("Covers", plain("{lid}{right}\n{clip}")), 0, """
+    {heading("Covers")}{light_group}  Lid       2 bends x 17 s   34 s
+      Clip       1 bend x 12 s   12 s
+      Setup                     600 s
+      Subtotal                  646 s
+    Time
+    {light_times(46)}
+    """))
+}
+
+test "each group has a subtotal for each of the quote's options, if they're asked for"
+    with scenarios {
+  mailbox = message(
+    "Breaks",
+    plain("Part: Lid\nQty: 10/50\n{right}{right}\n{clip}Qty: 5\n\nPart: Foot\nQty: 4/8/20\n{foot}"),
+  )
+
+  times = """
+    Time
+      Setup       1800 s  1800 s  1800 s
+      Bending      540 s  2040 s  2460 s
+      Total       2340 s  3840 s  4260 s
+      Rounded up  39 min  64 min  71 min
+
+    """
+
+  with_tool(() => {
+    expect_subtotals(mailbox, 0, """
+      {heading("Breaks")}{both_setups}Group 1: Light
+        Lid       10/50 pcs x 2 bends x 17 s   340 s  1700 s  1700 s
+        Clip           5 pcs x 1 bend x 12 s    60 s    60 s    60 s
+        Setup                                  600 s   600 s   600 s
+        Subtotal                              1000 s  2360 s  2360 s
+      Group 2: Heavy
+        Foot      4/8/20 pcs x 1 bend x 35 s   140 s   280 s   700 s
+        Setup                                 1200 s  1200 s  1200 s
+        Subtotal                              1340 s  1480 s  1900 s
+      {times}
+      """)
+
+    expect_quotes(mailbox, 0, """
+      {heading("Breaks")}{both_setups}Group 1: Light
+        Lid   10/50 pcs x 2 bends x 17 s  340 s  1700 s  1700 s
+        Clip       5 pcs x 1 bend x 12 s   60 s    60 s    60 s
+      Group 2: Heavy
+        Foot  4/8/20 pcs x 1 bend x 35 s  140 s  280 s  700 s
+      {times}
+      """)
+  })
+}
+
+test "a group's setup covers all of its stations" with scenarios {
+  body = "Part: Channel, left hand\n{sharp}{hooked}\nPart: Foot\n{foot}{foot}"
+  with_tool(() => expect_subtotals(message("Channels", plain(body)), 0, """
+    {heading("Channels")}Setups
+      Acute      punch P1, die V12   720 s
+      Gooseneck  punch G2, die V12   840 s
+      Heavy      punch P3, die V32  1200 s
+    Group 1: Acute + Gooseneck
+      Channel, left hand  2 bends x 17 s    34 s
+      Setup                               1560 s
+      Subtotal                            1594 s
+    Group 2: Heavy
+      Foot      2 bends x 35 s    70 s
+      Setup                     1200 s
+      Subtotal                  1270 s
+    Time
+      Setup       2760 s
+      Bending      104 s
+      Total       2864 s
+      Rounded up  48 min
+
+    """))
+}
+
+test "a group isn't billed for a station that an earlier group pays for" with scenarios {
+  body = "{lid}Part: Channel\n{right}{hooked}Part: Hook\n{hooked}"
+  with_tool(() => expect_subtotals(message("Shared", plain(body)), 0, """
+    {heading("Shared")}Setups
+      Light      punch P1, die V12  600 s
+      Gooseneck  punch G2, die V12  840 s
+    Group 1: Light
+      Lid       1 bend x 17 s   17 s
+      Setup                    600 s
+      Subtotal                 617 s
+    Group 2: Light + Gooseneck
+      Channel   2 bends x 17 s   34 s
+      Setup                     840 s
+      Subtotal                  874 s
+    Group 3: Gooseneck
+      Hook      1 bend x 17 s  17 s
+      Setup                     0 s
+      Subtotal                 17 s
+    Time
+      Setup       1440 s
+      Bending       68 s
+      Total       1508 s
+      Rounded up  26 min
+
+    """))
+}
+
+test "subtotals leave out unreadable parts, and change no warning" with scenarios {
+  body = "Part: Lid\nQty: 250\n{right.repeat(4)}\n{clip}\nPart: Foot\nQty: 50,100\n{foot}"
+  with_tool(() => expect_subtotals(message("Mixed", plain(body)), 1, """
+    {heading("Mixed")}{light_group}  Lid       250 pcs x 4 bends x 17 s  17000 s
+      Clip                 1 bend x 12 s     12 s
+      Setup                                 600 s
+      Subtotal                            17612 s
+    Unreadable parts
+      Foot  its quantity "50,100" can't be read
+    Warnings
+    {untimed("Clip")}Time, without the unreadable parts
+      Setup         600 s
+      Bending     17012 s
+      Total       17612 s
+      Rounded up  294 min
+
+    """))
+}
+
+test "each quote has its own subtotals, and one with no groups has none" with scenarios {
+  mailbox = message("First", plain(lid))
+    + message("Hello", plain("Are you open on Friday?\n"))
+    + message("Third", plain("Part: Tray\nQty: 1\n{right.repeat(3)}"))
+
+  with_tool(() => expect_subtotals(mailbox, 1, """
+    {heading("First")}{light_group}  Lid       1 bend x 17 s   17 s
+      Setup                    600 s
+      Subtotal                 617 s
+    Time
+    {light_times(17)}
+    {heading("Hello", 2)}Warnings
+      no bend list was found
+    Time
+      Setup         0 s
+      Bending       0 s
+      Total         0 s
+      Rounded up  0 min
+
+    {heading("Third", 3)}{light_group}  Tray      1 pc x 3 bends x 17 s   51 s
+      Setup                            600 s
+      Subtotal                         651 s
+    Time
+    {light_times(51)}
+    """))
+}
+
+test "a part that only the other version lists is left out, even with a quantity" with scenarios {
+  content = in_two_versions("{lid}\n{clip}", "{lid}\nPart: Tray\nQty: 40\n{right}")
+  with_tool(() => expect_quotes(message("Two versions", content), 1, """
+    {heading("Two versions")}{light_group}  Lid   1 bend x 17 s  17 s
+      Clip  1 bend x 12 s  12 s
+    Warnings
+      "Tray" is listed only in the body's other version
+    Time
+    {light_times(29)}
     """))
 }

@@ -5,12 +5,18 @@ import ./bends { Part }
 import ./fields
 import ./mail { Request }
 import ./quantities { Breaks }
-import ./quote { Group, Quote, Reason }
+import ./quote { Group, Quote, Reason, Subtotal }
 import ./shop { Shop }
 
 type Rows = List<List<Text>>
 
-pub fn text(number: Int, shop: Shop, request: Request, quote: Quote) -> Text {
+pub fn text(
+  number: Int,
+  shop: Shop,
+  request: Request,
+  quote: Quote,
+  has_subtotals: Bool = false,
+) -> Text {
   is_incomplete = not quote.unreadable.is_empty()
   option_count = quote.option_count()
   var sections = List<Text>()
@@ -20,8 +26,13 @@ pub fn text(number: Int, shop: Shop, request: Request, quote: Quote) -> Text {
     :left,
     :right,
   ]))
+
+  subtotals: List<Subtotal> = if has_subtotals { quote.subtotals(shop) } else { [] }
   for at, group in quote.groups {
-    sections.push(group_section(at + 1, shop, request.parts, group, option_count))
+    var rows = part_rows(request.parts, group, option_count)
+    if has_subtotals { rows += subtotal_rows(subtotals[at]) }
+    names = group.stations.map(station => shop.stations[station].name).join(" + ")
+    sections.push(section("Group {at + 1}: {names}", rows, name_and_figures(option_count + 1)))
   }
 
   sections.push(section("Unreadable parts", quote.unreadable.map(unreadable => {
@@ -78,16 +89,20 @@ fn setup_row(shop: Shop, at: Size) -> List<Text> {
   [station.name, "punch {station.punch}, die {station.die}", "{station.setup_seconds} s"]
 }
 
-fn group_section(number: Int, shop: Shop, parts: [Part], group: Group, option_count: Size) -> Text {
-  names = group.stations.map(at => shop.stations[at].name).join(" + ")
-  rows: Rows = group.parts.map(quoted => {
+fn part_rows(parts: [Part], group: Group, option_count: Size) -> Rows {
+  group.parts.map(quoted => {
     part = parts[quoted.position]
     pieces = if quoted.breaks is some(breaks) { "{shown_pieces(breaks)} x " } else { "" }
     product = "{pieces}{part.bends.size.with_noun("bend", "bends")} x {quoted.rate} s"
     [shown_name(part), product] + List.filled_by(option_count, at => "{quoted.seconds(at)} s")
   })
+}
 
-  section("Group {number}: {names}", rows, name_and_figures(option_count + 1))
+fn subtotal_rows(subtotal: Subtotal) -> Rows {
+  [
+    ["Setup", ""] + subtotal.seconds.map(_ => "{subtotal.setup_seconds} s"),
+    ["Subtotal", ""] + subtotal.seconds.map(seconds => "{seconds} s"),
+  ]
 }
 
 fn shown_pieces(breaks: Breaks) -> Text {
