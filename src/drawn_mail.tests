@@ -251,6 +251,7 @@ fn DrawnRequest.expect_groups(self, shop: DrawnShop, quote: PrintedQuote) {
     stations = Station.all.filter(station => group.stations.has(station.name))
     expect group.stations == stations.map(station => Text(station.name))
     expect quote.groups.count(other => other.stations == group.stations) == 1
+    expect group.sums.is_empty()
     for at, part in @parts {
       if group.parts.any(row => row.name == names[at]) { expect part.can_be_made(stations) }
     }
@@ -262,4 +263,33 @@ fn DrawnRequest.expect_groups(self, shop: DrawnShop, quote: PrintedQuote) {
     tools: "punch {station.punch}, die {station.die}",
     seconds: shop.setup(station),
   })
+}
+
+// `summed` is this request's quote with --subtotals. It's the same, but for each group's last rows.
+pub fn DrawnRequest.expect_subtotals(
+  self,
+  shop: DrawnShop,
+  quote: PrintedQuote,
+  summed: PrintedQuote,
+) {
+  var expected = quote, unpaid = Station.all.map(station => shop.setup(station))
+  var totals = List.filled(@option_count(), 0)
+  for edit group in expected.groups {
+    var setup = 0
+    for at, station in Station.all {
+      if group.stations.has(station.name) { setup += replace(edit unpaid[at], 0) }
+    }
+
+    subtotals = List.filled_by(totals.size, at => setup + group.parts.sum(row => row.seconds[at]))
+    for at, seconds in subtotals { totals[at] += seconds }
+    group.sums = [
+      ["Setup"] + subtotals.map(_ => "{setup} s"),
+      ["Subtotal"] + subtotals.map(seconds => "{seconds} s"),
+    ]
+  }
+
+  expect summed == expected
+
+  // Billing each group as a line comes to just the total.
+  expect summed.times[2] == ["Total"] + totals.map(seconds => "{seconds} s")
 }

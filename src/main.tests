@@ -63,6 +63,12 @@ test "each request in any mailbox gets a quote that shows its own parts and figu
     remark = if to_check > 0 { ", {to_check} with unreadable parts or warnings" } else { "" }
     expect run.stderr == "bend-quotes: {drawn.size.with_noun("quote", "quotes")}{remark}\n"
     expect run.exit_code == if to_check > 0 { 1 } else { 0 }
+
+    flagged = run_command("--subtotals --shop shop -", input: mailbox)
+    summed = printed.read_quotes(flagged.stdout)
+    expect summed.size == drawn.size
+    for at, request in drawn { request.expect_subtotals(drawn_shop, shown[at], summed[at]) }
+    expect flagged.stderr == run.stderr and flagged.exit_code == run.exit_code
   })
 }
 

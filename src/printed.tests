@@ -3,7 +3,7 @@
 
 pub data PrintedSetup { station: Text, tools: Text, seconds: Int }
 pub data PrintedPart { name: Text, pieces: Text?, bend_count: Int, rate: Int, seconds: List<Int> }
-pub data PrintedGroup { stations: List<Text>, parts: List<PrintedPart> }
+pub data PrintedGroup { stations: List<Text>, parts: List<PrintedPart>, sums: List<List<Text>> }
 
 pub data PrintedQuote {
   title: Text,
@@ -37,7 +37,9 @@ fn read_quote(text: Str) -> PrintedQuote {
       quote.setups += rows.map(row => read_setup(row))
     } else if title.strip_prefix("Group {quote.groups.size + 1}: ") is some(names) {
       stations = names.split_text(" + ").map(name => Text(name))
-      quote.groups.push(PrintedGroup { stations, parts: rows.map(row => read_part(row)) })
+      end = rows.find_where(row => not row[1].contains(" x ")) else rows.size
+      parts = rows[..end].map(row => read_part(row))
+      quote.groups.push(PrintedGroup { stations, parts, sums: rows[end..] })
     } else if title == "Unreadable parts" {
       expect rows.all(row => row.size == 2)
       quote.unreadable_names += rows.map(row => row[0])

@@ -8,9 +8,10 @@ bend='Bend: angle 90, flange 25, thickness 2, punch P1, die V12'
 titles='part,angle,flange,thickness,punch,die'
 
 # Quotes the mailbox on standard input, and checks the exit code and how many totals are as given.
+# A fourth argument is a flag for the program.
 expect_totals() {
   code=0
-  timeout 60 "$PROGRAM" --shop "$shop" - > out 2> err || code=$?
+  timeout 60 "$PROGRAM" ${4-} --shop "$shop" - > out 2> err || code=$?
   count=$(grep -c "^  Total  *$3 s\$" out || true)
   if [ "$code" != "$1" ] || [ "$count" != "$2" ]; then
     echo "expected exit code $1 and $2 totals of $3 s, but got $code and $count: $(cat err)"
@@ -92,3 +93,17 @@ echo 'a reply that gives one part a great many quantities, and marks earlier mai
   seq 50000 | sed 's/.*/Lid,&\nTray,&/'
   printf '</pre>\n--b--\n'
 } | expect_totals 1 1 770
+
+echo 'subtotals for a great many groups, each with its own set of sixteen stations'
+shop=sixteen.json
+limits='"min_angle": 90, "max_angle": 90, "min_thickness": 2, "max_thickness": 2'
+stations=$(seq 16 | sed "s/.*/{\"name\": \"S&\", \"punch\": \"P&\", \"die\": \"V12\", \"setup_seconds\": 600, $limits}/" | paste -sd,)
+echo "{\"stations\": [$stations], \"rates\": [{\"up_to_thickness\": 2, \"seconds_per_bend\": 1}]}" > "$shop"
+{
+  printf '%s\n\n%s,qty\n' "$separator" "$titles"
+  seq 65535 | awk '{
+    for (at = 1; at <= 16; at++) if (int($1 / 2 ^ (at - 1)) % 2) print $1 ",90,25,2,P" at ",V12,1/10"
+  }'
+} | expect_totals 0 1 '533888 s  *5252480' --subtotals
+sums=$(awk '$1 == "Subtotal" { rows++; one += $2; ten += $4 } END { print rows, one, ten }' out)
+[ "$sums" = '65535 533888 5252480' ]
