@@ -13,7 +13,7 @@ table Station | punch: Str | die: Str | min_angle: Int | max_angle: Int | max_th
 }
 
 // Times are few, so that choices often tie. There's a rate for each thickness from 1 to 4 mm.
-type Small = Int where 0 <= it <= 4
+pub type Small = Int where 0 <= it <= 4
 pub data DrawnShop { setups: [Small; 5], rates: [Small; 4] }
 
 fn DrawnShop.setup(self, station: Station) -> Int { @setups[Int(station)] * 450 }
@@ -69,6 +69,21 @@ const names: List<Text> = ["Lid", "Side panel", "B-7", "Tür"]
 type Parts = List<DrawnPart> where it.size <= 4
 pub data DrawnRequest { parts: Parts, form: Form, is_reply: Bool }
 pub type DrawnMailbox = List<DrawnRequest> where it.size <= 3
+
+// Many drawn parts are unreadable, so groups seldom share a station. Here each part can be made.
+pub fn DrawnRequest.crowded(picks: [(Small, Small, Small); 4]) -> DrawnRequest {
+  bends: List<DrawnBend> = [:square, :sharp, :shallow, :broad, :hooked]
+  quantities: List<DrawnQuantity?> = [none, :single, :many, :falling, :rising]
+  parts = picks.map(((first, second, quantity)) => DrawnPart {
+    thickness: 2,
+    bends: [bends[first], bends[second]],
+    place: :body_lines,
+    is_in_cover_note: false,
+    listed: quantities[quantity],
+  })
+
+  DrawnRequest { parts, form: :as_plain, is_reply: false }
+}
 
 fn DrawnPart.place_of_list(self) -> Place {
   if @bends.is_empty() { :body_lines } else { @place }

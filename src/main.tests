@@ -1,6 +1,6 @@
 // These tests run the real main on a simulated machine.
 import server/scenarios { CommandResult, run_command, start_command, write_file }
-import ./drawn_mail { DrawnMailbox, DrawnShop }
+import ./drawn_mail { DrawnMailbox, DrawnRequest, DrawnShop, Small }
 import ./printed
 import ./samples { html, multipart, plain, shop_json }
 
@@ -69,6 +69,21 @@ test "each request in any mailbox gets a quote that shows its own parts and figu
     expect summed.size == drawn.size
     for at, request in drawn { request.expect_subtotals(drawn_shop, shown[at], summed[at]) }
     expect flagged.stderr == run.stderr and flagged.exit_code == run.exit_code
+  })
+}
+
+test "however groups share stations, their subtotals add up to the total" (
+  drawn_shop: DrawnShop,
+  picks: [(Small, Small, Small); 4],
+) with scenarios {
+  request = DrawnRequest.crowded(picks)
+  mailbox = request.message(1)
+  with_tool(() => {
+    write_file("shop", drawn_shop.json())
+    shown = printed.read_quotes(run_on(mailbox).stdout)
+    summed = printed.read_quotes(run_command("--subtotals --shop shop -", input: mailbox).stdout)
+    request.expect_quote(1, drawn_shop, shown[0])
+    request.expect_subtotals(drawn_shop, shown[0], summed[0])
   })
 }
 
