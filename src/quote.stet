@@ -91,8 +91,42 @@ pub fn Quote.total_minutes(self, option: Size) -> i128 {
   (@total_seconds(option) + 59).floor_div(60)
 }
 
-// Returns a subtotal for each group.
+// The setup time of those of these stations that this group is the first to use.
+spec fn Quote.setup_due(self, shop: Shop, stations: [Size], at: Size) -> Int {
+  stations.sum(station => if @is_first_to_use(at, station) {
+    Int(shop.stations.get(station)?.setup_seconds else 0)
+  } else {
+    0
+  })
+}
+
+spec fn Group.bending_due(self, option: Size) -> Int {
+  @parts.sum(part => part.pieces_wanted(option) * part.piece_seconds)
+}
+
+spec fn Quote.is_first_to_use(self, at: Size, station: Size) -> Bool {
+  at < @groups.size
+    and @groups[at].stations.has(station)
+    and every earlier in 0..at { not @groups[earlier].stations.has(station) }
+}
+
 pub fn Quote.subtotals(self, shop: Shop) -> List<Subtotal> {
+  claim result.size == @groups.size
+
+  // A group is charged for just the setups that it's the first to use.
+  claim every at, subtotal in result { subtotal.setup_seconds == @setup_due(shop, @setups, at) }
+
+  // In each option, a group's subtotal is exactly that plus its parts' times.
+  claim every at, subtotal in result {
+    subtotal.seconds.size == @option_count() and every option, seconds in subtotal.seconds {
+      seconds == subtotal.setup_seconds + @groups[at].bending_due(option)
+    }
+  }
+
+  // Between them, the groups are charged each of the quote's setups once.
+  claim result.sum(subtotal => subtotal.setup_seconds)
+    == @setups.sum(setup => Int(shop.stations[setup].setup_seconds))
+
   option_count = @option_count()
   shares = @setup_shares(shop)
   List.filled_by(@groups.size, at => Subtotal {
@@ -107,8 +141,15 @@ pub fn Quote.subtotals(self, shop: Shop) -> List<Subtotal> {
 // Returns the setup time that each group is charged. A station is only set up once, so if several
 // groups use it, the first pays.
 fn Quote.setup_shares(self, shop: Shop) -> List<Int> {
+  claim result.size == @groups.size
+  claim every at, share in result { share == @setup_due(shop, @setups, at) }
+  claim result.sum() == @setups.sum(setup => Int(shop.stations[setup].setup_seconds))
+
   var shares = List.filled(@groups.size, 0)
-  for station in @setups {
+  for done, station in @setups {
+    invariant every at, share in shares { share == @setup_due(shop, @setups[..done], at) }
+    invariant shares.sum() == @setups[..done].sum(setup => Int(shop.stations[setup].setup_seconds))
+
     payer = @groups.find_where(group => group.stations.has(station))
       else panic("a station is only set up if a group uses it")
     shares[payer] += shop.stations[station].setup_seconds
@@ -296,6 +337,41 @@ pub fn make(shop: Shop, parts: [Part]) -> Quote {
     unreadable,
     setup_seconds: used.sum(station => Int(shop.stations[station].setup_seconds)),
   }
+}
+
+// A customer who's billed each group's subtotal pays just the total, so no setup is billed twice or
+// left out.
+pub proof fn subtotals_add_up(shop: Shop, parts: [Part], option: Size) {
+  claim if make(shop, parts) returns quote and quote.subtotals(shop) returns subtotals {
+    option >= quote.option_count()
+      or subtotals.sum(subtotal => subtotal.seconds[option]) == quote.total_seconds(option)
+  }
+
+  if make(shop, parts) returns quote
+      and quote.subtotals(shop) returns subtotals
+      and option < quote.option_count() {
+    sum_by_group(subtotals, quote.groups, option)
+    prove subtotals.sum(subtotal => subtotal.setup_seconds) == quote.setup_seconds
+    prove quote.groups.sum(group => group.bending_due(option)) == quote.bending_seconds(option)
+    prove subtotals.sum(subtotal => subtotal.seconds[option])
+      == quote.setup_seconds + quote.bending_seconds(option)
+    prove subtotals.sum(subtotal => subtotal.seconds[option]) == quote.total_seconds(option)
+  }
+}
+
+// What holds of each group's subtotal holds of their sum.
+proof fn sum_by_group(subtotals: [Subtotal], groups: [Group], option: Size) {
+  require subtotals.size == groups.size
+  require every at, subtotal in subtotals {
+    option < subtotal.seconds.size
+      and subtotal.seconds[option] == subtotal.setup_seconds + groups[at].bending_due(option)
+  }
+
+  claim subtotals.sum(subtotal => subtotal.seconds[option])
+    == subtotals.sum(subtotal => subtotal.setup_seconds)
+      + groups.sum(group => group.bending_due(option))
+
+  if groups.size > 0 { sum_by_group(subtotals[1..], groups[1..], option) }
 }
 
 fn workable_bends(shop: Shop, parts: [Part]) -> List<Bend> {
