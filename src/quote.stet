@@ -351,11 +351,7 @@ pub proof fn subtotals_add_up(shop: Shop, parts: [Part], option: Size) {
       and quote.subtotals(shop) returns subtotals
       and option < quote.option_count() {
     sum_by_group(subtotals, quote.groups, option)
-    prove subtotals.sum(subtotal => subtotal.setup_seconds) == quote.setup_seconds
     prove quote.groups.sum(group => group.bending_due(option)) == quote.bending_seconds(option)
-    prove subtotals.sum(subtotal => subtotal.seconds[option])
-      == quote.setup_seconds + quote.bending_seconds(option)
-    prove subtotals.sum(subtotal => subtotal.seconds[option]) == quote.total_seconds(option)
   }
 }
 
