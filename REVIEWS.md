@@ -79,3 +79,74 @@ Other wrong answers:
 - **A digit that's raised by `vertical-align:super`** joins its number, so 15⁰ is quoted as 150°.
 - **One part can be split in two.** A row whose part cell is `-` or `same` is a part of that name. Under `Part No,Name`, the rows `100,Lid` and `100,` are two parts.
 - **With `--subtotals`, a mention moves a shared setup from one billed line to another.** Lid's group is 617 s, but 17 s once a cover note says `Part: Channel`. The total stays right. This is the open question in NOTES.md.
+
+## 2027-01-07, a second review, at 06f7379
+The code is as it was at d3ff739, so the bugs above still stand. I read the code apart from its tests, and ran about 200 made-up mailboxes through the built tool, looking where the review above didn't. They tried CSV's quoting, names in other charsets, unusual MIME trees, tables that follow each other, lines that resemble a header, style rules, mailboxes joined together, odd numbers in the shop's file, and shops with many stations.
+
+Nothing panicked, and no time was wrong for the parts as they were read. The shop's file was read exactly or refused. Digests, uuencoded files, Apple Mail's nesting, UTF-16, Excel's style sheets and a spreadsheet's million empty rows were all handled.
+
+Each case uses examples/shop.json unless it says otherwise, and BEND is as above.
+
+### Bugs, worst first
+**1. A line break in a CSV cell splits one part in two, or joins two parts.** Spreadsheets write such cells, and this is valid CSV:
+
+    Part,Angle,Flange,Thickness,Punch,Die,Notes
+    "Lid",90,25,2,"P1","V12",""
+    "Lid",135,12,2,"G2","V12","deburr
+    first"
+
+- Right: Lid has two bends, for 1474 s, or is unreadable, by rule 9 in NOTES.md.
+- Got: Lid is quoted on 1 bend, for 617 s. A second part, `"Lid"`, is unreadable, since no station has its tools. The exit code is 1.
+- If only the names have quotation marks, both halves are quoted, in different groups. That happens to a name such as `2" clip`. A note such as `near 2" hole`, written with no quoting, splits `"Lid"` too.
+- With the break in the name, the rows for `"Lid⏎(zinc)"` and `"Clip⏎(zinc)"` become one part, `(zinc)"`, with both bends. Lid and Clip are only in warnings.
+
+**2. A name with letters outside ASCII can make two parts one, or one part two, with no warning.** Attach this CSV in Windows-1252, typed as `text/csv; charset=utf-8`:
+
+    Part,Angle,Flange,Thickness,Punch,Die
+    Bracket ½,90,25,2,P1,V12
+    Bracket ¾,90,25,2,P1,V12
+
+- Right: two parts of one bend each, or both unreadable. NOTES.md lets a bad byte be read as U+FFFD, but no owner would want a part to vanish for that.
+- Got: one part, `Bracket �`, on 2 bends, with exit code 0. Any two Russian names of the same length, in Windows-1251, are joined too. If just the first row has a quantity, the other's bend is charged that many times.
+- The reverse needs no wrong label. Paste `Part: Kątownik`, `Qty: 250` and BEND, and attach the same list in Windows-1250, as `text/csv` with no charset. It's quoted as `Kątownik` and `K¹townik`, for 9100 s in place of 4850 s, with exit code 0.
+- A character that can't be seen does the same: U+200E, U+200B or `&shy;` in the pasted name. With U+200E the quote has two rows that both say `Lid`. This is close to bug 2 above.
+
+**3. In HTML, an order list runs on into the next table.** Lid and Clip are each listed with BEND, above these:
+
+    <table><tr><td>Part<td>Qty<tr><td>Lid<td>100</table>
+    <table><tr><td>Part<td>Thickness<tr><td>Clip<td>2</table>
+
+- Right: Clip has no quantity, and gets that warning. NOTES.md says that an order list's rows are "those below its header in the same table". That's the answer with a `<br>` between the tables.
+- Got: Clip is quoted as 2 pcs, and a part named `Part` is unreadable. The exit code is 1.
+- If the second table is `Part` and `Finish`, each part in it is unreadable, as in `its quantity "Zinc" can't be read`. That's so even if the plain version has both tables right.
+
+**4. An attached `.eml` file that's typed `text/plain` is read as bare text.** NOTES.md says that an attached message is known by its type or by that name. Both cases are right if it's typed `application/octet-stream`.
+- The body lists Lid with BEND, and `m.eml` lists Clip with BEND, in a base64 body. Right: both parts, for 634 s. Got: only Lid, for 617 s, with no warning and exit code 0.
+- `m.eml` has the subject `RE: x`, and lists Lid above `-----Original Message-----` and Clip below it. Right: only Lid, with a warning, by rule 7. Got: both are charged, with exit code 0.
+
+**5. A line with a bend or a heading in it can be taken for a table's header, and the part above is then quoted wrongly.** Put either of these below `Part: Lid` and BEND. The only warnings are of columns that weren't read.
+- `Angle | : | 135 | Flange | : | 12 | Thickness | : | 2 | Punch | : | G2 | Die | : | V12`, or an HTML row with an empty cell between each label and its value. Right: Lid has two bends, or is unreadable, by rule 6. Got: Lid on 1 bend.
+- `Part: Clip,Angle,Flange,Thickness,Punch,Die`, after a blank line and above the row `,135,12,2,G2,V12`. Right: the bend is Clip's, or Lid is unreadable. Got: Lid on both bends, and Clip is in no group and not on the unreadable list.
+
+**6. A stray end tag uncovers a hidden or struck-out bend, which is charged.** Like bug 7 above, it needs HTML that mail programs seldom write. I went by HTML's parsing rules, with no browser to check.
+- `Part: Lid<br>BEND<br><span><div hidden></span>BEND</div>`. A browser ignores that `</span>`.
+- A `</div>` in a cell of a `display:none` row, whose table is in a `<div>`, does the same. So does `</font>` in a struck-out paragraph, where the `<font>` began before it.
+- Right: Lid is unreadable, by rule 10 and the rule on strikes. Got: Lid on 2 bends, exit code 0.
+
+**7. A request for 20 parts can take minutes, in a shop with many stations for one pair of tools.** The shop has three presses. Each has a station for each of six angles in each of five thicknesses, so there are 90, all with P1, V12 and 600 s. Each part has one bend, with an angle and thickness of its own.
+- Right: a moment, since any press will do for each part, whatever the others use.
+- Got: 19 s for 18 parts, and 165 s for 20. I stopped 21 parts after six minutes. Two presses and 30 parts took 86 s. No later request is quoted meanwhile.
+
+### For the owner to decide
+Each was tried. It follows from a limit that README.md or NOTES.md names, or an owner might want it so. The exit code is 0 unless it says otherwise.
+
+- **An order list's total becomes a quantity.** With the rows `Lid,100`, `Clip,` and `,100`, Clip is quoted as 100 pcs, with no warning that it has none.
+- **A table with no part column is charged twice if it's pasted twice** under one heading. So are lines numbered `Bend 1`, `Bend 2`, `Bend 1`, `Bend 2`. And `Bend 1` and `Bend 3` are quoted with no word of the missing one.
+- **A part column with an unknown title gives every row to the heading above.** Under `Part: Lid` and `Qty: 250`, a table titled `Part ID` with rows for Lid and Clip is 250 Lids of 2 bends. `Item` does the same. There's only the warning of that column, with exit code 1.
+- **A name and a number on two lines are two parts.** With `Part name: Lid`, `Qty: 250`, `Part No: 100` and BEND, part `100` is timed as one piece, and Lid is unreadable, with exit code 1.
+- **A quantity is lost with no warning** if it's indented by `<blockquote>` in a body that's only HTML. It joins the part's name if it's parted from the heading by U+2028, or by a line break under `white-space:pre-wrap`.
+- **A quantity goes to the wrong part** in a reply that says `Part: Clip`, `> Part: Lid` and `Qty: 500`. Clip gets it.
+- **Other digits join a quantity.** `250<sub>1</sub>` is 2501 pcs, and a form's `<select>` of 10 or 50 is 1050 pcs.
+- **A struck-out bend is charged** if its rule is inside `@media`, or is for `div`, `#id` or two classes at once. It's also charged from the plain version if the HTML has the list in one cell of a five-cell layout row, though the exit code is then 1.
+- **The rest of a body that a mail server has moved into `ATT00001.txt` is read as a new text.** The part that it cuts is quoted on its first bends, and a reply's earlier mail there is charged. The exit code is 1.
+- **A whole list or request can be skipped with no warning, in rare mail.** The first request is skipped if it has an `X-IMAP` header, whoever sent it. And of two plain texts in one `multipart/alternative`, only the last is read, even if it's an inline file.
