@@ -907,3 +907,57 @@ test "a part that only the other version lists is left out, even with a quantity
     {light_times(29)}
     """))
 }
+
+// The rows of times for a quote with one option.
+fn times_of(setup: Int, bending: Int) -> Text {
+  total = setup + bending
+  figures = ["{setup} s", "{bending} s", "{total} s", "{(total + 59) / 60} min"]
+  width = figures.map(figure => figure.size).max() else 0
+  labels = ["Setup     ", "Bending   ", "Total     ", "Rounded up"]
+  [0, 1, 2, 3].map(at => "  {labels[at]}  {figures[at].pad_start(width)}\n").join("")
+}
+
+const many_lids = "  Lid  250 pcs x 1 bend x 17 s  4250 s\n"
+
+test "a heading may give its part's quantity" with scenarios {
+  headings = "Part: Lid, Qty: 250\n{right}\n{clip.replace("Clip", "Clip (qty 40)")}\n"
+    + "Part: Qty plate  Quantity: 10/50 pcs\n{right}"
+  sheet = csv("Angle,Flange,Thickness,Punch,Die\n90,25,2,P1,V12\n", "Part:,Lid,Qty:,250")
+  cells = html("<table>{html_rows(["Part: Lid,Qty: 250"])}</table>{right}")
+  mailbox = message("Lines", plain(headings)) + message("Sheet", sheet) + message("Cells", cells)
+  lids = "{light_group}{many_lids}Time\n{times_of(600, 4250)}"
+  with_tool(() => expect_quotes(mailbox, 0, """
+    {heading("Lines")}{light_group}  Lid          250 pcs x 1 bend x 17 s  4250 s  4250 s
+      Clip          40 pcs x 1 bend x 12 s   480 s   480 s
+      Qty plate  10/50 pcs x 1 bend x 17 s   170 s   850 s
+    Time
+      Setup        600 s    600 s
+      Bending     4900 s   5580 s
+      Total       5500 s   6180 s
+      Rounded up  92 min  103 min
+
+    {heading("Sheet", 2)}{lids}
+    {heading("Cells", 3)}{lids}
+    """))
+}
+
+const lid_and_clip = "{lid}\nPart: Clip\n{right}\n"
+
+// The end of a quote of 40 Clips, with this reason that Lid is unreadable.
+fn clips_without_lid(reason: Str) -> Text {
+  "{light_group}  Clip  40 pcs x 1 bend x 17 s  680 s\nUnreadable parts\n  Lid  {reason}\n"
+    + "Time, without the unreadable parts\n{times_of(600, 680)}"
+}
+
+test "a quantity's title may have a unit or a number" with scenarios {
+  with_unit = "{lid}\nPart: Tray, Qty: TBC\n{right}\nPart,Qty (pcs)\nLid,250\n"
+  numbered = "{lid_and_clip}Part,Qty 1,Qty 2,Qty 3\nLid,10,50,100\nClip,40,,\n"
+  mailbox = message("Unit", plain(with_unit)) + message("Numbered", plain(numbered))
+  with_tool(() => expect_quotes(mailbox, 1, """
+    {heading("Unit")}{light_group}{many_lids}Unreadable parts
+      Tray  its quantity "TBC" can't be read
+    Time, without the unreadable parts
+    {times_of(600, 4250)}
+    {heading("Numbered", 2)}{clips_without_lid("it's given different quantities")}
+    """))
+}
