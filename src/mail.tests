@@ -1002,3 +1002,83 @@ test "a struck-out quantity that belongs to no part only warns" {
   expect request.parts == [part_named("Lid")]
   expect request.warnings == [`"Qty: ~10, 25, 50, 100" belongs to no part`]
 }
+
+// The ways to write a heading, and what may come between that and its quantity.
+table Heading | text: Str {
+  labeled     | "Part: Lid"
+  in_cells    | "Part:\tLid"
+  in_bold     | "- *Part No:* *100*"
+  numbered    | "Part 2"
+  with_label  | "Part: Qty 5 plate, antiqty 2"
+  with_fields | "Part: Angle flange die holder"
+  with_sizes  | "Part: Bracket (left) 100 50 2 S275"
+}
+
+table Joint | before: Str | after: Str {
+  space     | " "         | ""
+  comma     | ", "        | ""
+  cells     | ";;"        | ";;"
+  tab       | "\t"        | ""
+  bar       | " | "       | " |"
+  dash      | " - "       | ""
+  brackets  | " ("        | ")"
+  both      | ",("        | "),"
+  bold      | " *"        | "*"
+}
+
+table Label | text: Str {
+  short     | "Qty: "
+  bare      | "qty "
+  joined    | "QUANTITY"
+  in_cells  | "Quantities:,"
+}
+
+test "a quantity reads the same beside its heading as on the line below" (
+  heading: Heading,
+  joint: Joint,
+  label: Label,
+  breaks: quantities.Breaks,
+) {
+  line = label.text + breaks.map(pieces => "{pieces}").join(each("/", ", ")) + each("", " pcs", "?")
+
+  // With one that can't be read, such a line may be a bend.
+  if line.ends_with("?") and (heading is :with_fields | :with_sizes or breaks.size > 2) { return }
+
+  text = list_of("Clip") + list_of("@").trim_prefix("Part: ")
+  form = each(Form.all)
+  below = read(form.body(text.replace("@", "{heading.text}\n{line}")))
+  expect below.parts.map(part => Int(part.quantities.size)) == [0, 1]
+  expect read(form.body(text.replace("@", heading.text + joint.before + line + joint.after)))
+    == below
+}
+
+table Unit | text: Str {
+  nothing  | ""
+  pieces   | " (pcs)"
+  each     | " [Each]"
+  off      | "_off"
+}
+
+data Title { number: u8?, unit: Unit, is_unit_first: Bool, count: Count }
+type Titles = List<Title> where 1 <= it.size <= 4
+
+fn Title.text(self, label: Str) -> Text {
+  number = @number.map(number => "{number}") else ""
+  if @is_unit_first { "{label}{@unit.text}{number}" } else { "{label} {number}{@unit.text}" }
+}
+
+test "a part has the quantity under each title that has the label" (drawn: Titles) {
+  label = each("Qty", "QUANTITY")
+  (start, row) = each(
+    ("Part", "Lid"),
+    ("Part #", "Lid"),
+    ("Part,Angle,Flange,Thickness,Punch,Die", "Lid,90,25,2,P1,V12"),
+  )
+
+  titles = drawn.map(title => title.text(label)).join(",")
+  cells = drawn.map(title => title.count.written else "").join(",")
+  request = read(plain("{start},{titles}\n{row},{cells}"))
+  given = drawn.filter_map(title => title.count.written).map(written => quantities.read(written))
+  expect request.parts.map(part => (part.name, Set.of(part.quantities))) == [("Lid", Set.of(given))]
+  expect request.warnings == []
+}
