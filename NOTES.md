@@ -35,7 +35,7 @@ In a body with two versions, rules 6 and 9 are about the version that the part g
 - A mention never counts as a list, and notes beside it are warnings. A heading isn't a mention if it's in damaged text, or has a line under it that can't be read, or a note that has the shape of a bend's bare values.
 - A line that could be a bend but can't be read makes the part before it unreadable, even if it's prose such as "Bend radius 2 mm". So does a bend that's separated from the part's earlier ones by other text.
 - Whether a line could be a bend is judged by its numbers and field names. Bare values such as `45 25 2 P1 V12` count wherever they stand, if four of the five look like an angle, a flange, a thickness, a punch and a die in that order, if all five do in any order, or if they're five words that begin with the three sizes. Any five values count if only blank lines part them from a list, or in a note between a heading and its bends. Up to five lines in a row, each with a digit, count if together they have that shape or name three fields, and a line that's only a field's label may come between them. A bend that's described only in words, such as "the same on the other side", gives a warning if it directly follows a list, and is otherwise taken for prose.
-- A line that begins with `Part` isn't a heading if it has five values and a bend's shape.
+- A line that begins with `Part` isn't a heading if it has five values and a bend's shape, not counting a readable quantity.
 - In a table with a part column, a bad cell makes its own part unreadable. A line that doesn't fit the columns makes all of the table's parts unreadable, since it could belong to any.
 - A column's number may stand before or after its unit, as in `Flange (mm) 2`. A numbered column doesn't count toward the three fields that make a line a header.
 - A row that leaves cells off its end fits the columns only if its first value for each field can be read, since it may have lost a separator.
@@ -55,10 +55,11 @@ In a body with two versions, rules 6 and 9 are about the version that the part g
 - All the parts in a text whose transfer encoding is damaged, or that lacks its closing MIME boundary, are unreadable, even in an attached message. A byte that isn't valid in the text's charset is just read as U+FFFD.
 - Asterisks in a heading are taken for bold and dropped, except between two ASCII letters or digits, or two spaces.
 - A quantity's line may have a bullet, bold asterisks or a spreadsheet's empty cells, as a heading may. But one that ends in a single comma can't be read, since it may have been wrapped.
+- In a heading, a quantity's label has to begin a word. A dash, a slash or a colon before it is dropped, as separators are. A name may begin with the label, but `Part: Qty: 5` has no name.
 - The lines around a quantity are read as if it weren't there, except that it ends an order list. It still follows a bend across another quantity or a row of empty cells, but not a row of dashes, and it may follow a bend that can't be read. An unreadable one that belongs to no part is read as any other line is.
 - A quantity's unit may be in any case, with or without a space before it. Two quantities are the same if they have the same numbers in the same order.
 - A fault in a part's list is given as its reason before a fault in its quantity, and a quantity that can't be read before different ones.
-- A bend list's row may leave a quantity's cell off its end, but an order list's row can't. A row of an order list with no name, or a ditto mark, gives its quantity to the part above.
+- A bend list's row may leave a quantity's cell off its end, but an order list's row needs its first one. A row of an order list with no name, or a ditto mark, gives its quantity to the part above.
 - In HTML, an order list's rows are those below its header in the same table, even if each cell is a paragraph.
 - An order list ends a mention, and a bend below it is parted from any bends above it. A row of empty cells ends the list as a blank line does, and the line after it warns as it would after a bend list.
 - A quantity in the version of a body that isn't chosen counts as a mention, so its part is unreadable if nothing that's read lists it, unless rule 12 leaves it out. That quantity still counts if the request has the part elsewhere. If that version is damaged, and the chosen one gives the part no quantity, the part is unreadable.

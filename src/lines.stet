@@ -10,6 +10,9 @@ const quote_marks = ascii_set("> \t")
 // What a spreadsheet's empty cells leave beside a heading.
 const padding = ascii_set(",;| \t")
 
+// What may stand between a heading's name and its quantity, besides padding.
+const joints: List<Text> = ["-", "–", "—", "/"]
+
 // Stands before each value that's struck out. It's Unicode's own stroke, since a "~" may be typed.
 pub const strike_mark = "\u{336}"
 
@@ -50,10 +53,23 @@ fn without_bold(line: Str) -> Text {
 
 fn is_in_word(byte: u8) -> Bool { byte.is_letter() or byte.is_digit() }
 
-// Returns the part's name if the line is a heading, such as "Part: Lid" or "Part 2".
-pub fn heading(line: Str) -> Text? {
-  text = without_bold(without_bullet(line.trim_chars(padding)))
-  if not text.lower_ascii().starts_with("part") { return none }
+fn undecorated(line: Str) -> Text { without_bold(without_bullet(line.trim_chars(padding))) }
+
+// `quantity` is what follows a quantity's label after the name.
+pub data Heading { name: Text, quantity: Text? = none }
+
+// Reads a line such as "Part: Lid", "Part 2" or "Part: Lid, Qty: 250".
+pub fn heading(line: Str) -> Heading? {
+  text = undecorated(line)
+  if not begins_with_part(text) { return none }
+  heading_with_quantity(text, line) else Heading { name: try name_in(text) }
+}
+
+fn begins_with_part(text: Str) -> Bool { text.first_bytes(4).equals_no_case_ascii("part") }
+
+// Returns the name in an undecorated heading that has no quantity.
+fn name_in(text: Str) -> Str? {
+  if not begins_with_part(text) { return none }
   after = text["part".size..]
   if not (after.get(0) is some(' ' | ':' | '\t')) { return none }
 
@@ -68,22 +84,76 @@ pub fn heading(line: Str) -> Text? {
   if is_id { after.trim().trim_suffix(":") } else { none }
 }
 
+// `text` is the line, undecorated.
+fn heading_with_quantity(text: Str, line: Str) -> Heading? {
+  for at in 1..text.size {
+    if text[at].lower_ascii() != 'q' or is_in_word(text[at - 1]) { continue }
+    after = after_label(text[at..]) else continue
+    before = text[..at].trim_end()
+    name = try name_in(without_joint(before.trim_suffix("(")))
+
+    // A name may begin with the label, as "Qty 5 plate" does.
+    if name.is_empty() and not after.starts_with(":") { continue }
+
+    value = value_in(after)
+    is_bracketed = (before.ends_with("(") or value.starts_with("(")) and value.ends_with(")")
+    return Heading {
+      name: name.trim_suffix(":"),
+      quantity: if is_bracketed {
+        value.trim_prefix("(").trim_suffix(")").trim_chars(padding)
+      } else {
+        with_wrapped_comma(value, line)
+      },
+    }
+  }
+
+  none
+}
+
+fn without_joint(before: Str) -> Str {
+  text = before.trim_end()
+  joint = joints.first_where(joint => text.ends_with(joint)) else ""
+  text.trim_suffix(joint).trim_end_chars(padding)
+}
+
+// A readable quantity is never a bend's value, so a heading is told from a bend without it.
+pub fn without_readable_quantity(line: Str) -> Text {
+  if quantities.could_have_label(line)
+      and heading(line) is some(Heading { name, quantity: some(written) })
+      and is_readable(written) {
+    return "Part: {name}"
+  }
+
+  line
+}
+
 // Returns what follows the label if the line gives a quantity, such as "Qty: 250" or "Quantity 40".
 pub fn quantity(line: Str) -> Text? {
   if not quantities.could_have_label(line) { return none }
-  text = without_bold(without_bullet(line.trim_chars(padding)))
+  text = undecorated(line)
+  with_wrapped_comma(value_in(try after_label(text)), line)
+}
+
+// Returns the colon or the number that follows a quantity's label, and the rest of the text.
+fn after_label(text: Str) -> Str? {
   (label, rest) = unicode.split_prefix_where(text, unicode.is_letter)
   after = rest.trim_chars(padding)
-  if not (quantities.is_label(label) and after.get(0) is some(':' | '0'..='9')) { return none }
+  if quantities.is_label(label) and after.get(0) is some(':' | '0'..='9') { after } else { none }
+}
 
-  // One comma at the end is less likely to be an empty cell than price breaks that were wrapped.
-  value = after.trim_prefix(":").trim_chars(padding)
+fn value_in(after_label: Str) -> Str { after_label.trim_prefix(":").trim_chars(padding) }
+
+// One comma at the end is less likely to be an empty cell than price breaks that were wrapped.
+fn with_wrapped_comma(value: Str, line: Str) -> Text {
   if line.ends_with(",") and not line.ends_with(",,") { "{value}," } else { value }
 }
 
 // Such a line is never a bend, however many numbers it has, and even if it's struck out.
 pub fn is_readable_quantity(line: Str) -> Bool {
-  written = quantity(line) else return false
+  quantity(line) is some(written) and is_readable(written)
+}
+
+fn is_readable(written: Str) -> Bool {
   quantities.read(written) is :breaks(_) or quantities.read(without_strikes(written)) is :breaks(_)
 }
 
@@ -97,7 +167,8 @@ pub fn bend_values(line: Str) -> Str? {
     return values.trim_prefix("*")
   }
 
-  if has_digit(text) and fields_in(text).size >= 3 { text } else { none }
+  names_fields = has_digit(text) and fields_in(text).size >= 3
+  if names_fields and has_digit(without_readable_quantity(text)) { text } else { none }
 }
 
 // Whether a line that couldn't be read may have been meant as a bend. Less is needed of one that

@@ -1,9 +1,9 @@
 test "a heading gives its part's name" {
   expect heading(each("Part: Lid", "PART:Lid", "- Part name: Lid", "*Part:* Lid", "2) Part #: Lid"))
-    == "Lid"
-  expect heading(each("Part B", "Part B:")) == "B"
-  expect heading("Part 12: Lid") == "12: Lid"
-  expect heading("Part:") == ""
+    == Heading { name: "Lid" }
+  expect heading(each("Part B", "Part B:")) == Heading { name: "B" }
+  expect heading("Part 12: Lid") == Heading { name: "12: Lid" }
+  expect heading("Part:") == Heading { name: "" }
   expect heading(each("Parts: 3", "Part of order 5 is urgent", "Part list:", "Part", "Pärt: x"))
     is none
 }
@@ -39,7 +39,20 @@ type Length = Int where 1 <= it <= 999
 test "a heading gives the name as it was written, in bold or not" (sizes: List<(Joint, Length)>) {
   name = "M6" + sizes.map(((joint, size)) => "{joint.text}{size}mm").join("")
   line = each("Part: {name}", "*Part:* {name}", "Part: *{name}*", "**Part: {name}**")
-  expect heading(line) == name
+  expect heading(line) == Heading { name }
+}
+
+test "only a label after the name, and before a colon or a number, ends the name" {
+  name = each("Qty 5", "Qty plate", "Lid, quantity unknown", "Lid qty", "Antiqty 5", "Lid qtys 5")
+  expect heading("Part: {name}") == Heading { name }
+  expect heading("Part:,,Qty:,5") == Heading { name: "", quantity: "5" }
+  expect heading(each("Part: A-, Qty: (5)", "Part: A-: qty 5", "Part: A- / Qty 5"))
+    == Heading { name: "A-", quantity: "5" }
+}
+
+test "all the rest of a heading is its quantity" {
+  rest = each("5, Qty: 6", "5) zinc", "10, 25,")
+  expect heading("Part: Lid (Qty: {rest}") == Heading { name: "Lid", quantity: rest }
 }
 
 test "a quantity's line has its label, and then a colon or a number" {

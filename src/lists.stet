@@ -3,7 +3,7 @@
 import unicode
 import ./bends { Part }
 import ./fields { quoted }
-import ./lines
+import ./lines { Heading }
 import ./loose { LooseLines }
 import ./quantities
 import ./tables { Header, Row }
@@ -186,8 +186,8 @@ fn Reader.add_line(edit self, untrimmed: Str) {
     return @add_order_row(row)
   } else if @row_in(untrimmed) is some(row) {
     @add_row(line, row)
-  } else if heading(line) is some(name) {
-    @add_heading(name)
+  } else if heading(line) is some(given) {
+    @add_heading(given)
   } else {
     @add_other_line(line)
   }
@@ -196,16 +196,17 @@ fn Reader.add_line(edit self, untrimmed: Str) {
 }
 
 // A row may begin like a heading, so a line that goes on to a bend's values isn't one.
-fn heading(line: Str) -> Text? {
-  name = try lines.heading(line)
-  if loose.has_whole_bend(line) { none } else { name }
+fn heading(line: Str) -> Heading? {
+  given = try lines.heading(line)
+  if loose.has_whole_bend(lines.without_readable_quantity(line)) { none } else { given }
 }
 
-fn Reader.add_heading(edit self, name: Str) {
+fn Reader.add_heading(edit self, given: Heading) {
   claim @keeps(old self)
 
-  @start_part(name)
-  if name.is_empty() { @spoil("a heading gives no part's name") }
+  @start_part(given.name)
+  if given.name.is_empty() { @spoil("a heading gives no part's name") }
+  if given.quantity is some(written) { @current_part().quantities.push(quantities.read(written)) }
   @is_in_named_rows = false
   @gap = :nothing
 }

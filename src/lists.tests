@@ -282,7 +282,7 @@ test "a row that lacks a cell isn't a heading, though its name begins like one" 
 }
 
 test "a heading may have numbers in its name" {
-  name = each("Bracket 100 50 2 S275", "4711, rev 2, qty 50, 2 mm", "12 34 56 78 90 12")
+  name = each("Bracket 100 50 2 S275", "4711, rev 2, lot 50, 2 mm", "12 34 56 78 90 12")
   expect outline("Part: Lid\n{right}\nPart: {name}\n{right}") == ["Lid: 1", "{name}: 1"]
 }
 
@@ -582,6 +582,10 @@ test "each row of an order list mentions its part, and gives its quantity" {
   expect quantity_outline("Part,Qty\n,250\nLid,5") == ["(no name): 250", "Lid: 5"]
 }
 
+test "an order list's row needs only its first quantity's cell" {
+  expect quantity_outline("Part,Qty 1,Qty 2\nLid,5\nClip") == ["Lid: 5", `"Clip" wasn't read`]
+}
+
 test "an order list's other columns warn, even a bend's fields" {
   expect quantity_outline("Item,Part,Thickness,Qty,Price\n1,A-100,2,250,4.50\n2,B-7,1,40")
     == ["A-100: 250", "B-7: 40"]
@@ -600,7 +604,8 @@ test "an order list ends at a blank line, or at one that doesn't fit" {
 }
 
 test "a heading isn't an order list's header, though it has the same labels" {
-  expect outline("Part:  Lid  Qty:  5\n{right}") == ["Lid  Qty:  5: 1"]
+  expect read("Part:  Lid  Qty:  5\n{right}")
+    == Findings { parts: [Part { name: "Lid", bends: [bend(90)], quantities: [:breaks([5])] }] }
   expect quantity_outline("Part:  Qty:\nLid  5") == ["Lid: 5"]
 }
 

@@ -889,6 +889,7 @@ test "a struck-out or hidden quantity makes just its own part unreadable, even a
     "Part: Lid\n{right}{line}\n{right}",
     "Part: Lid\n{line}\n{list_of("Lid")}",
     "<s>Part: Lid</s>\nQty: 250\n{list_of("Lid")}",
+    "Part: Lid, {line}\n{each(Text(right), list_of("Lid"))}",
     "{each("Part,Qty\nLid,<s>250</s>", "Part,Qty\n<s>Lid</s>,250", "<s>Part,Qty\nLid,250</s>")}\n{list_of("Lid")}",
     "part,angle,flange,thickness,punch,die,qty\nLid,90,25,2,P1,V12,<s>250</s>\n",
   )

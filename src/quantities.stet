@@ -13,6 +13,18 @@ const units: List<Text> = ["", "pcs", "pieces", "each", "off"]
 
 pub fn is_label(text: Str) -> Bool { labels.any(label => text.equals_no_case_ascii(label)) }
 
+// Whether a title in lower case is the label, with or without a whole number and a unit, as
+// "qty 2" and "qty (pcs)" are.
+pub fn is_title(title: Str) -> Bool {
+  (label, rest) = unicode.split_prefix_where(title, c => c is 'a'..='z')
+  if not is_label(label) { return false }
+  (before, from_number) = unicode.split_prefix_where(rest, c => c is not '0'..='9')
+  (_, after) = unicode.split_prefix_where(from_number, c => c is '0'..='9')
+  units.has(before.trim_chars(brackets)) and units.has(after.trim_chars(brackets))
+}
+
+const brackets = ascii_set("()[]#. ")
+
 // A quick test, which rules out most lines.
 pub fn could_have_label(line: Str) -> Bool {
   if not (line.has('q') or line.has('Q')) { return false }

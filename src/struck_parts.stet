@@ -63,7 +63,7 @@ fn with_tildes(line: Str) -> Text {
     return if lines.quantity(unicode.trim(marked)) is none { "Qty: ~{written}" } else { marked }
   }
 
-  if lines.heading(unicode.trim(unmarked)) is some(name) { "Part: ~{name}" } else { marked }
+  if lines.heading(unicode.trim(unmarked)) is some(given) { "Part: ~{given.name}" } else { marked }
 }
 
 // Makes the struck parts unreadable, and adds them, since `found` may be another version's.

@@ -49,8 +49,11 @@ pub fn header(line: Str) -> Header? {
 pub fn order_header(line: Str) -> Header? {
   if not quantities.could_have_label(line) { return none }
 
-  // A heading may have a cell for each label and each value, as in "Part:  Lid  Qty:  5".
-  if lines.heading(unicode.trim(line)) is not none and not line.trim().ends_with(":") {
+  // A heading may have a cell for each label and each value, as in "Part:  Lid  Qty:  5". But
+  // "Part #" is a title.
+  if lines.heading(unicode.trim(line)) is some(heading)
+      and heading.name != "#"
+      and not line.trim().ends_with(":") {
     return none
   }
 
@@ -63,9 +66,9 @@ pub fn order_header(line: Str) -> Header? {
       if columns[at] is :value(_) { columns[at] = :other(title) }
     }
 
-    last_needed =
-      columns.find_last_where(column => column is :part | :quantity) else panic("it has both")
-    return Header { separator, columns, needed_cells: last_needed + 1 }
+    last_name = columns.find_last_where(column => column is :part) else panic("it has names")
+    first_quantity = columns.find(:quantity) else panic("it has quantities")
+    return Header { separator, columns, needed_cells: max(last_name, first_quantity) + 1 }
   }
 
   none
@@ -89,7 +92,7 @@ fn has_labeled_numbers(columns: [Column]) -> Bool {
 fn column_for(title: Str) -> Column {
   words = words_in(title)
   if name_titles.has(words) { return :part }
-  if quantities.is_label(words) { return :quantity }
+  if quantities.is_title(words) { return :quantity }
   if fields.field_for_title(words) is some(field) { :value(field) } else { :other(title) }
 }
 

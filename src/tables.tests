@@ -54,6 +54,11 @@ test "a title with any other number or unit isn't read" {
   expect header("angle,flange,thickness,punch,die,{title}")?.unread_titles() == [Text(title)]
 }
 
+test "a quantity's label with anything but a number or a unit isn't read" {
+  title = each("Qty: 250", "Qty 2.5", "Qty (kg)", "Qty per set", "Qty 1 2", "Qtys")
+  expect header("angle,flange,thickness,punch,die,{title}")?.unread_titles() == [Text(title)]
+}
+
 test "numbered columns don't make a line a header, or stop it from being one" {
   expect header("part,angle 1,flange 1,thickness 1,punch,die") is none
   expect header("angle,flange,thickness,angle 2,10,flange 2,50") is not none
