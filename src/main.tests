@@ -961,3 +961,27 @@ test "a quantity's title may have a unit or a number" with scenarios {
     {heading("Numbered", 2)}{clips_without_lid("it's given different quantities")}
     """))
 }
+
+test "a value with no title makes its part unreadable, or warns if it's on the left"
+    with scenarios {
+  second_bend =
+    csv("Lid,90,25,2,P1,V12,135,12,2,G2,V12\nClip,90,25,1,P1,V12,,,,,\n", "{titles},,,,,")
+  breaks = plain("{lid_and_clip}Part,Qty,,\nLid,10,50,100\nClip,40,,\n")
+  numbered = csv("1,Lid,90,25,2,P1,V12\n2,Clip,90,25,1,P1,V12\n", ",{titles}")
+  mailbox = message("Second bend", second_bend)
+    + message("Breaks", breaks)
+    + message("Row numbers", numbered)
+
+  reason = "a value in its row has no title"
+  with_tool(() => expect_quotes(mailbox, 1, """
+    {heading("Second bend")}{light_group}  Clip  1 bend x 12 s  12 s
+    {with_unreadable(["Lid  {reason}"], 12)}
+    {heading("Breaks", 2)}{clips_without_lid(reason)}
+    {heading("Row numbers", 3)}{light_group}  Lid   1 bend x 17 s  17 s
+      Clip  1 bend x 12 s  12 s
+    Warnings
+      a column with no title wasn't read
+    Time
+    {light_times(29)}
+    """))
+}
