@@ -19,6 +19,7 @@
 13. How many pieces are wanted never changes a quoted part's stations or group.
 14. In each option, a group's subtotal is exactly its `Setup` row plus its parts' times, and the subtotals add up to the total.
 15. `--subtotals` only adds those two rows to each group, and widens its columns to fit. Without it, no quote has them.
+16. No value in a table that's read is dropped without a warning or a refusal.
 
 In a body with two versions, rules 6 and 9 are about the version that the part goes by.
 
@@ -40,6 +41,7 @@ In a body with two versions, rules 6 and 9 are about the version that the part g
 - A column's number may stand before or after its unit, as in `Flange (mm) 2`. A numbered column doesn't count toward the three fields that make a line a header.
 - A row that leaves cells off its end fits the columns only if its first value for each field can be read, since it may have lost a separator.
 - A line that fits a table's columns is a row, even after a note or a blank line, unless there it has no digit and ends like a sentence.
+- A value with no title counts wherever a quantity would, so it refuses its part from either version of a body. A ditto mark there is a value.
 - A ditto mark outside a part column isn't followed, so one in place of a bend's value makes its part unreadable. In a table with two part columns, a row's name is made of those that aren't empty or a ditto mark.
 - A table with no part column belongs to the `Part:` line before it, which may have empty cells beside it. Bends with no name at all are unreadable, as "(no name)".
 - An attached message is known by its type, or a name that ends in `.eml`. Encoded ones are read up to ten deep, and a deeper one gives a warning.

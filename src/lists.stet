@@ -47,7 +47,8 @@ type Reader {
   latest_table: Table? = none,
   // The table has names, and no heading has come since its last line.
   is_in_named_rows: Bool = false,
-  order_list: OrderList? = none,  // if nothing but blank lines has come since its last line
+  order_list: OrderList? = none,       // if nothing but blank lines has come since its last line
+  has_warned_of_margin: Bool = false,  // since the latest header
   saw_quoted_list: Bool = false,
   // A note under the current heading has five values. With no bend below, it may be a signature.
   has_five_value_note: Bool = false,
@@ -329,6 +330,13 @@ fn Reader.start_table(edit self, header: Header) {
 
 fn Reader.warn_of_columns(edit self, header: Header) {
   for title in header.unread_titles() { @warn("the column {quoted(title)} wasn't read") }
+  @has_warned_of_margin = false
+}
+
+fn Reader.warn_of_margin(edit self, row: Row) {
+  if not row.has_margin_value or @has_warned_of_margin { return }
+  @warn("a column with no title wasn't read")
+  @has_warned_of_margin = true
 }
 
 fn Reader.end_table(edit self) {
@@ -362,8 +370,12 @@ fn is_heading(row: Row, line: Str) -> Bool {
 fn Reader.add_row(edit self, line: Str, row: Row) {
   claim @keeps(old self) and @accounts_for_bend(old self)
 
+  @warn_of_margin(row)
   if row.name.is_empty() { @continue_part(line) } else { @turn_to_row_part(row.name) }
   @current_part().quantities.extend(row.quantities)
+
+  // Here such a value may be a bend too.
+  if row.quantities.has(:untitled) { return @spoil(quantities.untitled_reason) }
   bend = fields.read_bend(row.values) catch e { return @spoil("{quoted(line)} {e.reason}") }
   @current_part().bends.push(bend)
 }
@@ -404,6 +416,7 @@ fn Reader.order_row_in(self, line: Str) -> Row? {
 fn Reader.add_order_row(edit self, row: Row) {
   claim @keeps(old self)
 
+  @warn_of_margin(row)
   edit order = @order_list else panic("a row has a list")
   if not row.name.is_empty() { order.name = row.name } else if row.quantities.is_empty() { return }
   @found.parts.push(Part { name: order.name, quantities: row.quantities })

@@ -470,6 +470,7 @@ fn quantity_outline(text: Str) -> List<Text> {
         .map(given => match given {
           :breaks(breaks) => " " + breaks.map(pieces => "{pieces}").join("/")
           :unreadable(written) => " ?{written}"
+          :untitled => " untitled"
         })
         .join("")
   ) + warnings
@@ -551,7 +552,7 @@ table QuantityCell | shown: Str | text: Str {
 test "each of a table's rows gives its part the quantity in its cell" (
   rows: List<(Bool, QuantityCell)>,
 ) {
-  layout = each("part,values,qty", "qty,part,values", "part,qty,values,")
+  layout = each("part,values,qty", "qty,part,values", "part,qty,values,note")
   title = each("Qty", "QUANTITY", "*Quantities*")
   var text = layout.replace("values", titles.trim_prefix("part,")).replace("qty", title)
   var expected = List<Text>()
@@ -559,10 +560,11 @@ test "each of a table's rows gives its part the quantity in its cell" (
     if is_named { expected.push("P{expected.size}:") }
     name = if is_named { "P{expected.size - 1}" } else { "" }
     row = layout.replace("values", right_cells).replace("part", name).replace("qty", cell.text)
-    text += "\n{row}{if layout.ends_with(",") { cell.text } else { "" }}"
+    text += "\n{row.replace("note", cell.text)}"
     expected[expected.size - 1] += cell.shown
   }
 
+  if layout.ends_with("note") { expected.push(`the column "note" wasn't read`) }
   expect quantity_outline(text.replace(",", each(",", "\t"))) == expected
 }
 
@@ -584,6 +586,16 @@ test "each row of an order list mentions its part, and gives its quantity" {
 
 test "an order list's row needs only its first quantity's cell" {
   expect quantity_outline("Part,Qty 1,Qty 2\nLid,5\nClip") == ["Lid: 5", `"Clip" wasn't read`]
+}
+
+test "a value with no title goes to the part above in a row with no name" {
+  expect quantity_outline("Part,Qty,\nLid,5\n,,50\nClip,7,")
+    == ["Lid: 5", "Lid: untitled", "Clip: 7"]
+}
+
+test "each table with values on the left of its titles gives one warning" {
+  text = ",{titles}\n1,Lid,{right_cells}\n2,Lid,{right_cells}\n\n,Part,Qty\n1,Lid,5\n2,,"
+  expect read(text).warnings == List.filled(2, "a column with no title wasn't read")
 }
 
 test "an order list's other columns warn, even a bend's fields" {

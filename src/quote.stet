@@ -31,6 +31,7 @@ pub data UnreadablePart { position: Size, reason: Reason }
 
 pub type Reason =
   | flawed(Text)
+  | untitled_value
   | unreadable_quantity(written: Text)
   | different_quantities
   | no_bends
@@ -203,6 +204,7 @@ spec fn is_well_counted(part: Part, quoted: QuotedPart) -> Bool {
 spec fn is_true_of(shop: Shop, part: Part, reason: Reason) -> Bool {
   match reason {
     :flawed(flaw) => part.flaw == flaw
+    :untitled_value => part.quantities.has(:untitled)
     :unreadable_quantity(written) => part.quantities.has(:unreadable(written))
     :different_quantities => any given in part.quantities { given != part.quantities[0] }
     :no_bends => part.bends.size == 0
@@ -382,6 +384,7 @@ fn obstacle(shop: Shop, part: Part) -> Reason? {
   claim if result is some(reason) { is_true_of(shop, part, reason) }
 
   if part.flaw is some(flaw) { return :flawed(flaw) }
+  if part.quantities.has(:untitled) { return :untitled_value }
   for given in part.quantities {
     if given is :unreadable(written) { return :unreadable_quantity(written) }
   }

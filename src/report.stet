@@ -124,6 +124,7 @@ fn time_rows(quote: Quote, option_count: Size) -> Rows {
 fn explanation(shop: Shop, part: Part, reason: Reason) -> Text {
   match reason {
     :flawed(flaw) => flaw
+    :untitled_value => quantities.untitled_reason
     :unreadable_quantity(written) => "its quantity {fields.quoted(written)} can't be read"
     :different_quantities => "it's given different quantities"
     :no_bends => "no bends were found for it"

@@ -5,14 +5,29 @@ import ./fields { Field }
 import ./lines
 import ./quantities { Quantity }
 
-type Column = part | quantity | value(Field) | numbered(Field) | other(name: Text)
+// A margin has no title either, but is left of all that do.
+type Column =
+  | part
+  | quantity
+  | value(Field)
+  | numbered(Field)
+  | other(name: Text)
+  | untitled
+  | margin
+
 type Separator = character(csv.Separator) | wide_space
 
 // A row needs `needed_cells`, and may leave out any columns after those.
 pub type Header { separator: Separator, columns: List<Column>, needed_cells: Int }
 
 // `name` is empty if the row has none, or a ditto mark. A short row leaves out its last cells.
-pub data Row { name: Text, values: List<(Field, Text)>, quantities: List<Quantity>, is_short: Bool }
+pub data Row {
+  name: Text = "",
+  values: List<(Field, Text)> = [],
+  quantities: List<Quantity> = [],
+  has_margin_value: Bool = false,
+  is_short: Bool,
+}
 
 const separators: List<Separator> = [
   :character('\t'),
@@ -33,7 +48,7 @@ pub fn header(line: Str) -> Header? {
   for separator in separators {
     titles = separator.split(line)
     if titles.size < 3 { continue }
-    columns = titles.map(title => column_for(title))
+    columns = columns_for(titles)
     if columns.count(column => column is :value(_)) < 3 { continue }
     if has_labeled_numbers(columns) { return none }
     last_needed =
@@ -59,7 +74,7 @@ pub fn order_header(line: Str) -> Header? {
 
   for separator in separators {
     titles = separator.split(line)
-    var columns = titles.map(title => column_for(title))
+    var columns = columns_for(titles)
     if not (columns.has(:part) and columns.has(:quantity)) { continue }
     if columns.count(column => column is :value(_)) >= 3 { return none }
     for at, title in titles {
@@ -89,7 +104,18 @@ fn has_labeled_numbers(columns: [Column]) -> Bool {
   count >= 2
 }
 
+fn columns_for(titles: [Text]) -> List<Column> {
+  var columns = titles.map(title => column_for(title))
+  for edit column in columns {
+    if column is not :untitled { break }
+    column = :margin
+  }
+
+  columns
+}
+
 fn column_for(title: Str) -> Column {
+  if is_empty(title) { return :untitled }
   words = words_in(title)
   if name_titles.has(words) { return :part }
   if quantities.is_title(words) { return :quantity }
@@ -129,7 +155,7 @@ fn quoted_cells(line: Str, separator: csv.Separator) -> List<Text>? {
 pub fn Header.has_names(self) -> Bool { @columns.has(:part) }
 
 pub fn Header.unread_titles(self) -> List<Text> {
-  @columns.filter_map(column => if column is :other(title) and title != "" { title } else { none })
+  @columns.filter_map(column => if column is :other(title) { title } else { none })
 }
 
 pub fn Header.cell_count(self, line: Str) -> Int { @cells(line).size }
@@ -155,6 +181,8 @@ fn Header.cells_with_bare_ditto(self, line: Str) -> List<Text>? {
   none
 }
 
+fn is_empty(cell: Str) -> Bool { unicode.trim(cell).is_empty() }
+
 fn is_ditto(cell: Str) -> Bool {
   text = unicode.trim(cell)
   ditto_marks.any(mark => text.equals_no_case_ascii(mark))
@@ -165,17 +193,22 @@ pub fn Header.row(self, line: Str) -> Row? {
   cells = @cells(line)
   if not (@needed_cells <= cells.size <= @columns.size) { return none }
 
-  var names = List<Text>(), values = List<(Field, Text)>(), given = List<Quantity>()
+  var names = List<Text>(), row = Row { is_short: cells.size < @columns.size }
   for at, cell in cells {
     match @columns[at] {
       :part => if cell != "" and not is_ditto(cell) { names.push(cell) }
-      :quantity => if cell != "" and not is_ditto(cell) { given.push(quantities.read(cell)) }
-      :value(field) | :numbered(field) => values.push((field, cell))
-      :other(_) => {}
+      :quantity => if cell != "" and not is_ditto(cell) {
+        row.quantities.push(quantities.read(cell))
+      }
+      :value(field) | :numbered(field) => row.values.push((field, cell))
+      :untitled => if not is_empty(cell) { row.quantities.push(:untitled) }
+      :margin => if not is_empty(cell) { row.has_margin_value = true }
+      :other(_) => {}  // Its title gives a warning.
     }
   }
 
-  Row { name: names.join(" "), values, quantities: given, is_short: cells.size < @columns.size }
+  row.name = names.join(" ")
+  row
 }
 
 // Returns the values of the row's first bend, without any further ones for the same fields.
