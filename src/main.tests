@@ -985,3 +985,28 @@ test "a value with no title makes its part unreadable, or warns if it's on the l
     {light_times(29)}
     """))
 }
+
+test "a heading and a cell with the same text are one part" with scenarios {
+  twice = with_csv("Part 1\nQty: 250\n{right}", "Part 1,90,25,2,P1,V12,250\n", "{titles},Qty")
+  order = plain("Part 1\n{right}\nPart,Qty\nPart 1,250\n")
+  spaces = multipart("mixed", [
+    html(html_table(html_rows(["Lid&nbsp; left,90,25,2,P1,V12"]))),
+    csv("Lid  left,90,25,2,P1,V12\n"),
+  ])
+
+  mailbox = message("Twice", twice) + message("Order", order) + message("Spaces", spaces)
+  group = "{light_group}  1  250 pcs x 1 bend x 17 s  4250 s\n"
+  with_tool(() => expect_quotes(mailbox, 1, """
+    {heading("Twice")}{group}Warnings
+      "1" is listed 2 times, and counted once
+    Time
+    {times_of(600, 4250)}
+    {heading("Order", 2)}{group}Time
+    {times_of(600, 4250)}
+    {heading("Spaces", 3)}{light_group}  Lid left  1 bend x 17 s  17 s
+    Warnings
+      "Lid left" is listed 2 times, and counted once
+    Time
+    {light_times(17)}
+    """))
+}
