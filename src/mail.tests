@@ -1083,3 +1083,64 @@ test "a part has the quantity under each title that has the label" (drawn: Title
   expect request.parts.map(part => (part.name, Set.of(part.quantities))) == [("Lid", Set.of(given))]
   expect request.warnings == []
 }
+
+// What a customer may write for a part. Some of it is a heading by itself.
+table Naming  | is_heading: Bool | text: Str {
+  word        | false            | "Lid"
+  words       | false            | "Lid left hand"
+  number      | true             | "Part 1"
+  letter      | true             | "PART B:"
+  numbered    | true             | "Part 12: Lid"
+  labeled     | true             | "Part: Lid left"
+  long_label  | true             | "Part No: 100"
+  listed      | true             | "1. Part 7"
+  bold        | true             | "*Part 1*"
+  starred     | false            | "Lid*"
+  in_marks    | false            | `"Lid"`
+  padded      | false            | "Lid|"
+  counted     | false            | "Lid (qty 5)"
+  with_number | true             | "Part 1 qty 5"
+}
+
+table Spacing | text: Str {
+  one         | " "
+  two         | "  "
+  no_break    | "\u{a0} \u{a0}"
+}
+
+// How a cell may be sent. "@" stands for its text.
+table CellForm | is_html: Bool | lists: Int | text: Str {
+  bend_row     | false         | 2          | "part,angle,flange,thickness,punch,die,qty\n@,90,25,2,P1,V12,5"
+  name_second  | false         | 2          | "qty;part;angle;flange;thickness;punch;die\n5;@;90;25;2;P1;V12"
+  order_row    | false         | 1          | "Part,Qty\n@,5"
+  html_row     | true          | 1          | "<table><tr><td>Part<td>Qty<tr><td>@<td>5</table>"
+}
+
+test "a heading and a cell with the same text are charged as one part" (
+  naming: Naming,
+  in_heading: Spacing,
+  in_cell: Spacing,
+  cell_form: CellForm,
+) {
+  start = if naming.is_heading { each("", "Part: ") } else { "Part: " }
+  list = list_of("@").replace("Part: @", start + naming.text.replace(" ", in_heading.text))
+  body = each(Form.as_plain, :as_divs).body(list)
+  text = cell_form.text.replace("@", naming.text.replace(" ", in_cell.text))
+  sheet =
+    "Content-Disposition: attachment\n{if cell_form.is_html { html(text) } else { plain(text) }}"
+
+  [alone] = read(body).parts else panic("a heading names one part")
+  request = read(multipart("mixed", [body, sheet]))
+  expect request.parts == [Part { ..alone, quantities: [:breaks([5])] }]
+  expect request.warnings.size == cell_form.lists - 1
+}
+
+test "cells that differ in more than that are different parts" {
+  names = [
+    "Lid", "Lid 1", "Lid1", "Part Lid", "Part 1", "Part 1 2", "Part 12", "Tray (qty 5)",
+    "Tray (qty 6)",
+  ]
+  rows = names.map(name => "{name},90,25,2,P1,V12\n").join("")
+  expect read(plain("part,angle,flange,thickness,punch,die\n{rows}")).parts
+    == names.map(name => part_named(name))
+}
