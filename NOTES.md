@@ -20,6 +20,7 @@
 14. In each option, a group's subtotal is exactly its `Setup` row plus its parts' times, and the subtotals add up to the total.
 15. `--subtotals` only adds those two rows to each group, and widens its columns to fit. Without it, no quote has them.
 16. No value in a table that's read is dropped without a warning or a refusal.
+17. A heading and a cell with the same text are charged as one part.
 
 In a body with two versions, rules 6 and 9 are about the version that the part goes by.
 
@@ -33,6 +34,8 @@ In a body with two versions, rules 6 and 9 are about the version that the part g
 - A part is unreadable if it has no bends, its bends differ in thickness, or its thickness has no rate. It adds no time, and no setup.
 - Of choices with the same setup time, the one with the fewest stations wins. Among the stations that are set up, a part stays at one if it can.
 - In a request, one name is one part, whatever its case. A part that's listed twice is counted once with a warning, or is unreadable if the lists differ. It keeps the spelling and the place in the order that it first had.
+- Names are matched without what a heading drops: its `Part`, bold asterisks and separators at either end. Quotation marks around a name don't count either. So the cells `1` and `Part 1` are one part. A cell such as `Lid (qty 5)` names Lid only if the request gives Lid that quantity.
+- A line whose part cell is like `Part: Lid` is a row if its bend can be read, or in an order list its quantity.
 - A mention never counts as a list, and notes beside it are warnings. A heading isn't a mention if it's in damaged text, or has a line under it that can't be read, or a note that has the shape of a bend's bare values.
 - A line that could be a bend but can't be read makes the part before it unreadable, even if it's prose such as "Bend radius 2 mm". So does a bend that's separated from the part's earlier ones by other text.
 - Whether a line could be a bend is judged by its numbers and field names. Bare values such as `45 25 2 P1 V12` count wherever they stand, if four of the five look like an angle, a flange, a thickness, a punch and a die in that order, if all five do in any order, or if they're five words that begin with the three sizes. Any five values count if only blank lines part them from a list, or in a note between a heading and its bends. Up to five lines in a row, each with a digit, count if together they have that shape or name three fields, and a line that's only a field's label may come between them. A bend that's described only in words, such as "the same on the other side", gives a warning if it directly follows a list, and is otherwise taken for prose.

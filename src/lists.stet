@@ -25,8 +25,24 @@ pub fn Findings.append(edit self, more: Findings) {
 // Adds the spare mentions that count, once all of a request's parts have been found.
 pub fn Findings.place_spare_mentions(edit self) {
   if @spare_mentions.is_empty() { return }
-  names = Set.of(@parts.map(part => unicode.name_key(part.name)))
-  @parts += @spare_mentions.filter(mention => names.has(unicode.name_key(mention.name)))
+  names = Set.of(@parts.map(part => lines.name_key(part.name)))
+  @parts += @spare_mentions.filter(mention => names.has(lines.name_key(mention.name)))
+}
+
+// A cell such as "Lid (qty 5)" is just a name, but a heading with the same text is 5 of Lid. If the
+// request has those, this gives the cell's part that name.
+pub fn Findings.match_cells_to_headings(edit self) {
+  if not @parts.any(part => quantities.could_have_label(part.name)) { return }
+  counted = Set.of(
+    @parts.flat_map(part => part.quantities.map(given => (lines.name_key(part.name), given)))
+  )
+
+  for edit part in @parts {
+    if lines.heading("Part: {part.name}") is some(Heading { name, quantity: some(written) })
+        and counted.has((lines.name_key(name), quantities.read(written))) {
+      part.name = name
+    }
+  }
 }
 
 // What has come since the last line that belonged to a list.
@@ -354,16 +370,17 @@ fn Reader.row_in(self, line: Str) -> Row? {
   if is_heading(row, line) { return none }
 
   // A short row that can't be read may have lost a separator, and then even its name is wrong.
-  if row.is_short {
-    _ = fields.read_bend(row.first_values()) catch _ { return none }
-  }
-
-  row
+  if row.is_short and not row.is_readable() { none } else { row }
 }
 
-// A spreadsheet gives a heading as many cells as a row, but a row's name may be "Part 2".
+// A spreadsheet gives a heading as many cells as a row, but a row's name may be "Part 2". It may
+// even be "Part: Lid", if its other cells show that it's a row.
 fn is_heading(row: Row, line: Str) -> Bool {
-  is_named = not row.name.is_empty() and not row.name.lower_ascii().starts_with("part:")
+  is_named = match row.name.lower_ascii().strip_prefix("part:") {
+    some(name) => not name.is_empty() and row.is_readable()
+    none => not row.name.is_empty()
+  }
+
   not is_named and heading(unicode.trim(line)) is not none
 }
 
@@ -383,7 +400,7 @@ fn Reader.add_row(edit self, line: Str, row: Row) {
 // The rows with one name are one part, wherever they are in the table.
 fn Reader.turn_to_row_part(edit self, name: Str) {
   edit latest = @latest_table else panic("a row has a table")
-  at = copy latest.parts.get_or_insert(unicode.name_key(name), @found.parts.size)
+  at = copy latest.parts.get_or_insert(lines.name_key(name), @found.parts.size)
   if at == @found.parts.size { @start_part(name) } else { @current = at }
   @has_five_value_note = false
   @is_in_named_rows = true

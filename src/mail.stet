@@ -1,5 +1,4 @@
 // Turns one mail message into a request, by reading the bend lists in its text and attachments.
-import unicode
 import extra/mime
 import ./bends { Part, by_name, lists_in }
 import ./fields { quoted }
@@ -37,6 +36,7 @@ pub fn read(bytes: [u8]) -> Request {
 
   (message, problems) = mime.parse(bytes, mime.Limits {})
   var everything = read_parsed(message, problems, 0)
+  everything.match_cells_to_headings()
   everything.place_spare_mentions()
   var found = without_repeats(everything)
   if found.parts.is_empty() { found.warnings.push("no bend list was found") }
@@ -88,7 +88,7 @@ fn without_repeats(take found: Findings) -> Findings {
   for _, copies in groups {
     // There's one part for each name that's done.
     invariant every key: Text {
-      merged.parts.count(part => unicode.name_key(part.name) == key)
+      merged.parts.count(part => lines.name_key(part.name) == key)
         == Int(groups.has(key) and not _rest.has(key))
     }
 
@@ -110,7 +110,7 @@ spec fn could_have_bends(part: Part) -> Bool {
 }
 
 spec fn is_same_name(part: Part, other: Part) -> Bool {
-  unicode.name_key(part.name) == unicode.name_key(other.name)
+  lines.name_key(part.name) == lines.name_key(other.name)
 }
 
 spec fn is_merged_from(part: Part, copies: [Part]) -> Bool {
@@ -312,7 +312,7 @@ fn prefers_html(as_plain: Version, as_html: Version) -> Bool {
 // since the version that hides it may spell the struck part's name another way.
 fn Version.fullness(self) -> (Int, Bool, Int) {
   named = @found.parts.filter(part => part.name != lists.unnamed)
-  names = Set.of(named.map(part => unicode.name_key(part.name)))
+  names = Set.of(named.map(part => lines.name_key(part.name)))
   (@found.parts.count(part => part.has_list()), @has_strike, names.size)
 }
 

@@ -1135,6 +1135,18 @@ test "a heading and a cell with the same text are charged as one part" (
   expect request.warnings.size == cell_form.lists - 1
 }
 
+test "a body's versions are matched by the same names, in earlier mail too" {
+  (heading, cell) = each(("Part 1", "Part 1"), ("Part: Lid   left", "Lid left"))
+  list = list_of("@").replace("Part: @", heading)
+  rows = "part,angle,flange,thickness,punch,die\n{cell},90,25,2,P1,V12"
+  expect flaws_in(two_versions(list, rows.replace("90", "45"))) == [disagreement]
+  expect flaws_in(two_versions(list, rows.replace("90", "<s>90</s>"))).map(flaw => flaw == "")
+    == [false]
+
+  reply = two_versions(above_earlier(list_of("Tray"), list), list_of("Tray") + rows)
+  expect read("Subject: Re: a\n{reply}").parts == [part_named("Tray")]
+}
+
 test "cells that differ in more than that are different parts" {
   names = [
     "Lid", "Lid 1", "Lid1", "Part Lid", "Part 1", "Part 1 2", "Part 12", "Tray (qty 5)",

@@ -16,8 +16,12 @@ pub type EarlierMail {
 
 // A list is known by its bends, and a mention by its quantities.
 pub fn EarlierMail.has_part(self, part: Part) -> Bool {
-  if not part.is_mention() { return @parts.has(part.without_quantities()) }
+  if not part.is_mention() { return @parts.has(list_key(part)) }
   not part.quantities.is_empty() and @has_quantities_of(part)
+}
+
+fn list_key(part: Part) -> Part {
+  Part { ..part, name: lines.name_key(part.name), quantities: [] }
 }
 
 pub fn EarlierMail.has_part_and_quantities(self, part: Part) -> Bool {
@@ -25,11 +29,11 @@ pub fn EarlierMail.has_part_and_quantities(self, part: Part) -> Bool {
 }
 
 fn EarlierMail.has_quantities_of(self, part: Part) -> Bool {
-  name = unicode.name_key(part.name)
+  name = lines.name_key(part.name)
   part.quantities.all(given => @quantities.has((name, given)))
 }
 
-pub fn EarlierMail.has_list_for(self, name: Str) -> Bool { @names.has(unicode.name_key(name)) }
+pub fn EarlierMail.has_list_for(self, name: Str) -> Bool { @names.has(lines.name_key(name)) }
 
 const original_message = "-----Original Message-----"
 const header_labels: List<Text> = ["From:", "Sent:", "To:", "Cc:", "Subject:"]
@@ -162,10 +166,10 @@ fn look_through(earlier: Str) -> EarlierMail {
   others = written.filter(line => not lines.is_readable_quantity(line))
   EarlierMail {
     has_list: not listed.is_empty() or others.any(could_be_bend) or has_loose_bend(others),
-    parts: Set.of(listed.map(part => part.without_quantities())),
-    names: Set.of(listed.map(part => unicode.name_key(part.name))),
+    parts: Set.of(listed.map(list_key)),
+    names: Set.of(listed.map(part => lines.name_key(part.name))),
     quantities: Set.of(
-      parts.flat_map(part => part.quantities.map(given => (unicode.name_key(part.name), given)))
+      parts.flat_map(part => part.quantities.map(given => (lines.name_key(part.name), given)))
     ),
   }
 }

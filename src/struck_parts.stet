@@ -75,9 +75,9 @@ pub fn refuse(take found: Findings, struck: [StruckPart]) -> Findings {
   claim result.warnings == old found.warnings
 
   if struck.is_empty() { return found }
-  flaws = Map.of(struck, one => (unicode.name_key(one.part.name), one.flaw))
+  flaws = Map.of(struck, one => (lines.name_key(one.part.name), one.flaw))
   for edit part in found.parts {
-    if flaws.get(unicode.name_key(part.name)) is some(flaw) { part.flaw = flaw }
+    if flaws.get(lines.name_key(part.name)) is some(flaw) { part.flaw = flaw }
   }
 
   found.parts += struck.map(one => Part { ..one.part, flaw: one.flaw })

@@ -211,8 +211,15 @@ pub fn Header.row(self, line: Str) -> Row? {
   row
 }
 
+// Whether the row's first bend can be read, or in an order list, one of its quantities.
+pub fn Row.is_readable(self) -> Bool {
+  if @values.is_empty() { return @quantities.any(given => given is :breaks(_)) }
+  _ = fields.read_bend(@first_values()) catch _ { return false }
+  true
+}
+
 // Returns the values of the row's first bend, without any further ones for the same fields.
-pub fn Row.first_values(self) -> List<(Field, Text)> {
+fn Row.first_values(self) -> List<(Field, Text)> {
   Field.all.filter_map(
     wanted => @values.first_where(((field, cell)) => field == wanted and cell != "")
   )

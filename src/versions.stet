@@ -1,7 +1,7 @@
 // Compares the version of a body that was chosen with its other version, a part at a time.
-import unicode
 import ./bends { Part, by_name, lists_in }
 import ./fields { quoted }
+import ./lines
 import ./lists { Findings, unnamed }
 
 // What one version holds outside earlier mail, with its struck-out parts already refused.
@@ -13,7 +13,7 @@ type Verdict = stands | differs | goes_by_html
 // The claims use these in place of `by_name` and `are_read_in_full`, so that a slip there can't go
 // unnoticed.
 spec fn Side.named(self, name: Str) -> [Part] {
-  @found.parts.filter(part => unicode.name_key(part.name) == unicode.name_key(name))
+  @found.parts.filter(part => lines.name_key(part.name) == lines.name_key(name))
 }
 
 spec fn has_whole_list(copies: [Part]) -> Bool {
@@ -101,19 +101,19 @@ pub fn compare(take chosen: Side, other: Side, is_plain: Bool) -> Side {
   }
 
   prove every part in before.found.parts {
-    (others.get(unicode.name_key(part.name)) else []) == other.named(part.name)
+    (others.get(lines.name_key(part.name)) else []) == other.named(part.name)
   }
 
   prove every part in before.found.parts {
-    verdicts.get(unicode.name_key(part.name)) is some(given)
+    verdicts.get(lines.name_key(part.name)) is some(given)
       and given.fits(before.named(part.name), other.named(part.name), before.is_damaged)
   }
 
   edit found = chosen.found
-  found.parts = found.parts.map(part => verdicts[unicode.name_key(part.name)].applied_to(part))
+  found.parts = found.parts.map(part => verdicts[lines.name_key(part.name)].applied_to(part))
 
   from_html =
-    other.found.parts.filter(part => verdicts.get(unicode.name_key(part.name)) == :goes_by_html)
+    other.found.parts.filter(part => verdicts.get(lines.name_key(part.name)) == :goes_by_html)
   if not from_html.is_empty() {
     found.parts += from_html
 
@@ -131,8 +131,8 @@ pub fn compare(take chosen: Side, other: Side, is_plain: Bool) -> Side {
   }
 
   // A part that's left out with that warning isn't brought back, without its bends, by a quantity.
-  found.parts += mentions.filter(part => not left_out.has(unicode.name_key(part.name)))
-  found.spare_mentions += mentions.filter(part => left_out.has(unicode.name_key(part.name)))
+  found.parts += mentions.filter(part => not left_out.has(lines.name_key(part.name)))
+  found.spare_mentions += mentions.filter(part => left_out.has(lines.name_key(part.name)))
 
   chosen
 }
@@ -147,13 +147,13 @@ fn quantities_from(other: Side, chosen: [Part]) -> List<Part> {
   counted = Set.of(chosen.filter_map(part => if part.quantities.is_empty() {
     none
   } else {
-    unicode.name_key(part.name)
+    lines.name_key(part.name)
   }))
 
   giving = other.found.parts.filter(part => not part.quantities.is_empty() and part.name != unnamed)
   giving.map(part => {
     var mention = part.as_mention()
-    if other.is_damaged and not counted.has(unicode.name_key(part.name)) {
+    if other.is_damaged and not counted.has(lines.name_key(part.name)) {
       mention.spoil("its quantity is in a damaged version of the body")
     }
 
