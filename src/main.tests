@@ -1010,3 +1010,55 @@ test "a heading and a cell with the same text are one part" with scenarios {
     {light_times(17)}
     """))
 }
+
+// Each row is given with commas between its cells, and a "+" before a cell that's merged down.
+fn merged_table(rows: [Text]) -> Text {
+  "<table>{html_rows(rows).replace("<td>+", "<td rowspan=2>")}</table>"
+}
+
+test "a cell that's merged down counts in each of its rows" with scenarios {
+  order = merged_table(["Part,Material,Qty,Rev", "Lid,+S275,100,1", "Clip,500,2"])
+  named = merged_table([
+    "Part,Punch,Die,Angle,Flange,Thickness,Qty",
+    "+Lid,P1,V12,90,25,+2,+10",
+    "G2,V12,135,12",
+    "Clip,P1,V12,90,25,1,5",
+  ])
+
+  mailbox = message("Material", html(lid_and_clip.replace("\n", "<br>") + order))
+    + message("Name", html(named))
+  with_tool(() => expect_quotes(mailbox, 1, """
+    {heading("Material")}{light_group}  Lid   100 pcs x 1 bend x 17 s  1700 s
+      Clip  500 pcs x 1 bend x 17 s  8500 s
+    Warnings
+      the column "Material" wasn't read
+      the column "Rev" wasn't read
+    Time
+    {times_of(600, 10200)}
+    {heading("Name", 2)}{light_and_gooseneck}  Lid  10 pcs x 2 bends x 17 s  340 s
+    Group 2: Light
+      Clip  5 pcs x 1 bend x 12 s  60 s
+    Time
+    {times_of(1440, 400)}
+    """))
+}
+
+const light_and_gooseneck = "Setups\n  Light      punch P1, die V12  600 s\n"
+  + "  Gooseneck  punch G2, die V12  840 s\nGroup 1: Light + Gooseneck\n"
+
+const notes_warning = "Warnings\n  the column \"Notes\" wasn't read\n"
+
+test "a row below merged cells adds a bend only with a name or a value of its own" with scenarios {
+  notes = merged_table(["{titles},Notes", "+Lid,+90,+25,+2,+P1,+V12,deburr", "zinc"])
+  names = merged_table([titles, "Lid,+90,+25,+2,+P1,+V12", "Clip"])
+  mailbox = message("Two notes", html(notes)) + message("Two names", html(names))
+  with_tool(() => expect_quotes(mailbox, 1, """
+    {heading("Two notes")}{light_group}  Lid  1 bend x 17 s  17 s
+    {notes_warning}Time
+    {light_times(17)}
+    {heading("Two names", 2)}{light_group}  Lid   1 bend x 17 s  17 s
+      Clip  1 bend x 17 s  17 s
+    Time
+    {light_times(34)}
+    """))
+}
