@@ -1,7 +1,9 @@
 // Draws tables as a customer sees them, and checks the quote for each way of sending them.
+import ./bends { Part }
 import ./mail
 import ./quote
-import ./samples { html, multipart, plain, sample_shop }
+import ./samples { bend, html, multipart, plain, sample_shop }
+import ./quantities
 
 type Rows = List<List<Text>>
 
@@ -74,4 +76,104 @@ test "no value in a table is dropped without a warning or a refusal" (
   // Such a value may be a price break, so it counts in the version that isn't chosen too.
   versions = multipart("alternative", [plain(lists), html(as_page(rows))])
   expect outcome(versions).0 == whole
+}
+
+// A drawn cell shows one of its column's three texts.
+table Column | title: Str  | texts: List<Text> {
+  name       | "Part"      | ["Lid", "Clip", ""]
+  angle      | "Angle"     | ["90", "135", "90"]
+  flange     | "Flange"    | ["25", "25", "25"]
+  thickness  | "Thickness" | ["2", "2", "2"]
+  punch      | "Punch"     | ["P1", "G2", "P1"]
+  die        | "Die"       | ["V12", "V12", "V12"]
+  quantity   | "Qty"       | ["10", "", "500"]
+  steel      | "Steel"     | ["S275", "", "S355"]
+  revision   | "Rev"       | ["1", "2", ""]
+}
+
+type Pick = Int where 0 <= it <= 2
+type Rank = Int where 0 <= it <= 8
+
+// `merges_bend` merges all five values with those above, as single cells seldom would.
+data SheetRow { picks: [Pick; 9], merges: [Bool; 9], merges_bend: Bool }
+type SheetRows = List<SheetRow> where 1 <= it.size <= 5
+
+// Its columns are in the order of their ranks.
+data Sheet { ranks: [Rank; 9], rows: SheetRows, is_order_list: Bool }
+
+fn Column.is_value(self) -> Bool { self is :angle | :flange | :thickness | :punch | :die }
+
+fn Sheet.columns(self) -> List<Column> {
+  Column.all
+    .filter(column => not (@is_order_list and column.is_value()))
+    .sorted_by(column => @ranks[Int(column)])
+}
+
+// Whether the cell is a part of the one above it.
+fn Sheet.is_covered(self, at: Int, column: Column) -> Bool {
+  0 < at < @rows.size
+    and (@rows[at].merges[Int(column)] or @rows[at].merges_bend and column.is_value())
+}
+
+fn Sheet.shown(self, at: Int, column: Column) -> Text {
+  if @is_covered(at, column) { return @shown(at - 1, column) }
+  if at == 0 and column is :name { return "Lid" }
+  column.texts[@rows[at].picks[Int(column)]]
+}
+
+// Returns the parts as the customer sees them.
+fn Sheet.parts(self) -> List<Part> {
+  var parts = Map<Text, Part>(), name = ""
+  for at in 0..@rows.size {
+    if @shown(at, :name) != "" { name = @shown(at, :name) }
+    edit part = parts.get_or_insert(name, Part { name })
+    if @shown(at, :quantity) != "" {
+      part.quantities.push_unique(quantities.read(@shown(at, :quantity)))
+    }
+
+    has_own_bend = Column.all.any(
+      column => (column is :name or column.is_value())
+        and not @is_covered(at, column)
+        and @shown(at, column) != ""
+    )
+    if has_own_bend and not @is_order_list {
+      angle = if @shown(at, :angle) == "90" { bend(90).angle } else { bend(135).angle }
+      part.bends.push(bend(angle, punch: @shown(at, :punch)))
+    }
+  }
+
+  parts.values()
+}
+
+// A row of empty cells ends an order list, as a blank line does.
+fn Sheet.ends_early(self) -> Bool {
+  shown = List.filled_by(@rows.size, at => @columns().map(column => @shown(at, column)).join(""))
+  @is_order_list and shown.has("")
+}
+
+// With `is_wide`, a Steel cell is also merged across a second column on its right.
+fn Sheet.page(self, is_wide: Bool) -> Text {
+  titles = @columns().map(column => "<th>{column.title}").join("")
+  var page =
+    "<table><tr>{if is_wide { titles.replace("Steel", "Steel<th>Finish") } else { titles }}"
+  for at in 0..@rows.size {
+    page += "<tr>"
+    for column in @columns().filter(column => not @is_covered(at, column)) {
+      var height = 1
+      while @is_covered(at + height, column) { height += 1 }
+      width = if is_wide and column is :steel { 2 } else { 1 }
+      page += "<td rowspan={height} colspan={width}><p>{@shown(at, column)}</p></td>\n"
+    }
+  }
+
+  "{page}</table>"
+}
+
+test "however a table's cells are merged, its parts have the bends and pieces that it shows" (
+  sheet: Sheet,
+) {
+  if sheet.ends_early() { return }
+  request = mail.read(html(sheet.page(each(false, true))))
+  expect request.parts == sheet.parts()
+  expect request.warnings.all(warning => warning.starts_with("the column"))
 }
