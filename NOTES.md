@@ -21,6 +21,7 @@
 15. `--subtotals` only adds those two rows to each group, and widens its columns to fit. Without it, no quote has them.
 16. No value in a table that's read is dropped without a warning or a refusal.
 17. A heading and a cell with the same text are charged as one part.
+18. A merged-down cell never gets a part quoted on other bends or pieces than its table shows.
 
 In a body with two versions, rules 6 and 9 are about the version that the part goes by.
 
@@ -46,6 +47,8 @@ In a body with two versions, rules 6 and 9 are about the version that the part g
 - A line that fits a table's columns is a row, even after a note or a blank line, unless there it has no digit and ends like a sentence.
 - A value with no title counts wherever a quantity would, so it refuses its part from either version of a body. A ditto mark there is a value.
 - A ditto mark outside a part column isn't followed, so one in place of a bend's value makes its part unreadable. In a table with two part columns, a row's name is made of those that aren't empty or a ditto mark.
+- A row that adds no bend below merged cells still gives its quantity, and its values with no title. A ditto mark isn't a name of its own.
+- A cell that's merged across counts under the first title that it covers, unless its row has a cell for each title. A header's merged cells only take up room. A row with too few cells, none of them merged down, doesn't fit if its part cell is merged across, as a total's is, or if a header's cell reaches into it.
 - A table with no part column belongs to the `Part:` line before it, which may have empty cells beside it. Bends with no name at all are unreadable, as "(no name)".
 - An attached message is known by its type, or a name that ends in `.eml`. Encoded ones are read up to ten deep, and a deeper one gives a warning.
 - Notes beside a part, other columns, and attachments that aren't text are listed as warnings.

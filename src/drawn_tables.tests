@@ -153,9 +153,9 @@ fn Sheet.ends_early(self) -> Bool {
 
 // With `is_wide`, a Steel cell is also merged across a second column on its right.
 fn Sheet.page(self, is_wide: Bool) -> Text {
-  titles = @columns().map(column => "<th>{column.title}").join("")
+  header = @columns().map(column => "<th>{column.title}").join("")
   var page =
-    "<table><tr>{if is_wide { titles.replace("Steel", "Steel<th>Finish") } else { titles }}"
+    "<table><tr>" + header.replace("Steel", if is_wide { "Steel<th>Finish" } else { "Steel" })
   for at in 0..@rows.size {
     page += "<tr>"
     for column in @columns().filter(column => not @is_covered(at, column)) {
@@ -176,4 +176,68 @@ test "however a table's cells are merged, its parts have the bends and pieces th
   request = mail.read(html(sheet.page(each(false, true))))
   expect request.parts == sheet.parts()
   expect request.warnings.all(warning => warning.starts_with("the column"))
+}
+
+const titles = "<td>Part<td>Angle<td>Flange<td>Thickness<td>Punch<td>Die"
+const values = "<td>90<td>25<td>2<td>P1<td>V12"
+
+// Returns each part's name, with its number of bends or else its flaw.
+fn outline(page: Str) -> List<Text> {
+  mail.read(html(page)).parts.map(part => "{part.name}: {part.flaw else "{part.bends.size}"}")
+}
+
+test "a merged cell covers the rows that a browser gives it" {
+  (span, between) =
+    each(("2", ""), (`" +2px"`, ""), ("3", "<tr></tr>"), (each("0", "99999999999999999999"), ""))
+
+  lid = "<tr><td rowspan={span}>Lid{values}{between}<tr>{values}"
+  expect outline("<table><tr>{titles}<tbody>{lid}</tbody><tr><td>Clip{values}</table>")
+    == ["Lid: 2", "Clip: 1"]
+  expect outline(
+    "<table><tr>{titles}<tr><td rowspan={each("-2", "x")}>Lid{values}<tr><td>Clip{values}"
+  ) == ["Lid: 1", "Clip: 1"]
+}
+
+test "a merged cell stays in its own table, which may lack the header" {
+  lid =
+    "<tr><td rowspan=9>Lid{values}<td>{each("", "<table><tr><td rowspan=9></table>")}<tr>{values}"
+  header = "<table><tr>{titles}<td>Notes{each("", "</table><table>")}"
+  expect outline("{header}{lid}</table><table><tr><td>Clip{values}</table>")
+    == ["Lid: 2", "Clip: 1"]
+}
+
+test "a merged cell in a page's layout, or in a header, isn't repeated" {
+  layout = "<table><tr><td rowspan=2>Part: Lid<br>{bend_line}<td><tr><td></table>"
+  expect mail.read(html(layout)) == mail.read(html(layout.replace(" rowspan=2", "")))
+
+  header = titles.replace("<td>Part", "<td rowspan=2>Part")
+  expect outline("<table><tr>{header}<tr><td>deg<td>mm<td>mm<tr><td>Lid{values}") == ["Lid: 1"]
+}
+
+test "a cell that's merged across, or from the header, shifts no quantity" {
+  rows = each(
+    "<tr><td>Part<td>Steel<td>Qty<td>Rev<tr><td colspan=2>Lid<td>500<td>2",
+    "<tr><td>Part<td rowspan=2>Steel<td>Qty<td>Rev<tr><td>Lid<td>500<td>2",
+    "<tr><td>Part<td>Qty<td colspan=2>Rev<tr><td colspan=2>Lid<td>500<td>2",
+  )
+
+  expect mail.read(html("<table>{rows}<tr><td colspan=4>Thanks</table>")).parts
+    == [Part { name: "Lid", quantities: [:breaks([500])] }]
+}
+
+test "a merged cell that's struck out, or has no title, refuses each part that it covers" {
+  (title, cell) = each(("Qty", "<s>5</s>"), ("", "50"))
+  rows = "<tr><td>Lid{values}<td rowspan=2>{cell}<tr><td>Clip{values}<tr><td>Tray{values}"
+  expect outcome(html("<table><tr>{titles}<td>{title}{rows}")).0 == ["Tray"]
+}
+
+test "a value with no title counts in a row that adds no bend" {
+  merged = "<td>Lid{values}".replace("<td>", "<td rowspan=2>")
+  expect outline("<table><tr>{titles}<td><tr>{merged}<td><tr><td>50")
+    == ["Lid: a value in its row has no title"]
+}
+
+test "a total that's merged across the part column gives no quantity" {
+  rows = "<tr><td>Item<td>Part<td>Qty<tr><td>1<td>Lid<td><tr><td colspan=2>Total<td>500"
+  expect mail.read(html("<table>{rows}</table>")).parts == [Part { name: "Lid" }]
 }

@@ -1,6 +1,7 @@
 // Reads the five values of a bend, as customers write them.
 import unicode
 import ./bends { Bend, Degrees, Millimeters }
+import ./lines { merged_mark }
 
 pub type Field = angle | flange | thickness | punch | die
 
@@ -112,7 +113,8 @@ fn number_before(text: Str, units: [Text]) -> Str? {
 
 // Returns a customer's text in quotation marks, cut short enough to put in a message.
 pub fn quoted(text: Str) -> Text {
-  whole = text.trim()
+  shown = text.replace(merged_mark, "")
+  whole = shown.trim()
   start = whole.first_bytes(80)
   if start.size < whole.size { "\"{start}…\"" } else { "\"{whole}\"" }
 }

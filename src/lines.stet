@@ -16,6 +16,10 @@ const joints: List<Text> = ["-", "–", "—", "/"]
 // Stands before each value that's struck out. It's Unicode's own stroke, since a "~" may be typed.
 pub const strike_mark = "\u{336}"
 
+// Stands for each of a bend's values, in a row that only has those of the cells merged into it.
+// Unicode keeps this character for a program's own use.
+pub const merged_mark = "\u{fdd0}"
+
 pub fn without_strikes(text: Str) -> Text { text.replace(strike_mark, "") }
 
 // Ends each of a text's lines with LF alone, and makes its no-break spaces ordinary ones.

@@ -73,10 +73,12 @@ type Reader {
 
 // Whether the line could be a bend wherever it stands, whatever notes or blank lines are above it.
 // A quotation, a table's header, a heading and a quantity aren't, though they may look like one.
+// Nor is a row that shares the bend above it.
 spec fn looks_like_bend(untrimmed: Str) -> Bool {
   line = unicode.trim(untrimmed)
   lines.has_digit(line)
     and not line.starts_with(">")
+    and not untrimmed.contains(lines.merged_mark)
     and tables.header(untrimmed) is none
     and not begins_order_list(untrimmed)
     and not lines.is_readable_quantity(line)
@@ -385,7 +387,7 @@ fn is_heading(row: Row, line: Str) -> Bool {
 }
 
 fn Reader.add_row(edit self, line: Str, row: Row) {
-  claim @keeps(old self) and @accounts_for_bend(old self)
+  claim @keeps(old self) and (row.shares_bend or @accounts_for_bend(old self))
 
   @warn_of_margin(row)
   if row.name.is_empty() { @continue_part(line) } else { @turn_to_row_part(row.name) }
@@ -393,6 +395,7 @@ fn Reader.add_row(edit self, line: Str, row: Row) {
 
   // Here such a value may be a bend too.
   if row.quantities.has(:untitled) { return @spoil(quantities.untitled_reason) }
+  if row.shares_bend { return }
   bend = fields.read_bend(row.values) catch e { return @spoil("{quoted(line)} {e.reason}") }
   @current_part().bends.push(bend)
 }

@@ -2,6 +2,7 @@
 import html
 import unicode
 import ./lines { strike_mark }
+import ./merged_cells { Grids }
 import ./quantities
 import ./replies
 import ./strikes { Strikes }
@@ -84,6 +85,7 @@ type Page {
   cells: List<Text> = [],  // the row's earlier cells
   is_in_row: Bool = false,
   order_width: Size? = none,  // the cells in a row, if the table has had an order list's header
+  grids: Grids = Grids(),
   quote_depth: Int = 0,
   is_verbatim: Bool = false,
   is_unseen: Bool = false,
@@ -111,6 +113,8 @@ fn Page.open(edit self, tag: html.Tag) {
     :unseen => @is_unseen = true
     :inline_text => {}
   }
+
+  @grids.open(tag)
 }
 
 fn Page.close(edit self, name: Str) {
@@ -137,6 +141,8 @@ fn Page.close(edit self, name: Str) {
     :unseen => @is_unseen = false
     :line_break | :cell | :inline_text => {}
   }
+
+  @grids.close(name)
 }
 
 fn Page.add_text(edit self, text: Str) {
@@ -190,11 +196,13 @@ fn Page.end_row(edit self) {
   @cells.push(replace(edit @pending, ""))
   is_data = @cells.size >= 5 or @cells.count(cell => not unicode.trim(cell).is_empty()) >= 3
   if is_order_header(@cells) { @order_width = @cells.size }
-  shown = if is_data or @order_width == @cells.size or is_labeled_line(@cells) {
-    on_one_line(@cells)
-  } else {
-    @cells
-  }
+  placed = if @is_in_row { @grids.place(on_one_line(@cells)) } else { none }
+  shown = placed
+    else if is_data or @order_width == @cells.size or is_labeled_line(@cells) {
+      on_one_line(@cells)
+    } else {
+      @cells
+    }
 
   for line in shown.join("\t").lines() {
     @done.add(if @quote_depth > 0 { "> {line}\n" } else { "{line}\n" })

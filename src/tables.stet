@@ -2,7 +2,7 @@
 import csv
 import unicode
 import ./fields { Field }
-import ./lines
+import ./lines { merged_mark }
 import ./quantities { Quantity }
 
 // A margin has no title either, but is left of all that do.
@@ -26,6 +26,7 @@ pub data Row {
   values: List<(Field, Text)> = [],
   quantities: List<Quantity> = [],
   has_margin_value: Bool = false,
+  shares_bend: Bool = false,  // its name and bend are those of the row above, by merged cells
   is_short: Bool,
 }
 
@@ -87,6 +88,13 @@ pub fn order_header(line: Str) -> Header? {
   }
 
   none
+}
+
+// Reads the cells of a page's row as either kind of header, even if they're struck out.
+pub fn header_of(cells: [Text]) -> Header? {
+  line = lines.without_strikes(cells.join("\t"))
+  found = try (header(line) else order_header(line))
+  if found.separator == :character('\t') and found.width() == cells.size { found } else { none }
 }
 
 // A bend may have a cell for each label and each value. One number could be a column's title, such
@@ -154,6 +162,14 @@ fn quoted_cells(line: Str, separator: csv.Separator) -> List<Text>? {
 
 pub fn Header.has_names(self) -> Bool { @columns.has(:part) }
 
+pub fn Header.first_name_at(self) -> Int? { @columns.find(:part) }
+
+pub fn Header.is_bend_list(self) -> Bool { @columns.any(column => column is :value(_)) }
+
+pub fn Header.width(self) -> Size { @columns.size }
+
+pub fn Header.fits(self, cell_count: Int) -> Bool { @needed_cells <= cell_count <= @columns.size }
+
 pub fn Header.unread_titles(self) -> List<Text> {
   @columns.filter_map(column => if column is :other(title) { title } else { none })
 }
@@ -191,7 +207,7 @@ fn is_ditto(cell: Str) -> Bool {
 // Reads the line as a row, if its cells line up with the columns.
 pub fn Header.row(self, line: Str) -> Row? {
   cells = @cells(line)
-  if not (@needed_cells <= cells.size <= @columns.size) { return none }
+  if not @fits(cells.size) { return none }
 
   var names = List<Text>(), row = Row { is_short: cells.size < @columns.size }
   for at, cell in cells {
@@ -208,7 +224,27 @@ pub fn Header.row(self, line: Str) -> Row? {
   }
 
   row.name = names.join(" ")
+  row.shares_bend = line.contains(merged_mark)
+    and names.is_empty()
+    and row.values.all(((_, cell)) => cell == merged_mark)
   row
+}
+
+// `own` are a row's cells, with those that are merged down into it left empty. If they have no name
+// or bend's value, this returns cells that read as a row that `shares_bend`.
+pub fn Header.row_without_bend(self, own: [Text]) -> List<Text>? {
+  if not @is_bend_list() or own.size > @columns.size { return none }
+  var cells = copy own
+  cells.grow_to(@columns.size, "")
+  for at, edit cell in cells {
+    match @columns[at] {
+      :part => if cell != "" and not is_ditto(cell) { return none }
+      :value(_) | :numbered(_) => if cell == "" { cell = merged_mark } else { return none }
+      else => {}
+    }
+  }
+
+  cells
 }
 
 // Whether the row's first bend can be read, or in an order list, one of its quantities.
