@@ -1062,3 +1062,41 @@ test "a row below merged cells adds a bend only with a name or a value of its ow
     {light_times(34)}
     """))
 }
+
+const hooked_lid =
+  "{light_and_gooseneck}  Lid  2 bends x 17 s  34 s\n{notes_warning}Time\n{times_of(1440, 34)}"
+
+test "a line break in a quoted cell reads as a space" with scenarios {
+  note = """
+    "Lid",90,25,2,"P1","V12",""
+    "Lid",135,12,2,"G2","V12","deburr
+    first"
+    """
+
+  names = "\"Lid\n(zinc)\",90,25,2,P1,V12\n\"Clip\n(zinc)\",135,12,1,P1,V12\n"
+  mailbox = message("Note", csv(note, "{titles},Notes"))
+    + message("Names", csv(names, titles.replace("angle", "\"Angle\n(deg)\"")))
+  with_tool(() => expect_quotes(mailbox, 1, """
+    {heading("Note")}{hooked_lid}
+    {heading("Names", 2)}{light_group}  Lid (zinc)   1 bend x 17 s  17 s
+      Clip (zinc)  1 bend x 12 s  12 s
+    Time
+    {light_times(29)}
+    """))
+}
+
+test "a ditto mark, an inch mark or one that's never closed changes no other row" with scenarios {
+  dittos = "Lid,90,25,2,P1,V12\n\",135,12,2,P1,V12\n\",90,12,2,P1,V12\n"
+  inches = "\"Lid\",90,25,2,P1,V12,\n\"Lid\",135,12,2,G2,V12,near 2\" hole\n"
+  open = "Lid,90,25,2,P1,V12,\"deburr\nLid,135,12,2,G2,V12,\n"
+  mailbox = message("Dittos", csv(dittos))
+    + message("Inch mark", csv(inches, "{titles},Notes"))
+    + message("Never closed", csv(open, "{titles},Notes"))
+  with_tool(() => expect_quotes(mailbox, 1, """
+    {heading("Dittos")}{light_group}  Lid  3 bends x 17 s  51 s
+    Time
+    {light_times(51)}
+    {heading("Inch mark", 2)}{hooked_lid}
+    {heading("Never closed", 3)}{hooked_lid}
+    """))
+}
