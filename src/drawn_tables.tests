@@ -241,3 +241,56 @@ test "a total that's merged across the part column gives no quantity" {
   rows = "<tr><td>Item<td>Part<td>Qty<tr><td>1<td>Lid<td><tr><td colspan=2>Total<td>500"
   expect mail.read(html("<table>{rows}</table>")).parts == [Part { name: "Lid" }]
 }
+
+// What a row may have in its part column, and the name that it shows.
+table NameCell | shown: Str   | written: Str {
+  bare         | "Lid"        | "Lid"
+  quoted       | "Lid"        | `"Lid"`
+  broken       | "Lid (zinc)" | "\"Lid\n(zinc)\""
+  other        | "Clip 12"    | "\"Clip\n12\""
+  ends_broken  | "Tray"       | "\"Tray\n\""
+  inches       | `Tube 2"`    | `Tube 2"`
+  escaped      | `Tube 2"`    | "\"Tube\n2\"\"\""
+  ditto        | ""           | `"`
+  empty        | ""           | ""
+}
+
+// What it may have in a column of notes. "@" stands for a whole row.
+table NoteCell | written: Str {
+  empty        | ""
+  quoted       | `"cut, fold"`
+  broken       | "\"deburr\nfirst\""
+  spaced       | " \"cut,\n\nfold,\n\"\"pack\"\"\" "
+  ends_broken  | "\"deburr\n\""
+  like_a_list  | "\"was\n@\nPart: Foot\nuntil May\""
+  ditto        | `"`
+  inches       | `near 2" hole`
+  ends_inches  | `hole 2"`
+  never_closed | `"deburr`
+}
+
+data CsvRow { name: NameCell, note: NoteCell }
+type CsvRows = List<CsvRow> where it.size <= 5
+
+test "whatever quotation marks and line breaks its cells have, each row is one bend of its part" (
+  rows: CsvRows,
+) {
+  layout = each("part,values,note", "part,values,note,qty", "qty,part,values,note")
+  var text = layout.replace("values", "\"angle\n(deg)\",flange,thickness,punch,die")
+  var parts = Map<Text, Part>(), name = ""
+  for row in [CsvRow { name: :bare, note: :empty }] + rows {
+    line = layout.replace("values", "90,25,2,P1,V12").replace("qty", "5")
+    note = row.note.written.replace("@", line.replace("part", "Foot"))
+    text += "\n" + line.replace("note", note).replace("part", row.name.written)
+
+    if row.name.shown != "" { name = row.name.shown }
+    edit part = parts.get_or_insert(name, Part { name })
+    part.bends.push(bend(90))
+    if layout.contains("qty") { part.quantities = [:breaks([5])] }
+  }
+
+  request =
+    mail.read(plain(text.replace(",", each(",", ";", "\t")).replace("\n", each("\n", "\r\n"))))
+  expect request.parts == parts.values()
+  expect request.warnings == [`the column "note" wasn't read`]
+}
