@@ -1,6 +1,7 @@
 # Notes
 
 ## Open questions
+- **Is `"deburr` on one row and `hole 2"` on the next one cell, or two stray marks?** It's valid CSV, but the ticket says that neither an inch mark nor one that's never closed changes other rows. So where the opening mark may be a ditto mark, or the closing one that or an inch mark, lines that read as whole rows by themselves stay rows. A real note that holds such a row, and ends in a bare number, is then read as a bend.
 - **With `--subtotals`, which group should pay for a station that several groups use?** Charging each would bill its setup twice, against rule 1. So the first group that uses it pays in full, and a later group's `Setup` may be 0 s. Groups are in the order that their parts are first named, so a mention can change which one pays, though never the total.
 
 ## Rules that must always hold
@@ -21,7 +22,7 @@
 15. `--subtotals` only adds those two rows to each group, and widens its columns to fit. Without it, no quote has them.
 16. No value in a table that's read is dropped without a warning or a refusal.
 17. A heading and a cell with the same text are charged as one part.
-18. A merged-down cell never gets a part quoted on other bends or pieces than its table shows.
+18. A merged-down cell, or a line break in a quoted cell, never gets a part quoted on other bends or pieces than its table shows.
 
 In a body with two versions, rules 6 and 9 are about the version that the part goes by.
 
@@ -47,6 +48,7 @@ In a body with two versions, rules 6 and 9 are about the version that the part g
 - A line that fits a table's columns is a row, even after a note or a blank line, unless there it has no digit and ends like a sentence.
 - A value with no title counts wherever a quantity would, so it refuses its part from either version of a body. A ditto mark there is a value.
 - A ditto mark outside a part column isn't followed, so one in place of a bend's value makes its part unreadable. In a table with two part columns, a row's name is made of those that aren't empty or a ditto mark.
+- A quoted cell may have spaces around it, and its closing mark has to end the cell. It runs over lines only in a table's row, a header or a heading, and never out of a cell in HTML. Quotation marks mean nothing where spaces part the columns.
 - A row that adds no bend below merged cells still gives its quantity, and its values with no title. A ditto mark isn't a name of its own.
 - A cell that's merged across counts under the first title that it covers, unless its row has a cell for each title. A header's merged cells only take up room. A row with too few cells, none of them merged down, doesn't fit if its part cell is merged across, as a total's is, or if a header's cell reaches into it.
 - A table with no part column belongs to the `Part:` line before it, which may have empty cells beside it. Bends with no name at all are unreadable, as "(no name)".

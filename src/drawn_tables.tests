@@ -294,3 +294,47 @@ test "whatever quotation marks and line breaks its cells have, each row is one b
   expect request.parts == parts.values()
   expect request.warnings == [`the column "note" wasn't read`]
 }
+
+const csv_titles = "part,angle,flange,thickness,punch,die,note"
+
+fn typed_outline(text: Str) -> List<Text> {
+  mail.read(plain(text)).parts.map(part => "{part.name}: {part.flaw else "{part.bends.size}"}")
+}
+
+test "a quoted note that holds a row adds no bend" {
+  note = "\"was\nLid,135,12,2,G2,V12{each("", "\n", ",old")}\""
+  expect typed_outline("{csv_titles}\nLid,90,25,2,P1,V12,{note}") == ["Lid: 1"]
+}
+
+test "a stray mark doesn't run over later lists to an inch mark in prose" {
+  later = each("Tray,90,25,2,P1,V12", "Part: Tray\n{bend_line}")
+  text = "{csv_titles}\nLid,90,25,2,P1,V12,{each(`"`, `"deburr`)}\n{later}\n\nThe holes are 2\""
+  expect typed_outline(text) == ["Lid: 1", "Tray: 1"]
+}
+
+test "a ditto mark doesn't run on to an inch mark, on a row that has a line break of its own" {
+  rows = "Lid,90,25,2,P1,V12,\"\nTube 2\",90,25,2,P1,V12,\"cut,\nfold\""
+  expect typed_outline("{csv_titles}\n{rows}") == ["Lid: 1", `Tube 2": 1`]
+}
+
+test "a quotation in prose joins no lines" {
+  above = each("", "Part,Qty\nLid,5\n\n", "{csv_titles}\n\n")
+  expect typed_outline("{above}Bo says, \"quote\nPart: Lid\n{bend_line}\nsoon\"") == ["Lid: 1"]
+}
+
+test "a line break may be in a heading's cell, or an order list's" {
+  sheet = "Part:,\"Lid\n(zinc)\"\n{bend_line}\n\nPart,\"Qty\n(pcs)\"\n\"Lid\n(zinc)\",\"10,\n50\""
+  expect mail.read(plain(sheet)).parts
+    == [Part { name: `"Lid (zinc)"`, bends: [bend(90)], quantities: [:breaks([10, 50])] }]
+}
+
+test "a quotation mark doesn't run out of a cell in HTML" {
+  rows = "<tr><td>Lid{values}<td>\"deburr<tr><td>Lid{values}<td>first\""
+  expect outline("<table><tr>{titles}<td>Notes{rows}") == ["Lid: 2"]
+}
+
+test "a quotation mark doesn't run on into earlier mail" {
+  text = "{csv_titles}\nLid,90,25,2,P1,V12,\"cut\n-----Original Message-----\nfold\"\nClip,90,25,2,P1,V12"
+  expect mail.read("Subject: Re: a\n{plain(text)}").parts
+    == [Part { name: "Lid", bends: [bend(90)] }]
+}

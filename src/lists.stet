@@ -2,6 +2,7 @@
 // part would then be quoted too low.
 import unicode
 import ./bends { Part }
+import ./broken_rows
 import ./fields { quoted }
 import ./lines { Heading }
 import ./loose { LooseLines }
@@ -132,14 +133,14 @@ spec fn Reader.accounts_for_bend(self, earlier: Reader) -> Bool {
 pub fn read(text: Str) -> Findings {
   // A text that's read without a flaw or a warning has a bend for each line that looks like one.
   // An order list's row may look like one too, so for a text with those there's `add_line`'s claim.
-  claim if lines.tidy(text).parts('\n').count(line => begins_order_list(line)) == 0
+  claim if in_whole_rows(text).parts('\n').count(line => begins_order_list(line)) == 0
       and result.warnings.size == 0
       and every part in result.parts { not has_flaw(part) } {
-    bend_count(result.parts) >= lines.tidy(text).parts('\n').count(line => looks_like_bend(line))
+    bend_count(result.parts) >= in_whole_rows(text).parts('\n').count(line => looks_like_bend(line))
   }
 
   var reader = Reader {}
-  tidied = lines.tidy(text)
+  tidied = in_whole_rows(text)
   for line in tidied.split('\n') {
     // An order list is only begun by its header.
     invariant Int(reader.order_list is not none)
@@ -160,6 +161,8 @@ pub fn read(text: Str) -> Findings {
   if reader.saw_quoted_list { reader.warn("a bend list in quoted text (>) wasn't read") }
   reader.found
 }
+
+fn in_whole_rows(text: Str) -> Text { broken_rows.joined(lines.tidy(text)) }
 
 // A table needs the untrimmed line, since a tab at either end marks an empty cell.
 fn Reader.add_line(edit self, untrimmed: Str) {

@@ -1,6 +1,7 @@
 // Recovers the lines that a customer typed from the forms in which mail programs send them.
 import html
 import unicode
+import ./csv_cells
 import ./lines { strike_mark }
 import ./merged_cells { Grids }
 import ./quantities
@@ -212,7 +213,9 @@ fn Page.end_row(edit self) {
   @is_in_row = false
 }
 
-fn on_one_line(cells: [Text]) -> List<Text> { cells.map(cell => unicode.words(cell).join(" ")) }
+fn on_one_line(cells: [Text]) -> List<Text> {
+  cells.map(cell => csv_cells.sealed(unicode.words(cell).join(" ")))
+}
 
 fn is_order_header(cells: [Text]) -> Bool {
   2 <= cells.size < 5

@@ -1,6 +1,6 @@
 // Reads a table: a bend list, with a row for each bend, or an order list, with one for each part.
-import csv
 import unicode
+import ./csv_cells
 import ./fields { Field }
 import ./lines { merged_mark }
 import ./quantities { Quantity }
@@ -15,7 +15,7 @@ type Column =
   | untitled
   | margin
 
-type Separator = character(csv.Separator) | wide_space
+type Separator = character(Ascii) | wide_space
 
 // A row needs `needed_cells`, and may leave out any columns after those.
 pub type Header { separator: Separator, columns: List<Column>, needed_cells: Int }
@@ -90,11 +90,13 @@ pub fn order_header(line: Str) -> Header? {
   none
 }
 
+pub fn any_header(line: Str) -> Header? { header(line) else order_header(line) }
+
 // Reads the cells of a page's row as either kind of header, even if they're struck out.
 pub fn header_of(cells: [Text]) -> Header? {
   line = lines.without_strikes(cells.join("\t"))
-  found = try (header(line) else order_header(line))
-  if found.separator == :character('\t') and found.width() == cells.size { found } else { none }
+  found = try any_header(line)
+  if found.is_split_by('\t') and found.width() == cells.size { found } else { none }
 }
 
 // A bend may have a cell for each label and each value. One number could be a column's title, such
@@ -143,22 +145,17 @@ fn words_in(title: Str) -> Text { title.lower_ascii().replace("_", " ").trim_cha
 
 const decoration = ascii_set("*.: ")
 
-fn Separator.split(self, line: Str) -> List<Text> {
-  cells: List<Text> = match self {
-    :wide_space =>
-      line.trim().split_text("  ").filter(cell => not cell.is_blank()).map(cell => Text(cell))
-    :character(mark) => quoted_cells(line, mark) else line.split(mark).map(cell => Text(cell))
+fn Separator.split(self, line: Str, has_dittos: Bool = false) -> List<Text> {
+  match self {
+    :wide_space => line.trim()
+      .split_text("  ")
+      .filter(cell => not cell.is_blank())
+      .map(cell => Text(cell.trim()))
+    :character(mark) => csv_cells.split(line, mark, has_dittos)
   }
-
-  cells.map(cell => Text(cell.trim()))
 }
 
-// Returns none if the line's quotation marks aren't CSV's, as when one stands for inches.
-fn quoted_cells(line: Str, separator: csv.Separator) -> List<Text>? {
-  if not line.has('"') { return none }
-  rows = csv.rows(line, separator) catch _ { return none }
-  rows.first()
-}
+pub fn Header.is_split_by(self, mark: Ascii) -> Bool { @separator == :character(mark) }
 
 pub fn Header.has_names(self) -> Bool { @columns.has(:part) }
 
@@ -176,25 +173,11 @@ pub fn Header.unread_titles(self) -> List<Text> {
 
 pub fn Header.cell_count(self, line: Str) -> Int { @cells(line).size }
 
+// CSV would take a bare `"` for the start of a quoted cell, and run that on to the row's next ditto
+// mark. So it's a ditto mark, unless the row then has too many cells.
 fn Header.cells(self, line: Str) -> List<Text> {
-  @cells_with_bare_ditto(line) else @separator.split(line)
-}
-
-// CSV would take a bare `"` in a part or quantity column for the start of a quoted cell, and run
-// that on to the row's next ditto mark. Returns none if there's no such cell, or if it may be CSV's
-// after all.
-fn Header.cells_with_bare_ditto(self, line: Str) -> List<Text>? {
-  :character(mark) = @separator else return none
-  if not line.has('"') { return none }
-  cells = line.split(mark).map(cell => Text(cell.trim()))
-  if cells.size > @columns.size { return none }
-  if cells.any(cell => cell.starts_with("\"") and not cell.ends_with("\"")) { return none }
-
-  for at, cell in cells {
-    if @columns[at] is :part | :quantity and cell == "\"" { return cells }
-  }
-
-  none
+  with_dittos = @separator.split(line, has_dittos: true)
+  if with_dittos.size <= @columns.size { with_dittos } else { @separator.split(line) }
 }
 
 fn is_empty(cell: Str) -> Bool { unicode.trim(cell).is_empty() }
