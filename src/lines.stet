@@ -94,9 +94,8 @@ pub fn name_key(name: Str) -> Text {
   if name.bytes.all(is_in_word) { return name.lower_ascii() }
   text = unicode.words(without_bold(name.replace("\"\"", "\""))).join(" ")
   var rest = without_marks(text)
-  while name_in(without_bullet(rest)) is some(inner) and not inner.is_empty() {
-    rest = without_marks(inner)
-  }
+  if name_in(without_bullet(rest)) is not none { rest = without_bullet(rest) }
+  while name_in(rest) is some(inner) and not inner.is_empty() { rest = without_marks(inner) }
 
   unicode.name_key(rest)
 }

@@ -94,6 +94,32 @@ echo 'a reply that gives one part a great many quantities, and marks earlier mai
   printf '</pre>\n--b--\n'
 } | expect_totals 1 1 770
 
+echo 'many parts whose headings give quantities, and that an order list names again'
+{
+  printf '%s\n\n' "$separator"
+  seq 50000 | sed "s/.*/Part & (qty 2)\n$bend/"
+  echo 'Part,Qty 1,Qty 2,'
+  seq 50000 | sed 's/.*/Part  &,2,2,/'
+  seq 100000 | sed 's/.*/Part:/' | tr -d '\n'
+  printf '1 qty 2\n'
+} | expect_totals 0 1 1700600
+
+echo 'a long table whose names are merged over two rows, and its thickness over all of them'
+{
+  printf '%s\nContent-Type: text/html\n\n<table>' "$separator"
+  echo "$titles" | sed 's/^/<tr><td>/; s/,/<td>/g'
+  echo '<tr><td>Lid<td>90<td>25<td rowspan=0>2<td>P1<td>V12'
+  seq 30000 | sed 's/.*/<tr><td rowspan=2>&<td>90<td>25<td>P1<td>V12<tr><td>90<td>12<td>P1<td>V12/'
+} | expect_totals 0 1 1020617
+
+echo 'a long table with line breaks and stray marks, below many lines that each close and open a cell'
+{
+  printf '%s\n\n' "$separator"
+  seq 100000 | sed 's/.*/a","b/'
+  printf '\n%s,"last\nnote"\n' "$titles"
+  seq 30000 | sed 's/.*/"Lid\n&",90,25,2,P1,V12,"cut\n",90,25,2,P1,V12,hole 2"\n,90,25,2,P1,V12,"a\nb"/'
+} | expect_totals 1 1 1530600
+
 echo 'subtotals for a great many groups, each with its own set of sixteen stations'
 shop=sixteen.json
 limits='"min_angle": 90, "max_angle": 90, "min_thickness": 2, "max_thickness": 2'
