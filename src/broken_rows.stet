@@ -47,7 +47,7 @@ fn Joiner.row_end(edit self, text: Str, start: Int) -> Int {
     if end == first_end { continue }
 
     row = text[start..end].replace("\n", " ")
-    if headers.any(header => header.row(row) is not none or header.row(first) is not none)
+    if headers.any(header => header.row(row) is not none)
         or header_in(row) is some(header) and header.is_split_by(separator)
         or lines.heading(unicode.trim(row)) is not none {
       return end
@@ -84,9 +84,11 @@ fn end_of_cells(text: Str, start: Int, separator: Ascii, headers: [Frozen<Header
   while csv_cells.next_broken(text, at, separator) is some(cell) {
     cell_end = line_end(text, cell.end)
     later = text[end + 1..cell_end].split('\n').list()
-    if (may_be_whole or at > start)
-        and may_be_stray(text, cell, separator, later[later.size - 1], headers)
-        and later.any(line => reads_alone(line, headers)) {
+
+    // If the first line can't be a whole row, the last may just be the rest of it.
+    rivals = if may_be_whole or at > start { later[..] } else { later[..later.size - 1] }
+    if may_be_stray(text, cell, separator, later[later.size - 1], headers)
+        and rivals.any(line => reads_alone(line, headers)) {
       break
     }
 
@@ -112,7 +114,7 @@ fn may_be_stray(
   words = unicode.split_where(inside, c => c.is_space() or c == Char(separator))
   match words[words.size - 1].char_list().first() {
     some(c) => c is '0'..='9' | '.' | '¼'..='¾'
-    none => not rows_in(last_line, headers).is_empty()
+    none => headers.is_empty() or not rows_in(last_line, headers).is_empty()
   }
 }
 

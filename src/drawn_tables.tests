@@ -317,6 +317,16 @@ test "a ditto mark doesn't run on to an inch mark, on a row that has a line brea
   expect typed_outline("{csv_titles}\n{rows}") == ["Lid: 1", `Tube 2": 1`]
 }
 
+test "two ditto marks don't join rows that then don't fit" {
+  expect typed_outline("{csv_titles}\nLid,90,25,2,P1,V12,\"\n\",135")
+    == ["Lid: a line of its table can't be read, and may be one of its bends"]
+}
+
+test "a stray mark above a table doesn't run over its header" {
+  rows = "{csv_titles}\nLid,90,25,2,P1,V12\n\",90,12,2,P1,V12"
+  expect typed_outline("Steel,{each(`"`, `"S275`)}\n{rows}") == ["Lid: 2"]
+}
+
 test "a quotation in prose joins no lines" {
   above = each("", "Part,Qty\nLid,5\n\n", "{csv_titles}\n\n")
   expect typed_outline("{above}Bo says, \"quote\nPart: Lid\n{bend_line}\nsoon\"") == ["Lid: 1"]
