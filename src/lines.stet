@@ -113,6 +113,9 @@ fn heading_with_quantity(text: Str, line: Str) -> Heading? {
     before = text[..at].trim_end()
     name = try name_in(without_joint(before.trim_suffix("(")))
 
+    // "Part #" is a column's title.
+    if name == "#" { return none }
+
     // A name may begin with the label, as "Qty 5 plate" does.
     if name.is_empty() and not after.starts_with(":") { continue }
 

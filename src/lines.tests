@@ -45,6 +45,7 @@ test "a heading gives the name as it was written, in bold or not" (sizes: List<(
 test "only a label after the name, and before a colon or a number, ends the name" {
   name = each("Qty 5", "Qty plate", "Lid, quantity unknown", "Lid qty", "Antiqty 5", "Lid qtys 5")
   expect heading("Part: {name}") == Heading { name }
+  expect heading(each("Part #,Qty 1", "Part #\tQty:\tRev")) is none
   expect heading("Part:,,Qty:,5") == Heading { name: "", quantity: "5" }
   expect heading(each("Part: A-, Qty: (5)", "Part: A-: qty 5", "Part: A- / Qty 5"))
     == Heading { name: "A-", quantity: "5" }

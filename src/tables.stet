@@ -65,11 +65,8 @@ pub fn header(line: Str) -> Header? {
 pub fn order_header(line: Str) -> Header? {
   if not quantities.could_have_label(line) { return none }
 
-  // A heading may have a cell for each label and each value, as in "Part:  Lid  Qty:  5". But
-  // "Part #" is a title.
-  if lines.heading(unicode.trim(line)) is some(heading)
-      and heading.name != "#"
-      and not line.trim().ends_with(":") {
+  // A heading may have a cell for each label and each value, as in "Part:  Lid  Qty:  5".
+  if lines.heading(unicode.trim(line)) is not none and not line.trim().ends_with(":") {
     return none
   }
 
