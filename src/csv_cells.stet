@@ -1,5 +1,6 @@
 // Finds the cells in CSV that customers have typed or pasted. A quotation mark there may be a ditto
 // mark or stand for inches, so each cell is judged by itself.
+import unicode
 
 // A cell in quotation marks, by the positions of those two, and of the separator or line's end
 // that follows it.
@@ -37,8 +38,13 @@ pub fn next_broken(text: Str, start: Int, separator: Ascii) -> Quoted? {
   }
 }
 
+// Returns a page's cells as they have to be written in a line, to be read back as the same cells.
+pub fn on_one_line(cells: [Text]) -> List<Text> {
+  cells.map(cell => sealed(unicode.words(cell).join(" ")))
+}
+
 // Puts a cell in quotation marks if it has one of its own that could run on into later cells.
-pub fn sealed(cell: Str) -> Text {
+fn sealed(cell: Str) -> Text {
   is_open = cell.size > 1 and cell[0] == '"' and closing_mark(cell, 1) is none
   if is_open { "\"{cell.replace("\"", "\"\"")}\"" } else { cell }
 }

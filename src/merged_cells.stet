@@ -2,6 +2,7 @@
 // below a header, since other tables are a page's layout.
 import html
 import unicode
+import ./csv_cells { on_one_line }
 import ./tables { Header }
 
 // How many rows and columns a cell covers.
@@ -9,8 +10,6 @@ data Span { height: Int, width: Int }
 
 // A header's cell has no `text`, since it only takes up room in any rows below.
 data Cell { column: Int, end: Int, last_row: Int, text: Text? }
-
-fn Cell.is_wide(self) -> Bool { @end - @column > 1 }
 
 // `columns` are where its cells begin, and `end` is where the last one ends.
 data Titles { header: Header, columns: List<Int>, name_column: Int?, end: Int }
@@ -81,27 +80,34 @@ fn Grid.start_row(edit self) {
   @is_group_ended = false
 }
 
-// Takes the cells that were opened since the last call, each on one line. Returns them as their
-// table shows them, or none if merged cells make no difference.
+// Takes the cells that were opened since the last call. Returns them as their table shows them,
+// each on one line, or none if merged cells make no difference.
 pub fn Grids.place(edit self, texts: [Text]) -> List<Text>? {
   edit grid = @current
   spans = replace(edit grid.spans, [])
   if replace(edit grid.is_placed, true) { return none }
   grid.merged.retain(cell => cell.last_row >= grid.row)
-  own = grid.laid_out(texts, spans)
 
   if tables.header_of(texts) is some(header) {
+    titles = grid.laid_out(texts, spans)
     if header.is_bend_list() { @bend_header = header }
-    grid.titles = titles_of(header, own)
-    grid.keep_merged(own)
+    grid.titles = titles_of(header, titles)
+    grid.keep_merged(titles)
     for edit cell in grid.merged { cell.text = none }
     return none
   }
 
-  if grid.titles is none and @bend_header is some(header) and header.width() == own.size {
-    grid.titles = titles_of(header, own)
+  if grid.titles is none {
+    header = try @bend_header
+    if header.width() != texts.size { return none }
+    grid.titles = titles_of(header, grid.laid_out(texts, spans))
   }
 
+  if grid.merged.is_empty() and spans.all(span => span == Span { height: 1, width: 1 }) {
+    return none
+  }
+
+  own = grid.laid_out(on_one_line(texts), spans)
   placed = grid.placed(own)
   grid.keep_merged(own)
   placed
@@ -144,8 +150,6 @@ fn Grid.placed(self, own: [Cell]) -> List<Text>? {
   titles = try @titles
   covering = @merged.filter(cell => cell.text is not none)
   if covering.is_empty() and own.all(cell => cell.last_row == @row) {
-    if @merged.is_empty() and not own.any(cell => cell.is_wide()) { return none }
-
     // A total, or a second row of titles, isn't filled out to a row.
     may_be_other_text = own.any(cell => titles.is_across_names(cell)) or not @merged.is_empty()
     if may_be_other_text and not titles.header.fits(own.size) { return none }
@@ -161,7 +165,7 @@ fn Grid.placed(self, own: [Cell]) -> List<Text>? {
 
 fn Titles.is_across_names(self, cell: Cell) -> Bool {
   at = @name_column else return false
-  cell.is_wide() and cell.column <= at < cell.end
+  cell.end - cell.column > 1 and cell.column <= at < cell.end
 }
 
 // Returns the cells' texts in order, with an empty one for each title that's skipped. A row with a

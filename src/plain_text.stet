@@ -1,7 +1,7 @@
 // Recovers the lines that a customer typed from the forms in which mail programs send them.
 import html
 import unicode
-import ./csv_cells
+import ./csv_cells { on_one_line }
 import ./lines { strike_mark }
 import ./merged_cells { Grids }
 import ./quantities
@@ -197,7 +197,7 @@ fn Page.end_row(edit self) {
   @cells.push(replace(edit @pending, ""))
   is_data = @cells.size >= 5 or @cells.count(cell => not unicode.trim(cell).is_empty()) >= 3
   if is_order_header(@cells) { @order_width = @cells.size }
-  placed = if @is_in_row { @grids.place(on_one_line(@cells)) } else { none }
+  placed = if @is_in_row { @grids.place(@cells) } else { none }
   shown = placed
     else if is_data or @order_width == @cells.size or is_labeled_line(@cells) {
       on_one_line(@cells)
@@ -211,10 +211,6 @@ fn Page.end_row(edit self) {
 
   @cells.clear()
   @is_in_row = false
-}
-
-fn on_one_line(cells: [Text]) -> List<Text> {
-  cells.map(cell => csv_cells.sealed(unicode.words(cell).join(" ")))
 }
 
 fn is_order_header(cells: [Text]) -> Bool {

@@ -91,15 +91,13 @@ pub fn any_header(line: Str) -> Header? { header(line) else order_header(line) }
 
 // Reads the cells of a page's row as either kind of header, even if they're struck out.
 pub fn header_of(cells: [Text]) -> Header? {
-  line = lines.without_strikes(cells.join("\t"))
-
   // This quick test rules out most rows.
-  lower = line.lower_ascii()
-  if not (Field.all.any(field => lower.contains(field.name)) or quantities.could_have_label(line)) {
+  text = lines.without_strikes(cells.join(" ")).lower_ascii()
+  if not (Field.all.any(field => text.contains(field.name)) or quantities.could_have_label(text)) {
     return none
   }
 
-  found = try any_header(line)
+  found = try any_header(lines.without_strikes(csv_cells.on_one_line(cells).join("\t")))
   if found.is_split_by('\t') and found.width() == cells.size { found } else { none }
 }
 
