@@ -47,7 +47,8 @@ fn Joiner.row_end(edit self, text: Str, start: Int) -> Int {
     if end == first_end { continue }
 
     row = text[start..end].replace("\n", " ")
-    if headers.any(header => header.row(row) is not none)
+    cell_count = csv_cells.split(row, separator, has_dittos: true).size
+    if headers.any(header => header.fits(cell_count))
         or header_in(row) is some(header) and header.is_split_by(separator)
         or lines.heading(unicode.trim(row)) is not none {
       return end
@@ -112,8 +113,9 @@ fn may_be_stray(
   if inside.cut('\n').0.is_blank() { return true }
 
   words = unicode.split_where(inside, c => c.is_space() or c == Char(separator))
-  match words[words.size - 1].char_list().first() {
-    some(c) => c is '0'..='9' | '.' | '¼'..='¾'
+  word = words[words.size - 1]
+  match word.char_list().last() {
+    some(last) => last is '0'..='9' | '¼'..='¾' and not word[0].is_letter()  // "V12" is no size.
     none => headers.is_empty() or not rows_in(last_line, headers).is_empty()
   }
 }

@@ -266,6 +266,7 @@ table NoteCell | written: Str {
   ditto        | `"`
   inches       | `near 2" hole`
   ends_inches  | `hole 2"`
+  diameter     | `Ø1½"`
   never_closed | `"deburr`
 }
 
@@ -318,7 +319,8 @@ test "a ditto mark doesn't run on to an inch mark, on a row that has a line brea
 }
 
 test "two ditto marks don't join rows that then don't fit" {
-  expect typed_outline("{csv_titles}\nLid,90,25,2,P1,V12,\"\n\",135")
+  row = each("Lid,90,25,2,P1,V12,\"", "Lid,90,25,2,P1,V12\n\",90,25,2,P1,V12,\"\n,,,,,")
+  expect typed_outline("{csv_titles}\n{row}\n\",135")
     == ["Lid: a line of its table can't be read, and may be one of its bends"]
 }
 
