@@ -64,7 +64,7 @@ In a body with two versions, rules 6 and 9 are about the version that the part g
 - A version that only mentions a part has it, but can't read it. A part that goes by the HTML keeps the plain version's spelling and place, and the quote then has the HTML's warnings too, since the plain version may have missed a note.
 - All the parts in a text whose transfer encoding is damaged, or that lacks its closing MIME boundary, are unreadable, even in an attached message. A byte that isn't valid in the text's charset is just read as U+FFFD.
 - Asterisks in a heading are taken for bold and dropped, except between two ASCII letters or digits, or two spaces.
-- A quantity's line may have a bullet, bold asterisks or a spreadsheet's empty cells, as a heading may. But one that ends in a single comma can't be read, since it may have been wrapped.
+- A quantity's line may have a bullet, bold asterisks or a spreadsheet's empty cells, as a heading may. But one that ends in a single comma can't be read, since it may have been wrapped, unless it's in a heading where the label has a cell of its own.
 - In a heading, a quantity's label has to begin a word. A dash, a slash or a colon before it is dropped, as separators are. A name may begin with the label, but `Part: Qty: 5` has no name.
 - The lines around a quantity are read as if it weren't there, except that it ends an order list. It still follows a bend across another quantity or a row of empty cells, but not a row of dashes, and it may follow a bend that can't be read. An unreadable one that belongs to no part is read as any other line is.
 - A quantity's unit may be in any case, with or without a space before it. Two quantities are the same if they have the same numbers in the same order.

@@ -121,10 +121,15 @@ fn heading_with_quantity(text: Str, line: Str) -> Heading? {
 
     value = value_in(after)
     is_bracketed = (before.ends_with("(") or value.starts_with("(")) and value.ends_with(")")
+
+    // If the label has a cell of its own, a comma at the end is an empty cell.
+    is_in_cells = quantities.is_label(text[at..].cut(',').0.trim_suffix(":"))
     return Heading {
       name: name.trim_suffix(":"),
       quantity: if is_bracketed {
         value.trim_prefix("(").trim_suffix(")").trim_chars(padding)
+      } else if is_in_cells {
+        value
       } else {
         with_wrapped_comma(value, line)
       },

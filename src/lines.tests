@@ -51,6 +51,10 @@ test "only a label after the name, and before a colon or a number, ends the name
     == Heading { name: "A-", quantity: "5" }
 }
 
+test "a heading's four cells may have one empty one, above a bend's five" {
+  expect heading("Part:,Lid,{each("Qty:", "Qty")},250,") == Heading { name: "Lid", quantity: "250" }
+}
+
 test "all the rest of a heading is its quantity" {
   rest = each("5, Qty: 6", "5) zinc", "10, 25,")
   expect heading("Part: Lid (Qty: {rest}") == Heading { name: "Lid", quantity: rest }
