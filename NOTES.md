@@ -2,7 +2,7 @@
 
 ## Open questions
 - **Is `"deburr` on one row and `hole 2"` on the next one cell, or two stray marks?** It's valid CSV, but the ticket says that neither an inch mark nor one that's never closed changes other rows. So where the opening mark may be a ditto mark, or the closing one that or an inch mark, lines that read as whole rows by themselves stay rows. A real note that holds such a row, and ends in a bare number, is then read as a bend.
-- **With `--subtotals`, which group should pay for a station that several groups use?** Charging each would bill its setup twice, against rule 1. So the first group that uses it pays in full, and a later group's `Setup` may be 0 s. Groups are in the order that their parts are first named, so a mention can change which one pays, though never the total.
+- **Should titles such as `Qty 10,Qty 50` over empty cells be price breaks?** A customer may leave those cells for the shop's prices. By the ticket they're quantity columns that give none, so the part is timed as one piece, with a warning only if another part has a quantity.
 
 ## Rules that must always hold
 1. No station's setup is charged twice in an option of a quote, and a setup is charged exactly when a quoted part uses it.
@@ -12,7 +12,7 @@
 5. Parts that can share a setup do: no other choice of stations makes the quoted parts with less setup time.
 6. Every request gets a quote, and a part with a bend that couldn't be read is never quoted on its other bends.
 7. Nothing in a reply's earlier mail changes the quote's parts or times, and a bend list there is never left out without a warning.
-8. Mentioning a part that's listed elsewhere never changes its bends, and changes the quote's times only by its quantity.
+8. Mentioning a part that's listed elsewhere never changes its bends, and changes the quote's total only by its quantity. But it may move a shared setup between subtotals, since groups are in the order that their parts are first named, and the first group that uses a station pays for it.
 9. A part is never quoted on only some of the bends in its table's rows.
 10. No bend that's hidden by `display:none` in a `style` attribute, or by the `hidden` attribute, is ever charged.
 11. A part that both versions of a body read in full is quoted only if they agree.

@@ -1,4 +1,5 @@
 # Reviews
+Each review describes the code as it was then. Since fixed: the first one's bugs 1 to 3, and bug 4 in HTML; the second one's bug 1; and quantities in a heading or under `Qty (pcs)`. The owner has settled that the other findings stay, as the limits that README.md gives.
 
 ## 2027-01-07, at d3ff739
 I read all of the code, and ran about 100 made-up mailboxes through the built tool. They tried the edges of ranges and quantities, tables in text, CSV and HTML, charsets, nested messages, replies, a body's two versions, hidden text, the same list twice, other mail programs' separators, and a mailbox that's cut short, linked or fed the tool's own output.
