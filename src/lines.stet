@@ -88,23 +88,6 @@ fn name_in(text: Str) -> Str? {
   if is_id { after.trim().trim_suffix(":") } else { none }
 }
 
-// Returns what a part's name is matched by. A cell keeps all that a heading drops, such as the
-// "Part" of "Part 1", and a heading keeps a cell's quotation marks, so the key has neither.
-pub fn name_key(name: Str) -> Text {
-  if name.bytes.all(is_in_word) { return name.lower_ascii() }
-  text = unicode.words(without_bold(name.replace("\"\"", "\""))).join(" ")
-  var rest = without_marks(text)
-  if name_in(without_bullet(rest)) is not none { rest = without_bullet(rest) }
-  while name_in(rest) is some(inner) and not inner.is_empty() { rest = without_marks(inner) }
-
-  unicode.name_key(rest)
-}
-
-fn without_marks(name: Str) -> Str {
-  text = name.trim_chars(padding)
-  if text.starts_with("\"") { text.trim_chars("\"").trim_chars(padding) } else { text }
-}
-
 // `text` is the line, undecorated.
 fn heading_with_quantity(text: Str, line: Str) -> Heading? {
   for at in 1..text.size {
@@ -154,6 +137,23 @@ pub fn without_readable_quantity(line: Str) -> Text {
   }
 
   line
+}
+
+// Returns what a part's name is matched by. A cell keeps all that a heading drops, such as the
+// "Part" of "Part 1", and a heading keeps a cell's quotation marks, so the key has neither.
+pub fn name_key(name: Str) -> Text {
+  if name.bytes.all(is_in_word) { return name.lower_ascii() }
+  text = unicode.words(without_bold(name.replace("\"\"", "\""))).join(" ")
+  var rest = without_marks(text)
+  if name_in(without_bullet(rest)) is not none { rest = without_bullet(rest) }
+  while name_in(rest) is some(inner) and not inner.is_empty() { rest = without_marks(inner) }
+
+  unicode.name_key(rest)
+}
+
+fn without_marks(name: Str) -> Str {
+  text = name.trim_chars(padding)
+  if text.starts_with("\"") { text.trim_chars("\"").trim_chars(padding) } else { text }
 }
 
 // Returns what follows the label if the line gives a quantity, such as "Qty: 250" or "Quantity 40".
