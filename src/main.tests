@@ -962,6 +962,71 @@ test "a quantity's title may have a unit or a number" with scenarios {
     """))
 }
 
+fn unread_numbers(column_titles: [Text]) -> Text {
+  column_titles.map(title => "  the number in the title \"{title}\" wasn't read\n").join("")
+}
+
+// The end of a quote of one Lid, with a warning for each of these titles.
+fn lid_with_unread_numbers(column_titles: [Text]) -> Text {
+  "{light_group}  Lid  1 bend x 17 s  17 s\nWarnings\n{unread_numbers(column_titles)}"
+    + "Time\n{light_times(17)}"
+}
+
+test "a price grid gives a warning for each number in its titles" with scenarios {
+  grid = csv("Lid,90,25,2,P1,V12,,,\n", "{titles},Qty 10,Qty 50,Qty 100")
+  order = plain("{lid}\nPart,Qty 10,Qty 50\nLid,,\n")
+  rows = html_rows(["Part,Quantity 25,Qty (50 pcs)", "Lid,&nbsp;,&nbsp;"])
+  pasted = html("Part: Lid<br>{right}<br><br><table>{rows}</table>")
+  mailbox = message("Grid", grid) + message("Order list", order) + message("Pasted", pasted)
+  with_tool(() => expect_quotes(mailbox, 1, """
+    {heading("Grid")}{lid_with_unread_numbers(["Qty 10", "Qty 50", "Qty 100"])}
+    {heading("Order list", 2)}{lid_with_unread_numbers(["Qty 10", "Qty 50"])}
+    {heading("Pasted", 3)}{lid_with_unread_numbers(["Quantity 25", "Qty (50 pcs)"])}
+    """))
+}
+
+test "a target price under a title's number isn't quoted as pieces without a warning"
+    with scenarios {
+  prices = csv("Lid,90,25,2,P1,V12,3\nClip,90,25,1,P1,V12,\n", "{titles},Qty 100")
+  with_tool(() => expect_quotes(message("Target price", prices), 1, """
+    {heading("Target price")}{light_group}  Lid   3 pcs x 1 bend x 17 s  51 s
+      Clip          1 bend x 12 s  12 s
+    Warnings
+    {unread_numbers(["Qty 100"])}{untimed("Clip")}Time
+    {times_of(600, 63)}
+    """))
+}
+
+test "a header's warnings come once, in its columns' order" with scenarios {
+  rows = "Lid,90,25,2,P1,V12,S275,5,,,\nLid,135,12,2,P1,V12,S275,5,,,\n"
+  sheet = csv(rows, "{titles},Material,Qty,Qty 50,Notes,Qty 100")
+  with_tool(() => expect_quotes(message("In order", sheet), 1, """
+    {heading("In order")}{light_group}  Lid  5 pcs x 2 bends x 17 s  170 s
+    Warnings
+      the column "Material" wasn't read
+      the number in the title "Qty 50" wasn't read
+      the column "Notes" wasn't read
+      the number in the title "Qty 100" wasn't read
+    Time
+    {times_of(600, 170)}
+    """))
+}
+
+test "a number in a field's title, a heading or earlier mail gives no warning" with scenarios {
+  sheet = csv("Lid,90,25,2,P1,V12,250,\n", "{titles},Qty (pcs),Angle 2")
+  reply = "Part: Lid\nQty: 250\n{right}\n-----Original Message-----\nPart,Qty 10,Qty 50\nLid,,\n"
+  mailbox = message("No number", sheet)
+    + message("Heading", plain("Part: Lid (qty 250)\n{right}"))
+    + message("RE: Grid", plain(reply))
+
+  lids = "{light_group}{many_lids}Time\n{times_of(600, 4250)}"
+  with_tool(() => expect_quotes(mailbox, 0, """
+    {heading("No number")}{lids}
+    {heading("Heading", 2)}{lids}
+    {heading("RE: Grid", 3)}{lids}
+    """))
+}
+
 test "a value with no title makes its part unreadable, or warns if it's on the left"
     with scenarios {
   second_bend =
