@@ -350,3 +350,73 @@ test "a quotation mark doesn't run on into earlier mail" {
   expect mail.read("Subject: Re: a\n{plain(text)}").parts
     == [Part { name: "Lid", bends: [bend(90)] }]
 }
+
+// A column of a price grid. "@" stands for its number.
+table GridTitle | is_quantity: Bool | text: Str {
+  bare          | true              | "Qty"
+  with_unit     | true              | "Qty (pcs)"
+  numbered      | true              | "Qty @"
+  joined        | true              | "QUANTITY@"
+  bracketed     | true              | "Qty (@ pcs)"
+  unit_first    | true              | "Quantities [each] #@"
+  bold          | true              | "*qty_@*"
+  price         | false             | "Price @"
+  range         | false             | "Qty @+"
+}
+
+table GridCell | text: Str {
+  empty        | ""
+  ditto        | "''"
+  pieces       | "10"
+  target       | "3"
+  price        | "4.50"
+}
+
+data GridColumn { title: GridTitle, number: u32, cell: GridCell }
+type GridColumns = List<GridColumn> where 1 <= it.size <= 4
+data PriceGrid { kind: Kind, columns: GridColumns }
+
+fn GridColumn.text(self) -> Text { @title.text.replace("@", "{@number}") }
+
+fn GridColumn.warning(self) -> Text? {
+  if not @title.is_quantity { return "the column \"{@text()}\" wasn't read" }
+  if @title.text.has('@') { "the number in the title \"{@text()}\" wasn't read" } else { none }
+}
+
+fn PriceGrid.rows(self) -> Rows {
+  cells = cells_of(@kind.cells) + @columns.map(column => Text(column.cell.text))
+  [cells_of(@kind.titles) + @columns.map(column => column.text())]
+    + names.map(name => [name] + cells)
+}
+
+fn PriceGrid.warnings(self) -> List<Text> { @columns.filter_map(column => column.warning()) }
+
+fn PriceGrid.without_numbers(take self) -> PriceGrid {
+  for edit column in @columns {
+    if column.title.is_quantity { column.title = :bare }
+  }
+
+  self
+}
+
+type Sending = commas | tabs | bars | page | attachment | forward | both_versions
+
+fn Sending.of(self, rows: Rows) -> Text {
+  text = plain(as_text(rows, ","))
+  match self {
+    :commas => text
+    :tabs => plain(as_text(rows, "\t"))
+    :bars => plain(as_text(rows, " | "))
+    :page => html(as_page(rows))
+    :attachment => multipart("mixed", [plain("Hello"), "Content-Disposition: attachment\n{text}"])
+    :forward => multipart("mixed", [plain("Hello"), "Content-Type: message/rfc822\n\n{text}"])
+    :both_versions => multipart("alternative", [text, html(as_page(rows))])
+  }
+}
+
+test "each number in a quantity's title gives a warning, and changes no part" (grid: PriceGrid) {
+  sending = each(Sending.all)
+  request = mail.read(sending.of(grid.rows()))
+  expect request.warnings == grid.warnings()
+  expect request.parts == mail.read(sending.of(grid.without_numbers().rows())).parts
+}
