@@ -2,7 +2,6 @@
 
 ## Open questions
 - **Is `"deburr` on one row and `hole 2"` on the next one cell, or two stray marks?** It's valid CSV, but the ticket says that neither an inch mark nor one that's never closed changes other rows. So where the opening mark may be a ditto mark, or the closing one that or an inch mark, lines that read as whole rows by themselves stay rows. A real note that holds such a row, and ends in a bare number, is then read as a bend.
-- **Should titles such as `Qty 10,Qty 50` over empty cells be price breaks?** A customer may leave those cells for the shop's prices. By the ticket they're quantity columns that give none, so the part is timed as one piece, with a warning only if another part has a quantity.
 
 ## Rules that must always hold
 1. No station's setup is charged twice in an option of a quote, and a setup is charged exactly when a quoted part uses it.
@@ -23,6 +22,7 @@
 16. No value in a table that's read is dropped without a warning or a refusal.
 17. A heading and a cell with the same text are charged as one part.
 18. A merged-down cell, or a line break in a quoted cell, never gets a part quoted on other bends or pieces than its table shows.
+19. A number in a quantity's title is never dropped without a warning, and that warning changes no part, group or time.
 
 In a body with two versions, rules 6 and 9 are about the version that the part goes by.
 

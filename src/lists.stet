@@ -350,7 +350,13 @@ fn Reader.start_table(edit self, header: Header) {
 }
 
 fn Reader.warn_of_columns(edit self, header: Header) {
-  for title in header.unread_titles() { @warn("the column {quoted(title)} wasn't read") }
+  for unread in header.unread_titles() {
+    match unread {
+      :column(title) => @warn("the column {quoted(title)} wasn't read")
+      :number(title) => @warn("the number in the title {quoted(title)} wasn't read")
+    }
+  }
+
   @has_warned_of_margin = false
 }
 

@@ -585,7 +585,12 @@ test "each row of an order list mentions its part, and gives its quantity" {
 }
 
 test "an order list's row needs only its first quantity's cell" {
-  expect quantity_outline("Part,Qty 1,Qty 2\nLid,5\nClip") == ["Lid: 5", `"Clip" wasn't read`]
+  expect quantity_outline("Part,Qty 1,Qty 2\nLid,5\nClip") == [
+    "Lid: 5",
+    `the number in the title "Qty 1" wasn't read`,
+    `the number in the title "Qty 2" wasn't read`,
+    `"Clip" wasn't read`,
+  ]
 }
 
 test "a value with no title goes to the part above in a row with no name" {

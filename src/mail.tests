@@ -1081,7 +1081,9 @@ test "a part has the quantity under each title that has the label" (drawn: Title
   request = read(plain("{start},{titles}\n{row},{cells}"))
   given = drawn.filter_map(title => title.count.written).map(written => quantities.read(written))
   expect request.parts.map(part => (part.name, Set.of(part.quantities))) == [("Lid", Set.of(given))]
-  expect request.warnings == []
+  expect request.warnings == drawn
+    .filter(title => title.number is not none)
+    .map(title => "the number in the title \"{title.text(label)}\" wasn't read")
 }
 
 // What a customer may write for a part. Some of it is a heading by itself.

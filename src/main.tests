@@ -943,22 +943,23 @@ test "a heading may give its part's quantity" with scenarios {
 
 const lid_and_clip = "{lid}\nPart: Clip\n{right}\n"
 
-// The end of a quote of 40 Clips, with this reason that Lid is unreadable.
-fn clips_without_lid(reason: Str) -> Text {
+// The end of a quote of 40 Clips, with this reason that Lid is unreadable, and any warnings.
+fn clips_without_lid(reason: Str, warnings: Str = "") -> Text {
   "{light_group}  Clip  40 pcs x 1 bend x 17 s  680 s\nUnreadable parts\n  Lid  {reason}\n"
-    + "Time, without the unreadable parts\n{times_of(600, 680)}"
+    + "{warnings}Time, without the unreadable parts\n{times_of(600, 680)}"
 }
 
 test "a quantity's title may have a unit or a number" with scenarios {
   with_unit = "{lid}\nPart: Tray, Qty: TBC\n{right}\nPart,Qty (pcs)\nLid,250\n"
   numbered = "{lid_and_clip}Part,Qty 1,Qty 2,Qty 3\nLid,10,50,100\nClip,40,,\n"
   mailbox = message("Unit", plain(with_unit)) + message("Numbered", plain(numbered))
+  warnings = "Warnings\n{unread_numbers(["Qty 1", "Qty 2", "Qty 3"])}"
   with_tool(() => expect_quotes(mailbox, 1, """
     {heading("Unit")}{light_group}{many_lids}Unreadable parts
       Tray  its quantity "TBC" can't be read
     Time, without the unreadable parts
     {times_of(600, 4250)}
-    {heading("Numbered", 2)}{clips_without_lid("it's given different quantities")}
+    {heading("Numbered", 2)}{clips_without_lid("it's given different quantities", warnings)}
     """))
 }
 

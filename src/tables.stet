@@ -8,12 +8,16 @@ import ./quantities { Quantity }
 // A margin has no title either, but is left of all that do.
 type Column =
   | part
-  | quantity
+  | quantity(title: Text)
   | value(Field)
   | numbered(Field)
   | other(name: Text)
   | untitled
   | margin
+
+// What a title leaves unread: its whole column, or just the number in a quantity's title. A table
+// can't show whether that number counts columns or pieces.
+pub type Unread = column(title: Text) | number(title: Text)
 
 type Separator = character(Ascii) | wide_space
 
@@ -73,14 +77,13 @@ pub fn order_header(line: Str) -> Header? {
   for separator in separators {
     titles = separator.split(line)
     var columns = columns_for(titles)
-    if not (columns.has(:part) and columns.has(:quantity)) { continue }
+    last_name = columns.find_last_where(column => column is :part) else continue
+    first_quantity = columns.find_where(column => column is :quantity(_)) else continue
     if columns.count(column => column is :value(_)) >= 3 { return none }
     for at, title in titles {
       if columns[at] is :value(_) { columns[at] = :other(title) }
     }
 
-    last_name = columns.find_last_where(column => column is :part) else panic("it has names")
-    first_quantity = columns.find(:quantity) else panic("it has quantities")
     return Header { separator, columns, needed_cells: max(last_name, first_quantity) + 1 }
   }
 
@@ -130,7 +133,7 @@ fn column_for(title: Str) -> Column {
   if is_empty(title) { return :untitled }
   words = words_in(title)
   if name_titles.has(words) { return :part }
-  if quantities.is_title(words) { return :quantity }
+  if quantities.is_title(words) { return :quantity(title) }
   if fields.field_for_title(words) is some(field) { :value(field) } else { :other(title) }
 }
 
@@ -169,8 +172,12 @@ pub fn Header.width(self) -> Size { @columns.size }
 
 pub fn Header.fits(self, cell_count: Int) -> Bool { @needed_cells <= cell_count <= @columns.size }
 
-pub fn Header.unread_titles(self) -> List<Text> {
-  @columns.filter_map(column => if column is :other(title) { title } else { none })
+pub fn Header.unread_titles(self) -> List<Unread> {
+  @columns.filter_map(column => match column {
+    :other(title) => Unread.column(title)
+    :quantity(title) if lines.has_digit(title) => Unread.number(title)
+    else => none
+  })
 }
 
 pub fn Header.cell_count(self, line: Str) -> Int { @cells(line).size }
@@ -198,7 +205,7 @@ pub fn Header.row(self, line: Str) -> Row? {
   for at, cell in cells {
     match @columns[at] {
       :part => if cell != "" and not is_ditto(cell) { names.push(cell) }
-      :quantity => if cell != "" and not is_ditto(cell) {
+      :quantity(_) => if cell != "" and not is_ditto(cell) {
         row.quantities.push(quantities.read(cell))
       }
       :value(field) | :numbered(field) => row.values.push((field, cell))

@@ -51,12 +51,12 @@ test "a field's name and a whole number are another column for that field" {
 
 test "a title with any other number or unit isn't read" {
   title = each("Flange 2.5", "Flange 2 (in)", "Flange 2 mm 3", "Flanges 2", "2nd flange")
-  expect header("angle,flange,thickness,punch,die,{title}")?.unread_titles() == [Text(title)]
+  expect header("angle,flange,thickness,punch,die,{title}")?.unread_titles() == [:column(title)]
 }
 
 test "a quantity's label with anything but a number or a unit isn't read" {
   title = each("Qty: 250", "Qty 2.5", "Qty (kg)", "Qty per set", "Qty 1 2", "Qtys")
-  expect header("angle,flange,thickness,punch,die,{title}")?.unread_titles() == [Text(title)]
+  expect header("angle,flange,thickness,punch,die,{title}")?.unread_titles() == [:column(title)]
 }
 
 test "numbered columns don't make a line a header, or stop it from being one" {

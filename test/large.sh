@@ -102,7 +102,9 @@ echo 'many parts whose headings give quantities, and that an order list names ag
   seq 50000 | sed 's/.*/Part  &,2,2,/'
   seq 100000 | sed 's/.*/Part:/' | tr -d '\n'
   printf '1 qty 2\n'
-} | expect_totals 0 1 1700600
+} | expect_totals 1 1 1700600
+[ "$(grep -c "wasn't read" out)" = 2 ]
+[ "$(grep -c '^  the number in the title "Qty [12]"' out)" = 2 ]
 
 echo 'a long table whose names are merged over two rows, and its thickness over all of them'
 {
