@@ -998,6 +998,19 @@ test "a target price under a title's number isn't quoted as pieces without a war
     """))
 }
 
+test "a price grid gives its warning, though the plain version has lost its columns"
+    with scenarios {
+  text = "{lid}\nPlease fill in:\nPart Qty 100\nLid 3\n"
+  page = "{divs(lid)}<br>Please fill in:<table>{html_rows(["Part,Qty 100", "Lid,3"])}</table>"
+  versions = multipart("alternative", [plain(text), html(page)])
+  with_tool(() => expect_quotes(message("Grid", versions), 1, """
+    {heading("Grid")}{light_group}  Lid  3 pcs x 1 bend x 17 s  51 s
+    Warnings
+    {unread_numbers(["Qty 100"])}Time
+    {light_times(51)}
+    """))
+}
+
 test "a header's warnings come once, in its columns' order" with scenarios {
   rows = "Lid,90,25,2,P1,V12,S275,5,,,\nLid,135,12,2,P1,V12,S275,5,,,\n"
   sheet = csv(rows, "{titles},Material,Qty,Qty 50,Notes,Qty 100")
