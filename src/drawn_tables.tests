@@ -2,7 +2,7 @@
 import ./bends { Part }
 import ./mail
 import ./quote
-import ./samples { bend, html, multipart, plain, sample_shop }
+import ./samples { Form, bend, html, multipart, plain, sample_shop }
 import ./quantities
 
 type Rows = List<List<Text>>
@@ -419,4 +419,53 @@ test "each number in a quantity's title gives a warning, and changes no part" (g
   request = mail.read(sending.of(grid.rows()))
   expect request.warnings == grid.warnings()
   expect request.parts == mail.read(sending.of(grid.without_numbers().rows())).parts
+}
+
+// How one version of a body has a grid.
+type Showing = whole | in_bold | flattened | missing
+
+fn Showing.of(self, grid: PriceGrid) -> Text {
+  var rows = grid.rows()
+  if self is :in_bold { rows[0] = rows[0].map(title => "*{title}*") }
+  if self is :missing {
+    ""
+  } else {
+    as_text(rows, if self is :flattened { " " } else { "," })
+  }
+}
+
+// Returns just the warnings of titles' numbers, without any bold.
+fn of_numbers(warnings: [Text]) -> List<Text> {
+  warnings.filter(text => text.starts_with("the number")).map(text => text.replace("*", ""))
+}
+
+fn in_versions(text: Str, page: Str) -> Text {
+  multipart("alternative", [plain(text), Form.as_divs.body(page)])
+}
+
+// It lists the grid's parts, so an order list has no say in which version is chosen.
+const cover_note: Text =
+  names.map(name => "Part: {name}\n{bend_line}\n").join("") + "\nPlease fill in:\n"
+
+test "a title's number gives one warning, whichever versions of a body show it" (
+  grid: PriceGrid,
+  showing: Showing,
+  is_page_whole: Bool,
+) {
+  (whole, other) = (cover_note + Showing.whole.of(grid), cover_note + showing.of(grid))
+  request =
+    mail.read(if is_page_whole { in_versions(other, whole) } else { in_versions(whole, other) })
+  expect of_numbers(request.warnings) == of_numbers(grid.warnings())
+}
+
+test "a title's number in earlier mail gives no warning, though only one version has the mark" (
+  grid: PriceGrid,
+  earlier: PriceGrid,
+) {
+  own = cover_note + Showing.whole.of(grid)
+  below = Showing.whole.of(each(grid, earlier))
+  (clear, unclear) = ("{own}\n-----Original Message-----\n{below}", "{own}\n{below}")
+  (text, page) = each((clear, clear), (clear, unclear), (unclear, clear))
+  request = mail.read("Subject: Re: a\n{in_versions(text, page)}")
+  expect of_numbers(request.warnings).sorted() == of_numbers(grid.warnings()).sorted()
 }
