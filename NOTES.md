@@ -1,6 +1,7 @@
 # Notes
 
 ## Open questions
+- **Should a title's number give its warning if only the body's other version shows it?** The ticket gives that warning in the same places as a column's, which only comes from the chosen version. But it also says that such a number is never dropped without one, and the cells under it count in either version. So it's given, after the body's other warnings.
 - **Is `"deburr` on one row and `hole 2"` on the next one cell, or two stray marks?** It's valid CSV, but the ticket says that neither an inch mark nor one that's never closed changes other rows. So where the opening mark may be a ditto mark, or the closing one that or an inch mark, lines that read as whole rows by themselves stay rows. A real note that holds such a row, and ends in a bare number, is then read as a bend.
 
 ## Rules that must always hold
@@ -74,6 +75,8 @@ In a body with two versions, rules 6 and 9 are about the version that the part g
 - An order list ends a mention, and a bend below it is parted from any bends above it. A row of empty cells ends the list as a blank line does, and the line after it warns as it would after a bend list.
 - A quantity in the version of a body that isn't chosen counts as a mention, so its part is unreadable if nothing that's read lists it, unless rule 12 leaves it out. That quantity still counts if the request has the part elsewhere. If that version is damaged, and the chosen one gives the part no quantity, the part is unreadable.
 - If only one version of a reply has a mark, a quantity in the other is taken for earlier mail if it's under a mention and earlier mail gives the part the same one, or if it's with a list that may be earlier. A list is matched by its bends alone.
+- A body's two versions are matched by their titles' numbers, so one that both have gives only the chosen version's warning. If only one version of a reply has a mark, a title in the other is taken for earlier mail if a quantity's title there has the same number.
+- A title that's struck out or hidden may give the warning of a column that wasn't read, in place of its number's.
 - The `x` that ends a name such as `Lid x250` may be in either case. The warnings of parts with no quantity are in the parts' order.
 - A part's name is shown up to 100 columns wide.
 - Each tab in a customer's text is shown as one space, and any other control character as U+FFFD.

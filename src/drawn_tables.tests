@@ -469,3 +469,16 @@ test "a title's number in earlier mail gives no warning, though only one version
   request = mail.read("Subject: Re: a\n{in_versions(text, page)}")
   expect of_numbers(request.warnings).sorted() == of_numbers(grid.warnings()).sorted()
 }
+
+test "a struck-out title's number gives one warning, though the plain version hides the strike" {
+  text = "{cover_note}Part,Qty 10,Qty 50\nLid,,\n"
+  expect mail.read(in_versions(text, text.replace("Qty 50", "<s>Qty 50</s>"))).warnings
+    == [`the number in the title "Qty 10" wasn't read`, `the column "~Qty 50" wasn't read`]
+}
+
+test "a part that goes by the HTML doesn't repeat the warning of a title's number" {
+  text = cover_note.replace(" punch", "\npunch")
+  request = mail.read(in_versions(text, "{cover_note}Part,Qty 10,Notes\nLid,,\n"))
+  expect request.warnings
+    == [`the number in the title "Qty 10" wasn't read`, `the column "Notes" wasn't read`]
+}

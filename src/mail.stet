@@ -248,20 +248,23 @@ fn choose(take as_plain: Version, take as_html: Version) -> Side {
   struck_in_plain = as_plain.own_struck_parts(as_html)
   struck_in_html = as_html.own_struck_parts(as_plain)
 
-  as_plain.drop_earlier_mentions_of(as_html)
-  as_html.drop_earlier_mentions_of(as_plain)
+  as_plain.drop_repeats_of(as_html)
+  as_html.drop_repeats_of(as_plain)
 
   is_plain = not prefers_html(as_plain, as_html)
   var chosen = as_plain, other = as_html
   if not is_plain { swap(edit chosen, edit other) }
   other.drop_earlier_mail_of(chosen)
 
+  other_titles = other.found.numbered_titles
   var body = versions.compare(
     chosen.side(struck_in_plain, struck_in_html),
     other.side(struck_in_plain, struck_in_html),
     is_plain,
   )
 
+  // A quantity counts in either version, so its title does too.
+  body.found.warn_of_numbers_in(other_titles)
   if has_earlier_list {
     body.found.warnings.push("a bend list in earlier mail wasn't read")
   }
@@ -333,13 +336,15 @@ fn Version.own_struck_parts(self, other: Version) -> List<StruckPart> {
   @struck.filter(struck => not earlier.has_part_and_quantities(struck.part))
 }
 
-// If only the other version has a mark, this drops the mentions that repeat a quantity below it.
-fn Version.drop_earlier_mentions_of(edit self, other: Version) {
+// If only the other version has a mark, this drops the mentions that repeat a quantity below it,
+// and the titles that repeat a number there.
+fn Version.drop_repeats_of(edit self, other: Version) {
   claim if (old self).earlier is not none { identical(self, old self) }
 
   if @earlier is not none { return }
   earlier = other.earlier else return
   @found.parts.retain(part => not (part.is_mention() and earlier.has_part(part)))
+  @found.drop_titles(earlier.title_numbers)
 }
 
 // If only the other version has a mark, this drops the lists that may be from below it. The two

@@ -26,6 +26,12 @@ pub fn is_title(title: Str) -> Bool {
   units.has(before.trim_chars(brackets)) and units.has(after.trim_chars(brackets))
 }
 
+// Returns the digits of the number in such a title.
+pub fn number_in(title: Str) -> Text {
+  (_, from_number) = unicode.split_prefix_where(title, c => c is not '0'..='9')
+  unicode.split_prefix_where(from_number, c => c is '0'..='9').0
+}
+
 const brackets = ascii_set("()[]#. ")
 
 // A quick test, which rules out most lines.

@@ -9,6 +9,7 @@ import ./quantities { Quantity }
 // Its parts are private, so that none of them can reach a quote.
 pub type EarlierMail {
   pub readonly has_list: Bool,
+  pub readonly title_numbers: Set<Text>,
   parts: Set<Part>,
   names: Set<Text>,
   quantities: Set<(Text, Quantity)>,
@@ -161,11 +162,13 @@ fn look_through(earlier: Str) -> EarlierMail {
   written = unmarked.lines()
     .map(line => lines.unquoted(unicode.trim(line)))
     .filter(line => not header_labels.any(label => line.starts_with(label)))
-  parts = lists.read(written.join("\n")).parts
+  found = lists.read(written.join("\n"))
+  parts = found.parts
   listed = parts.filter(part => part.has_list())
   others = written.filter(line => not lines.is_readable_quantity(line))
   EarlierMail {
     has_list: not listed.is_empty() or others.any(could_be_bend) or has_loose_bend(others),
+    title_numbers: found.title_numbers(),
     parts: Set.of(listed.map(list_key)),
     names: Set.of(listed.map(part => lines.name_key(part.name))),
     quantities: Set.of(

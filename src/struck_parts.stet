@@ -18,13 +18,13 @@ pub data Reading { found: Findings, struck: List<StruckPart> = [], has_strike: B
 pub fn read(text: Str) -> Reading {
   if not text.contains(strike_mark) { return Reading { found: lists.read(text) } }
 
-  parts = lists.read(lines.without_strikes(text)).parts
+  unmarked = lists.read(lines.without_strikes(text))
   marked = lists.read(lines.tidy(text).lines().map(with_tildes).join("\n"))
   marked_by_name = by_name(marked.parts)
 
   var struck = List<StruckPart>()
   var warnings = marked.warnings.map(warning => warning.replace(strike_mark, "~"))
-  for name, copies in by_name(parts) {
+  for name, copies in by_name(unmarked.parts) {
     marked_copies = marked_by_name.get(name) else []
     if changed_copies(copies, marked_copies) is some(changed) {
       flaw = marked_copies.filter_map(part => part.flaw).first()
@@ -35,7 +35,7 @@ pub fn read(text: Str) -> Reading {
     }
   }
 
-  Reading { found: Findings { parts, warnings }, struck, has_strike: true }
+  Reading { found: Findings { ..unmarked, warnings }, struck, has_strike: true }
 }
 
 // Returns a name's lists, or else its mentions that give a quantity, if the marks change those.
