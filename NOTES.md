@@ -2,7 +2,6 @@
 
 ## Open questions
 - **Should a title's number give its warning if only the body's other version shows it?** The ticket gives that warning in the same places as a column's, which only comes from the chosen version. But it also says that such a number is never dropped without one, and the cells under it count in either version. So it's given, after the body's other warnings.
-- **Is `"deburr` on one row and `hole 2"` on the next one cell, or two stray marks?** It's valid CSV, but the ticket says that neither an inch mark nor one that's never closed changes other rows. So where the opening mark may be a ditto mark, or the closing one that or an inch mark, lines that read as whole rows by themselves stay rows. A real note that holds such a row, and ends in a bare number, is then read as a bend.
 
 ## Rules that must always hold
 1. No station's setup is charged twice in an option of a quote, and a setup is charged exactly when a quoted part uses it.
@@ -22,7 +21,7 @@
 15. `--subtotals` only adds those two rows to each group, and widens its columns to fit. Without it, no quote has them.
 16. No value in a table that's read is dropped without a warning or a refusal.
 17. A heading and a cell with the same text are charged as one part.
-18. A merged-down cell, or a line break in a quoted cell, never gets a part quoted on other bends or pieces than its table shows.
+18. A merged-down cell, or a line break in a quoted cell, never gets a part quoted on other bends or pieces than its table shows. The exception is a cell whose marks may be stray, where a line that reads by itself isn't joined to the one above. So a quoted note whose last line is `Part 2` is taken for a heading.
 19. A number in a quantity's title is never dropped without a warning, and that warning changes no part, group or time.
 
 In a body with two versions, rules 6 and 9 are about the version that the part goes by.
@@ -50,6 +49,7 @@ In a body with two versions, rules 6 and 9 are about the version that the part g
 - A value with no title counts wherever a quantity would, so it refuses its part from either version of a body. A ditto mark there is a value.
 - A ditto mark outside a part column isn't followed, so one in place of a bend's value makes its part unreadable. In a table with two part columns, a row's name is made of those that aren't empty or a ditto mark.
 - A quoted cell may have spaces around it, and its closing mark has to end the cell. It runs over lines only in a table's row, a header or a heading, and never out of a cell in HTML. Quotation marks mean nothing where spaces part the columns.
+- A quoted cell's marks may be stray if the opening one may be a ditto mark, or the closing one that or an inch mark. A line reads by itself if it's a whole row, a header, a heading or a bend.
 - A row that adds no bend below merged cells still gives its quantity, and its values with no title. A ditto mark isn't a name of its own.
 - A cell that's merged across counts under the first title that it covers, unless its row has a cell for each title. A header's merged cells only take up room. A row with too few cells, none of them merged down, doesn't fit if its part cell is merged across, as a total's is, or if a header's cell reaches into it.
 - A table with no part column belongs to the `Part:` line before it, which may have empty cells beside it. Bends with no name at all are unreadable, as "(no name)".

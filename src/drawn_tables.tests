@@ -307,6 +307,11 @@ test "a quoted note that holds a row adds no bend" {
   expect typed_outline("{csv_titles}\nLid,90,25,2,P1,V12,{note}") == ["Lid: 1"]
 }
 
+test "a note's last line that reads as a heading is one, if its closing mark may be an inch mark" {
+  rows = "Lid,90,25,2,P1,V12,\"fits\nPart 2\"\n,135,12,2,P1,V12,"
+  expect typed_outline("{csv_titles}\n{rows}") == ["Lid: 1", `2": 1`]
+}
+
 test "a stray mark doesn't run over later lists to an inch mark in prose" {
   later = each("Tray,90,25,2,P1,V12", "Part: Tray\n{bend_line}")
   text = "{csv_titles}\nLid,90,25,2,P1,V12,{each(`"`, `"deburr`)}\n{later}\n\nThe holes are 2\""

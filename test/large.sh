@@ -106,6 +106,21 @@ echo 'many parts whose headings give quantities, and that an order list names ag
 [ "$(grep -c "wasn't read" out)" = 2 ]
 [ "$(grep -c '^  the number in the title "Qty [12]"' out)" = 2 ]
 
+echo 'a very wide price grid, half of it only in the HTML, in a reply that marks one version'
+{
+  printf '%s\nSubject: RE: Grid\n' "$separator"
+  printf 'Content-Type: multipart/alternative; boundary=b\n\n--b\n\nPart: Lid\n%s\n\nPart' "$bend"
+  seq 50000 | sed 's/^/,Qty /' | tr -d '\n'
+  printf '\nLid,\n-----Original Message-----\nPart'
+  seq 100001 150000 | sed 's/^/,Qty /' | tr -d '\n'
+  printf '\n--b\nContent-Type: text/html\n\nPart: Lid<br>%s<table><tr><td>Part' "$bend"
+  seq 100000 | sed 's/^/<td>Qty /'
+  printf '</table><table><tr><td>Part'
+  seq 100001 150000 | sed 's/^/<td>Qty /'
+  printf '</table>\n--b--\n'
+} | expect_totals 1 1 617
+[ "$(grep -c '^  the number in the title' out)" = 100000 ]
+
 echo 'a long table whose names are merged over two rows, and its thickness over all of them'
 {
   printf '%s\nContent-Type: text/html\n\n<table>' "$separator"
