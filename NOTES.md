@@ -58,7 +58,7 @@
 - The versions are compared by part name, outside earlier mail. One reads a part in full if it's undamaged, has bends for it, and reads all of its lists. They agree if they give the same five values for each bend, in the same order, so a second, different list in either makes the part unreadable.
 - If the chosen plain version has a part but can't read it, or only mentions it, and the HTML reads it in full, it goes by the HTML. Strikes and damage still refuse it. It keeps the plain version's spelling and place, and the quote then has the HTML's warnings too.
 - If the chosen version lacks a part that the other reads in full, it's left out with a warning, though its quantity there still counts if the request has the part elsewhere. Any other quantity there counts as a mention, so its part is unreadable if nothing that's read lists it. If that version is damaged, and the chosen one gives the part no quantity, the part is unreadable.
-- Titles are matched by their numbers, so one that both versions have gives only the chosen version's warning. One that only the other has is warned of after the chosen version's warnings.
+- Titles are matched by their numbers, so one that both versions have gives only the chosen version's warning. One that only the other has is warned of after the chosen version's warnings. Everything else goes by the chosen version.
 
 ### Earlier mail
 - A reply's `Re:` may be in any case, but a mark has to be in the case that README.md gives. A mark may have spaces around it, even in format=flowed text, and may be struck out. In HTML, `From:` and `Sent:` may be paragraphs or a table's rows that follow each other.

@@ -6,6 +6,7 @@ import ./samples { html, multipart, plain, shop_json }
 
 const requests: Str = embed "../examples/requests.mbox"
 const quotes: Str = embed "../examples/quotes.txt"
+const readme: Str = embed "../README.md"
 
 const separator = "From ann@example.com Tue Jan  5 09:12:00 2027\n"
 const lid = "Part: Lid\nBend: angle 90, flange 25, thickness 2, punch P1, die V12\n"
@@ -43,6 +44,17 @@ test "the example mailbox gives the example quotes" with scenarios {
       stderr: "bend-quotes: 2 quotes, 1 with unreadable parts or warnings\n",
     }
   })
+}
+
+// Returns the lines between these two pieces of README.md, without their indentation.
+fn shown_between(start: Str, end: Str) -> Text {
+  rest = readme.cut_text(start).1 else panic("README.md has that text")
+  rest.cut_text(end).0.lines().map(line => "{line.trim_prefix("    ")}\n").join("")
+}
+
+test "the first request in README.md gives the quote that it shows" with scenarios {
+  request = shown_between("tmp/main --shop examples/shop.json - <<'END'\n", "    END\n")
+  with_tool(() => expect_quotes(request, 0, shown_between("share one setup:\n\n", "\n## ")))
 }
 
 test "each request in any mailbox gets a quote that shows its own parts and figures" (
