@@ -487,3 +487,9 @@ test "a part that goes by the HTML doesn't repeat the warning of a title's numbe
   expect request.warnings
     == [`the number in the title "Qty 10" wasn't read`, `the column "Notes" wasn't read`]
 }
+
+test "the version that isn't chosen gives its titles' warnings in order, struck out or not" {
+  page = "Part: Lid\n{bend_line}\n\nPart,<s>Qty 10</s>,Qty 50\nLid,,\n"
+  expect mail.read(in_versions(cover_note, page)).warnings
+    == ["Qty 10", "Qty 50"].map(title => "the number in the title \"{title}\" wasn't read")
+}

@@ -632,3 +632,7 @@ test "an order list spoils no bend list above or below it" (opening: Opening, be
   text = each("{list}{written(between)}{order}", "{order}{written(between)}{list}")
   expect outline_across(text).sorted() == ["A-100: 0", "Lid: 1"]
 }
+
+test "the titles Part and Qty100 are taken for a heading, if only a tab or spaces part them" {
+  expect quantity_outline("Part{each("\t", "  ")}Qty100") == ["Qty100:"]
+}

@@ -1,4 +1,5 @@
 // These tests run the real main on a simulated machine.
+import codec
 import server/scenarios { CommandResult, run_command, start_command, write_file }
 import ./drawn_mail { DrawnMailbox, DrawnRequest, DrawnShop, Small }
 import ./printed
@@ -345,7 +346,7 @@ fn html_table(rows: Str) -> Text { "<table>\n{html_rows([titles])}{rows}</table>
 // The end of a quote with the Light station's setup and these rows of unreadable parts.
 fn with_unreadable(rows: [Text], bending: Int) -> Text {
   "Unreadable parts\n{rows.map(row => "  {row}\n").join("")}"
-    + "Time, without the unreadable parts\n{light_times(bending)}"
+    + "Time, without the unreadable parts\n{times_of(600, bending)}"
 }
 
 test "a row with a ditto mark is a bend of the part above" with scenarios {
@@ -1189,5 +1190,167 @@ test "a ditto mark, an inch mark or one that's never closed changes no other row
     {light_times(51)}
     {heading("Inch mark", 2)}{hooked_lid}
     {heading("Never closed", 3)}{hooked_lid}
+    """))
+}
+
+fn encoded(kind: Str, name: Str, base64: Str) -> Text {
+  "Content-Type: {kind}; name={name}\nContent-Transfer-Encoding: base64\n\n{base64}"
+}
+
+test "flowed, quoted-printable and base64 texts are decoded and quoted" with scenarios {
+  flowed = "Content-Type: text/plain; format=flowed\n\n{lid.replace(" thickness", " \nthickness")}"
+  latin = "Content-Type: text/plain; charset=iso-8859-1\n"
+    + "Content-Transfer-Encoding: quoted-printable\n\n"
+    + "Part: Caf=E9 sign\nBend: angle 90=B0, flange 25, thick=\nness 1, punch P1, die V12\n"
+  rows = "{titles}\r\nFoot,90,60,4,P3,V32\r\nFoot,135,45,4,P3,V32\r\n".replace(",", ";")
+  sheet = encoded("application/vnd.ms-excel", "bends.csv", codec.base64(rows))
+  mailbox = message("Wrapped", flowed)
+    + message("Latin", latin)
+    + message("Encoded", multipart("mixed", [plain("See the sheet.\n"), sheet]))
+
+  with_tool(() => expect_quotes(mailbox, 0, """
+    {lid_quote(1, "Wrapped")}
+    {heading("Latin", 2)}{light_group}  Café sign  1 bend x 12 s  12 s
+    Time
+    {times_of(600, 12)}
+    {heading("Encoded", 3)}Setups
+      Heavy  punch P3, die V32  1200 s
+    Group 1: Heavy
+      Foot  2 bends x 35 s  70 s
+    Time
+    {times_of(1200, 70)}
+    """))
+}
+
+test "an attached message is quoted, and a drawing or a quoted list only warns" with scenarios {
+  attaching = multipart("mixed", [
+    plain(lid),
+    "Content-Type: message/rfc822\n\nSubject: Trays\n\n{tray}{shallow}",
+    "Content-Type: application/pdf\nContent-Disposition: attachment; filename=lid.pdf\n\n%PDF-1.4\n",
+  ])
+
+  mailbox = message("Attached", attaching)
+    + message("Quoted", plain("{lid}\nYou wrote:\n> Part: Tray\n> {right}"))
+  with_tool(() => expect_quotes(mailbox, 1, """
+    {heading("Attached")}{light_group}  Lid    1 bend x 17 s  17 s
+      Tray  2 bends x 17 s  34 s
+    Warnings
+      the attachment "lid.pdf" isn't text, and wasn't read
+    Time
+    {times_of(600, 51)}
+    {heading("Quoted", 2)}{light_group}  Lid  1 bend x 17 s  17 s
+    Warnings
+      a bend list in quoted text (>) wasn't read
+    Time
+    {times_of(600, 17)}
+    """))
+}
+
+test "a damaged attachment's part is unreadable, and the body's is quoted" with scenarios {
+  rows = codec.base64("{titles}\nFoot,90,60,4,P3,V32\n\n\n")
+  content = multipart("mixed", [plain(lid), encoded("text/csv", "bends.csv", "{rows}\n!!!\n")])
+  with_tool(() => expect_quotes(message("Damaged", content), 1, """
+    {heading("Damaged")}{light_group}  Lid  1 bend x 17 s  17 s
+    Unreadable parts
+      Foot  some of its bends may have been lost from the attachment "bends.csv"
+    Warnings
+      the attachment "bends.csv" is damaged or cut short
+    Time, without the unreadable parts
+    {times_of(600, 17)}
+    """))
+}
+
+test "parts share the one station that makes both, and those that the shop can't make add none"
+    with scenarios {
+  body = "{lid}Part: Hook\n{sharp}Part: Step\n{right}{right.replace("ss 2", "ss 1")}"
+    + "Part: Slab\n{foot.replace("ss 4", "ss 6")}Part: Bead\n{right.replace("P1", "R9")}"
+  with_tool(() => expect_quotes(message("Shop", plain(body)), 1, """
+    {heading("Shop")}Setups
+      Acute  punch P1, die V12  720 s
+    Group 1: Acute
+      Lid   1 bend x 17 s  17 s
+      Hook  1 bend x 17 s  17 s
+    Unreadable parts
+      Step  its bends give different thicknesses
+      Slab  there's no rate for 6 mm
+      Bead  bend 1: no station has punch R9 and die V12
+    Time, without the unreadable parts
+    {times_of(720, 34)}
+    """))
+}
+
+test "a shared station is in the first group's subtotal, in each option" with scenarios {
+  body = "Part: Lid\nQty: 10/50\n{shallow}Part: Channel\nQty: 5\n{shallow}{hooked}"
+  with_tool(() => expect_subtotals(message("Shared", plain(body)), 0, """
+    {heading("Shared")}Setups
+      Light      punch P1, die V12  600 s
+      Gooseneck  punch G2, die V12  840 s
+    Group 1: Light
+      Lid       10/50 pcs x 1 bend x 17 s  170 s   850 s
+      Setup                                600 s   600 s
+      Subtotal                             770 s  1450 s
+    Group 2: Light + Gooseneck
+      Channel   5 pcs x 2 bends x 17 s   170 s   170 s
+      Setup                              840 s   840 s
+      Subtotal                          1010 s  1010 s
+    Time
+      Setup       1440 s  1440 s
+      Bending      340 s  1020 s
+      Total       1780 s  2460 s
+      Rounded up  30 min  41 min
+
+    """))
+}
+
+test "a price grid that both versions have gives its warning once" with scenarios {
+  page = "{divs(lid)}<br><table>{html_rows(["Part,Qty 100", "Lid,3"])}</table>"
+  versions = multipart("alternative", [plain("{lid}\nPart,Qty 100\nLid,3\n"), html(page)])
+  with_tool(() => expect_quotes(message("Both", versions), 1, """
+    {heading("Both")}{light_group}  Lid  3 pcs x 1 bend x 17 s  51 s
+    Warnings
+    {unread_numbers(["Qty 100"])}Time
+    {times_of(600, 51)}
+    """))
+}
+
+test "a value with no title refuses its part from the version that isn't chosen" with scenarios {
+  order = "<br><table>{html_rows(["Part,Qty,", "Lid,10,50", "Clip,5,"])}</table>"
+  versions = multipart("alternative", [plain(lid + clip), html(divs(lid + clip) + order)])
+  with_tool(() => expect_quotes(message("No title", versions), 1, """
+    {heading("No title")}{light_group}  Clip  5 pcs x 1 bend x 12 s  60 s
+    {with_unreadable(["Lid  a value in its row has no title"], 60)}
+    """))
+}
+
+test "a quantity is found below a merged bend, and beside a name that's merged across"
+    with scenarios {
+  shared = merged_table(["{titles},qty", "+Lid,+90,+25,+2,+P1,+V12,", "40"])
+  across =
+    merged_table(["{titles},qty", "Lid,90,25,2,P1,V12,8"]).replace("<tr><td>", "<tr><td colspan=2>")
+  mailbox = message("Shared bend", html(shared)) + message("Merged across", html(across))
+  with_tool(() => expect_quotes(mailbox, 0, """
+    {heading("Shared bend")}{light_group}  Lid  40 pcs x 1 bend x 17 s  680 s
+    Time
+    {times_of(600, 680)}
+    {heading("Merged across", 2)}{light_group}  Lid  8 pcs x 1 bend x 17 s  136 s
+    Time
+    {times_of(600, 136)}
+    """))
+}
+
+test "a struck-out heading refuses just its own part, and a struck-out mention warns"
+    with scenarios {
+  struck_heading = "{lid}<del>Part: Tray</del>\n{right}"
+  struck_mention = "<span style=\"text-decoration:line-through\">Part: Lid</span>\n\n{lid}"
+  mailbox = message("Struck heading", html(struck_heading.replace("\n", "<br>")))
+    + message("Struck mention", html(struck_mention.replace("\n", "<br>")))
+  with_tool(() => expect_quotes(mailbox, 1, """
+    {heading("Struck heading")}{light_group}  Lid  1 bend x 17 s  17 s
+    {with_unreadable(["Tray  some of its list is struck out or hidden"], 17)}
+    {heading("Struck mention", 2)}{light_group}  Lid  1 bend x 17 s  17 s
+    Warnings
+      a mention of "Lid" is struck out
+    Time
+    {times_of(600, 17)}
     """))
 }
