@@ -1,5 +1,5 @@
 // What a customer asks for: parts, and the bends that make them.
-import ./lines
+import ./part_names { name_key }
 import ./quantities { Quantity }
 
 pub type Degrees = Decimal(3)
@@ -37,7 +37,7 @@ pub fn Part.as_mention(self) -> Part { Part { name: @name, quantities: @quantiti
 pub fn Part.without_quantities(self) -> Part { Part { ..self, quantities: [] } }
 
 pub fn by_name(parts: [Part]) -> Map<Text, List<Part>> {
-  parts.group_by(part => lines.name_key(part.name))
+  parts.group_by(part => name_key(part.name))
 }
 
 pub fn lists_in(copies: [Part]) -> List<Part> { copies.filter(part => not part.is_mention()) }

@@ -1,6 +1,8 @@
 // Puts a table's row back on one line, if it has line breaks in a cell in quotation marks.
 import unicode
+import ./bend_lines
 import ./csv_cells { Quoted }
+import ./headings
 import ./lines
 import ./tables { Header, Row }
 
@@ -50,7 +52,7 @@ fn Joiner.row_end(edit self, text: Str, start: Int) -> Int {
     cell_count = csv_cells.split(row, separator, has_dittos: true).size
     if headers.any(header => header.fits(cell_count))
         or header_in(row) is some(header) and header.is_split_by(separator)
-        or lines.heading(unicode.trim(row)) is not none {
+        or headings.read(unicode.trim(row)) is not none {
       return end
     }
 
@@ -124,8 +126,8 @@ fn may_be_stray(
 fn reads_alone(line: Str, headers: [Frozen<Header>]) -> Bool {
   rows_in(line, headers).any(row => not row.is_short or row.is_readable())
     or header_in(line) is not none
-    or lines.heading(unicode.trim(line)) is not none
-    or lines.bend_values(unicode.trim(line)) is not none
+    or headings.read(unicode.trim(line)) is not none
+    or bend_lines.values_in(unicode.trim(line)) is not none
 }
 
 // Returns each way to read the line as a row, whether or not it ends inside a quoted cell.

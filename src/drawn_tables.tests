@@ -1,9 +1,9 @@
 // Draws tables as a customer sees them, and checks the quote for each way of sending them.
 import ./bends { Part }
 import ./mail
+import ./quantities
 import ./quote
 import ./samples { Form, bend, html, multipart, plain, sample_shop }
-import ./quantities
 
 type Rows = List<List<Text>>
 

@@ -1,7 +1,7 @@
 // Reads the five values of a bend, as customers write them.
 import unicode
 import ./bends { Bend, Degrees, Millimeters }
-import ./lines { merged_mark }
+import ./marks
 
 pub type Field = angle | flange | thickness | punch | die
 
@@ -60,8 +60,10 @@ pub fn read_labeled(text: Str) -> Bend {
   var values = List<(Field, Text)>()
   for piece in text.trim_suffix(".").replace(";", ",").split(',') {
     if piece.is_blank() { continue }
-    (field, rest) = split_label(piece.trim())
-      else fail BadBend { reason: "has {quoted(piece)}, which isn't one of a bend's five values" }
+    (field, rest) = split_label(piece.trim()) else fail BadBend {
+      reason: "has {marks.quoted(piece)}, which isn't one of a bend's five values",
+    }
+
     values.push((field, rest.trim_prefix(":").trim_prefix("=").trim()))
   }
 
@@ -109,12 +111,4 @@ fn read_length(text: Str, field: Field) -> Millimeters {
 fn number_before(text: Str, units: [Text]) -> Str? {
   (number, unit) = unicode.split_prefix_where(text, c => c is '0'..='9' | '.')
   if units.has(unit.trim().lower_ascii()) { number } else { none }
-}
-
-// Returns a customer's text in quotation marks, cut short enough to put in a message.
-pub fn quoted(text: Str) -> Text {
-  shown = text.replace(merged_mark, "")
-  whole = shown.trim()
-  start = whole.first_bytes(80)
-  if start.size < whole.size { "\"{start}…\"" } else { "\"{whole}\"" }
 }

@@ -1,15 +1,18 @@
 // Finds the bend lists in one text. A line that could be a bend is never just skipped, since its
 // part would then be quoted too low.
 import unicode
+import ./bend_lines
 import ./bends { Part }
 import ./broken_rows
-import ./fields { quoted }
-import ./lines { Heading }
+import ./fields
+import ./headings
+import ./lines
 import ./loose { LooseLines }
+import ./marks
+import ./part_names { name_key }
 import ./quantities
+import ./quantity_lines
 import ./tables { Header, Row }
-
-pub const unnamed = "(no name)"
 
 pub data Findings {
   parts: List<Part> = [],
@@ -25,7 +28,9 @@ pub fn Findings.append(edit self, more: Findings) {
   @numbered_titles.extend(more.numbered_titles)
 }
 
-fn number_warning(title: Str) -> Text { "the number in the title {quoted(title)} wasn't read" }
+fn number_warning(title: Str) -> Text {
+  "the number in the title {marks.quoted(title)} wasn't read"
+}
 
 fn Findings.warn_of_number(edit self, title: Str) {
   @warnings.push(number_warning(title))
@@ -63,21 +68,21 @@ pub fn Findings.drop_titles(edit self, numbers: Set<Text>) {
 // Adds the spare mentions that count, once all of a request's parts have been found.
 pub fn Findings.place_spare_mentions(edit self) {
   if @spare_mentions.is_empty() { return }
-  names = Set.of(@parts.map(part => lines.name_key(part.name)))
-  @parts += @spare_mentions.filter(mention => names.has(lines.name_key(mention.name)))
+  names = Set.of(@parts.map(part => name_key(part.name)))
+  @parts += @spare_mentions.filter(mention => names.has(name_key(mention.name)))
 }
 
 // A cell such as "Lid (qty 5)" is just a name, but a heading with the same text is 5 of Lid. If the
 // request has those, this gives the cell's part that name.
 pub fn Findings.match_cells_to_headings(edit self) {
   if not @parts.any(part => quantities.could_have_label(part.name)) { return }
-  counted = Set.of(
-    @parts.flat_map(part => part.quantities.map(given => (lines.name_key(part.name), given)))
-  )
+  counted =
+    Set.of(@parts.flat_map(part => part.quantities.map(given => (name_key(part.name), given))))
 
   for edit part in @parts {
-    if lines.heading("Part: {part.name}") is some(Heading { name, quantity: some(written) })
-        and counted.has((lines.name_key(name), quantities.read(written))) {
+    if headings.read("Part: {part.name}")
+          is some(headings.Heading { name, quantity: some(written) })
+        and counted.has((name_key(name), quantities.read(written))) {
       part.name = name
     }
   }
@@ -90,7 +95,7 @@ type Gap = nothing | blank_lines | other_text
 data Table { header: Header, parts: Map<Text, Size> = Map(), flaw: Text? = none }
 
 // `name` is the part that its rows named last. It isn't open once a blank line has ended it.
-data OrderList { header: Header, name: Text = unnamed, is_open: Bool = true }
+data OrderList { header: Header, name: Text = part_names.unnamed, is_open: Bool = true }
 
 type Reader {
   found: Findings = Findings {},
@@ -116,12 +121,12 @@ spec fn looks_like_bend(untrimmed: Str) -> Bool {
   line = unicode.trim(untrimmed)
   lines.has_digit(line)
     and not line.starts_with(">")
-    and not untrimmed.contains(lines.merged_mark)
+    and not untrimmed.contains(marks.merged_mark)
     and tables.header(untrimmed) is none
     and not begins_order_list(untrimmed)
-    and not lines.is_readable_quantity(line)
-    and (lines.bend_values(line) is not none
-      or heading(line) is none and lines.could_be_bend(line, false))
+    and not quantity_lines.is_readable(line)
+    and (bend_lines.values_in(line) is not none
+      or headings.read_unless_bend(line) is none and bend_lines.could_be_bend(line, false))
 }
 
 spec fn begins_order_list(line: Str) -> Bool { tables.order_header(line) is not none }
@@ -227,7 +232,7 @@ fn Reader.add_line(edit self, untrimmed: Str) {
     return
   }
 
-  quantity = lines.quantity(line)
+  quantity = quantity_lines.written_in(line)
   if line.starts_with(">") {
     @add_quoted_line(line)
   } else if tables.header(untrimmed) is some(header) {
@@ -236,16 +241,16 @@ fn Reader.add_line(edit self, untrimmed: Str) {
     return @start_order_list(header)
   } else if quantity is some(written) and @takes_quantity() {
     @current_part().quantities.push(quantities.read(written))
-  } else if quantity is not none and lines.is_readable_quantity(line) {
-    @warn("{quoted(line)} belongs to no part")
+  } else if quantity is not none and quantity_lines.is_readable(line) {
+    @warn("{marks.quoted(line)} belongs to no part")
     return @close_order_list()
-  } else if lines.bend_values(line) is some(values) {
+  } else if bend_lines.values_in(line) is some(values) {
     @add_bend_line(line, values)
   } else if @order_row_in(untrimmed) is some(row) {
     return @add_order_row(row)
   } else if @row_in(untrimmed) is some(row) {
     @add_row(line, row)
-  } else if heading(line) is some(given) {
+  } else if headings.read_unless_bend(line) is some(given) {
     @add_heading(given)
   } else {
     @add_other_line(line)
@@ -254,13 +259,7 @@ fn Reader.add_line(edit self, untrimmed: Str) {
   @order_list = none
 }
 
-// A row may begin like a heading, so a line that goes on to a bend's values isn't one.
-fn heading(line: Str) -> Heading? {
-  given = try lines.heading(line)
-  if loose.has_whole_bend(lines.without_readable_quantity(line)) { none } else { given }
-}
-
-fn Reader.add_heading(edit self, given: Heading) {
+fn Reader.add_heading(edit self, given: headings.Heading) {
   claim @keeps(old self)
 
   @start_part(given.name)
@@ -273,7 +272,7 @@ fn Reader.add_heading(edit self, given: Heading) {
 // Whether a quantity on the next line belongs to the heading above.
 fn Reader.takes_quantity(self) -> Bool {
   at = @current else return false
-  if @is_in_named_rows or @found.parts[at].name == unnamed { return false }
+  if @is_in_named_rows or @found.parts[at].name == part_names.unnamed { return false }
   @awaits_first_bend() or @follows_bend
 }
 
@@ -284,8 +283,8 @@ fn Reader.add_quoted_line(edit self, line: Str) {
   @follows_bend = false
   text = lines.unquoted(line)
   if text.is_empty() { return }
-  if (lines.could_be_bend(text, false) or loose.has_bend(text))
-      and not lines.is_readable_quantity(text) {
+  if (bend_lines.could_be_bend(text, false) or loose.has_bend(text))
+      and not quantity_lines.is_readable(text) {
     @saw_quoted_list = true
     if @gap is not :other_text { @add_stray_bend(line, "is quoted text") }
   }
@@ -301,20 +300,20 @@ fn Reader.add_bend_line(edit self, line: Str, values: Str) {
   }
 
   @continue_part(line)
-  bend = fields.read_labeled(values) catch e { return @spoil("{quoted(line)} {e.reason}") }
+  bend = fields.read_labeled(values) catch e { return @spoil("{marks.quoted(line)} {e.reason}") }
   @current_part().bends.push(bend)
 }
 
 // Prepares for a bend that doesn't name its part, and so belongs to the current one.
 fn Reader.continue_part(edit self, line: Str) {
   if @current is none {
-    @start_part(unnamed)
-    @spoil("{quoted(line)} has no part's name before it")
+    @start_part(part_names.unnamed)
+    @spoil("{marks.quoted(line)} has no part's name before it")
   } else if @gap is :other_text and not @awaits_first_bend() {
     // That text may have been the next part's heading, in a form that isn't known.
-    @spoil("{quoted(line)} follows other text, so it may belong to another part")
+    @spoil("{marks.quoted(line)} follows other text, so it may belong to another part")
   } else if @current_part().has_doubtful_note or @has_five_value_note {
-    @spoil("{quoted(line)} follows a note that may be a bend")
+    @spoil("{marks.quoted(line)} follows a note that may be a bend")
   }
 
   @gap = :nothing
@@ -323,7 +322,7 @@ fn Reader.continue_part(edit self, line: Str) {
 
 fn Reader.add_other_line(edit self, line: Str) {
   claim @keeps(old self)
-  claim if lines.could_be_bend(line, false) { @has_refused_owners() }
+  claim if bend_lines.could_be_bend(line, false) { @has_refused_owners() }
 
   is_touching = @gap is :nothing
   is_broken_row = is_touching
@@ -332,7 +331,7 @@ fn Reader.add_other_line(edit self, line: Str) {
     and latest.header.cell_count(line) > 1
 
   // Some mail programs put a blank line after every line.
-  is_spaced_bend = @gap is :blank_lines and lines.has_five_values(line)
+  is_spaced_bend = @gap is :blank_lines and bend_lines.has_five_values(line)
 
   if @gap is not :other_text { @loose_lines = LooseLines() }
   is_shaped = @loose_lines.add(line)
@@ -342,17 +341,17 @@ fn Reader.add_other_line(edit self, line: Str) {
   is_bare_bend = is_shaped and not @awaits_first_bend()
 
   @follows_bend =
-    is_broken_row or is_spaced_bend or is_bare_bend or lines.could_be_bend(line, is_touching)
+    is_broken_row or is_spaced_bend or is_bare_bend or bend_lines.could_be_bend(line, is_touching)
   if @follows_bend {
     @add_stray_bend(line, "may be a bend, but can't be read as one")
   } else if is_touching
       or @gap is :blank_lines and lines.has_digit(line)
       or @awaits_first_bend()
       or @order_list is some(order) and (order.is_open or lines.has_digit(line)) {
-    @warn("{quoted(line)} wasn't read")
+    @warn("{marks.quoted(line)} wasn't read")
     if @awaits_first_bend() {
       if is_shaped { @current_part().has_doubtful_note = true }
-      if lines.has_five_values(line) { @has_five_value_note = true }
+      if bend_lines.has_five_values(line) { @has_five_value_note = true }
     }
   }
 
@@ -363,7 +362,7 @@ fn Reader.add_other_line(edit self, line: Str) {
 fn Reader.add_stray_bend(edit self, line: Str, reason: Str) {
   claim @keeps(old self) and @has_refused_owners()
 
-  flaw = "{quoted(line)} {reason}"
+  flaw = "{marks.quoted(line)} {reason}"
   if @is_in_named_rows and edit @latest_table is some(latest) {
     latest.flaw = "a line of its table can't be read, and may be one of its bends"
     @warn(flaw)
@@ -389,7 +388,7 @@ fn Reader.start_table(edit self, header: Header) {
 fn Reader.warn_of_columns(edit self, header: Header) {
   for unread in header.unread_titles() {
     match unread {
-      :column(title) => @warn("the column {quoted(title)} wasn't read")
+      :column(title) => @warn("the column {marks.quoted(title)} wasn't read")
       :number(title) => @found.warn_of_number(title)
     }
   }
@@ -408,7 +407,7 @@ fn Reader.end_table(edit self) {
 
   ended = @latest_table.take() else return
   flaw = ended.flaw else return
-  if ended.parts.is_empty() { @found.parts.push(Part { name: unnamed, flaw }) }
+  if ended.parts.is_empty() { @found.parts.push(Part { name: part_names.unnamed, flaw }) }
   for _, at in ended.parts { @found.parts[at].spoil(flaw) }
 }
 
@@ -429,7 +428,7 @@ fn is_heading(row: Row, line: Str) -> Bool {
     none => not row.name.is_empty()
   }
 
-  not is_named and heading(unicode.trim(line)) is not none
+  not is_named and headings.read_unless_bend(unicode.trim(line)) is not none
 }
 
 fn Reader.add_row(edit self, line: Str, row: Row) {
@@ -442,14 +441,14 @@ fn Reader.add_row(edit self, line: Str, row: Row) {
   // Here such a value may be a bend too.
   if row.quantities.has(:untitled) { return @spoil(quantities.untitled_reason) }
   if row.shares_bend { return }
-  bend = fields.read_bend(row.values) catch e { return @spoil("{quoted(line)} {e.reason}") }
+  bend = fields.read_bend(row.values) catch e { return @spoil("{marks.quoted(line)} {e.reason}") }
   @current_part().bends.push(bend)
 }
 
 // The rows with one name are one part, wherever they are in the table.
 fn Reader.turn_to_row_part(edit self, name: Str) {
   edit latest = @latest_table else panic("a row has a table")
-  at = copy latest.parts.get_or_insert(lines.name_key(name), @found.parts.size)
+  at = copy latest.parts.get_or_insert(name_key(name), @found.parts.size)
   if at == @found.parts.size { @start_part(name) } else { @current = at }
   @has_five_value_note = false
   @is_in_named_rows = true
@@ -491,7 +490,7 @@ fn Reader.add_order_row(edit self, row: Row) {
 fn Reader.start_part(edit self, name: Str) {
   @current = @found.parts.size
   @has_five_value_note = false
-  @found.parts.push(Part { name: if name.is_empty() { unnamed } else { name } })
+  @found.parts.push(Part { name: if name.is_empty() { part_names.unnamed } else { name } })
 }
 
 fn Reader.current_part(self) -> edit Part {

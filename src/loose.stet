@@ -1,6 +1,7 @@
 // Finds a bend in lines that weren't read: its bare values, such as "45 25 2 P1 V12", or a bend
 // that was wrapped or written with a value on each line. Counting values won't do, since a
 // signature's phone numbers have as many, so this goes by their shape.
+import ./bend_lines
 import ./fields { Field }
 import ./lines
 
@@ -98,6 +99,6 @@ fn word_for(text: Str) -> Word {
 // Returns whether the last five lines name three of a bend's fields.
 fn LooseLines.add_field_names(edit self, line: Str) -> Bool {
   @line_count += 1
-  for field in lines.fields_in(line) { @named_on_line[Int(field)] = @line_count }
+  for field in bend_lines.fields_in(line) { @named_on_line[Int(field)] = @line_count }
   @named_on_line.count(named => named is some(at) and @line_count - at < Field.all.size) >= 3
 }

@@ -1,9 +1,10 @@
 // Turns one mail message into a request, by reading the bend lists in its text and attachments.
 import extra/mime
 import ./bends { Part, by_name, lists_in }
-import ./fields { quoted }
 import ./lines
 import ./lists { Findings }
+import ./marks
+import ./part_names { name_key }
 import ./plain_text
 import ./quantities { Quantity }
 import ./replies { EarlierMail }
@@ -88,14 +89,16 @@ fn without_repeats(take found: Findings) -> Findings {
   for _, copies in groups {
     // There's one part for each name that's done.
     invariant every key: Text {
-      merged.parts.count(part => lines.name_key(part.name) == key)
+      merged.parts.count(part => name_key(part.name) == key)
         == Int(groups.has(key) and not _rest.has(key))
     }
 
     part = as_one_part(copies)
     list_count = copies.count(other => not other.is_mention())
     if list_count > 1 and part.flaw is none and part.quantities[..] is [] | [:breaks(_)] {
-      merged.warnings.push("{quoted(part.name)} is listed {list_count} times, and counted once")
+      merged.warnings.push(
+        "{marks.quoted(part.name)} is listed {list_count} times, and counted once"
+      )
     }
 
     merged.parts.push(part)
@@ -110,7 +113,7 @@ spec fn could_have_bends(part: Part) -> Bool {
 }
 
 spec fn is_same_name(part: Part, other: Part) -> Bool {
-  lines.name_key(part.name) == lines.name_key(other.name)
+  name_key(part.name) == name_key(other.name)
 }
 
 spec fn is_merged_from(part: Part, copies: [Part]) -> Bool {
@@ -314,8 +317,8 @@ fn prefers_html(as_plain: Version, as_html: Version) -> Bool {
 // Counts the lists first, so that no number of mentions can outweigh one. A strike comes next,
 // since the version that hides it may spell the struck part's name another way.
 fn Version.fullness(self) -> (Int, Bool, Int) {
-  named = @found.parts.filter(part => part.name != lists.unnamed)
-  names = Set.of(named.map(part => lines.name_key(part.name)))
+  named = @found.parts.filter(part => part.name != part_names.unnamed)
+  names = Set.of(named.map(part => name_key(part.name)))
   (@found.parts.count(part => part.has_list()), @has_strike, names.size)
 }
 
@@ -382,7 +385,7 @@ fn read_attachment(attachment: mime.Part, context: Context) -> Findings {
 
   kind = attachment.headers.content_type()
   name = attachment.headers.file_name() else kind
-  source = "the attachment {quoted(name)}"
+  source = "the attachment {marks.quoted(name)}"
 
   // Mail programs often give a CSV file a spreadsheet's type, or none in particular.
   if text_types.has(kind) or text_extensions.any(end => name.lower_ascii().ends_with(end)) {

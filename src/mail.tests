@@ -1,5 +1,6 @@
 import codec
 import ./bends { Degrees }
+import ./marks
 import ./samples { Form, bend, html, multipart, plain }
 
 fn list_of(name: Str) -> Text {
@@ -895,7 +896,7 @@ test "a struck-out or hidden quantity makes just its own part unreadable, even a
   )
 
   page = "{lid}{list_of("Tray")}Qty: 40\n"
-  text = lines.without_strikes(plain_text.from_html(page.replace("\n", "<br>")))
+  text = marks.without_strikes(plain_text.from_html(page.replace("\n", "<br>")))
   request = read(each(Form.as_divs.body(page), two_versions(text, page)))
   expect request.parts.map(part => part.flaw else "") == [struck_reason, ""]
   expect request.warnings == []

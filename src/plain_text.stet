@@ -2,7 +2,7 @@
 import html
 import unicode
 import ./csv_cells { on_one_line }
-import ./lines { strike_mark }
+import ./marks
 import ./merged_cells { Grids }
 import ./quantities
 import ./replies
@@ -126,7 +126,7 @@ fn Page.close(edit self, name: Str) {
     :block => @end_line()
     :paragraph => {
       // A mail's header may have a paragraph for each line, and "Sent:" has to follow directly.
-      is_sender = unicode.trim(lines.without_strikes(@last_line())).starts_with("From:")
+      is_sender = unicode.trim(marks.without_strikes(@last_line())).starts_with("From:")
       @end_line()
       if not is_sender { @pending.add("\n") }
     }
@@ -165,7 +165,7 @@ fn Page.mark_struck(edit self, next: Char) {
   if next.is_space() {
     if next != ' ' or @pending.ends_with(" ") { @is_marked = false }
   } else {
-    if not @is_marked { @pending.add(strike_mark) }
+    if not @is_marked { @pending.add(marks.strike_mark) }
     @is_marked = next is not ',' | ';' | '|'
   }
 }
@@ -216,13 +216,13 @@ fn Page.end_row(edit self) {
 fn is_order_header(cells: [Text]) -> Bool {
   2 <= cells.size < 5
     and cells.any(cell => quantities.could_have_label(cell))
-    and tables.order_header(lines.without_strikes(on_one_line(cells).join("\t"))) is not none
+    and tables.order_header(marks.without_strikes(on_one_line(cells).join("\t"))) is not none
 }
 
 // Whether a row is just a label and its value, such as "From:" and "Ann".
 fn is_labeled_line(cells: [Text]) -> Bool {
   [label, _] = cells else return false
   text = unicode.trim(label)
-  (text.ends_with(":") or quantities.is_label(lines.without_strikes(text)))
+  (text.ends_with(":") or quantities.is_label(marks.without_strikes(text)))
     and cells.all(cell => not unicode.trim(cell).has('\n'))
 }

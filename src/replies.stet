@@ -1,10 +1,14 @@
 // Tells a reply's own text from the earlier mail that Outlook puts below it, with no ">".
 import unicode
+import ./bend_lines
 import ./bends { Part }
 import ./lines
 import ./lists
 import ./loose { LooseLines }
+import ./marks
+import ./part_names { name_key }
 import ./quantities { Quantity }
+import ./quantity_lines
 
 // Its parts are private, so that none of them can reach a quote.
 pub type EarlierMail {
@@ -21,20 +25,18 @@ pub fn EarlierMail.has_part(self, part: Part) -> Bool {
   not part.quantities.is_empty() and @has_quantities_of(part)
 }
 
-fn list_key(part: Part) -> Part {
-  Part { ..part, name: lines.name_key(part.name), quantities: [] }
-}
+fn list_key(part: Part) -> Part { Part { ..part, name: name_key(part.name), quantities: [] } }
 
 pub fn EarlierMail.has_part_and_quantities(self, part: Part) -> Bool {
   @has_part(part) and @has_quantities_of(part)
 }
 
 fn EarlierMail.has_quantities_of(self, part: Part) -> Bool {
-  name = lines.name_key(part.name)
+  name = name_key(part.name)
   part.quantities.all(given => @quantities.has((name, given)))
 }
 
-pub fn EarlierMail.has_list_for(self, name: Str) -> Bool { @names.has(lines.name_key(name)) }
+pub fn EarlierMail.has_list_for(self, name: Str) -> Bool { @names.has(name_key(name)) }
 
 const original_message = "-----Original Message-----"
 const header_labels: List<Text> = ["From:", "Sent:", "To:", "Cc:", "Subject:"]
@@ -91,7 +93,7 @@ pub fn begins_earlier_mail(all: [Str], at: Int) -> Bool {
 }
 
 // Earlier mail is no less earlier for being struck out.
-fn bare(line: Str) -> Text { lines.without_strikes(unicode.trim(line)) }
+fn bare(line: Str) -> Text { marks.without_strikes(unicode.trim(line)) }
 
 // One version of a body can blur a mark that the other has, by setting it in *bold*, or wrapping or
 // spacing its lines. This returns both with a mark at the first earlier message that either marks.
@@ -150,36 +152,36 @@ fn with_mark(take body: Text, line_at: Size?) -> Text {
 // its subject or its addresses can look like a bend.
 fn look_through(earlier: Str) -> EarlierMail {
   // Any line that could be a bend makes it a list, unless that line is a header or a quantity.
-  claim every line in lines.without_strikes(earlier).lines() {
+  claim every line in marks.without_strikes(earlier).lines() {
     text = lines.unquoted(unicode.trim(line))
     result.has_list
-      or not lines.could_be_bend(text, false)
-      or lines.is_readable_quantity(text)
+      or not bend_lines.could_be_bend(text, false)
+      or quantity_lines.is_readable(text)
       or any label in header_labels { text.starts_with(label) }
   }
 
-  unmarked = lines.without_strikes(earlier)
+  unmarked = marks.without_strikes(earlier)
   written = unmarked.lines()
     .map(line => lines.unquoted(unicode.trim(line)))
     .filter(line => not header_labels.any(label => line.starts_with(label)))
   found = lists.read(written.join("\n"))
   parts = found.parts
   listed = parts.filter(part => part.has_list())
-  others = written.filter(line => not lines.is_readable_quantity(line))
+  others = written.filter(line => not quantity_lines.is_readable(line))
   EarlierMail {
-    has_list: not listed.is_empty() or others.any(could_be_bend) or has_loose_bend(others),
+    has_list: not listed.is_empty() or others.any(suggests_list) or has_loose_bend(others),
     title_numbers: found.title_numbers(),
     parts: Set.of(listed.map(list_key)),
-    names: Set.of(listed.map(part => lines.name_key(part.name))),
+    names: Set.of(listed.map(part => name_key(part.name))),
     quantities: Set.of(
-      parts.flat_map(part => part.quantities.map(given => (lines.name_key(part.name), given)))
+      parts.flat_map(part => part.quantities.map(given => (name_key(part.name), given)))
     ),
   }
 }
 
 // This errs toward a warning, which costs less here than an unreadable part does elsewhere.
-fn could_be_bend(line: Str) -> Bool {
-  lines.could_be_bend(line, false) or lines.has_five_values(line)
+fn suggests_list(line: Str) -> Bool {
+  bend_lines.could_be_bend(line, false) or bend_lines.has_five_values(line)
 }
 
 fn has_loose_bend(written: [Str]) -> Bool {

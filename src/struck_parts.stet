@@ -3,10 +3,13 @@
 // each, which shows what they change.
 import unicode
 import ./bends { Part, by_name, lists_in }
-import ./fields { quoted }
-import ./lines { strike_mark }
+import ./headings
+import ./lines
 import ./lists { Findings }
+import ./marks
+import ./part_names { name_key }
 import ./quantities
+import ./quantity_lines
 import ./tables
 
 // `part` is as it would be read with no strike, as a body's plain version has it.
@@ -16,14 +19,14 @@ pub data StruckPart { part: Part, flaw: Text }
 pub data Reading { found: Findings, struck: List<StruckPart> = [], has_strike: Bool = false }
 
 pub fn read(text: Str) -> Reading {
-  if not text.contains(strike_mark) { return Reading { found: lists.read(text) } }
+  if not text.contains(marks.strike_mark) { return Reading { found: lists.read(text) } }
 
-  unmarked = lists.read(lines.without_strikes(text))
+  unmarked = lists.read(marks.without_strikes(text))
   marked = lists.read(lines.tidy(text).lines().map(with_tildes).join("\n"))
   marked_by_name = by_name(marked.parts)
 
   var struck = List<StruckPart>()
-  var warnings = marked.warnings.map(warning => warning.replace(strike_mark, "~"))
+  var warnings = marked.warnings.map(warning => warning.replace(marks.strike_mark, "~"))
   for name, copies in by_name(unmarked.parts) {
     marked_copies = marked_by_name.get(name) else []
     if changed_copies(copies, marked_copies) is some(changed) {
@@ -31,7 +34,7 @@ pub fn read(text: Str) -> Reading {
         else "some of its list is struck out or hidden"
       struck += changed.map(part => StruckPart { part, flaw })
     } else if copies != marked_copies {
-      warnings.push("a mention of {quoted(copies[0].name)} is struck out")
+      warnings.push("a mention of {marks.quoted(copies[0].name)} is struck out")
     }
   }
 
@@ -51,19 +54,23 @@ fn counted_mentions(copies: [Part]) -> List<Part> {
 // A struck-out heading or header stays one, so that the bends under it don't spoil the part above.
 // So does a quantity. A readable one keeps a real mark, so that it's still no note or bend.
 fn with_tildes(line: Str) -> Text {
-  if not line.contains(strike_mark) { return line }
-  (unmarked, marked) = (lines.without_strikes(line), line.replace(strike_mark, "~"))
+  if not line.contains(marks.strike_mark) { return line }
+  (unmarked, marked) = (marks.without_strikes(line), line.replace(marks.strike_mark, "~"))
   if tables.header(marked) is none and tables.header(unmarked) is not none { return unmarked }
   if tables.order_header(marked) is none and tables.order_header(unmarked) is not none {
     return unmarked
   }
 
-  if lines.quantity(unicode.trim(unmarked)) is some(written) {
-    if quantities.read(written) is :breaks(_) { return "Qty: {strike_mark}{written}" }
-    return if lines.quantity(unicode.trim(marked)) is none { "Qty: ~{written}" } else { marked }
+  if quantity_lines.written_in(unicode.trim(unmarked)) is some(written) {
+    if quantities.read(written) is :breaks(_) { return "Qty: {marks.strike_mark}{written}" }
+    return if quantity_lines.written_in(unicode.trim(marked)) is none {
+      "Qty: ~{written}"
+    } else {
+      marked
+    }
   }
 
-  if lines.heading(unicode.trim(unmarked)) is some(given) { "Part: ~{given.name}" } else { marked }
+  if headings.read(unicode.trim(unmarked)) is some(given) { "Part: ~{given.name}" } else { marked }
 }
 
 // Makes the struck parts unreadable, and adds them, since `found` may be another version's.
@@ -75,9 +82,9 @@ pub fn refuse(take found: Findings, struck: [StruckPart]) -> Findings {
   claim result.warnings == old found.warnings
 
   if struck.is_empty() { return found }
-  flaws = Map.of(struck, one => (lines.name_key(one.part.name), one.flaw))
+  flaws = Map.of(struck, one => (name_key(one.part.name), one.flaw))
   for edit part in found.parts {
-    if flaws.get(lines.name_key(part.name)) is some(flaw) { part.flaw = flaw }
+    if flaws.get(name_key(part.name)) is some(flaw) { part.flaw = flaw }
   }
 
   found.parts += struck.map(one => Part { ..one.part, flaw: one.flaw })

@@ -2,7 +2,9 @@
 import unicode
 import ./csv_cells
 import ./fields { Field }
-import ./lines { merged_mark }
+import ./headings
+import ./lines
+import ./marks
 import ./quantities { Quantity }
 
 // A margin has no title either, but is left of all that do.
@@ -70,7 +72,7 @@ pub fn order_header(line: Str) -> Header? {
   if not quantities.could_have_label(line) { return none }
 
   // A heading may have a cell for each label and each value, as in "Part:  Lid  Qty:  5".
-  if lines.heading(unicode.trim(line)) is not none and not line.trim().ends_with(":") {
+  if headings.read(unicode.trim(line)) is not none and not line.trim().ends_with(":") {
     return none
   }
 
@@ -95,12 +97,12 @@ pub fn any_header(line: Str) -> Header? { header(line) else order_header(line) }
 // Reads the cells of a page's row as either kind of header, even if they're struck out.
 pub fn header_of(cells: [Text]) -> Header? {
   // This quick test rules out most rows.
-  text = lines.without_strikes(cells.join(" ")).lower_ascii()
+  text = marks.without_strikes(cells.join(" ")).lower_ascii()
   if not (Field.all.any(field => text.contains(field.name)) or quantities.could_have_label(text)) {
     return none
   }
 
-  found = try any_header(lines.without_strikes(csv_cells.on_one_line(cells).join("\t")))
+  found = try any_header(marks.without_strikes(csv_cells.on_one_line(cells).join("\t")))
   if found.is_split_by('\t') and found.width() == cells.size { found } else { none }
 }
 
@@ -216,9 +218,9 @@ pub fn Header.row(self, line: Str) -> Row? {
   }
 
   row.name = names.join(" ")
-  row.shares_bend = line.contains(merged_mark)
+  row.shares_bend = line.contains(marks.merged_mark)
     and names.is_empty()
-    and row.values.all(((_, cell)) => cell == merged_mark)
+    and row.values.all(((_, cell)) => cell == marks.merged_mark)
   row
 }
 
@@ -231,7 +233,7 @@ pub fn Header.row_without_bend(self, own: [Text]) -> List<Text>? {
   for at, edit cell in cells {
     match @columns[at] {
       :part => if cell != "" and not is_ditto(cell) { return none }
-      :value(_) | :numbered(_) => if cell == "" { cell = merged_mark } else { return none }
+      :value(_) | :numbered(_) => if cell == "" { cell = marks.merged_mark } else { return none }
       else => {}
     }
   }

@@ -1,8 +1,8 @@
 // Compares the version of a body that was chosen with its other version, a part at a time.
 import ./bends { Part, by_name, lists_in }
-import ./fields { quoted }
-import ./lines
-import ./lists { Findings, unnamed }
+import ./lists { Findings }
+import ./marks
+import ./part_names { name_key }
 
 // What one version holds outside earlier mail, with its struck-out parts already refused.
 pub data Side { found: Findings, is_damaged: Bool }
@@ -13,7 +13,7 @@ type Verdict = stands | differs | goes_by_html
 // The claims use these in place of `by_name` and `are_read_in_full`, so that a slip there can't go
 // unnoticed.
 spec fn Side.named(self, name: Str) -> [Part] {
-  @found.parts.filter(part => lines.name_key(part.name) == lines.name_key(name))
+  @found.parts.filter(part => name_key(part.name) == name_key(name))
 }
 
 spec fn has_whole_list(copies: [Part]) -> Bool {
@@ -74,7 +74,7 @@ pub fn compare(take chosen: Side, other: Side, is_plain: Bool) -> Side {
   }
 
   claim every part in other.found.parts {
-    if part.quantities.size > 0 and part.name != unnamed {
+    if part.quantities.size > 0 and part.name != part_names.unnamed {
       gives_quantities_of(result.found.parts, part)
         or gives_quantities_of(result.found.spare_mentions, part)
     }
@@ -101,19 +101,18 @@ pub fn compare(take chosen: Side, other: Side, is_plain: Bool) -> Side {
   }
 
   prove every part in before.found.parts {
-    (others.get(lines.name_key(part.name)) else []) == other.named(part.name)
+    (others.get(name_key(part.name)) else []) == other.named(part.name)
   }
 
   prove every part in before.found.parts {
-    verdicts.get(lines.name_key(part.name)) is some(given)
+    verdicts.get(name_key(part.name)) is some(given)
       and given.fits(before.named(part.name), other.named(part.name), before.is_damaged)
   }
 
   edit found = chosen.found
-  found.parts = found.parts.map(part => verdicts[lines.name_key(part.name)].applied_to(part))
+  found.parts = found.parts.map(part => verdicts[name_key(part.name)].applied_to(part))
 
-  from_html =
-    other.found.parts.filter(part => verdicts.get(lines.name_key(part.name)) == :goes_by_html)
+  from_html = other.found.parts.filter(part => verdicts.get(name_key(part.name)) == :goes_by_html)
   if not from_html.is_empty() {
     found.parts += from_html
 
@@ -125,14 +124,16 @@ pub fn compare(take chosen: Side, other: Side, is_plain: Bool) -> Side {
   var left_out = Set<Text>()
   for name, copies in others {
     if not own.has(name) and are_read_in_full(copies) {
-      found.warnings.push("{quoted(copies[0].name)} is listed only in the body's other version")
+      found.warnings.push(
+        "{marks.quoted(copies[0].name)} is listed only in the body's other version"
+      )
       _ = left_out.add(name)
     }
   }
 
   // A part that's left out with that warning isn't brought back, without its bends, by a quantity.
-  found.parts += mentions.filter(part => not left_out.has(lines.name_key(part.name)))
-  found.spare_mentions += mentions.filter(part => left_out.has(lines.name_key(part.name)))
+  found.parts += mentions.filter(part => not left_out.has(name_key(part.name)))
+  found.spare_mentions += mentions.filter(part => left_out.has(name_key(part.name)))
 
   chosen
 }
@@ -141,19 +142,23 @@ pub fn compare(take chosen: Side, other: Side, is_plain: Bool) -> Side {
 // cut a number short, so there it's only good for checking one that the chosen version gives.
 fn quantities_from(other: Side, chosen: [Part]) -> List<Part> {
   claim every part in other.found.parts {
-    if part.quantities.size > 0 and part.name != unnamed { gives_quantities_of(result, part) }
+    if part.quantities.size > 0 and part.name != part_names.unnamed {
+      gives_quantities_of(result, part)
+    }
   }
 
   counted = Set.of(chosen.filter_map(part => if part.quantities.is_empty() {
     none
   } else {
-    lines.name_key(part.name)
+    name_key(part.name)
   }))
 
-  giving = other.found.parts.filter(part => not part.quantities.is_empty() and part.name != unnamed)
+  giving = other.found.parts.filter(
+    part => not part.quantities.is_empty() and part.name != part_names.unnamed
+  )
   giving.map(part => {
     var mention = part.as_mention()
-    if other.is_damaged and not counted.has(lines.name_key(part.name)) {
+    if other.is_damaged and not counted.has(name_key(part.name)) {
       mention.spoil("its quantity is in a damaged version of the body")
     }
 
