@@ -1,5 +1,6 @@
 // Tells whether one line is a bend, or could be, by its numbers and the fields that it names.
 import unicode
+import ./csv_cells
 import ./fields { Field }
 import ./headings
 import ./lines
@@ -31,7 +32,7 @@ pub fn could_be_bend(line: Str, is_touching: Bool) -> Bool {
 
   field_count = fields_among(words).size
   field_count >= 2
-    or unicode.split_where(line, lines.is_separator).count(lines.has_digit) >= 4
+    or unicode.split_where(line, csv_cells.is_separator).count(lines.has_digit) >= 4
     or is_touching and (field_count >= 1 or value_count(line) >= 3)
 }
 
@@ -40,7 +41,7 @@ pub fn has_five_values(line: Str) -> Bool { value_count(line) >= 5 }
 
 // Counts the line's words that have a digit, as a bend's five values usually do.
 fn value_count(line: Str) -> Int {
-  unicode.split_where(line, c => c.is_space() or lines.is_separator(c)).count(lines.has_digit)
+  unicode.split_where(line, c => c.is_space() or csv_cells.is_separator(c)).count(lines.has_digit)
 }
 
 fn words_of(line: Str) -> List<Str> {

@@ -6,8 +6,6 @@ import ./headings
 import ./lines
 import ./tables { Header, Row }
 
-const separators: List<Ascii> = ['\t', '|', ';', ',']
-
 // Returns the text with a space for each of those line breaks. Its lines have to end in LF alone.
 pub fn joined(text: Str) -> Text {
   claim if not text.has('"') { result == text }
@@ -40,7 +38,7 @@ fn Joiner.row_end(edit self, text: Str, start: Int) -> Int {
     return first_end
   }
 
-  for separator in separators {
+  for separator in csv_cells.separators {
     if csv_cells.next_broken(text, start, separator) is none { continue }
     @catch_up()
     known = [@order_header, @bend_header, header_in(first)]

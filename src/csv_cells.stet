@@ -2,6 +2,13 @@
 // mark or stand for inches, so each cell is judged by itself.
 import unicode
 
+// These are tried in order, so the ones that are rarer in a cell's own text come first.
+pub const separators: [Ascii; 4] = ['\t', '|', ';', ',']
+
+pub fn is_separator(c: Char) -> Bool { separators.any(separator => c == Char(separator)) }
+
+pub fn is_empty(cell: Str) -> Bool { unicode.trim(cell).is_empty() }
+
 // A cell in quotation marks, by the positions of those two, and of the separator or line's end
 // that follows it.
 pub data Quoted { open: Int, close: Int, end: Int }

@@ -24,7 +24,7 @@ const degree_units: List<Text> = ["", "°", "º", "deg", "degrees"]
 const length_units: List<Text> = ["", "mm"]
 
 // Splits text such as "Flange length: 25 mm" into its field and what follows the label.
-fn split_label(text: Str) -> (Field, Str)? {
+pub fn split_label(text: Str) -> (Field, Str)? {
   lower = text.lower_ascii()
   (label, field) = try labels.first_where(((name, _)) => lower.starts_with(name))
   rest = text[label.size..]
@@ -32,28 +32,9 @@ fn split_label(text: Str) -> (Field, Str)? {
   (field, rest.trim())
 }
 
-// Returns the field for a column's title, such as "flange (mm)". A title with any other unit has
-// none.
-pub fn field_for_title(title: Str) -> Field? {
-  (field, rest) = try split_label(title)
-  if is_unit_or_nothing(rest, field) { field } else { none }
+pub fn Field.is_unit_or_nothing(self, text: Str) -> Bool {
+  if self is :angle { degree_units.has(text) } else { length_units.has(text) }
 }
-
-// Returns the field for a title that has a whole number too, such as "angle 2" or "flange (mm)2".
-pub fn field_for_numbered_title(title: Str) -> Field? {
-  (field, rest) = try split_label(title)
-  (before, from_number) = unicode.split_prefix_where(rest, c => c is not '0'..='9')
-  (number, after) = unicode.split_prefix_where(from_number, c => c is '0'..='9')
-  if number.is_empty() { return none }
-  if is_unit_or_nothing(before, field) and is_unit_or_nothing(after, field) { field } else { none }
-}
-
-fn is_unit_or_nothing(text: Str, field: Field) -> Bool {
-  units = if field is :angle { degree_units } else { length_units }
-  units.has(text.trim_chars(brackets))
-}
-
-const brackets = ascii_set("()[] ")
 
 // Reads a bend from text such as "angle 90, flange 25 mm, thickness 2, punch P1, die V12".
 pub fn read_labeled(text: Str) -> Bend {

@@ -1,4 +1,5 @@
 // Reads the line that names a part, and any quantity beside the name.
+import ./csv_cells
 import ./lines
 import ./loose
 import ./quantities
@@ -34,7 +35,7 @@ pub fn name_in(text: Str) -> Str? {
   }
 
   is_id = label.size == 1
-    or lines.has_digit(label) and not label.chars.any(c => c == ' ' or lines.is_separator(c))
+    or lines.has_digit(label) and not label.chars.any(c => c == ' ' or csv_cells.is_separator(c))
   if is_id { after.trim().trim_suffix(":") } else { none }
 }
 

@@ -56,5 +56,3 @@ pub fn is_prose(line: Str) -> Bool {
 }
 
 pub fn has_digit(text: Str) -> Bool { text.bytes.any(byte => byte.is_digit()) }
-
-pub fn is_separator(c: Char) -> Bool { c is ',' | ';' | '|' | '\t' }

@@ -1,6 +1,7 @@
 // Finds the bend lists in one text. A line that could be a bend is never just skipped, since its
 // part would then be quoted too low.
 import unicode
+import ./column_titles
 import ./bend_lines
 import ./bends { Part }
 import ./broken_rows
@@ -39,17 +40,17 @@ fn Findings.warn_of_number(edit self, title: Str) {
 
 // A body's two versions are compared by these, since one may have a title in *bold*.
 pub fn Findings.title_numbers(self) -> Set<Text> {
-  Set.of(@numbered_titles.map(title => quantities.number_in(title)))
+  Set.of(@numbered_titles.map(title => column_titles.number_in(title)))
 }
 
 // Takes the titles of a body's other version, and warns of each whose number has no warning here.
-pub fn Findings.warn_of_numbers_in(edit self, titles: [Text]) {
+pub fn Findings.warn_of_numbers_in(edit self, others: [Text]) {
   claim @parts == old @parts and @spare_mentions == old @spare_mentions
 
-  if titles.is_empty() { return }
+  if others.is_empty() { return }
   (numbers, given) = (@title_numbers(), Set.of(@warnings))
-  for title in titles {
-    if not (numbers.has(quantities.number_in(title)) or given.has(number_warning(title))) {
+  for title in others {
+    if not (numbers.has(column_titles.number_in(title)) or given.has(number_warning(title))) {
       @warn_of_number(title)
     }
   }
@@ -59,9 +60,9 @@ pub fn Findings.warn_of_numbers_in(edit self, titles: [Text]) {
 pub fn Findings.drop_titles(edit self, numbers: Set<Text>) {
   claim @parts == old @parts and @spare_mentions == old @spare_mentions
 
-  titles = @numbered_titles.filter(title => numbers.has(quantities.number_in(title)))
-  dropped = Set.of(titles.map(title => number_warning(title)))
-  @numbered_titles.retain(title => not numbers.has(quantities.number_in(title)))
+  repeated = @numbered_titles.filter(title => numbers.has(column_titles.number_in(title)))
+  dropped = Set.of(repeated.map(title => number_warning(title)))
+  @numbered_titles.retain(title => not numbers.has(column_titles.number_in(title)))
   @warnings.retain(warning => not dropped.has(warning))
 }
 

@@ -2,6 +2,7 @@
 // that was wrapped or written with a value on each line. Counting values won't do, since a
 // signature's phone numbers have as many, so this goes by their shape.
 import ./bend_lines
+import ./column_titles
 import ./fields { Field }
 import ./lines
 
@@ -35,7 +36,7 @@ pub fn has_whole_bend(line: Str) -> Bool {
 pub fn LooseLines.add(edit self, line: Str) -> Bool {
   if not lines.has_digit(line) {
     // Each value may have its label on a line of its own.
-    if fields.field_for_title(line.trim_suffix(":")) is none { self = LooseLines() }
+    if column_titles.field_for(line.trim_suffix(":")) is none { self = LooseLines() }
     return false
   }
 

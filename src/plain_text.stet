@@ -166,7 +166,7 @@ fn Page.mark_struck(edit self, next: Char) {
     if next != ' ' or @pending.ends_with(" ") { @is_marked = false }
   } else {
     if not @is_marked { @pending.add(marks.strike_mark) }
-    @is_marked = next is not ',' | ';' | '|'
+    @is_marked = not csv_cells.is_separator(next)
   }
 }
 
@@ -195,7 +195,7 @@ fn Page.end_rows(edit self, tag_name: Str) {
 // kept. But an order list may have just two columns.
 fn Page.end_row(edit self) {
   @cells.push(replace(edit @pending, ""))
-  is_data = @cells.size >= 5 or @cells.count(cell => not unicode.trim(cell).is_empty()) >= 3
+  is_data = @cells.size >= 5 or @cells.count(cell => not csv_cells.is_empty(cell)) >= 3
   if is_order_header(@cells) { @order_width = @cells.size }
   placed = if @is_in_row { @grids.place(@cells) } else { none }
   shown = placed

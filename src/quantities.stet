@@ -16,23 +16,7 @@ const units: List<Text> = ["", "pcs", "pieces", "each", "off"]
 
 pub fn is_label(text: Str) -> Bool { labels.any(label => text.equals_no_case_ascii(label)) }
 
-// Whether a title in lower case is the label, with or without a whole number and a unit, as
-// "qty 2" and "qty (pcs)" are.
-pub fn is_title(title: Str) -> Bool {
-  (label, rest) = unicode.split_prefix_where(title, c => c is 'a'..='z')
-  if not is_label(label) { return false }
-  (before, from_number) = unicode.split_prefix_where(rest, c => c is not '0'..='9')
-  (_, after) = unicode.split_prefix_where(from_number, c => c is '0'..='9')
-  units.has(before.trim_chars(brackets)) and units.has(after.trim_chars(brackets))
-}
-
-// Returns the digits of the number in such a title.
-pub fn number_in(title: Str) -> Text {
-  (_, from_number) = unicode.split_prefix_where(title, c => c is not '0'..='9')
-  unicode.split_prefix_where(from_number, c => c is '0'..='9').0
-}
-
-const brackets = ascii_set("()[]#. ")
+pub fn is_unit_or_nothing(text: Str) -> Bool { units.has(text) }
 
 // A quick test, which rules out most lines.
 pub fn could_have_label(line: Str) -> Bool {
@@ -48,7 +32,7 @@ pub fn read(text: Str) -> Quantity {
 
 fn read_breaks(text: Str) -> Breaks? {
   (numbers, unit) = unicode.split_prefix_where(text, c => c is '0'..='9' | '/' | ',' | ' ')
-  if not units.has(unit.lower_ascii()) { return none }
+  if not is_unit_or_nothing(unit.lower_ascii()) { return none }
 
   var breaks = List<Pieces>()
   for run in numbers.split('/') {

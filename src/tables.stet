@@ -1,21 +1,12 @@
 // Reads a table: a bend list, with a row for each bend, or an order list, with one for each part.
 import unicode
+import ./column_titles { Column }
 import ./csv_cells
 import ./fields { Field }
 import ./headings
 import ./lines
 import ./marks
 import ./quantities { Quantity }
-
-// A margin has no title either, but is left of all that do.
-type Column =
-  | part
-  | quantity(title: Text)
-  | value(Field)
-  | numbered(Field)
-  | other(name: Text)
-  | untitled
-  | margin
 
 // What a title leaves unread: its whole column, or just the number in a quantity's title. A table
 // can't show whether that number counts columns or pieces.
@@ -36,15 +27,8 @@ pub data Row {
   is_short: Bool,
 }
 
-const separators: List<Separator> = [
-  :character('\t'),
-  :character('|'),
-  :character(';'),
-  :character(','),
-  :wide_space,
-]
-
-const name_titles: List<Text> = ["part", "part name", "part number", "part no", "part #", "name"]
+const separators: List<Separator> =
+  csv_cells.separators.map(mark => Separator.character(mark)) + [Separator.wide_space]
 
 // U+3003 is Unicode's own ditto mark.
 const ditto_marks: List<Text> = ["\"", "“", "”", "''", "\u{3003}", "ditto"]
@@ -55,12 +39,16 @@ pub fn header(line: Str) -> Header? {
   for separator in separators {
     titles = separator.split(line)
     if titles.size < 3 { continue }
-    columns = columns_for(titles)
+    columns = column_titles.columns_for(titles)
     if columns.count(column => column is :value(_)) < 3 { continue }
     if has_labeled_numbers(columns) { return none }
     last_needed =
       columns.find_last_where(column => column is :part | :value(_)) else panic("three are values")
-    return Header { separator, columns: columns.map(with_number), needed_cells: last_needed + 1 }
+    return Header {
+      separator,
+      columns: columns.map(column_titles.with_number),
+      needed_cells: last_needed + 1,
+    }
   }
 
   none
@@ -78,7 +66,7 @@ pub fn order_header(line: Str) -> Header? {
 
   for separator in separators {
     titles = separator.split(line)
-    var columns = columns_for(titles)
+    var columns = column_titles.columns_for(titles)
     last_name = columns.find_last_where(column => column is :part) else continue
     first_quantity = columns.find_where(column => column is :quantity(_)) else continue
     if columns.count(column => column is :value(_)) >= 3 { return none }
@@ -121,37 +109,6 @@ fn has_labeled_numbers(columns: [Column]) -> Bool {
   count >= 2
 }
 
-fn columns_for(titles: [Text]) -> List<Column> {
-  var columns = titles.map(title => column_for(title))
-  for edit column in columns {
-    if column is not :untitled { break }
-    column = :margin
-  }
-
-  columns
-}
-
-fn column_for(title: Str) -> Column {
-  if is_empty(title) { return :untitled }
-  words = words_in(title)
-  if name_titles.has(words) { return :part }
-  if quantities.is_title(words) { return :quantity(title) }
-  if fields.field_for_title(words) is some(field) { :value(field) } else { :other(title) }
-}
-
-// A numbered column, such as "Angle 2", has no say in whether its line is a header.
-fn with_number(column: Column) -> Column {
-  if column is :other(title) and fields.field_for_numbered_title(words_in(title)) is some(field) {
-    return :numbered(field)
-  }
-
-  column
-}
-
-fn words_in(title: Str) -> Text { title.lower_ascii().replace("_", " ").trim_chars(decoration) }
-
-const decoration = ascii_set("*.: ")
-
 fn Separator.split(self, line: Str, has_dittos: Bool = false) -> List<Text> {
   match self {
     :wide_space => line.trim()
@@ -191,8 +148,6 @@ fn Header.cells(self, line: Str) -> List<Text> {
   if with_dittos.size <= @columns.size { with_dittos } else { @separator.split(line) }
 }
 
-fn is_empty(cell: Str) -> Bool { unicode.trim(cell).is_empty() }
-
 fn is_ditto(cell: Str) -> Bool {
   text = unicode.trim(cell)
   ditto_marks.any(mark => text.equals_no_case_ascii(mark))
@@ -211,8 +166,8 @@ pub fn Header.row(self, line: Str) -> Row? {
         row.quantities.push(quantities.read(cell))
       }
       :value(field) | :numbered(field) => row.values.push((field, cell))
-      :untitled => if not is_empty(cell) { row.quantities.push(:untitled) }
-      :margin => if not is_empty(cell) { row.has_margin_value = true }
+      :untitled => if not csv_cells.is_empty(cell) { row.quantities.push(:untitled) }
+      :margin => if not csv_cells.is_empty(cell) { row.has_margin_value = true }
       :other(_) => {}  // Its title gives a warning.
     }
   }
