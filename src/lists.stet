@@ -1,10 +1,10 @@
 // Finds the bend lists in one text. A line that could be a bend is never just skipped, since its
 // part would then be quoted too low.
 import unicode
-import ./column_titles
 import ./bend_lines
 import ./bends { Part }
 import ./broken_rows
+import ./column_titles
 import ./fields
 import ./headings
 import ./lines

@@ -2,12 +2,11 @@
 import html
 import unicode
 import ./csv_cells { on_one_line }
+import ./grids { Grids }
 import ./marks
-import ./merged_cells { Grids }
 import ./quantities
 import ./replies
 import ./strikes { Strikes }
-import ./tables
 
 // Joins the lines that a mail program wrapped, in format=flowed text (RFC 3676). Those end in a
 // space, which is the program's own if `drops_space` is set.
@@ -85,7 +84,6 @@ type Page {
   pending: Text = "",
   cells: List<Text> = [],  // the row's earlier cells
   is_in_row: Bool = false,
-  order_width: Size? = none,  // the cells in a row, if the table has had an order list's header
   grids: Grids = Grids(),
   quote_depth: Int = 0,
   is_verbatim: Bool = false,
@@ -102,7 +100,7 @@ fn Page.open(edit self, tag: html.Tag) {
     :block | :paragraph => @end_line()
     :line_break => @pending.add("\n")
     :cell => @start_cell()
-    :rows => @end_rows(tag.name)
+    :rows => @end_row()
     :quotation => {
       @end_row()
       @quote_depth += 1
@@ -130,7 +128,7 @@ fn Page.close(edit self, name: Str) {
       @end_line()
       if not is_sender { @pending.add("\n") }
     }
-    :rows => @end_rows(name)
+    :rows => @end_row()
     :quotation => {
       @end_row()
       if @quote_depth > 0 { @quote_depth -= 1 }
@@ -186,20 +184,14 @@ fn Page.start_cell(edit self) {
   @is_in_row = true
 }
 
-fn Page.end_rows(edit self, tag_name: Str) {
-  @end_row()
-  if tag_name == "table" { @order_width = none }
-}
-
 // A narrow row with little in it is likely to be a page's layout, so the lines in its cells are
 // kept. But an order list may have just two columns.
 fn Page.end_row(edit self) {
   @cells.push(replace(edit @pending, ""))
   is_data = @cells.size >= 5 or @cells.count(cell => not csv_cells.is_empty(cell)) >= 3
-  if is_order_header(@cells) { @order_width = @cells.size }
   placed = if @is_in_row { @grids.place(@cells) } else { none }
   shown = placed
-    else if is_data or @order_width == @cells.size or is_labeled_line(@cells) {
+    else if is_data or @grids.is_order_row(@cells) or is_labeled_line(@cells) {
       on_one_line(@cells)
     } else {
       @cells
@@ -211,12 +203,6 @@ fn Page.end_row(edit self) {
 
   @cells.clear()
   @is_in_row = false
-}
-
-fn is_order_header(cells: [Text]) -> Bool {
-  2 <= cells.size < 5
-    and cells.any(cell => quantities.could_have_label(cell))
-    and tables.order_header(marks.without_strikes(on_one_line(cells).join("\t"))) is not none
 }
 
 // Whether a row is just a label and its value, such as "From:" and "Ann".

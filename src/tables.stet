@@ -82,16 +82,10 @@ pub fn order_header(line: Str) -> Header? {
 
 pub fn any_header(line: Str) -> Header? { header(line) else order_header(line) }
 
-// Reads the cells of a page's row as either kind of header, even if they're struck out.
-pub fn header_of(cells: [Text]) -> Header? {
-  // This quick test rules out most rows.
-  text = marks.without_strikes(cells.join(" ")).lower_ascii()
-  if not (Field.all.any(field => text.contains(field.name)) or quantities.could_have_label(text)) {
-    return none
-  }
-
-  found = try any_header(marks.without_strikes(csv_cells.on_one_line(cells).join("\t")))
-  if found.is_split_by('\t') and found.width() == cells.size { found } else { none }
+// A quick test, which rules out most lines.
+pub fn could_have_titles(line: Str) -> Bool {
+  lower = line.lower_ascii()
+  Field.all.any(field => lower.contains(field.name)) or quantities.could_have_label(lower)
 }
 
 // A bend may have a cell for each label and each value. One number could be a column's title, such

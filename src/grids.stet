@@ -1,7 +1,9 @@
-// Follows a page's tables, to put each cell under its title when cells are merged. That's only done
-// below a header, since other tables are a page's layout.
+// Follows a page's tables and their headers, to tell an order list's rows, and to put each cell
+// under its title when cells are merged. A table with no header is taken for a page's layout.
 import html
 import unicode
+import ./marks
+import ./quantities
 import ./csv_cells { on_one_line }
 import ./tables { Header }
 
@@ -28,6 +30,7 @@ pub type Grids {
   current: Grid = Grid {},
   outer: List<Grid> = [],
   bend_header: Header? = none,  // the latest, whose rows may be in a table of their own
+  order_width: Size? = none,    // the cells in an order list's header, until a table begins or ends
 }
 
 // These are HTML's own limits.
@@ -38,7 +41,10 @@ pub fn Grids.new() -> Grids { Grids {} }
 
 pub fn Grids.open(edit self, tag: html.Tag) {
   match tag.name {
-    "table" => @outer.push(replace(edit @current, Grid {}))
+    "table" => {
+      @outer.push(replace(edit @current, Grid {}))
+      @order_width = none
+    }
     "thead" | "tbody" | "tfoot" => @current.is_group_ended = true
     "tr" => @current.start_row()
     "td" | "th" => {
@@ -51,7 +57,10 @@ pub fn Grids.open(edit self, tag: html.Tag) {
 
 pub fn Grids.close(edit self, name: Str) {
   match name {
-    "table" => @current = @outer.pop() else Grid {}
+    "table" => {
+      @current = @outer.pop() else Grid {}
+      @order_width = none
+    }
     "thead" | "tbody" | "tfoot" => @current.is_group_ended = true
     "tr" => @current.is_in_row = false
     else => {}
@@ -83,12 +92,13 @@ fn Grid.start_row(edit self) {
 // Takes the cells that were opened since the last call. Returns them as their table shows them,
 // each on one line, or none if merged cells make no difference.
 pub fn Grids.place(edit self, texts: [Text]) -> List<Text>? {
+  found = @read_header(texts)
   edit grid = @current
   spans = replace(edit grid.spans, [])
   if replace(edit grid.is_placed, true) { return none }
   grid.merged.retain(cell => cell.last_row >= grid.row)
 
-  if tables.header_of(texts) is some(header) {
+  if found is some(header) {
     titles = grid.laid_out(texts, spans)
     if header.is_bend_list() { @bend_header = header }
     grid.titles = titles_of(header, titles)
@@ -112,6 +122,23 @@ pub fn Grids.place(edit self, texts: [Text]) -> List<Text>? {
   grid.keep_merged(own)
   placed
 }
+
+// Reads a row as either kind of header, even if it's struck out, and returns it if each cell is one
+// title. Less is asked before a narrow row sets `order_width`, since that moves no cell.
+fn Grids.read_header(edit self, texts: [Text]) -> Header? {
+  if not tables.could_have_titles(marks.without_strikes(texts.join(" "))) { return none }
+  line = marks.without_strikes(on_one_line(texts).join("\t"))
+  if 2 <= texts.size < 5
+      and texts.any(text => quantities.could_have_label(text))
+      and tables.order_header(line) is not none {
+    @order_width = texts.size
+  }
+
+  header = try tables.any_header(line)
+  if header.is_split_by('\t') and header.width() == texts.size { header } else { none }
+}
+
+pub fn Grids.is_order_row(self, texts: [Text]) -> Bool { @order_width == texts.size }
 
 fn titles_of(header: Header, cells: [Cell]) -> Titles {
   Titles {
