@@ -1,7 +1,7 @@
 // Reads the five values of a bend, as customers write them.
 import unicode
 import ./bends { Bend, Degrees, Millimeters }
-import ./marks
+import ./marks { quoted }
 
 pub type Field = angle | flange | thickness | punch | die
 
@@ -41,9 +41,8 @@ pub fn read_labeled(text: Str) -> Bend {
   var values = List<(Field, Text)>()
   for piece in text.trim_suffix(".").replace(";", ",").split(',') {
     if piece.is_blank() { continue }
-    (field, rest) = split_label(piece.trim()) else fail BadBend {
-      reason: "has {marks.quoted(piece)}, which isn't one of a bend's five values",
-    }
+    (field, rest) = split_label(piece.trim())
+      else fail BadBend { reason: "has {quoted(piece)}, which isn't one of a bend's five values" }
 
     values.push((field, rest.trim_prefix(":").trim_prefix("=").trim()))
   }

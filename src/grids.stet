@@ -2,9 +2,9 @@
 // under its title when cells are merged. A table with no header is taken for a page's layout.
 import html
 import unicode
+import ./csv_cells { on_one_line }
 import ./marks
 import ./quantities
-import ./csv_cells { on_one_line }
 import ./tables { Header }
 
 // How many rows and columns a cell covers.

@@ -4,90 +4,16 @@ import unicode
 import ./bend_lines
 import ./bends { Part }
 import ./broken_rows
-import ./column_titles
 import ./fields
+import ./findings { Findings }
 import ./headings
 import ./lines
 import ./loose { LooseLines }
-import ./marks
+import ./marks { quoted }
 import ./part_names { name_key }
 import ./quantities
 import ./quantity_lines
 import ./tables { Header, Row }
-
-pub data Findings {
-  parts: List<Part> = [],
-  warnings: List<Text> = [],         // what the estimator should look at, though it spoiled no part
-  spare_mentions: List<Part> = [],   // these count only if the request has a part of that name
-  numbered_titles: List<Text> = [],  // the quantities' titles whose numbers have been warned of
-}
-
-pub fn Findings.append(edit self, more: Findings) {
-  @parts.extend(more.parts)
-  @warnings.extend(more.warnings)
-  @spare_mentions.extend(more.spare_mentions)
-  @numbered_titles.extend(more.numbered_titles)
-}
-
-fn number_warning(title: Str) -> Text {
-  "the number in the title {marks.quoted(title)} wasn't read"
-}
-
-fn Findings.warn_of_number(edit self, title: Str) {
-  @warnings.push(number_warning(title))
-  @numbered_titles.push(title)
-}
-
-// A body's two versions are compared by these, since one may have a title in *bold*.
-pub fn Findings.title_numbers(self) -> Set<Text> {
-  Set.of(@numbered_titles.map(title => column_titles.number_in(title)))
-}
-
-// Takes the titles of a body's other version, and warns of each whose number has no warning here.
-pub fn Findings.warn_of_numbers_in(edit self, others: [Text]) {
-  claim @parts == old @parts and @spare_mentions == old @spare_mentions
-
-  if others.is_empty() { return }
-  (numbers, given) = (@title_numbers(), Set.of(@warnings))
-  for title in others {
-    if not (numbers.has(column_titles.number_in(title)) or given.has(number_warning(title))) {
-      @warn_of_number(title)
-    }
-  }
-}
-
-// Drops the titles that have one of these numbers, with their warnings.
-pub fn Findings.drop_titles(edit self, numbers: Set<Text>) {
-  claim @parts == old @parts and @spare_mentions == old @spare_mentions
-
-  repeated = @numbered_titles.filter(title => numbers.has(column_titles.number_in(title)))
-  dropped = Set.of(repeated.map(title => number_warning(title)))
-  @numbered_titles.retain(title => not numbers.has(column_titles.number_in(title)))
-  @warnings.retain(warning => not dropped.has(warning))
-}
-
-// Adds the spare mentions that count, once all of a request's parts have been found.
-pub fn Findings.place_spare_mentions(edit self) {
-  if @spare_mentions.is_empty() { return }
-  names = Set.of(@parts.map(part => name_key(part.name)))
-  @parts += @spare_mentions.filter(mention => names.has(name_key(mention.name)))
-}
-
-// A cell such as "Lid (qty 5)" is just a name, but a heading with the same text is 5 of Lid. If the
-// request has those, this gives the cell's part that name.
-pub fn Findings.match_cells_to_headings(edit self) {
-  if not @parts.any(part => quantities.could_have_label(part.name)) { return }
-  counted =
-    Set.of(@parts.flat_map(part => part.quantities.map(given => (name_key(part.name), given))))
-
-  for edit part in @parts {
-    if headings.read("Part: {part.name}")
-          is some(headings.Heading { name, quantity: some(written) })
-        and counted.has((name_key(name), quantities.read(written))) {
-      part.name = name
-    }
-  }
-}
 
 // What has come since the last line that belonged to a list.
 type Gap = nothing | blank_lines | other_text
@@ -243,7 +169,7 @@ fn Reader.add_line(edit self, untrimmed: Str) {
   } else if quantity is some(written) and @takes_quantity() {
     @current_part().quantities.push(quantities.read(written))
   } else if quantity is not none and quantity_lines.is_readable(line) {
-    @warn("{marks.quoted(line)} belongs to no part")
+    @warn("{quoted(line)} belongs to no part")
     return @close_order_list()
   } else if bend_lines.values_in(line) is some(values) {
     @add_bend_line(line, values)
@@ -301,7 +227,7 @@ fn Reader.add_bend_line(edit self, line: Str, values: Str) {
   }
 
   @continue_part(line)
-  bend = fields.read_labeled(values) catch e { return @spoil("{marks.quoted(line)} {e.reason}") }
+  bend = fields.read_labeled(values) catch e { return @spoil("{quoted(line)} {e.reason}") }
   @current_part().bends.push(bend)
 }
 
@@ -309,12 +235,12 @@ fn Reader.add_bend_line(edit self, line: Str, values: Str) {
 fn Reader.continue_part(edit self, line: Str) {
   if @current is none {
     @start_part(part_names.unnamed)
-    @spoil("{marks.quoted(line)} has no part's name before it")
+    @spoil("{quoted(line)} has no part's name before it")
   } else if @gap is :other_text and not @awaits_first_bend() {
     // That text may have been the next part's heading, in a form that isn't known.
-    @spoil("{marks.quoted(line)} follows other text, so it may belong to another part")
+    @spoil("{quoted(line)} follows other text, so it may belong to another part")
   } else if @current_part().has_doubtful_note or @has_five_value_note {
-    @spoil("{marks.quoted(line)} follows a note that may be a bend")
+    @spoil("{quoted(line)} follows a note that may be a bend")
   }
 
   @gap = :nothing
@@ -349,7 +275,7 @@ fn Reader.add_other_line(edit self, line: Str) {
       or @gap is :blank_lines and lines.has_digit(line)
       or @awaits_first_bend()
       or @order_list is some(order) and (order.is_open or lines.has_digit(line)) {
-    @warn("{marks.quoted(line)} wasn't read")
+    @warn("{quoted(line)} wasn't read")
     if @awaits_first_bend() {
       if is_shaped { @current_part().has_doubtful_note = true }
       if bend_lines.has_five_values(line) { @has_five_value_note = true }
@@ -363,7 +289,7 @@ fn Reader.add_other_line(edit self, line: Str) {
 fn Reader.add_stray_bend(edit self, line: Str, reason: Str) {
   claim @keeps(old self) and @has_refused_owners()
 
-  flaw = "{marks.quoted(line)} {reason}"
+  flaw = "{quoted(line)} {reason}"
   if @is_in_named_rows and edit @latest_table is some(latest) {
     latest.flaw = "a line of its table can't be read, and may be one of its bends"
     @warn(flaw)
@@ -389,7 +315,7 @@ fn Reader.start_table(edit self, header: Header) {
 fn Reader.warn_of_columns(edit self, header: Header) {
   for unread in header.unread_titles() {
     match unread {
-      :column(title) => @warn("the column {marks.quoted(title)} wasn't read")
+      :column(title) => @warn("the column {quoted(title)} wasn't read")
       :number(title) => @found.warn_of_number(title)
     }
   }
@@ -442,7 +368,7 @@ fn Reader.add_row(edit self, line: Str, row: Row) {
   // Here such a value may be a bend too.
   if row.quantities.has(:untitled) { return @spoil(quantities.untitled_reason) }
   if row.shares_bend { return }
-  bend = fields.read_bend(row.values) catch e { return @spoil("{marks.quoted(line)} {e.reason}") }
+  bend = fields.read_bend(row.values) catch e { return @spoil("{quoted(line)} {e.reason}") }
   @current_part().bends.push(bend)
 }
 

@@ -1,3 +1,4 @@
+import ./findings { Findings }
 import ./samples { bend }
 
 const right = "Bend: angle 90, flange 25, thickness 2, punch P1, die V12"
@@ -623,6 +624,7 @@ test "an order list ends at a blank line, or at one that doesn't fit" {
 test "a heading isn't an order list's header, though it has the same labels" {
   expect read("Part:  Lid  Qty:  5\n{right}")
     == Findings { parts: [Part { name: "Lid", bends: [bend(90)], quantities: [:breaks([5])] }] }
+
   expect quantity_outline("Part:  Qty:\nLid  5") == ["Lid: 5"]
 }
 

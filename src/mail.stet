@@ -1,9 +1,10 @@
 // Turns one mail message into a request, by reading the bend lists in its text and attachments.
 import extra/mime
 import ./bends { Part, by_name, lists_in }
+import ./findings { Findings }
 import ./lines
-import ./lists { Findings }
-import ./marks
+import ./marks { quoted }
+import ./merging
 import ./part_names { name_key }
 import ./plain_text
 import ./quantities { Quantity }
@@ -32,14 +33,17 @@ data Context { cut_at: Set<Size>, depth: Int }
 
 pub fn read(bytes: [u8]) -> Request {
   // No name is quoted twice, and a request with no part never passes without a warning.
-  claim every part in result.parts { result.parts.count(other => is_same_name(other, part)) == 1 }
+  claim every part in result.parts {
+    result.parts.count(other => merging.is_same_name(other, part)) == 1
+  }
+
   claim result.parts.size > 0 or result.warnings.size > 0
 
   (message, problems) = mime.parse(bytes, mime.Limits {})
   var everything = read_parsed(message, problems, 0)
-  everything.match_cells_to_headings()
-  everything.place_spare_mentions()
-  var found = without_repeats(everything)
+  merging.match_cells_to_headings(edit everything)
+  merging.place_spare_mentions(edit everything)
+  var found = merging.without_repeats(everything)
   if found.parts.is_empty() { found.warnings.push("no bend list was found") }
 
   Request {
@@ -53,6 +57,7 @@ pub fn read(bytes: [u8]) -> Request {
 
 fn read_parsed(message: mime.Part, problems: [mime.RecoverableError], depth: Int) -> Findings {
   var found = Findings { warnings: problems.map(problem => "the message is damaged: {problem}") }
+
   found.append(read_message(message, Context { cut_at: Set.of(cut_ends(message)), depth }))
   found
 }
@@ -63,105 +68,6 @@ fn cut_ends(part: mime.Part) -> List<Size> {
   var ends = part.parts.flat_map(cut_ends)
   if part.is_multipart and part.parts.last()?.end == part.end { ends.push(part.end) }
   ends
-}
-
-// Customers often paste a list and attach it too, or name a part in a cover note, so one name is
-// one part.
-fn without_repeats(take found: Findings) -> Findings {
-  // Each name that was found comes out as exactly one part, and no other name does.
-  claim every part in old found.parts {
-    result.parts.count(merged => is_same_name(merged, part)) == 1
-  }
-
-  claim every merged in result.parts {
-    any part in old found.parts { part.name == merged.name }
-  }
-
-  // That part is made from everything that has its name, and from nothing else.
-  claim every merged in result.parts {
-    is_merged_from(merged, (old found.parts).filter(part => is_same_name(part, merged)))
-  }
-
-  claim every warning in old found.warnings { result.warnings.has(warning) }
-
-  var merged = Findings { warnings: found.warnings }
-  groups = by_name(found.parts)
-  for _, copies in groups {
-    // There's one part for each name that's done.
-    invariant every key: Text {
-      merged.parts.count(part => name_key(part.name) == key)
-        == Int(groups.has(key) and not _rest.has(key))
-    }
-
-    part = as_one_part(copies)
-    list_count = copies.count(other => not other.is_mention())
-    if list_count > 1 and part.flaw is none and part.quantities[..] is [] | [:breaks(_)] {
-      merged.warnings.push(
-        "{marks.quoted(part.name)} is listed {list_count} times, and counted once"
-      )
-    }
-
-    merged.parts.push(part)
-  }
-
-  merged
-}
-
-// The claims use this in place of `Part.is_mention`, so that a slip there can't go unnoticed.
-spec fn could_have_bends(part: Part) -> Bool {
-  part.bends.size > 0 or part.flaw is not none or part.has_doubtful_note
-}
-
-spec fn is_same_name(part: Part, other: Part) -> Bool {
-  name_key(part.name) == name_key(other.name)
-}
-
-spec fn is_merged_from(part: Part, copies: [Part]) -> Bool {
-  copies.size > 0 and part == as_one_part(copies)
-}
-
-// If a part's lists disagree, there's no telling which is meant.
-fn as_one_part(copies: [Part]) -> Part {
-  require not copies.is_empty()
-  claim result.name == copies[0].name
-
-  // The bends are those of one of its lists, and a part that's only mentioned has none.
-  claim if any other in copies { could_have_bends(other) } {
-    any other in copies { could_have_bends(other) and other.bends == result.bends }
-  } else {
-    result.bends.is_empty()
-  }
-
-  // No bend that was listed, or that couldn't be read, is left out of a part that may be quoted.
-  claim if result.flaw is none {
-    every other in copies {
-      other.flaw is none and if could_have_bends(other) { other.bends == result.bends }
-    }
-  }
-
-  // Only a flaw or a second, different list makes the part unreadable. A mention never does.
-  claim if result.flaw is not none {
-    any other in copies {
-      other.flaw is not none or could_have_bends(other) and other.bends != result.bends
-    }
-  }
-
-  // It has each quantity that any of them gives, and no other.
-  claim every given: Quantity {
-    result.quantities.has(given) == any other in copies { other.quantities.has(given) }
-  }
-
-  quantities = Set.of(copies.flat_map(other => other.quantities)).keys()
-  first_list = copies.first_where(other => not other.is_mention()) else copies[0]
-  var part = Part { ..first_list, name: copies[0].name, quantities }
-  for other in copies {
-    if other.flaw is some(flaw) { part.spoil(flaw) }
-    if not other.is_mention() and other.bends != part.bends {
-      part.spoil("it's listed more than once, with different bends")
-    }
-  }
-
-  part
 }
 
 // This recurses into forwarded messages.
@@ -385,7 +291,7 @@ fn read_attachment(attachment: mime.Part, context: Context) -> Findings {
 
   kind = attachment.headers.content_type()
   name = attachment.headers.file_name() else kind
-  source = "the attachment {marks.quoted(name)}"
+  source = "the attachment {quoted(name)}"
 
   // Mail programs often give a CSV file a spreadsheet's type, or none in particular.
   if text_types.has(kind) or text_extensions.any(end => name.lower_ascii().ends_with(end)) {

@@ -3,7 +3,7 @@
 import unicode
 import ./bends { Part }
 import ./mail { Request }
-import ./marks
+import ./marks { quoted }
 import ./quantities { Breaks }
 import ./quote { Group, Quote, Reason, Subtotal }
 import ./shop { Shop }
@@ -60,7 +60,7 @@ pub fn warnings(request: Request, quote: Quote) -> List<Text> {
   }
 
   request.warnings + doubtful.sorted()
-    .map(at => "{marks.quoted(request.parts[at].name)} has no quantity, and is timed as one piece")
+    .map(at => "{quoted(request.parts[at].name)} has no quantity, and is timed as one piece")
 }
 
 fn name_and_figures(figure_count: Size) -> List<unicode.Align> {
@@ -125,7 +125,7 @@ fn explanation(shop: Shop, part: Part, reason: Reason) -> Text {
   match reason {
     :flawed(flaw) => flaw
     :untitled_value => quantities.untitled_reason
-    :unreadable_quantity(written) => "its quantity {marks.quoted(written)} can't be read"
+    :unreadable_quantity(written) => "its quantity {quoted(written)} can't be read"
     :different_quantities => "it's given different quantities"
     :no_bends => "no bends were found for it"
     :mixed_thickness => "its bends give different thicknesses"

@@ -3,10 +3,11 @@
 // each, which shows what they change.
 import unicode
 import ./bends { Part, by_name, lists_in }
+import ./findings { Findings }
 import ./headings
 import ./lines
-import ./lists { Findings }
-import ./marks
+import ./lists
+import ./marks { quoted }
 import ./part_names { name_key }
 import ./quantities
 import ./quantity_lines
@@ -34,7 +35,7 @@ pub fn read(text: Str) -> Reading {
         else "some of its list is struck out or hidden"
       struck += changed.map(part => StruckPart { part, flaw })
     } else if copies != marked_copies {
-      warnings.push("a mention of {marks.quoted(copies[0].name)} is struck out")
+      warnings.push("a mention of {quoted(copies[0].name)} is struck out")
     }
   }
 

@@ -1,7 +1,7 @@
 // Compares the version of a body that was chosen with its other version, a part at a time.
 import ./bends { Part, by_name, lists_in }
-import ./lists { Findings }
-import ./marks
+import ./findings { Findings }
+import ./marks { quoted }
 import ./part_names { name_key }
 
 // What one version holds outside earlier mail, with its struck-out parts already refused.
@@ -124,9 +124,7 @@ pub fn compare(take chosen: Side, other: Side, is_plain: Bool) -> Side {
   var left_out = Set<Text>()
   for name, copies in others {
     if not own.has(name) and are_read_in_full(copies) {
-      found.warnings.push(
-        "{marks.quoted(copies[0].name)} is listed only in the body's other version"
-      )
+      found.warnings.push("{quoted(copies[0].name)} is listed only in the body's other version")
       _ = left_out.add(name)
     }
   }
