@@ -1,6 +1,7 @@
 import codec
 import ./bends { Degrees }
 import ./marks
+import ./quantities { Quantity }
 import ./samples { Form, bend, html, multipart, plain }
 
 fn list_of(name: Str) -> Text {

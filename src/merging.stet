@@ -14,8 +14,7 @@ pub fn match_cells_to_headings(edit found: Findings) {
     Set.of(found.parts.flat_map(part => part.quantities.map(given => (name_key(part.name), given))))
 
   for edit part in found.parts {
-    if headings.read("Part: {part.name}")
-          is some(headings.Heading { name, quantity: some(written) })
+    if headings.read("Part: {part.name}") is some(Heading { name, quantity: some(written) })
         and counted.has((name_key(name), quantities.read(written))) {
       part.name = name
     }

@@ -14,21 +14,25 @@ import ./quantity_lines
 pub type EarlierMail {
   pub readonly has_list: Bool,
   pub readonly title_numbers: Set<Text>,
-  parts: Set<Part>,
-  names: Set<Text>,
+  lists: Set<Part>,
+  listed_names: Set<Text>,
   quantities: Set<(Text, Quantity)>,
 }
 
-// A list is known by its bends, and a mention by its quantities.
-pub fn EarlierMail.has_part(self, part: Part) -> Bool {
-  if not part.is_mention() { return @parts.has(list_key(part)) }
-  not part.quantities.is_empty() and @has_quantities_of(part)
+// Whether it has the same list under the same name, whatever the quantities.
+pub fn EarlierMail.has_bends_of(self, part: Part) -> Bool {
+  part.has_list() and @lists.has(list_key(part))
 }
 
-fn list_key(part: Part) -> Part { Part { ..part, name: name_key(part.name), quantities: [] } }
+// Whether it has all that's said of the part: any list, and each quantity. A bare mention says
+// nothing that could show it to be old.
+pub fn EarlierMail.has_all_of(self, part: Part) -> Bool {
+  is_known = if part.is_mention() { not part.quantities.is_empty() } else { @has_bends_of(part) }
+  is_known and @has_quantities_of(part)
+}
 
-pub fn EarlierMail.has_part_and_quantities(self, part: Part) -> Bool {
-  @has_part(part) and @has_quantities_of(part)
+fn list_key(part: Part) -> Part {
+  Part { ..part.without_quantities(), name: name_key(part.name) }
 }
 
 fn EarlierMail.has_quantities_of(self, part: Part) -> Bool {
@@ -36,7 +40,7 @@ fn EarlierMail.has_quantities_of(self, part: Part) -> Bool {
   part.quantities.all(given => @quantities.has((name, given)))
 }
 
-pub fn EarlierMail.has_list_for(self, name: Str) -> Bool { @names.has(name_key(name)) }
+pub fn EarlierMail.has_list_for(self, name: Str) -> Bool { @listed_names.has(name_key(name)) }
 
 const original_message = "-----Original Message-----"
 const header_labels: List<Text> = ["From:", "Sent:", "To:", "Cc:", "Subject:"]
@@ -171,8 +175,8 @@ fn look_through(earlier: Str) -> EarlierMail {
   EarlierMail {
     has_list: not listed.is_empty() or others.any(suggests_list) or has_loose_bend(others),
     title_numbers: found.title_numbers(),
-    parts: Set.of(listed.map(list_key)),
-    names: Set.of(listed.map(part => name_key(part.name))),
+    lists: Set.of(listed.map(list_key)),
+    listed_names: Set.of(listed.map(part => name_key(part.name))),
     quantities: Set.of(
       parts.flat_map(part => part.quantities.map(given => (name_key(part.name), given)))
     ),

@@ -1,196 +1,156 @@
-// Compares the version of a body that was chosen with its other version, a part at a time.
-import ./bends { Part, by_name, lists_in }
+// Reads a body's plain and HTML versions, and chooses the one to quote.
+import ./bends { Part }
+import ./comparing
 import ./findings { Findings }
-import ./marks { quoted }
-import ./part_names { name_key }
+import ./lines
+import ./part_names { name_key, unnamed }
+import ./repeats
+import ./replies { EarlierMail }
+import ./struck_parts { Reading, StruckPart }
 
-// What one version holds outside earlier mail, with its struck-out parts already refused.
-pub data Side { found: Findings, is_damaged: Bool }
+// A version's lines, which are empty if the body lacks that version.
+pub data Source { text: Text, is_damaged: Bool }
 
-// What becomes of a part that the chosen version has.
-type Verdict = stands | differs | goes_by_html
-
-// The claims use these in place of `by_name` and `are_read_in_full`, so that a slip there can't go
-// unnoticed.
-spec fn Side.named(self, name: Str) -> [Part] {
-  @found.parts.filter(part => name_key(part.name) == name_key(name))
+// What a version holds, above any mark of earlier mail.
+pub data Version {
+  is_plain: Bool,
+  is_damaged: Bool,
+  found: Findings,
+  struck: List<StruckPart>,
+  has_strike: Bool,
 }
 
-spec fn has_whole_list(copies: [Part]) -> Bool {
-  (any part in copies { part.bends.size > 0 }) and every part in copies {
-    part.flaw is none and (part.bends.size > 0 or not part.has_doubtful_note)
-  }
-}
-
-spec fn Side.reads_in_full(self, name: Str) -> Bool {
-  not @is_damaged and has_whole_list(@named(name))
-}
-
-// Whether each list in `others` is one of `own`.
-spec fn has_lists_of(own: [Part], others: [Part]) -> Bool {
-  every other in others {
-    other.bends.size == 0 or any part in own { part.bends == other.bends }
-  }
-}
-
-spec fn gives_quantities_of(parts: [Part], wanted: Part) -> Bool {
-  any part in parts {
-    part.name == wanted.name and part.quantities == wanted.quantities
-  }
-}
-
-spec fn Verdict.fits(self, own: [Part], others: [Part], is_damaged: Bool) -> Bool {
-  if not has_whole_list(others) { return self is :stands }
-  if is_damaged or not has_whole_list(own) { return true }
-  if has_lists_of(own, others) { self is :stands } else { self is :differs }
-}
-
-// `is_plain` says which version was chosen. If that's damaged, the caller has to refuse its parts.
-pub fn compare(take chosen: Side, other: Side, is_plain: Bool) -> Side {
-  spec before = old chosen
-  claim result.is_damaged == before.is_damaged
-  claim result.found.parts.size >= before.found.parts.size
-
-  // A part that both read in full is left as it was if they agree, and is otherwise unreadable.
-  claim every at, part in before.found.parts {
-    if before.reads_in_full(part.name) and other.reads_in_full(part.name) {
-      if has_lists_of(before.named(part.name), other.named(part.name)) {
-        result.found.parts[at] == part
-      } else {
-        result.found.parts[at].name == part.name and result.found.parts[at].flaw is not none
-      }
-    }
+// Returns the version to quote, with what the other one shows of its parts and of earlier lists.
+pub fn read(take plain: Source, take html: Source, is_reply: Bool) -> Version {
+  if not is_reply {
+    return choose(version_of(plain, true), version_of(html, false))
   }
 
-  // A part that the other version doesn't read in full is left as it was.
-  claim every at, part in before.found.parts {
-    if not other.reads_in_full(part.name) { result.found.parts[at] == part }
-  }
-
-  // No quantity that either version gives a name is lost.
-  claim every at, part in before.found.parts {
-    result.found.parts[at].name == part.name
-      and result.found.parts[at].quantities == part.quantities
-  }
-
-  claim every part in other.found.parts {
-    if part.quantities.size > 0 and part.name != part_names.unnamed {
-      gives_quantities_of(result.found.parts, part)
-        or gives_quantities_of(result.found.spare_mentions, part)
-    }
-  }
-
-  if other.found.parts == chosen.found.parts { return chosen }
-  mentions = quantities_from(other, chosen.found.parts)
-  if other.is_damaged {
-    chosen.found.parts += mentions
-    return chosen
-  }
-
-  (own, others) = (by_name(chosen.found.parts), by_name(other.found.parts))
-  var verdicts = Map<Text, Verdict>()
-  for name, copies in own {
-    // Each name that's done has its verdict.
-    invariant every key, done in own {
-      _rest.has(key)
-        or verdicts.get(key) is some(given)
-          and given.fits(done, others.get(key) else [], chosen.is_damaged)
-    }
-
-    verdicts[name] = verdict(copies, others.get(name) else [], is_plain, chosen.is_damaged)
-  }
-
-  prove every part in before.found.parts {
-    (others.get(name_key(part.name)) else []) == other.named(part.name)
-  }
-
-  prove every part in before.found.parts {
-    verdicts.get(name_key(part.name)) is some(given)
-      and given.fits(before.named(part.name), other.named(part.name), before.is_damaged)
-  }
-
-  edit found = chosen.found
-  found.parts = found.parts.map(part => verdicts[name_key(part.name)].applied_to(part))
-
-  from_html = other.found.parts.filter(part => verdicts.get(name_key(part.name)) == :goes_by_html)
-  if not from_html.is_empty() {
-    found.parts += from_html
-
-    // A plain version doesn't warn of a note, such as a quantity, below a line that it can't read.
-    given = Set.of(found.warnings)
-    found.warnings += other.found.warnings.filter(warning => not given.has(warning))
-  }
-
-  var left_out = Set<Text>()
-  for name, copies in others {
-    if not own.has(name) and are_read_in_full(copies) {
-      found.warnings.push("{quoted(copies[0].name)} is listed only in the body's other version")
-      _ = left_out.add(name)
-    }
-  }
-
-  // A part that's left out with that warning isn't brought back, without its bends, by a quantity.
-  found.parts += mentions.filter(part => not left_out.has(name_key(part.name)))
-  found.spare_mentions += mentions.filter(part => left_out.has(name_key(part.name)))
-
-  chosen
-}
-
-// A quantity counts in either version, so this returns the other one's as mentions. Damage may have
-// cut a number short, so there it's only good for checking one that the chosen version gives.
-fn quantities_from(other: Side, chosen: [Part]) -> List<Part> {
-  claim every part in other.found.parts {
-    if part.quantities.size > 0 and part.name != part_names.unnamed {
-      gives_quantities_of(result, part)
-    }
-  }
-
-  counted = Set.of(chosen.filter_map(part => if part.quantities.is_empty() {
-    none
-  } else {
-    name_key(part.name)
-  }))
-
-  giving = other.found.parts.filter(
-    part => not part.quantities.is_empty() and part.name != part_names.unnamed
+  (text, page) = replies.with_same_mark(take plain.text, take html.text)
+  read_reply(
+    Source { text, is_damaged: plain.is_damaged },
+    Source { text: page, is_damaged: html.is_damaged },
   )
-  giving.map(part => {
-    var mention = part.as_mention()
-    if other.is_damaged and not counted.has(name_key(part.name)) {
-      mention.spoil("its quantity is in a damaged version of the body")
-    }
-
-    mention
-  })
 }
 
-// `own` has the chosen version's headings and lists for one name, and `others` the other version's.
-fn verdict(own: [Part], others: [Part], is_plain: Bool, is_damaged: Bool) -> Verdict {
-  claim result.fits(own, others, is_damaged)
+fn version_of(source: Source, is_plain: Bool) -> Version {
+  claim result.is_damaged == source.is_damaged
+  claim result.found == struck_parts.read(source.text).found
+    and result.struck == struck_parts.read(source.text).struck
+    and result.has_strike == struck_parts.read(source.text).has_strike
 
-  if not are_read_in_full(others) { return :stands }
-  if not are_read_in_full(own) {
-    return if is_plain { :goes_by_html } else { :stands }
+  Reading { found, struck, has_strike } = struck_parts.read(source.text)
+  Version { is_plain, is_damaged: source.is_damaged, found, struck, has_strike }
+}
+
+fn read_reply(plain: Source, html: Source) -> Version {
+  spec text = replies.split(plain.text)
+  spec page = replies.split(html.text)
+  claim if text.1?.has_list == true or page.1?.has_list == true {
+    result.found.warnings.has("a bend list in earlier mail wasn't read")
   }
 
-  if is_damaged { return :stands }
+  // If both show where earlier mail begins, the parts depend only on what's above that.
+  claim if text.1 is not none and page.1 is not none {
+    above = choose(
+      version_of(Source { text: text.0, is_damaged: plain.is_damaged }, true),
+      version_of(Source { text: page.0, is_damaged: html.is_damaged }, false),
+    )
 
-  // If its own lists differ from each other, the part is refused for that later.
-  own_lists = Set.of(own.map(part => part.bends))
-  if lists_in(others).all(part => own_lists.has(part.bends)) { :stands } else { :differs }
+    result.found.parts == above.found.parts
+      and result.found.spare_mentions == above.found.spare_mentions
+  }
+
+  (as_plain, below_plain) = split_version(plain, true)
+  (as_html, below_html) = split_version(html, false)
+  var body = match (below_plain, below_html) {
+    (some(earlier), none) => choose_with_one_mark(as_plain, as_html, earlier)
+    (none, some(earlier)) => choose_with_one_mark(as_html, as_plain, earlier)
+    else => choose(as_plain, as_html)
+  }
+
+  if below_plain?.has_list == true or below_html?.has_list == true {
+    body.found.warnings.push("a bend list in earlier mail wasn't read")
+  }
+
+  body
 }
 
-fn Verdict.applied_to(self, part: Part) -> Part {
-  match self {
-    :stands => part
-    :differs => Part { ..part, flaw: "the body's plain and HTML versions give it different bends" }
-    :goes_by_html => part.as_mention()  // It keeps its place, and its quantities.
+fn split_version(source: Source, is_plain: Bool) -> (Version, EarlierMail?) {
+  (text, earlier) = replies.split(source.text)
+  (version_of(Source { text, is_damaged: source.is_damaged }, is_plain), earlier)
+}
+
+fn choose(take as_plain: Version, take as_html: Version) -> Version {
+  if as_html.rank() > as_plain.rank() {
+    combine(as_html, as_plain)
+  } else {
+    combine(as_plain, as_html)
   }
 }
 
-fn are_read_in_full(copies: [Part]) -> Bool {
-  claim result == has_whole_list(copies)
+// `earlier` is what's below the marked version's mark. The other has no trace of where that begins.
+fn choose_with_one_mark(
+  take marked: Version,
+  take unmarked: Version,
+  earlier: EarlierMail,
+) -> Version {
+  repeats.drop_strikes(edit unmarked, earlier)
+  repeats.drop_mentions(edit unmarked, earlier)
+  repeats.drop_titles(edit unmarked, earlier)
+  if unmarked.rank() > marked.rank() and not repeats.has_list(unmarked, earlier) {
+    return combine(unmarked, marked)
+  }
 
-  listed = lists_in(copies)
-  not listed.is_empty() and listed.all(part => part.flaw is none and not part.bends.is_empty())
+  repeats.drop_lists(edit unmarked, marked, earlier)
+  combine(marked, unmarked)
+}
+
+// Lists count first, since a plain version often loses a table's columns, and no number of mentions
+// may outweigh one. A strike comes next, since the version that hides it may spell the struck
+// part's name another way. The plain version wins a tie.
+fn Version.rank(self) -> (Int, Bool, Int, Bool) {
+  named = @found.parts.filter(part => part.name != unnamed)
+  names = Set.of(named.map(part => name_key(part.name)))
+  (@found.parts.count(part => part.has_list()), @has_strike, names.size, @is_plain)
+}
+
+fn combine(take chosen: Version, take other: Version) -> Version {
+  // What's struck out in either version is refused in both, so that neither can stand in for it.
+  both = if chosen.is_plain { [chosen.struck, other.struck] } else { [other.struck, chosen.struck] }
+  for struck in both {
+    chosen.found = struck_parts.refuse(take chosen.found, struck)
+    other.found = struck_parts.refuse(take other.found, struck)
+  }
+
+  var body = comparing.compare(chosen, other)
+
+  // A quantity counts in either version, so its title does too.
+  body.found.warn_of_numbers_in(other.found.numbered_titles)
+  body
+}
+
+// Whether both texts have earlier mail, below the same lines of their own.
+pub spec fn differ_only_in_earlier_mail(text: Str, other: Str) -> Bool {
+  (all, others) = (lines.tidy(text).lines(), lines.tidy(other).lines())
+  any at in 0..all.size {
+    replies.has_first_mark_at(all, at)
+      and replies.has_first_mark_at(others, at)
+      and all[..at] == others[..at]
+  }
+}
+
+// Whatever earlier mail holds, in either version of a reply's body, the body has the same parts.
+pub proof fn earlier_mail_changes_no_part(text: Str, page: Str, other_text: Str, other_page: Str) {
+  require differ_only_in_earlier_mail(text, other_text)
+  require differ_only_in_earlier_mail(page, other_page)
+  claim if parts_of_reply(text, page) returns parts
+      and parts_of_reply(other_text, other_page) returns others {
+    parts == others
+  }
+}
+
+fn parts_of_reply(text: Str, page: Str) -> (List<Part>, List<Part>) {
+  body = read_reply(Source { text, is_damaged: false }, Source { text: page, is_damaged: false })
+  (body.found.parts, body.found.spare_mentions)
 }
