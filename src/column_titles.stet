@@ -82,6 +82,9 @@ fn is_unit_of(field: Field, text: Str) -> Bool {
 
 pub fn number_in(title: Str) -> Text { cut_at_number(title).1 }
 
+// A body's two versions are compared by these, since one may have a title in *bold*.
+pub fn numbers_in(titles: [Text]) -> Set<Text> { Set.of(titles.map(title => number_in(title))) }
+
 // Returns the text before the first run of digits, those digits, and the text after them.
 fn cut_at_number(title: Str) -> (Str, Str, Str) {
   (before, rest) = unicode.split_prefix_where(title, c => c is not '0'..='9')

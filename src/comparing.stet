@@ -1,5 +1,7 @@
 // Compares the version of a body that was chosen with its other version, a part at a time.
 import ./bends { Part, by_name, lists_in }
+import ./column_titles
+import ./findings { Warning }
 import ./marks { quoted }
 import ./part_names { name_key }
 import ./versions { Version }
@@ -44,7 +46,7 @@ spec fn Verdict.fits(self, own: [Part], others: [Part], is_damaged: Bool) -> Boo
 
 // The struck-out parts of both must have been refused. If the chosen one is damaged, the caller has
 // to refuse its parts too.
-pub fn compare(take chosen: Version, other: Version) -> Version {
+pub fn compare_parts(take chosen: Version, other: Version) -> Version {
   spec before = old chosen
   claim result.is_damaged == before.is_damaged
   claim result.found.parts.size >= before.found.parts.size
@@ -119,14 +121,13 @@ pub fn compare(take chosen: Version, other: Version) -> Version {
     found.parts += from_html
 
     // A plain version doesn't warn of a note, such as a quantity, below a line that it can't read.
-    given = Set.of(found.warnings)
-    found.warnings += other.found.warnings.filter(warning => not given.has(warning))
+    found.pass_on_warnings(other.found.warnings)
   }
 
   var left_out = Set<Text>()
   for name, copies in others {
     if not own.has(name) and are_read_in_full(copies) {
-      found.warnings.push("{quoted(copies[0].name)} is listed only in the body's other version")
+      found.warn("{quoted(copies[0].name)} is listed only in the body's other version")
       _ = left_out.add(name)
     }
   }
@@ -136,6 +137,16 @@ pub fn compare(take chosen: Version, other: Version) -> Version {
   found.spare_mentions += mentions.filter(part => left_out.has(name_key(part.name)))
 
   chosen
+}
+
+// A quantity counts in either version, so a number in its title does too.
+pub fn compare_titles(edit chosen: Version, other: Version) {
+  claim chosen.found.parts == (old chosen).found.parts
+    and chosen.found.spare_mentions == (old chosen).found.spare_mentions
+
+  numbers = column_titles.numbers_in(chosen.numbered_titles())
+  missed = other.numbered_titles().filter(title => not numbers.has(column_titles.number_in(title)))
+  chosen.found.pass_on_warnings(missed.map(title => Warning.title_number(title)))
 }
 
 // A quantity counts in either version, so this returns the other one's as mentions. Damage may have

@@ -493,3 +493,11 @@ test "the version that isn't chosen gives its titles' warnings in order, struck 
   expect mail.read(in_versions(cover_note, page)).warnings
     == ["Qty 10", "Qty 50"].map(title => "the number in the title \"{title}\" wasn't read")
 }
+
+test "a new title's number isn't taken for earlier mail, though the titles are cut alike" {
+  (earlier, new) = ("Qty{".".repeat(80)}10", "Qty{".".repeat(80)}50")
+  text = "-----Original Message-----\nPart,{earlier}\n"
+  reply = in_versions(text, "{cover_note}Part,{earlier},{new}\n")
+  expect mail.read("Subject: Re: a\n{reply}").warnings
+    == ["the number in the title \"{new.first_bytes(80)}…\" wasn't read"]
+}

@@ -316,7 +316,7 @@ fn Reader.warn_of_columns(edit self, header: Header) {
   for unread in header.unread_titles() {
     match unread {
       :column(title) => @warn("the column {quoted(title)} wasn't read")
-      :number(title) => @found.warn_of_number(title)
+      :number(title) => @found.warnings.push(:title_number(title))
     }
   }
 
@@ -431,4 +431,4 @@ fn Reader.awaits_first_bend(self) -> Bool {
 
 fn Reader.spoil(edit self, flaw: Str) { @current_part().spoil(flaw) }
 
-fn Reader.warn(edit self, warning: Str) { @found.warnings.push(warning) }
+fn Reader.warn(edit self, warning: Str) { @found.warn(warning) }

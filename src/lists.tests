@@ -1,4 +1,4 @@
-import ./findings { Findings }
+import ./findings { Findings, Warning }
 import ./samples { bend }
 
 const right = "Bend: angle 90, flange 25, thickness 2, punch P1, die V12"
@@ -43,14 +43,16 @@ test "a note beside a part is passed on as a warning" {
   expect read("Part: Lid\nSteel\nRev: 50\n{right}\nDeburr\nPart: Tray\n{right}\n\nRev: 3\n\nAnn")
     == Findings {
       parts: [Part { name: "Lid", bends: [bend(90)] }, Part { name: "Tray", bends: [bend(90)] }],
-      warnings: ["Steel", "Rev: 50", "Deburr", "Rev: 3"].map(note => "\"{note}\" wasn't read"),
+      warnings: ["Steel", "Rev: 50", "Deburr", "Rev: 3"].map(
+        note => Warning.message("\"{note}\" wasn't read")
+      ),
     }
 }
 
 test "a reply's quotation of an earlier list isn't read again" {
   expect read("Part: Tray\n{right}\n\n> Part: Lid\n> {right}\n>\n> > {sharp}") == Findings {
     parts: [Part { name: "Tray", bends: [bend(90)] }],
-    warnings: ["a bend list in quoted text (>) wasn't read"],
+    warnings: [:message("a bend list in quoted text (>) wasn't read")],
   }
 }
 
@@ -94,14 +96,14 @@ test "a table may be under a heading, in place of a column of names" {
 test "a bad cell spoils its own part, and a column that isn't read is a warning" {
   text = "{titles},Rev\nLid,{right_cells},5\nTray,90,25,,P1,V12,5\nFoot,{right_cells}"
   expect outline(text) == ["Lid: 1", `Tray: "Tray,90,25,,P1,V12,5" has no thickness`, "Foot: 1"]
-  expect read(text).warnings == [`the column "Rev" wasn't read`]
+  expect read(text).warning_texts() == [`the column "Rev" wasn't read`]
 }
 
 test "a line that doesn't fit the columns spoils its whole table, since it could be any part's" {
   stray = each("Tray,90,25,1,5,P1,V12", "Tray 90 25 2 P1 V12", "Tray,90", sharp, "Part 2,90")
   text = "{titles}\nLid,{right_cells}\n{stray}\nTray,{right_cells}\n\nPart: Foot\n{right}"
   expect outline(text) == ["Lid: {stray_in_table}", "Tray: {stray_in_table}", "Foot: 1"]
-  expect read(text).warnings[0].starts_with("\"{stray}\"")
+  expect read(text).warning_texts()[0].starts_with("\"{stray}\"")
 }
 
 test "a table with no row that fits is still on the unreadable list" {
@@ -201,7 +203,7 @@ test "no single slip makes a bend vanish after a blank line or a note" {
     for slip in ["", "x", "7", ",", ":", "\"", " ", "\n", ">"] {
       text = "{start}{first}\n{gap}{second[..at]}{slip}{second[at + 1..]}"
       if slip == ">" and at == 0 and gap != "\n" and not gap.contains("Qty") {
-        expect read(text).warnings.has("a bend list in quoted text (>) wasn't read")
+        expect read(text).warning_texts().has("a bend list in quoted text (>) wasn't read")
       } else {
         expect not is_quoted_short(text, 2)
       }
@@ -212,7 +214,8 @@ test "no single slip makes a bend vanish after a blank line or a note" {
 test "bare values after a note spoil their part, or give a warning if they're quoted" {
   flaw = `"45 25 2 P1 V12" may be a bend, but can't be read as one`
   expect outline("Part: Lid\n{right}\nDeburr\n45 25 2 P1 V12") == ["Lid: {flaw}"]
-  expect read("Part: Lid\n{right}\nBo wrote:\n> 45 25 2 P1 V12").warnings
+  expect read("Part: Lid\n{right}\nBo wrote:\n> 45 25 2 P1 V12")
+    .warning_texts()
     .has("a bend list in quoted text (>) wasn't read")
 }
 
@@ -454,7 +457,7 @@ test "a value in any further column for a field makes just its own part unreadab
   )
   lid = doubled.map(field => "\"{row}\" has more than one {field.name}") else "2"
   expect outline(text) == ["Lid: {lid}", "Tray: 1"]
-  expect read(text).warnings == []
+  expect read(text).warning_texts() == []
 }
 
 test "a row that has lost a separator isn't taken for another part with two bends" {
@@ -464,8 +467,8 @@ test "a row that has lost a separator isn't taken for another part with two bend
 
 // Returns each part's name with its quantities, and then the warnings.
 fn quantity_outline(text: Str) -> List<Text> {
-  Findings { parts, warnings, .. } = read(text)
-  parts.map(
+  found = read(text)
+  found.parts.map(
     part => "{part.name}:"
       + part.quantities
         .map(given => match given {
@@ -474,7 +477,7 @@ fn quantity_outline(text: Str) -> List<Text> {
           :untitled => " untitled"
         })
         .join("")
-  ) + warnings
+  ) + found.warning_texts()
 }
 
 test "a quantity belongs to the heading above, before its first bend or just after a bend" {
@@ -506,11 +509,11 @@ test "anywhere else, a quantity only warns" {
 
   line = "Quantities: 10, 25, 50, 100, 250, 500"
   expect read("{above}\n{line}")
-    == Findings { parts: read(above).parts, warnings: ["\"{line}\" belongs to no part"] }
+    == Findings { parts: read(above).parts, warnings: [:message("\"{line}\" belongs to no part")] }
 }
 
 test "a quantity that can't be read, and belongs to no part, may be a note or a bend" {
-  expect read("{titles}\nLid,{right_cells}\nQty: TBC").warnings == [`"Qty: TBC" wasn't read`]
+  expect read("{titles}\nLid,{right_cells}\nQty: TBC").warning_texts() == [`"Qty: TBC" wasn't read`]
   expect outline("Part: Lid\n{right}\nDeburr\nQty 2: 45 25 2 P1 V12")
     == [`Lid: "Qty 2: 45 25 2 P1 V12" may be a bend, but can't be read as one`]
 }
@@ -530,11 +533,11 @@ test "a quantity is given once or warned of, and changes nothing else" (
   var found = read("{start}Qty: 1, 2, 3, 4, 5\n{end}")
   (given, warning) = (quantities.read("1/2/3/4/5"), `"Qty: 1, 2, 3, 4, 5" belongs to no part`)
   expect found.parts.count(part => part.quantities.has(given))
-      + found.warnings.count(other => other == warning)
+      + found.warnings.count(other => other.text() == warning)
     == 1
 
   for edit part in found.parts { part.quantities.retain(other => other != given) }
-  found.warnings.retain(other => other != warning)
+  found.warnings.retain(other => other.text() != warning)
 
   // It doesn't fit an order list, and so ends one.
   expect found == read(start + (if between.has(:order_list) { "\n" } else { "" }) + end)
@@ -601,7 +604,7 @@ test "a value with no title goes to the part above in a row with no name" {
 
 test "each table with values on the left of its titles gives one warning" {
   text = ",{titles}\n1,Lid,{right_cells}\n2,Lid,{right_cells}\n\n,Part,Qty\n1,Lid,5\n2,,"
-  expect read(text).warnings == List.filled(2, "a column with no title wasn't read")
+  expect read(text).warning_texts() == List.filled(2, "a column with no title wasn't read")
 }
 
 test "an order list's other columns warn, even a bend's fields" {

@@ -41,19 +41,20 @@ pub fn read(bytes: [u8]) -> Request {
   merging.match_cells_to_headings(edit everything)
   merging.place_spare_mentions(edit everything)
   var found = merging.without_repeats(everything)
-  if found.parts.is_empty() { found.warnings.push("no bend list was found") }
+  if found.parts.is_empty() { found.warn("no bend list was found") }
 
   Request {
     sender: message.headers.get_text("from") else "",
     subject: message.headers.get_text("subject") else "",
     date: message.headers.get_text("date") else "",
     parts: found.parts,
-    warnings: found.warnings,
+    warnings: found.warning_texts(),
   }
 }
 
 fn read_parsed(message: mime.Part, problems: [mime.RecoverableError], depth: Int) -> Findings {
-  var found = Findings { warnings: problems.map(problem => "the message is damaged: {problem}") }
+  var found = Findings {}
+  for problem in problems { found.warn("the message is damaged: {problem}") }
 
   found.append(read_message(message, Context { cut_at: Set.of(cut_ends(message)), depth }))
   found
@@ -103,15 +104,15 @@ fn read_attachment(attachment: mime.Part, context: Context) -> Findings {
 
   // Mail programs often give a CSV file a spreadsheet's type, or none in particular.
   if text_types.has(kind) or text_extensions.any(end => name.lower_ascii().ends_with(end)) {
-    Reading { found, struck, .. } = struck_parts.read(typed_text(attachment))
+    Reading { found, struck } = struck_parts.read(typed_text(attachment))
     with_damage(
-      struck_parts.refuse(found, struck),
+      struck_parts.refuse(found, struck?.parts else []),
       has_damage([attachment], context.cut_at),
       source,
     )
   } else if message_types.has(kind) or name.lower_ascii().ends_with(".eml") {
     if context.depth == max_encoded_depth {
-      return Findings { warnings: ["{source} is nested too deeply, and wasn't read"] }
+      return Findings { warnings: [:message("{source} is nested too deeply, and wasn't read")] }
     }
 
     bytes = attachment.decoded_body_lossy()
@@ -119,7 +120,7 @@ fn read_attachment(attachment: mime.Part, context: Context) -> Findings {
     found = read_parsed(forwarded, problems, context.depth + 1)
     with_damage(found, has_damage([attachment], context.cut_at), source)
   } else {
-    Findings { warnings: ["{source} isn't text, and wasn't read"] }
+    Findings { warnings: [:message("{source} isn't text, and wasn't read")] }
   }
 }
 
@@ -133,7 +134,7 @@ fn with_damage(take found: Findings, is_damaged: Bool, source: Str) -> Findings 
   claim every warning in old found.warnings { result.warnings.has(warning) }
 
   if is_damaged {
-    found.warnings.push("{source} is damaged or cut short")
+    found.warn("{source} is damaged or cut short")
     flaw = "some of its bends may have been lost from {source}"
     for edit part in found.parts { part.spoil(flaw) }
     for edit mention in found.spare_mentions { mention.spoil(flaw) }

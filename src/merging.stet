@@ -59,7 +59,7 @@ pub fn without_repeats(take found: Findings) -> Findings {
     part = as_one_part(copies)
     list_count = copies.count(other => not other.is_mention())
     if list_count > 1 and part.flaw is none and part.quantities[..] is [] | [:breaks(_)] {
-      merged.warnings.push("{quoted(part.name)} is listed {list_count} times, and counted once")
+      merged.warn("{quoted(part.name)} is listed {list_count} times, and counted once")
     }
 
     merged.parts.push(part)

@@ -9,7 +9,8 @@ pub fn has_list(unmarked: Version, earlier: EarlierMail) -> Bool {
 }
 
 pub fn drop_strikes(edit unmarked: Version, earlier: EarlierMail) {
-  unmarked.struck.retain(struck => not earlier.has_all_of(struck.part))
+  edit struck = unmarked.struck else return
+  struck.parts.retain(one => not earlier.has_all_of(one.part))
 }
 
 pub fn drop_mentions(edit unmarked: Version, earlier: EarlierMail) {
@@ -17,7 +18,12 @@ pub fn drop_mentions(edit unmarked: Version, earlier: EarlierMail) {
 }
 
 pub fn drop_titles(edit unmarked: Version, earlier: EarlierMail) {
-  unmarked.found.drop_titles(earlier.title_numbers)
+  repeated = Set.of(unmarked.numbered_titles().filter(title => earlier.has_number_of(title)))
+  unmarked.found.warnings.retain(
+    warning => not (warning is :title_number(title) and repeated.has(title))
+  )
+  edit struck = unmarked.struck else return
+  struck.numbered_titles.retain(title => not repeated.has(title))
 }
 
 // The versions needn't agree in earlier mail, so a name that's listed there keeps no more lists

@@ -2,6 +2,7 @@
 import unicode
 import ./bend_lines
 import ./bends { Part }
+import ./column_titles
 import ./lines
 import ./lists
 import ./loose { LooseLines }
@@ -13,7 +14,7 @@ import ./quantity_lines
 // Its parts are private, so that none of them can reach a quote.
 pub type EarlierMail {
   pub readonly has_list: Bool,
-  pub readonly title_numbers: Set<Text>,
+  title_numbers: Set<Text>,
   lists: Set<Part>,
   listed_names: Set<Text>,
   quantities: Set<(Text, Quantity)>,
@@ -41,6 +42,10 @@ fn EarlierMail.has_quantities_of(self, part: Part) -> Bool {
 }
 
 pub fn EarlierMail.has_list_for(self, name: Str) -> Bool { @listed_names.has(name_key(name)) }
+
+pub fn EarlierMail.has_number_of(self, title: Str) -> Bool {
+  @title_numbers.has(column_titles.number_in(title))
+}
 
 const original_message = "-----Original Message-----"
 const header_labels: List<Text> = ["From:", "Sent:", "To:", "Cc:", "Subject:"]
@@ -174,7 +179,7 @@ fn look_through(earlier: Str) -> EarlierMail {
   others = written.filter(line => not quantity_lines.is_readable(line))
   EarlierMail {
     has_list: not listed.is_empty() or others.any(suggests_list) or has_loose_bend(others),
-    title_numbers: found.title_numbers(),
+    title_numbers: column_titles.numbers_in(found.numbered_titles()),
     lists: Set.of(listed.map(list_key)),
     listed_names: Set.of(listed.map(part => name_key(part.name))),
     quantities: Set.of(

@@ -3,7 +3,7 @@
 // each, which shows what they change.
 import unicode
 import ./bends { Part, by_name, lists_in }
-import ./findings { Findings }
+import ./findings { Findings, Warning }
 import ./headings
 import ./lines
 import ./lists
@@ -13,11 +13,15 @@ import ./quantities
 import ./quantity_lines
 import ./tables
 
-// `part` is as it would be read with no strike, as a body's plain version has it.
 pub data StruckPart { part: Part, flaw: Text }
 
-// `found` ignores the strikes, so it has to go through `refuse` before it's quoted.
-pub data Reading { found: Findings, struck: List<StruckPart> = [], has_strike: Bool = false }
+// What a text's strikes may have changed, as it would be read without them, and so as a body's
+// plain version has it. A title that's struck out has lost the warning of its number.
+pub data Struck { parts: List<StruckPart>, numbered_titles: List<Text> }
+
+// The parts in `found` ignore the strikes, so they have to go through `refuse` before they're
+// quoted. `struck` is none if the text has no strike.
+pub data Reading { found: Findings, struck: Struck? = none }
 
 pub fn read(text: Str) -> Reading {
   if not text.contains(marks.strike_mark) { return Reading { found: lists.read(text) } }
@@ -26,20 +30,24 @@ pub fn read(text: Str) -> Reading {
   marked = lists.read(lines.tidy(text).lines().map(with_tildes).join("\n"))
   marked_by_name = by_name(marked.parts)
 
-  var struck = List<StruckPart>()
-  var warnings = marked.warnings.map(warning => warning.replace(marks.strike_mark, "~"))
+  var struck = Struck { parts: [], numbered_titles: unmarked.numbered_titles() }
+  var warnings = marked.warnings.map(warning => match warning {
+    :message(message) => Warning.message(message.replace(marks.strike_mark, "~"))
+    :title_number(_) => warning
+  })
+
   for name, copies in by_name(unmarked.parts) {
     marked_copies = marked_by_name.get(name) else []
     if changed_copies(copies, marked_copies) is some(changed) {
       flaw = marked_copies.filter_map(part => part.flaw).first()
         else "some of its list is struck out or hidden"
-      struck += changed.map(part => StruckPart { part, flaw })
+      struck.parts += changed.map(part => StruckPart { part, flaw })
     } else if copies != marked_copies {
-      warnings.push("a mention of {quoted(copies[0].name)} is struck out")
+      warnings.push(:message("a mention of {quoted(copies[0].name)} is struck out"))
     }
   }
 
-  Reading { found: Findings { ..unmarked, warnings }, struck, has_strike: true }
+  Reading { found: Findings { ..unmarked, warnings }, struck }
 }
 
 // Returns a name's lists, or else its mentions that give a quantity, if the marks change those.

@@ -6,18 +6,16 @@ import ./lines
 import ./part_names { name_key, unnamed }
 import ./repeats
 import ./replies { EarlierMail }
-import ./struck_parts { Reading, StruckPart }
+import ./struck_parts { Reading, Struck }
 
 // A version's lines, which are empty if the body lacks that version.
 pub data Source { text: Text, is_damaged: Bool }
 
 // What a version holds, above any mark of earlier mail.
-pub data Version {
-  is_plain: Bool,
-  is_damaged: Bool,
-  found: Findings,
-  struck: List<StruckPart>,
-  has_strike: Bool,
+pub data Version { is_plain: Bool, is_damaged: Bool, found: Findings, struck: Struck? }
+
+pub fn Version.numbered_titles(self) -> List<Text> {
+  if @struck is some(struck) { struck.numbered_titles } else { @found.numbered_titles() }
 }
 
 // Returns the version to quote, with what the other one shows of its parts and of earlier lists.
@@ -37,17 +35,16 @@ fn version_of(source: Source, is_plain: Bool) -> Version {
   claim result.is_damaged == source.is_damaged
   claim result.found == struck_parts.read(source.text).found
     and result.struck == struck_parts.read(source.text).struck
-    and result.has_strike == struck_parts.read(source.text).has_strike
 
-  Reading { found, struck, has_strike } = struck_parts.read(source.text)
-  Version { is_plain, is_damaged: source.is_damaged, found, struck, has_strike }
+  Reading { found, struck } = struck_parts.read(source.text)
+  Version { is_plain, is_damaged: source.is_damaged, found, struck }
 }
 
 fn read_reply(plain: Source, html: Source) -> Version {
   spec text = replies.split(plain.text)
   spec page = replies.split(html.text)
   claim if text.1?.has_list == true or page.1?.has_list == true {
-    result.found.warnings.has("a bend list in earlier mail wasn't read")
+    result.found.warnings.has(:message("a bend list in earlier mail wasn't read"))
   }
 
   // If both show where earlier mail begins, the parts depend only on what's above that.
@@ -70,7 +67,7 @@ fn read_reply(plain: Source, html: Source) -> Version {
   }
 
   if below_plain?.has_list == true or below_html?.has_list == true {
-    body.found.warnings.push("a bend list in earlier mail wasn't read")
+    body.found.warn("a bend list in earlier mail wasn't read")
   }
 
   body
@@ -112,21 +109,19 @@ fn choose_with_one_mark(
 fn Version.rank(self) -> (Int, Bool, Int, Bool) {
   named = @found.parts.filter(part => part.name != unnamed)
   names = Set.of(named.map(part => name_key(part.name)))
-  (@found.parts.count(part => part.has_list()), @has_strike, names.size, @is_plain)
+  (@found.parts.count(part => part.has_list()), @struck is not none, names.size, @is_plain)
 }
 
 fn combine(take chosen: Version, take other: Version) -> Version {
   // What's struck out in either version is refused in both, so that neither can stand in for it.
   both = if chosen.is_plain { [chosen.struck, other.struck] } else { [other.struck, chosen.struck] }
-  for struck in both {
-    chosen.found = struck_parts.refuse(take chosen.found, struck)
-    other.found = struck_parts.refuse(take other.found, struck)
+  for struck in both.filter_map(struck => struck) {
+    chosen.found = struck_parts.refuse(take chosen.found, struck.parts)
+    other.found = struck_parts.refuse(take other.found, struck.parts)
   }
 
-  var body = comparing.compare(chosen, other)
-
-  // A quantity counts in either version, so its title does too.
-  body.found.warn_of_numbers_in(other.found.numbered_titles)
+  var body = comparing.compare_parts(chosen, other)
+  comparing.compare_titles(edit body, other)
   body
 }
 
