@@ -3,7 +3,7 @@ import ./bends { Part, by_name, lists_in }
 import ./column_titles
 import ./findings { Warning }
 import ./marks { quoted }
-import ./part_names { name_key }
+import ./part_names { name_key, unnamed }
 import ./versions { Version }
 
 // What becomes of a part that the chosen version has.
@@ -32,10 +32,18 @@ spec fn has_lists_of(own: [Part], others: [Part]) -> Bool {
   }
 }
 
+spec fn has_same_quantities(part: Part, other: Part) -> Bool {
+  part.name == other.name
+    and part.quantities == other.quantities
+    and part.untitled_values == other.untitled_values
+}
+
+spec fn is_named_with_quantity(part: Part) -> Bool {
+  (part.quantities.size > 0 or part.untitled_values > 0) and part.name != unnamed
+}
+
 spec fn gives_quantities_of(parts: [Part], wanted: Part) -> Bool {
-  any part in parts {
-    part.name == wanted.name and part.quantities == wanted.quantities
-  }
+  any part in parts { has_same_quantities(part, wanted) }
 }
 
 spec fn Verdict.fits(self, own: [Part], others: [Part], is_damaged: Bool) -> Bool {
@@ -68,13 +76,10 @@ pub fn compare_parts(take chosen: Version, other: Version) -> Version {
   }
 
   // No quantity that either version gives a name is lost.
-  claim every at, part in before.found.parts {
-    result.found.parts[at].name == part.name
-      and result.found.parts[at].quantities == part.quantities
-  }
+  claim every at, part in before.found.parts { has_same_quantities(result.found.parts[at], part) }
 
   claim every part in other.found.parts {
-    if part.quantities.size > 0 and part.name != part_names.unnamed {
+    if is_named_with_quantity(part) {
       gives_quantities_of(result.found.parts, part)
         or gives_quantities_of(result.found.spare_mentions, part)
     }
@@ -153,20 +158,11 @@ pub fn compare_titles(edit chosen: Version, other: Version) {
 // cut a number short, so there it's only good for checking one that the chosen version gives.
 fn quantities_from(other: Version, chosen: [Part]) -> List<Part> {
   claim every part in other.found.parts {
-    if part.quantities.size > 0 and part.name != part_names.unnamed {
-      gives_quantities_of(result, part)
-    }
+    if is_named_with_quantity(part) { gives_quantities_of(result, part) }
   }
 
-  counted = Set.of(chosen.filter_map(part => if part.quantities.is_empty() {
-    none
-  } else {
-    name_key(part.name)
-  }))
-
-  giving = other.found.parts.filter(
-    part => not part.quantities.is_empty() and part.name != part_names.unnamed
-  )
+  counted = Set.of(chosen.filter(part => part.may_give_quantity()).map(part => name_key(part.name)))
+  giving = other.found.parts.filter(part => part.may_give_quantity() and part.name != unnamed)
   giving.map(part => {
     var mention = part.as_mention()
     if other.is_damaged and not counted.has(name_key(part.name)) {

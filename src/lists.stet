@@ -2,7 +2,7 @@
 // part would then be quoted too low.
 import unicode
 import ./bend_lines
-import ./bends { Part }
+import ./bends { Part, untitled_reason }
 import ./broken_rows
 import ./fields
 import ./findings { Findings }
@@ -10,7 +10,7 @@ import ./headings
 import ./lines
 import ./loose { LooseLines }
 import ./marks { quoted }
-import ./part_names { name_key }
+import ./part_names { name_key, unnamed }
 import ./quantities
 import ./quantity_lines
 import ./tables { Header, Row }
@@ -22,7 +22,7 @@ type Gap = nothing | blank_lines | other_text
 data Table { header: Header, parts: Map<Text, Size> = Map(), flaw: Text? = none }
 
 // `name` is the part that its rows named last. It isn't open once a blank line has ended it.
-data OrderList { header: Header, name: Text = part_names.unnamed, is_open: Bool = true }
+data OrderList { header: Header, name: Text = unnamed, is_open: Bool = true }
 
 type Reader {
   found: Findings = Findings {},
@@ -199,7 +199,7 @@ fn Reader.add_heading(edit self, given: headings.Heading) {
 // Whether a quantity on the next line belongs to the heading above.
 fn Reader.takes_quantity(self) -> Bool {
   at = @current else return false
-  if @is_in_named_rows or @found.parts[at].name == part_names.unnamed { return false }
+  if @is_in_named_rows or @found.parts[at].name == unnamed { return false }
   @awaits_first_bend() or @follows_bend
 }
 
@@ -234,7 +234,7 @@ fn Reader.add_bend_line(edit self, line: Str, values: Str) {
 // Prepares for a bend that doesn't name its part, and so belongs to the current one.
 fn Reader.continue_part(edit self, line: Str) {
   if @current is none {
-    @start_part(part_names.unnamed)
+    @start_part(unnamed)
     @spoil("{quoted(line)} has no part's name before it")
   } else if @gap is :other_text and not @awaits_first_bend() {
     // That text may have been the next part's heading, in a form that isn't known.
@@ -334,7 +334,7 @@ fn Reader.end_table(edit self) {
 
   ended = @latest_table.take() else return
   flaw = ended.flaw else return
-  if ended.parts.is_empty() { @found.parts.push(Part { name: part_names.unnamed, flaw }) }
+  if ended.parts.is_empty() { @found.parts.push(Part { name: unnamed, flaw }) }
   for _, at in ended.parts { @found.parts[at].spoil(flaw) }
 }
 
@@ -364,9 +364,8 @@ fn Reader.add_row(edit self, line: Str, row: Row) {
   @warn_of_margin(row)
   if row.name.is_empty() { @continue_part(line) } else { @turn_to_row_part(row.name) }
   @current_part().quantities.extend(row.quantities)
-
-  // Here such a value may be a bend too.
-  if row.quantities.has(:untitled) { return @spoil(quantities.untitled_reason) }
+  @current_part().untitled_values += row.untitled_values
+  if row.untitled_values > 0 { return @spoil(untitled_reason) }
   if row.shares_bend { return }
   bend = fields.read_bend(row.values) catch e { return @spoil("{quoted(line)} {e.reason}") }
   @current_part().bends.push(bend)
@@ -410,14 +409,20 @@ fn Reader.add_order_row(edit self, row: Row) {
 
   @warn_of_margin(row)
   edit order = @order_list else panic("a row has a list")
-  if not row.name.is_empty() { order.name = row.name } else if row.quantities.is_empty() { return }
-  @found.parts.push(Part { name: order.name, quantities: row.quantities })
+  if not row.name.is_empty() { order.name = row.name }
+  mention = Part {
+    name: order.name,
+    quantities: row.quantities,
+    untitled_values: row.untitled_values,
+  }
+
+  if not row.name.is_empty() or mention.may_give_quantity() { @found.parts.push(mention) }
 }
 
 fn Reader.start_part(edit self, name: Str) {
   @current = @found.parts.size
   @has_five_value_note = false
-  @found.parts.push(Part { name: if name.is_empty() { part_names.unnamed } else { name } })
+  @found.parts.push(Part { name: if name.is_empty() { unnamed } else { name } })
 }
 
 fn Reader.current_part(self) -> edit Part {

@@ -474,9 +474,9 @@ fn quantity_outline(text: Str) -> List<Text> {
         .map(given => match given {
           :breaks(breaks) => " " + breaks.map(pieces => "{pieces}").join("/")
           :unreadable(written) => " ?{written}"
-          :untitled => " untitled"
         })
         .join("")
+      + " untitled".repeat(part.untitled_values)
   ) + found.warning_texts()
 }
 

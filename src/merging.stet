@@ -58,7 +58,8 @@ pub fn without_repeats(take found: Findings) -> Findings {
 
     part = as_one_part(copies)
     list_count = copies.count(other => not other.is_mention())
-    if list_count > 1 and part.flaw is none and part.quantities[..] is [] | [:breaks(_)] {
+    is_clear = part.untitled_values == 0 and part.quantities[..] is [] | [:breaks(_)]
+    if list_count > 1 and part.flaw is none and is_clear {
       merged.warn("{quoted(part.name)} is listed {list_count} times, and counted once")
     }
 
@@ -112,9 +113,12 @@ fn as_one_part(copies: [Part]) -> Part {
     result.quantities.has(given) == any other in copies { other.quantities.has(given) }
   }
 
+  claim (result.untitled_values > 0) == any other in copies { other.untitled_values > 0 }
+
+  untitled_values = copies.map(other => other.untitled_values).max() else panic("there's a copy")
   quantities = Set.of(copies.flat_map(other => other.quantities)).keys()
   first_list = copies.first_where(other => not other.is_mention()) else copies[0]
-  var part = Part { ..first_list, name: copies[0].name, quantities }
+  var part = Part { ..first_list, name: copies[0].name, quantities, untitled_values }
   for other in copies {
     if other.flaw is some(flaw) { part.spoil(flaw) }
     if not other.is_mention() and other.bends != part.bends {

@@ -6,10 +6,7 @@ pub type Pieces = Int where 1 <= it <= 1_000_000
 // The pieces for each option of the quote, in the order they were written.
 pub type Breaks = List<Pieces> where 1 <= it.size <= 8
 
-// A value in a column with no title may be a price break, so it counts wherever a quantity would.
-pub type Quantity = breaks(Breaks) | unreadable(written: Text) | untitled
-
-pub const untitled_reason = "a value in its row has no title"
+pub type Quantity = breaks(Breaks) | unreadable(written: Text)
 
 const labels: List<Text> = ["qty", "quantity", "quantities"]
 const units: List<Text> = ["", "pcs", "pieces", "each", "off"]

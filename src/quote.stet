@@ -168,7 +168,8 @@ spec fn can_make(station: Station, bend: Bend) -> Bool {
 }
 
 spec fn has_clear_quantity(part: Part) -> Bool {
-  every given in part.quantities { given is :breaks(_) and given == part.quantities[0] }
+  part.untitled_values == 0
+    and every given in part.quantities { given is :breaks(_) and given == part.quantities[0] }
 }
 
 spec fn is_quotable(shop: Shop, part: Part) -> Bool {
@@ -198,13 +199,14 @@ spec fn is_well_timed(shop: Shop, part: Part, quoted: QuotedPart) -> Bool {
 // Whether the part is quoted on each quantity that it's given, and on none if it's given none.
 spec fn is_well_counted(part: Part, quoted: QuotedPart) -> Bool {
   (quoted.breaks is none) == (part.quantities.size == 0)
+    and part.untitled_values == 0
     and every given in part.quantities { given is :breaks(breaks) and quoted.breaks == breaks }
 }
 
 spec fn is_true_of(shop: Shop, part: Part, reason: Reason) -> Bool {
   match reason {
     :flawed(flaw) => part.flaw == flaw
-    :untitled_value => part.quantities.has(:untitled)
+    :untitled_value => part.untitled_values > 0
     :unreadable_quantity(written) => part.quantities.has(:unreadable(written))
     :different_quantities => any given in part.quantities { given != part.quantities[0] }
     :no_bends => part.bends.size == 0
@@ -384,7 +386,7 @@ fn obstacle(shop: Shop, part: Part) -> Reason? {
   claim if result is some(reason) { is_true_of(shop, part, reason) }
 
   if part.flaw is some(flaw) { return :flawed(flaw) }
-  if part.quantities.has(:untitled) { return :untitled_value }
+  if part.untitled_values > 0 { return :untitled_value }
   for given in part.quantities {
     if given is :unreadable(written) { return :unreadable_quantity(written) }
   }

@@ -18,6 +18,7 @@ pub type EarlierMail {
   lists: Set<Part>,
   listed_names: Set<Text>,
   quantities: Set<(Text, Quantity)>,
+  names_with_untitled_value: Set<Text>,
 }
 
 // Whether it has the same list under the same name, whatever the quantities.
@@ -28,7 +29,7 @@ pub fn EarlierMail.has_bends_of(self, part: Part) -> Bool {
 // Whether it has all that's said of the part: any list, and each quantity. A bare mention says
 // nothing that could show it to be old.
 pub fn EarlierMail.has_all_of(self, part: Part) -> Bool {
-  is_known = if part.is_mention() { not part.quantities.is_empty() } else { @has_bends_of(part) }
+  is_known = if part.is_mention() { part.may_give_quantity() } else { @has_bends_of(part) }
   is_known and @has_quantities_of(part)
 }
 
@@ -39,6 +40,7 @@ fn list_key(part: Part) -> Part {
 fn EarlierMail.has_quantities_of(self, part: Part) -> Bool {
   name = name_key(part.name)
   part.quantities.all(given => @quantities.has((name, given)))
+    and (part.untitled_values == 0 or @names_with_untitled_value.has(name))
 }
 
 pub fn EarlierMail.has_list_for(self, name: Str) -> Bool { @listed_names.has(name_key(name)) }
@@ -184,6 +186,9 @@ fn look_through(earlier: Str) -> EarlierMail {
     listed_names: Set.of(listed.map(part => name_key(part.name))),
     quantities: Set.of(
       parts.flat_map(part => part.quantities.map(given => (name_key(part.name), given)))
+    ),
+    names_with_untitled_value: Set.of(
+      parts.filter(part => part.untitled_values > 0).map(part => name_key(part.name))
     ),
   }
 }

@@ -1,7 +1,7 @@
 // Lays out a quote as text. A customer's words only reach it through `unicode.format_table`, which
 // replaces control characters, so they can't forge a line or take over the terminal.
 import unicode
-import ./bends { Part }
+import ./bends { Part, untitled_reason }
 import ./mail { Request }
 import ./marks { quoted }
 import ./quantities { Breaks }
@@ -124,7 +124,7 @@ fn time_rows(quote: Quote, option_count: Size) -> Rows {
 fn explanation(shop: Shop, part: Part, reason: Reason) -> Text {
   match reason {
     :flawed(flaw) => flaw
-    :untitled_value => quantities.untitled_reason
+    :untitled_value => untitled_reason
     :unreadable_quantity(written) => "its quantity {quoted(written)} can't be read"
     :different_quantities => "it's given different quantities"
     :no_bends => "no bends were found for it"

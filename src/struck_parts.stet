@@ -57,7 +57,7 @@ fn changed_copies(copies: [Part], marked: [Part]) -> List<Part>? {
 }
 
 fn counted_mentions(copies: [Part]) -> List<Part> {
-  copies.filter(part => part.is_mention() and not part.quantities.is_empty())
+  copies.filter(part => part.is_mention() and part.may_give_quantity())
 }
 
 // A struck-out heading or header stays one, so that the bends under it don't spoil the part above.

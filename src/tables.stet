@@ -22,6 +22,7 @@ pub data Row {
   name: Text = "",
   values: List<(Field, Text)> = [],
   quantities: List<Quantity> = [],
+  untitled_values: Size = 0,
   has_margin_value: Bool = false,
   shares_bend: Bool = false,  // its name and bend are those of the row above, by merged cells
   is_short: Bool,
@@ -160,7 +161,7 @@ pub fn Header.row(self, line: Str) -> Row? {
         row.quantities.push(quantities.read(cell))
       }
       :value(field) | :numbered(field) => row.values.push((field, cell))
-      :untitled => if not csv_cells.is_empty(cell) { row.quantities.push(:untitled) }
+      :untitled => if not csv_cells.is_empty(cell) { row.untitled_values += 1 }
       :margin => if not csv_cells.is_empty(cell) { row.has_margin_value = true }
       :other(_) => {}  // Its title gives a warning.
     }
