@@ -9,7 +9,7 @@ import ./findings { Findings }
 import ./headings
 import ./lines
 import ./loose { LooseLines }
-import ./marks { quoted }
+import ./marks { merged_mark, quoted }
 import ./part_names { name_key, unnamed }
 import ./quantities
 import ./quantity_lines
@@ -48,7 +48,7 @@ spec fn looks_like_bend(untrimmed: Str) -> Bool {
   line = unicode.trim(untrimmed)
   lines.has_digit(line)
     and not line.starts_with(">")
-    and not untrimmed.contains(marks.merged_mark)
+    and not untrimmed.contains(merged_mark)
     and tables.header(untrimmed) is none
     and not begins_order_list(untrimmed)
     and not quantity_lines.is_readable(line)

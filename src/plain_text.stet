@@ -3,7 +3,7 @@ import html
 import unicode
 import ./csv_cells { on_one_line }
 import ./grids { Grids }
-import ./marks
+import ./marks { strike_mark }
 import ./quantities
 import ./replies
 import ./strikes { Strikes }
@@ -163,7 +163,7 @@ fn Page.mark_struck(edit self, next: Char) {
   if next.is_space() {
     if next != ' ' or @pending.ends_with(" ") { @is_marked = false }
   } else {
-    if not @is_marked { @pending.add(marks.strike_mark) }
+    if not @is_marked { @pending.add(strike_mark) }
     @is_marked = not csv_cells.is_separator(next)
   }
 }

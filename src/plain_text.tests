@@ -1,4 +1,4 @@
-import ./marks
+import ./marks { strike_mark }
 
 test "flowed lines are joined, apart from quotations and a signature's dashes" {
   expect from_flowed("die \r\nV12\r\n  indented \n> old \nnew\n-- \nAnn", false)
@@ -21,7 +21,7 @@ test "a row of data is one line, even inside a table that's only for layout" {
   expect from_html("<tr><td><p>Lid</p><td><p>90</p><td><td><td></tr>") == "Lid\t90\t\t\t\n"
 }
 
-fn with_tildes(page: Str) -> Text { from_html(page).replace(marks.strike_mark, "~") }
+fn with_tildes(page: Str) -> Text { from_html(page).replace(strike_mark, "~") }
 
 test "a value that's struck out is marked" {
   expect with_tildes(each("<s>1</s>2", `<span style="text-decoration: line-through">1</span>2`))

@@ -7,7 +7,7 @@ import ./findings { Findings, Warning }
 import ./headings
 import ./lines
 import ./lists
-import ./marks { quoted }
+import ./marks { quoted, strike_mark }
 import ./part_names { name_key }
 import ./quantities
 import ./quantity_lines
@@ -24,15 +24,15 @@ pub data Struck { parts: List<StruckPart>, numbered_titles: List<Text> }
 pub data Reading { found: Findings, struck: Struck? = none }
 
 pub fn read(text: Str) -> Reading {
-  if not text.contains(marks.strike_mark) { return Reading { found: lists.read(text) } }
+  if not text.contains(strike_mark) { return Reading { found: lists.read(text) } }
 
   unmarked = lists.read(marks.without_strikes(text))
-  marked = lists.read(lines.tidy(text).lines().map(with_tildes).join("\n"))
+  marked = lists.read(lines.tidy(text).lines().map(stand_in).join("\n"))
   marked_by_name = by_name(marked.parts)
 
   var struck = Struck { parts: [], numbered_titles: unmarked.numbered_titles() }
   var warnings = marked.warnings.map(warning => match warning {
-    :message(message) => Warning.message(message.replace(marks.strike_mark, "~"))
+    :message(message) => Warning.message(marks.with_tildes(message))
     :title_number(_) => warning
   })
 
@@ -60,26 +60,44 @@ fn counted_mentions(copies: [Part]) -> List<Part> {
   copies.filter(part => part.is_mention() and part.may_give_quantity())
 }
 
-// A struck-out heading or header stays one, so that the bends under it don't spoil the part above.
-// So does a quantity. A readable one keeps a real mark, so that it's still no note or bend.
-fn with_tildes(line: Str) -> Text {
-  if not line.contains(marks.strike_mark) { return line }
-  (unmarked, marked) = (marks.without_strikes(line), line.replace(marks.strike_mark, "~"))
-  if tables.header(marked) is none and tables.header(unmarked) is not none { return unmarked }
-  if tables.order_header(marked) is none and tables.order_header(unmarked) is not none {
-    return unmarked
+// What a line with a strike would be without it, where a "~" could hide that.
+type StruckLine =
+  | header
+  | readable_quantity(written: Text)
+  | unreadable_quantity(written: Text)
+  | heading(name: Text)
+  | other
+
+fn struck_line(unmarked: Str, marked: Str) -> StruckLine {
+  if tables.header(marked) is none and tables.header(unmarked) is not none
+      or tables.order_header(marked) is none and tables.order_header(unmarked) is not none {
+    return :header
   }
 
   if quantity_lines.written_in(unicode.trim(unmarked)) is some(written) {
-    if quantities.read(written) is :breaks(_) { return "Qty: {marks.strike_mark}{written}" }
-    return if quantity_lines.written_in(unicode.trim(marked)) is none {
-      "Qty: ~{written}"
-    } else {
-      marked
-    }
+    if quantities.read(written) is :breaks(_) { return :readable_quantity(written) }
+    has_lost_label = quantity_lines.written_in(unicode.trim(marked)) is none
+    return if has_lost_label { :unreadable_quantity(written) } else { :other }
   }
 
-  if headings.read(unicode.trim(unmarked)) is some(given) { "Part: ~{given.name}" } else { marked }
+  if headings.read(unicode.trim(unmarked)) is some(given) { :heading(given.name) } else { :other }
+}
+
+// Returns what the second reading gets for a line. A "~" in a label would turn the line into a
+// note, and the lines below it would then go to the wrong part. So such a line gets a stand-in of
+// its own kind, with the strike moved to its value. A readable quantity's has the real mark, which
+// is the only one that `quantity_lines.is_readable` sees through, or its numbers could pass for a
+// bend's.
+fn stand_in(line: Str) -> Text {
+  if not line.contains(strike_mark) { return line }
+  (unmarked, marked) = (marks.without_strikes(line), marks.with_tildes(line))
+  match struck_line(unmarked, marked) {
+    :header => unmarked
+    :readable_quantity(written) => "Qty: {strike_mark}{written}"
+    :unreadable_quantity(written) => "Qty: ~{written}"
+    :heading(name) => "Part: ~{name}"
+    :other => marked
+  }
 }
 
 // Makes the struck parts unreadable, and adds them, since `found` may be another version's.

@@ -5,7 +5,7 @@ import ./csv_cells
 import ./fields { Field }
 import ./headings
 import ./lines
-import ./marks
+import ./marks { merged_mark }
 import ./quantities { Quantity }
 
 // What a title leaves unread: its whole column, or just the number in a quantity's title. A table
@@ -168,9 +168,9 @@ pub fn Header.row(self, line: Str) -> Row? {
   }
 
   row.name = names.join(" ")
-  row.shares_bend = line.contains(marks.merged_mark)
+  row.shares_bend = line.contains(merged_mark)
     and names.is_empty()
-    and row.values.all(((_, cell)) => cell == marks.merged_mark)
+    and row.values.all(((_, cell)) => cell == merged_mark)
   row
 }
 
@@ -183,7 +183,7 @@ pub fn Header.row_without_bend(self, own: [Text]) -> List<Text>? {
   for at, edit cell in cells {
     match @columns[at] {
       :part => if cell != "" and not is_ditto(cell) { return none }
-      :value(_) | :numbered(_) => if cell == "" { cell = marks.merged_mark } else { return none }
+      :value(_) | :numbered(_) => if cell == "" { cell = merged_mark } else { return none }
       else => {}
     }
   }
