@@ -1,12 +1,13 @@
 // Finds the bend lists in one text. A line that could be a bend is never just skipped, since its
 // part would then be quoted too low.
 import unicode
+import ./open_tables { BendTable, OrderList }
 import ./bend_lines
 import ./bends { Part, untitled_reason }
 import ./broken_rows
 import ./fields
 import ./findings { Findings }
-import ./headings
+import ./headings { Heading }
 import ./lines
 import ./loose { LooseLines }
 import ./marks { merged_mark, quoted }
@@ -18,26 +19,20 @@ import ./tables { Header, Row }
 // What has come since the last line that belonged to a list.
 type Gap = nothing | blank_lines | other_text
 
-// The latest table. If it has a column of names, `parts` finds each name's position.
-data Table { header: Header, parts: Map<Text, Size> = Map(), flaw: Text? = none }
-
-// `name` is the part that its rows named last. It isn't open once a blank line has ended it.
-data OrderList { header: Header, name: Text = unnamed, is_open: Bool = true }
+// The part that was named last. A note under its heading may have five values, but with no bend
+// below, that may be a signature.
+data Current { at: Size, has_five_value_note: Bool = false }
 
 type Reader {
   found: Findings = Findings {},
-  current: Size? = none,  // the part that was named last
+  current: Current? = none,
   gap: Gap = :other_text,
   // Only blank lines and quantities have come since a bend with no name, or a line that may be one.
   follows_bend: Bool = false,
-  latest_table: Table? = none,
-  // The table has names, and no heading has come since its last line.
-  is_in_named_rows: Bool = false,
+  latest_table: BendTable? = none,
   order_list: OrderList? = none,       // if nothing but blank lines has come since its last line
   has_warned_of_margin: Bool = false,  // since the latest header
   saw_quoted_list: Bool = false,
-  // A note under the current heading has five values. With no bend below, it may be a signature.
-  has_five_value_note: Bool = false,
   loose_lines: LooseLines = LooseLines(),  // those since the last line of a list
 }
 
@@ -77,8 +72,9 @@ spec fn Reader.has_refused(self, at: Size) -> Bool {
 // Whether each part that a bend here could belong to is refused. If there's none, there's a
 // warning.
 spec fn Reader.has_refused_owners(self) -> Bool {
-  has_flawed_rows = @is_in_named_rows and @latest_table is some(latest) and latest.flaw is not none
-  @current is some(at) and has_flaw_at(@found.parts, at)
+  has_flawed_rows =
+    @latest_table is some(latest) and latest.is_in_named_rows and latest.flaw is not none
+  @current is some(current) and has_flaw_at(@found.parts, current.at)
     or (has_flawed_rows or @current is none) and @found.warnings.size > 0
 }
 
@@ -186,20 +182,19 @@ fn Reader.add_line(edit self, untrimmed: Str) {
   @order_list = none
 }
 
-fn Reader.add_heading(edit self, given: headings.Heading) {
+fn Reader.add_heading(edit self, given: Heading) {
   claim @keeps(old self)
 
   @start_part(given.name)
   if given.name.is_empty() { @spoil("a heading gives no part's name") }
   if given.quantity is some(written) { @current_part().quantities.push(quantities.read(written)) }
-  @is_in_named_rows = false
+  if edit @latest_table is some(latest) { latest.is_in_named_rows = false }
   @gap = :nothing
 }
 
 // Whether a quantity on the next line belongs to the heading above.
 fn Reader.takes_quantity(self) -> Bool {
-  at = @current else return false
-  if @is_in_named_rows or @found.parts[at].name == unnamed { return false }
+  if @current is none or @is_in_named_rows() or @current_part().name == unnamed { return false }
   @awaits_first_bend() or @follows_bend
 }
 
@@ -222,7 +217,7 @@ fn Reader.add_quoted_line(edit self, line: Str) {
 fn Reader.add_bend_line(edit self, line: Str, values: Str) {
   claim @keeps(old self) and @accounts_for_bend(old self)
 
-  if @is_in_named_rows {
+  if @is_in_named_rows() {
     return @add_stray_bend(line, "doesn't fit its table's columns")
   }
 
@@ -239,7 +234,7 @@ fn Reader.continue_part(edit self, line: Str) {
   } else if @gap is :other_text and not @awaits_first_bend() {
     // That text may have been the next part's heading, in a form that isn't known.
     @spoil("{quoted(line)} follows other text, so it may belong to another part")
-  } else if @current_part().has_doubtful_note or @has_five_value_note {
+  } else if @current_part().has_doubtful_note or @current?.has_five_value_note == true {
     @spoil("{quoted(line)} follows a note that may be a bend")
   }
 
@@ -278,7 +273,9 @@ fn Reader.add_other_line(edit self, line: Str) {
     @warn("{quoted(line)} wasn't read")
     if @awaits_first_bend() {
       if is_shaped { @current_part().has_doubtful_note = true }
-      if bend_lines.has_five_values(line) { @has_five_value_note = true }
+      if bend_lines.has_five_values(line) and edit @current is some(current) {
+        current.has_five_value_note = true
+      }
     }
   }
 
@@ -290,7 +287,7 @@ fn Reader.add_stray_bend(edit self, line: Str, reason: Str) {
   claim @keeps(old self) and @has_refused_owners()
 
   flaw = "{quoted(line)} {reason}"
-  if @is_in_named_rows and edit @latest_table is some(latest) {
+  if edit @latest_table is some(latest) and latest.is_in_named_rows {
     latest.flaw = "a line of its table can't be read, and may be one of its bends"
     @warn(flaw)
   } else if @current is none {
@@ -303,13 +300,12 @@ fn Reader.add_stray_bend(edit self, line: Str, reason: Str) {
 fn Reader.start_table(edit self, header: Header) {
   claim @keeps(old self)
 
+  if header.has_names() or @is_in_named_rows() { @current = none }
   @end_table()
   @warn_of_columns(header)
-  if header.has_names() or @is_in_named_rows { @current = none }
   if @current is none or @gap is :blank_lines or @awaits_first_bend() { @gap = :nothing }
-  @is_in_named_rows = header.has_names()
   @follows_bend = false
-  @latest_table = Table { header }
+  @latest_table = BendTable { header, is_in_named_rows: header.has_names() }
 }
 
 fn Reader.warn_of_columns(edit self, header: Header) {
@@ -340,22 +336,7 @@ fn Reader.end_table(edit self) {
 
 fn Reader.row_in(self, line: Str) -> Row? {
   if @gap is not :nothing and lines.is_prose(line) { return none }
-  row = try @latest_table?.header.row(line)
-  if is_heading(row, line) { return none }
-
-  // A short row that can't be read may have lost a separator, and then even its name is wrong.
-  if row.is_short and not row.is_readable() { none } else { row }
-}
-
-// A spreadsheet gives a heading as many cells as a row, but a row's name may be "Part 2". It may
-// even be "Part: Lid", if its other cells show that it's a row.
-fn is_heading(row: Row, line: Str) -> Bool {
-  is_named = match row.name.lower_ascii().strip_prefix("part:") {
-    some(name) => not name.is_empty() and row.is_readable()
-    none => not row.name.is_empty()
-  }
-
-  not is_named and headings.read_unless_bend(unicode.trim(line)) is not none
+  try @latest_table?.row_in(line)
 }
 
 fn Reader.add_row(edit self, line: Str, row: Row) {
@@ -375,9 +356,8 @@ fn Reader.add_row(edit self, line: Str, row: Row) {
 fn Reader.turn_to_row_part(edit self, name: Str) {
   edit latest = @latest_table else panic("a row has a table")
   at = copy latest.parts.get_or_insert(name_key(name), @found.parts.size)
-  if at == @found.parts.size { @start_part(name) } else { @current = at }
-  @has_five_value_note = false
-  @is_in_named_rows = true
+  latest.is_in_named_rows = true
+  if at == @found.parts.size { @start_part(name) } else { @current = Current { at } }
   @gap = :nothing
 }
 
@@ -400,8 +380,7 @@ fn Reader.close_order_list(edit self) {
 fn Reader.order_row_in(self, line: Str) -> Row? {
   order = try @order_list
   if not order.is_open { return none }
-  row = try order.header.row(line)
-  if is_heading(row, line) { none } else { row }
+  order.row_in(line)
 }
 
 fn Reader.add_order_row(edit self, row: Row) {
@@ -409,30 +388,24 @@ fn Reader.add_order_row(edit self, row: Row) {
 
   @warn_of_margin(row)
   edit order = @order_list else panic("a row has a list")
-  if not row.name.is_empty() { order.name = row.name }
-  mention = Part {
-    name: order.name,
-    quantities: row.quantities,
-    untitled_values: row.untitled_values,
-  }
-
-  if not row.name.is_empty() or mention.may_give_quantity() { @found.parts.push(mention) }
+  if order.mention_in(row) is some(mention) { @found.parts.push(mention) }
 }
 
 fn Reader.start_part(edit self, name: Str) {
-  @current = @found.parts.size
-  @has_five_value_note = false
+  @current = Current { at: @found.parts.size }
   @found.parts.push(Part { name: if name.is_empty() { unnamed } else { name } })
 }
 
 fn Reader.current_part(self) -> edit Part {
-  @found.parts[@current else panic("a part has been started")]
+  @found.parts[@current?.at else panic("a part has been started")]
 }
 
 // Whether the current part has had nothing but its heading and notes.
 fn Reader.awaits_first_bend(self) -> Bool {
-  @current is some(at) and not @found.parts[at].has_list()
+  @current is some(current) and not @found.parts[current.at].has_list()
 }
+
+fn Reader.is_in_named_rows(self) -> Bool { @latest_table?.is_in_named_rows else false }
 
 fn Reader.spoil(edit self, flaw: Str) { @current_part().spoil(flaw) }
 
