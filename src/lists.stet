@@ -1,23 +1,22 @@
 // Finds the bend lists in one text. A line that could be a bend is never just skipped, since its
 // part would then be quoted too low.
 import unicode
-import ./open_tables { BendTable, OrderList }
 import ./bend_lines
 import ./bends { Part, untitled_reason }
 import ./broken_rows
 import ./fields
 import ./findings { Findings }
+import ./gaps { Gap }
 import ./headings { Heading }
+import ./line_kinds
 import ./lines
 import ./loose { LooseLines }
 import ./marks { merged_mark, quoted }
+import ./open_tables { BendTable, OrderList }
 import ./part_names { name_key, unnamed }
 import ./quantities
 import ./quantity_lines
 import ./tables { Header, Row }
-
-// What has come since the last line that belonged to a list.
-type Gap = nothing | blank_lines | other_text
 
 // The part that was named last. A note under its heading may have five values, but with no bend
 // below, that may be a signature.
@@ -26,14 +25,13 @@ data Current { at: Size, has_five_value_note: Bool = false }
 type Reader {
   found: Findings = Findings {},
   current: Current? = none,
+  latest_table: BendTable? = none,
   gap: Gap = :other_text,
   // Only blank lines and quantities have come since a bend with no name, or a line that may be one.
   follows_bend: Bool = false,
-  latest_table: BendTable? = none,
-  order_list: OrderList? = none,       // if nothing but blank lines has come since its last line
-  has_warned_of_margin: Bool = false,  // since the latest header
-  saw_quoted_list: Bool = false,
   loose_lines: LooseLines = LooseLines(),  // those since the last line of a list
+  has_warned_of_margin: Bool = false,      // since the latest header of either kind
+  saw_quoted_list: Bool = false,
 }
 
 // Whether the line could be a bend wherever it stands, whatever notes or blank lines are above it.
@@ -88,7 +86,7 @@ spec fn Reader.keeps(self, earlier: Reader) -> Bool {
 }
 
 spec fn Reader.is_order_row(self, line: Str) -> Bool {
-  @order_list is not none and @order_row_in(line) is not none
+  @gap is :order_list(order) and order.row_in(line) is not none
 }
 
 spec fn Reader.accounts_for_bend(self, earlier: Reader) -> Bool {
@@ -108,7 +106,7 @@ pub fn read(text: Str) -> Findings {
   tidied = in_whole_rows(text)
   for line in tidied.split('\n') {
     // An order list is only begun by its header.
-    invariant Int(reader.order_list is not none)
+    invariant Int(reader.gap is :order_list(_))
         + _rest.remaining().count(other => begins_order_list(other))
       <= tidied.parts('\n').count(other => begins_order_list(other))
 
@@ -129,7 +127,6 @@ pub fn read(text: Str) -> Findings {
 
 fn in_whole_rows(text: Str) -> Text { broken_rows.joined(lines.tidy(text)) }
 
-// A table needs the untrimmed line, since a tab at either end marks an empty cell.
 fn Reader.add_line(edit self, untrimmed: Str) {
   // Such a line is never just skipped, and nothing that comes later undoes a refusal.
   claim if looks_like_bend(untrimmed) and not (old self).is_order_row(untrimmed) {
@@ -137,49 +134,32 @@ fn Reader.add_line(edit self, untrimmed: Str) {
   }
 
   claim @keeps(old self)
-  claim if @order_list is not none {
-    (old self).order_list is not none or begins_order_list(untrimmed)
+  claim if @gap is :order_list(_) {
+    (old self).gap is :order_list(_) or begins_order_list(untrimmed)
   }
 
   line = unicode.trim(untrimmed)
-
-  // Two dashes begin a signature.
-  if line.is_empty() or line == "--" {
-    if @gap is :nothing { @gap = :blank_lines }
-    if line == "--" { @follows_bend = false }
-    return @close_order_list()
+  kind = line_kinds.kind_of(untrimmed, @gap, @latest_table, @takes_quantity())
+  if kind is :signature | :rule | :quotation | :header(_) | :order_header(_) {
+    @follows_bend = false
   }
 
-  if lines.is_rule(line) {
-    if lines.is_empty_row(line) { @close_order_list() } else { @follows_bend = false }
-    return
+  match kind {
+    :blank | :signature => if @gap is :nothing { @gap = :blank_lines }
+    :empty_row | :rule => {}
+    :quotation => @add_quoted_line(line)
+    :header(header) => @start_table(header)
+    :order_header(header) => @start_order_list(header)
+    :quantity(written) => @current_part().quantities.push(quantities.read(written))
+    :stray_quantity => @warn("{quoted(line)} belongs to no part")
+    :bend(values) => @add_bend_line(line, values)
+    :order_row(row) => @add_order_row(row)
+    :row(row) => @add_row(line, row)
+    :heading(given) => @add_heading(given)
+    :other => @add_other_line(line)
   }
 
-  quantity = quantity_lines.written_in(line)
-  if line.starts_with(">") {
-    @add_quoted_line(line)
-  } else if tables.header(untrimmed) is some(header) {
-    @start_table(header)
-  } else if tables.order_header(untrimmed) is some(header) {
-    return @start_order_list(header)
-  } else if quantity is some(written) and @takes_quantity() {
-    @current_part().quantities.push(quantities.read(written))
-  } else if quantity is not none and quantity_lines.is_readable(line) {
-    @warn("{quoted(line)} belongs to no part")
-    return @close_order_list()
-  } else if bend_lines.values_in(line) is some(values) {
-    @add_bend_line(line, values)
-  } else if @order_row_in(untrimmed) is some(row) {
-    return @add_order_row(row)
-  } else if @row_in(untrimmed) is some(row) {
-    @add_row(line, row)
-  } else if headings.read_unless_bend(line) is some(given) {
-    @add_heading(given)
-  } else {
-    @add_other_line(line)
-  }
-
-  @order_list = none
+  @gap.update_order_list(kind)
 }
 
 fn Reader.add_heading(edit self, given: Heading) {
@@ -202,13 +182,12 @@ fn Reader.takes_quantity(self) -> Bool {
 fn Reader.add_quoted_line(edit self, line: Str) {
   claim @keeps(old self)
 
-  @follows_bend = false
   text = lines.unquoted(line)
   if text.is_empty() { return }
   if (bend_lines.could_be_bend(text, false) or loose.has_bend(text))
       and not quantity_lines.is_readable(text) {
     @saw_quoted_list = true
-    if @gap is not :other_text { @add_stray_bend(line, "is quoted text") }
+    if not @gap.has_text() { @add_stray_bend(line, "is quoted text") }
   }
 
   @gap = :other_text
@@ -231,7 +210,7 @@ fn Reader.continue_part(edit self, line: Str) {
   if @current is none {
     @start_part(unnamed)
     @spoil("{quoted(line)} has no part's name before it")
-  } else if @gap is :other_text and not @awaits_first_bend() {
+  } else if @gap.has_text() and not @awaits_first_bend() {
     // That text may have been the next part's heading, in a form that isn't known.
     @spoil("{quoted(line)} follows other text, so it may belong to another part")
   } else if @current_part().has_doubtful_note or @current?.has_five_value_note == true {
@@ -246,41 +225,35 @@ fn Reader.add_other_line(edit self, line: Str) {
   claim @keeps(old self)
   claim if bend_lines.could_be_bend(line, false) { @has_refused_owners() }
 
-  is_touching = @gap is :nothing
-  is_broken_row = is_touching
-    and lines.has_digit(line)
-    and @latest_table is some(latest)
-    and latest.header.cell_count(line) > 1
-
-  // Some mail programs put a blank line after every line.
-  is_spaced_bend = @gap is :blank_lines and bend_lines.has_five_values(line)
-
-  if @gap is not :other_text { @loose_lines = LooseLines() }
-  is_shaped = @loose_lines.add(line)
+  if not @gap.has_text() { @loose_lines = LooseLines() }
+  has_shape = @loose_lines.add(line)
 
   // Under a heading with no bends, bare values don't make a list, so that an HTML version of the
   // body is still preferred if it has their columns.
-  is_bare_bend = is_shaped and not @awaits_first_bend()
-
   @follows_bend =
-    is_broken_row or is_spaced_bend or is_bare_bend or bend_lines.could_be_bend(line, is_touching)
+    has_shape and not @awaits_first_bend() or gaps.could_be_bend_after(@gap, line, @latest_table)
+
   if @follows_bend {
     @add_stray_bend(line, "may be a bend, but can't be read as one")
-  } else if is_touching
-      or @gap is :blank_lines and lines.has_digit(line)
-      or @awaits_first_bend()
-      or @order_list is some(order) and (order.is_open or lines.has_digit(line)) {
-    @warn("{quoted(line)} wasn't read")
-    if @awaits_first_bend() {
-      if is_shaped { @current_part().has_doubtful_note = true }
-      if bend_lines.has_five_values(line) and edit @current is some(current) {
-        current.has_five_value_note = true
-      }
-    }
+  } else if @awaits_first_bend() {
+    @add_note_under_heading(line, has_shape)
+  } else if gaps.is_note_after(@gap, line) {
+    @warn_of_note(line)
   }
 
   @gap = :other_text
 }
+
+fn Reader.add_note_under_heading(edit self, line: Str, has_shape: Bool) {
+  claim @keeps(old self)
+
+  @warn_of_note(line)
+  if has_shape { @current_part().has_doubtful_note = true }
+  edit current = @current else panic("a heading has started a part")
+  if bend_lines.has_five_values(line) { current.has_five_value_note = true }
+}
+
+fn Reader.warn_of_note(edit self, line: Str) { @warn("{quoted(line)} wasn't read") }
 
 // Spoils each part that this line may be a bend of. In a table with names, that's all of them.
 fn Reader.add_stray_bend(edit self, line: Str, reason: Str) {
@@ -304,7 +277,6 @@ fn Reader.start_table(edit self, header: Header) {
   @end_table()
   @warn_of_columns(header)
   if @current is none or @gap is :blank_lines or @awaits_first_bend() { @gap = :nothing }
-  @follows_bend = false
   @latest_table = BendTable { header, is_in_named_rows: header.has_names() }
 }
 
@@ -334,11 +306,6 @@ fn Reader.end_table(edit self) {
   for _, at in ended.parts { @found.parts[at].spoil(flaw) }
 }
 
-fn Reader.row_in(self, line: Str) -> Row? {
-  if @gap is not :nothing and lines.is_prose(line) { return none }
-  try @latest_table?.row_in(line)
-}
-
 fn Reader.add_row(edit self, line: Str, row: Row) {
   claim @keeps(old self) and (row.shares_bend or @accounts_for_bend(old self))
 
@@ -361,33 +328,20 @@ fn Reader.turn_to_row_part(edit self, name: Str) {
   @gap = :nothing
 }
 
-// To the bends around it an order list is other text, so that it can't hide one from its part.
 fn Reader.start_order_list(edit self, header: Header) {
   claim @keeps(old self)
 
   @warn_of_columns(header)
   if @awaits_first_bend() { @current = none }
-  @gap = :other_text
-  @follows_bend = false
   @loose_lines = LooseLines()
-  @order_list = OrderList { header }
-}
-
-fn Reader.close_order_list(edit self) {
-  if edit @order_list is some(order) { order.is_open = false }
-}
-
-fn Reader.order_row_in(self, line: Str) -> Row? {
-  order = try @order_list
-  if not order.is_open { return none }
-  order.row_in(line)
+  @gap = :order_list(OrderList { header })
 }
 
 fn Reader.add_order_row(edit self, row: Row) {
   claim @keeps(old self)
 
   @warn_of_margin(row)
-  edit order = @order_list else panic("a row has a list")
+  :order_list(order) = edit @gap else panic("a row has a list")
   if order.mention_in(row) is some(mention) { @found.parts.push(mention) }
 }
 

@@ -3,6 +3,7 @@
 import unicode
 import ./bends { Part }
 import ./headings
+import ./lines
 import ./part_names { unnamed }
 import ./tables { Header, Row }
 
@@ -14,13 +15,18 @@ pub data BendTable {
 }
 
 // `name` is the part that its rows named last.
-pub data OrderList { header: Header, name: Text = unnamed, is_open: Bool = true }
+pub data OrderList { header: Header, name: Text = unnamed }
 
 pub fn BendTable.row_in(self, line: Str) -> Row? {
   row = try row_under(@header, line)
 
   // A short row that can't be read may have lost a separator, and then even its name is wrong.
   if row.is_short and not row.is_readable() { none } else { row }
+}
+
+// Whether a line that doesn't fit the columns may be a row all the same.
+pub fn BendTable.could_have_row(self, line: Str) -> Bool {
+  lines.has_digit(line) and @header.cell_count(line) > 1
 }
 
 pub fn OrderList.row_in(self, line: Str) -> Row? { row_under(@header, line) }
