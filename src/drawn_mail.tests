@@ -1,7 +1,7 @@
 // Draws a shop and a mailbox, and says from the spec alone what the printed quotes have to show.
 import codec
+import ./messages { Form, multipart }
 import ./printed { PrintedPart, PrintedQuote, PrintedSetup }
-import ./samples { Form, multipart }
 
 // The stations overlap, and two of them have one punch with different dies.
 table Station | punch: Str | die: Str | min_angle: Int | max_angle: Int | max_thickness: Int {
@@ -55,13 +55,12 @@ type Thickness = Int where 1 <= it <= 5
 type Bends = List<DrawnBend> where it.size <= 3
 type Place = body_lines | attached_lines | attached_table
 
-// the quantity with its list
 data DrawnPart {
   thickness: Thickness,
   bends: Bends,
   place: Place,
   is_in_cover_note: Bool,
-  listed: DrawnQuantity? = none,
+  listed: DrawnQuantity? = none,   // the quantity with its list
   ordered: DrawnQuantity? = none,  // the one in the order list
 }
 

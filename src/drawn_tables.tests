@@ -1,14 +1,15 @@
 // Draws tables as a customer sees them, and checks the quote for each way of sending them.
 import ./bends { Part }
 import ./mail
+import ./messages { Form, html, multipart, plain }
+import ./outlines { outline }
 import ./quantities
 import ./quote
-import ./samples { Form, bend, html, multipart, plain, sample_shop }
+import ./samples { bend, right, right_cells, sample_shop, titles }
 
 type Rows = List<List<Text>>
 
 const names: List<Text> = ["Lid", "Clip", "Tray"]
-const bend_line = "Bend: angle 90, flange 25, thickness 2, punch P1, die V12"
 
 // An order list needs its parts' bends from elsewhere.
 table Kind   | titles: Str                                 | cells: Str {
@@ -59,7 +60,7 @@ test "no value in a table is dropped without a warning or a refusal" (
     }
   }
 
-  lists = names.map(name => "Part: {name}\n{bend_line}\n").join("")
+  lists = names.map(name => "Part: {name}\n{right}\n").join("")
   attached = "Content-Disposition: attachment\n{plain(lists)}"
   body = each(plain(as_text(rows, each(",", ";", "\t", " | "))), html(as_page(rows)))
   (quoted, warnings) =
@@ -178,40 +179,44 @@ test "however a table's cells are merged, its parts have the bends and pieces th
   expect request.warnings.all(warning => warning.starts_with("the column"))
 }
 
-const titles = "<td>Part<td>Angle<td>Flange<td>Thickness<td>Punch<td>Die"
+const title_cells = "<td>Part<td>Angle<td>Flange<td>Thickness<td>Punch<td>Die"
 const values = "<td>90<td>25<td>2<td>P1<td>V12"
-
-// Returns each part's name, with its number of bends or else its flaw.
-fn outline(page: Str) -> List<Text> {
-  mail.read(html(page)).parts.map(part => "{part.name}: {part.flaw else "{part.bends.size}"}")
-}
 
 test "a merged cell covers the rows that a browser gives it" {
   (span, between) =
     each(("2", ""), (`" +2px"`, ""), ("3", "<tr></tr>"), (each("0", "99999999999999999999"), ""))
 
   lid = "<tr><td rowspan={span}>Lid{values}{between}<tr>{values}"
-  expect outline("<table><tr>{titles}<tbody>{lid}</tbody><tr><td>Clip{values}</table>")
-    == ["Lid: 2", "Clip: 1"]
   expect outline(
-    "<table><tr>{titles}<tr><td rowspan={each("-2", "x")}>Lid{values}<tr><td>Clip{values}"
+    mail.read(
+      html("<table><tr>{title_cells}<tbody>{lid}</tbody><tr><td>Clip{values}</table>")
+    ).parts
+  ) == ["Lid: 2", "Clip: 1"]
+  expect outline(
+    mail.read(
+      html(
+        "<table><tr>{title_cells}<tr><td rowspan={each("-2", "x")}>Lid{values}<tr><td>Clip{values}"
+      )
+    ).parts
   ) == ["Lid: 1", "Clip: 1"]
 }
 
 test "a merged cell stays in its own table, which may lack the header" {
   lid =
     "<tr><td rowspan=9>Lid{values}<td>{each("", "<table><tr><td rowspan=9></table>")}<tr>{values}"
-  header = "<table><tr>{titles}<td>Notes{each("", "</table><table>")}"
-  expect outline("{header}{lid}</table><table><tr><td>Clip{values}</table>")
+  header = "<table><tr>{title_cells}<td>Notes{each("", "</table><table>")}"
+  expect outline(mail.read(html("{header}{lid}</table><table><tr><td>Clip{values}</table>")).parts)
     == ["Lid: 2", "Clip: 1"]
 }
 
 test "a merged cell in a page's layout, or in a header, isn't repeated" {
-  layout = "<table><tr><td rowspan=2>Part: Lid<br>{bend_line}<td><tr><td></table>"
+  layout = "<table><tr><td rowspan=2>Part: Lid<br>{right}<td><tr><td></table>"
   expect mail.read(html(layout)) == mail.read(html(layout.replace(" rowspan=2", "")))
 
-  header = titles.replace("<td>Part", "<td rowspan=2>Part")
-  expect outline("<table><tr>{header}<tr><td>deg<td>mm<td>mm<tr><td>Lid{values}") == ["Lid: 1"]
+  header = title_cells.replace("<td>Part", "<td rowspan=2>Part")
+  expect outline(
+    mail.read(html("<table><tr>{header}<tr><td>deg<td>mm<td>mm<tr><td>Lid{values}")).parts
+  ) == ["Lid: 1"]
 }
 
 test "a cell that's merged across, or from the header, shifts no quantity" {
@@ -228,12 +233,12 @@ test "a cell that's merged across, or from the header, shifts no quantity" {
 test "a merged cell that's struck out, or has no title, refuses each part that it covers" {
   (title, cell) = each(("Qty", "<s>5</s>"), ("", "50"))
   rows = "<tr><td>Lid{values}<td rowspan=2>{cell}<tr><td>Clip{values}<tr><td>Tray{values}"
-  expect outcome(html("<table><tr>{titles}<td>{title}{rows}")).0 == ["Tray"]
+  expect outcome(html("<table><tr>{title_cells}<td>{title}{rows}")).0 == ["Tray"]
 }
 
 test "a value with no title counts in a row that adds no bend" {
   merged = "<td>Lid{values}".replace("<td>", "<td rowspan=2>")
-  expect outline("<table><tr>{titles}<td><tr>{merged}<td><tr><td>50")
+  expect outline(mail.read(html("<table><tr>{title_cells}<td><tr>{merged}<td><tr><td>50")).parts)
     == ["Lid: a value in its row has no title"]
 }
 
@@ -280,7 +285,7 @@ test "whatever quotation marks and line breaks its cells have, each row is one b
   var text = layout.replace("values", "\"angle\n(deg)\",flange,thickness,punch,die")
   var parts = Map<Text, Part>(), name = ""
   for row in [CsvRow { name: :bare, note: :empty }] + rows {
-    line = layout.replace("values", "90,25,2,P1,V12").replace("qty", "5")
+    line = layout.replace("values", right_cells).replace("qty", "5")
     note = row.note.written.replace("@", line.replace("part", "Foot"))
     text += "\n" + line.replace("note", note).replace("part", row.name.written)
 
@@ -296,62 +301,60 @@ test "whatever quotation marks and line breaks its cells have, each row is one b
   expect request.warnings == [`the column "note" wasn't read`]
 }
 
-const csv_titles = "part,angle,flange,thickness,punch,die,note"
-
-fn typed_outline(text: Str) -> List<Text> {
-  mail.read(plain(text)).parts.map(part => "{part.name}: {part.flaw else "{part.bends.size}"}")
-}
+const csv_titles = "{titles},note"
 
 test "a quoted note that holds a row adds no bend" {
   note = "\"was\nLid,135,12,2,G2,V12{each("", "\n", ",old")}\""
-  expect typed_outline("{csv_titles}\nLid,90,25,2,P1,V12,{note}") == ["Lid: 1"]
+  expect outline(mail.read(plain("{csv_titles}\nLid,{right_cells},{note}")).parts) == ["Lid: 1"]
 }
 
 test "a note's last line that reads as a heading is one, if its closing mark may be an inch mark" {
-  rows = "Lid,90,25,2,P1,V12,\"fits\nPart 2\"\n,135,12,2,P1,V12,"
-  expect typed_outline("{csv_titles}\n{rows}") == ["Lid: 1", `2": 1`]
+  rows = "Lid,{right_cells},\"fits\nPart 2\"\n,135,12,2,P1,V12,"
+  expect outline(mail.read(plain("{csv_titles}\n{rows}")).parts) == ["Lid: 1", `2": 1`]
 }
 
 test "a stray mark doesn't run over later lists to an inch mark in prose" {
-  later = each("Tray,90,25,2,P1,V12", "Part: Tray\n{bend_line}")
-  text = "{csv_titles}\nLid,90,25,2,P1,V12,{each(`"`, `"deburr`)}\n{later}\n\nThe holes are 2\""
-  expect typed_outline(text) == ["Lid: 1", "Tray: 1"]
+  later = each("Tray,90,25,2,P1,V12", "Part: Tray\n{right}")
+  text = "{csv_titles}\nLid,{right_cells},{each(`"`, `"deburr`)}\n{later}\n\nThe holes are 2\""
+  expect outline(mail.read(plain(text)).parts) == ["Lid: 1", "Tray: 1"]
 }
 
 test "a ditto mark doesn't run on to an inch mark, on a row that has a line break of its own" {
-  rows = "Lid,90,25,2,P1,V12,\"\nTube 2\",90,25,2,P1,V12,\"cut,\nfold\""
-  expect typed_outline("{csv_titles}\n{rows}") == ["Lid: 1", `Tube 2": 1`]
+  rows = "Lid,{right_cells},\"\nTube 2\",90,25,2,P1,V12,\"cut,\nfold\""
+  expect outline(mail.read(plain("{csv_titles}\n{rows}")).parts) == ["Lid: 1", `Tube 2": 1`]
 }
 
 test "two ditto marks don't join rows that then don't fit" {
-  row = each("Lid,90,25,2,P1,V12,\"", "Lid,90,25,2,P1,V12\n\",90,25,2,P1,V12,\"\n,,,,,")
-  expect typed_outline("{csv_titles}\n{row}\n\",135")
+  row = each("Lid,{right_cells},\"", "Lid,{right_cells}\n\",90,25,2,P1,V12,\"\n,,,,,")
+  expect outline(mail.read(plain("{csv_titles}\n{row}\n\",135")).parts)
     == ["Lid: a line of its table can't be read, and may be one of its bends"]
 }
 
 test "a stray mark above a table doesn't run over its header" {
-  rows = "{csv_titles}\nLid,90,25,2,P1,V12\n\",90,12,2,P1,V12"
-  expect typed_outline("Steel,{each(`"`, `"S275`)}\n{rows}") == ["Lid: 2"]
+  rows = "{csv_titles}\nLid,{right_cells}\n\",90,12,2,P1,V12"
+  expect outline(mail.read(plain("Steel,{each(`"`, `"S275`)}\n{rows}")).parts) == ["Lid: 2"]
 }
 
 test "a quotation in prose joins no lines" {
   above = each("", "Part,Qty\nLid,5\n\n", "{csv_titles}\n\n")
-  expect typed_outline("{above}Bo says, \"quote\nPart: Lid\n{bend_line}\nsoon\"") == ["Lid: 1"]
+  expect outline(mail.read(plain("{above}Bo says, \"quote\nPart: Lid\n{right}\nsoon\"")).parts)
+    == ["Lid: 1"]
 }
 
 test "a line break may be in a heading's cell, or an order list's" {
-  sheet = "Part:,\"Lid\n(zinc)\"\n{bend_line}\n\nPart,\"Qty\n(pcs)\"\n\"Lid\n(zinc)\",\"10,\n50\""
+  sheet = "Part:,\"Lid\n(zinc)\"\n{right}\n\nPart,\"Qty\n(pcs)\"\n\"Lid\n(zinc)\",\"10,\n50\""
   expect mail.read(plain(sheet)).parts
     == [Part { name: `"Lid (zinc)"`, bends: [bend(90)], quantities: [:breaks([10, 50])] }]
 }
 
 test "a quotation mark doesn't run out of a cell in HTML" {
   rows = "<tr><td>Lid{values}<td>\"deburr<tr><td>Lid{values}<td>first\""
-  expect outline("<table><tr>{titles}<td>Notes{rows}") == ["Lid: 2"]
+  expect outline(mail.read(html("<table><tr>{title_cells}<td>Notes{rows}")).parts) == ["Lid: 2"]
 }
 
 test "a quotation mark doesn't run on into earlier mail" {
-  text = "{csv_titles}\nLid,90,25,2,P1,V12,\"cut\n-----Original Message-----\nfold\"\nClip,90,25,2,P1,V12"
+  text =
+    "{csv_titles}\nLid,{right_cells},\"cut\n-----Original Message-----\nfold\"\nClip,90,25,2,P1,V12"
   expect mail.read("Subject: Re: a\n{plain(text)}").parts
     == [Part { name: "Lid", bends: [bend(90)] }]
 }
@@ -450,7 +453,7 @@ fn in_versions(text: Str, page: Str) -> Text {
 
 // It lists the grid's parts, so an order list has no say in which version is chosen.
 const cover_note: Text =
-  names.map(name => "Part: {name}\n{bend_line}\n").join("") + "\nPlease fill in:\n"
+  names.map(name => "Part: {name}\n{right}\n").join("") + "\nPlease fill in:\n"
 
 test "a title's number gives one warning, whichever versions of a body show it" (
   grid: PriceGrid,
@@ -489,7 +492,7 @@ test "a part that goes by the HTML doesn't repeat the warning of a title's numbe
 }
 
 test "the version that isn't chosen gives its titles' warnings in order, struck out or not" {
-  page = "Part: Lid\n{bend_line}\n\nPart,<s>Qty 10</s>,Qty 50\nLid,,\n"
+  page = "Part: Lid\n{right}\n\nPart,<s>Qty 10</s>,Qty 50\nLid,,\n"
   expect mail.read(in_versions(cover_note, page)).warnings
     == ["Qty 10", "Qty 50"].map(title => "the number in the title \"{title}\" wasn't read")
 }

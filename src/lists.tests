@@ -1,13 +1,6 @@
 import ./findings { Findings, Warning }
-import ./samples { bend }
-
-const right = "Bend: angle 90, flange 25, thickness 2, punch P1, die V12"
-const sharp = "Bend: angle 45, flange 25, thickness 2, punch P1, die V12"
-
-// Returns each part's name, with its number of bends or else its flaw.
-fn outline(text: Str) -> List<Text> {
-  read(text).parts.map(part => "{part.name}: {part.flaw else "{part.bends.size}"}")
-}
+import ./outlines { outline }
+import ./samples { bend, right, right_cells, sharp, sharp_cells, titles }
 
 test "lists are found among prose, however their lines are spaced and ended" {
   text = "Hello,\nplease quote 2 parts.\n\nPart: Lid\n---\n{right}\n  {sharp}\nPart:\u{a0}Tray\n"
@@ -21,21 +14,22 @@ test "lists are found among prose, however their lines are spaced and ended" {
 }
 
 test "a bend that can't be read spoils its own part and no other" {
-  expect outline("Part: Lid\n{right}\nBend: angle 90\n{right}\nPart: Tray\n{right}")
+  expect outline(read("Part: Lid\n{right}\nBend: angle 90\n{right}\nPart: Tray\n{right}").parts)
     == [`Lid: "Bend: angle 90" has no flange`, "Tray: 1"]
-  expect outline("Part: Lid\n{right}\n{each("", "\n", "\nAlso:\n")}45, 20, 2, P1, V12")
+  expect outline(read("Part: Lid\n{right}\n{each("", "\n", "\nAlso:\n")}45, 20, 2, P1, V12").parts)
     == [`Lid: "45, 20, 2, P1, V12" may be a bend, but can't be read as one`]
-  expect outline("Part: Lid\n{right}\n> {sharp}") == ["Lid: \"> {sharp}\" is quoted text"]
+  expect outline(read("Part: Lid\n{right}\n> {sharp}").parts)
+    == ["Lid: \"> {sharp}\" is quoted text"]
 }
 
 test "bare values after a blank line spoil the part above" {
-  expect outline("Part: Lid\n\n{right}\n\n45 20 2 P1 V12")
+  expect outline(read("Part: Lid\n\n{right}\n\n45 20 2 P1 V12").parts)
     == [`Lid: "45 20 2 P1 V12" may be a bend, but can't be read as one`]
 }
 
 test "a bend isn't given to a part that may not be its own" {
-  expect outline(right) == ["(no name): \"{right}\" has no part's name before it"]
-  expect outline("Part: Lid\n{right}\n\nAnd the tray:\n{sharp}")
+  expect outline(read(right).parts) == ["(no name): \"{right}\" has no part's name before it"]
+  expect outline(read("Part: Lid\n{right}\n\nAnd the tray:\n{sharp}").parts)
     == ["Lid: \"{sharp}\" follows other text, so it may belong to another part"]
 }
 
@@ -65,9 +59,6 @@ test "no single slip makes a bend vanish from a part that's quoted" {
   expect part.flaw is not none or part.bends.size == 2
 }
 
-const titles = "part,angle,flange,thickness,punch,die"
-const right_cells = "90,25,2,P1,V12"
-const sharp_cells = "45,25,2,P1,V12"
 const stray_in_table = "a line of its table can't be read, and may be one of its bends"
 
 test "a table's rows are gathered by name, and a row without one continues the part above" {
@@ -86,28 +77,30 @@ test "a table's rows are gathered by name, and a row without one continues the p
 test "a table may be under a heading, in place of a column of names" {
   header = titles.trim_prefix("part,")
   lid = "Part: Lid\n\n{header}\n{right_cells}\n{sharp}\n"
-  expect outline("{lid}Part: Tray\n{each("", "{header}\n")}{right_cells}") == ["Lid: 2", "Tray: 1"]
-  expect outline("{lid}\nTray\n{header}\n{right_cells}")
+  expect outline(read("{lid}Part: Tray\n{each("", "{header}\n")}{right_cells}").parts)
+    == ["Lid: 2", "Tray: 1"]
+  expect outline(read("{lid}\nTray\n{header}\n{right_cells}").parts)
     == ["Lid: \"{right_cells}\" follows other text, so it may belong to another part"]
-  expect outline("{titles}\nLid,{right_cells}\n\n{header}\n{right_cells}")
+  expect outline(read("{titles}\nLid,{right_cells}\n\n{header}\n{right_cells}").parts)
     == ["Lid: 1", "(no name): \"{right_cells}\" has no part's name before it"]
 }
 
 test "a bad cell spoils its own part, and a column that isn't read is a warning" {
   text = "{titles},Rev\nLid,{right_cells},5\nTray,90,25,,P1,V12,5\nFoot,{right_cells}"
-  expect outline(text) == ["Lid: 1", `Tray: "Tray,90,25,,P1,V12,5" has no thickness`, "Foot: 1"]
+  expect outline(read(text).parts)
+    == ["Lid: 1", `Tray: "Tray,90,25,,P1,V12,5" has no thickness`, "Foot: 1"]
   expect read(text).warning_texts() == [`the column "Rev" wasn't read`]
 }
 
 test "a line that doesn't fit the columns spoils its whole table, since it could be any part's" {
   stray = each("Tray,90,25,1,5,P1,V12", "Tray 90 25 2 P1 V12", "Tray,90", sharp, "Part 2,90")
   text = "{titles}\nLid,{right_cells}\n{stray}\nTray,{right_cells}\n\nPart: Foot\n{right}"
-  expect outline(text) == ["Lid: {stray_in_table}", "Tray: {stray_in_table}", "Foot: 1"]
+  expect outline(read(text).parts) == ["Lid: {stray_in_table}", "Tray: {stray_in_table}", "Foot: 1"]
   expect read(text).warning_texts()[0].starts_with("\"{stray}\"")
 }
 
 test "a table with no row that fits is still on the unreadable list" {
-  expect outline("{titles}\nLid,90,25") == ["(no name): {stray_in_table}"]
+  expect outline(read("{titles}\nLid,90,25").parts) == ["(no name): {stray_in_table}"]
 }
 
 test "no single slip makes a row vanish from a part that's quoted" {
@@ -141,7 +134,9 @@ type Betweens = List<Between> where it.size <= 3
 fn written(gap: [Between]) -> Text { gap.map(between => between.text).join("") }
 
 // Leaves out what an order list between the bends has mentioned.
-fn outline_across(text: Str) -> List<Text> { outline(text).filter(part => part != "Foot: 0") }
+fn outline_across(text: Str) -> List<Text> {
+  outline(read(text).parts).filter(part => part != "Foot: 0")
+}
 
 // The ways to write a bend. Not all of them can be read, and some only under a table's header.
 table Wording          | text: Str {
@@ -213,14 +208,14 @@ test "no single slip makes a bend vanish after a blank line or a note" {
 
 test "bare values after a note spoil their part, or give a warning if they're quoted" {
   flaw = `"45 25 2 P1 V12" may be a bend, but can't be read as one`
-  expect outline("Part: Lid\n{right}\nDeburr\n45 25 2 P1 V12") == ["Lid: {flaw}"]
+  expect outline(read("Part: Lid\n{right}\nDeburr\n45 25 2 P1 V12").parts) == ["Lid: {flaw}"]
   expect read("Part: Lid\n{right}\nBo wrote:\n> 45 25 2 P1 V12")
     .warning_texts()
     .has("a bend list in quoted text (>) wasn't read")
 }
 
 test "a note that may be a bend, between a heading and its bends, spoils the part" {
-  expect outline("Part: Lid\nSteel\n{each("45 25 P1 V12", "V12 P1 2 25 45")}\n{right}")
+  expect outline(read("Part: Lid\nSteel\n{each("45 25 P1 V12", "V12 P1 2 25 45")}\n{right}").parts)
     == ["Lid: \"{right}\" follows a note that may be a bend"]
 }
 
@@ -239,7 +234,7 @@ test "a signature below a list spoils nothing" {
 }
 
 test "bare values in an unusual order spoil their part, even after a note" {
-  expect outline("Part: Lid\n{right}\nDeburr\nV12 P1 2 25 45")
+  expect outline(read("Part: Lid\n{right}\nDeburr\nV12 P1 2 25 45").parts)
     == [`Lid: "V12 P1 2 25 45" may be a bend, but can't be read as one`]
 }
 
@@ -281,17 +276,17 @@ test "a bend whose labels and values are in separate cells isn't a table's heade
 }
 
 test "a row that lacks a cell isn't a heading, though its name begins like one" {
-  expect outline("{titles}\nPart 2: Lid,{right_cells}\nPart 2: Lid,45,25,P1,V12")
+  expect outline(read("{titles}\nPart 2: Lid,{right_cells}\nPart 2: Lid,45,25,P1,V12").parts)
     == ["Part 2: Lid: {stray_in_table}"]
 }
 
 test "a heading may have numbers in its name" {
   name = each("Bracket 100 50 2 S275", "4711, rev 2, lot 50, 2 mm", "12 34 56 78 90 12")
-  expect outline("Part: Lid\n{right}\nPart: {name}\n{right}") == ["Lid: 1", "{name}: 1"]
+  expect outline(read("Part: Lid\n{right}\nPart: {name}\n{right}").parts) == ["Lid: 1", "{name}: 1"]
 }
 
 test "a row with no numbers isn't lost after an empty one" {
-  expect outline("{titles}\nLid,{right_cells}\n\nTray,see drawing,,,,")
+  expect outline(read("{titles}\nLid,{right_cells}\n\nTray,see drawing,,,,").parts)
     == ["Lid: 1", `Tray: "Tray,see drawing,,,," has an angle that isn't a number of degrees`]
 }
 
@@ -309,7 +304,7 @@ test "a named row reads the same, whatever comes between it and the rows above" 
   separator = each(",", ";", "\t", " | ")
   above = "{titles}\nLid,{right_cells}\n".replace(",", separator)
   row = each("Lid", "Tray") + cells.map(cell => separator + cell.text).join("")
-  expect outline_across("{above}{written(between)}{row}") == outline(above + row)
+  expect outline_across("{above}{written(between)}{row}") == outline(read(above + row).parts)
 }
 
 test "a sentence below a table isn't a row, though it has as many commas" {
@@ -318,17 +313,17 @@ test "a sentence below a table isn't a row, though it has as many commas" {
     ("Part: Lid\nangle,flange,thickness,punch,die\n", "Can you cut, fold, deburr, paint, pack?"),
   )
 
-  expect outline("{start}{right_cells}\n\n{sentence}") == ["Lid: 1"]
+  expect outline(read("{start}{right_cells}\n\n{sentence}").parts) == ["Lid: 1"]
 }
 
 test "five values in a note spoil only the bends that follow under the same heading" {
   note = "Part: Lid\nSteel\n2 25 45 88 12 7\n"
-  expect outline(note + right) == ["Lid: \"{right}\" follows a note that may be a bend"]
-  expect outline("{note}Part: Tray\n{right}") == ["Lid: 0", "Tray: 1"]
+  expect outline(read(note + right).parts) == ["Lid: \"{right}\" follows a note that may be a bend"]
+  expect outline(read("{note}Part: Tray\n{right}").parts) == ["Lid: 0", "Tray: 1"]
 }
 
 test "bends under a heading with no name are unreadable" {
-  expect outline("Part:\nLid\n{right}") == [`(no name): a heading gives no part's name`]
+  expect outline(read("Part:\nLid\n{right}").parts) == [`(no name): a heading gives no part's name`]
 }
 
 table Line     | text: Str {
@@ -350,7 +345,7 @@ test "a part that may be quoted has a name that the customer gave" (drawn: List<
 
 test "a spreadsheet's headings are read without the empty cells beside them" {
   list = "angle,flange,thickness,punch,die\n{right_cells}\n,,,,\n"
-  expect outline("Part: Lid,,,,\n{list}Part: Tray,,,,\n{list}") == ["Lid: 1", "Tray: 1"]
+  expect outline(read("Part: Lid,,,,\n{list}Part: Tray,,,,\n{list}").parts) == ["Lid: 1", "Tray: 1"]
 }
 
 table SheetRow | cells: List<Text> {
@@ -370,7 +365,7 @@ test "a sheet reads as it does when it's typed, with no empty cells" (rows: List
 
 test "a padded heading may follow a table with names" {
   text = "{titles}\nLid,{right_cells}\n{each("", "\n")}Part: Tray,,,,,\n,{sharp_cells}"
-  expect outline(text.replace(",", each(",", "\t"))) == ["Lid: 1", "Tray: 1"]
+  expect outline(read(text.replace(",", each(",", "\t"))).parts) == ["Lid: 1", "Tray: 1"]
 }
 
 // What a row may have in its part column. `name` is none if it continues the part above.
@@ -456,13 +451,13 @@ test "a value in any further column for a field makes just its own part unreadab
     field => extras.any(extra => extra.is_filled and extra.field == field)
   )
   lid = doubled.map(field => "\"{row}\" has more than one {field.name}") else "2"
-  expect outline(text) == ["Lid: {lid}", "Tray: 1"]
+  expect outline(read(text).parts) == ["Lid: {lid}", "Tray: 1"]
   expect read(text).warning_texts() == []
 }
 
 test "a row that has lost a separator isn't taken for another part with two bends" {
   text = "{titles},angle 2,flange 2\nLid,{right_cells}\nLid{right_cells},135,12"
-  expect outline(text) == ["Lid: {stray_in_table}"]
+  expect outline(read(text).parts) == ["Lid: {stray_in_table}"]
 }
 
 // Returns each part's name with its quantities, and then the warnings.
@@ -514,7 +509,7 @@ test "anywhere else, a quantity only warns" {
 
 test "a quantity that can't be read, and belongs to no part, may be a note or a bend" {
   expect read("{titles}\nLid,{right_cells}\nQty: TBC").warning_texts() == [`"Qty: TBC" wasn't read`]
-  expect outline("Part: Lid\n{right}\nDeburr\nQty 2: 45 25 2 P1 V12")
+  expect outline(read("Part: Lid\n{right}\nDeburr\nQty 2: 45 25 2 P1 V12").parts)
     == [`Lid: "Qty 2: 45 25 2 P1 V12" may be a bend, but can't be read as one`]
 }
 

@@ -1,14 +1,9 @@
 import codec
 import ./bends { Degrees }
 import ./marks
+import ./messages { Form, html, multipart, plain }
 import ./quantities { Quantity }
-import ./samples { Form, bend, html, multipart, plain }
-
-fn list_of(name: Str) -> Text {
-  "Part: {name}\nBend: angle 90°, flange 25, thickness 2, punch P1, die V12\n"
-}
-
-fn part_named(name: Str) -> Part { Part { name, bends: [bend(90)] } }
+import ./samples { bend, list_of, part_named, right, sharp, titles }
 
 fn attached(name: Str, kind: Str, base64: Str) -> Text {
   "Content-Type: {kind}; name={name}\nContent-Transfer-Encoding: base64\n\n{base64}"
@@ -73,10 +68,7 @@ fn with_attached_list(body: Str, list: Str) -> Request {
 }
 
 test "a part that's pasted and attached too is counted once" {
-  request = with_attached_list(
-    list_of("Lid"),
-    "part,angle,flange,thickness,punch,die\nLID,90,25,2,P1,V12\nTray,90,25,2,P1,V12",
-  )
+  request = with_attached_list(list_of("Lid"), "{titles}\nLID,90,25,2,P1,V12\nTray,90,25,2,P1,V12")
 
   expect request.parts == [part_named("Lid"), part_named("Tray")]
   expect request.warnings == [`"Lid" is listed 2 times, and counted once`]
@@ -105,7 +97,7 @@ test "a table is read from HTML when the plain version lacks it" {
 
 test "a picture between two bends doesn't end their part" {
   picture = attached("a.png", "image/png", "")
-  rest = plain("Bend: angle 45, flange 25, thickness 2, punch P1, die V12")
+  rest = plain(sharp)
   expect read(multipart("mixed", [plain(list_of("Lid")), picture, rest])).parts
     == [Part { name: "Lid", bends: [bend(90), bend(45)] }]
 }
@@ -121,11 +113,11 @@ table Passage  | has_bend: Bool | text: Str {
   sender       | false          | "From: the drawing office"
   lid_heading  | false          | "Part: Lid"
   tray_heading | false          | "Part: Tray"
-  good_bend    | true           | "Bend: angle 90, flange 25, thickness 2, punch P1, die V12"
+  good_bend    | true           | right
   bad_bend     | true           | "Bend: angle 90"
   bare_values  | true           | "45, 20, 2, P1, V12"
-  quoted_bend  | true           | "> Bend: angle 45, flange 25, thickness 2, punch P1, die V12"
-  lid_table    | true           | "part,angle,flange,thickness,punch,die\nLid,45,25,2,P1,V12"
+  quoted_bend  | true           | "> {sharp}"
+  lid_table    | true           | "{titles}\nLid,45,25,2,P1,V12"
   quoted_table | true           | "> part  angle  flange  thickness  punch  die\n> Foot  90  60  4  P3  V32"
 }
 
@@ -218,8 +210,8 @@ test "a reply's own parts are unreadable if its body is damaged or cut short" {
 table Listing | is_mention: Bool | angle: Degrees? | text: Str {
   nothing     | true             | none            | ""
   note        | true             | none            | "Material: mild steel\n"
-  square      | false            | 90              | "Bend: angle 90, flange 25, thickness 2, punch P1, die V12\n"
-  sharp       | false            | 45              | "Bend: angle 45, flange 25, thickness 2, punch P1, die V12\n"
+  square      | false            | 90              | "{right}\n"
+  sharp       | false            | 45              | "{sharp}\n"
   bad_bend    | false            | none            | "Bend: angle 90\n"
   bare_bend   | false            | none            | "Material: mild steel\n45 25 2 P1 V12\n"
 }
@@ -299,18 +291,18 @@ test "a heading in damaged text makes its part unreadable, though it's listed el
 // Each has Lid's bends between Clip's and Tray's. Brackets show what may be struck out, a pair at a
 // time.
 const strikable_lines = """
-  <div>Part: Clip<br>Bend: angle 90, flange 25, thickness 2, punch P1, die V12</div>
-  [<div>[Part: [Lid]]<br>[Bend: angle 90, flange 25, thickness 2, punch P1, die V12]</div>
+  <div>Part: Clip<br>{right}</div>
+  [<div>[Part: [Lid]]<br>[{right}]</div>
   [<div>[Bend:] angle [4[5]], [flange 25], thickness [2], punch [P1], die [V12]</div>]]
-  <div>Part: Tray<br>Bend: angle 90, flange 25, thickness 2, punch P1, die V12</div>
+  <div>Part: Tray<br>{right}</div>
   """
 
 const strikable_rows = """
-  <div>Part: Clip<br>Bend: angle 90, flange 25, thickness 2, punch P1, die V12</div>
+  <div>Part: Clip<br>{right}</div>
   [<table><tr><td>Item<td>Part<td>Angle<td>Flange<td>Thickness<td>Punch<td>Die</tr>
   <tr><td>1<td>Lid<td>90<td>25<td>2<td>P1<td>V12</tr>
   [<tr><td>2<td>[Lid]<td>[45]<td>[25]<td>[2]<td>[P1]<td>[V12]</tr>]</table>]
-  <div>Part: Tray<br>Bend: angle 90, flange 25, thickness 2, punch P1, die V12</div>
+  <div>Part: Tray<br>{right}</div>
   """
 
 // Strikes out what's between the bracket at this position and its match, and drops the others.
@@ -375,7 +367,7 @@ test "a struck-out copy of a list makes its part unreadable" {
 }
 
 test "a strike on a mention, a note or a column that isn't read leaves the part as it is" {
-  rows = "part,angle,flange,thickness,punch,die,rev\nLid,90,25,2,P1,V12,<s>5</s>"
+  rows = "{titles},rev\nLid,90,25,2,P1,V12,<s>5</s>"
   (page, warning) = each(
     ("<s>Part: Lid</s>\n{list_of("Lid")}", `a mention of "Lid" is struck out`),
     ("{list_of("Lid")}Rev: <s>5</s>", `"Rev: ~5" wasn't read`),
@@ -540,7 +532,6 @@ test "names that differ in where their asterisk is are two parts" {
 }
 
 test "a struck-out bend isn't quoted, though the plain version adds a link to its part's name" {
-  sharp = "Bend: angle 45, flange 25, thickness 2, punch P1, die V12"
   versions = multipart("alternative", [
     plain("{list_of("Lid<https://example.com/lid.pdf>")}{sharp}"),
     Form.as_divs.body("{list_of("<a href=lid.pdf>Lid</a>")}<s>{sharp}</s>"),
@@ -675,7 +666,6 @@ fn MarkedRow.html(self) -> Text {
 }
 
 test "a part is quoted exactly if all of its rows are shown as they're read" (rows: MarkedRows) {
-  titles = "part,angle,flange,thickness,punch,die"
   cells = "<tr><td>{titles.replace(",", "<td>")}</tr>{rows.map(row => row.html()).join("")}"
   page = html("<table>{cells}</table>")
 
@@ -792,10 +782,10 @@ test "a flange, a thickness or a tool is enough for the versions to differ" {
 }
 
 test "a part isn't quoted if either version has a second, different list for it" {
-  (lid, sharp) = (list_of("Lid"), Telling.sharp.of("Lid"))
+  (lid, other) = (list_of("Lid"), Telling.sharp.of("Lid"))
   twice = "it's listed more than once, with different bends"
-  expect flaws_in(two_versions(lid + list_of("Tray"), lid + sharp)) == [disagreement, ""]
-  expect flaws_in(two_versions(lid + sharp, each(lid, sharp + lid))) == [twice]
+  expect flaws_in(two_versions(lid + list_of("Tray"), lid + other)) == [disagreement, ""]
+  expect flaws_in(two_versions(lid + other, each(lid, other + lid))) == [twice]
 }
 
 test "a part that goes by the HTML keeps the warning of its note" {
@@ -885,15 +875,14 @@ test "a struck-out or hidden quantity makes just its own part unreadable, even a
     "Qty: 25<sup>0</sup>",
   )
 
-  right = Telling.square.of("Lid").trim_prefix("Part: Lid\n")
   lid = each(
-    "Part: Lid\n{line}\n{right}",
-    "Part: Lid\n{right}{line}\n{right}",
+    "Part: Lid\n{line}\n{right}\n",
+    "Part: Lid\n{right}\n{line}\n{right}\n",
     "Part: Lid\n{line}\n{list_of("Lid")}",
     "<s>Part: Lid</s>\nQty: 250\n{list_of("Lid")}",
-    "Part: Lid, {line}\n{each(Text(right), list_of("Lid"))}",
+    "Part: Lid, {line}\n{each("{right}\n", list_of("Lid"))}",
     "{each("Part,Qty\nLid,<s>250</s>", "Part,Qty\n<s>Lid</s>,250", "<s>Part,Qty\nLid,250</s>")}\n{list_of("Lid")}",
-    "part,angle,flange,thickness,punch,die,qty\nLid,90,25,2,P1,V12,<s>250</s>\n",
+    "{titles},qty\nLid,90,25,2,P1,V12,<s>250</s>\n",
   )
 
   page = "{lid}{list_of("Tray")}Qty: 40\n"
@@ -997,10 +986,7 @@ test "a reply's new quantity counts, though it's only in the version that has no
 }
 
 test "a struck-out quantity that belongs to no part only warns" {
-  above = each(
-    "part,angle,flange,thickness,punch,die\nLid,90,25,2,P1,V12\n",
-    "{list_of("Lid")}\nThanks\n",
-  )
+  above = each("{titles}\nLid,90,25,2,P1,V12\n", "{list_of("Lid")}\nThanks\n")
   request = read(Form.as_divs.body("{above}<s>Qty: 10, 25, 50, 100</s>"))
   expect request.parts == [part_named("Lid")]
   expect request.warnings == [`"Qty: ~10, 25, 50, 100" belongs to no part`]
@@ -1078,9 +1064,9 @@ test "a part has the quantity under each title that has the label" (drawn: Title
     ("Part,Angle,Flange,Thickness,Punch,Die", "Lid,90,25,2,P1,V12"),
   )
 
-  titles = drawn.map(title => title.text(label)).join(",")
+  header = drawn.map(title => title.text(label)).join(",")
   cells = drawn.map(title => title.count.written else "").join(",")
-  request = read(plain("{start},{titles}\n{row},{cells}"))
+  request = read(plain("{start},{header}\n{row},{cells}"))
   given = drawn.filter_map(title => title.count.written).map(written => quantities.read(written))
   expect request.parts.map(part => (part.name, Set.of(part.quantities))) == [("Lid", Set.of(given))]
   expect request.warnings == drawn
@@ -1114,7 +1100,7 @@ table Spacing | text: Str {
 
 // How a cell may be sent. "@" stands for its text.
 table CellForm | is_html: Bool | lists: Int | text: Str {
-  bend_row     | false         | 2          | "part,angle,flange,thickness,punch,die,qty\n@,90,25,2,P1,V12,5"
+  bend_row     | false         | 2          | "{titles},qty\n@,90,25,2,P1,V12,5"
   name_second  | false         | 2          | "qty;part;angle;flange;thickness;punch;die\n5;@;90;25;2;P1;V12"
   order_row    | false         | 1          | "Part,Qty\n@,5"
   html_row     | true          | 1          | "<table><tr><td>Part<td>Qty<tr><td>@<td>5</table>"
@@ -1142,7 +1128,7 @@ test "a heading and a cell with the same text are charged as one part" (
 test "a body's versions are matched by the same names, in earlier mail too" {
   (heading, cell) = each(("Part 1", "Part 1"), ("Part: Lid   left", "Lid left"))
   list = list_of("@").replace("Part: @", heading)
-  rows = "part,angle,flange,thickness,punch,die\n{cell},90,25,2,P1,V12"
+  rows = "{titles}\n{cell},90,25,2,P1,V12"
   expect flaws_in(two_versions(list, rows.replace("90", "45"))) == [disagreement]
   expect flaws_in(two_versions(list, rows.replace("90", "<s>90</s>"))).map(flaw => flaw == "")
     == [false]
@@ -1157,6 +1143,5 @@ test "cells that differ in more than that are different parts" {
     "Tray (qty 6)",
   ]
   rows = names.map(name => "{name},90,25,2,P1,V12\n").join("")
-  expect read(plain("part,angle,flange,thickness,punch,die\n{rows}")).parts
-    == names.map(name => part_named(name))
+  expect read(plain("{titles}\n{rows}")).parts == names.map(name => part_named(name))
 }

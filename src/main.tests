@@ -2,15 +2,17 @@
 import codec
 import server/scenarios { CommandResult, run_command, start_command, write_file }
 import ./drawn_mail { DrawnMailbox, DrawnRequest, DrawnShop, Small }
+import ./messages { html, multipart, plain }
 import ./printed
-import ./samples { html, multipart, plain, shop_json }
+import ./samples {
+  clip_list, foot, hooked, lid_list, right, shallow, sharp, shop_json, thin, titles, tray_list,
+}
 
 const requests: Str = embed "../examples/requests.mbox"
 const quotes: Str = embed "../examples/quotes.txt"
 const readme: Str = embed "../README.md"
 
 const separator = "From ann@example.com Tue Jan  5 09:12:00 2027\n"
-const lid = "Part: Lid\nBend: angle 90, flange 25, thickness 2, punch P1, die V12\n"
 
 fn with_tool(scene: fn()) {
   scenarios.run(main, autostart: false, files: [("shop", shop_json), ("mail", requests)], scene)
@@ -102,7 +104,7 @@ test "however groups share stations, their subtotals add up to the total" (
 
 test "each request pays for its own setups" with scenarios {
   with_tool(() => {
-    expect run_on("{separator}\n{lid}\n".repeat(2)) == CommandResult {
+    expect run_on("{separator}\n{lid_list}\n".repeat(2)) == CommandResult {
       stdout: "{lid_quote(1)}\n{lid_quote(2)}",
       stderr: "bend-quotes: 2 quotes\n",
     }
@@ -125,7 +127,7 @@ test "each unreadable part is explained" with scenarios {
     "Part: B\nBend: angle 90\n",
     "Part: C\nBend: angle 90, flange 25, thickness 2, punch P9, die V12\n",
     "Part: D\nBend: angle 90, flange 25, thickness 5.5, punch P3, die V32\n",
-    "{lid}Bend: angle 90, flange 25, thickness 1, punch P1, die V12\n",
+    "{lid_list}{thin}\n",
   ]
 
   with_tool(() => {
@@ -143,18 +145,19 @@ test "each unreadable part is explained" with scenarios {
 
 test "a sender can't forge a line, hide a request or swallow the next one" with scenarios {
   with_tool(() => {
-    expect run_on("{separator}Subject: =?utf-8?Q?a=0ATime=1B?=\n\n{lid}").stdout
+    expect run_on("{separator}Subject: =?utf-8?Q?a=0ATime=1B?=\n\n{lid_list}").stdout
       == lid_quote(1, "a\u{fffd}Time\u{fffd}")
 
-    second = "\n{separator}X-IMAP: 1 2\n\n{lid}"
-    expect run_on("{separator}Content-Length: {lid.size + second.size}\n\n{lid}{second}").stdout
-      == "{lid_quote(1)}\n{lid_quote(2)}"
+    second = "\n{separator}X-IMAP: 1 2\n\n{lid_list}"
+    expect run_on(
+      "{separator}Content-Length: {lid_list.size + second.size}\n\n{lid_list}{second}"
+    ).stdout == "{lid_quote(1)}\n{lid_quote(2)}"
   })
 }
 
 test "a mail server's own first message isn't a request" with scenarios {
   with_tool(() => {
-    expect run_on("{separator}X-IMAP: 1 2\n\nFolder data\n\n{separator}\n{lid}").stdout
+    expect run_on("{separator}X-IMAP: 1 2\n\nFolder data\n\n{separator}\n{lid_list}").stdout
       == lid_quote(1)
   })
 }
@@ -184,16 +187,12 @@ test "lost output ends the run with 3" with scenarios {
   })
 }
 
-const right = "Bend: angle 90, flange 25, thickness 2, punch P1, die V12\n"
-const sharp = "Bend: angle 45, flange 25, thickness 2, punch P1, die V12\n"
-const tray = "Part: Tray\n{right}"
-const clip = "Part: Clip\nBend: angle 90, flange 25, thickness 1, punch P1, die V12\n"
 const original = "-----Original Message-----\n"
 
 const earlier_header =
   "From: Ann Lee\nSent: Monday, January 4, 2027 9:12 AM\nTo: Quotes\nSubject: Covers\n\n"
 
-const earlier_lid = "{earlier_header}{lid}{right}"
+const earlier_lid = "{earlier_header}{lid_list}{right}\n"
 
 const light_group = "Setups\n  Light  punch P1, die V12  600 s\nGroup 1: Light\n"
 const earlier_warning = "Warnings\n  a bend list in earlier mail wasn't read\n"
@@ -226,7 +225,7 @@ fn expect_quotes(mailbox: Str, exit_code: u8, stdout: Str) {
 }
 
 test "a reply isn't charged for the parts in its earlier mail" with scenarios {
-  body = "Please quote just this new one:\n\n{tray}\n{original}{earlier_lid}"
+  body = "Please quote just this new one:\n\n{tray_list}\n{original}{earlier_lid}"
   quote = "{heading("RE: Covers")}{light_group}  Tray  1 bend x 17 s  17 s\n"
     + "{earlier_warning}Time\n{light_times(17)}"
   with_tool(() => expect_quotes(message("RE: Covers", plain(body)), 1, quote))
@@ -235,8 +234,8 @@ test "a reply isn't charged for the parts in its earlier mail" with scenarios {
 fn divs(text: Str) -> Text { text.lines().map(line => "<div>{line}</div>").join("") }
 
 test "a reply may revise a part of its earlier mail" with scenarios {
-  revised = "{lid}{right}{right}"
-  earlier_lists = "{lid}{right}Part: Clip\n{sharp}"
+  revised = "{lid_list}{right}\n{right}\n"
+  earlier_lists = "{lid_list}{right}\nPart: Clip\n{sharp}\n"
   html_header = "<hr><div><b>From:</b> Ann Lee<br>\n<b>Sent:</b> 4 January 2027 09:12<br>\n"
     + "<b>To:</b> Quotes</div><div><br></div>"
   content = multipart("alternative", [
@@ -277,8 +276,8 @@ test "a reply with no list of its own is quoted on its attachments alone" with s
 
 test "a forward is read whole, and a reply that leaves out no list has no warning" with scenarios {
   mailbox = message("FW: Covers", plain("Please quote this.\n\n{original}{earlier_lid}"))
-    + message("RE: Hello", plain("{tray}{original}{earlier_header}Send us your list.\n"))
-    + message("RE: Hello", plain("From: the drawing office\n\n{tray}"))
+    + message("RE: Hello", plain("{tray_list}{original}{earlier_header}Send us your list.\n"))
+    + message("RE: Hello", plain("From: the drawing office\n\n{tray_list}"))
 
   tray_quote = "{light_group}  Tray  1 bend x 17 s  17 s\nTime\n{light_times(17)}"
   with_tool(
@@ -330,11 +329,9 @@ test "a row of a pasted table is shown with spaces between its cells" with scena
 
 test "a subject that's folded with a tab is shown on one line" with scenarios {
   with_tool(
-    () => expect_quotes(message("New\n\tcovers", plain(lid)), 0, lid_quote(1, "New covers"))
+    () => expect_quotes(message("New\n\tcovers", plain(lid_list)), 0, lid_quote(1, "New covers"))
   )
 }
-
-const titles = "part,angle,flange,thickness,punch,die"
 
 // Each row is given with commas between its cells.
 fn html_rows(rows: [Text], start_tag: Str = "<tr>") -> Text {
@@ -451,14 +448,12 @@ test "a raised digit doesn't join its number, even in the plain version" with sc
   with_tool(() => expect_quotes(message("Lids", content), 1, quote))
 }
 
-const shallow = "Bend: angle 135, flange 25, thickness 2, punch P1, die V12\n"
-
 fn in_two_versions(text: Str, page: Str) -> Text {
   multipart("alternative", [plain(text), html(page.replace("\n", "<br>\n"))])
 }
 
 test "a part is unreadable if the body's versions give it different bends" with scenarios {
-  (short, long) = ("{lid}{tray}", "{lid}{shallow}{tray}")
+  (short, long) = ("{lid_list}{tray_list}", "{lid_list}{shallow}\n{tray_list}")
   (text, page) = each((short, long), (long, short))
   quote = "{heading("Lids")}{light_group}  Tray  1 bend x 17 s  17 s\n"
     + with_unreadable(["Lid  the body's plain and HTML versions give it different bends"], 17)
@@ -468,7 +463,7 @@ test "a part is unreadable if the body's versions give it different bends" with 
 const lid_and_tray = "  Lid   2 bends x 17 s  34 s\n  Tray   1 bend x 17 s  17 s\n"
 
 test "a part that only the body's other version lists gives a warning" with scenarios {
-  content = in_two_versions("{lid}{shallow}{tray}", "{lid}{shallow}{clip}")
+  content = in_two_versions("{lid_list}{shallow}\n{tray_list}", "{lid_list}{shallow}\n{clip_list}")
   quote = "{heading("Clips")}{light_group}{lid_and_tray}"
     + "Warnings\n  \"Clip\" is listed only in the body's other version\nTime\n{light_times(51)}"
   with_tool(() => expect_quotes(message("Clips", content), 1, quote))
@@ -476,7 +471,7 @@ test "a part that only the body's other version lists gives a warning" with scen
 
 test "a part that the plain version has wrapped goes by the HTML" with scenarios {
   rest = "degrees, flange length 25 mm, material thickness 2 mm, punch P1, die V12"
-  page = "Part: Lid\nBend 1: angle 90 {rest}\nBend 2: angle 135 {rest}\n\n{tray}"
+  page = "Part: Lid\nBend 1: angle 90 {rest}\nBend 2: angle 135 {rest}\n\n{tray_list}"
   content = in_two_versions(page.replace("mm, punch", "mm,\npunch"), page)
   quote = "{heading("Lids")}{light_group}{lid_and_tray}Time\n{light_times(51)}"
   with_tool(() => expect_quotes(message("Lids", content), 0, quote))
@@ -497,7 +492,7 @@ test "three stations are set up in place of one, if that saves a second" with sc
 
   with_tool(() => {
     write_file("shop", "\{\"stations\": [{stations.join(",")}], \"rates\": {rates}}")
-    expect_quotes(message("Lids", plain("Part: Lid\n{sharp}{right}{shallow}")), 0, """
+    expect_quotes(message("Lids", plain("Part: Lid\n{sharp}\n{right}\n{shallow}\n")), 0, """
       {heading("Lids")}Setups
         Low     punch P1, die V12  200 s
         Middle  punch P1, die V12  200 s
@@ -511,7 +506,7 @@ test "three stations are set up in place of one, if that saves a second" with sc
 }
 
 test "a quantity in a name isn't applied, and gives a warning" with scenarios {
-  body = ["Lid x 250", "Box 250", "Tray x40"].map(name => "Part: {name}\n{right}").join("\n")
+  body = ["Lid x 250", "Box 250", "Tray x40"].map(name => "Part: {name}\n{right}\n").join("\n")
   with_tool(() => expect_quotes(message("In a name", plain(body)), 1, """
     {heading("In a name")}{light_group}  Lid x 250  1 bend x 17 s  17 s
       Box 250    1 bend x 17 s  17 s
@@ -524,13 +519,11 @@ test "a quantity in a name isn't applied, and gives a warning" with scenarios {
     """))
 }
 
-const foot = "Bend: angle 90, flange 25, thickness 4, punch P3, die V32\n"
-
 const both_setups =
   "Setups\n  Light  punch P1, die V12   600 s\n  Heavy  punch P3, die V32  1200 s\n"
 
 test "each part is timed by its quantity" with scenarios {
-  body = "Part: Lid\nQty: 250\n{right.repeat(4)}\n{tray}QUANTITY 40 pcs\n{right}\nPart: Foot\n{foot}\nqty: 1\n"
+  body = "Part: Lid\nQty: 250\n{"{right}\n".repeat(4)}\n{tray_list}QUANTITY 40 pcs\n{right}\n\nPart: Foot\n{foot}\n\nqty: 1\n"
   with_tool(() => expect_quotes(message("Covers", plain(body)), 0, """
     {heading("Covers")}{both_setups}Group 1: Light
       Lid   250 pcs x 4 bends x 17 s  17000 s
@@ -547,11 +540,10 @@ test "each part is timed by its quantity" with scenarios {
 }
 
 test "a quote has as many options as the quoted part with the most breaks" with scenarios {
-  even =
-    "Part: Lid\nQty: 10/50/100\n{right}{right}\nPart: Clip\nQty: 5\n{right.replace("ss 2", "ss 1")}"
+  even = "Part: Lid\nQty: 10/50/100\n{right}\n{right}\n\nPart: Clip\nQty: 5\n{thin}\n"
   uneven =
-    "Part: Lid\nQuantities: 10, 25, 50, 100 off\n{right}\nPart: Foot\n{foot}Qty: 200 / 20\n\n"
-      + "Part: Hem\nQty: 1/2/3/4/5\n{right.replace("90", "10")}"
+    "Part: Lid\nQuantities: 10, 25, 50, 100 off\n{right}\n\nPart: Foot\n{foot}\nQty: 200 / 20\n\n"
+      + "Part: Hem\nQty: 1/2/3/4/5\n{right.replace("90", "10")}\n"
   mailbox = message("Breaks", plain(even)) + message("Uneven breaks", plain(uneven))
   with_tool(() => expect_quotes(mailbox, 1, """
     {heading("Breaks")}{light_group}  Lid   10/50/100 pcs x 2 bends x 17 s  340 s  1700 s  3400 s
@@ -586,9 +578,9 @@ test "a quantity is up to eight whole numbers from 1 to a million" with scenario
     ("Half", "2.5"),
     ("Open", "TBC"),
     ("Nine", "1/2/3/4/5/6/7/8/9"),
-  ].map(((name, quantity)) => "Part: {name}\nQty: {quantity}\n{right}")
+  ].map(((name, quantity)) => "Part: {name}\nQty: {quantity}\n{right}\n")
   mailbox = message("Edges", plain(edges.join("\n")))
-    + message("Eight", plain("Part: Lid\nQty: 1/2/3/4/5/6/7/8 each\n{right}"))
+    + message("Eight", plain("Part: Lid\nQty: 1/2/3/4/5/6/7/8 each\n{right}\n"))
 
   with_tool(() => expect_quotes(mailbox, 1, """
     {heading("Edges")}{light_group}  Most  1000000 pcs x 1 bend x 17 s  17000000 s
@@ -621,7 +613,7 @@ test "a quantity is up to eight whole numbers from 1 to a million" with scenario
 test "a quantity below a table with names, or below a note, only warns" with scenarios {
   rows = "{titles}\nLid,90,25,2,P1,V12\nTray,90,25,2,P1,V12\n"
   mailbox = message("Below a table", plain("{rows}\nQty: 10, 25, 50, 100\n"))
-    + message("Below a note", plain("{lid}\nPlease deburr.\nQty: 250\n"))
+    + message("Below a note", plain("{lid_list}\nPlease deburr.\nQty: 250\n"))
 
   with_tool(() => expect_quotes(mailbox, 1, """
     {heading("Below a table")}{light_group}  Lid   1 bend x 17 s  17 s
@@ -670,10 +662,11 @@ test "a quantity may be on any of a part's rows" with scenarios {
 }
 
 test "a quantity counts in the body and in an attachment, but not in earlier mail" with scenarios {
-  earlier = "From: Ann\nSent: Monday\n\nPart: Lid\nQty: 250\n{right}\nPart: Tray\nQty: 40\n{right}"
-  reply = plain("Part: Lid\nQty: 500\n{right}\n{tray}\n{original}{earlier}")
+  earlier =
+    "From: Ann\nSent: Monday\n\nPart: Lid\nQty: 250\n{right}\n\nPart: Tray\nQty: 40\n{right}\n"
+  reply = plain("Part: Lid\nQty: 500\n{right}\n\n{tray_list}\n{original}{earlier}")
   attaching = with_csv(
-    "Part: Tray\nQty: 10\n\nPart: Lid\nQty: 250\n{right}",
+    "Part: Tray\nQty: 10\n\nPart: Lid\nQty: 250\n{right}\n",
     "Lid,90,25,2,P1,V12,250 pcs\nTray,90,25,2,P1,V12,20\n",
     "{titles},quantity",
   )
@@ -704,8 +697,8 @@ test "a quantity counts in the body and in an attachment, but not in earlier mai
 
 test "a quantity counts in either version of a body, and so does a strike on it" with scenarios {
   differing = in_two_versions(
-    "Part: Lid\nQty: 250\n{right}{tray}",
-    "Part: Lid\nQty: 500\n{right}Part: Tray\nQty: 40\n{right}",
+    "Part: Lid\nQty: 250\n{right}\n{tray_list}",
+    "Part: Lid\nQty: 500\n{right}\nPart: Tray\nQty: 40\n{right}\n",
   )
 
   note = "Part: Lid\nQty: 250\nPart: Tray\nQty: 40\n"
@@ -752,8 +745,6 @@ test "an order list gives the quantities for an attached bend list" with scenari
     """))
 }
 
-const hooked = "Bend: angle 90, flange 25, thickness 2, punch G2, die V12\n"
-
 fn expect_subtotals(mailbox: Str, exit_code: u8, stdout: Str) {
   run = run_command("--subtotals --shop shop -", input: mailbox)
   expect run.stdout == stdout
@@ -761,21 +752,25 @@ fn expect_subtotals(mailbox: Str, exit_code: u8, stdout: Str) {
 }
 
 test "with --subtotals, a group ends with its setup and its subtotal" with scenarios {
-  with_tool(() => expect_subtotals(message("Covers", plain("{lid}{right}\n{clip}")), 0, """
-    {heading("Covers")}{light_group}  Lid       2 bends x 17 s   34 s
-      Clip       1 bend x 12 s   12 s
-      Setup                     600 s
-      Subtotal                  646 s
-    Time
-    {light_times(46)}
-    """))
+  with_tool(
+    () => expect_subtotals(message("Covers", plain("{lid_list}{right}\n\n{clip_list}")), 0, """
+      {heading("Covers")}{light_group}  Lid       2 bends x 17 s   34 s
+        Clip       1 bend x 12 s   12 s
+        Setup                     600 s
+        Subtotal                  646 s
+      Time
+      {light_times(46)}
+      """)
+  )
 }
 
 test "each group has a subtotal for each of the quote's options, if they're asked for"
     with scenarios {
   mailbox = message(
     "Breaks",
-    plain("Part: Lid\nQty: 10/50\n{right}{right}\n{clip}Qty: 5\n\nPart: Foot\nQty: 4/8/20\n{foot}"),
+    plain(
+      "Part: Lid\nQty: 10/50\n{right}\n{right}\n\n{clip_list}Qty: 5\n\nPart: Foot\nQty: 4/8/20\n{foot}\n"
+    ),
   )
 
   times = """
@@ -813,7 +808,7 @@ test "each group has a subtotal for each of the quote's options, if they're aske
 }
 
 test "a group's setup covers all of its stations" with scenarios {
-  body = "Part: Channel, left hand\n{sharp}{hooked}\nPart: Foot\n{foot}{foot}"
+  body = "Part: Channel, left hand\n{sharp}\n{hooked}\n\nPart: Foot\n{foot}\n{foot}\n"
   with_tool(() => expect_subtotals(message("Channels", plain(body)), 0, """
     {heading("Channels")}Setups
       Acute      punch P1, die V12   720 s
@@ -837,7 +832,7 @@ test "a group's setup covers all of its stations" with scenarios {
 }
 
 test "a group isn't billed for a station that an earlier group pays for" with scenarios {
-  body = "{lid}Part: Channel\n{right}{hooked}Part: Hook\n{hooked}"
+  body = "{lid_list}Part: Channel\n{right}\n{hooked}\nPart: Hook\n{hooked}\n"
   with_tool(() => expect_subtotals(message("Shared", plain(body)), 0, """
     {heading("Shared")}Setups
       Light      punch P1, die V12  600 s
@@ -864,7 +859,8 @@ test "a group isn't billed for a station that an earlier group pays for" with sc
 }
 
 test "subtotals leave out unreadable parts, and change no warning" with scenarios {
-  body = "Part: Lid\nQty: 250\n{right.repeat(4)}\n{clip}\nPart: Foot\nQty: 50,100\n{foot}"
+  body =
+    "Part: Lid\nQty: 250\n{"{right}\n".repeat(4)}\n{clip_list}\nPart: Foot\nQty: 50,100\n{foot}\n"
   with_tool(() => expect_subtotals(message("Mixed", plain(body)), 1, """
     {heading("Mixed")}{light_group}  Lid       250 pcs x 4 bends x 17 s  17000 s
       Clip                 1 bend x 12 s     12 s
@@ -883,9 +879,9 @@ test "subtotals leave out unreadable parts, and change no warning" with scenario
 }
 
 test "each quote has its own subtotals, and one with no groups has none" with scenarios {
-  mailbox = message("First", plain(lid))
+  mailbox = message("First", plain(lid_list))
     + message("Hello", plain("Are you open on Friday?\n"))
-    + message("Third", plain("Part: Tray\nQty: 1\n{right.repeat(3)}"))
+    + message("Third", plain("Part: Tray\nQty: 1\n{"{right}\n".repeat(3)}"))
 
   with_tool(() => expect_subtotals(mailbox, 1, """
     {heading("First")}{light_group}  Lid       1 bend x 17 s   17 s
@@ -910,7 +906,7 @@ test "each quote has its own subtotals, and one with no groups has none" with sc
 }
 
 test "a part that only the other version lists is left out, even with a quantity" with scenarios {
-  content = in_two_versions("{lid}\n{clip}", "{lid}\nPart: Tray\nQty: 40\n{right}")
+  content = in_two_versions("{lid_list}\n{clip_list}", "{lid_list}\nPart: Tray\nQty: 40\n{right}\n")
   with_tool(() => expect_quotes(message("Two versions", content), 1, """
     {heading("Two versions")}{light_group}  Lid   1 bend x 17 s  17 s
       Clip  1 bend x 12 s  12 s
@@ -933,10 +929,10 @@ fn times_of(setup: Int, bending: Int) -> Text {
 const many_lids = "  Lid  250 pcs x 1 bend x 17 s  4250 s\n"
 
 test "a heading may give its part's quantity" with scenarios {
-  headings = "Part: Lid, Qty: 250\n{right}\n{clip.replace("Clip", "Clip (qty 40)")}\n"
-    + "Part: Qty plate  Quantity: 10/50 pcs\n{right}"
+  headings = "Part: Lid, Qty: 250\n{right}\n\n{clip_list.replace("Clip", "Clip (qty 40)")}\n"
+    + "Part: Qty plate  Quantity: 10/50 pcs\n{right}\n"
   sheet = csv("Angle,Flange,Thickness,Punch,Die\n90,25,2,P1,V12\n", "Part:,Lid,Qty:,250")
-  cells = html("<table>{html_rows(["Part: Lid,Qty: 250"])}</table>{right}")
+  cells = html("<table>{html_rows(["Part: Lid,Qty: 250"])}</table>{right}\n")
   mailbox = message("Lines", plain(headings)) + message("Sheet", sheet) + message("Cells", cells)
   lids = "{light_group}{many_lids}Time\n{times_of(600, 4250)}"
   with_tool(() => expect_quotes(mailbox, 0, """
@@ -954,7 +950,7 @@ test "a heading may give its part's quantity" with scenarios {
     """))
 }
 
-const lid_and_clip = "{lid}\nPart: Clip\n{right}\n"
+const lid_and_clip = "{lid_list}\nPart: Clip\n{right}\n\n"
 
 // The end of a quote of 40 Clips, with this reason that Lid is unreadable, and any warnings.
 fn clips_without_lid(reason: Str, warnings: Str = "") -> Text {
@@ -963,7 +959,7 @@ fn clips_without_lid(reason: Str, warnings: Str = "") -> Text {
 }
 
 test "a quantity's title may have a unit or a number" with scenarios {
-  with_unit = "{lid}\nPart: Tray, Qty: TBC\n{right}\nPart,Qty (pcs)\nLid,250\n"
+  with_unit = "{lid_list}\nPart: Tray, Qty: TBC\n{right}\n\nPart,Qty (pcs)\nLid,250\n"
   numbered = "{lid_and_clip}Part,Qty 1,Qty 2,Qty 3\nLid,10,50,100\nClip,40,,\n"
   mailbox = message("Unit", plain(with_unit)) + message("Numbered", plain(numbered))
   warnings = "Warnings\n{unread_numbers(["Qty 1", "Qty 2", "Qty 3"])}"
@@ -988,9 +984,9 @@ fn lid_with_unread_numbers(column_titles: [Text]) -> Text {
 
 test "a price grid gives a warning for each number in its titles" with scenarios {
   grid = csv("Lid,90,25,2,P1,V12,,,\n", "{titles},Qty 10,Qty 50,Qty 100")
-  order = plain("{lid}\nPart,Qty 10,Qty 50\nLid,,\n")
+  order = plain("{lid_list}\nPart,Qty 10,Qty 50\nLid,,\n")
   rows = html_rows(["Part,Quantity 25,Qty (50 pcs)", "Lid,&nbsp;,&nbsp;"])
-  pasted = html("Part: Lid<br>{right}<br><br><table>{rows}</table>")
+  pasted = html("Part: Lid<br>{right}\n<br><br><table>{rows}</table>")
   mailbox = message("Grid", grid) + message("Order list", order) + message("Pasted", pasted)
   with_tool(() => expect_quotes(mailbox, 1, """
     {heading("Grid")}{lid_with_unread_numbers(["Qty 10", "Qty 50", "Qty 100"])}
@@ -1013,8 +1009,8 @@ test "a target price under a title's number isn't quoted as pieces without a war
 
 test "a price grid gives its warning, though the plain version has lost its columns"
     with scenarios {
-  text = "{lid}\nPlease fill in:\nPart Qty 100\nLid 3\n"
-  page = "{divs(lid)}<br>Please fill in:<table>{html_rows(["Part,Qty 100", "Lid,3"])}</table>"
+  text = "{lid_list}\nPlease fill in:\nPart Qty 100\nLid 3\n"
+  page = "{divs(lid_list)}<br>Please fill in:<table>{html_rows(["Part,Qty 100", "Lid,3"])}</table>"
   versions = multipart("alternative", [plain(text), html(page)])
   with_tool(() => expect_quotes(message("Grid", versions), 1, """
     {heading("Grid")}{light_group}  Lid  3 pcs x 1 bend x 17 s  51 s
@@ -1041,9 +1037,9 @@ test "a header's warnings come once, in its columns' order" with scenarios {
 
 test "a number in a field's title, a heading or earlier mail gives no warning" with scenarios {
   sheet = csv("Lid,90,25,2,P1,V12,250,\n", "{titles},Qty (pcs),Angle 2")
-  reply = "Part: Lid\nQty: 250\n{right}\n-----Original Message-----\nPart,Qty 10,Qty 50\nLid,,\n"
+  reply = "Part: Lid\nQty: 250\n{right}\n\n-----Original Message-----\nPart,Qty 10,Qty 50\nLid,,\n"
   mailbox = message("No number", sheet)
-    + message("Heading", plain("Part: Lid (qty 250)\n{right}"))
+    + message("Heading", plain("Part: Lid (qty 250)\n{right}\n"))
     + message("RE: Grid", plain(reply))
 
   lids = "{light_group}{many_lids}Time\n{times_of(600, 4250)}"
@@ -1079,8 +1075,8 @@ test "a value with no title makes its part unreadable, or warns if it's on the l
 }
 
 test "a heading and a cell with the same text are one part" with scenarios {
-  twice = with_csv("Part 1\nQty: 250\n{right}", "Part 1,90,25,2,P1,V12,250\n", "{titles},Qty")
-  order = plain("Part 1\n{right}\nPart,Qty\nPart 1,250\n")
+  twice = with_csv("Part 1\nQty: 250\n{right}\n", "Part 1,90,25,2,P1,V12,250\n", "{titles},Qty")
+  order = plain("Part 1\n{right}\n\nPart,Qty\nPart 1,250\n")
   spaces = multipart("mixed", [
     html(html_table(html_rows(["Lid&nbsp; left,90,25,2,P1,V12"]))),
     csv("Lid  left,90,25,2,P1,V12\n"),
@@ -1198,7 +1194,8 @@ fn encoded(kind: Str, name: Str, base64: Str) -> Text {
 }
 
 test "flowed, quoted-printable and base64 texts are decoded and quoted" with scenarios {
-  flowed = "Content-Type: text/plain; format=flowed\n\n{lid.replace(" thickness", " \nthickness")}"
+  flowed =
+    "Content-Type: text/plain; format=flowed\n\n{lid_list.replace(" thickness", " \nthickness")}"
   latin = "Content-Type: text/plain; charset=iso-8859-1\n"
     + "Content-Transfer-Encoding: quoted-printable\n\n"
     + "Part: Caf=E9 sign\nBend: angle 90=B0, flange 25, thick=\nness 1, punch P1, die V12\n"
@@ -1224,13 +1221,13 @@ test "flowed, quoted-printable and base64 texts are decoded and quoted" with sce
 
 test "an attached message is quoted, and a drawing or a quoted list only warns" with scenarios {
   attaching = multipart("mixed", [
-    plain(lid),
-    "Content-Type: message/rfc822\n\nSubject: Trays\n\n{tray}{shallow}",
+    plain(lid_list),
+    "Content-Type: message/rfc822\n\nSubject: Trays\n\n{tray_list}{shallow}\n",
     "Content-Type: application/pdf\nContent-Disposition: attachment; filename=lid.pdf\n\n%PDF-1.4\n",
   ])
 
   mailbox = message("Attached", attaching)
-    + message("Quoted", plain("{lid}\nYou wrote:\n> Part: Tray\n> {right}"))
+    + message("Quoted", plain("{lid_list}\nYou wrote:\n> Part: Tray\n> {right}\n"))
   with_tool(() => expect_quotes(mailbox, 1, """
     {heading("Attached")}{light_group}  Lid    1 bend x 17 s  17 s
       Tray  2 bends x 17 s  34 s
@@ -1248,7 +1245,7 @@ test "an attached message is quoted, and a drawing or a quoted list only warns" 
 
 test "a damaged attachment's part is unreadable, and the body's is quoted" with scenarios {
   rows = codec.base64("{titles}\nFoot,90,60,4,P3,V32\n\n\n")
-  content = multipart("mixed", [plain(lid), encoded("text/csv", "bends.csv", "{rows}\n!!!\n")])
+  content = multipart("mixed", [plain(lid_list), encoded("text/csv", "bends.csv", "{rows}\n!!!\n")])
   with_tool(() => expect_quotes(message("Damaged", content), 1, """
     {heading("Damaged")}{light_group}  Lid  1 bend x 17 s  17 s
     Unreadable parts
@@ -1262,8 +1259,8 @@ test "a damaged attachment's part is unreadable, and the body's is quoted" with 
 
 test "parts share the one station that makes both, and those that the shop can't make add none"
     with scenarios {
-  body = "{lid}Part: Hook\n{sharp}Part: Step\n{right}{right.replace("ss 2", "ss 1")}"
-    + "Part: Slab\n{foot.replace("ss 4", "ss 6")}Part: Bead\n{right.replace("P1", "R9")}"
+  body = "{lid_list}Part: Hook\n{sharp}\nPart: Step\n{right}\n{thin}\n"
+    + "Part: Slab\n{foot.replace("ss 4", "ss 6")}\nPart: Bead\n{right.replace("P1", "R9")}\n"
   with_tool(() => expect_quotes(message("Shop", plain(body)), 1, """
     {heading("Shop")}Setups
       Acute  punch P1, die V12  720 s
@@ -1280,7 +1277,7 @@ test "parts share the one station that makes both, and those that the shop can't
 }
 
 test "a shared station is in the first group's subtotal, in each option" with scenarios {
-  body = "Part: Lid\nQty: 10/50\n{shallow}Part: Channel\nQty: 5\n{shallow}{hooked}"
+  body = "Part: Lid\nQty: 10/50\n{shallow}\nPart: Channel\nQty: 5\n{shallow}\n{hooked}\n"
   with_tool(() => expect_subtotals(message("Shared", plain(body)), 0, """
     {heading("Shared")}Setups
       Light      punch P1, die V12  600 s
@@ -1303,8 +1300,8 @@ test "a shared station is in the first group's subtotal, in each option" with sc
 }
 
 test "a price grid that both versions have gives its warning once" with scenarios {
-  page = "{divs(lid)}<br><table>{html_rows(["Part,Qty 100", "Lid,3"])}</table>"
-  versions = multipart("alternative", [plain("{lid}\nPart,Qty 100\nLid,3\n"), html(page)])
+  page = "{divs(lid_list)}<br><table>{html_rows(["Part,Qty 100", "Lid,3"])}</table>"
+  versions = multipart("alternative", [plain("{lid_list}\nPart,Qty 100\nLid,3\n"), html(page)])
   with_tool(() => expect_quotes(message("Both", versions), 1, """
     {heading("Both")}{light_group}  Lid  3 pcs x 1 bend x 17 s  51 s
     Warnings
@@ -1315,7 +1312,10 @@ test "a price grid that both versions have gives its warning once" with scenario
 
 test "a value with no title refuses its part from the version that isn't chosen" with scenarios {
   order = "<br><table>{html_rows(["Part,Qty,", "Lid,10,50", "Clip,5,"])}</table>"
-  versions = multipart("alternative", [plain(lid + clip), html(divs(lid + clip) + order)])
+  versions = multipart("alternative", [
+    plain(lid_list + clip_list),
+    html(divs(lid_list + clip_list) + order),
+  ])
   with_tool(() => expect_quotes(message("No title", versions), 1, """
     {heading("No title")}{light_group}  Clip  5 pcs x 1 bend x 12 s  60 s
     {with_unreadable(["Lid  a value in its row has no title"], 60)}
@@ -1340,8 +1340,8 @@ test "a quantity is found below a merged bend, and beside a name that's merged a
 
 test "a struck-out heading refuses just its own part, and a struck-out mention warns"
     with scenarios {
-  struck_heading = "{lid}<del>Part: Tray</del>\n{right}"
-  struck_mention = "<span style=\"text-decoration:line-through\">Part: Lid</span>\n\n{lid}"
+  struck_heading = "{lid_list}<del>Part: Tray</del>\n{right}\n"
+  struck_mention = "<span style=\"text-decoration:line-through\">Part: Lid</span>\n\n{lid_list}"
   mailbox = message("Struck heading", html(struck_heading.replace("\n", "<br>")))
     + message("Struck mention", html(struck_mention.replace("\n", "<br>")))
   with_tool(() => expect_quotes(mailbox, 1, """

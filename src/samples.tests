@@ -1,5 +1,5 @@
-// Values that several modules' tests share.
-import ./bends { Bend, Degrees, Millimeters }
+// The shop, bends and lists that the tests of many subjects share.
+import ./bends { Bend, Degrees, Millimeters, Part }
 import ./shop { Shop }
 
 pub const shop_json: Str = embed "../examples/shop.json"
@@ -16,24 +16,24 @@ pub fn bend(
   Bend { angle, flange: 25, thickness, punch, die }
 }
 
-pub fn multipart(kind: Str, pieces: [Text]) -> Text {
-  body = pieces.map(piece => "--{kind}\n{piece}\n").join("")
-  "Content-Type: multipart/{kind}; boundary={kind}\n\n{body}--{kind}--\n"
-}
+pub fn part_named(name: Str) -> Part { Part { name, bends: [bend(90)] } }
 
-pub fn plain(text: Str) -> Text { "Content-Type: text/plain; charset=utf-8\n\n{text}" }
+// Bends' lines. The shop makes the first three at Light, and the others at Acute, Gooseneck and
+// Heavy.
+pub const right = "Bend: angle 90, flange 25, thickness 2, punch P1, die V12"
+pub const shallow: Text = right.replace("90", "135")
+pub const thin: Text = right.replace("thickness 2", "thickness 1")
+pub const sharp: Text = right.replace("90", "45")
+pub const hooked: Text = right.replace("P1", "G2")
+pub const foot = "Bend: angle 90, flange 25, thickness 4, punch P3, die V32"
 
-pub fn html(page: Str) -> Text { "Content-Type: text/html; charset=utf-8\n\n{page}" }
+pub const titles = "part,angle,flange,thickness,punch,die"
+pub const right_cells = "90,25,2,P1,V12"
+pub const sharp_cells = "45,25,2,P1,V12"
 
-// The forms in which a mail program may send the lines of a body.
-pub type Form = as_plain | as_crlf | as_divs | as_paragraphs | as_both
+pub const lid_list = "Part: Lid\n{right}\n"
+pub const tray_list = "Part: Tray\n{right}\n"
+pub const clip_list = "Part: Clip\n{thin}\n"
 
-pub fn Form.body(self, text: Str) -> Text {
-  match self {
-    :as_plain => plain(text)
-    :as_crlf => plain(text).replace("\n", "\r\n")
-    :as_divs => html(text.lines().map(line => "<div>\n{line} <br></div>").join(""))
-    :as_paragraphs => html(text.lines().map(line => "<p>{line}</p>").join("\n"))
-    :as_both => multipart("alternative", [plain(text), Form.as_divs.body(text)])
-  }
-}
+// Its degree sign makes each test of it depend on the text's charset too.
+pub fn list_of(name: Str) -> Text { "Part: {name}\n{right.replace("90", "90°")}\n" }

@@ -1,9 +1,9 @@
-import ./samples { bend }
+import ./samples { bend, titles }
 
-fn read_row(titles: Str, line: Str) -> Row? { try header(titles)?.row(line) }
+fn read_row(first: Str, line: Str) -> Row? { try header(first)?.row(line) }
 
 test "columns are found by their titles, in any order and layout" {
-  (titles, line) = each(
+  (first, line) = each(
     ("Die,Part,Angle (deg),flange_mm,Material thickness [mm],Punch", `V12,"Lid, top",90,25,2,P1`),
     (
       "| **Part** | Angle | Flange | Thickness | Punch | Die |",
@@ -15,7 +15,7 @@ test "columns are found by their titles, in any order and layout" {
     ),
   )
 
-  row = read_row(titles, line) else panic("that's a row")
+  row = read_row(first, line) else panic("that's a row")
   expect row.name == "Lid, top" and fields.read_bend(row.values) == bend(90)
 }
 
@@ -34,12 +34,12 @@ test "a header may end in quantities" {
 }
 
 test "a quotation mark that opens or closes a CSV cell isn't a ditto mark" {
-  (titles, line, name) = each(
-    ("part,angle,flange,thickness,punch,die", `", top",90,25,2,P1,V12`, ", top"),
+  (first, line, name) = each(
+    (titles, `", top",90,25,2,P1,V12`, ", top"),
     ("note,part,angle,flange,thickness,punch,die,qty", `"steel,",Lid,90,25,2,P1,V12`, "Lid"),
   )
 
-  expect read_row(titles, line)?.name == name
+  expect read_row(first, line)?.name == name
 }
 
 test "a field's name and a whole number are another column for that field" {
