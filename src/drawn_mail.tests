@@ -1,6 +1,6 @@
 // Draws a shop and a mailbox, and says from the spec alone what the printed quotes have to show.
 import codec
-import ./messages { Form, multipart }
+import ./messages { Form, attached, multipart }
 import ./printed { PrintedPart, PrintedQuote, PrintedSetup }
 
 // The stations overlap, and two of them have one punch with different dies.
@@ -64,6 +64,7 @@ data DrawnPart {
   ordered: DrawnQuantity? = none,  // the one in the order list
 }
 
+const utf8_text = "text/plain; charset=utf-8"
 const names: List<Text> = ["Lid", "Side panel", "B-7", "Tür"]
 type Parts = List<DrawnPart> where it.size <= 4
 pub data DrawnRequest { parts: Parts, form: Form, is_reply: Bool }
@@ -117,11 +118,6 @@ fn DrawnRequest.lists_in(self, place: Place) -> Text {
   text
 }
 
-fn attachment(name: Str, text: Str) -> Text {
-  "Content-Type: text/plain; charset=utf-8; name={name}\nContent-Transfer-Encoding: base64\n\n"
-    + codec.base64(text)
-}
-
 fn DrawnRequest.heading(self, number: Int) -> List<List<Text>> {
   subject = if @is_reply { "RE: Order {number}" } else { "Order {number}" }
   [["From", "buyer{number}@example.com"], ["Subject", subject], ["Date", "{number} Jan 2027"]]
@@ -154,11 +150,12 @@ pub fn DrawnRequest.message(self, number: Int) -> Text {
   "From ann@example.com Tue Jan  5 09:12:00 2027\n{header}"
     + multipart("mixed", [
       @form.body(body),
-      attachment("a.txt", @lists_in(:attached_lines)),
-      attachment("order.csv", order),
-      attachment(
+      attached("a.txt", utf8_text, codec.base64(@lists_in(:attached_lines))),
+      attached("order.csv", utf8_text, codec.base64(order)),
+      attached(
         "a.csv",
-        "part,angle,flange,thickness,punch,die,qty\n{@lists_in(:attached_table)}",
+        utf8_text,
+        codec.base64("part,angle,flange,thickness,punch,die,qty\n{@lists_in(:attached_table)}"),
       ),
     ])
     + "\n"

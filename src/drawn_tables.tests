@@ -1,7 +1,7 @@
 // Draws tables as a customer sees them, and checks the quote for each way of sending them.
 import ./bends { Part }
 import ./mail
-import ./messages { Form, html, multipart, plain }
+import ./messages { html, html_table, message, multipart, plain, two_versions }
 import ./outlines { outline }
 import ./quantities
 import ./quote
@@ -20,13 +20,9 @@ table Kind   | titles: Str                                 | cells: Str {
 
 fn cells_of(line: Str) -> List<Text> { line.split(',').map(cell => Text(cell)) }
 
-fn as_text(rows: Rows, separator: Str) -> Text {
-  rows.map(row => "{row.join(separator)}\n").join("")
-}
+fn joined(rows: Rows, separator: Str) -> List<Text> { rows.map(row => row.join(separator)) }
 
-fn as_page(rows: Rows) -> Text {
-  "<table>{rows.map(row => "<tr><td><p>{row.join("</p><td><p>")}</p>").join("")}</table>"
-}
+fn as_text(rows: Rows, separator: Str) -> Text { "{joined(rows, separator).join("\n")}\n" }
 
 // Returns the names of the parts that are quoted, and the warnings.
 fn outcome(message: Str) -> (List<Text>, List<Text>) {
@@ -62,7 +58,10 @@ test "no value in a table is dropped without a warning or a refusal" (
 
   lists = names.map(name => "Part: {name}\n{right}\n").join("")
   attached = "Content-Disposition: attachment\n{plain(lists)}"
-  body = each(plain(as_text(rows, each(",", ";", "\t", " | "))), html(as_page(rows)))
+  body = each(
+    plain(as_text(rows, each(",", ";", "\t", " | "))),
+    html(html_table(joined(rows, ","), :unclosed_paragraphs)),
+  )
   (quoted, warnings) =
     outcome(if kind is :order_list { multipart("mixed", [body, attached]) } else { body })
 
@@ -75,7 +74,10 @@ test "no value in a table is dropped without a warning or a refusal" (
   expect warnings == if has_left_value { ["a column with no title wasn't read"] } else { [] }
 
   // Such a value may be a price break, so it counts in the version that isn't chosen too.
-  versions = multipart("alternative", [plain(lists), html(as_page(rows))])
+  versions = multipart("alternative", [
+    plain(lists),
+    html(html_table(joined(rows, ","), :unclosed_paragraphs)),
+  ])
   expect outcome(versions).0 == whole
 }
 
@@ -187,18 +189,12 @@ test "a merged cell covers the rows that a browser gives it" {
     each(("2", ""), (`" +2px"`, ""), ("3", "<tr></tr>"), (each("0", "99999999999999999999"), ""))
 
   lid = "<tr><td rowspan={span}>Lid{values}{between}<tr>{values}"
-  expect outline(
-    mail.read(
-      html("<table><tr>{title_cells}<tbody>{lid}</tbody><tr><td>Clip{values}</table>")
-    ).parts
-  ) == ["Lid: 2", "Clip: 1"]
-  expect outline(
-    mail.read(
-      html(
-        "<table><tr>{title_cells}<tr><td rowspan={each("-2", "x")}>Lid{values}<tr><td>Clip{values}"
-      )
-    ).parts
-  ) == ["Lid: 1", "Clip: 1"]
+  page = "<table><tr>{title_cells}<tbody>{lid}</tbody><tr><td>Clip{values}</table>"
+  expect outline(mail.read(html(page)).parts) == ["Lid: 2", "Clip: 1"]
+
+  unmerged =
+    "<table><tr>{title_cells}<tr><td rowspan={each("-2", "x")}>Lid{values}<tr><td>Clip{values}"
+  expect outline(mail.read(html(unmerged)).parts) == ["Lid: 1", "Clip: 1"]
 }
 
 test "a merged cell stays in its own table, which may lack the header" {
@@ -214,9 +210,8 @@ test "a merged cell in a page's layout, or in a header, isn't repeated" {
   expect mail.read(html(layout)) == mail.read(html(layout.replace(" rowspan=2", "")))
 
   header = title_cells.replace("<td>Part", "<td rowspan=2>Part")
-  expect outline(
-    mail.read(html("<table><tr>{header}<tr><td>deg<td>mm<td>mm<tr><td>Lid{values}")).parts
-  ) == ["Lid: 1"]
+  page = "<table><tr>{header}<tr><td>deg<td>mm<td>mm<tr><td>Lid{values}"
+  expect outline(mail.read(html(page)).parts) == ["Lid: 1"]
 }
 
 test "a cell that's merged across, or from the header, shifts no quantity" {
@@ -415,10 +410,11 @@ fn Sending.of(self, rows: Rows) -> Text {
     :commas => text
     :tabs => plain(as_text(rows, "\t"))
     :bars => plain(as_text(rows, " | "))
-    :page => html(as_page(rows))
+    :page => html(html_table(joined(rows, ","), :unclosed_paragraphs))
     :attachment => multipart("mixed", [plain("Hello"), "Content-Disposition: attachment\n{text}"])
     :forward => multipart("mixed", [plain("Hello"), "Content-Type: message/rfc822\n\n{text}"])
-    :both_versions => multipart("alternative", [text, html(as_page(rows))])
+    :both_versions =>
+      multipart("alternative", [text, html(html_table(joined(rows, ","), :unclosed_paragraphs))])
   }
 }
 
@@ -447,10 +443,6 @@ fn of_numbers(warnings: [Text]) -> List<Text> {
   warnings.filter(text => text.starts_with("the number")).map(text => text.replace("*", ""))
 }
 
-fn in_versions(text: Str, page: Str) -> Text {
-  multipart("alternative", [plain(text), Form.as_divs.body(page)])
-}
-
 // It lists the grid's parts, so an order list has no say in which version is chosen.
 const cover_note: Text =
   names.map(name => "Part: {name}\n{right}\n").join("") + "\nPlease fill in:\n"
@@ -462,7 +454,7 @@ test "a title's number gives one warning, whichever versions of a body show it" 
 ) {
   (whole, other) = (cover_note + Showing.whole.of(grid), cover_note + showing.of(grid))
   request =
-    mail.read(if is_page_whole { in_versions(other, whole) } else { in_versions(whole, other) })
+    mail.read(if is_page_whole { two_versions(other, whole) } else { two_versions(whole, other) })
   expect of_numbers(request.warnings) == of_numbers(grid.warnings())
 }
 
@@ -474,33 +466,33 @@ test "a title's number in earlier mail gives no warning, though only one version
   below = Showing.whole.of(each(grid, earlier))
   (clear, unclear) = ("{own}\n-----Original Message-----\n{below}", "{own}\n{below}")
   (text, page) = each((clear, clear), (clear, unclear), (unclear, clear))
-  request = mail.read("Subject: Re: a\n{in_versions(text, page)}")
+  request = mail.read("Subject: Re: a\n{two_versions(text, page)}")
   expect of_numbers(request.warnings).sorted() == of_numbers(grid.warnings()).sorted()
 }
 
 test "a struck-out title's number gives one warning, though the plain version hides the strike" {
   text = "{cover_note}Part,Qty 10,Qty 50\nLid,,\n"
-  expect mail.read(in_versions(text, text.replace("Qty 50", "<s>Qty 50</s>"))).warnings
+  expect mail.read(two_versions(text, text.replace("Qty 50", "<s>Qty 50</s>"))).warnings
     == [`the number in the title "Qty 10" wasn't read`, `the column "~Qty 50" wasn't read`]
 }
 
 test "a part that goes by the HTML doesn't repeat the warning of a title's number" {
   text = cover_note.replace(" punch", "\npunch")
-  request = mail.read(in_versions(text, "{cover_note}Part,Qty 10,Notes\nLid,,\n"))
+  request = mail.read(two_versions(text, "{cover_note}Part,Qty 10,Notes\nLid,,\n"))
   expect request.warnings
     == [`the number in the title "Qty 10" wasn't read`, `the column "Notes" wasn't read`]
 }
 
 test "the version that isn't chosen gives its titles' warnings in order, struck out or not" {
   page = "Part: Lid\n{right}\n\nPart,<s>Qty 10</s>,Qty 50\nLid,,\n"
-  expect mail.read(in_versions(cover_note, page)).warnings
+  expect mail.read(two_versions(cover_note, page)).warnings
     == ["Qty 10", "Qty 50"].map(title => "the number in the title \"{title}\" wasn't read")
 }
 
 test "a new title's number isn't taken for earlier mail, though the titles are cut alike" {
   (earlier, new) = ("Qty{".".repeat(80)}10", "Qty{".".repeat(80)}50")
   text = "-----Original Message-----\nPart,{earlier}\n"
-  reply = in_versions(text, "{cover_note}Part,{earlier},{new}\n")
+  reply = two_versions(text, "{cover_note}Part,{earlier},{new}\n")
   expect mail.read("Subject: Re: a\n{reply}").warnings
     == ["the number in the title \"{new.first_bytes(80)}…\" wasn't read"]
 }

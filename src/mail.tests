@@ -1,13 +1,10 @@
 import codec
 import ./bends { Degrees }
+import ./expected { earlier_warning, heading, struck_reason }
 import ./marks
-import ./messages { Form, html, multipart, plain }
+import ./messages { Form, attached, html, html_table, message, multipart, plain, two_versions }
 import ./quantities { Quantity }
 import ./samples { bend, list_of, part_named, right, sharp, titles }
-
-fn attached(name: Str, kind: Str, base64: Str) -> Text {
-  "Content-Type: {kind}; name={name}\nContent-Transfer-Encoding: base64\n\n{base64}"
-}
 
 test "a request has its message's sender, subject and date" {
   header = "From: Ann <ann@example.com>\nSubject: =?utf-8?Q?Caf=C3=A9?=\nDate: 5 Jan 2027\n"
@@ -89,8 +86,8 @@ test "a bend that a mail program wrapped is read whole" {
 
 test "a table is read from HTML when the plain version lacks it" {
   rows = ["Part Angle Flange Thickness Punch Die", "Lid 90 25 2 P1 V12"]
-  cells = rows.map(row => "<tr><td>{row.replace(" ", "<td>")}").join("")
-  page = "Content-Type: text/html\n\n<p>Hello</p><table>{cells}</table>"
+  cells = html_table(rows.map(row => row.replace(" ", ",")), :unclosed)
+  page = "Content-Type: text/html\n\n<p>Hello</p>{cells}"
   request = read(each(page, multipart("alternative", [plain(rows.join("\n")), page])))
   expect request.parts == [part_named("Lid")] and request.warnings == []
 }
@@ -101,8 +98,6 @@ test "a picture between two bends doesn't end their part" {
   expect read(multipart("mixed", [plain(list_of("Lid")), picture, rest])).parts
     == [Part { name: "Lid", bends: [bend(90), bend(45)] }]
 }
-
-const earlier_warning = "a bend list in earlier mail wasn't read"
 
 // What customers write. In a test, any of these may follow any other.
 table Passage  | has_bend: Bool | text: Str {
@@ -181,14 +176,14 @@ test "earlier mail is left out, with a warning, even if only one version of the 
   )
 
   (text, page) = each((clear, unclear), (unclear, clear))
-  versions = multipart("alternative", [plain(text), Form.as_divs.body(page)])
+  versions = two_versions(text, page)
   request = read("Subject: Re: a\n{versions}")
   expect request.parts == [part_named("Tray")] and request.warnings == [earlier_warning]
 }
 
 test "a revised part isn't taken for earlier mail in a version that has no mark" {
   text = above_earlier("See the table.", list_of("Lid").replace("90", "45"))
-  versions = multipart("alternative", [plain(text), Form.as_divs.body(list_of("Lid"))])
+  versions = two_versions(text, list_of("Lid"))
   request = read("Subject: Re: a\n{versions}")
   expect request.parts == [part_named("Lid")] and request.warnings == [earlier_warning]
 }
@@ -261,17 +256,13 @@ test "mentions don't hide a list that only one version of the body has" {
   mentions = "Part: Lid\n".repeat(each(1..4))
   list = "Part: Lid\n".repeat(each(0..3)) + list_of("Lid")
   (text, page) = each((mentions, list), (list, mentions))
-  expect read(multipart("alternative", [plain(text), Form.as_divs.body(page)])).parts
-    == [part_named("Lid")]
+  expect read(two_versions(text, page)).parts == [part_named("Lid")]
 }
 
 test "a mention isn't a list of a pasted table that the plain version garbles" {
   rows = ["Part Angle Flange Thickness Punch Die", "Lid 90 25 2 P1 V12"]
-  cells = rows.map(row => "<tr><td>{row.replace(" ", "<td>")}").join("")
-  versions = [
-    plain("Part: Lid\n\n{rows.join("\n")}"),
-    html("<p>Part: Lid</p><table>{cells}</table>"),
-  ]
+  cells = html_table(rows.map(row => row.replace(" ", ",")), :unclosed)
+  versions = [plain("Part: Lid\n\n{rows.join("\n")}"), html("<p>Part: Lid</p>{cells}")]
   request = read(multipart("alternative", versions))
   expect request.parts == [part_named("Lid")] and request.warnings == []
 }
@@ -348,22 +339,20 @@ test "whatever is struck out of a part's list, that part alone is unreadable" {
   expect lid.name == "Lid" and lid.flaw is not none
 }
 
-fn in_both_versions(page: Str) -> Text {
-  text = page.replace("<s>", "").replace("</s>", "")
-  multipart("alternative", [plain(text), Form.as_divs.body(page)])
-}
-
 test "a struck-out value is shown as the reason, though the plain version hides it" {
   line = "Bend: angle 90, flange <s>2</s>5, thickness 2, punch P1, die V12"
-  expect read(in_both_versions("Part: Lid\n{line}")).parts.map(part => part.flaw else "") == [
-    `"Bend: angle 90, flange ~25, thickness 2, punch P1, die V12" has a flange that isn't`
-      + " a number of millimeters above 0",
-  ]
+  page = "Part: Lid\n{line}"
+  expect read(two_versions(without_strike_tags(page), page)).parts.map(part => part.flaw else "")
+    == [
+      `"Bend: angle 90, flange ~25, thickness 2, punch P1, die V12" has a flange that isn't`
+        + " a number of millimeters above 0",
+    ]
 }
 
 test "a struck-out copy of a list makes its part unreadable" {
-  expect read(in_both_versions("<s>{list_of("Lid")}</s>{list_of("Lid")}")).parts
-    == [Part { ..part_named("Lid"), flaw: "some of its list is struck out or hidden" }]
+  page = "<s>{list_of("Lid")}</s>{list_of("Lid")}"
+  expect read(two_versions(without_strike_tags(page), page)).parts
+    == [Part { ..part_named("Lid"), flaw: struck_reason }]
 }
 
 test "a strike on a mention, a note or a column that isn't read leaves the part as it is" {
@@ -388,7 +377,7 @@ test "a strike in earlier mail changes no part, and doesn't hide where that begi
   struck = "{list_of("Tray")}<s>{earlier}</s>"
   content = each(
     each(Form.as_divs, :as_paragraphs).body(struck),
-    in_both_versions(struck),
+    two_versions(text, struck),
     multipart("alternative", [
       plain(text),
       Form.as_divs.body("{list_of("Tray")}<s>{list_of("Lid")}</s>"),
@@ -408,7 +397,7 @@ test "a space at the end of a line doesn't hide a mark in flowed text" {
 
 test "an earlier table adds and spoils no part, though only one version has the mark" {
   cells = ["Part Angle Flange Thickness Punch Die", "Lid 90 25 2 P1 V12"]
-  rows = cells.map(row => "<tr><td>{row.replace(" ", "<td>")}").join("")
+  rows = html_table(cells.map(row => row.replace(" ", ",")), :unclosed)
   (in_text, in_page) = each(
     ("From: Ann\nSent: Monday", "From: Ann<br><br>Sent: Monday"),
     ("*From:* Ann\n*Sent:* Monday", "From: Ann<br>Sent: Monday"),
@@ -416,7 +405,7 @@ test "an earlier table adds and spoils no part, though only one version has the 
 
   versions = multipart("alternative", [
     plain("{list_of("Tray")}\n{in_text}\n\n{cells.join("\n")}"),
-    html("{list_of("Tray").replace("\n", "<br>")}<p>{in_page}</p><table>{rows}</table>"),
+    html("{list_of("Tray").replace("\n", "<br>")}<p>{in_page}</p>{rows}"),
   ])
 
   request = read("Subject: Re: a\n{versions}")
@@ -448,7 +437,7 @@ test "once either version of a reply has a mark, nothing from there on changes i
   clear = written(new) + Shown { start: :header, passages: marked }.text() + oldest.text()
   unclear = written(new) + other.text() + oldest.text()
   (text, page) = each((clear, unclear), (unclear, clear))
-  reply = multipart("alternative", [plain(text), Form.as_divs.body(page)])
+  reply = two_versions(text, page)
   expect read("Subject: Re: a\n{reply}").parts == read(Form.as_both.body(written(new))).parts
 }
 
@@ -541,7 +530,7 @@ test "a struck-out bend isn't quoted, though the plain version adds a link to it
 }
 
 test "a struck-out mention gives its warning, though the plain version hides the strike" {
-  note = in_both_versions("<s>Part: Lid</s>")
+  note = two_versions("Part: Lid", "<s>Part: Lid</s>")
   request =
     read(multipart("mixed", [note, attached("a.txt", "text/plain", codec.base64(list_of("Lid")))]))
   expect request.warnings == [`a mention of "Lid" is struck out`]
@@ -768,10 +757,6 @@ test "each part of a body goes by what both of its versions say" (told: [Telling
   expect request.parts.map(part => part.name) == names and request.warnings == warnings
 }
 
-fn two_versions(text: Str, page: Str) -> Text {
-  multipart("alternative", [plain(text), Form.as_divs.body(page)])
-}
-
 fn flaws_in(message: Str) -> List<Text> { read(message).parts.map(part => part.flaw else "") }
 
 test "a flange, a thickness or a tool is enough for the versions to differ" {
@@ -862,8 +847,6 @@ test "a part has each quantity that's given with its lists or under its mentions
   different = with_attached_list("{lid}Qty: 250", "{lid}Qty: 10")
   expect different.parts == [lid_of([many, :breaks([10])])] and different.warnings == []
 }
-
-const struck_reason = "some of its list is struck out or hidden"
 
 test "a struck-out or hidden quantity makes just its own part unreadable, even a mention's" {
   line = each(
@@ -1145,3 +1128,5 @@ test "cells that differ in more than that are different parts" {
   rows = names.map(name => "{name},90,25,2,P1,V12\n").join("")
   expect read(plain("{titles}\n{rows}")).parts == names.map(name => part_named(name))
 }
+
+fn without_strike_tags(page: Str) -> Text { page.replace("<s>", "").replace("</s>", "") }

@@ -2,7 +2,14 @@
 import codec
 import server/scenarios { CommandResult, run_command, start_command, write_file }
 import ./drawn_mail { DrawnMailbox, DrawnRequest, DrawnShop, Small }
-import ./messages { html, multipart, plain }
+import ./expected {
+  both_setups, earlier_warning, heading, lid_quote, light_and_gooseneck, light_group, struck_reason,
+  times_of, unread_numbers, untimed, with_unreadable,
+}
+import ./messages {
+  attached, csv, divs, from_line, html, html_rows, html_table, message, multipart, plain,
+  two_versions, with_csv,
+}
 import ./printed
 import ./samples {
   clip_list, foot, hooked, lid_list, right, shallow, sharp, shop_json, thin, titles, tray_list,
@@ -12,31 +19,18 @@ const requests: Str = embed "../examples/requests.mbox"
 const quotes: Str = embed "../examples/quotes.txt"
 const readme: Str = embed "../README.md"
 
-const separator = "From ann@example.com Tue Jan  5 09:12:00 2027\n"
+fn run_on(mailbox: Str, flags: Str = "") -> CommandResult {
+  run_command("{flags} --shop shop -".trim(), input: mailbox)
+}
+
+fn expect_quotes(mailbox: Str, exit_code: u8, stdout: Str, flags: Str = "") {
+  run = run_on(mailbox, flags)
+  expect run.stdout == stdout
+  expect run.exit_code == exit_code
+}
 
 fn with_tool(scene: fn()) {
   scenarios.run(main, autostart: false, files: [("shop", shop_json), ("mail", requests)], scene)
-}
-
-fn run_on(mailbox: Str) -> CommandResult { run_command("--shop shop -", input: mailbox) }
-
-fn lid_quote(number: Int, subject: Str = "(none)") -> Text {
-  """
-    Quote {number}
-      From     (none)
-      Subject  {subject}
-      Date     (none)
-    Setups
-      Light  punch P1, die V12  600 s
-    Group 1: Light
-      Lid  1 bend x 17 s  17 s
-    Time
-      Setup        600 s
-      Bending       17 s
-      Total        617 s
-      Rounded up  11 min
-
-    """
 }
 
 test "the example mailbox gives the example quotes" with scenarios {
@@ -79,7 +73,7 @@ test "each request in any mailbox gets a quote that shows its own parts and figu
     expect run.stderr == "bend-quotes: {drawn.size.with_noun("quote", "quotes")}{remark}\n"
     expect run.exit_code == if to_check > 0 { 1 } else { 0 }
 
-    flagged = run_command("--subtotals --shop shop -", input: mailbox)
+    flagged = run_on(mailbox, "--subtotals")
     summed = printed.read_quotes(flagged.stdout)
     expect summed.size == drawn.size
     for at, request in drawn { request.expect_subtotals(drawn_shop, shown[at], summed[at]) }
@@ -96,7 +90,7 @@ test "however groups share stations, their subtotals add up to the total" (
   with_tool(() => {
     write_file("shop", drawn_shop.json())
     shown = printed.read_quotes(run_on(mailbox).stdout)
-    summed = printed.read_quotes(run_command("--subtotals --shop shop -", input: mailbox).stdout)
+    summed = printed.read_quotes(run_on(mailbox, "--subtotals").stdout)
     request.expect_quote(1, drawn_shop, shown[0])
     request.expect_subtotals(drawn_shop, shown[0], summed[0])
   })
@@ -104,7 +98,7 @@ test "however groups share stations, their subtotals add up to the total" (
 
 test "each request pays for its own setups" with scenarios {
   with_tool(() => {
-    expect run_on("{separator}\n{lid_list}\n".repeat(2)) == CommandResult {
+    expect run_on("{from_line}\n{lid_list}\n".repeat(2)) == CommandResult {
       stdout: "{lid_quote(1)}\n{lid_quote(2)}",
       stderr: "bend-quotes: 2 quotes\n",
     }
@@ -115,7 +109,7 @@ test "each request pays for its own setups" with scenarios {
 
 test "a message with no bend list still gets a quote, with a warning" with scenarios {
   with_tool(() => {
-    run = run_on("{separator}Subject: Hi\n\nAre you open?\n")
+    run = run_on("{from_line}Subject: Hi\n\nAre you open?\n")
     expect run.exit_code == 1
     expect run.stdout.contains("Warnings\n  no bend list was found\nTime\n  Setup         0 s\n")
   })
@@ -131,7 +125,7 @@ test "each unreadable part is explained" with scenarios {
   ]
 
   with_tool(() => {
-    expect run_on("{separator}\n{parts.join("")}").stdout.contains("""
+    expect run_on("{from_line}\n{parts.join("")}").stdout.contains("""
       Unreadable parts
         A    no bends were found for it
         B    "Bend: angle 90" has no flange
@@ -145,19 +139,19 @@ test "each unreadable part is explained" with scenarios {
 
 test "a sender can't forge a line, hide a request or swallow the next one" with scenarios {
   with_tool(() => {
-    expect run_on("{separator}Subject: =?utf-8?Q?a=0ATime=1B?=\n\n{lid_list}").stdout
+    expect run_on("{from_line}Subject: =?utf-8?Q?a=0ATime=1B?=\n\n{lid_list}").stdout
       == lid_quote(1, "a\u{fffd}Time\u{fffd}")
 
-    second = "\n{separator}X-IMAP: 1 2\n\n{lid_list}"
+    second = "\n{from_line}X-IMAP: 1 2\n\n{lid_list}"
     expect run_on(
-      "{separator}Content-Length: {lid_list.size + second.size}\n\n{lid_list}{second}"
+      "{from_line}Content-Length: {lid_list.size + second.size}\n\n{lid_list}{second}"
     ).stdout == "{lid_quote(1)}\n{lid_quote(2)}"
   })
 }
 
 test "a mail server's own first message isn't a request" with scenarios {
   with_tool(() => {
-    expect run_on("{separator}X-IMAP: 1 2\n\nFolder data\n\n{separator}\n{lid_list}").stdout
+    expect run_on("{from_line}X-IMAP: 1 2\n\nFolder data\n\n{from_line}\n{lid_list}").stdout
       == lid_quote(1)
   })
 }
@@ -194,44 +188,12 @@ const earlier_header =
 
 const earlier_lid = "{earlier_header}{lid_list}{right}\n"
 
-const light_group = "Setups\n  Light  punch P1, die V12  600 s\nGroup 1: Light\n"
-const earlier_warning = "Warnings\n  a bend list in earlier mail wasn't read\n"
-
-fn message(subject: Str, content: Str) -> Text { "{separator}Subject: {subject}\n{content}\n" }
-
-fn with_csv(body: Str, rows: Str, columns: Str = titles) -> Text {
-  multipart("mixed", [plain(body), csv(rows, columns)])
-}
-
-fn csv(rows: Str, columns: Str = titles) -> Text {
-  header = "Content-Type: text/csv\nContent-Disposition: attachment; filename=bends.csv\n"
-  "{header}\n{columns}\n{rows}"
-}
-
-fn heading(subject: Str, number: Int = 1) -> Text {
-  "Quote {number}\n  From     (none)\n  Subject  {subject}\n  Date     (none)\n"
-}
-
-// The rows of times for a quote with the Light station's setup, and 10 to 60 s of bending.
-fn light_times(bending: Int) -> Text {
-  "  Setup        600 s\n  Bending       {bending} s\n"
-    + "  Total        {600 + bending} s\n  Rounded up  11 min\n"
-}
-
-fn expect_quotes(mailbox: Str, exit_code: u8, stdout: Str) {
-  run = run_on(mailbox)
-  expect run.stdout == stdout
-  expect run.exit_code == exit_code
-}
-
 test "a reply isn't charged for the parts in its earlier mail" with scenarios {
   body = "Please quote just this new one:\n\n{tray_list}\n{original}{earlier_lid}"
   quote = "{heading("RE: Covers")}{light_group}  Tray  1 bend x 17 s  17 s\n"
-    + "{earlier_warning}Time\n{light_times(17)}"
+    + "Warnings\n  {earlier_warning}\nTime\n{times_of(600, 17)}"
   with_tool(() => expect_quotes(message("RE: Covers", plain(body)), 1, quote))
 }
-
-fn divs(text: Str) -> Text { text.lines().map(line => "<div>{line}</div>").join("") }
 
 test "a reply may revise a part of its earlier mail" with scenarios {
   revised = "{lid_list}{right}\n{right}\n"
@@ -244,7 +206,7 @@ test "a reply may revise a part of its earlier mail" with scenarios {
   ])
 
   quote = "{heading("Re: Covers")}{light_group}  Lid  3 bends x 17 s  51 s\n"
-    + "{earlier_warning}Time\n{light_times(51)}"
+    + "Warnings\n  {earlier_warning}\nTime\n{times_of(600, 51)}"
   with_tool(() => expect_quotes(message("Re: Covers", content), 1, quote))
 }
 
@@ -254,7 +216,7 @@ test "a reply with no list of its own is quoted on its attachments alone" with s
     + message("RE: Covers", with_csv(attaching, "Foot,90,60,4,P3,V32\n"))
 
   with_tool(() => expect_quotes(mailbox, 1, """
-    {heading("re: Covers")}{earlier_warning}  no bend list was found
+    {heading("re: Covers")}Warnings\n  {earlier_warning}\n  no bend list was found
     Time
       Setup         0 s
       Bending       0 s
@@ -265,7 +227,7 @@ test "a reply with no list of its own is quoted on its attachments alone" with s
       Heavy  punch P3, die V32  1200 s
     Group 1: Heavy
       Foot  1 bend x 35 s  35 s
-    {earlier_warning}Time
+    Warnings\n  {earlier_warning}\nTime
       Setup       1200 s
       Bending       35 s
       Total       1235 s
@@ -279,13 +241,13 @@ test "a forward is read whole, and a reply that leaves out no list has no warnin
     + message("RE: Hello", plain("{tray_list}{original}{earlier_header}Send us your list.\n"))
     + message("RE: Hello", plain("From: the drawing office\n\n{tray_list}"))
 
-  tray_quote = "{light_group}  Tray  1 bend x 17 s  17 s\nTime\n{light_times(17)}"
+  tray_quote = "{light_group}  Tray  1 bend x 17 s  17 s\nTime\n{times_of(600, 17)}"
   with_tool(
     () => expect_quotes(
       mailbox,
       0,
       [
-        "{heading("FW: Covers")}{light_group}  Lid  2 bends x 17 s  34 s\nTime\n{light_times(34)}",
+        "{heading("FW: Covers")}{light_group}  Lid  2 bends x 17 s  34 s\nTime\n{times_of(600, 34)}",
         heading("RE: Hello", 2) + tray_quote,
         heading("RE: Hello", 3) + tray_quote,
       ].join("\n"),
@@ -301,7 +263,7 @@ test "a part that's named in the cover note is quoted on its attached list" with
 
   quote = "{heading("Covers")}{light_group}"
     + "  TRAY   1 bend x 12 s  12 s\n  Lid   2 bends x 17 s  34 s\n"
-    + "Warnings\n  \"Material: mild steel\" wasn't read\nTime\n{light_times(46)}"
+    + "Warnings\n  \"Material: mild steel\" wasn't read\nTime\n{times_of(600, 46)}"
   with_tool(() => expect_quotes(message("Covers", content), 1, quote))
 }
 
@@ -313,17 +275,16 @@ test "a part that has a bad line, or that's only mentioned, is unreadable" with 
 
   quote = "{heading("Covers")}{light_group}  Tray  1 bend x 17 s  17 s\nUnreadable parts\n"
     + "  Lid   \"Bend: angle 90\" has no flange\n  Clip  no bends were found for it\n"
-    + "Time, without the unreadable parts\n{light_times(17)}"
+    + "Time, without the unreadable parts\n{times_of(600, 17)}"
   with_tool(() => expect_quotes(message("Covers", content), 1, quote))
 }
 
 test "a row of a pasted table is shown with spaces between its cells" with scenarios {
-  rows = ["part,angle,flange,thickness,punch,die", "Lid,90,25,14 ga,P1,V12", "Tray,90,25,2,P1,V12"]
-  cells = rows.map(row => "<tr><td>{row.replace(",", "</td><td>")}</td></tr>").join("")
-  content = "Content-Type: text/html\n\n<table>{cells}</table>\n"
+  rows: List<Text> = [titles, "Lid,90,25,14 ga,P1,V12", "Tray,90,25,2,P1,V12"]
+  content = html(html_table(rows))
   quote = "{heading("Covers")}{light_group}  Tray  1 bend x 17 s  17 s\nUnreadable parts\n"
     + `  Lid  "Lid 90 25 14 ga P1 V12" has a thickness that isn't a number of millimeters above 0`
-    + "\nTime, without the unreadable parts\n{light_times(17)}"
+    + "\nTime, without the unreadable parts\n{times_of(600, 17)}"
   with_tool(() => expect_quotes(message("Covers", content), 1, quote))
 }
 
@@ -331,19 +292,6 @@ test "a subject that's folded with a tab is shown on one line" with scenarios {
   with_tool(
     () => expect_quotes(message("New\n\tcovers", plain(lid_list)), 0, lid_quote(1, "New covers"))
   )
-}
-
-// Each row is given with commas between its cells.
-fn html_rows(rows: [Text], start_tag: Str = "<tr>") -> Text {
-  rows.map(row => "{start_tag}<td>{row.replace(",", "</td><td>")}</td></tr>\n").join("")
-}
-
-fn html_table(rows: Str) -> Text { "<table>\n{html_rows([titles])}{rows}</table>\n" }
-
-// The end of a quote with the Light station's setup and these rows of unreadable parts.
-fn with_unreadable(rows: [Text], bending: Int) -> Text {
-  "Unreadable parts\n{rows.map(row => "  {row}\n").join("")}"
-    + "Time, without the unreadable parts\n{times_of(600, bending)}"
 }
 
 test "a row with a ditto mark is a bend of the part above" with scenarios {
@@ -356,8 +304,9 @@ test "a row with a ditto mark is a bend of the part above" with scenarios {
     "Ditto,135,10,1,P1,V12",
   ]
 
-  pasted = html_rows(["Foot,90,25,4,P3,V32", "&rdquo;,135,25,4,P3,V32", "'',90,25,4,P3,V32"])
-  mailbox = message("Lids", plain(typed.join("\n"))) + message("Feet", html(html_table(pasted)))
+  pasted =
+    html_table([titles, "Foot,90,25,4,P3,V32", "&rdquo;,135,25,4,P3,V32", "'',90,25,4,P3,V32"])
+  mailbox = message("Lids", plain(typed.join("\n"))) + message("Feet", html(pasted))
   with_tool(() => expect_quotes(mailbox, 0, """
     {heading("Lids")}{light_group}  Lid   2 bends x 17 s  34 s
       Tray  3 bends x 12 s  36 s
@@ -381,7 +330,8 @@ test "a row with a ditto mark is a bend of the part above" with scenarios {
 }
 
 test "a ditto row that no station makes leaves its part unreadable" with scenarios {
-  rows = html_rows([
+  rows = html_table([
+    titles,
     "Lid,90,25,2,P1,V12",
     "&quot;,10,25,2,P1,V12",
     "Tray,90,25,2,P1,V12",
@@ -390,7 +340,7 @@ test "a ditto row that no station makes leaves its part unreadable" with scenari
 
   quote = "{heading("Lids")}{light_group}  Tray  2 bends x 17 s  34 s\n"
     + with_unreadable(["Lid  bend 2: no station makes 10° in 2 mm with punch P1 and die V12"], 34)
-  with_tool(() => expect_quotes(message("Lids", html(html_table(rows))), 1, quote))
+  with_tool(() => expect_quotes(message("Lids", html(rows)), 1, quote))
 }
 
 test "a row with a second bend is unreadable, and one without is quoted" with scenarios {
@@ -419,26 +369,27 @@ test "a row with a second bend is unreadable, and one without is quoted" with sc
 
 test "a hidden row makes its part unreadable, and a hidden greeting doesn't" with scenarios {
   style = `style="height:15pt; display: none"`
-  lids = html_rows(["Lid,90,25,2,P1,V12"])
-    + html_rows(["Lid,135,25,2,P1,V12"], "<tr {style}>")
-    + html_rows(["Foot,90,25,4,P3,V32"], "<tr hidden>")
+  lids = html_rows([titles, "Lid,90,25,2,P1,V12"])
+    + html_rows(["Lid,135,25,2,P1,V12"], start_tag: "<tr {style}>")
+    + html_rows(["Foot,90,25,4,P3,V32"], start_tag: "<tr hidden>")
     + html_rows(["Tray,90,25,2,P1,V12"])
-  trays = html_rows(["Tray,90,25,2,P1,V12", "Tray,135,25,2,P1,V12"])
-  mailbox = message("Lids", html(html_table(lids)))
-    + message("Trays", html("<div {style}>A request from Acme</div>\n{html_table(trays)}"))
+  trays = html_table([titles, "Tray,90,25,2,P1,V12", "Tray,135,25,2,P1,V12"])
+  mailbox = message("Lids", html("<table>{lids}</table>"))
+    + message("Trays", html("<div {style}>A request from Acme</div>\n{trays}"))
 
-  reason = "some of its list is struck out or hidden"
   first = "{heading("Lids")}{light_group}  Tray  1 bend x 17 s  17 s\n"
-    + with_unreadable(["Lid   {reason}", "Foot  {reason}"], 17)
-  second = "{heading("Trays", 2)}{light_group}  Tray  2 bends x 17 s  34 s\nTime\n{light_times(34)}"
+    + with_unreadable(["Lid   {struck_reason}", "Foot  {struck_reason}"], 17)
+  second =
+    "{heading("Trays", 2)}{light_group}  Tray  2 bends x 17 s  34 s\nTime\n{times_of(600, 34)}"
   with_tool(() => expect_quotes(mailbox, 1, "{first}\n{second}"))
 }
 
 test "a raised digit doesn't join its number, even in the plain version" with scenarios {
-  rows = html_rows(["Lid,15<sup>0</sup>,25,2,P1,V12", "Tray,90<sup>&deg;</sup>,25,2,P1,V12"])
+  rows =
+    html_table([titles, "Lid,15<sup>0</sup>,25,2,P1,V12", "Tray,90<sup>&deg;</sup>,25,2,P1,V12"])
   content = multipart("alternative", [
     plain("{titles}\nLid,150,25,2,P1,V12\nTray,90,25,2,P1,V12\n"),
-    html(html_table(rows)),
+    html(rows),
   ])
 
   quote = "{heading("Lids")}{light_group}  Tray  1 bend x 17 s  17 s\n" + with_unreadable(
@@ -448,32 +399,29 @@ test "a raised digit doesn't join its number, even in the plain version" with sc
   with_tool(() => expect_quotes(message("Lids", content), 1, quote))
 }
 
-fn in_two_versions(text: Str, page: Str) -> Text {
-  multipart("alternative", [plain(text), html(page.replace("\n", "<br>\n"))])
-}
-
 test "a part is unreadable if the body's versions give it different bends" with scenarios {
   (short, long) = ("{lid_list}{tray_list}", "{lid_list}{shallow}\n{tray_list}")
   (text, page) = each((short, long), (long, short))
   quote = "{heading("Lids")}{light_group}  Tray  1 bend x 17 s  17 s\n"
     + with_unreadable(["Lid  the body's plain and HTML versions give it different bends"], 17)
-  with_tool(() => expect_quotes(message("Lids", in_two_versions(text, page)), 1, quote))
+  with_tool(() => expect_quotes(message("Lids", two_versions(text, page, :as_breaks)), 1, quote))
 }
 
 const lid_and_tray = "  Lid   2 bends x 17 s  34 s\n  Tray   1 bend x 17 s  17 s\n"
 
 test "a part that only the body's other version lists gives a warning" with scenarios {
-  content = in_two_versions("{lid_list}{shallow}\n{tray_list}", "{lid_list}{shallow}\n{clip_list}")
+  content =
+    two_versions("{lid_list}{shallow}\n{tray_list}", "{lid_list}{shallow}\n{clip_list}", :as_breaks)
   quote = "{heading("Clips")}{light_group}{lid_and_tray}"
-    + "Warnings\n  \"Clip\" is listed only in the body's other version\nTime\n{light_times(51)}"
+    + "Warnings\n  \"Clip\" is listed only in the body's other version\nTime\n{times_of(600, 51)}"
   with_tool(() => expect_quotes(message("Clips", content), 1, quote))
 }
 
 test "a part that the plain version has wrapped goes by the HTML" with scenarios {
   rest = "degrees, flange length 25 mm, material thickness 2 mm, punch P1, die V12"
   page = "Part: Lid\nBend 1: angle 90 {rest}\nBend 2: angle 135 {rest}\n\n{tray_list}"
-  content = in_two_versions(page.replace("mm, punch", "mm,\npunch"), page)
-  quote = "{heading("Lids")}{light_group}{lid_and_tray}Time\n{light_times(51)}"
+  content = two_versions(page.replace("mm, punch", "mm,\npunch"), page, :as_breaks)
+  quote = "{heading("Lids")}{light_group}{lid_and_tray}Time\n{times_of(600, 51)}"
   with_tool(() => expect_quotes(message("Lids", content), 0, quote))
 }
 
@@ -500,7 +448,7 @@ test "three stations are set up in place of one, if that saves a second" with sc
       Group 1: Low + Middle + High
         Lid  3 bends x 17 s  51 s
       Time
-      {light_times(51)}
+      {times_of(600, 51)}
       """)
   })
 }
@@ -515,12 +463,9 @@ test "a quantity in a name isn't applied, and gives a warning" with scenarios {
       "Lid x 250" has no quantity, and is timed as one piece
       "Tray x40" has no quantity, and is timed as one piece
     Time
-    {light_times(51)}
+    {times_of(600, 51)}
     """))
 }
-
-const both_setups =
-  "Setups\n  Light  punch P1, die V12   600 s\n  Heavy  punch P3, die V32  1200 s\n"
 
 test "each part is timed by its quantity" with scenarios {
   body = "Part: Lid\nQty: 250\n{"{right}\n".repeat(4)}\n{tray_list}QUANTITY 40 pcs\n{right}\n\nPart: Foot\n{foot}\n\nqty: 1\n"
@@ -621,16 +566,14 @@ test "a quantity below a table with names, or below a note, only warns" with sce
     Warnings
       "Qty: 10, 25, 50, 100" belongs to no part
     Time
-    {light_times(34)}
+    {times_of(600, 34)}
     {heading("Below a note", 2)}{light_group}  Lid  1 bend x 17 s  17 s
     Warnings
       "Qty: 250" belongs to no part
     Time
-    {light_times(17)}
+    {times_of(600, 17)}
     """))
 }
-
-fn untimed(name: Str) -> Text { "  \"{name}\" has no quantity, and is timed as one piece\n" }
 
 test "a quantity may be on any of a part's rows" with scenarios {
   rows = """
@@ -675,7 +618,7 @@ test "a quantity counts in the body and in an attachment, but not in earlier mai
   with_tool(() => expect_quotes(mailbox, 1, """
     {heading("RE: Covers")}{light_group}  Lid   500 pcs x 1 bend x 17 s  8500 s
       Tray            1 bend x 17 s    17 s
-    {earlier_warning}{untimed("Tray")}Time
+    Warnings\n  {earlier_warning}\n{untimed("Tray")}Time
       Setup         600 s
       Bending      8517 s
       Total        9117 s
@@ -696,14 +639,15 @@ test "a quantity counts in the body and in an attachment, but not in earlier mai
 }
 
 test "a quantity counts in either version of a body, and so does a strike on it" with scenarios {
-  differing = in_two_versions(
+  differing = two_versions(
     "Part: Lid\nQty: 250\n{right}\n{tray_list}",
     "Part: Lid\nQty: 500\n{right}\nPart: Tray\nQty: 40\n{right}\n",
+    :as_breaks,
   )
 
   note = "Part: Lid\nQty: 250\nPart: Tray\nQty: 40\n"
   struck = multipart("mixed", [
-    in_two_versions(note, note.replace("250", "<s>250</s>")),
+    two_versions(note, note.replace("250", "<s>250</s>"), :as_breaks),
     csv("Lid,90,25,2,P1,V12\nTray,90,25,2,P1,V12\n"),
   ])
 
@@ -716,7 +660,7 @@ test "a quantity counts in either version of a body, and so does a strike on it"
       Lid  it's given different quantities
     {times}
     {heading("Struck out", 2)}{start}
-      Lid  some of its list is struck out or hidden
+      Lid  {struck_reason}
     {times}
     """))
 }
@@ -745,22 +689,21 @@ test "an order list gives the quantities for an attached bend list" with scenari
     """))
 }
 
-fn expect_subtotals(mailbox: Str, exit_code: u8, stdout: Str) {
-  run = run_command("--subtotals --shop shop -", input: mailbox)
-  expect run.stdout == stdout
-  expect run.exit_code == exit_code
-}
-
 test "with --subtotals, a group ends with its setup and its subtotal" with scenarios {
   with_tool(
-    () => expect_subtotals(message("Covers", plain("{lid_list}{right}\n\n{clip_list}")), 0, """
-      {heading("Covers")}{light_group}  Lid       2 bends x 17 s   34 s
-        Clip       1 bend x 12 s   12 s
-        Setup                     600 s
-        Subtotal                  646 s
-      Time
-      {light_times(46)}
-      """)
+    () => expect_quotes(
+      message("Covers", plain("{lid_list}{right}\n\n{clip_list}")),
+      0,
+      stdout: """
+        {heading("Covers")}{light_group}  Lid       2 bends x 17 s   34 s
+          Clip       1 bend x 12 s   12 s
+          Setup                     600 s
+          Subtotal                  646 s
+        Time
+        {times_of(600, 46)}
+        """,
+      flags: "--subtotals",
+    )
   )
 }
 
@@ -783,18 +726,23 @@ test "each group has a subtotal for each of the quote's options, if they're aske
     """
 
   with_tool(() => {
-    expect_subtotals(mailbox, 0, """
-      {heading("Breaks")}{both_setups}Group 1: Light
-        Lid       10/50 pcs x 2 bends x 17 s   340 s  1700 s  1700 s
-        Clip           5 pcs x 1 bend x 12 s    60 s    60 s    60 s
-        Setup                                  600 s   600 s   600 s
-        Subtotal                              1000 s  2360 s  2360 s
-      Group 2: Heavy
-        Foot      4/8/20 pcs x 1 bend x 35 s   140 s   280 s   700 s
-        Setup                                 1200 s  1200 s  1200 s
-        Subtotal                              1340 s  1480 s  1900 s
-      {times}
-      """)
+    expect_quotes(
+      mailbox,
+      0,
+      stdout: """
+        {heading("Breaks")}{both_setups}Group 1: Light
+          Lid       10/50 pcs x 2 bends x 17 s   340 s  1700 s  1700 s
+          Clip           5 pcs x 1 bend x 12 s    60 s    60 s    60 s
+          Setup                                  600 s   600 s   600 s
+          Subtotal                              1000 s  2360 s  2360 s
+        Group 2: Heavy
+          Foot      4/8/20 pcs x 1 bend x 35 s   140 s   280 s   700 s
+          Setup                                 1200 s  1200 s  1200 s
+          Subtotal                              1340 s  1480 s  1900 s
+        {times}
+        """,
+      flags: "--subtotals",
+    )
 
     expect_quotes(mailbox, 0, """
       {heading("Breaks")}{both_setups}Group 1: Light
@@ -809,73 +757,94 @@ test "each group has a subtotal for each of the quote's options, if they're aske
 
 test "a group's setup covers all of its stations" with scenarios {
   body = "Part: Channel, left hand\n{sharp}\n{hooked}\n\nPart: Foot\n{foot}\n{foot}\n"
-  with_tool(() => expect_subtotals(message("Channels", plain(body)), 0, """
-    {heading("Channels")}Setups
-      Acute      punch P1, die V12   720 s
-      Gooseneck  punch G2, die V12   840 s
-      Heavy      punch P3, die V32  1200 s
-    Group 1: Acute + Gooseneck
-      Channel, left hand  2 bends x 17 s    34 s
-      Setup                               1560 s
-      Subtotal                            1594 s
-    Group 2: Heavy
-      Foot      2 bends x 35 s    70 s
-      Setup                     1200 s
-      Subtotal                  1270 s
-    Time
-      Setup       2760 s
-      Bending      104 s
-      Total       2864 s
-      Rounded up  48 min
+  with_tool(
+    () => expect_quotes(
+      message("Channels", plain(body)),
+      0,
+      stdout: """
+        {heading("Channels")}Setups
+          Acute      punch P1, die V12   720 s
+          Gooseneck  punch G2, die V12   840 s
+          Heavy      punch P3, die V32  1200 s
+        Group 1: Acute + Gooseneck
+          Channel, left hand  2 bends x 17 s    34 s
+          Setup                               1560 s
+          Subtotal                            1594 s
+        Group 2: Heavy
+          Foot      2 bends x 35 s    70 s
+          Setup                     1200 s
+          Subtotal                  1270 s
+        Time
+          Setup       2760 s
+          Bending      104 s
+          Total       2864 s
+          Rounded up  48 min
 
-    """))
+        """,
+      flags: "--subtotals",
+    )
+  )
 }
 
 test "a group isn't billed for a station that an earlier group pays for" with scenarios {
   body = "{lid_list}Part: Channel\n{right}\n{hooked}\nPart: Hook\n{hooked}\n"
-  with_tool(() => expect_subtotals(message("Shared", plain(body)), 0, """
-    {heading("Shared")}Setups
-      Light      punch P1, die V12  600 s
-      Gooseneck  punch G2, die V12  840 s
-    Group 1: Light
-      Lid       1 bend x 17 s   17 s
-      Setup                    600 s
-      Subtotal                 617 s
-    Group 2: Light + Gooseneck
-      Channel   2 bends x 17 s   34 s
-      Setup                     840 s
-      Subtotal                  874 s
-    Group 3: Gooseneck
-      Hook      1 bend x 17 s  17 s
-      Setup                     0 s
-      Subtotal                 17 s
-    Time
-      Setup       1440 s
-      Bending       68 s
-      Total       1508 s
-      Rounded up  26 min
+  with_tool(
+    () => expect_quotes(
+      message("Shared", plain(body)),
+      0,
+      stdout: """
+        {heading("Shared")}Setups
+          Light      punch P1, die V12  600 s
+          Gooseneck  punch G2, die V12  840 s
+        Group 1: Light
+          Lid       1 bend x 17 s   17 s
+          Setup                    600 s
+          Subtotal                 617 s
+        Group 2: Light + Gooseneck
+          Channel   2 bends x 17 s   34 s
+          Setup                     840 s
+          Subtotal                  874 s
+        Group 3: Gooseneck
+          Hook      1 bend x 17 s  17 s
+          Setup                     0 s
+          Subtotal                 17 s
+        Time
+          Setup       1440 s
+          Bending       68 s
+          Total       1508 s
+          Rounded up  26 min
 
-    """))
+        """,
+      flags: "--subtotals",
+    )
+  )
 }
 
 test "subtotals leave out unreadable parts, and change no warning" with scenarios {
   body =
     "Part: Lid\nQty: 250\n{"{right}\n".repeat(4)}\n{clip_list}\nPart: Foot\nQty: 50,100\n{foot}\n"
-  with_tool(() => expect_subtotals(message("Mixed", plain(body)), 1, """
-    {heading("Mixed")}{light_group}  Lid       250 pcs x 4 bends x 17 s  17000 s
-      Clip                 1 bend x 12 s     12 s
-      Setup                                 600 s
-      Subtotal                            17612 s
-    Unreadable parts
-      Foot  its quantity "50,100" can't be read
-    Warnings
-    {untimed("Clip")}Time, without the unreadable parts
-      Setup         600 s
-      Bending     17012 s
-      Total       17612 s
-      Rounded up  294 min
+  with_tool(
+    () => expect_quotes(
+      message("Mixed", plain(body)),
+      1,
+      stdout: """
+        {heading("Mixed")}{light_group}  Lid       250 pcs x 4 bends x 17 s  17000 s
+          Clip                 1 bend x 12 s     12 s
+          Setup                                 600 s
+          Subtotal                            17612 s
+        Unreadable parts
+          Foot  its quantity "50,100" can't be read
+        Warnings
+        {untimed("Clip")}Time, without the unreadable parts
+          Setup         600 s
+          Bending     17012 s
+          Total       17612 s
+          Rounded up  294 min
 
-    """))
+        """,
+      flags: "--subtotals",
+    )
+  )
 }
 
 test "each quote has its own subtotals, and one with no groups has none" with scenarios {
@@ -883,47 +852,49 @@ test "each quote has its own subtotals, and one with no groups has none" with sc
     + message("Hello", plain("Are you open on Friday?\n"))
     + message("Third", plain("Part: Tray\nQty: 1\n{"{right}\n".repeat(3)}"))
 
-  with_tool(() => expect_subtotals(mailbox, 1, """
-    {heading("First")}{light_group}  Lid       1 bend x 17 s   17 s
-      Setup                    600 s
-      Subtotal                 617 s
-    Time
-    {light_times(17)}
-    {heading("Hello", 2)}Warnings
-      no bend list was found
-    Time
-      Setup         0 s
-      Bending       0 s
-      Total         0 s
-      Rounded up  0 min
+  with_tool(
+    () => expect_quotes(
+      mailbox,
+      1,
+      stdout: """
+        {heading("First")}{light_group}  Lid       1 bend x 17 s   17 s
+          Setup                    600 s
+          Subtotal                 617 s
+        Time
+        {times_of(600, 17)}
+        {heading("Hello", 2)}Warnings
+          no bend list was found
+        Time
+          Setup         0 s
+          Bending       0 s
+          Total         0 s
+          Rounded up  0 min
 
-    {heading("Third", 3)}{light_group}  Tray      1 pc x 3 bends x 17 s   51 s
-      Setup                            600 s
-      Subtotal                         651 s
-    Time
-    {light_times(51)}
-    """))
+        {heading("Third", 3)}{light_group}  Tray      1 pc x 3 bends x 17 s   51 s
+          Setup                            600 s
+          Subtotal                         651 s
+        Time
+        {times_of(600, 51)}
+        """,
+      flags: "--subtotals",
+    )
+  )
 }
 
 test "a part that only the other version lists is left out, even with a quantity" with scenarios {
-  content = in_two_versions("{lid_list}\n{clip_list}", "{lid_list}\nPart: Tray\nQty: 40\n{right}\n")
+  content = two_versions(
+    "{lid_list}\n{clip_list}",
+    "{lid_list}\nPart: Tray\nQty: 40\n{right}\n",
+    :as_breaks,
+  )
   with_tool(() => expect_quotes(message("Two versions", content), 1, """
     {heading("Two versions")}{light_group}  Lid   1 bend x 17 s  17 s
       Clip  1 bend x 12 s  12 s
     Warnings
       "Tray" is listed only in the body's other version
     Time
-    {light_times(29)}
+    {times_of(600, 29)}
     """))
-}
-
-// The rows of times for a quote with one option.
-fn times_of(setup: Int, bending: Int) -> Text {
-  total = setup + bending
-  figures = ["{setup} s", "{bending} s", "{total} s", "{(total + 59) / 60} min"]
-  width = figures.map(figure => figure.size).max() else 0
-  labels = ["Setup     ", "Bending   ", "Total     ", "Rounded up"]
-  [0, 1, 2, 3].map(at => "  {labels[at]}  {figures[at].pad_start(width)}\n").join("")
 }
 
 const many_lids = "  Lid  250 pcs x 1 bend x 17 s  4250 s\n"
@@ -932,7 +903,7 @@ test "a heading may give its part's quantity" with scenarios {
   headings = "Part: Lid, Qty: 250\n{right}\n\n{clip_list.replace("Clip", "Clip (qty 40)")}\n"
     + "Part: Qty plate  Quantity: 10/50 pcs\n{right}\n"
   sheet = csv("Angle,Flange,Thickness,Punch,Die\n90,25,2,P1,V12\n", "Part:,Lid,Qty:,250")
-  cells = html("<table>{html_rows(["Part: Lid,Qty: 250"])}</table>{right}\n")
+  cells = html("{html_table(["Part: Lid,Qty: 250"])}{right}\n")
   mailbox = message("Lines", plain(headings)) + message("Sheet", sheet) + message("Cells", cells)
   lids = "{light_group}{many_lids}Time\n{times_of(600, 4250)}"
   with_tool(() => expect_quotes(mailbox, 0, """
@@ -972,21 +943,17 @@ test "a quantity's title may have a unit or a number" with scenarios {
     """))
 }
 
-fn unread_numbers(column_titles: [Text]) -> Text {
-  column_titles.map(title => "  the number in the title \"{title}\" wasn't read\n").join("")
-}
-
 // The end of a quote of one Lid, with a warning for each of these titles.
 fn lid_with_unread_numbers(column_titles: [Text]) -> Text {
   "{light_group}  Lid  1 bend x 17 s  17 s\nWarnings\n{unread_numbers(column_titles)}"
-    + "Time\n{light_times(17)}"
+    + "Time\n{times_of(600, 17)}"
 }
 
 test "a price grid gives a warning for each number in its titles" with scenarios {
   grid = csv("Lid,90,25,2,P1,V12,,,\n", "{titles},Qty 10,Qty 50,Qty 100")
   order = plain("{lid_list}\nPart,Qty 10,Qty 50\nLid,,\n")
-  rows = html_rows(["Part,Quantity 25,Qty (50 pcs)", "Lid,&nbsp;,&nbsp;"])
-  pasted = html("Part: Lid<br>{right}\n<br><br><table>{rows}</table>")
+  rows = html_table(["Part,Quantity 25,Qty (50 pcs)", "Lid,&nbsp;,&nbsp;"])
+  pasted = html("Part: Lid<br>{right}\n<br><br>{rows}")
   mailbox = message("Grid", grid) + message("Order list", order) + message("Pasted", pasted)
   with_tool(() => expect_quotes(mailbox, 1, """
     {heading("Grid")}{lid_with_unread_numbers(["Qty 10", "Qty 50", "Qty 100"])}
@@ -1010,13 +977,13 @@ test "a target price under a title's number isn't quoted as pieces without a war
 test "a price grid gives its warning, though the plain version has lost its columns"
     with scenarios {
   text = "{lid_list}\nPlease fill in:\nPart Qty 100\nLid 3\n"
-  page = "{divs(lid_list)}<br>Please fill in:<table>{html_rows(["Part,Qty 100", "Lid,3"])}</table>"
+  page = "{divs(lid_list)}<br>Please fill in:{html_table(["Part,Qty 100", "Lid,3"])}"
   versions = multipart("alternative", [plain(text), html(page)])
   with_tool(() => expect_quotes(message("Grid", versions), 1, """
     {heading("Grid")}{light_group}  Lid  3 pcs x 1 bend x 17 s  51 s
     Warnings
     {unread_numbers(["Qty 100"])}Time
-    {light_times(51)}
+    {times_of(600, 51)}
     """))
 }
 
@@ -1070,7 +1037,7 @@ test "a value with no title makes its part unreadable, or warns if it's on the l
     Warnings
       a column with no title wasn't read
     Time
-    {light_times(29)}
+    {times_of(600, 29)}
     """))
 }
 
@@ -1078,7 +1045,7 @@ test "a heading and a cell with the same text are one part" with scenarios {
   twice = with_csv("Part 1\nQty: 250\n{right}\n", "Part 1,90,25,2,P1,V12,250\n", "{titles},Qty")
   order = plain("Part 1\n{right}\n\nPart,Qty\nPart 1,250\n")
   spaces = multipart("mixed", [
-    html(html_table(html_rows(["Lid&nbsp; left,90,25,2,P1,V12"]))),
+    html(html_table([titles, "Lid&nbsp; left,90,25,2,P1,V12"])),
     csv("Lid  left,90,25,2,P1,V12\n"),
   ])
 
@@ -1095,14 +1062,12 @@ test "a heading and a cell with the same text are one part" with scenarios {
     Warnings
       "Lid left" is listed 2 times, and counted once
     Time
-    {light_times(17)}
+    {times_of(600, 17)}
     """))
 }
 
 // Each row is given with commas between its cells, and a "+" before a cell that's merged down.
-fn merged_table(rows: [Text]) -> Text {
-  "<table>{html_rows(rows).replace("<td>+", "<td rowspan=2>")}</table>"
-}
+fn merged_table(rows: [Text]) -> Text { html_table(rows).replace("<td>+", "<td rowspan=2>") }
 
 test "a cell that's merged down counts in each of its rows" with scenarios {
   order = merged_table(["Part,Material,Qty,Rev", "Lid,+S275,100,1", "Clip,500,2"])
@@ -1131,9 +1096,6 @@ test "a cell that's merged down counts in each of its rows" with scenarios {
     """))
 }
 
-const light_and_gooseneck = "Setups\n  Light      punch P1, die V12  600 s\n"
-  + "  Gooseneck  punch G2, die V12  840 s\nGroup 1: Light + Gooseneck\n"
-
 const notes_warning = "Warnings\n  the column \"Notes\" wasn't read\n"
 
 test "a row below merged cells adds a bend only with a name or a value of its own" with scenarios {
@@ -1143,11 +1105,11 @@ test "a row below merged cells adds a bend only with a name or a value of its ow
   with_tool(() => expect_quotes(mailbox, 1, """
     {heading("Two notes")}{light_group}  Lid  1 bend x 17 s  17 s
     {notes_warning}Time
-    {light_times(17)}
+    {times_of(600, 17)}
     {heading("Two names", 2)}{light_group}  Lid   1 bend x 17 s  17 s
       Clip  1 bend x 17 s  17 s
     Time
-    {light_times(34)}
+    {times_of(600, 34)}
     """))
 }
 
@@ -1169,7 +1131,7 @@ test "a line break in a quoted cell reads as a space" with scenarios {
     {heading("Names", 2)}{light_group}  Lid (zinc)   1 bend x 17 s  17 s
       Clip (zinc)  1 bend x 12 s  12 s
     Time
-    {light_times(29)}
+    {times_of(600, 29)}
     """))
 }
 
@@ -1183,14 +1145,10 @@ test "a ditto mark, an inch mark or one that's never closed changes no other row
   with_tool(() => expect_quotes(mailbox, 1, """
     {heading("Dittos")}{light_group}  Lid  3 bends x 17 s  51 s
     Time
-    {light_times(51)}
+    {times_of(600, 51)}
     {heading("Inch mark", 2)}{hooked_lid}
     {heading("Never closed", 3)}{hooked_lid}
     """))
-}
-
-fn encoded(kind: Str, name: Str, base64: Str) -> Text {
-  "Content-Type: {kind}; name={name}\nContent-Transfer-Encoding: base64\n\n{base64}"
 }
 
 test "flowed, quoted-printable and base64 texts are decoded and quoted" with scenarios {
@@ -1200,7 +1158,7 @@ test "flowed, quoted-printable and base64 texts are decoded and quoted" with sce
     + "Content-Transfer-Encoding: quoted-printable\n\n"
     + "Part: Caf=E9 sign\nBend: angle 90=B0, flange 25, thick=\nness 1, punch P1, die V12\n"
   rows = "{titles}\r\nFoot,90,60,4,P3,V32\r\nFoot,135,45,4,P3,V32\r\n".replace(",", ";")
-  sheet = encoded("application/vnd.ms-excel", "bends.csv", codec.base64(rows))
+  sheet = attached("bends.csv", "application/vnd.ms-excel", codec.base64(rows))
   mailbox = message("Wrapped", flowed)
     + message("Latin", latin)
     + message("Encoded", multipart("mixed", [plain("See the sheet.\n"), sheet]))
@@ -1245,7 +1203,8 @@ test "an attached message is quoted, and a drawing or a quoted list only warns" 
 
 test "a damaged attachment's part is unreadable, and the body's is quoted" with scenarios {
   rows = codec.base64("{titles}\nFoot,90,60,4,P3,V32\n\n\n")
-  content = multipart("mixed", [plain(lid_list), encoded("text/csv", "bends.csv", "{rows}\n!!!\n")])
+  content =
+    multipart("mixed", [plain(lid_list), attached("bends.csv", "text/csv", "{rows}\n!!!\n")])
   with_tool(() => expect_quotes(message("Damaged", content), 1, """
     {heading("Damaged")}{light_group}  Lid  1 bend x 17 s  17 s
     Unreadable parts
@@ -1278,29 +1237,36 @@ test "parts share the one station that makes both, and those that the shop can't
 
 test "a shared station is in the first group's subtotal, in each option" with scenarios {
   body = "Part: Lid\nQty: 10/50\n{shallow}\nPart: Channel\nQty: 5\n{shallow}\n{hooked}\n"
-  with_tool(() => expect_subtotals(message("Shared", plain(body)), 0, """
-    {heading("Shared")}Setups
-      Light      punch P1, die V12  600 s
-      Gooseneck  punch G2, die V12  840 s
-    Group 1: Light
-      Lid       10/50 pcs x 1 bend x 17 s  170 s   850 s
-      Setup                                600 s   600 s
-      Subtotal                             770 s  1450 s
-    Group 2: Light + Gooseneck
-      Channel   5 pcs x 2 bends x 17 s   170 s   170 s
-      Setup                              840 s   840 s
-      Subtotal                          1010 s  1010 s
-    Time
-      Setup       1440 s  1440 s
-      Bending      340 s  1020 s
-      Total       1780 s  2460 s
-      Rounded up  30 min  41 min
+  with_tool(
+    () => expect_quotes(
+      message("Shared", plain(body)),
+      0,
+      stdout: """
+        {heading("Shared")}Setups
+          Light      punch P1, die V12  600 s
+          Gooseneck  punch G2, die V12  840 s
+        Group 1: Light
+          Lid       10/50 pcs x 1 bend x 17 s  170 s   850 s
+          Setup                                600 s   600 s
+          Subtotal                             770 s  1450 s
+        Group 2: Light + Gooseneck
+          Channel   5 pcs x 2 bends x 17 s   170 s   170 s
+          Setup                              840 s   840 s
+          Subtotal                          1010 s  1010 s
+        Time
+          Setup       1440 s  1440 s
+          Bending      340 s  1020 s
+          Total       1780 s  2460 s
+          Rounded up  30 min  41 min
 
-    """))
+        """,
+      flags: "--subtotals",
+    )
+  )
 }
 
 test "a price grid that both versions have gives its warning once" with scenarios {
-  page = "{divs(lid_list)}<br><table>{html_rows(["Part,Qty 100", "Lid,3"])}</table>"
+  page = "{divs(lid_list)}<br>{html_table(["Part,Qty 100", "Lid,3"])}"
   versions = multipart("alternative", [plain("{lid_list}\nPart,Qty 100\nLid,3\n"), html(page)])
   with_tool(() => expect_quotes(message("Both", versions), 1, """
     {heading("Both")}{light_group}  Lid  3 pcs x 1 bend x 17 s  51 s
@@ -1311,7 +1277,7 @@ test "a price grid that both versions have gives its warning once" with scenario
 }
 
 test "a value with no title refuses its part from the version that isn't chosen" with scenarios {
-  order = "<br><table>{html_rows(["Part,Qty,", "Lid,10,50", "Clip,5,"])}</table>"
+  order = "<br>{html_table(["Part,Qty,", "Lid,10,50", "Clip,5,"])}"
   versions = multipart("alternative", [
     plain(lid_list + clip_list),
     html(divs(lid_list + clip_list) + order),
@@ -1346,7 +1312,7 @@ test "a struck-out heading refuses just its own part, and a struck-out mention w
     + message("Struck mention", html(struck_mention.replace("\n", "<br>")))
   with_tool(() => expect_quotes(mailbox, 1, """
     {heading("Struck heading")}{light_group}  Lid  1 bend x 17 s  17 s
-    {with_unreadable(["Tray  some of its list is struck out or hidden"], 17)}
+    {with_unreadable(["Tray  {struck_reason}"], 17)}
     {heading("Struck mention", 2)}{light_group}  Lid  1 bend x 17 s  17 s
     Warnings
       a mention of "Lid" is struck out

@@ -1,4 +1,5 @@
 import ./marks { strike_mark }
+import ./messages { html_table }
 
 test "flowed lines are joined, apart from quotations and a signature's dashes" {
   expect from_flowed("die \r\nV12\r\n  indented \n> old \nnew\n-- \nAnn", false)
@@ -73,18 +74,14 @@ test "a raised digit is marked only where it would join a number" {
     == "5th m2 1 2 12\n3\n"
 }
 
-fn in_paragraphs(rows: [Text]) -> Text {
-  cells = rows.map(row => "<tr>\n<td><p>{row.replace(",", "</p></td><td><p>")}</p></td></tr>")
-  "<table>{cells.join("")}</table>"
-}
-
 test "each row of an order list is one line, however narrow it is" {
   rows: List<Text> =
     each(["Part,Qty", "Lid,250", "Clip,"], ["Qty,Note,Part", "250,,Lid"], ["Qty,250"])
-  expect from_html(in_paragraphs(rows)) == rows.join("\n").replace(",", "\t") + "\n"
+  expect from_html(html_table(rows, :paragraphs)) == rows.join("\n").replace(",", "\t") + "\n"
 }
 
 test "a table below an order list keeps its lines" {
-  layout = in_paragraphs(["a<br>b,c"])
-  expect from_html(in_paragraphs(["Part,Qty"]) + layout) == "Part\tQty\n{from_html(layout)}"
+  layout = html_table(["a<br>b,c"], :paragraphs)
+  expect from_html(html_table(["Part,Qty"], :paragraphs) + layout)
+    == "Part\tQty\n{from_html(layout)}"
 }
