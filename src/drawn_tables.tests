@@ -1,15 +1,14 @@
 // Draws tables as a customer sees them, and checks the quote for each way of sending them.
 import ./bends { Part }
 import ./mail
-import ./messages { html, html_table, message, multipart, plain, two_versions }
-import ./outlines { outline }
+import ./messages { html, html_table, multipart, plain, title_cells, two_versions, value_cells }
+import ./outlines { outcome, outline }
 import ./quantities
-import ./quote
-import ./samples { bend, right, right_cells, sample_shop, titles }
+import ./samples { bend, right, right_cells, titles }
 
 type Rows = List<List<Text>>
 
-const names: List<Text> = ["Lid", "Clip", "Tray"]
+const row_names: List<Text> = ["Lid", "Clip", "Tray"]
 
 // An order list needs its parts' bends from elsewhere.
 table Kind   | titles: Str                                 | cells: Str {
@@ -23,13 +22,6 @@ fn cells_of(line: Str) -> List<Text> { line.split(',').map(cell => Text(cell)) }
 fn joined(rows: Rows, separator: Str) -> List<Text> { rows.map(row => row.join(separator)) }
 
 fn as_text(rows: Rows, separator: Str) -> Text { "{joined(rows, separator).join("\n")}\n" }
-
-// Returns the names of the parts that are quoted, and the warnings.
-fn outcome(message: Str) -> (List<Text>, List<Text>) {
-  request = mail.read(message)
-  quoted = quote.make(sample_shop(), request.parts).groups.flat_map(group => group.parts)
-  (quoted.map(part => request.parts[part.position].name), request.warnings)
-}
 
 table Stray | is_value: Bool | text: Str {
   empty     | false          | ""
@@ -48,7 +40,7 @@ test "no value in a table is dropped without a warning or a refusal" (
   kind: Kind,
   untitled: UntitledColumns,
 ) {
-  var rows = [cells_of(kind.titles)] + names.map(name => cells_of("{name},{kind.cells}"))
+  var rows = [cells_of(kind.titles)] + row_names.map(name => cells_of("{name},{kind.cells}"))
   width = rows[0].size
   for column in untitled.sorted_by(column => -column.after) {
     for at, edit row in rows {
@@ -56,7 +48,7 @@ test "no value in a table is dropped without a warning or a refusal" (
     }
   }
 
-  lists = names.map(name => "Part: {name}\n{right}\n").join("")
+  lists = row_names.map(name => "Part: {name}\n{right}\n").join("")
   attached = "Content-Disposition: attachment\n{plain(lists)}"
   body = each(
     plain(as_text(rows, each(",", ";", "\t", " | "))),
@@ -67,7 +59,7 @@ test "no value in a table is dropped without a warning or a refusal" (
 
   whole = [0, 1, 2]
     .filter(at => not untitled.any(column => column.after > 0 and column.cells[at].is_value))
-    .map(at => names[at])
+    .map(at => row_names[at])
   has_left_value =
     untitled.any(column => column.after == 0 and column.cells.any(cell => cell.is_value))
   expect quoted == whole
@@ -181,28 +173,24 @@ test "however a table's cells are merged, its parts have the bends and pieces th
   expect request.warnings.all(warning => warning.starts_with("the column"))
 }
 
-const title_cells = "<td>Part<td>Angle<td>Flange<td>Thickness<td>Punch<td>Die"
-const values = "<td>90<td>25<td>2<td>P1<td>V12"
-
 test "a merged cell covers the rows that a browser gives it" {
   (span, between) =
     each(("2", ""), (`" +2px"`, ""), ("3", "<tr></tr>"), (each("0", "99999999999999999999"), ""))
 
-  lid = "<tr><td rowspan={span}>Lid{values}{between}<tr>{values}"
-  page = "<table><tr>{title_cells}<tbody>{lid}</tbody><tr><td>Clip{values}</table>"
+  lid = "<tr><td rowspan={span}>Lid{value_cells}{between}<tr>{value_cells}"
+  page = "<table><tr>{title_cells}<tbody>{lid}</tbody><tr><td>Clip{value_cells}</table>"
   expect outline(mail.read(html(page)).parts) == ["Lid: 2", "Clip: 1"]
 
-  unmerged =
-    "<table><tr>{title_cells}<tr><td rowspan={each("-2", "x")}>Lid{values}<tr><td>Clip{values}"
+  unmerged = "<table><tr>{title_cells}<tr><td rowspan={each("-2", "x")}>Lid{value_cells}<tr><td>Clip{value_cells}"
   expect outline(mail.read(html(unmerged)).parts) == ["Lid: 1", "Clip: 1"]
 }
 
 test "a merged cell stays in its own table, which may lack the header" {
-  lid =
-    "<tr><td rowspan=9>Lid{values}<td>{each("", "<table><tr><td rowspan=9></table>")}<tr>{values}"
+  lid = "<tr><td rowspan=9>Lid{value_cells}<td>{each("", "<table><tr><td rowspan=9></table>")}<tr>{value_cells}"
   header = "<table><tr>{title_cells}<td>Notes{each("", "</table><table>")}"
-  expect outline(mail.read(html("{header}{lid}</table><table><tr><td>Clip{values}</table>")).parts)
-    == ["Lid: 2", "Clip: 1"]
+  expect outline(
+    mail.read(html("{header}{lid}</table><table><tr><td>Clip{value_cells}</table>")).parts
+  ) == ["Lid: 2", "Clip: 1"]
 }
 
 test "a merged cell in a page's layout, or in a header, isn't repeated" {
@@ -210,7 +198,7 @@ test "a merged cell in a page's layout, or in a header, isn't repeated" {
   expect mail.read(html(layout)) == mail.read(html(layout.replace(" rowspan=2", "")))
 
   header = title_cells.replace("<td>Part", "<td rowspan=2>Part")
-  page = "<table><tr>{header}<tr><td>deg<td>mm<td>mm<tr><td>Lid{values}"
+  page = "<table><tr>{header}<tr><td>deg<td>mm<td>mm<tr><td>Lid{value_cells}"
   expect outline(mail.read(html(page)).parts) == ["Lid: 1"]
 }
 
@@ -227,12 +215,13 @@ test "a cell that's merged across, or from the header, shifts no quantity" {
 
 test "a merged cell that's struck out, or has no title, refuses each part that it covers" {
   (title, cell) = each(("Qty", "<s>5</s>"), ("", "50"))
-  rows = "<tr><td>Lid{values}<td rowspan=2>{cell}<tr><td>Clip{values}<tr><td>Tray{values}"
+  rows =
+    "<tr><td>Lid{value_cells}<td rowspan=2>{cell}<tr><td>Clip{value_cells}<tr><td>Tray{value_cells}"
   expect outcome(html("<table><tr>{title_cells}<td>{title}{rows}")).0 == ["Tray"]
 }
 
 test "a value with no title counts in a row that adds no bend" {
-  merged = "<td>Lid{values}".replace("<td>", "<td rowspan=2>")
+  merged = "<td>Lid{value_cells}".replace("<td>", "<td rowspan=2>")
   expect outline(mail.read(html("<table><tr>{title_cells}<td><tr>{merged}<td><tr><td>50")).parts)
     == ["Lid: a value in its row has no title"]
 }
@@ -343,7 +332,7 @@ test "a line break may be in a heading's cell, or an order list's" {
 }
 
 test "a quotation mark doesn't run out of a cell in HTML" {
-  rows = "<tr><td>Lid{values}<td>\"deburr<tr><td>Lid{values}<td>first\""
+  rows = "<tr><td>Lid{value_cells}<td>\"deburr<tr><td>Lid{value_cells}<td>first\""
   expect outline(mail.read(html("<table><tr>{title_cells}<td>Notes{rows}")).parts) == ["Lid: 2"]
 }
 
@@ -389,7 +378,7 @@ fn GridColumn.warning(self) -> Text? {
 fn PriceGrid.rows(self) -> Rows {
   cells = cells_of(@kind.cells) + @columns.map(column => Text(column.cell.text))
   [cells_of(@kind.titles) + @columns.map(column => column.text())]
-    + names.map(name => [name] + cells)
+    + row_names.map(name => [name] + cells)
 }
 
 fn PriceGrid.warnings(self) -> List<Text> { @columns.filter_map(column => column.warning()) }
@@ -445,7 +434,7 @@ fn of_numbers(warnings: [Text]) -> List<Text> {
 
 // It lists the grid's parts, so an order list has no say in which version is chosen.
 const cover_note: Text =
-  names.map(name => "Part: {name}\n{right}\n").join("") + "\nPlease fill in:\n"
+  row_names.map(name => "Part: {name}\n{right}\n").join("") + "\nPlease fill in:\n"
 
 test "a title's number gives one warning, whichever versions of a body show it" (
   grid: PriceGrid,

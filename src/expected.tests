@@ -2,6 +2,8 @@
 
 pub const earlier_warning = "a bend list in earlier mail wasn't read"
 pub const struck_reason = "some of its list is struck out or hidden"
+pub const disagreement = "the body's plain and HTML versions give it different bends"
+pub const stray_in_table = "a line of its table can't be read, and may be one of its bends"
 
 pub fn heading(subject: Str, number: Int = 1) -> Text {
   "Quote {number}\n  From     (none)\n  Subject  {subject}\n  Date     (none)\n"
@@ -39,4 +41,14 @@ pub fn unread_numbers(column_titles: [Text]) -> Text {
 // The whole quote for one Lid with one bend.
 pub fn lid_quote(number: Int, subject: Str = "(none)") -> Text {
   "{heading(subject, number)}{light_group}  Lid  1 bend x 17 s  17 s\nTime\n{times_of(600, 17)}"
+}
+
+pub const notes_warning = "Warnings\n  the column \"Notes\" wasn't read\n"
+
+pub const many_lids = "  Lid  250 pcs x 1 bend x 17 s  4250 s\n"
+
+// The end of a quote of 40 Clips, with this reason that Lid is unreadable, and any warnings.
+pub fn clips_without_lid(reason: Str, warnings: Str = "") -> Text {
+  "{light_group}  Clip  40 pcs x 1 bend x 17 s  680 s\nUnreadable parts\n  Lid  {reason}\n"
+    + "{warnings}Time, without the unreadable parts\n{times_of(600, 680)}"
 }

@@ -1,6 +1,8 @@
-import ./findings { Findings, Warning }
-import ./outlines { outline }
-import ./samples { bend, right, right_cells, sharp, sharp_cells, titles }
+import ./drawn_lines { Betweens, ListLine, Opening, gap_text }
+import ./expected { stray_in_table }
+import ./findings { Warning }
+import ./outlines { is_quoted_short, outline, outline_across, quantity_outline }
+import ./samples { bend, right, right_cells, sharp, sharp_cells, sharp_values, titles }
 
 test "lists are found among prose, however their lines are spaced and ended" {
   text = "Hello,\nplease quote 2 parts.\n\nPart: Lid\n---\n{right}\n  {sharp}\nPart:\u{a0}Tray\n"
@@ -59,8 +61,6 @@ test "no single slip makes a bend vanish from a part that's quoted" {
   expect part.flaw is not none or part.bends.size == 2
 }
 
-const stray_in_table = "a line of its table can't be read, and may be one of its bends"
-
 test "a table's rows are gathered by name, and a row without one continues the part above" {
   rows = [
     titles,
@@ -115,29 +115,6 @@ test "no single slip makes a row vanish from a part that's quoted" {
   expect lid.flaw is not none or lid.bends.size == 2
 }
 
-// What may come between a part's bends.
-table Between     | text: Str {
-  nothing         | ""
-  blank_line      | "\n"
-  note            | "Deburr\n"
-  counted_note    | "Rev: 50\n"
-  quantity        | "Qty: 50\n"
-  order_list      | "Part,Qty\nFoot,5\n"
-  dashes          | "---\n"
-  signature       | "-- \n"
-  empty_quotation | ">\n"
-  quoted_note     | "> Any news?\n"
-}
-
-type Betweens = List<Between> where it.size <= 3
-
-fn written(gap: [Between]) -> Text { gap.map(between => between.text).join("") }
-
-// Leaves out what an order list between the bends has mentioned.
-fn outline_across(text: Str) -> List<Text> {
-  outline(read(text).parts).filter(part => part != "Foot: 0")
-}
-
 // The ways to write a bend. Not all of them can be read, and some only under a table's header.
 table Wording          | text: Str {
   labeled              | sharp
@@ -160,17 +137,6 @@ table Wording          | text: Str {
   value_per_line       | "Angle: 45\nFlange: 25\nThickness: 2\nPunch: P1\nDie: V12"
 }
 
-// How Lid's list begins, and its first bend as that has to be written.
-table Opening        | start: Str                                      | bend: Str {
-  heading            | "Part: Lid\n"                                   | right
-  heading_and_header | "Part: Lid\nangle,flange,thickness,punch,die\n" | right_cells
-  header             | "{titles}\n"                                    | "Lid,{right_cells}"
-}
-
-fn is_quoted_short(text: Str, bend_count: Int) -> Bool {
-  read(text).parts.any(part => part.flaw is none and 0 < part.bends.size < bend_count)
-}
-
 test "whatever comes between a part's bends, it isn't quoted on only some of them" (
   above: Betweens,
   between: Betweens,
@@ -179,8 +145,8 @@ test "whatever comes between a part's bends, it isn't quoted on only some of the
   wording: Wording,
 ) {
   (first, second) = each((opening.bend, wording.text), (wording.text, opening.bend))
-  bends = "{first}\n{written(between)}{second}\n"
-  expect not is_quoted_short("{opening.start}{written(above)}{bends}{written(below)}", 2)
+  bends = "{first}\n{gap_text(between)}{second}\n"
+  expect not is_quoted_short("{opening.start}{gap_text(above)}{bends}{gap_text(below)}", 2)
 }
 
 // After a note, a bend that begins with ">" is taken for a reply's quotation, and gives a warning.
@@ -243,8 +209,6 @@ type Rank = Int where 0 <= it <= 4
 // A bend's five values, in the order of their ranks.
 data Scribble { ranks: [Rank; 5], has_labels: Bool }
 
-const sharp_values: List<Text> = ["45", "25", "2", "P1", "V12"]
-
 fn Scribble.text(self, separator: Str) -> Text {
   fields.Field.all
     .sorted_by(field => @ranks[Int(field)])
@@ -267,7 +231,7 @@ test "however a bend's five values are set down, its part isn't quoted without i
     return
   }
 
-  expect not is_quoted_short("{opening.start}{opening.bend}\n{written(between)}{second}", 2)
+  expect not is_quoted_short("{opening.start}{opening.bend}\n{gap_text(between)}{second}", 2)
 }
 
 test "a bend whose labels and values are in separate cells isn't a table's header" {
@@ -304,7 +268,7 @@ test "a named row reads the same, whatever comes between it and the rows above" 
   separator = each(",", ";", "\t", " | ")
   above = "{titles}\nLid,{right_cells}\n".replace(",", separator)
   row = each("Lid", "Tray") + cells.map(cell => separator + cell.text).join("")
-  expect outline_across("{above}{written(between)}{row}") == outline(read(above + row).parts)
+  expect outline_across("{above}{gap_text(between)}{row}") == outline(read(above + row).parts)
 }
 
 test "a sentence below a table isn't a row, though it has as many commas" {
@@ -326,19 +290,7 @@ test "bends under a heading with no name are unreadable" {
   expect outline(read("Part:\nLid\n{right}").parts) == [`(no name): a heading gives no part's name`]
 }
 
-table Line     | text: Str {
-  heading      | "Part: Lid"
-  no_name      | "Part:"
-  note         | "Tray"
-  bend         | right
-  header       | titles
-  bare_header  | "angle,flange,thickness,punch,die"
-  row          | "Lid,{right_cells}"
-  bare_row     | right_cells
-  nameless_row | ",{right_cells}"
-}
-
-test "a part that may be quoted has a name that the customer gave" (drawn: List<Line>) {
+test "a part that may be quoted has a name that the customer gave" (drawn: List<ListLine>) {
   parts = read(drawn.map(line => line.text).join("\n")).parts
   expect parts.all(part => part.flaw is not none or part.name == "Lid")
 }
@@ -460,21 +412,6 @@ test "a row that has lost a separator isn't taken for another part with two bend
   expect outline(read(text).parts) == ["Lid: {stray_in_table}"]
 }
 
-// Returns each part's name with its quantities, and then the warnings.
-fn quantity_outline(text: Str) -> List<Text> {
-  found = read(text)
-  found.parts.map(
-    part => "{part.name}:"
-      + part.quantities
-        .map(given => match given {
-          :breaks(breaks) => " " + breaks.map(pieces => "{pieces}").join("/")
-          :unreadable(written) => " ?{written}"
-        })
-        .join("")
-      + " untitled".repeat(part.untitled_values)
-  ) + found.warning_texts()
-}
-
 test "a quantity belongs to the heading above, before its first bend or just after a bend" {
   text = each(
     "Part: Lid\n@\n{right}",
@@ -519,11 +456,11 @@ test "a quoted quantity gives none, and isn't a bend" {
 }
 
 test "a quantity is given once or warned of, and changes nothing else" (
-  above: List<Line>,
+  above: List<ListLine>,
   between: Betweens,
-  below: List<Line>,
+  below: List<ListLine>,
 ) {
-  start = above.map(line => "{line.text}\n").join("") + written(between)
+  start = above.map(line => "{line.text}\n").join("") + gap_text(between)
   end = below.map(line => "{line.text}\n").join("")
   var found = read("{start}Qty: 1, 2, 3, 4, 5\n{end}")
   (given, warning) = (quantities.read("1/2/3/4/5"), `"Qty: 1, 2, 3, 4, 5" belongs to no part`)
@@ -629,7 +566,7 @@ test "a heading isn't an order list's header, though it has the same labels" {
 test "an order list spoils no bend list above or below it" (opening: Opening, between: Betweens) {
   order = "Item,Part,Steel,Thickness,Qty\n1,A-100,S275,2,250\n"
   list = "{opening.start}{opening.bend}\n"
-  text = each("{list}{written(between)}{order}", "{order}{written(between)}{list}")
+  text = each("{list}{gap_text(between)}{order}", "{order}{gap_text(between)}{list}")
   expect outline_across(text).sorted() == ["A-100: 0", "Lid: 1"]
 }
 

@@ -1,10 +1,15 @@
 import codec
 import ./bends { Degrees }
-import ./expected { earlier_warning, heading, struck_reason }
-import ./marks
-import ./messages { Form, attached, html, html_table, message, multipart, plain, two_versions }
+import ./drawn_lines {
+  Count, Counted, PartName, Passage, Passages, Telling, Tellings, passages_text, told_names,
+}
+import ./expected { disagreement, earlier_warning, heading, struck_reason }
+import ./messages {
+  Form, Layout, above_earlier, attached, html, html_table, message, multipart, plain, two_versions,
+}
+import ./outlines { flaws_in }
 import ./quantities { Quantity }
-import ./samples { bend, list_of, part_named, right, sharp, titles }
+import ./samples { bend, lid_of, list_of, part_named, right, sharp, titles }
 
 test "a request has its message's sender, subject and date" {
   header = "From: Ann <ann@example.com>\nSubject: =?utf-8?Q?Caf=C3=A9?=\nDate: 5 Jan 2027\n"
@@ -99,44 +104,21 @@ test "a picture between two bends doesn't end their part" {
     == [Part { name: "Lid", bends: [bend(90), bend(45)] }]
 }
 
-// What customers write. In a test, any of these may follow any other.
-table Passage  | has_bend: Bool | text: Str {
-  blank        | false          | ""
-  note         | false          | "Rev: 50"
-  quantity     | false          | "Qty: 10, 25, 50, 100"
-  order_list   | false          | "Part,Qty\nLid,5"
-  sender       | false          | "From: the drawing office"
-  lid_heading  | false          | "Part: Lid"
-  tray_heading | false          | "Part: Tray"
-  good_bend    | true           | right
-  bad_bend     | true           | "Bend: angle 90"
-  bare_values  | true           | "45, 20, 2, P1, V12"
-  quoted_bend  | true           | "> {sharp}"
-  lid_table    | true           | "{titles}\nLid,45,25,2,P1,V12"
-  quoted_table | true           | "> part  angle  flange  thickness  punch  die\n> Foot  90  60  4  P3  V32"
-}
-
-type Passages = List<Passage> where it.size <= 8
-
-fn written(passages: [Passage]) -> Text { passages.map(passage => "{passage.text}\n").join("") }
-
 test "a reply reads as it would without its earlier mail, but for a warning if that has a list" (
   new: Passages,
   earlier: Passages,
 ) {
   form = each(Form.all)
   start = each("-----Original Message-----", "From: Ann\nSent: Monday")
-  alone = read("Subject: Re: Covers\n{form.body(written(new))}")
-  reply = read("Subject: Re: Covers\n{form.body("{written(new)}{start}\n{written(earlier)}")}")
+  alone = read("Subject: Re: Covers\n{form.body(passages_text(new))}")
+  reply = read(
+    "Subject: Re: Covers\n{form.body("{passages_text(new)}{start}\n{passages_text(earlier)}")}"
+  )
 
   expect reply.parts == alone.parts
   expect reply.warnings.filter(warning => warning != earlier_warning) == alone.warnings
   expect reply.warnings.count(warning => warning == earlier_warning)
     == Int(earlier.any(passage => passage.has_bend))
-}
-
-fn above_earlier(own_text: Str, earlier: Str) -> Text {
-  "{own_text}\nFrom: Ann\nSent: Monday\n\n{earlier}"
 }
 
 test "only a reply's own body has earlier mail, and an attached message goes by its own subject" {
@@ -211,8 +193,7 @@ table Listing | is_mention: Bool | angle: Degrees? | text: Str {
   bare_bend   | false            | none            | "Material: mild steel\n45 25 2 P1 V12\n"
 }
 
-type Name = lid | tray
-data Entry { name: Name, is_in_capitals: Bool, listing: Listing }
+data Entry { name: PartName, is_in_capitals: Bool, listing: Listing }
 type Entries = List<Entry> where it.size <= 5
 
 fn Entry.spelling(self) -> Text {
@@ -229,7 +210,7 @@ test "a part goes by its lists alone, wherever and however often it's mentioned"
 ) {
   request = with_attached_list(entered(body), entered(attachment))
   entries = body + attachment
-  var names = List<Name>()
+  var names = List<PartName>()
   for entry in entries { names.push_unique(entry.name) }
   expect request.parts.size == names.size
 
@@ -426,7 +407,7 @@ table Start     | is_mark: Bool | text: Str {
 // lines.
 data Shown { start: Start, passages: Passages }
 
-fn Shown.text(self) -> Text { "{@start.text}\n{written(@passages)}" }
+fn Shown.text(self) -> Text { "{@start.text}\n{passages_text(@passages)}" }
 
 test "once either version of a reply has a mark, nothing from there on changes its parts" (
   new: Passages,
@@ -434,11 +415,11 @@ test "once either version of a reply has a mark, nothing from there on changes i
   other: Shown,
   oldest: Shown,
 ) {
-  clear = written(new) + Shown { start: :header, passages: marked }.text() + oldest.text()
-  unclear = written(new) + other.text() + oldest.text()
+  clear = passages_text(new) + Shown { start: :header, passages: marked }.text() + oldest.text()
+  unclear = passages_text(new) + other.text() + oldest.text()
   (text, page) = each((clear, unclear), (unclear, clear))
   reply = two_versions(text, page)
-  expect read("Subject: Re: a\n{reply}").parts == read(Form.as_both.body(written(new))).parts
+  expect read("Subject: Re: a\n{reply}").parts == read(Form.as_both.body(passages_text(new))).parts
 }
 
 test "what only resembles a mark in both versions begins no earlier mail" {
@@ -458,25 +439,6 @@ test "a page's header begins earlier mail, however its lines are laid out" {
   page = "{list_of("Tray")}{header}\n{list_of("Lid")}".replace("\n", "<br>")
   request = read("Subject: Re: a\n{html(page)}")
   expect request.parts == [part_named("Tray")] and request.warnings == [earlier_warning]
-}
-
-// The ways in which a page may lay out a line that's a label and its value.
-table Layout     | start: Str               | middle: Str         | end: Str {
-  line_break     | ""                       | " "                 | "<br>"
-  division       | "<div>"                  | " "                 | "</div>"
-  paragraph      | "<p>"                    | " "                 | "</p>"
-  with_break     | "<p>"                    | " "                 | "<br></p>"
-  section        | "<section>"              | " "                 | "</section>"
-  centered       | "<center>"               | " "                 | "</center>"
-  caption        | "<table><caption>"       | " "                 | "</caption></table>"
-  cells          | "<table><tr><td>"        | "</td><td>"         | "</td></tr></table>"
-  paragraph_each | "<table><tr><td><p>"     | "</p></td><td><p>"  | "</p></td></tr></table>"
-  division_each  | "<table><tr>\n<td><div>" | "</div>\n<td><div>" | "</div></table>"
-}
-
-fn Layout.of(self, line: Str) -> Text {
-  (label, some(value)) = line.cut(' ') else panic("a line has a label")
-  "{@start}{label}{@middle}{value}{@end}"
 }
 
 test "a page reads as its lines do, whichever way each is laid out" (layouts: [Layout; 6]) {
@@ -542,7 +504,7 @@ test "a page that has a strike reads the same with a plain version as without" (
   below: Passages,
 ) {
   if struck is :blank { return }
-  (start, end) = ("{list_of("Clip")}{written(above)}", "\n{written(below)}")
+  (start, end) = ("{list_of("Clip")}{passages_text(above)}", "\n{passages_text(below)}")
   page = Form.as_divs.body("{start}<s>{struck.text}</s>{end}")
   name = each("Clip", "Clip<clip.pdf>")
   text = "{start}{struck.text}{end}".replace("Clip", name)
@@ -644,7 +606,7 @@ table Hiding | attribute: Str {
   important  | `style="display:none !important; display:block"`
 }
 
-data MarkedRow { name: Name, markup: Markup, hiding: Hiding }
+data MarkedRow { name: PartName, markup: Markup, hiding: Hiding }
 type MarkedRows = List<MarkedRow> where it.size <= 5
 
 fn MarkedRow.html(self) -> Text {
@@ -680,30 +642,6 @@ test "a part is quoted exactly if all of its rows are shown as they're read" (ro
     }
   }
 }
-
-// What one version of a body may say of a part. `angles` are its bends, if it's read in full.
-table Telling | has_list: Bool | angles: List<Degrees> | text: Str {
-  absent      | false          | []                    | ""
-  mention     | false          | []                    | "Part: @\n"
-  square      | true           | [90]                  | "Part: @\nBend: angle 90, #\n"
-  sharp       | true           | [45]                  | "Part: @\nBend: angle 45, #\n"
-  two         | true           | [90, 45]              | "Part: @\nBend: angle 90, #\nBend: angle 45, #\n"
-  swapped     | true           | [45, 90]              | "Part: @\nBend: angle 45, #\nBend: angle 90, #\n"
-  introduced  | true           | [90]                  | "Part: @\nPart: @\nBend: angle 90, #\n"
-  wrapped     | true           | []                    | "Part: @\nBend: angle 90, #\nBend: angle 45,\n#\n"
-}
-
-fn Telling.of(self, name: Str) -> Text {
-  @text.replace("@", name).replace("#", "flange 25, thickness 2, punch P1, die V12")
-}
-
-fn Telling.is_full(self) -> Bool { not @angles.is_empty() }
-
-// The HTML has its names in capitals, so a part's spelling shows which version was chosen.
-data Tellings { in_text: Telling, in_page: Telling }
-
-const told_names: List<Text> = ["lid", "tray", "clip"]
-const disagreement = "the body's plain and HTML versions give it different bends"
 
 fn told_text(told: [Tellings; 3]) -> Text {
   [0, 1, 2].map(at => told[at].in_text.of(told_names[at])).join("")
@@ -756,8 +694,6 @@ test "each part of a body goes by what both of its versions say" (told: [Telling
 
   expect request.parts.map(part => part.name) == names and request.warnings == warnings
 }
-
-fn flaws_in(message: Str) -> List<Text> { read(message).parts.map(part => part.flaw else "") }
 
 test "a flange, a thickness or a tool is enough for the versions to differ" {
   (value, other) = each(("25", "26"), ("ss 2", "ss 1"), ("P1", "G2"), ("V12", "V32"))
@@ -834,8 +770,6 @@ test "a reply's own parts are compared, though only one version shows where earl
   expect flaws_in("Subject: Re: a\n{two_versions(text, page)}") == [disagreement]
 }
 
-fn lid_of(take given: List<Quantity>) -> Part { Part { ..part_named("Lid"), quantities: given } }
-
 test "a part has each quantity that's given with its lists or under its mentions" {
   (lid, many) = (list_of("Lid"), Quantity.breaks([250]))
   expect with_attached_list("Part: Lid\nQty: 250", lid).parts == [lid_of([many])]
@@ -873,21 +807,6 @@ test "a struck-out or hidden quantity makes just its own part unreadable, even a
   request = read(each(Form.as_divs.body(page), two_versions(text, page)))
   expect request.parts.map(part => part.flaw else "") == [struck_reason, ""]
   expect request.warnings == []
-}
-
-// What one version of a body may give as a part's quantity.
-table Count | written: Str? {
-  nothing   | none
-  few       | "10"
-  many      | "250"
-  unknown   | "TBC"
-}
-
-data Counted { telling: Telling, count: Count }
-
-fn Counted.of(self, name: Str) -> Text {
-  written = @count.written else return @telling.of(name)
-  if @telling is :absent { "" } else { "{@telling.of(name)}Qty: {written}\n" }
 }
 
 test "a part has each quantity in either version of a body, whichever is read" (

@@ -3,8 +3,9 @@ import codec
 import server/scenarios { CommandResult, run_command, start_command, write_file }
 import ./drawn_mail { DrawnMailbox, DrawnRequest, DrawnShop, Small }
 import ./expected {
-  both_setups, earlier_warning, heading, lid_quote, light_and_gooseneck, light_group, struck_reason,
-  times_of, unread_numbers, untimed, with_unreadable,
+  both_setups, clips_without_lid, earlier_warning, heading, lid_quote, light_and_gooseneck,
+  light_group, many_lids, notes_warning, struck_reason, times_of, unread_numbers, untimed,
+  with_unreadable,
 }
 import ./messages {
   attached, csv, divs, from_line, html, html_rows, html_table, message, multipart, plain,
@@ -12,24 +13,25 @@ import ./messages {
 }
 import ./printed
 import ./samples {
-  clip_list, foot, hooked, lid_list, right, shallow, sharp, shop_json, thin, titles, tray_list,
+  clip_list, foot, hooked, lid_and_clip, lid_list, right, shallow, sharp, shop_json, thin, titles,
+  tray_list,
 }
 
 const requests: Str = embed "../examples/requests.mbox"
 const quotes: Str = embed "../examples/quotes.txt"
 const readme: Str = embed "../README.md"
 
-fn run_on(mailbox: Str, flags: Str = "") -> CommandResult {
+pub fn run_on(mailbox: Str, flags: Str = "") -> CommandResult {
   run_command("{flags} --shop shop -".trim(), input: mailbox)
 }
 
-fn expect_quotes(mailbox: Str, exit_code: u8, stdout: Str, flags: Str = "") {
+pub fn expect_quotes(mailbox: Str, exit_code: u8, stdout: Str, flags: Str = "") {
   run = run_on(mailbox, flags)
   expect run.stdout == stdout
   expect run.exit_code == exit_code
 }
 
-fn with_tool(scene: fn()) {
+pub fn with_tool(scene: fn()) {
   scenarios.run(main, autostart: false, files: [("shop", shop_json), ("mail", requests)], scene)
 }
 
@@ -897,8 +899,6 @@ test "a part that only the other version lists is left out, even with a quantity
     """))
 }
 
-const many_lids = "  Lid  250 pcs x 1 bend x 17 s  4250 s\n"
-
 test "a heading may give its part's quantity" with scenarios {
   headings = "Part: Lid, Qty: 250\n{right}\n\n{clip_list.replace("Clip", "Clip (qty 40)")}\n"
     + "Part: Qty plate  Quantity: 10/50 pcs\n{right}\n"
@@ -919,14 +919,6 @@ test "a heading may give its part's quantity" with scenarios {
     {heading("Sheet", 2)}{lids}
     {heading("Cells", 3)}{lids}
     """))
-}
-
-const lid_and_clip = "{lid_list}\nPart: Clip\n{right}\n\n"
-
-// The end of a quote of 40 Clips, with this reason that Lid is unreadable, and any warnings.
-fn clips_without_lid(reason: Str, warnings: Str = "") -> Text {
-  "{light_group}  Clip  40 pcs x 1 bend x 17 s  680 s\nUnreadable parts\n  Lid  {reason}\n"
-    + "{warnings}Time, without the unreadable parts\n{times_of(600, 680)}"
 }
 
 test "a quantity's title may have a unit or a number" with scenarios {
@@ -1095,8 +1087,6 @@ test "a cell that's merged down counts in each of its rows" with scenarios {
     {times_of(1440, 400)}
     """))
 }
-
-const notes_warning = "Warnings\n  the column \"Notes\" wasn't read\n"
 
 test "a row below merged cells adds a bend only with a name or a value of its own" with scenarios {
   notes = merged_table(["{titles},Notes", "+Lid,+90,+25,+2,+P1,+V12,deburr", "zinc"])

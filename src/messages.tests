@@ -47,6 +47,9 @@ pub const from_line = "From ann@example.com Tue Jan  5 09:12:00 2027\n"
 
 pub fn message(subject: Str, content: Str) -> Text { "{from_line}Subject: {subject}\n{content}\n" }
 
+pub const title_cells = "<td>Part<td>Angle<td>Flange<td>Thickness<td>Punch<td>Die"
+pub const value_cells = "<td>90<td>25<td>2<td>P1<td>V12"
+
 // The ways in which a page may write a table's row.
 pub table RowForm     | start: Str  | between: Str       | end: Str {
   closed              | "<td>"      | "</td><td>"        | "</td></tr>\n"
@@ -62,4 +65,27 @@ pub fn html_rows(rows: [Text], form: RowForm = :closed, start_tag: Str = "<tr>")
 
 pub fn html_table(rows: [Text], form: RowForm = :closed) -> Text {
   "<table>{html_rows(rows, form)}</table>"
+}
+
+pub fn above_earlier(own_text: Str, earlier: Str) -> Text {
+  "{own_text}\nFrom: Ann\nSent: Monday\n\n{earlier}"
+}
+
+// The ways in which a page may lay out a line that's a label and its value.
+pub table Layout | start: Str               | middle: Str         | end: Str {
+  line_break     | ""                       | " "                 | "<br>"
+  division       | "<div>"                  | " "                 | "</div>"
+  paragraph      | "<p>"                    | " "                 | "</p>"
+  with_break     | "<p>"                    | " "                 | "<br></p>"
+  section        | "<section>"              | " "                 | "</section>"
+  centered       | "<center>"               | " "                 | "</center>"
+  caption        | "<table><caption>"       | " "                 | "</caption></table>"
+  cells          | "<table><tr><td>"        | "</td><td>"         | "</td></tr></table>"
+  paragraph_each | "<table><tr><td><p>"     | "</p></td><td><p>"  | "</p></td></tr></table>"
+  division_each  | "<table><tr>\n<td><div>" | "</div>\n<td><div>" | "</div></table>"
+}
+
+pub fn Layout.of(self, line: Str) -> Text {
+  (label, some(value)) = line.cut(' ') else panic("a line has a label")
+  "{@start}{label}{@middle}{value}{@end}"
 }
