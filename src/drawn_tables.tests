@@ -6,22 +6,21 @@ import ./outlines { outcome, outline }
 import ./quantities
 import ./samples { bend, right, right_cells, titles }
 
-type Rows = List<List<Text>>
-
-const row_names: List<Text> = ["Lid", "Clip", "Tray"]
+pub type Rows = List<List<Text>>
+pub const row_names: List<Text> = ["Lid", "Clip", "Tray"]
 
 // An order list needs its parts' bends from elsewhere.
-table Kind   | titles: Str                                 | cells: Str {
-  bend_list  | "Part,Angle,Flange,Thickness,Punch,Die"     | "90,25,2,P1,V12"
-  counted    | "Part,Angle,Flange,Thickness,Punch,Die,Qty" | "90,25,2,P1,V12,10"
-  order_list | "Part,Qty"                                  | "10"
+pub table Kind | titles: Str                                 | cells: Str {
+  bend_list    | "Part,Angle,Flange,Thickness,Punch,Die"     | "90,25,2,P1,V12"
+  counted      | "Part,Angle,Flange,Thickness,Punch,Die,Qty" | "90,25,2,P1,V12,10"
+  order_list   | "Part,Qty"                                  | "10"
 }
 
-fn cells_of(line: Str) -> List<Text> { line.split(',').map(cell => Text(cell)) }
+pub fn cells_of(line: Str) -> List<Text> { line.split(',').map(cell => Text(cell)) }
 
-fn joined(rows: Rows, separator: Str) -> List<Text> { rows.map(row => row.join(separator)) }
+pub fn joined(rows: Rows, separator: Str) -> List<Text> { rows.map(row => row.join(separator)) }
 
-fn as_text(rows: Rows, separator: Str) -> Text { "{joined(rows, separator).join("\n")}\n" }
+pub fn as_text(rows: Rows, separator: Str) -> Text { "{joined(rows, separator).join("\n")}\n" }
 
 table Stray | is_value: Bool | text: Str {
   empty     | false          | ""
@@ -33,6 +32,7 @@ table Stray | is_value: Bool | text: Str {
 
 // `after` counts the titles on its left, and it has a cell for each part.
 type Place = Int where 0 <= it <= 7
+
 data UntitledColumn { after: Place, cells: [Stray; 3] }
 type UntitledColumns = List<UntitledColumn> where it.size <= 3
 
@@ -91,6 +91,7 @@ type Rank = Int where 0 <= it <= 8
 
 // `merges_bend` merges all five values with those above, as single cells seldom would.
 data SheetRow { picks: [Pick; 9], merges: [Bool; 9], merges_bend: Bool }
+
 type SheetRows = List<SheetRow> where 1 <= it.size <= 5
 
 // Its columns are in the order of their ranks.

@@ -369,6 +369,7 @@ type ColumnNumber = Int where 0 <= it <= 120
 
 // A further column for a field, and whether Lid's second row has a value in it.
 data ExtraColumn { field: fields.Field, number: ColumnNumber, has_unit: Bool, is_filled: Bool }
+
 type ExtraColumns = List<ExtraColumn> where it.size <= 4
 
 fn ExtraColumn.title(self, space: Str) -> Text {

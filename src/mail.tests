@@ -1,14 +1,13 @@
 import codec
-import ./bends { Degrees }
 import ./drawn_lines {
   Count, Counted, PartName, Passage, Passages, Telling, Tellings, passages_text, told_names,
 }
-import ./expected { disagreement, earlier_warning, heading, struck_reason }
+import ./expected { disagreement, earlier_warning, struck_reason }
 import ./messages {
-  Form, Layout, above_earlier, attached, html, html_table, message, multipart, plain, two_versions,
+  Form, Layout, above_earlier, attached, html, html_table, multipart, plain, two_versions,
 }
 import ./outlines { flaws_in }
-import ./quantities { Quantity }
+import ./quantities
 import ./samples { bend, lid_of, list_of, part_named, right, sharp, titles }
 
 test "a request has its message's sender, subject and date" {
@@ -63,25 +62,6 @@ test "the parts in damaged or cut text are unreadable, and the others aren't" {
   flaw = `some of its bends may have been lost from the attachment "t"`
   expect request.parts == [part_named("Lid"), Part { ..part_named("Tray"), flaw }]
   expect request.warnings.has(`the attachment "t" is damaged or cut short`)
-}
-
-fn with_attached_list(body: Str, list: Str) -> Request {
-  read(multipart("mixed", [plain(body), attached("a.csv", "text/csv", codec.base64(list))]))
-}
-
-test "a part that's pasted and attached too is counted once" {
-  request = with_attached_list(list_of("Lid"), "{titles}\nLID,90,25,2,P1,V12\nTray,90,25,2,P1,V12")
-
-  expect request.parts == [part_named("Lid"), part_named("Tray")]
-  expect request.warnings == [`"Lid" is listed 2 times, and counted once`]
-}
-
-test "a part whose lists disagree is unreadable" {
-  lid = list_of("Lid")
-  expect with_attached_list(lid, lid.replace("90", "45")).parts.map(part => part.flaw else "")
-    == ["it's listed more than once, with different bends"]
-  expect with_attached_list(lid, "{lid}Bend: angle 45").parts.map(part => part.flaw else "")
-    == [`"Bend: angle 45" has no flange`]
 }
 
 test "a bend that a mail program wrapped is read whole" {
@@ -183,56 +163,6 @@ test "a reply's own parts are unreadable if its body is damaged or cut short" {
   expect request.warnings.last_items(2) == [earlier_warning, "the body is damaged or cut short"]
 }
 
-// What may stand under a part's heading. `angle` is that of its bend, if it can be read.
-table Listing | is_mention: Bool | angle: Degrees? | text: Str {
-  nothing     | true             | none            | ""
-  note        | true             | none            | "Material: mild steel\n"
-  square      | false            | 90              | "{right}\n"
-  sharp       | false            | 45              | "{sharp}\n"
-  bad_bend    | false            | none            | "Bend: angle 90\n"
-  bare_bend   | false            | none            | "Material: mild steel\n45 25 2 P1 V12\n"
-}
-
-data Entry { name: PartName, is_in_capitals: Bool, listing: Listing }
-type Entries = List<Entry> where it.size <= 5
-
-fn Entry.spelling(self) -> Text {
-  if @is_in_capitals { @name.name.upper_ascii() } else { @name.name }
-}
-
-fn entered(entries: [Entry]) -> Text {
-  entries.map(entry => "Part: {entry.spelling()}\n{entry.listing.text}").join("")
-}
-
-test "a part goes by its lists alone, wherever and however often it's mentioned" (
-  body: Entries,
-  attachment: Entries,
-) {
-  request = with_attached_list(entered(body), entered(attachment))
-  entries = body + attachment
-  var names = List<PartName>()
-  for entry in entries { names.push_unique(entry.name) }
-  expect request.parts.size == names.size
-
-  for at, name in names {
-    part = request.parts[at]
-    own = entries.filter(entry => entry.name == name)
-    angles = own.filter(entry => not entry.listing.is_mention).map(entry => entry.listing.angle)
-    counted = request.warnings.filter(warning => warning.starts_with("\"{part.name}\" is listed"))
-    expect part.name == own[0].spelling()
-
-    if angles.is_empty() {
-      expect part == Part { name: part.name } and counted == []
-    } else if angles[0] is some(angle) and angles.all(other => other == angle) {
-      expect part == Part { name: part.name, bends: [bend(angle)] }
-      repeat = "\"{part.name}\" is listed {angles.size} times, and counted once"
-      expect counted == if angles.size > 1 { [repeat] } else { [] }
-    } else {
-      expect part.flaw is not none or part.bends.is_empty()
-    }
-  }
-}
-
 test "mentions don't hide a list that only one version of the body has" {
   mentions = "Part: Lid\n".repeat(each(1..4))
   list = "Part: Lid\n".repeat(each(0..3)) + list_of("Lid")
@@ -251,13 +181,6 @@ test "a mention isn't a list of a pasted table that the plain version garbles" {
 test "a part that only the HTML version mentions isn't lost" {
   expect read(multipart("alternative", [plain("Hello"), html("Part: Lid")])).parts
     == [Part { name: "Lid" }]
-}
-
-test "a heading in damaged text makes its part unreadable, though it's listed elsewhere" {
-  damaged = attached("t", "text/plain", "{codec.base64("Part: Lid\n")}\nA")
-  flaw = `some of its bends may have been lost from the attachment "t"`
-  expect read(multipart("mixed", [plain(list_of("Lid")), damaged])).parts
-    == [Part { ..part_named("Lid"), flaw }]
 }
 
 // Each has Lid's bends between Clip's and Tray's. Brackets show what may be struck out, a pair at a
@@ -319,6 +242,8 @@ test "whatever is struck out of a part's list, that part alone is unreadable" {
   expect clip == unstruck[0] and tray == unstruck[2]
   expect lid.name == "Lid" and lid.flaw is not none
 }
+
+fn without_strike_tags(page: Str) -> Text { page.replace("<s>", "").replace("</s>", "") }
 
 test "a struck-out value is shown as the reason, though the plain version hides it" {
   line = "Bend: angle 90, flange <s>2</s>5, thickness 2, punch P1, die V12"
@@ -449,39 +374,6 @@ test "a page reads as its lines do, whichever way each is laid out" (layouts: [L
   expect read(subject + html(page)).parts == read(subject + plain(text)).parts
 }
 
-test "a phone and a fax number below a mention don't make its part unreadable" {
-  note = "Part: Lid\n\nThanks,\nAnn\nTel 020 7946 0958 Fax 020 7946 0959"
-  expect with_attached_list(note, list_of("Lid")).parts == [part_named("Lid")]
-}
-
-// The words that signatures and bends are made of.
-table Word | text: Str {
-  label    | "Tel "
-  code     | "020 "
-  country  | "+33 "
-  short    | "25 "
-  long     | "7946 "
-  tool     | "P1 "
-  comma    | ", "
-  new_line | "\n"
-}
-
-type Words = List<Word> where it.size <= 12
-
-test "whatever spoils no part below its list spoils none below its mention" (words: Words) {
-  ending = "\nThanks,\nAnn\n{words.map(word => word.text).join("")}"
-  lid = [part_named("Lid")]
-  if read(plain(list_of("Lid") + ending)).parts == lid {
-    expect with_attached_list("Part: Lid\n{ending}", list_of("Lid")).parts == lid
-  }
-}
-
-test "names that differ in where their asterisk is are two parts" {
-  names = ["Plate 10*120", "Plate 101*20"]
-  expect read(plain(names.map(name => list_of(name)).join(""))).parts
-    == names.map(name => part_named(name))
-}
-
 test "a struck-out bend isn't quoted, though the plain version adds a link to its part's name" {
   versions = multipart("alternative", [
     plain("{list_of("Lid<https://example.com/lid.pdf>")}{sharp}"),
@@ -532,6 +424,7 @@ test "the parts of an attached message that was cut short are unreadable" {
 
 // What a message may be put inside.
 type Envelope = attached | encoded | as_file | mixed | alternative
+
 type Envelopes = List<Envelope> where it.size <= 4
 
 fn enclosed(message: Str, envelopes: [Envelope]) -> Text {
@@ -770,18 +663,6 @@ test "a reply's own parts are compared, though only one version shows where earl
   expect flaws_in("Subject: Re: a\n{two_versions(text, page)}") == [disagreement]
 }
 
-test "a part has each quantity that's given with its lists or under its mentions" {
-  (lid, many) = (list_of("Lid"), Quantity.breaks([250]))
-  expect with_attached_list("Part: Lid\nQty: 250", lid).parts == [lid_of([many])]
-
-  repeated = with_attached_list("{lid}Qty: 250", "{lid}Qty: 250 pcs")
-  expect repeated.parts == [lid_of([many])]
-  expect repeated.warnings == [`"Lid" is listed 2 times, and counted once`]
-
-  different = with_attached_list("{lid}Qty: 250", "{lid}Qty: 10")
-  expect different.parts == [lid_of([many, :breaks([10])])] and different.warnings == []
-}
-
 test "a struck-out or hidden quantity makes just its own part unreadable, even a mention's" {
   line = each(
     "Qty: <s>250</s>",
@@ -975,77 +856,3 @@ test "a part has the quantity under each title that has the label" (drawn: Title
     .filter(title => title.number is not none)
     .map(title => "the number in the title \"{title.text(label)}\" wasn't read")
 }
-
-// What a customer may write for a part. Some of it is a heading by itself.
-table Naming  | is_heading: Bool | text: Str {
-  word        | false            | "Lid"
-  words       | false            | "Lid left hand"
-  number      | true             | "Part 1"
-  letter      | true             | "PART B:"
-  numbered    | true             | "Part 12: Lid"
-  labeled     | true             | "Part: Lid left"
-  long_label  | true             | "Part No: 100"
-  listed      | true             | "1. Part 7"
-  bold        | true             | "*Part 1*"
-  starred     | false            | "Lid*"
-  in_marks    | false            | `"Lid"`
-  padded      | false            | "Lid|"
-  counted     | false            | "Lid (qty 5)"
-  with_number | true             | "Part 1 qty 5"
-}
-
-table Spacing | text: Str {
-  one         | " "
-  two         | "  "
-  no_break    | "\u{a0} \u{a0}"
-}
-
-// How a cell may be sent. "@" stands for its text.
-table CellForm | is_html: Bool | lists: Int | text: Str {
-  bend_row     | false         | 2          | "{titles},qty\n@,90,25,2,P1,V12,5"
-  name_second  | false         | 2          | "qty;part;angle;flange;thickness;punch;die\n5;@;90;25;2;P1;V12"
-  order_row    | false         | 1          | "Part,Qty\n@,5"
-  html_row     | true          | 1          | "<table><tr><td>Part<td>Qty<tr><td>@<td>5</table>"
-}
-
-test "a heading and a cell with the same text are charged as one part" (
-  naming: Naming,
-  in_heading: Spacing,
-  in_cell: Spacing,
-  cell_form: CellForm,
-) {
-  start = if naming.is_heading { each("", "Part: ") } else { "Part: " }
-  list = list_of("@").replace("Part: @", start + naming.text.replace(" ", in_heading.text))
-  body = each(Form.as_plain, :as_divs).body(list)
-  text = cell_form.text.replace("@", naming.text.replace(" ", in_cell.text))
-  sheet =
-    "Content-Disposition: attachment\n{if cell_form.is_html { html(text) } else { plain(text) }}"
-
-  [alone] = read(body).parts else panic("a heading names one part")
-  request = read(multipart("mixed", [body, sheet]))
-  expect request.parts == [Part { ..alone, quantities: [:breaks([5])] }]
-  expect request.warnings.size == cell_form.lists - 1
-}
-
-test "a body's versions are matched by the same names, in earlier mail too" {
-  (heading, cell) = each(("Part 1", "Part 1"), ("Part: Lid   left", "Lid left"))
-  list = list_of("@").replace("Part: @", heading)
-  rows = "{titles}\n{cell},90,25,2,P1,V12"
-  expect flaws_in(two_versions(list, rows.replace("90", "45"))) == [disagreement]
-  expect flaws_in(two_versions(list, rows.replace("90", "<s>90</s>"))).map(flaw => flaw == "")
-    == [false]
-
-  reply = two_versions(above_earlier(list_of("Tray"), list), list_of("Tray") + rows)
-  expect read("Subject: Re: a\n{reply}").parts == [part_named("Tray")]
-}
-
-test "cells that differ in more than that are different parts" {
-  names = [
-    "Lid", "Lid 1", "Lid1", "Part Lid", "Part 1", "Part 1 2", "Part 12", "Tray (qty 5)",
-    "Tray (qty 6)",
-  ]
-  rows = names.map(name => "{name},90,25,2,P1,V12\n").join("")
-  expect read(plain("{titles}\n{rows}")).parts == names.map(name => part_named(name))
-}
-
-fn without_strike_tags(page: Str) -> Text { page.replace("<s>", "").replace("</s>", "") }

@@ -1,7 +1,8 @@
-// These tests run the real main on a simulated machine.
+// These tests run the real main on a simulated machine. Other subjects' tests run it by the helpers
+// here.
 import codec
 import server/scenarios { CommandResult, run_command, start_command, write_file }
-import ./drawn_mail { DrawnMailbox, DrawnRequest, DrawnShop, Small }
+import ./drawn_mail { DrawnMailbox, DrawnShop }
 import ./expected {
   both_setups, clips_without_lid, earlier_warning, heading, lid_quote, light_and_gooseneck,
   light_group, many_lids, notes_warning, struck_reason, times_of, unread_numbers, untimed,
@@ -13,13 +14,11 @@ import ./messages {
 }
 import ./printed
 import ./samples {
-  clip_list, foot, hooked, lid_and_clip, lid_list, right, shallow, sharp, shop_json, thin, titles,
+  clip_list, foot, lid_and_clip, lid_list, right, shallow, sharp, shop_json, thin, titles,
   tray_list,
 }
 
 const requests: Str = embed "../examples/requests.mbox"
-const quotes: Str = embed "../examples/quotes.txt"
-const readme: Str = embed "../README.md"
 
 pub fn run_on(mailbox: Str, flags: Str = "") -> CommandResult {
   run_command("{flags} --shop shop -".trim(), input: mailbox)
@@ -35,6 +34,8 @@ pub fn with_tool(scene: fn()) {
   scenarios.run(main, autostart: false, files: [("shop", shop_json), ("mail", requests)], scene)
 }
 
+const quotes: Str = embed "../examples/quotes.txt"
+
 test "the example mailbox gives the example quotes" with scenarios {
   with_tool(() => {
     expect run_command("--shop shop mail") == CommandResult {
@@ -44,6 +45,8 @@ test "the example mailbox gives the example quotes" with scenarios {
     }
   })
 }
+
+const readme: Str = embed "../README.md"
 
 // Returns the lines between these two pieces of README.md, without their indentation.
 fn shown_between(start: Str, end: Str) -> Text {
@@ -80,21 +83,6 @@ test "each request in any mailbox gets a quote that shows its own parts and figu
     expect summed.size == drawn.size
     for at, request in drawn { request.expect_subtotals(drawn_shop, shown[at], summed[at]) }
     expect flagged.stderr == run.stderr and flagged.exit_code == run.exit_code
-  })
-}
-
-test "however groups share stations, their subtotals add up to the total" (
-  drawn_shop: DrawnShop,
-  picks: [(Small, Small, Small); 4],
-) with scenarios {
-  request = DrawnRequest.crowded(picks)
-  mailbox = request.message(1)
-  with_tool(() => {
-    write_file("shop", drawn_shop.json())
-    shown = printed.read_quotes(run_on(mailbox).stdout)
-    summed = printed.read_quotes(run_on(mailbox, "--subtotals").stdout)
-    request.expect_quote(1, drawn_shop, shown[0])
-    request.expect_subtotals(drawn_shop, shown[0], summed[0])
   })
 }
 
@@ -255,30 +243,6 @@ test "a forward is read whole, and a reply that leaves out no list has no warnin
       ].join("\n"),
     )
   )
-}
-
-test "a part that's named in the cover note is quoted on its attached list" with scenarios {
-  content = with_csv(
-    "The bends are attached.\n\nPart: TRAY\nPart: Lid\nMaterial: mild steel\n",
-    "Lid,90,25,2,P1,V12\nLid,90,25,2,P1,V12\nTray,90,25,1,P1,V12\n",
-  )
-
-  quote = "{heading("Covers")}{light_group}"
-    + "  TRAY   1 bend x 12 s  12 s\n  Lid   2 bends x 17 s  34 s\n"
-    + "Warnings\n  \"Material: mild steel\" wasn't read\nTime\n{times_of(600, 46)}"
-  with_tool(() => expect_quotes(message("Covers", content), 1, quote))
-}
-
-test "a part that has a bad line, or that's only mentioned, is unreadable" with scenarios {
-  content = with_csv(
-    "Part: Lid\nBend: angle 90\nPart: Clip\nPart: Tray\nPart: Clip\n",
-    "Lid,90,25,2,P1,V12\nTray,90,25,2,P1,V12\n",
-  )
-
-  quote = "{heading("Covers")}{light_group}  Tray  1 bend x 17 s  17 s\nUnreadable parts\n"
-    + "  Lid   \"Bend: angle 90\" has no flange\n  Clip  no bends were found for it\n"
-    + "Time, without the unreadable parts\n{times_of(600, 17)}"
-  with_tool(() => expect_quotes(message("Covers", content), 1, quote))
 }
 
 test "a row of a pasted table is shown with spaces between its cells" with scenarios {
@@ -691,198 +655,6 @@ test "an order list gives the quantities for an attached bend list" with scenari
     """))
 }
 
-test "with --subtotals, a group ends with its setup and its subtotal" with scenarios {
-  with_tool(
-    () => expect_quotes(
-      message("Covers", plain("{lid_list}{right}\n\n{clip_list}")),
-      0,
-      stdout: """
-        {heading("Covers")}{light_group}  Lid       2 bends x 17 s   34 s
-          Clip       1 bend x 12 s   12 s
-          Setup                     600 s
-          Subtotal                  646 s
-        Time
-        {times_of(600, 46)}
-        """,
-      flags: "--subtotals",
-    )
-  )
-}
-
-test "each group has a subtotal for each of the quote's options, if they're asked for"
-    with scenarios {
-  mailbox = message(
-    "Breaks",
-    plain(
-      "Part: Lid\nQty: 10/50\n{right}\n{right}\n\n{clip_list}Qty: 5\n\nPart: Foot\nQty: 4/8/20\n{foot}\n"
-    ),
-  )
-
-  times = """
-    Time
-      Setup       1800 s  1800 s  1800 s
-      Bending      540 s  2040 s  2460 s
-      Total       2340 s  3840 s  4260 s
-      Rounded up  39 min  64 min  71 min
-
-    """
-
-  with_tool(() => {
-    expect_quotes(
-      mailbox,
-      0,
-      stdout: """
-        {heading("Breaks")}{both_setups}Group 1: Light
-          Lid       10/50 pcs x 2 bends x 17 s   340 s  1700 s  1700 s
-          Clip           5 pcs x 1 bend x 12 s    60 s    60 s    60 s
-          Setup                                  600 s   600 s   600 s
-          Subtotal                              1000 s  2360 s  2360 s
-        Group 2: Heavy
-          Foot      4/8/20 pcs x 1 bend x 35 s   140 s   280 s   700 s
-          Setup                                 1200 s  1200 s  1200 s
-          Subtotal                              1340 s  1480 s  1900 s
-        {times}
-        """,
-      flags: "--subtotals",
-    )
-
-    expect_quotes(mailbox, 0, """
-      {heading("Breaks")}{both_setups}Group 1: Light
-        Lid   10/50 pcs x 2 bends x 17 s  340 s  1700 s  1700 s
-        Clip       5 pcs x 1 bend x 12 s   60 s    60 s    60 s
-      Group 2: Heavy
-        Foot  4/8/20 pcs x 1 bend x 35 s  140 s  280 s  700 s
-      {times}
-      """)
-  })
-}
-
-test "a group's setup covers all of its stations" with scenarios {
-  body = "Part: Channel, left hand\n{sharp}\n{hooked}\n\nPart: Foot\n{foot}\n{foot}\n"
-  with_tool(
-    () => expect_quotes(
-      message("Channels", plain(body)),
-      0,
-      stdout: """
-        {heading("Channels")}Setups
-          Acute      punch P1, die V12   720 s
-          Gooseneck  punch G2, die V12   840 s
-          Heavy      punch P3, die V32  1200 s
-        Group 1: Acute + Gooseneck
-          Channel, left hand  2 bends x 17 s    34 s
-          Setup                               1560 s
-          Subtotal                            1594 s
-        Group 2: Heavy
-          Foot      2 bends x 35 s    70 s
-          Setup                     1200 s
-          Subtotal                  1270 s
-        Time
-          Setup       2760 s
-          Bending      104 s
-          Total       2864 s
-          Rounded up  48 min
-
-        """,
-      flags: "--subtotals",
-    )
-  )
-}
-
-test "a group isn't billed for a station that an earlier group pays for" with scenarios {
-  body = "{lid_list}Part: Channel\n{right}\n{hooked}\nPart: Hook\n{hooked}\n"
-  with_tool(
-    () => expect_quotes(
-      message("Shared", plain(body)),
-      0,
-      stdout: """
-        {heading("Shared")}Setups
-          Light      punch P1, die V12  600 s
-          Gooseneck  punch G2, die V12  840 s
-        Group 1: Light
-          Lid       1 bend x 17 s   17 s
-          Setup                    600 s
-          Subtotal                 617 s
-        Group 2: Light + Gooseneck
-          Channel   2 bends x 17 s   34 s
-          Setup                     840 s
-          Subtotal                  874 s
-        Group 3: Gooseneck
-          Hook      1 bend x 17 s  17 s
-          Setup                     0 s
-          Subtotal                 17 s
-        Time
-          Setup       1440 s
-          Bending       68 s
-          Total       1508 s
-          Rounded up  26 min
-
-        """,
-      flags: "--subtotals",
-    )
-  )
-}
-
-test "subtotals leave out unreadable parts, and change no warning" with scenarios {
-  body =
-    "Part: Lid\nQty: 250\n{"{right}\n".repeat(4)}\n{clip_list}\nPart: Foot\nQty: 50,100\n{foot}\n"
-  with_tool(
-    () => expect_quotes(
-      message("Mixed", plain(body)),
-      1,
-      stdout: """
-        {heading("Mixed")}{light_group}  Lid       250 pcs x 4 bends x 17 s  17000 s
-          Clip                 1 bend x 12 s     12 s
-          Setup                                 600 s
-          Subtotal                            17612 s
-        Unreadable parts
-          Foot  its quantity "50,100" can't be read
-        Warnings
-        {untimed("Clip")}Time, without the unreadable parts
-          Setup         600 s
-          Bending     17012 s
-          Total       17612 s
-          Rounded up  294 min
-
-        """,
-      flags: "--subtotals",
-    )
-  )
-}
-
-test "each quote has its own subtotals, and one with no groups has none" with scenarios {
-  mailbox = message("First", plain(lid_list))
-    + message("Hello", plain("Are you open on Friday?\n"))
-    + message("Third", plain("Part: Tray\nQty: 1\n{"{right}\n".repeat(3)}"))
-
-  with_tool(
-    () => expect_quotes(
-      mailbox,
-      1,
-      stdout: """
-        {heading("First")}{light_group}  Lid       1 bend x 17 s   17 s
-          Setup                    600 s
-          Subtotal                 617 s
-        Time
-        {times_of(600, 17)}
-        {heading("Hello", 2)}Warnings
-          no bend list was found
-        Time
-          Setup         0 s
-          Bending       0 s
-          Total         0 s
-          Rounded up  0 min
-
-        {heading("Third", 3)}{light_group}  Tray      1 pc x 3 bends x 17 s   51 s
-          Setup                            600 s
-          Subtotal                         651 s
-        Time
-        {times_of(600, 51)}
-        """,
-      flags: "--subtotals",
-    )
-  )
-}
-
 test "a part that only the other version lists is left out, even with a quantity" with scenarios {
   content = two_versions(
     "{lid_list}\n{clip_list}",
@@ -1030,31 +802,6 @@ test "a value with no title makes its part unreadable, or warns if it's on the l
       a column with no title wasn't read
     Time
     {times_of(600, 29)}
-    """))
-}
-
-test "a heading and a cell with the same text are one part" with scenarios {
-  twice = with_csv("Part 1\nQty: 250\n{right}\n", "Part 1,90,25,2,P1,V12,250\n", "{titles},Qty")
-  order = plain("Part 1\n{right}\n\nPart,Qty\nPart 1,250\n")
-  spaces = multipart("mixed", [
-    html(html_table([titles, "Lid&nbsp; left,90,25,2,P1,V12"])),
-    csv("Lid  left,90,25,2,P1,V12\n"),
-  ])
-
-  mailbox = message("Twice", twice) + message("Order", order) + message("Spaces", spaces)
-  group = "{light_group}  1  250 pcs x 1 bend x 17 s  4250 s\n"
-  with_tool(() => expect_quotes(mailbox, 1, """
-    {heading("Twice")}{group}Warnings
-      "1" is listed 2 times, and counted once
-    Time
-    {times_of(600, 4250)}
-    {heading("Order", 2)}{group}Time
-    {times_of(600, 4250)}
-    {heading("Spaces", 3)}{light_group}  Lid left  1 bend x 17 s  17 s
-    Warnings
-      "Lid left" is listed 2 times, and counted once
-    Time
-    {times_of(600, 17)}
     """))
 }
 
@@ -1223,36 +970,6 @@ test "parts share the one station that makes both, and those that the shop can't
     Time, without the unreadable parts
     {times_of(720, 34)}
     """))
-}
-
-test "a shared station is in the first group's subtotal, in each option" with scenarios {
-  body = "Part: Lid\nQty: 10/50\n{shallow}\nPart: Channel\nQty: 5\n{shallow}\n{hooked}\n"
-  with_tool(
-    () => expect_quotes(
-      message("Shared", plain(body)),
-      0,
-      stdout: """
-        {heading("Shared")}Setups
-          Light      punch P1, die V12  600 s
-          Gooseneck  punch G2, die V12  840 s
-        Group 1: Light
-          Lid       10/50 pcs x 1 bend x 17 s  170 s   850 s
-          Setup                                600 s   600 s
-          Subtotal                             770 s  1450 s
-        Group 2: Light + Gooseneck
-          Channel   5 pcs x 2 bends x 17 s   170 s   170 s
-          Setup                              840 s   840 s
-          Subtotal                          1010 s  1010 s
-        Time
-          Setup       1440 s  1440 s
-          Bending      340 s  1020 s
-          Total       1780 s  2460 s
-          Rounded up  30 min  41 min
-
-        """,
-      flags: "--subtotals",
-    )
-  )
 }
 
 test "a price grid that both versions have gives its warning once" with scenarios {
