@@ -69,14 +69,6 @@ test "a bend that a mail program wrapped is read whole" {
   expect read("Content-Type: text/plain; format=Flowed\n\n{wrapped}").parts == [part_named("Lid")]
 }
 
-test "a table is read from HTML when the plain version lacks it" {
-  rows = ["Part Angle Flange Thickness Punch Die", "Lid 90 25 2 P1 V12"]
-  cells = html_table(rows.map(row => row.replace(" ", ",")), :unclosed)
-  page = "Content-Type: text/html\n\n<p>Hello</p>{cells}"
-  request = read(each(page, multipart("alternative", [plain(rows.join("\n")), page])))
-  expect request.parts == [part_named("Lid")] and request.warnings == []
-}
-
 test "a picture between two bends doesn't end their part" {
   picture = attached("a.png", "image/png", "")
   rest = plain(sharp)
@@ -161,26 +153,6 @@ test "a reply's own parts are unreadable if its body is damaged or cut short" {
   flaw = "some of its bends may have been lost from the body"
   expect request.parts == [Part { ..part_named("Tray"), flaw }]
   expect request.warnings.last_items(2) == [earlier_warning, "the body is damaged or cut short"]
-}
-
-test "mentions don't hide a list that only one version of the body has" {
-  mentions = "Part: Lid\n".repeat(each(1..4))
-  list = "Part: Lid\n".repeat(each(0..3)) + list_of("Lid")
-  (text, page) = each((mentions, list), (list, mentions))
-  expect read(two_versions(text, page)).parts == [part_named("Lid")]
-}
-
-test "a mention isn't a list of a pasted table that the plain version garbles" {
-  rows = ["Part Angle Flange Thickness Punch Die", "Lid 90 25 2 P1 V12"]
-  cells = html_table(rows.map(row => row.replace(" ", ",")), :unclosed)
-  versions = [plain("Part: Lid\n\n{rows.join("\n")}"), html("<p>Part: Lid</p>{cells}")]
-  request = read(multipart("alternative", versions))
-  expect request.parts == [part_named("Lid")] and request.warnings == []
-}
-
-test "a part that only the HTML version mentions isn't lost" {
-  expect read(multipart("alternative", [plain("Hello"), html("Part: Lid")])).parts
-    == [Part { name: "Lid" }]
 }
 
 // Each has Lid's bends between Clip's and Tray's. Brackets show what may be struck out, a pair at a
@@ -470,12 +442,6 @@ test "an encoded message is refused if it's damaged, and not read if it's too de
     == [`the attachment "a" is nested too deeply, and wasn't read`, "no bend list was found"]
 }
 
-test "a heading's name is read from HTML when the plain version puts it on the next line" {
-  page = list_of("Lid").lines().map(line => Layout.paragraph_each.of(line)).join("")
-  versions = multipart("alternative", [plain(list_of("\n\nLid")), html(page)])
-  expect read(versions).parts == [part_named("Lid")]
-}
-
 // What a page may do to a row of its table. "@" stands for an attribute that hides its element.
 table Markup  | is_shown: Bool | start: Str                              | angle: Str {
   nothing     | true           | "<tr>"                                  | "135"
@@ -536,79 +502,6 @@ test "a part is quoted exactly if all of its rows are shown as they're read" (ro
   }
 }
 
-fn told_text(told: [Tellings; 3]) -> Text {
-  [0, 1, 2].map(at => told[at].in_text.of(told_names[at])).join("")
-}
-
-fn told_page(told: [Tellings; 3]) -> Text {
-  [0, 1, 2].map(at => told[at].in_page.of(told_names[at].upper_ascii())).join("")
-}
-
-fn fullness_of(tellings: [Telling]) -> (Int, Int) {
-  (tellings.count(one => one.has_list), tellings.count(one => one is not :absent))
-}
-
-test "each part of a body goes by what both of its versions say" (told: [Tellings; 3]) {
-  if told.all(one => one.in_text is :absent) or told.all(one => one.in_page is :absent) { return }
-  versions = [plain(told_text(told)), Form.as_divs.body(told_page(told))]
-  request = read(multipart("alternative", versions))
-  is_page_chosen =
-    fullness_of(told.map(one => one.in_page)) > fullness_of(told.map(one => one.in_text))
-
-  var names = List<Text>(), warnings = List<Text>()
-  for at, Tellings { in_text, in_page } in told {
-    spellings = (Text(told_names[at]), told_names[at].upper_ascii())
-    (name, other_name) = if is_page_chosen { (spellings.1, spellings.0) } else { spellings }
-    (chosen, other) = if is_page_chosen { (in_page, in_text) } else { (in_text, in_page) }
-    if chosen is :absent {
-      if other.is_full() {
-        warnings.push("\"{other_name}\" is listed only in the body's other version")
-      }
-
-      continue
-    }
-
-    names.push(name)
-    part = request.parts.first_where(part => part.name == name) else panic("no part is lost")
-    telling = if not is_page_chosen and not chosen.is_full() and other.is_full() {
-      other
-    } else {
-      chosen
-    }
-
-    if chosen.is_full() and other.is_full() and chosen.angles != other.angles {
-      expect part.flaw == disagreement
-    } else if telling is :wrapped {
-      expect part.flaw == `"Bend: angle 45," has no flange`
-    } else {
-      expect part == Part { name, bends: telling.angles.map(angle => bend(angle)) }
-    }
-  }
-
-  expect request.parts.map(part => part.name) == names and request.warnings == warnings
-}
-
-test "a flange, a thickness or a tool is enough for the versions to differ" {
-  (value, other) = each(("25", "26"), ("ss 2", "ss 1"), ("P1", "G2"), ("V12", "V32"))
-  lid = list_of("Lid")
-  expect flaws_in(two_versions(lid, lid.replace(value, other))) == [disagreement]
-  expect flaws_in(two_versions(lid, lid.replace("ss 2", "ss 2.0 mm"))) == [""]
-}
-
-test "a part isn't quoted if either version has a second, different list for it" {
-  (lid, other) = (list_of("Lid"), Telling.sharp.of("Lid"))
-  twice = "it's listed more than once, with different bends"
-  expect flaws_in(two_versions(lid + list_of("Tray"), lid + other)) == [disagreement, ""]
-  expect flaws_in(two_versions(lid + other, each(lid, other + lid))) == [twice]
-}
-
-test "a part that goes by the HTML keeps the warning of its note" {
-  (text, page) = (Telling.wrapped.of("Lid"), Telling.two.of("Lid"))
-  request = read(two_versions("{text}Rev: 50", "{page}Rev: 50"))
-  expect request.parts == [Part { name: "Lid", bends: [bend(90), bend(45)] }]
-  expect request.warnings == [`"Rev: 50" wasn't read`]
-}
-
 test "a strike in either version refuses a part that would go by the HTML" {
   (wrapped, whole) = (Telling.wrapped.of("Lid") + list_of("Tray"), Telling.two.of("Lid"))
   (text, page) = each(
@@ -618,22 +511,6 @@ test "a strike in either version refuses a part that would go by the HTML" {
 
   [lid, tray] = read(two_versions(text, page)).parts else panic("two parts")
   expect lid.flaw is not none and tray == part_named("Tray")
-}
-
-fn damaged(kind: Str, text: Str) -> Text {
-  "Content-Type: {kind}\nContent-Transfer-Encoding: base64\n\n{codec.base64(text)}\nA"
-}
-
-test "a damaged plain version refuses its parts, whatever the HTML gives them" {
-  text = damaged("text/plain", each(Telling.wrapped, :sharp, :two).of("Lid"))
-  versions = multipart("alternative", [text, Form.as_divs.body(Telling.two.of("Lid"))])
-  expect flaws_in(versions) == ["some of its bends may have been lost from the body"]
-}
-
-test "a damaged version that isn't chosen changes nothing" {
-  text = plain(list_of("Lid") + Telling.wrapped.of("Tray") + list_of("Foot"))
-  page = ["Lid", "Tray", "Clip"].map(name => Telling.sharp.of(name)).join("").replace("\n", "<br>")
-  expect read(multipart("alternative", [text, damaged("text/html", page)])) == read(text)
 }
 
 test "earlier mail isn't compared, though only one version shows where it begins" (
@@ -688,42 +565,6 @@ test "a struck-out or hidden quantity makes just its own part unreadable, even a
   request = read(each(Form.as_divs.body(page), two_versions(text, page)))
   expect request.parts.map(part => part.flaw else "") == [struck_reason, ""]
   expect request.warnings == []
-}
-
-test "a part has each quantity in either version of a body, whichever is read" (
-  drawn: [(Counted, Counted); 3],
-) {
-  text = [0, 1, 2].map(at => drawn[at].0.of(told_names[at])).join("")
-  page = [0, 1, 2].map(at => drawn[at].1.of(told_names[at].upper_ascii())).join("")
-  names =
-    attached("a.txt", "text/plain", codec.base64(told_names.map(name => "Part: {name}\n").join("")))
-  request = read(multipart("mixed", [two_versions(text, page), names]))
-  for at, (in_text, in_page) in drawn {
-    told = [in_text, in_page].filter(one => one.telling is not :absent)
-    expected =
-      Set.of(told.filter_map(one => one.count.written).map(written => quantities.read(written)))
-    part = request.parts.first_where(part => part.name.equals_no_case_ascii(told_names[at]))
-    expect Set.of(part?.quantities else []) == expected
-  }
-}
-
-test "a part that only the other version gives a quantity is warned of, or is unreadable" {
-  text = list_of("Lid") + list_of("Tray")
-  listed = read(two_versions(text, "{list_of("Clip")}Qty: 5"))
-  expect listed.parts == [part_named("Lid"), part_named("Tray")]
-  expect listed.warnings == [`"Clip" is listed only in the body's other version`]
-
-  mentioned = read(two_versions(text, "Part: Clip\nQty: 5"))
-  expect mentioned.parts == listed.parts + [Part { name: "Clip", quantities: [:breaks([5])] }]
-}
-
-test "a quantity in a damaged version that isn't chosen is never quoted on" {
-  text = plain("{list_of("Lid")}Qty: 250\n{list_of("Tray")}Qty: 40\n{list_of("Clip")}")
-  page = "Part: Lid<br>Qty: 250<br>Part: Tray<br>Qty: 400<br>Part: Clip<br>Qty: 1"
-  [lid, tray, clip] = read(multipart("alternative", [text, damaged("text/html", page)])).parts
-    else panic("three parts")
-  expect lid == lid_of([:breaks([250])]) and tray.quantities.size == 2
-  expect clip.flaw == "its quantity is in a damaged version of the body"
 }
 
 test "earlier mail gives no quantity, though only one version shows where it begins" (

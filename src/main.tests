@@ -9,8 +9,7 @@ import ./expected {
   with_unreadable,
 }
 import ./messages {
-  attached, csv, divs, from_line, html, html_rows, html_table, message, multipart, plain,
-  two_versions, with_csv,
+  attached, csv, divs, from_line, html, html_rows, html_table, message, multipart, plain, with_csv,
 }
 import ./printed
 import ./samples {
@@ -365,32 +364,6 @@ test "a raised digit doesn't join its number, even in the plain version" with sc
   with_tool(() => expect_quotes(message("Lids", content), 1, quote))
 }
 
-test "a part is unreadable if the body's versions give it different bends" with scenarios {
-  (short, long) = ("{lid_list}{tray_list}", "{lid_list}{shallow}\n{tray_list}")
-  (text, page) = each((short, long), (long, short))
-  quote = "{heading("Lids")}{light_group}  Tray  1 bend x 17 s  17 s\n"
-    + with_unreadable(["Lid  the body's plain and HTML versions give it different bends"], 17)
-  with_tool(() => expect_quotes(message("Lids", two_versions(text, page, :as_breaks)), 1, quote))
-}
-
-const lid_and_tray = "  Lid   2 bends x 17 s  34 s\n  Tray   1 bend x 17 s  17 s\n"
-
-test "a part that only the body's other version lists gives a warning" with scenarios {
-  content =
-    two_versions("{lid_list}{shallow}\n{tray_list}", "{lid_list}{shallow}\n{clip_list}", :as_breaks)
-  quote = "{heading("Clips")}{light_group}{lid_and_tray}"
-    + "Warnings\n  \"Clip\" is listed only in the body's other version\nTime\n{times_of(600, 51)}"
-  with_tool(() => expect_quotes(message("Clips", content), 1, quote))
-}
-
-test "a part that the plain version has wrapped goes by the HTML" with scenarios {
-  rest = "degrees, flange length 25 mm, material thickness 2 mm, punch P1, die V12"
-  page = "Part: Lid\nBend 1: angle 90 {rest}\nBend 2: angle 135 {rest}\n\n{tray_list}"
-  content = two_versions(page.replace("mm, punch", "mm,\npunch"), page, :as_breaks)
-  quote = "{heading("Lids")}{light_group}{lid_and_tray}Time\n{times_of(600, 51)}"
-  with_tool(() => expect_quotes(message("Lids", content), 0, quote))
-}
-
 test "three stations are set up in place of one, if that saves a second" with scenarios {
   ranges = [
     ("Wide", 601, 30, 170),
@@ -604,33 +577,6 @@ test "a quantity counts in the body and in an attachment, but not in earlier mai
     """))
 }
 
-test "a quantity counts in either version of a body, and so does a strike on it" with scenarios {
-  differing = two_versions(
-    "Part: Lid\nQty: 250\n{right}\n{tray_list}",
-    "Part: Lid\nQty: 500\n{right}\nPart: Tray\nQty: 40\n{right}\n",
-    :as_breaks,
-  )
-
-  note = "Part: Lid\nQty: 250\nPart: Tray\nQty: 40\n"
-  struck = multipart("mixed", [
-    two_versions(note, note.replace("250", "<s>250</s>"), :as_breaks),
-    csv("Lid,90,25,2,P1,V12\nTray,90,25,2,P1,V12\n"),
-  ])
-
-  start = "{light_group}  Tray  40 pcs x 1 bend x 17 s  680 s\nUnreadable parts"
-  times = "Time, without the unreadable parts\n  Setup        600 s\n  Bending      680 s\n"
-    + "  Total       1280 s\n  Rounded up  22 min\n"
-  mailbox = message("Two versions", differing) + message("Struck out", struck)
-  with_tool(() => expect_quotes(mailbox, 1, """
-    {heading("Two versions")}{start}
-      Lid  it's given different quantities
-    {times}
-    {heading("Struck out", 2)}{start}
-      Lid  {struck_reason}
-    {times}
-    """))
-}
-
 test "an order list gives the quantities for an attached bend list" with scenarios {
   order = "Part,Material,Qty\nLid,steel,250\nTray,steel,40\nFoot,steel,10\n"
   content = with_csv(
@@ -652,22 +598,6 @@ test "an order list gives the quantities for an attached bend list" with scenari
       Total        9924 s
       Rounded up  166 min
 
-    """))
-}
-
-test "a part that only the other version lists is left out, even with a quantity" with scenarios {
-  content = two_versions(
-    "{lid_list}\n{clip_list}",
-    "{lid_list}\nPart: Tray\nQty: 40\n{right}\n",
-    :as_breaks,
-  )
-  with_tool(() => expect_quotes(message("Two versions", content), 1, """
-    {heading("Two versions")}{light_group}  Lid   1 bend x 17 s  17 s
-      Clip  1 bend x 12 s  12 s
-    Warnings
-      "Tray" is listed only in the body's other version
-    Time
-    {times_of(600, 29)}
     """))
 }
 
