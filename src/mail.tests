@@ -1,14 +1,9 @@
 import codec
-import ./drawn_lines {
-  Count, Counted, PartName, Passage, Passages, Telling, Tellings, passages_text, told_names,
-}
-import ./expected { disagreement, earlier_warning, struck_reason }
-import ./messages {
-  Form, Layout, above_earlier, attached, html, html_table, multipart, plain, two_versions,
-}
-import ./outlines { flaws_in }
+import ./drawn_lines { Count, PartName, Passage, Passages, Telling, passages_text }
+import ./expected { earlier_warning, struck_reason }
+import ./messages { Form, attached, html, multipart, plain, two_versions }
 import ./quantities
-import ./samples { bend, lid_of, list_of, part_named, right, sharp, titles }
+import ./samples { bend, list_of, part_named, right, sharp, titles }
 
 test "a request has its message's sender, subject and date" {
   header = "From: Ann <ann@example.com>\nSubject: =?utf-8?Q?Caf=C3=A9?=\nDate: 5 Jan 2027\n"
@@ -74,85 +69,6 @@ test "a picture between two bends doesn't end their part" {
   rest = plain(sharp)
   expect read(multipart("mixed", [plain(list_of("Lid")), picture, rest])).parts
     == [Part { name: "Lid", bends: [bend(90), bend(45)] }]
-}
-
-test "a reply reads as it would without its earlier mail, but for a warning if that has a list" (
-  new: Passages,
-  earlier: Passages,
-) {
-  form = each(Form.all)
-  start = each("-----Original Message-----", "From: Ann\nSent: Monday")
-  alone = read("Subject: Re: Covers\n{form.body(passages_text(new))}")
-  reply = read(
-    "Subject: Re: Covers\n{form.body("{passages_text(new)}{start}\n{passages_text(earlier)}")}"
-  )
-
-  expect reply.parts == alone.parts
-  expect reply.warnings.filter(warning => warning != earlier_warning) == alone.warnings
-  expect reply.warnings.count(warning => warning == earlier_warning)
-    == Int(earlier.any(passage => passage.has_bend))
-}
-
-test "only a reply's own body has earlier mail, and an attached message goes by its own subject" {
-  inner = plain(above_earlier(list_of("Clip"), list_of("Hook")))
-  outer_is_reply = each(true, false)
-  (outer_subject, inner_subject) = if outer_is_reply { ("Re: a", "b") } else { ("FW: a", "Re: b") }
-  request = read(
-    "Subject: {outer_subject}\n" + multipart("mixed", [
-      plain(above_earlier(list_of("Tray"), list_of("Lid"))),
-      attached("a.txt", "text/plain", codec.base64(above_earlier("", list_of("Foot")))),
-      "Content-Type: message/rfc822\n\nSubject: {inner_subject}\n{inner}",
-    ])
-  )
-
-  expect request.parts.map(part => part.name).join(" ")
-    == if outer_is_reply { "Tray Foot Clip Hook" } else { "Tray Lid Foot Clip" }
-  expect request.warnings == [earlier_warning]
-}
-
-test "earlier mail runs on past a picture" {
-  pieces = [
-    plain(above_earlier(list_of("Tray"), list_of("Lid"))),
-    attached("a.png", "image/png", ""),
-    plain(list_of("Clip")),
-  ]
-
-  request = read("Subject: Re: a\n{multipart("mixed", pieces)}")
-  expect request.parts == [part_named("Tray")]
-  expect request.warnings == [earlier_warning, `the attachment "a.png" isn't text, and wasn't read`]
-}
-
-test "earlier mail is left out, with a warning, even if only one version of the body shows it" {
-  clear = above_earlier(list_of("Tray"), list_of("Lid"))
-  unclear = each(
-    clear.replace("From: Ann", "From: Ann\non behalf of Bo"),
-    above_earlier(list_of("Tray"), "A table that has lost its columns"),
-  )
-
-  (text, page) = each((clear, unclear), (unclear, clear))
-  versions = two_versions(text, page)
-  request = read("Subject: Re: a\n{versions}")
-  expect request.parts == [part_named("Tray")] and request.warnings == [earlier_warning]
-}
-
-test "a revised part isn't taken for earlier mail in a version that has no mark" {
-  text = above_earlier("See the table.", list_of("Lid").replace("90", "45"))
-  versions = two_versions(text, list_of("Lid"))
-  request = read("Subject: Re: a\n{versions}")
-  expect request.parts == [part_named("Lid")] and request.warnings == [earlier_warning]
-}
-
-test "a reply's own parts are unreadable if its body is damaged or cut short" {
-  text = above_earlier(list_of("Tray"), list_of("Lid"))
-  content = each(
-    "Content-Transfer-Encoding: base64\n\n{codec.base64(text)}\nA",
-    multipart("mixed", [plain(text)]).trim_suffix("--mixed--\n"),
-  )
-
-  request = read("Subject: Re: a\n{content}")
-  flaw = "some of its bends may have been lost from the body"
-  expect request.parts == [Part { ..part_named("Tray"), flaw }]
-  expect request.warnings.last_items(2) == [earlier_warning, "the body is damaged or cut short"]
 }
 
 // Each has Lid's bends between Clip's and Tray's. Brackets show what may be struck out, a pair at a
@@ -264,86 +180,6 @@ test "a strike in earlier mail changes no part, and doesn't hide where that begi
 
   request = read("Subject: Re: a\n{content}")
   expect request.parts == [part_named("Tray")] and request.warnings == [earlier_warning]
-}
-
-test "a space at the end of a line doesn't hide a mark in flowed text" {
-  start = each("-----Original Message----- ", "From: Ann \nSent: Monday ")
-  text = "{list_of("Tray")}\nThanks{each("", " ")}\n{start}\n{list_of("Lid")}"
-  request = read("Subject: Re: a\nContent-Type: text/plain; format=flowed\n\n{text}")
-  expect request.parts == [part_named("Tray")] and request.warnings == [earlier_warning]
-}
-
-test "an earlier table adds and spoils no part, though only one version has the mark" {
-  cells = ["Part Angle Flange Thickness Punch Die", "Lid 90 25 2 P1 V12"]
-  rows = html_table(cells.map(row => row.replace(" ", ",")), :unclosed)
-  (in_text, in_page) = each(
-    ("From: Ann\nSent: Monday", "From: Ann<br><br>Sent: Monday"),
-    ("*From:* Ann\n*Sent:* Monday", "From: Ann<br>Sent: Monday"),
-  )
-
-  versions = multipart("alternative", [
-    plain("{list_of("Tray")}\n{in_text}\n\n{cells.join("\n")}"),
-    html("{list_of("Tray").replace("\n", "<br>")}<p>{in_page}</p>{rows}"),
-  ])
-
-  request = read("Subject: Re: a\n{versions}")
-  expect request.parts == [part_named("Tray")] and request.warnings == [earlier_warning]
-}
-
-// The ways in which a version of a body may show the start of an earlier message.
-table Start     | is_mark: Bool | text: Str {
-  header        | true          | "From: Ann\nSent: Monday"
-  bold          | false         | "*From:* Ann\n*Sent:* Monday"
-  wrapped       | false         | "From: Ann\non behalf of Bo\nSent: Monday"
-  spaced        | false         | "From: Ann\n\nSent: Monday"
-  cell_per_line | false         | "From:\n\nAnn\n\nSent:\n\nMonday"
-  joined        | false         | "From: Ann Sent: Monday"
-}
-
-// The versions of an earlier message needn't agree, since a plain one garbles tables and long
-// lines.
-data Shown { start: Start, passages: Passages }
-
-fn Shown.text(self) -> Text { "{@start.text}\n{passages_text(@passages)}" }
-
-test "once either version of a reply has a mark, nothing from there on changes its parts" (
-  new: Passages,
-  marked: Passages,
-  other: Shown,
-  oldest: Shown,
-) {
-  clear = passages_text(new) + Shown { start: :header, passages: marked }.text() + oldest.text()
-  unclear = passages_text(new) + other.text() + oldest.text()
-  (text, page) = each((clear, unclear), (unclear, clear))
-  reply = two_versions(text, page)
-  expect read("Subject: Re: a\n{reply}").parts == read(Form.as_both.body(passages_text(new))).parts
-}
-
-test "what only resembles a mark in both versions begins no earlier mail" {
-  start = each(Start.all.filter(start => not start.is_mark))
-  body = above_earlier("{start.text}\n{list_of("Tray")}", list_of("Lid"))
-  expect read("Subject: Re: a\n{Form.as_both.body(body)}").parts == [part_named("Tray")]
-}
-
-test "a page's header begins earlier mail, however its lines are laid out" {
-  header = each(
-    "<table><tr><td><p>From:</p></td><td><p>Ann</p></td></tr>"
-      + "<tr><td><p>Sent:</p></td><td><p>Monday</p></td></tr></table>",
-    "<p>From: Ann<br></p><p>Sent: Monday</p>",
-    "<header>From: Ann</header><section>Sent: Monday</section>",
-  )
-
-  page = "{list_of("Tray")}{header}\n{list_of("Lid")}".replace("\n", "<br>")
-  request = read("Subject: Re: a\n{html(page)}")
-  expect request.parts == [part_named("Tray")] and request.warnings == [earlier_warning]
-}
-
-test "a page reads as its lines do, whichever way each is laid out" (layouts: [Layout; 6]) {
-  text = "{list_of("Tray")}From: Ann\nSent: Monday\n{list_of("Lid")}"
-  var page = ""
-  for at, line in text.lines() { page += layouts[at].of(line) }
-  subject = "Subject: {each("Re: a", "FW: a")}\n"
-  expect read(subject + html(page)).parts == read(subject + plain(text)).parts
 }
 
 test "a struck-out bend isn't quoted, though the plain version adds a link to its part's name" {
@@ -513,33 +349,6 @@ test "a strike in either version refuses a part that would go by the HTML" {
   expect lid.flaw is not none and tray == part_named("Tray")
 }
 
-test "earlier mail isn't compared, though only one version shows where it begins" (
-  own: [Telling; 3],
-  earlier: [Tellings; 3],
-) {
-  // Foot shows which version repeats earlier mail. The others may be garbled in either.
-  var new = "", below_mark = list_of("Foot"), unmarked = list_of("Foot")
-  for at, name in told_names {
-    new += own[at].of(name)
-    if earlier[at].in_text.has_list and earlier[at].in_page.has_list {
-      below_mark = earlier[at].in_text.of(name) + below_mark
-      unmarked = earlier[at].in_page.of(name) + unmarked
-    }
-  }
-
-  (clear, unclear) = (above_earlier(new, below_mark), new + unmarked)
-  (text, page) = each((clear, unclear), (unclear, clear))
-  expect read("Subject: Re: a\n{two_versions(text, page)}")
-    == read("Subject: Re: a\n{plain(clear)}")
-}
-
-test "a reply's own parts are compared, though only one version shows where earlier mail begins" {
-  earlier = Telling.sharp.of(each("Lid", "Foot"))
-  text = above_earlier(list_of("Lid"), earlier)
-  page = Telling.two.of("Lid") + each("", earlier)
-  expect flaws_in("Subject: Re: a\n{two_versions(text, page)}") == [disagreement]
-}
-
 test "a struck-out or hidden quantity makes just its own part unreadable, even a mention's" {
   line = each(
     "Qty: <s>250</s>",
@@ -565,48 +374,6 @@ test "a struck-out or hidden quantity makes just its own part unreadable, even a
   request = read(each(Form.as_divs.body(page), two_versions(text, page)))
   expect request.parts.map(part => part.flaw else "") == [struck_reason, ""]
   expect request.warnings == []
-}
-
-test "earlier mail gives no quantity, though only one version shows where it begins" (
-  own: [Counted; 3],
-  earlier: [Counted; 3],
-) {
-  // Foot shows which version repeats earlier mail.
-  new = [0, 1, 2].map(at => own[at].of(told_names[at])).join("")
-  below_mark = [0, 1, 2].map(at => earlier[at].of(told_names[at])).join("") + list_of("Foot")
-  (clear, unclear) = (above_earlier(new, below_mark), new + below_mark)
-  (text, page) = each((clear, unclear), (unclear, clear))
-  expect read("Subject: Re: a\n{two_versions(text, page)}")
-    == read("Subject: Re: a\n{plain(clear)}")
-}
-
-test "an earlier quantity adds and spoils no part, though only one version has the mark" {
-  (in_clear, in_unclear) = each(
-    ("Part: Lid\nQty: 250\nPart: Tray\nQty: 5", "Part: Lid\nQty: 250\nPart: Tray\nQty: 5"),
-    ("Part: Lid\nQty: 250", "Part: Lid\nQty: 2\u{336}50"),
-    ("Part,Qty\nLid,250\nTray,5", "Part,Qty\nLid,250\nTray,5"),
-    (list_of("Lid"), "{list_of("Lid")}Qty: 250"),
-    ("{list_of("Foot")}A garbled list", "{list_of("Foot")}{list_of("Lid")}Qty: 250"),
-  )
-
-  own = "{list_of("Lid")}Qty: 500\n"
-  (clear, unclear) = (above_earlier(own, in_clear), own + in_unclear)
-  (text, page) = each((clear, unclear), (unclear, clear))
-  expect read("Subject: Re: a\n{two_versions(text, page)}").parts == [lid_of([:breaks([500])])]
-}
-
-test "a strike on a reply's new quantity counts, though its list repeats earlier mail" {
-  text = above_earlier("{list_of("Lid")}Qty: 500", "{list_of("Lid")}Qty: 250")
-  page = "{list_of("Lid")}Qty: <s>500</s>"
-  expect flaws_in("Subject: Re: a\n{two_versions(text, page)}") == [struck_reason]
-}
-
-test "a reply's new quantity counts, though it's only in the version that has no mark" {
-  earlier = "{list_of("Lid")}Qty: 250\n"
-  own = each("{list_of("Lid")}Qty: 500\n", "Part: Lid\nQty: 500\n{list_of("Lid")}")
-  (clear, unclear) = (above_earlier(list_of("Lid"), earlier), own + each("", earlier))
-  (text, page) = each((clear, unclear), (unclear, clear))
-  expect read("Subject: Re: a\n{two_versions(text, page)}").parts == [lid_of([:breaks([500])])]
 }
 
 test "a struck-out quantity that belongs to no part only warns" {

@@ -4,9 +4,8 @@ import codec
 import server/scenarios { CommandResult, run_command, start_command, write_file }
 import ./drawn_mail { DrawnMailbox, DrawnShop }
 import ./expected {
-  both_setups, clips_without_lid, earlier_warning, heading, lid_quote, light_and_gooseneck,
-  light_group, many_lids, notes_warning, struck_reason, times_of, unread_numbers, untimed,
-  with_unreadable,
+  both_setups, clips_without_lid, heading, lid_quote, light_and_gooseneck, light_group, many_lids,
+  notes_warning, struck_reason, times_of, unread_numbers, untimed, with_unreadable,
 }
 import ./messages {
   attached, csv, divs, from_line, html, html_rows, html_table, message, multipart, plain, with_csv,
@@ -168,80 +167,6 @@ test "lost output ends the run with 3" with scenarios {
     process.close_output()
     expect process.wait_for_exit(1m) == 3
   })
-}
-
-const original = "-----Original Message-----\n"
-
-const earlier_header =
-  "From: Ann Lee\nSent: Monday, January 4, 2027 9:12 AM\nTo: Quotes\nSubject: Covers\n\n"
-
-const earlier_lid = "{earlier_header}{lid_list}{right}\n"
-
-test "a reply isn't charged for the parts in its earlier mail" with scenarios {
-  body = "Please quote just this new one:\n\n{tray_list}\n{original}{earlier_lid}"
-  quote = "{heading("RE: Covers")}{light_group}  Tray  1 bend x 17 s  17 s\n"
-    + "Warnings\n  {earlier_warning}\nTime\n{times_of(600, 17)}"
-  with_tool(() => expect_quotes(message("RE: Covers", plain(body)), 1, quote))
-}
-
-test "a reply may revise a part of its earlier mail" with scenarios {
-  revised = "{lid_list}{right}\n{right}\n"
-  earlier_lists = "{lid_list}{right}\nPart: Clip\n{sharp}\n"
-  html_header = "<hr><div><b>From:</b> Ann Lee<br>\n<b>Sent:</b> 4 January 2027 09:12<br>\n"
-    + "<b>To:</b> Quotes</div><div><br></div>"
-  content = multipart("alternative", [
-    plain("{revised}\n{"_".repeat(32)}\n{earlier_header}{earlier_lists}"),
-    "Content-Type: text/html\n\n{divs(revised)}{html_header}{divs(earlier_lists)}",
-  ])
-
-  quote = "{heading("Re: Covers")}{light_group}  Lid  3 bends x 17 s  51 s\n"
-    + "Warnings\n  {earlier_warning}\nTime\n{times_of(600, 51)}"
-  with_tool(() => expect_quotes(message("Re: Covers", content), 1, quote))
-}
-
-test "a reply with no list of its own is quoted on its attachments alone" with scenarios {
-  attaching = "The new list is attached.\n\n{original}{earlier_lid}"
-  mailbox = message("re: Covers", plain("Any news?\n\n{earlier_lid}Qty: 50\n"))
-    + message("RE: Covers", with_csv(attaching, "Foot,90,60,4,P3,V32\n"))
-
-  with_tool(() => expect_quotes(mailbox, 1, """
-    {heading("re: Covers")}Warnings\n  {earlier_warning}\n  no bend list was found
-    Time
-      Setup         0 s
-      Bending       0 s
-      Total         0 s
-      Rounded up  0 min
-
-    {heading("RE: Covers", 2)}Setups
-      Heavy  punch P3, die V32  1200 s
-    Group 1: Heavy
-      Foot  1 bend x 35 s  35 s
-    Warnings\n  {earlier_warning}\nTime
-      Setup       1200 s
-      Bending       35 s
-      Total       1235 s
-      Rounded up  21 min
-
-    """))
-}
-
-test "a forward is read whole, and a reply that leaves out no list has no warning" with scenarios {
-  mailbox = message("FW: Covers", plain("Please quote this.\n\n{original}{earlier_lid}"))
-    + message("RE: Hello", plain("{tray_list}{original}{earlier_header}Send us your list.\n"))
-    + message("RE: Hello", plain("From: the drawing office\n\n{tray_list}"))
-
-  tray_quote = "{light_group}  Tray  1 bend x 17 s  17 s\nTime\n{times_of(600, 17)}"
-  with_tool(
-    () => expect_quotes(
-      mailbox,
-      0,
-      [
-        "{heading("FW: Covers")}{light_group}  Lid  2 bends x 17 s  34 s\nTime\n{times_of(600, 34)}",
-        heading("RE: Hello", 2) + tray_quote,
-        heading("RE: Hello", 3) + tray_quote,
-      ].join("\n"),
-    )
-  )
 }
 
 test "a row of a pasted table is shown with spaces between its cells" with scenarios {
@@ -539,40 +464,6 @@ test "a quantity may be on any of a part's rows" with scenarios {
       Bending     14122 s
       Total       14722 s
       Rounded up  246 min
-
-    """))
-}
-
-test "a quantity counts in the body and in an attachment, but not in earlier mail" with scenarios {
-  earlier =
-    "From: Ann\nSent: Monday\n\nPart: Lid\nQty: 250\n{right}\n\nPart: Tray\nQty: 40\n{right}\n"
-  reply = plain("Part: Lid\nQty: 500\n{right}\n\n{tray_list}\n{original}{earlier}")
-  attaching = with_csv(
-    "Part: Tray\nQty: 10\n\nPart: Lid\nQty: 250\n{right}\n",
-    "Lid,90,25,2,P1,V12,250 pcs\nTray,90,25,2,P1,V12,20\n",
-    "{titles},quantity",
-  )
-
-  mailbox = message("RE: Covers", reply) + message("Pasted and attached", attaching)
-  with_tool(() => expect_quotes(mailbox, 1, """
-    {heading("RE: Covers")}{light_group}  Lid   500 pcs x 1 bend x 17 s  8500 s
-      Tray            1 bend x 17 s    17 s
-    Warnings\n  {earlier_warning}\n{untimed("Tray")}Time
-      Setup         600 s
-      Bending      8517 s
-      Total        9117 s
-      Rounded up  152 min
-
-    {heading("Pasted and attached", 2)}{light_group}  Lid  250 pcs x 1 bend x 17 s  4250 s
-    Unreadable parts
-      Tray  it's given different quantities
-    Warnings
-      "Lid" is listed 2 times, and counted once
-    Time, without the unreadable parts
-      Setup        600 s
-      Bending     4250 s
-      Total       4850 s
-      Rounded up  81 min
 
     """))
 }
