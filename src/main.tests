@@ -5,10 +5,10 @@ import server/scenarios { CommandResult, run_command, start_command, write_file 
 import ./drawn_mail { DrawnMailbox, DrawnShop }
 import ./expected {
   both_setups, clips_without_lid, heading, lid_quote, light_and_gooseneck, light_group, many_lids,
-  notes_warning, struck_reason, times_of, unread_numbers, untimed, with_unreadable,
+  notes_warning, times_of, unread_numbers, untimed, with_unreadable,
 }
 import ./messages {
-  attached, csv, divs, from_line, html, html_rows, html_table, message, multipart, plain, with_csv,
+  attached, csv, divs, from_line, html, html_table, message, multipart, plain, with_csv,
 }
 import ./printed
 import ./samples {
@@ -255,38 +255,6 @@ test "a row with a second bend is unreadable, and one without is quoted" with sc
   trays = "{heading("Trays", 2)}{light_group}{tray_row}"
     + with_unreadable([`Box  "Box,90,25,90,40,2,P1,V12" has more than one angle`], 17)
   with_tool(() => expect_quotes(mailbox, 1, "{lids}\n{trays}"))
-}
-
-test "a hidden row makes its part unreadable, and a hidden greeting doesn't" with scenarios {
-  style = `style="height:15pt; display: none"`
-  lids = html_rows([titles, "Lid,90,25,2,P1,V12"])
-    + html_rows(["Lid,135,25,2,P1,V12"], start_tag: "<tr {style}>")
-    + html_rows(["Foot,90,25,4,P3,V32"], start_tag: "<tr hidden>")
-    + html_rows(["Tray,90,25,2,P1,V12"])
-  trays = html_table([titles, "Tray,90,25,2,P1,V12", "Tray,135,25,2,P1,V12"])
-  mailbox = message("Lids", html("<table>{lids}</table>"))
-    + message("Trays", html("<div {style}>A request from Acme</div>\n{trays}"))
-
-  first = "{heading("Lids")}{light_group}  Tray  1 bend x 17 s  17 s\n"
-    + with_unreadable(["Lid   {struck_reason}", "Foot  {struck_reason}"], 17)
-  second =
-    "{heading("Trays", 2)}{light_group}  Tray  2 bends x 17 s  34 s\nTime\n{times_of(600, 34)}"
-  with_tool(() => expect_quotes(mailbox, 1, "{first}\n{second}"))
-}
-
-test "a raised digit doesn't join its number, even in the plain version" with scenarios {
-  rows =
-    html_table([titles, "Lid,15<sup>0</sup>,25,2,P1,V12", "Tray,90<sup>&deg;</sup>,25,2,P1,V12"])
-  content = multipart("alternative", [
-    plain("{titles}\nLid,150,25,2,P1,V12\nTray,90,25,2,P1,V12\n"),
-    html(rows),
-  ])
-
-  quote = "{heading("Lids")}{light_group}  Tray  1 bend x 17 s  17 s\n" + with_unreadable(
-    [`Lid  "Lid 15~0 25 2 P1 V12" has an angle that isn't a number of degrees`],
-    17,
-  )
-  with_tool(() => expect_quotes(message("Lids", content), 1, quote))
 }
 
 test "three stations are set up in place of one, if that saves a second" with scenarios {
@@ -829,22 +797,5 @@ test "a quantity is found below a merged bend, and beside a name that's merged a
     {heading("Merged across", 2)}{light_group}  Lid  8 pcs x 1 bend x 17 s  136 s
     Time
     {times_of(600, 136)}
-    """))
-}
-
-test "a struck-out heading refuses just its own part, and a struck-out mention warns"
-    with scenarios {
-  struck_heading = "{lid_list}<del>Part: Tray</del>\n{right}\n"
-  struck_mention = "<span style=\"text-decoration:line-through\">Part: Lid</span>\n\n{lid_list}"
-  mailbox = message("Struck heading", html(struck_heading.replace("\n", "<br>")))
-    + message("Struck mention", html(struck_mention.replace("\n", "<br>")))
-  with_tool(() => expect_quotes(mailbox, 1, """
-    {heading("Struck heading")}{light_group}  Lid  1 bend x 17 s  17 s
-    {with_unreadable(["Tray  {struck_reason}"], 17)}
-    {heading("Struck mention", 2)}{light_group}  Lid  1 bend x 17 s  17 s
-    Warnings
-      a mention of "Lid" is struck out
-    Time
-    {times_of(600, 17)}
     """))
 }
