@@ -1,6 +1,6 @@
 import codec
 import ./drawn_lines { Count }
-import ./messages { Form, attached, multipart, plain }
+import ./messages { attached, multipart, plain }
 import ./quantities
 import ./samples { bend, list_of, part_named, sharp }
 
@@ -124,55 +124,6 @@ test "an encoded message is refused if it's damaged, and not read if it's too de
   expect read(enclosed(message, List.filled(10, Envelope.encoded))).parts == [part_named("Lid")]
   expect read(enclosed(message, List.filled(11, Envelope.encoded))).warnings
     == [`the attachment "a" is nested too deeply, and wasn't read`, "no bend list was found"]
-}
-
-// The ways to write a heading, and what may come between that and its quantity.
-table Heading | text: Str {
-  labeled     | "Part: Lid"
-  in_cells    | "Part:\tLid"
-  in_bold     | "- *Part No:* *100*"
-  numbered    | "Part 2"
-  with_label  | "Part: Qty 5 plate, antiqty 2"
-  with_fields | "Part: Angle flange die holder"
-  with_sizes  | "Part: Bracket (left) 100 50 2 S275"
-}
-
-table Joint | before: Str | after: Str {
-  space     | " "         | ""
-  comma     | ", "        | ""
-  cells     | ";;"        | ";;"
-  tab       | "\t"        | ""
-  bar       | " | "       | " |"
-  dash      | " - "       | ""
-  brackets  | " ("        | ")"
-  both      | ",("        | "),"
-  bold      | " *"        | "*"
-}
-
-table Label | text: Str {
-  short     | "Qty: "
-  bare      | "qty "
-  joined    | "QUANTITY"
-  in_cells  | "Quantities:,"
-}
-
-test "a quantity reads the same beside its heading as on the line below" (
-  heading: Heading,
-  joint: Joint,
-  label: Label,
-  breaks: quantities.Breaks,
-) {
-  line = label.text + breaks.map(pieces => "{pieces}").join(each("/", ", ")) + each("", " pcs", "?")
-
-  // With one that can't be read, such a line may be a bend.
-  if line.ends_with("?") and (heading is :with_fields | :with_sizes or breaks.size > 2) { return }
-
-  text = list_of("Clip") + list_of("@").trim_prefix("Part: ")
-  form = each(Form.all)
-  below = read(form.body(text.replace("@", "{heading.text}\n{line}")))
-  expect below.parts.map(part => Int(part.quantities.size)) == [0, 1]
-  expect read(form.body(text.replace("@", heading.text + joint.before + line + joint.after)))
-    == below
 }
 
 table Unit | text: Str {

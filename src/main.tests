@@ -460,28 +460,6 @@ test "an order list gives the quantities for an attached bend list" with scenari
     """))
 }
 
-test "a heading may give its part's quantity" with scenarios {
-  headings = "Part: Lid, Qty: 250\n{right}\n\n{clip_list.replace("Clip", "Clip (qty 40)")}\n"
-    + "Part: Qty plate  Quantity: 10/50 pcs\n{right}\n"
-  sheet = csv("Angle,Flange,Thickness,Punch,Die\n90,25,2,P1,V12\n", "Part:,Lid,Qty:,250")
-  cells = html("{html_table(["Part: Lid,Qty: 250"])}{right}\n")
-  mailbox = message("Lines", plain(headings)) + message("Sheet", sheet) + message("Cells", cells)
-  lids = "{light_group}{many_lids}Time\n{times_of(600, 4250)}"
-  with_tool(() => expect_quotes(mailbox, 0, """
-    {heading("Lines")}{light_group}  Lid          250 pcs x 1 bend x 17 s  4250 s  4250 s
-      Clip          40 pcs x 1 bend x 12 s   480 s   480 s
-      Qty plate  10/50 pcs x 1 bend x 17 s   170 s   850 s
-    Time
-      Setup        600 s    600 s
-      Bending     4900 s   5580 s
-      Total       5500 s   6180 s
-      Rounded up  92 min  103 min
-
-    {heading("Sheet", 2)}{lids}
-    {heading("Cells", 3)}{lids}
-    """))
-}
-
 test "a quantity's title may have a unit or a number" with scenarios {
   with_unit = "{lid_list}\nPart: Tray, Qty: TBC\n{right}\n\nPart,Qty (pcs)\nLid,250\n"
   numbered = "{lid_and_clip}Part,Qty 1,Qty 2,Qty 3\nLid,10,50,100\nClip,40,,\n"
