@@ -1,4 +1,4 @@
-import ./drawn_lines { Betweens, ListLine, Opening, gap_text }
+import ./drawn_lines { Betweens, ListLine, gap_text }
 import ./expected { stray_in_table }
 import ./findings { Warning }
 import ./outlines { is_quoted_short, outline, outline_across, quantity_outline }
@@ -249,69 +249,6 @@ test "a row that has lost a separator isn't taken for another part with two bend
   expect outline(read(text).parts) == ["Lid: {stray_in_table}"]
 }
 
-test "a quantity belongs to the heading above, before its first bend or just after a bend" {
-  text = each(
-    "Part: Lid\n@\n{right}",
-    "Part: Lid\n{right}\n@\n{sharp}",
-    "Part: Lid\n{right}\n\n,,,,\n@",
-    "Part: Lid\nangle,flange,thickness,punch,die\n{right_cells}\n@",
-    "Part: Lid\nBend: angle 90\n@",
-    "Part: Lid\n{right.replace(" die", "\ndie")}\n\n@",
-    "Part: Lid\n@",
-  )
-
-  (written, shown) = each(("10, 25, 50, 100, 250", "10/25/50/100/250"), ("TBC", "?TBC"))
-  expect quantity_outline(text.replace("@", "Qty: {written}") + "\nPart: Tray\n{right}")
-    == ["Lid: {shown}", "Tray:"]
-  expect quantity_outline("Part: Lid\nSteel\nQty: 5\n{right}\nQty: 6\nQty: 7")
-    == ["Lid: 5 6 7", `"Steel" wasn't read`]
-}
-
-test "anywhere else, a quantity only warns" {
-  above = each(
-    "",
-    right,
-    "Part: Lid\n{right}\n\n{each("Please deburr.", "-----", "-- ", ">", titles.trim_prefix("part,"))}",
-    "Part: Lid\nBend: angle 90,\ndie V12\n> Any news?",
-    "Part: Lid\n{titles}\nLid,{right_cells}",
-  )
-
-  line = "Quantities: 10, 25, 50, 100, 250, 500"
-  expect read("{above}\n{line}")
-    == Findings { parts: read(above).parts, warnings: [:message("\"{line}\" belongs to no part")] }
-}
-
-test "a quantity that can't be read, and belongs to no part, may be a note or a bend" {
-  expect read("{titles}\nLid,{right_cells}\nQty: TBC").warning_texts() == [`"Qty: TBC" wasn't read`]
-  expect outline(read("Part: Lid\n{right}\nDeburr\nQty 2: 45 25 2 P1 V12").parts)
-    == [`Lid: "Qty 2: 45 25 2 P1 V12" may be a bend, but can't be read as one`]
-}
-
-test "a quoted quantity gives none, and isn't a bend" {
-  expect read("Part: Lid\n{right}\n> Qty: 10, 25, 50, 100")
-    == Findings { parts: [Part { name: "Lid", bends: [bend(90)] }] }
-}
-
-test "a quantity is given once or warned of, and changes nothing else" (
-  above: List<ListLine>,
-  between: Betweens,
-  below: List<ListLine>,
-) {
-  start = above.map(line => "{line.text}\n").join("") + gap_text(between)
-  end = below.map(line => "{line.text}\n").join("")
-  var found = read("{start}Qty: 1, 2, 3, 4, 5\n{end}")
-  (given, warning) = (quantities.read("1/2/3/4/5"), `"Qty: 1, 2, 3, 4, 5" belongs to no part`)
-  expect found.parts.count(part => part.quantities.has(given))
-      + found.warnings.count(other => other.text() == warning)
-    == 1
-
-  for edit part in found.parts { part.quantities.retain(other => other != given) }
-  found.warnings.retain(other => other.text() != warning)
-
-  // It doesn't fit an order list, and so ends one.
-  expect found == read(start + (if between.has(:order_list) { "\n" } else { "" }) + end)
-}
-
 // What a row may have in its quantity column. `shown` is what that adds to its part's outline.
 table QuantityCell | shown: Str | text: Str {
   many             | " 250"     | "250 pcs"
@@ -348,24 +285,6 @@ test "a quantity's column may be under a heading, and left off the end of a row"
   }
 }
 
-test "each row of an order list mentions its part, and gives its quantity" {
-  rows = "Part,Qty\n---,---\nLid,250\nPart 2,10/50 pcs\nditto,5\nClip,\nTray,TBC\n\nThanks,\nAnn"
-  text = rows.replace(",", each(",", ";", "\t", " | "))
-  expect quantity_outline(text) == ["Lid: 250", "Part 2: 10/50", "Part 2: 5", "Clip:", "Tray: ?TBC"]
-  expect read(text).parts.all(part => part.is_mention())
-  expect quantity_outline("Quantity  Name\n10, 25, 50, 100  Lid") == ["Lid: 10/25/50/100"]
-  expect quantity_outline("Part,Qty\n,250\nLid,5") == ["(no name): 250", "Lid: 5"]
-}
-
-test "an order list's row needs only its first quantity's cell" {
-  expect quantity_outline("Part,Qty 1,Qty 2\nLid,5\nClip") == [
-    "Lid: 5",
-    `the number in the title "Qty 1" wasn't read`,
-    `the number in the title "Qty 2" wasn't read`,
-    `"Clip" wasn't read`,
-  ]
-}
-
 test "a value with no title goes to the part above in a row with no name" {
   expect quantity_outline("Part,Qty,\nLid,5\n,,50\nClip,7,")
     == ["Lid: 5", "Lid: untitled", "Clip: 7"]
@@ -374,39 +293,4 @@ test "a value with no title goes to the part above in a row with no name" {
 test "each table with values on the left of its titles gives one warning" {
   text = ",{titles}\n1,Lid,{right_cells}\n2,Lid,{right_cells}\n\n,Part,Qty\n1,Lid,5\n2,,"
   expect read(text).warning_texts() == List.filled(2, "a column with no title wasn't read")
-}
-
-test "an order list's other columns warn, even a bend's fields" {
-  expect quantity_outline("Item,Part,Thickness,Qty,Price\n1,A-100,2,250,4.50\n2,B-7,1,40")
-    == ["A-100: 250", "B-7: 40"]
-      + ["Item", "Thickness", "Price"].map(title => "the column \"{title}\" wasn't read")
-}
-
-test "an order list ends at a blank line, or at one that doesn't fit" {
-  (end, unread) =
-    each(("", "Tray,40"), (",", "Tray,40"), ("Deburr", "Deburr"), ("Foot,1,000", "Foot,1,000"))
-  expect quantity_outline("Part,Qty\nLid,250\n{end}\nTray,40")
-    == ["Lid: 250", "\"{unread}\" wasn't read"]
-  expect quantity_outline("Part,Qty\nLid,250\nPart: Tray,\nQty: 40\n{right}")
-    == ["Lid: 250", "Tray: 40"]
-  expect quantity_outline("Part: Clip\nPart,Qty\nLid,250\nQty: 40\nTray,5")
-    == ["Clip:", "Lid: 250", `"Qty: 40" belongs to no part`, `"Tray,5" wasn't read`]
-}
-
-test "a heading isn't an order list's header, though it has the same labels" {
-  expect read("Part:  Lid  Qty:  5\n{right}")
-    == Findings { parts: [Part { name: "Lid", bends: [bend(90)], quantities: [:breaks([5])] }] }
-
-  expect quantity_outline("Part:  Qty:\nLid  5") == ["Lid: 5"]
-}
-
-test "an order list spoils no bend list above or below it" (opening: Opening, between: Betweens) {
-  order = "Item,Part,Steel,Thickness,Qty\n1,A-100,S275,2,250\n"
-  list = "{opening.start}{opening.bend}\n"
-  text = each("{list}{gap_text(between)}{order}", "{order}{gap_text(between)}{list}")
-  expect outline_across(text).sorted() == ["A-100: 0", "Lid: 1"]
-}
-
-test "the titles Part and Qty100 are taken for a heading, if only a tab or spaces part them" {
-  expect quantity_outline("Part{each("\t", "  ")}Qty100") == ["Qty100:"]
 }

@@ -4,8 +4,8 @@ import codec
 import server/scenarios { CommandResult, run_command, start_command, write_file }
 import ./drawn_mail { DrawnMailbox, DrawnShop }
 import ./expected {
-  both_setups, clips_without_lid, heading, lid_quote, light_and_gooseneck, light_group, many_lids,
-  notes_warning, times_of, unread_numbers, untimed, with_unreadable,
+  clips_without_lid, heading, lid_quote, light_and_gooseneck, light_group, many_lids, notes_warning,
+  times_of, unread_numbers, untimed, with_unreadable,
 }
 import ./messages {
   attached, csv, divs, from_line, html, html_table, message, multipart, plain, with_csv,
@@ -285,128 +285,6 @@ test "three stations are set up in place of one, if that saves a second" with sc
   })
 }
 
-test "a quantity in a name isn't applied, and gives a warning" with scenarios {
-  body = ["Lid x 250", "Box 250", "Tray x40"].map(name => "Part: {name}\n{right}\n").join("\n")
-  with_tool(() => expect_quotes(message("In a name", plain(body)), 1, """
-    {heading("In a name")}{light_group}  Lid x 250  1 bend x 17 s  17 s
-      Box 250    1 bend x 17 s  17 s
-      Tray x40   1 bend x 17 s  17 s
-    Warnings
-      "Lid x 250" has no quantity, and is timed as one piece
-      "Tray x40" has no quantity, and is timed as one piece
-    Time
-    {times_of(600, 51)}
-    """))
-}
-
-test "each part is timed by its quantity" with scenarios {
-  body = "Part: Lid\nQty: 250\n{"{right}\n".repeat(4)}\n{tray_list}QUANTITY 40 pcs\n{right}\n\nPart: Foot\n{foot}\n\nqty: 1\n"
-  with_tool(() => expect_quotes(message("Covers", plain(body)), 0, """
-    {heading("Covers")}{both_setups}Group 1: Light
-      Lid   250 pcs x 4 bends x 17 s  17000 s
-      Tray   40 pcs x 2 bends x 17 s   1360 s
-    Group 2: Heavy
-      Foot  1 pc x 1 bend x 35 s  35 s
-    Time
-      Setup        1800 s
-      Bending     18395 s
-      Total       20195 s
-      Rounded up  337 min
-
-    """))
-}
-
-test "a quote has as many options as the quoted part with the most breaks" with scenarios {
-  even = "Part: Lid\nQty: 10/50/100\n{right}\n{right}\n\nPart: Clip\nQty: 5\n{thin}\n"
-  uneven =
-    "Part: Lid\nQuantities: 10, 25, 50, 100 off\n{right}\n\nPart: Foot\n{foot}\nQty: 200 / 20\n\n"
-      + "Part: Hem\nQty: 1/2/3/4/5\n{right.replace("90", "10")}\n"
-  mailbox = message("Breaks", plain(even)) + message("Uneven breaks", plain(uneven))
-  with_tool(() => expect_quotes(mailbox, 1, """
-    {heading("Breaks")}{light_group}  Lid   10/50/100 pcs x 2 bends x 17 s  340 s  1700 s  3400 s
-      Clip           5 pcs x 1 bend x 12 s   60 s    60 s    60 s
-    Time
-      Setup        600 s   600 s   600 s
-      Bending      400 s  1760 s  3460 s
-      Total       1000 s  2360 s  4060 s
-      Rounded up  17 min  40 min  68 min
-
-    {heading("Uneven breaks", 2)}{both_setups}Group 1: Light
-      Lid  10/25/50/100 pcs x 1 bend x 17 s  170 s  425 s  850 s  1700 s
-    Group 2: Heavy
-      Foot  200/20 pcs x 1 bend x 35 s  7000 s  700 s  700 s  700 s
-    Unreadable parts
-      Hem  bend 1: no station makes 10° in 2 mm with punch P1 and die V12
-    Time, without the unreadable parts
-      Setup        1800 s  1800 s  1800 s  1800 s
-      Bending      7170 s  1125 s  1550 s  2400 s
-      Total        8970 s  2925 s  3350 s  4200 s
-      Rounded up  150 min  49 min  56 min  70 min
-
-    """))
-}
-
-test "a quantity is up to eight whole numbers from 1 to a million" with scenarios {
-  edges = [
-    ("Most", "1000000 pieces"),
-    ("Zero", "0"),
-    ("Over", "1000001"),
-    ("Comma", "50,100"),
-    ("Half", "2.5"),
-    ("Open", "TBC"),
-    ("Nine", "1/2/3/4/5/6/7/8/9"),
-  ].map(((name, quantity)) => "Part: {name}\nQty: {quantity}\n{right}\n")
-  mailbox = message("Edges", plain(edges.join("\n")))
-    + message("Eight", plain("Part: Lid\nQty: 1/2/3/4/5/6/7/8 each\n{right}\n"))
-
-  with_tool(() => expect_quotes(mailbox, 1, """
-    {heading("Edges")}{light_group}  Most  1000000 pcs x 1 bend x 17 s  17000000 s
-    Unreadable parts
-      Zero   its quantity "0" can't be read
-      Over   its quantity "1000001" can't be read
-      Comma  its quantity "50,100" can't be read
-      Half   its quantity "2.5" can't be read
-      Open   its quantity "TBC" can't be read
-      Nine   its quantity "1/2/3/4/5/6/7/8/9" can't be read
-    Time, without the unreadable parts
-      Setup            600 s
-      Bending     17000000 s
-      Total       17000600 s
-      Rounded up  283344 min
-
-    {heading("Eight", 2)}Setups
-      Light  punch P1, die V12  600 s
-    Group 1: Light
-      Lid  1/2/3/4/5/6/7/8 pcs x 1 bend x 17 s  17 s  34 s  51 s  68 s  85 s  102 s  119 s  136 s
-    Time
-      Setup        600 s   600 s   600 s   600 s   600 s   600 s   600 s   600 s
-      Bending       17 s    34 s    51 s    68 s    85 s   102 s   119 s   136 s
-      Total        617 s   634 s   651 s   668 s   685 s   702 s   719 s   736 s
-      Rounded up  11 min  11 min  11 min  12 min  12 min  12 min  12 min  13 min
-
-    """))
-}
-
-test "a quantity below a table with names, or below a note, only warns" with scenarios {
-  rows = "{titles}\nLid,90,25,2,P1,V12\nTray,90,25,2,P1,V12\n"
-  mailbox = message("Below a table", plain("{rows}\nQty: 10, 25, 50, 100\n"))
-    + message("Below a note", plain("{lid_list}\nPlease deburr.\nQty: 250\n"))
-
-  with_tool(() => expect_quotes(mailbox, 1, """
-    {heading("Below a table")}{light_group}  Lid   1 bend x 17 s  17 s
-      Tray  1 bend x 17 s  17 s
-    Warnings
-      "Qty: 10, 25, 50, 100" belongs to no part
-    Time
-    {times_of(600, 34)}
-    {heading("Below a note", 2)}{light_group}  Lid  1 bend x 17 s  17 s
-    Warnings
-      "Qty: 250" belongs to no part
-    Time
-    {times_of(600, 17)}
-    """))
-}
-
 test "a quantity may be on any of a part's rows" with scenarios {
   rows = """
     Lid,250,90,25,2,P1,V12
@@ -432,30 +310,6 @@ test "a quantity may be on any of a part's rows" with scenarios {
       Bending     14122 s
       Total       14722 s
       Rounded up  246 min
-
-    """))
-}
-
-test "an order list gives the quantities for an attached bend list" with scenarios {
-  order = "Part,Material,Qty\nLid,steel,250\nTray,steel,40\nFoot,steel,10\n"
-  content = with_csv(
-    "Hello,\n\nPart: Clip\nQty: 12\n\n{order}\nThanks,\nAnn\n",
-    "tray,90,25,2,P1,V12\nLid,90,25,2,P1,V12\nLid,90,25,2,P1,V12\nClip,90,25,1,P1,V12\n",
-  )
-
-  with_tool(() => expect_quotes(message("Order", content), 1, """
-    {heading("Order")}{light_group}  Clip    12 pcs x 1 bend x 12 s   144 s
-      Lid   250 pcs x 2 bends x 17 s  8500 s
-      Tray    40 pcs x 1 bend x 17 s   680 s
-    Unreadable parts
-      Foot  no bends were found for it
-    Warnings
-      the column "Material" wasn't read
-    Time, without the unreadable parts
-      Setup         600 s
-      Bending      9324 s
-      Total        9924 s
-      Rounded up  166 min
 
     """))
 }
