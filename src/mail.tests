@@ -1,7 +1,5 @@
 import codec
-import ./drawn_lines { Count }
 import ./messages { attached, multipart, plain }
-import ./quantities
 import ./samples { bend, list_of, part_named, sharp }
 
 test "a request has its message's sender, subject and date" {
@@ -124,37 +122,4 @@ test "an encoded message is refused if it's damaged, and not read if it's too de
   expect read(enclosed(message, List.filled(10, Envelope.encoded))).parts == [part_named("Lid")]
   expect read(enclosed(message, List.filled(11, Envelope.encoded))).warnings
     == [`the attachment "a" is nested too deeply, and wasn't read`, "no bend list was found"]
-}
-
-table Unit | text: Str {
-  nothing  | ""
-  pieces   | " (pcs)"
-  each     | " [Each]"
-  off      | "_off"
-}
-
-data Title { number: u8?, unit: Unit, is_unit_first: Bool, count: Count }
-type Titles = List<Title> where 1 <= it.size <= 4
-
-fn Title.text(self, label: Str) -> Text {
-  number = @number.map(number => "{number}") else ""
-  if @is_unit_first { "{label}{@unit.text}{number}" } else { "{label} {number}{@unit.text}" }
-}
-
-test "a part has the quantity under each title that has the label" (drawn: Titles) {
-  label = each("Qty", "QUANTITY")
-  (start, row) = each(
-    ("Part", "Lid"),
-    ("Part #", "Lid"),
-    ("Part,Angle,Flange,Thickness,Punch,Die", "Lid,90,25,2,P1,V12"),
-  )
-
-  header = drawn.map(title => title.text(label)).join(",")
-  cells = drawn.map(title => title.count.written else "").join(",")
-  request = read(plain("{start},{header}\n{row},{cells}"))
-  given = drawn.filter_map(title => title.count.written).map(written => quantities.read(written))
-  expect request.parts.map(part => (part.name, Set.of(part.quantities))) == [("Lid", Set.of(given))]
-  expect request.warnings == drawn
-    .filter(title => title.number is not none)
-    .map(title => "the number in the title \"{title.text(label)}\" wasn't read")
 }

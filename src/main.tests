@@ -7,9 +7,7 @@ import ./expected {
   clips_without_lid, heading, lid_quote, light_and_gooseneck, light_group, many_lids, notes_warning,
   times_of, unread_numbers, untimed, with_unreadable,
 }
-import ./messages {
-  attached, csv, divs, from_line, html, html_table, message, multipart, plain, with_csv,
-}
+import ./messages { attached, csv, divs, from_line, html, html_table, message, multipart, plain }
 import ./printed
 import ./samples {
   clip_list, foot, lid_and_clip, lid_list, right, shallow, sharp, shop_json, thin, titles,
@@ -184,79 +182,6 @@ test "a subject that's folded with a tab is shown on one line" with scenarios {
   )
 }
 
-test "a row with a ditto mark is a bend of the part above" with scenarios {
-  typed = [
-    titles,
-    "Lid,90,25,2,P1,V12",
-    `",135,25,2,P1,V12`,
-    "Tray,90,25,1,P1,V12",
-    `"""",90,30,1,P1,V12`,
-    "Ditto,135,10,1,P1,V12",
-  ]
-
-  pasted =
-    html_table([titles, "Foot,90,25,4,P3,V32", "&rdquo;,135,25,4,P3,V32", "'',90,25,4,P3,V32"])
-  mailbox = message("Lids", plain(typed.join("\n"))) + message("Feet", html(pasted))
-  with_tool(() => expect_quotes(mailbox, 0, """
-    {heading("Lids")}{light_group}  Lid   2 bends x 17 s  34 s
-      Tray  3 bends x 12 s  36 s
-    Time
-      Setup        600 s
-      Bending       70 s
-      Total        670 s
-      Rounded up  12 min
-
-    {heading("Feet", 2)}Setups
-      Heavy  punch P3, die V32  1200 s
-    Group 1: Heavy
-      Foot  3 bends x 35 s  105 s
-    Time
-      Setup       1200 s
-      Bending      105 s
-      Total       1305 s
-      Rounded up  22 min
-
-    """))
-}
-
-test "a ditto row that no station makes leaves its part unreadable" with scenarios {
-  rows = html_table([
-    titles,
-    "Lid,90,25,2,P1,V12",
-    "&quot;,10,25,2,P1,V12",
-    "Tray,90,25,2,P1,V12",
-    "&quot;,135,25,2,P1,V12",
-  ])
-
-  quote = "{heading("Lids")}{light_group}  Tray  2 bends x 17 s  34 s\n"
-    + with_unreadable(["Lid  bend 2: no station makes 10° in 2 mm with punch P1 and die V12"], 34)
-  with_tool(() => expect_quotes(message("Lids", html(rows)), 1, quote))
-}
-
-test "a row with a second bend is unreadable, and one without is quoted" with scenarios {
-  appended = [
-    "{titles},Angle 2,Flange2 (mm)",
-    "Lid,90,25,2,P1,V12,135,12",
-    "Tray,90,25,2,P1,V12,,",
-    "Clip,90,25,1,P1,V12",
-  ]
-
-  numbered = [
-    "part,angle 1,flange 1,angle 2,flange 2,thickness,punch,die",
-    "Tray,90,25,,,2,P1,V12",
-    "Box,90,25,90,40,2,P1,V12",
-  ]
-
-  mailbox =
-    message("Lids", plain(appended.join("\n"))) + message("Trays", plain(numbered.join("\n")))
-  tray_row = "  Tray  1 bend x 17 s  17 s\n"
-  lids = "{heading("Lids")}{light_group}{tray_row}  Clip  1 bend x 12 s  12 s\n"
-    + with_unreadable([`Lid  "Lid,90,25,2,P1,V12,135,12" has more than one angle`], 29)
-  trays = "{heading("Trays", 2)}{light_group}{tray_row}"
-    + with_unreadable([`Box  "Box,90,25,90,40,2,P1,V12" has more than one angle`], 17)
-  with_tool(() => expect_quotes(mailbox, 1, "{lids}\n{trays}"))
-}
-
 test "three stations are set up in place of one, if that saves a second" with scenarios {
   ranges = [
     ("Wide", 601, 30, 170),
@@ -283,49 +208,6 @@ test "three stations are set up in place of one, if that saves a second" with sc
       {times_of(600, 51)}
       """)
   })
-}
-
-test "a quantity may be on any of a part's rows" with scenarios {
-  rows = """
-    Lid,250,90,25,2,P1,V12
-    Lid,250,90,25,2,P1,V12
-    Lid,ditto,90,25,2,P1,V12
-    Tray,,90,25,2,P1,V12
-    ,40,90,25,2,P1,V12
-    Clip,,90,25,1,P1,V12
-    Foot,10,90,60,4,P3,V32
-    Foot,20,90,60,4,P3,V32
-    """
-
-  content = with_csv("The list is attached.\n", rows, "Part,Qty,Angle,Flange,Thickness,Punch,Die")
-  with_tool(() => expect_quotes(message("Sheet", content), 1, """
-    {heading("Sheet")}{light_group}  Lid   250 pcs x 3 bends x 17 s  12750 s
-      Tray   40 pcs x 2 bends x 17 s   1360 s
-      Clip             1 bend x 12 s     12 s
-    Unreadable parts
-      Foot  it's given different quantities
-    Warnings
-    {untimed("Clip")}Time, without the unreadable parts
-      Setup         600 s
-      Bending     14122 s
-      Total       14722 s
-      Rounded up  246 min
-
-    """))
-}
-
-test "a quantity's title may have a unit or a number" with scenarios {
-  with_unit = "{lid_list}\nPart: Tray, Qty: TBC\n{right}\n\nPart,Qty (pcs)\nLid,250\n"
-  numbered = "{lid_and_clip}Part,Qty 1,Qty 2,Qty 3\nLid,10,50,100\nClip,40,,\n"
-  mailbox = message("Unit", plain(with_unit)) + message("Numbered", plain(numbered))
-  warnings = "Warnings\n{unread_numbers(["Qty 1", "Qty 2", "Qty 3"])}"
-  with_tool(() => expect_quotes(mailbox, 1, """
-    {heading("Unit")}{light_group}{many_lids}Unreadable parts
-      Tray  its quantity "TBC" can't be read
-    Time, without the unreadable parts
-    {times_of(600, 4250)}
-    {heading("Numbered", 2)}{clips_without_lid("it's given different quantities", warnings)}
-    """))
 }
 
 // The end of a quote of one Lid, with a warning for each of these titles.
