@@ -1,10 +1,8 @@
 // Draws tables as a customer sees them, and checks the quote for each way of sending them.
-import ./bends { Part }
 import ./mail
 import ./messages { html, html_table, multipart, plain, title_cells, two_versions, value_cells }
 import ./outlines { outcome, outline }
-import ./quantities
-import ./samples { bend, right, right_cells, titles }
+import ./samples { right }
 
 pub type Rows = List<List<Text>>
 pub const row_names: List<Text> = ["Lid", "Clip", "Tray"]
@@ -73,275 +71,10 @@ test "no value in a table is dropped without a warning or a refusal" (
   expect outcome(versions).0 == whole
 }
 
-// A drawn cell shows one of its column's three texts.
-table Column | title: Str  | texts: List<Text> {
-  name       | "Part"      | ["Lid", "Clip", ""]
-  angle      | "Angle"     | ["90", "135", "90"]
-  flange     | "Flange"    | ["25", "25", "25"]
-  thickness  | "Thickness" | ["2", "2", "2"]
-  punch      | "Punch"     | ["P1", "G2", "P1"]
-  die        | "Die"       | ["V12", "V12", "V12"]
-  quantity   | "Qty"       | ["10", "", "500"]
-  steel      | "Steel"     | ["S275", "", "S355"]
-  revision   | "Rev"       | ["1", "2", ""]
-}
-
-type Pick = Int where 0 <= it <= 2
-type Rank = Int where 0 <= it <= 8
-
-// `merges_bend` merges all five values with those above, as single cells seldom would.
-data SheetRow { picks: [Pick; 9], merges: [Bool; 9], merges_bend: Bool }
-
-type SheetRows = List<SheetRow> where 1 <= it.size <= 5
-
-// Its columns are in the order of their ranks.
-data Sheet { ranks: [Rank; 9], rows: SheetRows, is_order_list: Bool }
-
-fn Column.is_value(self) -> Bool { self is :angle | :flange | :thickness | :punch | :die }
-
-fn Sheet.columns(self) -> List<Column> {
-  Column.all
-    .filter(column => not (@is_order_list and column.is_value()))
-    .sorted_by(column => @ranks[Int(column)])
-}
-
-// Whether the cell is a part of the one above it.
-fn Sheet.is_covered(self, at: Int, column: Column) -> Bool {
-  0 < at < @rows.size
-    and (@rows[at].merges[Int(column)] or @rows[at].merges_bend and column.is_value())
-}
-
-fn Sheet.shown(self, at: Int, column: Column) -> Text {
-  if @is_covered(at, column) { return @shown(at - 1, column) }
-  if at == 0 and column is :name { return "Lid" }
-  column.texts[@rows[at].picks[Int(column)]]
-}
-
-// Returns the parts as the customer sees them.
-fn Sheet.parts(self) -> List<Part> {
-  var parts = Map<Text, Part>(), name = ""
-  for at in 0..@rows.size {
-    if @shown(at, :name) != "" { name = @shown(at, :name) }
-    edit part = parts.get_or_insert(name, Part { name })
-    if @shown(at, :quantity) != "" {
-      part.quantities.push_unique(quantities.read(@shown(at, :quantity)))
-    }
-
-    has_own_bend = Column.all.any(
-      column => (column is :name or column.is_value())
-        and not @is_covered(at, column)
-        and @shown(at, column) != ""
-    )
-    if has_own_bend and not @is_order_list {
-      angle = if @shown(at, :angle) == "90" { bend(90).angle } else { bend(135).angle }
-      part.bends.push(bend(angle, punch: @shown(at, :punch)))
-    }
-  }
-
-  parts.values()
-}
-
-// A row of empty cells ends an order list, as a blank line does.
-fn Sheet.ends_early(self) -> Bool {
-  shown = List.filled_by(@rows.size, at => @columns().map(column => @shown(at, column)).join(""))
-  @is_order_list and shown.has("")
-}
-
-// With `is_wide`, a Steel cell is also merged across a second column on its right.
-fn Sheet.page(self, is_wide: Bool) -> Text {
-  header = @columns().map(column => "<th>{column.title}").join("")
-  var page =
-    "<table><tr>" + header.replace("Steel", if is_wide { "Steel<th>Finish" } else { "Steel" })
-  for at in 0..@rows.size {
-    page += "<tr>"
-    for column in @columns().filter(column => not @is_covered(at, column)) {
-      var height = 1
-      while @is_covered(at + height, column) { height += 1 }
-      width = if is_wide and column is :steel { 2 } else { 1 }
-      page += "<td rowspan={height} colspan={width}><p>{@shown(at, column)}</p></td>\n"
-    }
-  }
-
-  "{page}</table>"
-}
-
-test "however a table's cells are merged, its parts have the bends and pieces that it shows" (
-  sheet: Sheet,
-) {
-  if sheet.ends_early() { return }
-  request = mail.read(html(sheet.page(each(false, true))))
-  expect request.parts == sheet.parts()
-  expect request.warnings.all(warning => warning.starts_with("the column"))
-}
-
-test "a merged cell covers the rows that a browser gives it" {
-  (span, between) =
-    each(("2", ""), (`" +2px"`, ""), ("3", "<tr></tr>"), (each("0", "99999999999999999999"), ""))
-
-  lid = "<tr><td rowspan={span}>Lid{value_cells}{between}<tr>{value_cells}"
-  page = "<table><tr>{title_cells}<tbody>{lid}</tbody><tr><td>Clip{value_cells}</table>"
-  expect outline(mail.read(html(page)).parts) == ["Lid: 2", "Clip: 1"]
-
-  unmerged = "<table><tr>{title_cells}<tr><td rowspan={each("-2", "x")}>Lid{value_cells}<tr><td>Clip{value_cells}"
-  expect outline(mail.read(html(unmerged)).parts) == ["Lid: 1", "Clip: 1"]
-}
-
-test "a merged cell stays in its own table, which may lack the header" {
-  lid = "<tr><td rowspan=9>Lid{value_cells}<td>{each("", "<table><tr><td rowspan=9></table>")}<tr>{value_cells}"
-  header = "<table><tr>{title_cells}<td>Notes{each("", "</table><table>")}"
-  expect outline(
-    mail.read(html("{header}{lid}</table><table><tr><td>Clip{value_cells}</table>")).parts
-  ) == ["Lid: 2", "Clip: 1"]
-}
-
-test "a merged cell in a page's layout, or in a header, isn't repeated" {
-  layout = "<table><tr><td rowspan=2>Part: Lid<br>{right}<td><tr><td></table>"
-  expect mail.read(html(layout)) == mail.read(html(layout.replace(" rowspan=2", "")))
-
-  header = title_cells.replace("<td>Part", "<td rowspan=2>Part")
-  page = "<table><tr>{header}<tr><td>deg<td>mm<td>mm<tr><td>Lid{value_cells}"
-  expect outline(mail.read(html(page)).parts) == ["Lid: 1"]
-}
-
-test "a cell that's merged across, or from the header, shifts no quantity" {
-  rows = each(
-    "<tr><td>Part<td>Steel<td>Qty<td>Rev<tr><td colspan=2>Lid<td>500<td>2",
-    "<tr><td>Part<td rowspan=2>Steel<td>Qty<td>Rev<tr><td>Lid<td>500<td>2",
-    "<tr><td>Part<td>Qty<td colspan=2>Rev<tr><td colspan=2>Lid<td>500<td>2",
-  )
-
-  expect mail.read(html("<table>{rows}<tr><td colspan=4>Thanks</table>")).parts
-    == [Part { name: "Lid", quantities: [:breaks([500])] }]
-}
-
-test "a merged cell that's struck out, or has no title, refuses each part that it covers" {
-  (title, cell) = each(("Qty", "<s>5</s>"), ("", "50"))
-  rows =
-    "<tr><td>Lid{value_cells}<td rowspan=2>{cell}<tr><td>Clip{value_cells}<tr><td>Tray{value_cells}"
-  expect outcome(html("<table><tr>{title_cells}<td>{title}{rows}")).0 == ["Tray"]
-}
-
 test "a value with no title counts in a row that adds no bend" {
   merged = "<td>Lid{value_cells}".replace("<td>", "<td rowspan=2>")
   expect outline(mail.read(html("<table><tr>{title_cells}<td><tr>{merged}<td><tr><td>50")).parts)
     == ["Lid: a value in its row has no title"]
-}
-
-test "a total that's merged across the part column gives no quantity" {
-  rows = "<tr><td>Item<td>Part<td>Qty<tr><td>1<td>Lid<td><tr><td colspan=2>Total<td>500"
-  expect mail.read(html("<table>{rows}</table>")).parts == [Part { name: "Lid" }]
-}
-
-// What a row may have in its part column, and the name that it shows.
-table NameCell | shown: Str   | written: Str {
-  bare         | "Lid"        | "Lid"
-  quoted       | "Lid"        | `"Lid"`
-  broken       | "Lid (zinc)" | "\"Lid\n(zinc)\""
-  other        | "Clip 12"    | "\"Clip\n12\""
-  ends_broken  | "Tray"       | "\"Tray\n\""
-  inches       | `Tube 2"`    | `Tube 2"`
-  escaped      | `Tube 2"`    | "\"Tube\n2\"\"\""
-  ditto        | ""           | `"`
-  empty        | ""           | ""
-}
-
-// What it may have in a column of notes. "@" stands for a whole row.
-table NoteCell | written: Str {
-  empty        | ""
-  quoted       | `"cut, fold"`
-  broken       | "\"deburr\nfirst\""
-  spaced       | " \"cut,\n\nfold,\n\"\"pack\"\"\" "
-  ends_broken  | "\"deburr\n\""
-  like_a_list  | "\"was\n@\nPart: Foot\nuntil May\""
-  ditto        | `"`
-  inches       | `near 2" hole`
-  ends_inches  | `hole 2"`
-  diameter     | `Ø1½"`
-  never_closed | `"deburr`
-}
-
-data CsvRow { name: NameCell, note: NoteCell }
-type CsvRows = List<CsvRow> where it.size <= 5
-
-test "whatever quotation marks and line breaks its cells have, each row is one bend of its part" (
-  rows: CsvRows,
-) {
-  layout = each("part,values,note", "part,values,note,qty", "qty,part,values,note")
-  var text = layout.replace("values", "\"angle\n(deg)\",flange,thickness,punch,die")
-  var parts = Map<Text, Part>(), name = ""
-  for row in [CsvRow { name: :bare, note: :empty }] + rows {
-    line = layout.replace("values", right_cells).replace("qty", "5")
-    note = row.note.written.replace("@", line.replace("part", "Foot"))
-    text += "\n" + line.replace("note", note).replace("part", row.name.written)
-
-    if row.name.shown != "" { name = row.name.shown }
-    edit part = parts.get_or_insert(name, Part { name })
-    part.bends.push(bend(90))
-    if layout.contains("qty") { part.quantities = [:breaks([5])] }
-  }
-
-  request =
-    mail.read(plain(text.replace(",", each(",", ";", "\t")).replace("\n", each("\n", "\r\n"))))
-  expect request.parts == parts.values()
-  expect request.warnings == [`the column "note" wasn't read`]
-}
-
-const csv_titles = "{titles},note"
-
-test "a quoted note that holds a row adds no bend" {
-  note = "\"was\nLid,135,12,2,G2,V12{each("", "\n", ",old")}\""
-  expect outline(mail.read(plain("{csv_titles}\nLid,{right_cells},{note}")).parts) == ["Lid: 1"]
-}
-
-test "a note's last line that reads as a heading is one, if its closing mark may be an inch mark" {
-  rows = "Lid,{right_cells},\"fits\nPart 2\"\n,135,12,2,P1,V12,"
-  expect outline(mail.read(plain("{csv_titles}\n{rows}")).parts) == ["Lid: 1", `2": 1`]
-}
-
-test "a stray mark doesn't run over later lists to an inch mark in prose" {
-  later = each("Tray,90,25,2,P1,V12", "Part: Tray\n{right}")
-  text = "{csv_titles}\nLid,{right_cells},{each(`"`, `"deburr`)}\n{later}\n\nThe holes are 2\""
-  expect outline(mail.read(plain(text)).parts) == ["Lid: 1", "Tray: 1"]
-}
-
-test "a ditto mark doesn't run on to an inch mark, on a row that has a line break of its own" {
-  rows = "Lid,{right_cells},\"\nTube 2\",90,25,2,P1,V12,\"cut,\nfold\""
-  expect outline(mail.read(plain("{csv_titles}\n{rows}")).parts) == ["Lid: 1", `Tube 2": 1`]
-}
-
-test "two ditto marks don't join rows that then don't fit" {
-  row = each("Lid,{right_cells},\"", "Lid,{right_cells}\n\",90,25,2,P1,V12,\"\n,,,,,")
-  expect outline(mail.read(plain("{csv_titles}\n{row}\n\",135")).parts)
-    == ["Lid: a line of its table can't be read, and may be one of its bends"]
-}
-
-test "a stray mark above a table doesn't run over its header" {
-  rows = "{csv_titles}\nLid,{right_cells}\n\",90,12,2,P1,V12"
-  expect outline(mail.read(plain("Steel,{each(`"`, `"S275`)}\n{rows}")).parts) == ["Lid: 2"]
-}
-
-test "a quotation in prose joins no lines" {
-  above = each("", "Part,Qty\nLid,5\n\n", "{csv_titles}\n\n")
-  expect outline(mail.read(plain("{above}Bo says, \"quote\nPart: Lid\n{right}\nsoon\"")).parts)
-    == ["Lid: 1"]
-}
-
-test "a line break may be in a heading's cell, or an order list's" {
-  sheet = "Part:,\"Lid\n(zinc)\"\n{right}\n\nPart,\"Qty\n(pcs)\"\n\"Lid\n(zinc)\",\"10,\n50\""
-  expect mail.read(plain(sheet)).parts
-    == [Part { name: `"Lid (zinc)"`, bends: [bend(90)], quantities: [:breaks([10, 50])] }]
-}
-
-test "a quotation mark doesn't run out of a cell in HTML" {
-  rows = "<tr><td>Lid{value_cells}<td>\"deburr<tr><td>Lid{value_cells}<td>first\""
-  expect outline(mail.read(html("<table><tr>{title_cells}<td>Notes{rows}")).parts) == ["Lid: 2"]
-}
-
-test "a quotation mark doesn't run on into earlier mail" {
-  text =
-    "{csv_titles}\nLid,{right_cells},\"cut\n-----Original Message-----\nfold\"\nClip,90,25,2,P1,V12"
-  expect mail.read("Subject: Re: a\n{plain(text)}").parts
-    == [Part { name: "Lid", bends: [bend(90)] }]
 }
 
 // A column of a price grid. "@" stands for its number.

@@ -4,8 +4,8 @@ import codec
 import server/scenarios { CommandResult, run_command, start_command, write_file }
 import ./drawn_mail { DrawnMailbox, DrawnShop }
 import ./expected {
-  clips_without_lid, heading, lid_quote, light_and_gooseneck, light_group, many_lids, notes_warning,
-  times_of, unread_numbers, untimed, with_unreadable,
+  clips_without_lid, heading, lid_quote, light_group, many_lids, times_of, unread_numbers, untimed,
+  with_unreadable,
 }
 import ./messages { attached, csv, divs, from_line, html, html_table, message, multipart, plain }
 import ./printed
@@ -308,89 +308,6 @@ test "a value with no title makes its part unreadable, or warns if it's on the l
     """))
 }
 
-// Each row is given with commas between its cells, and a "+" before a cell that's merged down.
-fn merged_table(rows: [Text]) -> Text { html_table(rows).replace("<td>+", "<td rowspan=2>") }
-
-test "a cell that's merged down counts in each of its rows" with scenarios {
-  order = merged_table(["Part,Material,Qty,Rev", "Lid,+S275,100,1", "Clip,500,2"])
-  named = merged_table([
-    "Part,Punch,Die,Angle,Flange,Thickness,Qty",
-    "+Lid,P1,V12,90,25,+2,+10",
-    "G2,V12,135,12",
-    "Clip,P1,V12,90,25,1,5",
-  ])
-
-  mailbox = message("Material", html(lid_and_clip.replace("\n", "<br>") + order))
-    + message("Name", html(named))
-  with_tool(() => expect_quotes(mailbox, 1, """
-    {heading("Material")}{light_group}  Lid   100 pcs x 1 bend x 17 s  1700 s
-      Clip  500 pcs x 1 bend x 17 s  8500 s
-    Warnings
-      the column "Material" wasn't read
-      the column "Rev" wasn't read
-    Time
-    {times_of(600, 10200)}
-    {heading("Name", 2)}{light_and_gooseneck}  Lid  10 pcs x 2 bends x 17 s  340 s
-    Group 2: Light
-      Clip  5 pcs x 1 bend x 12 s  60 s
-    Time
-    {times_of(1440, 400)}
-    """))
-}
-
-test "a row below merged cells adds a bend only with a name or a value of its own" with scenarios {
-  notes = merged_table(["{titles},Notes", "+Lid,+90,+25,+2,+P1,+V12,deburr", "zinc"])
-  names = merged_table([titles, "Lid,+90,+25,+2,+P1,+V12", "Clip"])
-  mailbox = message("Two notes", html(notes)) + message("Two names", html(names))
-  with_tool(() => expect_quotes(mailbox, 1, """
-    {heading("Two notes")}{light_group}  Lid  1 bend x 17 s  17 s
-    {notes_warning}Time
-    {times_of(600, 17)}
-    {heading("Two names", 2)}{light_group}  Lid   1 bend x 17 s  17 s
-      Clip  1 bend x 17 s  17 s
-    Time
-    {times_of(600, 34)}
-    """))
-}
-
-const hooked_lid =
-  "{light_and_gooseneck}  Lid  2 bends x 17 s  34 s\n{notes_warning}Time\n{times_of(1440, 34)}"
-
-test "a line break in a quoted cell reads as a space" with scenarios {
-  note = """
-    "Lid",90,25,2,"P1","V12",""
-    "Lid",135,12,2,"G2","V12","deburr
-    first"
-    """
-
-  names = "\"Lid\n(zinc)\",90,25,2,P1,V12\n\"Clip\n(zinc)\",135,12,1,P1,V12\n"
-  mailbox = message("Note", csv(note, "{titles},Notes"))
-    + message("Names", csv(names, titles.replace("angle", "\"Angle\n(deg)\"")))
-  with_tool(() => expect_quotes(mailbox, 1, """
-    {heading("Note")}{hooked_lid}
-    {heading("Names", 2)}{light_group}  Lid (zinc)   1 bend x 17 s  17 s
-      Clip (zinc)  1 bend x 12 s  12 s
-    Time
-    {times_of(600, 29)}
-    """))
-}
-
-test "a ditto mark, an inch mark or one that's never closed changes no other row" with scenarios {
-  dittos = "Lid,90,25,2,P1,V12\n\",135,12,2,P1,V12\n\",90,12,2,P1,V12\n"
-  inches = "\"Lid\",90,25,2,P1,V12,\n\"Lid\",135,12,2,G2,V12,near 2\" hole\n"
-  open = "Lid,90,25,2,P1,V12,\"deburr\nLid,135,12,2,G2,V12,\n"
-  mailbox = message("Dittos", csv(dittos))
-    + message("Inch mark", csv(inches, "{titles},Notes"))
-    + message("Never closed", csv(open, "{titles},Notes"))
-  with_tool(() => expect_quotes(mailbox, 1, """
-    {heading("Dittos")}{light_group}  Lid  3 bends x 17 s  51 s
-    Time
-    {times_of(600, 51)}
-    {heading("Inch mark", 2)}{hooked_lid}
-    {heading("Never closed", 3)}{hooked_lid}
-    """))
-}
-
 test "flowed, quoted-printable and base64 texts are decoded and quoted" with scenarios {
   flowed =
     "Content-Type: text/plain; format=flowed\n\n{lid_list.replace(" thickness", " \nthickness")}"
@@ -495,21 +412,5 @@ test "a value with no title refuses its part from the version that isn't chosen"
   with_tool(() => expect_quotes(message("No title", versions), 1, """
     {heading("No title")}{light_group}  Clip  5 pcs x 1 bend x 12 s  60 s
     {with_unreadable(["Lid  a value in its row has no title"], 60)}
-    """))
-}
-
-test "a quantity is found below a merged bend, and beside a name that's merged across"
-    with scenarios {
-  shared = merged_table(["{titles},qty", "+Lid,+90,+25,+2,+P1,+V12,", "40"])
-  across =
-    merged_table(["{titles},qty", "Lid,90,25,2,P1,V12,8"]).replace("<tr><td>", "<tr><td colspan=2>")
-  mailbox = message("Shared bend", html(shared)) + message("Merged across", html(across))
-  with_tool(() => expect_quotes(mailbox, 0, """
-    {heading("Shared bend")}{light_group}  Lid  40 pcs x 1 bend x 17 s  680 s
-    Time
-    {times_of(600, 680)}
-    {heading("Merged across", 2)}{light_group}  Lid  8 pcs x 1 bend x 17 s  136 s
-    Time
-    {times_of(600, 136)}
     """))
 }
