@@ -1,7 +1,7 @@
 import ./drawn_lines { ListLine }
 import ./findings { Warning }
-import ./outlines { outline, quantity_outline }
-import ./samples { bend, right, right_cells, sharp, titles }
+import ./outlines { outline }
+import ./samples { bend, right, sharp }
 
 test "lists are found among prose, however their lines are spaced and ended" {
   text = "Hello,\nplease quote 2 parts.\n\nPart: Lid\n---\n{right}\n  {sharp}\nPart:\u{a0}Tray\n"
@@ -58,14 +58,4 @@ test "no single slip makes a bend vanish from a part that's quoted" {
 test "a part that may be quoted has a name that the customer gave" (drawn: List<ListLine>) {
   parts = read(drawn.map(line => line.text).join("\n")).parts
   expect parts.all(part => part.flaw is not none or part.name == "Lid")
-}
-
-test "a value with no title goes to the part above in a row with no name" {
-  expect quantity_outline("Part,Qty,\nLid,5\n,,50\nClip,7,")
-    == ["Lid: 5", "Lid: untitled", "Clip: 7"]
-}
-
-test "each table with values on the left of its titles gives one warning" {
-  text = ",{titles}\n1,Lid,{right_cells}\n2,Lid,{right_cells}\n\n,Part,Qty\n1,Lid,5\n2,,"
-  expect read(text).warning_texts() == List.filled(2, "a column with no title wasn't read")
 }

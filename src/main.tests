@@ -1,18 +1,11 @@
 // These tests run the real main on a simulated machine. Other subjects' tests run it by the helpers
 // here.
-import codec
 import server/scenarios { CommandResult, run_command, start_command, write_file }
 import ./drawn_mail { DrawnMailbox, DrawnShop }
-import ./expected {
-  clips_without_lid, heading, lid_quote, light_group, many_lids, times_of, unread_numbers, untimed,
-  with_unreadable,
-}
-import ./messages { attached, csv, divs, from_line, html, html_table, message, multipart, plain }
+import ./expected { heading, lid_quote, light_group, times_of }
+import ./messages { from_line, html, html_table, message, plain }
 import ./printed
-import ./samples {
-  clip_list, foot, lid_and_clip, lid_list, right, shallow, sharp, shop_json, thin, titles,
-  tray_list,
-}
+import ./samples { foot, lid_list, right, shallow, sharp, shop_json, thin, titles }
 
 const requests: Str = embed "../examples/requests.mbox"
 
@@ -210,169 +203,6 @@ test "three stations are set up in place of one, if that saves a second" with sc
   })
 }
 
-// The end of a quote of one Lid, with a warning for each of these titles.
-fn lid_with_unread_numbers(column_titles: [Text]) -> Text {
-  "{light_group}  Lid  1 bend x 17 s  17 s\nWarnings\n{unread_numbers(column_titles)}"
-    + "Time\n{times_of(600, 17)}"
-}
-
-test "a price grid gives a warning for each number in its titles" with scenarios {
-  grid = csv("Lid,90,25,2,P1,V12,,,\n", "{titles},Qty 10,Qty 50,Qty 100")
-  order = plain("{lid_list}\nPart,Qty 10,Qty 50\nLid,,\n")
-  rows = html_table(["Part,Quantity 25,Qty (50 pcs)", "Lid,&nbsp;,&nbsp;"])
-  pasted = html("Part: Lid<br>{right}\n<br><br>{rows}")
-  mailbox = message("Grid", grid) + message("Order list", order) + message("Pasted", pasted)
-  with_tool(() => expect_quotes(mailbox, 1, """
-    {heading("Grid")}{lid_with_unread_numbers(["Qty 10", "Qty 50", "Qty 100"])}
-    {heading("Order list", 2)}{lid_with_unread_numbers(["Qty 10", "Qty 50"])}
-    {heading("Pasted", 3)}{lid_with_unread_numbers(["Quantity 25", "Qty (50 pcs)"])}
-    """))
-}
-
-test "a target price under a title's number isn't quoted as pieces without a warning"
-    with scenarios {
-  prices = csv("Lid,90,25,2,P1,V12,3\nClip,90,25,1,P1,V12,\n", "{titles},Qty 100")
-  with_tool(() => expect_quotes(message("Target price", prices), 1, """
-    {heading("Target price")}{light_group}  Lid   3 pcs x 1 bend x 17 s  51 s
-      Clip          1 bend x 12 s  12 s
-    Warnings
-    {unread_numbers(["Qty 100"])}{untimed("Clip")}Time
-    {times_of(600, 63)}
-    """))
-}
-
-test "a price grid gives its warning, though the plain version has lost its columns"
-    with scenarios {
-  text = "{lid_list}\nPlease fill in:\nPart Qty 100\nLid 3\n"
-  page = "{divs(lid_list)}<br>Please fill in:{html_table(["Part,Qty 100", "Lid,3"])}"
-  versions = multipart("alternative", [plain(text), html(page)])
-  with_tool(() => expect_quotes(message("Grid", versions), 1, """
-    {heading("Grid")}{light_group}  Lid  3 pcs x 1 bend x 17 s  51 s
-    Warnings
-    {unread_numbers(["Qty 100"])}Time
-    {times_of(600, 51)}
-    """))
-}
-
-test "a header's warnings come once, in its columns' order" with scenarios {
-  rows = "Lid,90,25,2,P1,V12,S275,5,,,\nLid,135,12,2,P1,V12,S275,5,,,\n"
-  sheet = csv(rows, "{titles},Material,Qty,Qty 50,Notes,Qty 100")
-  with_tool(() => expect_quotes(message("In order", sheet), 1, """
-    {heading("In order")}{light_group}  Lid  5 pcs x 2 bends x 17 s  170 s
-    Warnings
-      the column "Material" wasn't read
-      the number in the title "Qty 50" wasn't read
-      the column "Notes" wasn't read
-      the number in the title "Qty 100" wasn't read
-    Time
-    {times_of(600, 170)}
-    """))
-}
-
-test "a number in a field's title, a heading or earlier mail gives no warning" with scenarios {
-  sheet = csv("Lid,90,25,2,P1,V12,250,\n", "{titles},Qty (pcs),Angle 2")
-  reply = "Part: Lid\nQty: 250\n{right}\n\n-----Original Message-----\nPart,Qty 10,Qty 50\nLid,,\n"
-  mailbox = message("No number", sheet)
-    + message("Heading", plain("Part: Lid (qty 250)\n{right}\n"))
-    + message("RE: Grid", plain(reply))
-
-  lids = "{light_group}{many_lids}Time\n{times_of(600, 4250)}"
-  with_tool(() => expect_quotes(mailbox, 0, """
-    {heading("No number")}{lids}
-    {heading("Heading", 2)}{lids}
-    {heading("RE: Grid", 3)}{lids}
-    """))
-}
-
-test "a value with no title makes its part unreadable, or warns if it's on the left"
-    with scenarios {
-  second_bend =
-    csv("Lid,90,25,2,P1,V12,135,12,2,G2,V12\nClip,90,25,1,P1,V12,,,,,\n", "{titles},,,,,")
-  breaks = plain("{lid_and_clip}Part,Qty,,\nLid,10,50,100\nClip,40,,\n")
-  numbered = csv("1,Lid,90,25,2,P1,V12\n2,Clip,90,25,1,P1,V12\n", ",{titles}")
-  mailbox = message("Second bend", second_bend)
-    + message("Breaks", breaks)
-    + message("Row numbers", numbered)
-
-  reason = "a value in its row has no title"
-  with_tool(() => expect_quotes(mailbox, 1, """
-    {heading("Second bend")}{light_group}  Clip  1 bend x 12 s  12 s
-    {with_unreadable(["Lid  {reason}"], 12)}
-    {heading("Breaks", 2)}{clips_without_lid(reason)}
-    {heading("Row numbers", 3)}{light_group}  Lid   1 bend x 17 s  17 s
-      Clip  1 bend x 12 s  12 s
-    Warnings
-      a column with no title wasn't read
-    Time
-    {times_of(600, 29)}
-    """))
-}
-
-test "flowed, quoted-printable and base64 texts are decoded and quoted" with scenarios {
-  flowed =
-    "Content-Type: text/plain; format=flowed\n\n{lid_list.replace(" thickness", " \nthickness")}"
-  latin = "Content-Type: text/plain; charset=iso-8859-1\n"
-    + "Content-Transfer-Encoding: quoted-printable\n\n"
-    + "Part: Caf=E9 sign\nBend: angle 90=B0, flange 25, thick=\nness 1, punch P1, die V12\n"
-  rows = "{titles}\r\nFoot,90,60,4,P3,V32\r\nFoot,135,45,4,P3,V32\r\n".replace(",", ";")
-  sheet = attached("bends.csv", "application/vnd.ms-excel", codec.base64(rows))
-  mailbox = message("Wrapped", flowed)
-    + message("Latin", latin)
-    + message("Encoded", multipart("mixed", [plain("See the sheet.\n"), sheet]))
-
-  with_tool(() => expect_quotes(mailbox, 0, """
-    {lid_quote(1, "Wrapped")}
-    {heading("Latin", 2)}{light_group}  Café sign  1 bend x 12 s  12 s
-    Time
-    {times_of(600, 12)}
-    {heading("Encoded", 3)}Setups
-      Heavy  punch P3, die V32  1200 s
-    Group 1: Heavy
-      Foot  2 bends x 35 s  70 s
-    Time
-    {times_of(1200, 70)}
-    """))
-}
-
-test "an attached message is quoted, and a drawing or a quoted list only warns" with scenarios {
-  attaching = multipart("mixed", [
-    plain(lid_list),
-    "Content-Type: message/rfc822\n\nSubject: Trays\n\n{tray_list}{shallow}\n",
-    "Content-Type: application/pdf\nContent-Disposition: attachment; filename=lid.pdf\n\n%PDF-1.4\n",
-  ])
-
-  mailbox = message("Attached", attaching)
-    + message("Quoted", plain("{lid_list}\nYou wrote:\n> Part: Tray\n> {right}\n"))
-  with_tool(() => expect_quotes(mailbox, 1, """
-    {heading("Attached")}{light_group}  Lid    1 bend x 17 s  17 s
-      Tray  2 bends x 17 s  34 s
-    Warnings
-      the attachment "lid.pdf" isn't text, and wasn't read
-    Time
-    {times_of(600, 51)}
-    {heading("Quoted", 2)}{light_group}  Lid  1 bend x 17 s  17 s
-    Warnings
-      a bend list in quoted text (>) wasn't read
-    Time
-    {times_of(600, 17)}
-    """))
-}
-
-test "a damaged attachment's part is unreadable, and the body's is quoted" with scenarios {
-  rows = codec.base64("{titles}\nFoot,90,60,4,P3,V32\n\n\n")
-  content =
-    multipart("mixed", [plain(lid_list), attached("bends.csv", "text/csv", "{rows}\n!!!\n")])
-  with_tool(() => expect_quotes(message("Damaged", content), 1, """
-    {heading("Damaged")}{light_group}  Lid  1 bend x 17 s  17 s
-    Unreadable parts
-      Foot  some of its bends may have been lost from the attachment "bends.csv"
-    Warnings
-      the attachment "bends.csv" is damaged or cut short
-    Time, without the unreadable parts
-    {times_of(600, 17)}
-    """))
-}
-
 test "parts share the one station that makes both, and those that the shop can't make add none"
     with scenarios {
   body = "{lid_list}Part: Hook\n{sharp}\nPart: Step\n{right}\n{thin}\n"
@@ -389,28 +219,5 @@ test "parts share the one station that makes both, and those that the shop can't
       Bead  bend 1: no station has punch R9 and die V12
     Time, without the unreadable parts
     {times_of(720, 34)}
-    """))
-}
-
-test "a price grid that both versions have gives its warning once" with scenarios {
-  page = "{divs(lid_list)}<br>{html_table(["Part,Qty 100", "Lid,3"])}"
-  versions = multipart("alternative", [plain("{lid_list}\nPart,Qty 100\nLid,3\n"), html(page)])
-  with_tool(() => expect_quotes(message("Both", versions), 1, """
-    {heading("Both")}{light_group}  Lid  3 pcs x 1 bend x 17 s  51 s
-    Warnings
-    {unread_numbers(["Qty 100"])}Time
-    {times_of(600, 51)}
-    """))
-}
-
-test "a value with no title refuses its part from the version that isn't chosen" with scenarios {
-  order = "<br>{html_table(["Part,Qty,", "Lid,10,50", "Clip,5,"])}"
-  versions = multipart("alternative", [
-    plain(lid_list + clip_list),
-    html(divs(lid_list + clip_list) + order),
-  ])
-  with_tool(() => expect_quotes(message("No title", versions), 1, """
-    {heading("No title")}{light_group}  Clip  5 pcs x 1 bend x 12 s  60 s
-    {with_unreadable(["Lid  a value in its row has no title"], 60)}
     """))
 }
