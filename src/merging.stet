@@ -1,10 +1,10 @@
 // Makes one part of all the headings, rows and lists in a request that have the same name.
-import ./bends { Part }
+import ./bends { Part, by_name }
 import ./findings { Findings }
 import ./headings { Heading }
 import ./marks { quoted }
 import ./part_names { name_key }
-import ./quantities
+import ./quantities { Quantity }
 
 // A cell such as "Lid (qty 5)" is just a name, but a heading with the same text is 5 of Lid. If the
 // request has those, this gives the cell's part that name.
@@ -48,11 +48,11 @@ pub fn without_repeats(take found: Findings) -> Findings {
   claim every warning in old found.warnings { result.warnings.has(warning) }
 
   var merged = Findings { warnings: found.warnings }
-  groups = bends.by_name(found.parts)
+  groups = by_name(found.parts)
   for _, copies in groups {
     // There's one part for each name that's done.
     invariant every key: Text {
-      merged.parts.count(part => part_names.name_key(part.name) == key)
+      merged.parts.count(part => name_key(part.name) == key)
         == Int(groups.has(key) and not _rest.has(key))
     }
 
@@ -75,7 +75,7 @@ spec fn could_have_bends(part: Part) -> Bool {
 }
 
 pub spec fn is_same_name(part: Part, other: Part) -> Bool {
-  part_names.name_key(part.name) == part_names.name_key(other.name)
+  name_key(part.name) == name_key(other.name)
 }
 
 spec fn is_merged_from(part: Part, copies: [Part]) -> Bool {
@@ -109,7 +109,7 @@ fn as_one_part(copies: [Part]) -> Part {
   }
 
   // It has each quantity that any of them gives, and no other.
-  claim every given: quantities.Quantity {
+  claim every given: Quantity {
     result.quantities.has(given) == any other in copies { other.quantities.has(given) }
   }
 

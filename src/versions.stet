@@ -21,7 +21,7 @@ pub fn Version.numbered_titles(self) -> List<Text> {
 // Returns the version to quote, with what the other one shows of its parts and of earlier lists.
 pub fn read(take plain: Source, take html: Source, is_reply: Bool) -> Version {
   if not is_reply {
-    return choose(version_of(plain, true), version_of(html, false))
+    return choose(version_of(plain, is_plain: true), version_of(html, is_plain: false))
   }
 
   (text, page) = replies.with_same_mark(take plain.text, take html.text)
@@ -32,7 +32,7 @@ pub fn read(take plain: Source, take html: Source, is_reply: Bool) -> Version {
 }
 
 fn version_of(source: Source, is_plain: Bool) -> Version {
-  claim result.is_damaged == source.is_damaged
+  claim result.is_plain == is_plain and result.is_damaged == source.is_damaged
   claim result.found == struck_parts.read(source.text).found
     and result.struck == struck_parts.read(source.text).struck
 
@@ -50,16 +50,16 @@ fn read_reply(plain: Source, html: Source) -> Version {
   // If both show where earlier mail begins, the parts depend only on what's above that.
   claim if text.1 is not none and page.1 is not none {
     above = choose(
-      version_of(Source { text: text.0, is_damaged: plain.is_damaged }, true),
-      version_of(Source { text: page.0, is_damaged: html.is_damaged }, false),
+      version_of(Source { text: text.0, is_damaged: plain.is_damaged }, is_plain: true),
+      version_of(Source { text: page.0, is_damaged: html.is_damaged }, is_plain: false),
     )
 
     result.found.parts == above.found.parts
       and result.found.spare_mentions == above.found.spare_mentions
   }
 
-  (as_plain, below_plain) = split_version(plain, true)
-  (as_html, below_html) = split_version(html, false)
+  (as_plain, below_plain) = split_version(plain, is_plain: true)
+  (as_html, below_html) = split_version(html, is_plain: false)
   var body = match (below_plain, below_html) {
     (some(earlier), none) => choose_with_one_mark(as_plain, as_html, earlier)
     (none, some(earlier)) => choose_with_one_mark(as_html, as_plain, earlier)
@@ -79,6 +79,22 @@ fn split_version(source: Source, is_plain: Bool) -> (Version, EarlierMail?) {
 }
 
 fn choose(take as_plain: Version, take as_html: Version) -> Version {
+  spec text = old as_plain
+  spec page = old as_html
+
+  // The parts are those of the higher version, compared with the other once strikes are refused.
+  claim if text.is_plain and not page.is_plain {
+    in_text = text.refusing(text.struck, page.struck)
+    in_page = page.refusing(text.struck, page.struck)
+    compared = if page.rank() > text.rank() {
+      comparing.compare_parts(in_page, in_text).found
+    } else {
+      comparing.compare_parts(in_text, in_page).found
+    }
+
+    result.found.parts == compared.parts and result.found.spare_mentions == compared.spare_mentions
+  }
+
   if as_html.rank() > as_plain.rank() {
     combine(as_html, as_plain)
   } else {
@@ -113,16 +129,23 @@ fn Version.rank(self) -> (Int, Bool, Int, Bool) {
 }
 
 fn combine(take chosen: Version, take other: Version) -> Version {
-  // What's struck out in either version is refused in both, so that neither can stand in for it.
-  both = if chosen.is_plain { [chosen.struck, other.struck] } else { [other.struck, chosen.struck] }
-  for struck in both.filter_map(struck => struck) {
-    chosen.found = struck_parts.refuse(take chosen.found, struck.parts)
-    other.found = struck_parts.refuse(take other.found, struck.parts)
+  (in_plain, in_html) = if chosen.is_plain {
+    (chosen.struck, other.struck)
+  } else {
+    (other.struck, chosen.struck)
   }
 
-  var body = comparing.compare_parts(chosen, other)
-  comparing.compare_titles(edit body, other)
+  compared = other.refusing(in_plain, in_html)
+  var body = comparing.compare_parts(chosen.refusing(in_plain, in_html), compared)
+  comparing.compare_titles(edit body, compared)
   body
+}
+
+// What's struck out in either version is refused in both, so that neither can stand in for it.
+fn Version.refusing(take self, in_plain: Struck?, in_html: Struck?) -> Version {
+  @found = struck_parts.refuse(take @found, in_plain?.parts else [])
+  @found = struck_parts.refuse(take @found, in_html?.parts else [])
+  self
 }
 
 // Whether both texts have earlier mail, below the same lines of their own.
