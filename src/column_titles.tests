@@ -14,6 +14,36 @@ import ./outlines { outline, quantity_outline }
 import ./samples {
   bend, lid_and_clip, lid_list, right, right_cells, sharp_cells, sharp_values, titles,
 }
+import ./tables
+
+const bend_titles = "angle,flange,thickness,punch,die"
+
+test "a column in other units isn't taken for millimeters" {
+  row = tables.header("angle,flange,thickness (in),punch,die")?.row("90,25,2,P1,V12")
+    else panic("that's a row")
+  expect fields.read_bend(row.values) fails fields.BadBend { reason: "has no thickness" }
+}
+
+test "a field's name and a whole number are another column for that field" {
+  title = each("Flange 2", "flange2", "FLANGE_02_MM", "Flange length 2 [mm]", "*Flange (mm)2*")
+  row = tables.header("{bend_titles},{title}")?.row("90,25,2,P1,V12,12") else panic("that's a row")
+  expect row.values.last() == (fields.Field.flange, "12")
+}
+
+test "a title with any other number or unit isn't read" {
+  title = each("Flange 2.5", "Flange 2 (in)", "Flange 2 mm 3", "Flanges 2", "2nd flange")
+  expect tables.header("{bend_titles},{title}")?.unread_titles() == [:column(title)]
+}
+
+test "a quantity's label with anything but a number or a unit isn't read" {
+  title = each("Qty: 250", "Qty 2.5", "Qty (kg)", "Qty per set", "Qty 1 2", "Qtys")
+  expect tables.header("{bend_titles},{title}")?.unread_titles() == [:column(title)]
+}
+
+test "numbered columns don't make a line a header, or stop it from being one" {
+  expect tables.header("part,angle 1,flange 1,thickness 1,punch,die") is none
+  expect tables.header("angle,flange,thickness,angle 2,10,flange 2,50") is not none
+}
 
 test "a row with a second bend is unreadable, and one without is quoted" with scenarios {
   appended = [
